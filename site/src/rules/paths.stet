@@ -1,0 +1,179 @@
+// Which cells can be reached from which. The sea spreads by this, and so does anything that walks.
+import ./grid { Cell, Side, are_neighbors, cell_count, neighbor }
+
+// Says of each cell whether it can be crossed.
+pub type Mask = List<Bool> where it.size == cell_count
+
+// Whether `path` leads from one cell to the other over open cells, without a gap.
+pub spec fn is_path(open: Mask, path: [Cell], from: Cell, to: Cell) -> Bool {
+  path.size > 0
+    and path[0] == from
+    and path[path.size - 1] == to
+    and (every k in 0..path.size { open[path[k]] })
+    and (every k in 1..path.size { are_neighbors(path[k - 1], path[k]) })
+}
+
+pub spec fn are_joined(open: Mask, from: Cell, to: Cell) -> Bool {
+  any path: List<Cell> { is_path(open, path, from, to) }
+}
+
+const never_reached = -1
+
+// Says in what order a flood reached the cells.
+type Turns = List<i32> where it.size == cell_count
+
+// Whether the flood came to this cell from a neighbor that it had reached already.
+spec fn has_upstream(turns: Turns, cell: Cell) -> Bool {
+  any side: Side { 0 <= turns[neighbor(cell, side)] < turns[cell] }
+}
+
+// Whether the flood went on from this cell to all of its open neighbors.
+spec fn has_spread(open: Mask, turns: Turns, cell: Cell) -> Bool {
+  every side: Side {
+    if open[neighbor(cell, side)] { turns[neighbor(cell, side)] >= 0 }
+  }
+}
+
+// All that can be reached from `source`, nearest first.
+pub type Flood { pub readonly open: Mask, pub readonly source: Cell, turns: Turns }
+  claim @open[@source] == (@turns[@source] >= 0)
+  claim every cell: Cell {
+    if @turns[cell] >= 0 {
+      @open[cell]
+        and has_spread(@open, @turns, cell)
+        and (cell == @source or has_upstream(@turns, cell))
+    }
+  }
+
+pub fn Flood.new(take open: Mask, source: Cell) -> Flood {
+  claim result.open == open and result.source == source
+
+  var turns: Turns = List.filled(cell_count, i32(never_reached)), queue = List<Cell>(), next = 0
+  if open[source] {
+    turns[source] = 0
+    queue.push(source)
+  }
+
+  while next < queue.size {
+    invariant 0 <= next <= queue.size
+    invariant open[source] == (turns[source] >= 0)
+    invariant every k in 0..queue.size { turns[queue[k]] == k }
+    invariant every cell: Cell {
+      if turns[cell] >= 0 {
+        open[cell]
+          and turns[cell] < queue.size
+          and queue[turns[cell]] == cell
+          and (cell == source or has_upstream(turns, cell))
+          and (turns[cell] >= next or has_spread(open, turns, cell))
+      }
+    }
+
+    here = queue[next]
+    for side in 0..4 {
+      there = neighbor(here, side)
+      if open[there] and turns[there] < 0 {
+        turns[there] = i32(queue.size)
+        queue.push(there)
+      }
+    }
+
+    next += 1
+  }
+
+  Flood { open, source, turns }
+}
+
+pub fn Flood.reaches(self, cell: Cell) -> Bool {
+  claim result == are_joined(@open, cell, @source)
+
+  proof reaches_only_joined(self, cell)
+  proof reaches_all_joined(self, cell)
+  @turns[cell] >= 0
+}
+
+// A shortest way from `start` back to the source, if there's any.
+pub fn Flood.path_from(self, start: Cell) -> List<Cell>? {
+  claim (result is none) == (not are_joined(@open, start, @source))
+  claim if result is some(path) { is_path(@open, path, start, @source) }
+
+  if not @reaches(start) { return none }
+  var path: List<Cell> = [start], here = start
+  while here != @source {
+    invariant @turns[here] >= 0 and is_path(@open, path, start, here)
+
+    here = @upstream(here, start)
+    path.push(here)
+  }
+
+  path
+}
+
+// A grid has many shortest paths. This picks the step that stays nearest the straight line from
+// `start` to the source.
+fn Flood.upstream(self, here: Cell, start: Cell) -> Cell {
+  require @turns[here] >= 0 and here != @source
+  claim 0 <= @turns[result] < @turns[here] and are_neighbors(here, result)
+
+  var best = here
+  for side in 0..4 {
+    there = neighbor(here, side)
+    if not (0 <= @turns[there] < @turns[here]) { continue }
+    if best == here or off_line(there, start, @source) < off_line(best, start, @source) {
+      best = there
+    }
+  }
+
+  best
+}
+
+// Grows with a cell's distance from the line through `a` and `b`.
+fn off_line(cell: Cell, a: Cell, b: Cell) -> Int {
+  (x, y) = (grid.column(cell) - grid.column(a), grid.row(cell) - grid.row(a))
+  (x * (grid.row(b) - grid.row(a)) - y * (grid.column(b) - grid.column(a))).abs()
+}
+
+// ## Why a flood reaches exactly the cells that are joined to its source
+
+// Going upstream from a cell that was reached has to end at the source.
+spec fn trail(flood: Flood, cell: Cell) -> [Cell] {
+  require flood.turns[cell] >= 0
+  claim is_path(flood.open, result, cell, flood.source) and result.size <= flood.turns[cell] + 1
+  decreases flood.turns[cell]
+
+  if cell == flood.source { [cell] } else { [cell] + trail(flood, flood.upstream(cell, cell)) }
+}
+
+proof fn reaches_only_joined(flood: Flood, cell: Cell) {
+  claim if flood.turns[cell] >= 0 { are_joined(flood.open, cell, flood.source) }
+
+  if flood.turns[cell] >= 0 {
+    path_joins(flood.open, trail(flood, cell), cell, flood.source)
+  }
+}
+
+pub proof fn path_joins(open: Mask, path: List<Cell>, from: Cell, to: Cell) {
+  require is_path(open, path, from, to)
+  claim are_joined(open, from, to)
+}
+
+proof fn reaches_all_joined(flood: Flood, cell: Cell) {
+  claim if are_joined(flood.open, cell, flood.source) { flood.turns[cell] >= 0 }
+
+  prove every path: List<Cell> {
+    if is_path(flood.open, path, cell, flood.source) { flood.turns[cell] >= 0 }
+  } by {
+    reaches_along(flood, path, cell, 0)
+  }
+}
+
+// The flood spreads back along any path to its source, one cell at a time.
+proof fn reaches_along(flood: Flood, path: [Cell], from: Cell, k: Int) {
+  require is_path(flood.open, path, from, flood.source) and 0 <= k < path.size
+  claim flood.turns[path[k]] >= 0
+  decreases path.size - k
+
+  if k + 1 < path.size {
+    reaches_along(flood, path, from, k + 1)
+    grid.every_neighbor_has_a_side(path[k + 1], path[k])
+  }
+}
