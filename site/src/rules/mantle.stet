@@ -1,0 +1,86 @@
+// The soft rock far below the map. The crust floats on it, so the ground sinks where rock has crept
+// away, and rises where it has gathered. The crust is stiff and spreads a load, so the rock is kept
+// in blocks that are several cells wide.
+import ./grid { Cell, meter }
+
+pub const block_cells = 4
+pub const columns = grid.width / block_cells
+pub const rows = grid.height / block_cells
+pub const block_count = columns * rows
+
+// How thick the soft layer is when nothing weighs on it.
+const resting_thickness = 100_000 * meter
+pub const rock_supply = block_count * resting_thickness
+
+// At each step, one part in this many of a difference in pressure flows to a neighbor.
+const viscosity = 16
+
+pub type Block = Int where 0 <= it < block_count
+
+// The extra weight on each block, as a depth of water.
+pub type Load = List<Int> where it.size == block_count
+
+type Thicknesses = List<Size> where it.size == block_count
+
+pub type Mantle { pub readonly rock: Thicknesses, load: Load }
+  // No rock is ever made or lost.
+  claim @rock.sum() == rock_supply
+
+pub fn Mantle.new() -> Mantle {
+  Mantle { rock: List.filled(block_count, resting_thickness), load: List.filled(block_count, 0) }
+}
+
+pub fn block_at(x: Int, y: Int) -> Block {
+  y.clamp(0, rows - 1) * columns + x.clamp(0, columns - 1)
+}
+
+pub fn block_under(cell: Cell) -> Block {
+  block_at(grid.column(cell) / block_cells, grid.row(cell) / block_cells)
+}
+
+// How far a block's top is above where it rests. It's negative in a hollow.
+pub fn Mantle.lift(self, block: Block) -> Int { @rock[block] - resting_thickness }
+
+// The pressure at the bottom of a block, as a height of rock, which is 3.3 times as dense as water.
+pub fn Mantle.pressure(self, block: Block) -> Int { @lift(block) + @load[block] * 10 / 33 }
+
+// Lets rock flow for one step, from each block to those of its neighbors that are under less
+// pressure.
+pub fn Mantle.creep(edit self, take load: Load) {
+  @load = load
+  pressures = List.filled_by(block_count, block => @pressure(block))
+  for block in 0..block_count {
+    (x, y) = (block % columns, block / columns)
+    (east, south) = (block_at(x + 1, y), block_at(x, y + 1))
+    @shift(block, east, (pressures[block] - pressures[east]) / viscosity)
+    @shift(block, south, (pressures[block] - pressures[south]) / viscosity)
+  }
+}
+
+// Moves rock from one block to another, or back if the amount is negative.
+fn Mantle.shift(edit self, from: Block, to: Block, amount: Int) {
+  moved = amount.clamp(-@rock[to], @rock[from])
+  @rock[from] -= moved
+  @rock[to] += moved
+}
+
+// How far the ground of a cell has been lifted, blended from the four nearest blocks.
+pub fn Mantle.lift_at(self, cell: Cell) -> Int {
+  (x, east_share) = between_blocks(grid.column(cell))
+  (y, south_share) = between_blocks(grid.row(cell))
+  north = blend(@lift(block_at(x, y)), @lift(block_at(x + 1, y)), east_share)
+  south = blend(@lift(block_at(x, y + 1)), @lift(block_at(x + 1, y + 1)), east_share)
+  blend(north, south, south_share)
+}
+
+// Places between blocks are counted in half cells, since a block's middle is on a cell's edge.
+const shares = 2 * block_cells
+
+// The last block whose middle comes before this column or row, and the shares of the way to the
+// next.
+fn between_blocks(position: Int) -> (Int, Int) {
+  half_cells = 2 * position + 1 + block_cells
+  (half_cells / shares - 1, half_cells % shares)
+}
+
+fn blend(a: Int, b: Int, share: Int) -> Int { a + (b - a) * share / shares }
