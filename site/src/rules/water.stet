@@ -1,0 +1,145 @@
+// All the water in the world, as ice, as seawater on the map, or in the open ocean beyond its edge.
+// Ice is measured by the water that it holds.
+import ./grid { Cell, cell_count, meter }
+import ./paths { Flood, Mask, are_joined }
+
+// The ocean comes in at this cell, which is far out in deep water.
+pub const inlet: Cell = 0
+
+// The ocean beyond the map is as wide as this many cells.
+const offshore_area = cell_count
+pub const water_supply = 2 * cell_count * 4000 * meter
+
+// The ocean gives no more water for ice once it's down to this level.
+pub const lowest_level = -220 * meter
+pub const thickest_ice = 4500 * meter
+
+// How much a lake loses at each step, once it's cut off from the ocean.
+const evaporation = meter / 5
+
+pub type Heights = List<i32> where it.size == cell_count
+pub type Depth = i32 where it >= 0
+pub type Depths = List<Depth> where it.size == cell_count
+
+// `depth` is the seawater on each cell. `offshore` is the rest, and the sea's level is 0 when that
+// is `offshore_at_rest`. `ocean` is where the sea reached when it last settled.
+pub type Water {
+  pub readonly ice: Depths,
+  pub readonly depth: Depths,
+  pub readonly offshore: Size,
+  pub readonly level: Int,
+  pub readonly ocean: Flood,
+  offshore_at_rest: Int,
+}
+  // Ice plus seawater is constant.
+  claim @ice.sum() + @depth.sum() + @offshore == water_supply
+
+// The cells where the ground, with any ice on it, is below this level.
+pub fn low_cells(ground: Heights, ice: Depths, level: Int) -> Mask {
+  claim every cell: Cell { result[cell] == (ground[cell] + ice[cell] < level) }
+
+  List.filled_by(cell_count, cell => Int(ground[cell]) + ice[cell] < level)
+}
+
+// The sea is every low cell that other low cells join to the ocean, and it's level there. No water
+// stands above that level anywhere.
+pub spec fn is_settled(water: Water, ground: Heights) -> Bool {
+  water.ocean.source == inlet
+    and (every cell: Cell {
+      water.ocean.open[cell] == (ground[cell] + water.ice[cell] < water.level)
+    })
+    and (every cell: Cell {
+      room = max(water.level - ground[cell] - water.ice[cell], 0)
+      if water.ocean.reaches(cell) { water.depth[cell] == room } else { water.depth[cell] <= room }
+    })
+}
+
+// An ocean at level 0, with no ice and no lakes.
+pub fn Water.new(ground: Heights) -> Water {
+  claim is_settled(result, ground)
+
+  nothing: Depths = List.filled(cell_count, 0)
+  var water = Water {
+    ice: nothing,
+    depth: nothing,
+    offshore: water_supply,
+    level: 0,
+    ocean: Flood(low_cells(ground, nothing, 0), inlet),
+    offshore_at_rest: water_supply,
+  }
+
+  water.settle(ground)
+  water.offshore_at_rest = water.offshore
+  water
+}
+
+// ## Ice
+
+// Turns up to this much of the ocean into ice on a cell.
+pub fn Water.freeze(edit self, cell: Cell, amount: Size) {
+  claim @depth == old @depth
+
+  taken = max(min(amount, min(@spare(), thickest_ice - Int(@ice[cell]))), 0)
+  @offshore -= taken
+  @ice[cell] += i32(taken)
+}
+
+// How much more the ocean can give.
+pub fn Water.spare(self) -> Int { @offshore - @offshore_at_rest - lowest_level * offshore_area }
+
+// Returns up to this much of a cell's ice to the ocean.
+pub fn Water.melt(edit self, cell: Cell, amount: Size) {
+  claim @depth == old @depth
+
+  melted = min(amount, Int(@ice[cell]))
+  @ice[cell] -= i32(melted)
+  @offshore += melted
+}
+
+// Moves up to this much ice from one cell to another.
+pub fn Water.slide(edit self, from: Cell, to: Cell, amount: Size) {
+  claim @depth == old @depth
+
+  moved = i32(max(min(amount, min(Int(@ice[from]), thickest_ice - Int(@ice[to]))), 0))
+  @ice[from] -= moved
+  @ice[to] += moved
+}
+
+// ## The sea
+
+// Moves the sea's level toward that of the ocean beyond the map, and lets the sea into every low
+// cell that it can reach. Water that it has left behind stays as lakes.
+pub fn Water.settle(edit self, ground: Heights) {
+  claim is_settled(self, ground)
+
+  // Water never appears in a cell that's cut off from the ocean, however low it is.
+  claim every cell: Cell {
+    if @depth[cell] > (old @depth)[cell] {
+      are_joined(low_cells(ground, @ice, @level), cell, inlet)
+    }
+  }
+
+  // The map's own cells take their share of any rise. Counting them all as sea keeps the level from
+  // overshooting, and it closes most of the gap each time.
+  excess = @offshore - @offshore_at_rest - @level * offshore_area
+  @level += excess / (offshore_area + cell_count)
+  @ocean = Flood(low_cells(ground, @ice, @level), inlet)
+  for cell in 0..cell_count {
+    room = max(@level - ground[cell] - @ice[cell], 0)
+    depth = if @ocean.reaches(cell) { room } else { min(room, Int(@depth[cell])) }
+    @offshore += @depth[cell] - depth
+    @depth[cell] = i32(depth)
+  }
+}
+
+// Lakes dry up, and their water comes back to the ocean as rain.
+pub fn Water.evaporate(edit self) {
+  claim every cell: Cell { @depth[cell] <= (old @depth)[cell] }
+
+  for cell in 0..cell_count {
+    if @ocean.reaches(cell) { continue }
+    lost = min(@depth[cell], evaporation)
+    @depth[cell] -= lost
+    @offshore += lost
+  }
+}
