@@ -1,6 +1,6 @@
 // The soft rock far below the map. The crust floats on it, so the ground sinks where rock has crept
-// away, and rises where it has gathered. The crust is stiff and spreads a load, so the rock is kept
-// in blocks that are several cells wide.
+// away, and rises where it has gathered. It moves only on a large scale, so it's kept in blocks
+// that are several cells wide.
 import ./grid { Cell, meter }
 
 pub const block_cells = 4
@@ -13,7 +13,11 @@ const resting_thickness = 100_000 * meter
 pub const rock_supply = block_count * resting_thickness
 
 // At each step, one part in this many of a difference in pressure flows to a neighbor.
-const viscosity = 16
+const viscosity = 5
+
+// A block's pressure depends this many times as much on each neighbor's as on its own weight. That
+// spreads the pressure for some five blocks, so a small hollow fills no faster than a large one.
+const sharing = 25
 
 pub type Block = Int where 0 <= it < block_count
 
@@ -22,12 +26,18 @@ pub type Load = List<Int> where it.size == block_count
 
 type Thicknesses = List<Size> where it.size == block_count
 
-pub type Mantle { pub readonly rock: Thicknesses, load: Load }
+// A pressure is given as the height of rock that would cause it, and is 0 at rest.
+pub type Pressures = List<Int> where it.size == block_count
+
+pub type Mantle { pub readonly rock: Thicknesses, pub readonly pressure: Pressures }
   // No rock is ever made or lost.
   claim @rock.sum() == rock_supply
 
 pub fn Mantle.new() -> Mantle {
-  Mantle { rock: List.filled(block_count, resting_thickness), load: List.filled(block_count, 0) }
+  Mantle {
+    rock: List.filled(block_count, resting_thickness),
+    pressure: List.filled(block_count, 0),
+  }
 }
 
 pub fn block_at(x: Int, y: Int) -> Block {
@@ -41,20 +51,44 @@ pub fn block_under(cell: Cell) -> Block {
 // How far a block's top is above where it rests. It's negative in a hollow.
 pub fn Mantle.lift(self, block: Block) -> Int { @rock[block] - resting_thickness }
 
-// The pressure at the bottom of a block, as a height of rock, which is 3.3 times as dense as water.
-pub fn Mantle.pressure(self, block: Block) -> Int { @lift(block) + @load[block] * 10 / 33 }
-
 // Lets rock flow for one step, from each block to those of its neighbors that are under less
 // pressure.
-pub fn Mantle.creep(edit self, take load: Load) {
-  @load = load
-  pressures = List.filled_by(block_count, block => @pressure(block))
+pub fn Mantle.creep(edit self, load: Load) {
+  @bear(spread_by_crust(load))
   for block in 0..block_count {
     (x, y) = (block % columns, block / columns)
     (east, south) = (block_at(x + 1, y), block_at(x, y + 1))
-    @shift(block, east, (pressures[block] - pressures[east]) / viscosity)
-    @shift(block, south, (pressures[block] - pressures[south]) / viscosity)
+    @shift(block, east, (@pressure[block] - @pressure[east]) / viscosity)
+    @shift(block, south, (@pressure[block] - @pressure[south]) / viscosity)
   }
+}
+
+// The crust is stiff, so it bends some way beyond the edge of a load.
+fn spread_by_crust(take load: Load) -> Load {
+  var spread = load
+  for _ in 0..4 {
+    spread = List.filled_by(block_count, block => (spread[block] + sum_around(spread, block)) / 5)
+  }
+
+  spread
+}
+
+// Brings the pressures toward what this load calls for. Rock is 3.3 times as dense as water.
+fn Mantle.bear(edit self, load: Load) {
+  weight = List.filled_by(block_count, block => @lift(block) + load[block] * 10 / 33)
+  for _ in 0..6 {
+    @pressure = List.filled_by(block_count, block => {
+      (weight[block] + sharing * sum_around(@pressure, block)) / (1 + 4 * sharing)
+    })
+  }
+}
+
+fn sum_around(values: [Int], block: Block) -> Int {
+  (x, y) = (block % columns, block / columns)
+  values[block_at(x - 1, y)]
+    + values[block_at(x + 1, y)]
+    + values[block_at(x, y - 1)]
+    + values[block_at(x, y + 1)]
 }
 
 // Moves rock from one block to another, or back if the amount is negative.
