@@ -1,0 +1,69 @@
+// The rock and the water together. The weight of the water moves the rock, the rock moves the
+// ground, and the ground decides where the sea goes.
+import ./grid { Cell, cell_count }
+import ./mantle { Load, Mantle }
+import ./paths { are_joined }
+import ./water { Heights, Water, inlet, is_settled, low_cells }
+
+pub const years_per_step = 20
+
+// `bedrock` is where the ground lies at rest, and `resting_weight` is the sea that it bears then.
+pub type Earth {
+  bedrock: Heights,
+  resting_weight: Load,
+  pub readonly ground: Heights,
+  pub readonly mantle: Mantle,
+  pub readonly water: Water,
+  pub readonly year: Size = 0,
+}
+  // The sea is never out of date, whatever has moved the ground or the ice.
+  claim is_settled(@water, @ground)
+
+pub fn Earth.new(take bedrock: Heights) -> Earth {
+  water = Water(bedrock)
+  Earth { ground: bedrock, bedrock, resting_weight: weight_of(water), mantle: Mantle(), water }
+}
+
+pub fn Earth.is_sea(self, cell: Cell) -> Bool {
+  // A cell is sea exactly when a path of low cells joins it to the ocean.
+  claim result == are_joined(low_cells(@ground, @water.ice, @water.level), cell, inlet)
+
+  @water.ocean.reaches(cell)
+}
+
+// The depth of ice and water on each block of the mantle, added up over its cells.
+fn weight_of(water: Water) -> Load {
+  var weight: Load = List.filled(mantle.block_count, 0)
+  for cell in 0..cell_count {
+    weight[mantle.block_under(cell)] += Int(water.ice[cell]) + water.depth[cell]
+  }
+
+  weight
+}
+
+pub fn Earth.step(edit self) {
+  @year += years_per_step
+  weight = weight_of(@water)
+  @mantle.creep(List.filled_by(mantle.block_count, block => {
+    (weight[block] - @resting_weight[block]) / (mantle.block_cells * mantle.block_cells)
+  }))
+
+  for cell in 0..cell_count { @ground[cell] = i32(@bedrock[cell] + @mantle.lift_at(cell)) }
+  @water.evaporate()
+  @water.settle(@ground)
+}
+
+// A round stroke of the brush, which is deepest in the middle. A negative depth melts ice.
+pub data Dab { middle: Cell, radius: Int, depth: Int } where radius >= 1
+
+pub fn Earth.paint(edit self, dab: Dab) {
+  reach = dab.radius * dab.radius
+  for cell in 0..cell_count {
+    nearness = reach - grid.distance_squared(cell, dab.middle)
+    if nearness <= 0 { continue }
+    amount = dab.depth.abs() * nearness / reach
+    if dab.depth > 0 { @water.freeze(cell, amount) } else { @water.melt(cell, amount) }
+  }
+
+  @water.settle(@ground)
+}
