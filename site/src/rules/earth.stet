@@ -1,5 +1,7 @@
 // The rock and the water together. The weight of the water moves the rock, the rock moves the
 // ground, and the ground decides where the sea goes.
+import ./climate { Climate }
+import ./glaciers
 import ./grid { Cell, cell_count }
 import ./mantle { Load, Mantle }
 import ./paths { are_joined }
@@ -41,8 +43,11 @@ fn weight_of(water: Water) -> Load {
   weight
 }
 
-pub fn Earth.step(edit self) {
+pub fn Earth.step(edit self, climate: Climate) {
   @year += years_per_step
+  glaciers.weather(edit @water, @ground, climate)
+  glaciers.flow(edit @water, @ground)
+
   weight = weight_of(@water)
   @mantle.creep(List.filled_by(mantle.block_count, block => {
     (weight[block] - @resting_weight[block]) / (mantle.block_cells * mantle.block_cells)

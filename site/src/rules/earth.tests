@@ -5,8 +5,13 @@ const hollow = cell_at(70, 42)
 const basin = cell_at(50, 80)
 const strait = cell_at(145, 62)
 
-fn run(edit earth: Earth, years: Int) {
-  for _ in 0..years / years_per_step { earth.step() }
+fn run(edit earth: Earth, years: Int, mode: climate.Mode = :still) {
+  var weather = Climate()
+  weather.choose(mode)
+  for _ in 0..years / years_per_step {
+    weather.pass(years_per_step)
+    earth.step(weather)
+  }
 }
 
 fn height_above_sea(earth: Earth, cell: Cell) -> Int {

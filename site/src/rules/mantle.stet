@@ -13,7 +13,7 @@ const resting_thickness = 100_000 * meter
 pub const rock_supply = block_count * resting_thickness
 
 // At each step, one part in this many of a difference in pressure flows to a neighbor.
-const viscosity = 5
+const viscosity = 4
 
 // A block's pressure depends this many times as much on each neighbor's as on its own weight. That
 // spreads the pressure for some five blocks, so a small hollow fills no faster than a large one.

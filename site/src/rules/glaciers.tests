@@ -1,0 +1,64 @@
+import ./grid { cell_at }
+
+const north = cell_at(66, 28)
+const south = cell_at(200, 100)
+
+// A plain 100 m high, with ocean along its western edge.
+fn plain() -> Heights {
+  List.filled_by(cell_count, cell => i32(meter * if grid.column(cell) < 10 { -500 } else { 100 }))
+}
+
+fn settled_climate(mode: climate.Mode) -> Climate {
+  var chosen = Climate()
+  chosen.choose(mode)
+  chosen.pass(2000)
+  chosen
+}
+
+test "in the cold, snow builds up in the north and not in the south" {
+  var water = Water(plain())
+  weather(edit water, plain(), settled_climate(:cold))
+  expect water.ice[north] > meter and water.ice[south] == 0
+}
+
+test "warmth melts ice, and a still climate leaves it" {
+  var water = Water(plain())
+  water.freeze(north, 500 * meter)
+  weather(edit water, plain(), settled_climate(:still))
+  expect water.ice[north] == 500 * meter
+
+  weather(edit water, plain(), settled_climate(:warm))
+  expect water.ice[north] == 470 * meter
+}
+
+test "floating ice breaks away even when the climate is still" {
+  var water = Water(plain())
+  water.freeze(cell_at(5, 50), 100 * meter)
+  for _ in 0..3 { weather(edit water, plain(), settled_climate(:still)) }
+  expect water.ice[cell_at(5, 50)] == 0
+}
+
+test "a tower of ice slumps into a round dome, and a thin sheet stays put" {
+  var water = Water(plain())
+  for cell in 0..cell_count {
+    if grid.distance_squared(cell, north) < 36 { water.freeze(cell, 4000 * meter) }
+  }
+
+  water.freeze(south, 100 * meter)
+  for _ in 0..150 { flow(edit water, plain()) }
+  expect 1000 * meter < water.ice[north] < 2500 * meter and water.ice[south] == 100 * meter
+
+  // Both of these are five cells from the middle, and the last is beyond the tower's foot.
+  expect (water.ice[cell_at(71, 28)] - water.ice[cell_at(69, 32)]).abs() < 60 * meter
+  expect 0 < water.ice[cell_at(74, 28)] < water.ice[cell_at(71, 28)] < water.ice[north]
+}
+
+test "a cycle is cold, then warm, then cold again" {
+  var cycling = Climate(), chills = List<F32>()
+  for _ in 0..4 {
+    for _ in 0..100 { cycling.pass(100) }
+    chills.push(cycling.chill)
+  }
+
+  expect chills == [1, 0, 0, 1]
+}
