@@ -10,12 +10,14 @@ import ./water { Heights, Water, inlet, is_settled, low_cells }
 pub const years_per_step = 20
 
 // `bedrock` is where the ground lies at rest, and `resting_weight` is the sea that it bears then.
+// `greenery` runs from 0 on ground that has just come out of the sea or the ice, to 255.
 pub type Earth {
   bedrock: Heights,
   resting_weight: Load,
   pub readonly ground: Heights,
   pub readonly mantle: Mantle,
   pub readonly water: Water,
+  pub readonly greenery: List<u8>,
   pub readonly year: Size = 0,
 }
   // The sea is never out of date, whatever has moved the ground or the ice.
@@ -23,7 +25,9 @@ pub type Earth {
 
 pub fn Earth.new(take bedrock: Heights) -> Earth {
   water = Water(bedrock)
-  Earth { ground: bedrock, bedrock, resting_weight: weight_of(water), mantle: Mantle(), water }
+  greenery = List.filled_by(cell_count, cell => u8(if water.depth[cell] == 0 { 255 } else { 0 }))
+  resting_weight = weight_of(water)
+  Earth { ground: bedrock, bedrock, resting_weight, mantle: Mantle(), water, greenery }
 }
 
 pub fn Earth.is_sea(self, cell: Cell) -> Bool {
@@ -56,6 +60,15 @@ pub fn Earth.step(edit self, climate: Climate) {
   for cell in 0..cell_count { @ground[cell] = i32(@bedrock[cell] + @mantle.lift_at(cell)) }
   @water.evaporate()
   @water.settle(@ground)
+  grow(edit @greenery, @water)
+}
+
+// Plants take about 2,500 years to cover bare ground.
+fn grow(edit greenery: List<u8>, water: Water) {
+  for cell in 0..cell_count {
+    is_dry = water.ice[cell] == 0 and water.depth[cell] == 0
+    greenery[cell] = if is_dry { min(greenery[cell], 253) + 2 } else { 0 }
+  }
 }
 
 // A round stroke of the brush, which is deepest in the middle. A negative depth melts ice.

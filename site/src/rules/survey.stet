@@ -1,0 +1,75 @@
+// The earth at one moment, in a form that's small enough to keep hundreds of. The page draws from
+// a survey, whether it's of the present or of the past.
+import ./earth { Earth }
+import ./grid { Cell, cell_count, meter }
+import ./mantle { Mantle }
+import ./paths { Flood, Mask, are_joined, is_path }
+import ./water
+
+// A survey's heights are in quarters of a meter.
+pub const quarter = meter / 4
+pub type Quarters = List<i16> where it.size == cell_count
+
+// Ice that floats counts as the water that it's in.
+pub type Cover = land | ice | sea | lake
+
+// `height` is the ground's, above the sea of the time. `level` is that sea's, in millimeters.
+pub type Survey {
+  pub readonly year: Size,
+  pub readonly level: Int,
+  pub readonly height: Quarters,
+  pub readonly ice: Quarters,
+  pub readonly depth: Quarters,
+  pub readonly is_ocean: Mask,
+  pub readonly greenery: List<u8>,
+  pub readonly mantle: Mantle,
+  pub readonly chill: F32,
+}
+
+pub fn Survey.of(earth: Earth, chill: F32) -> Survey {
+  // Even a millimeter of ice or water is enough to keep a cell from counting as dry.
+  claim every cell: Cell {
+    result.is_dry(cell) == (earth.water.ice[cell] == 0 and earth.water.depth[cell] == 0)
+  }
+
+  level = earth.water.level
+  Survey {
+    year: earth.year,
+    level,
+    height: List.filled_by(cell_count, cell => i16((earth.ground[cell] - level) / quarter)),
+    ice: List.filled_by(cell_count, cell => rounded_up(earth.water.ice[cell])),
+    depth: List.filled_by(cell_count, cell => rounded_up(earth.water.depth[cell])),
+    is_ocean: List.filled_by(cell_count, cell => earth.is_sea(cell)),
+    greenery: earth.greenery,
+    mantle: earth.mantle,
+    chill,
+  }
+}
+
+fn rounded_up(depth: water.Depth) -> i16 { i16((Int(depth) + quarter - 1) / quarter) }
+
+pub fn Survey.is_dry(self, cell: Cell) -> Bool { @ice[cell] == 0 and @depth[cell] == 0 }
+
+pub fn Survey.cover(self, cell: Cell) -> Cover {
+  claim (result == :land) == @is_dry(cell)
+
+  if @depth[cell] != 0 {
+    return if @is_ocean[cell] { :sea } else { :lake }
+  }
+
+  if @ice[cell] != 0 { :ice } else { :land }
+}
+
+pub fn Survey.dry_land(self) -> Mask {
+  claim every cell: Cell { result[cell] == @is_dry(cell) }
+
+  List.filled_by(cell_count, cell => @is_dry(cell))
+}
+
+// A shortest way to walk from one cell to the other, if they're joined by land.
+pub fn Survey.route(self, from: Cell, to: Cell) -> List<Cell>? {
+  claim (result is not none) == are_joined(@dry_land(), from, to)
+  claim if result is some(path) { is_path(@dry_land(), path, from, to) }
+
+  Flood(@dry_land(), to).path_from(from)
+}
