@@ -25,6 +25,10 @@ const patches: List<Patch> = [
   patch(136, 50, 44, 34, -58),
   patch(104, 86, 26, 14, -45),
 
+  // Two troughs pinch the shelf between the lands, so that it comes up as a bridge.
+  patch(152, 24, 17, 17, -215, turn: 0.4),
+  patch(160, 76, 44, 9, -215, turn: 0.05),
+
   // The western continent, with a low plain in its middle and a firth that reaches toward it.
   patch(68, 46, 55, 32, 260, turn: -0.12),
   patch(110, 55, 17, 11, 110, turn: 0.3),
@@ -42,7 +46,7 @@ const patches: List<Patch> = [
   // The eastern land, and a bank in the strait.
   patch(186, 42, 19, 30, 200, turn: 0.15),
   patch(172, 60, 15, 9, 100, turn: -0.4),
-  patch(143, 42, 12, 7, 8, turn: -0.5),
+  patch(141, 45, 10, 6, 8, turn: -0.5),
 
   // A chain of islands, each behind a deeper channel, and one that the deep ocean surrounds.
   patch(121, 89, 8, 5, 90, turn: 0.5),

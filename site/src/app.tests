@@ -1,0 +1,41 @@
+import test_tabs { open_tab, wait }
+import ./viewer { look, map_color, open_world, seen_at }
+
+with test_tabs
+
+test "the first screen has ice, woods, a dry basin, and a sea that's paler where it's shallow" {
+  set_time_limit(120s)
+  tab = open_world()
+  expect seen_at(tab, 60.0, 32.0) == :ice
+  expect seen_at(tab, 36.0, 92.0) == :plants
+  expect seen_at(tab, 50.0, 81.0) == :bare
+  expect seen_at(tab, 145.0, 57.0) == :water and seen_at(tab, 120.0, 5.0) == :water
+  expect map_color(tab, 145.0, 57.0).g > map_color(tab, 120.0, 5.0).g + 50
+}
+
+test "an ice age drains the strait, and its thaw floods the hollow" {
+  set_time_limit(180s)
+  tab = open_world()
+  wait(24s)
+  look(tab)
+  expect seen_at(tab, 70.0, 42.0) == :ice and seen_at(tab, 145.0, 55.0) == :plants
+
+  wait(11s)
+  look(tab)
+  expect seen_at(tab, 70.0, 42.0) == :water and seen_at(tab, 145.0, 55.0) == :water
+}
+
+test "the map comes back after the GPU is lost" {
+  set_time_limit(120s)
+  tab = open_world()
+  tab.lose_gpu(missing_for: 1s)
+  wait(1s)
+  tab.set_gpu_drawing(true)
+  wait(2s)
+  expect seen_at(tab, 60.0, 32.0) == :ice and seen_at(tab, 145.0, 57.0) == :water
+}
+
+test "a browser with no GPU is told so" {
+  tab = open_tab("/")
+  expect tab.is_visible("This page needs WebGPU.")
+}

@@ -1,0 +1,140 @@
+// A survey as textures, with a pixel for each cell, and the means to read them between the cells.
+import gpu
+import graphics { Texture }
+import shading { Rgba, Vec2, clamp, floor, ln, rgba, sqrt, vec2 }
+import ../rules/grid { Cell, neighbor }
+import ../rules/survey { Survey }
+
+pub const map_size = vec2(grid.width, grid.height)
+
+// What's at one place on the map. `land` is above 0 out of the water and below 0 in it, and
+// `ice_edge` is above 0 on ice that rests on the ground. Heights are in meters, and slopes in
+// meters a cell.
+pub data Spot {
+  land: F32,
+  ice_edge: F32,
+  height: F32,
+  ice: F32,
+  ice_slope: Vec2,
+  depth: F32,
+  greenery: F32,
+  lake: F32,
+}
+
+// The channels of `edges` are land, ice_edge, height and ice. Those of `surface` are ice_slope,
+// depth and greenery, where the greenery of a lake is -1.
+pub type Fields { edges: Texture, surface: Texture }
+
+pub fn Fields.new() -> Fields {
+  Fields {
+    edges: graphics.create_writable_texture(grid.width, grid.height),
+    surface: graphics.create_writable_texture(grid.width, grid.height),
+  }
+}
+
+// A survey's cells on the GPU.
+type Cells { heights: gpu.Buffer<i16>, ices: gpu.Buffer<i16>, depths: gpu.Buffer<i16> }
+
+fn Cells.height(self, cell: Cell) -> F32 { F32(@heights.items()[cell]) / 4 }
+fn Cells.ice(self, cell: Cell) -> F32 { F32(@ices.items()[cell]) / 4 }
+fn Cells.depth(self, cell: Cell) -> F32 { F32(@depths.items()[cell]) / 4 }
+
+pub fn Fields.load(self, survey: Survey) {
+  cells = Cells {
+    heights: gpu.Buffer.of(survey.height),
+    ices: gpu.Buffer.of(survey.ice),
+    depths: gpu.Buffer.of(survey.depth),
+  }
+
+  (greenery, is_ocean) = (gpu.Buffer.of(survey.greenery), gpu.Buffer.of(survey.is_ocean))
+  @edges.fill((x, y) => {
+    cell = grid.cell_at(x, y)
+    rgba(cells.land(cell), cells.ice_edge(cell), cells.height(cell), cells.ice(cell))
+  })
+
+  @surface.fill((x, y) => {
+    cell = grid.cell_at(x, y)
+    is_lake = cells.depth(cell) > 0 and not is_ocean.items()[cell]
+    slope = cells.ice_slope(cell)
+    green = if is_lake { -1 } else { F32(greenery.items()[cell]) / 255 }
+    rgba(slope.x, slope.y, cells.depth(cell), green)
+  })
+}
+
+// The sign comes from the rules, and the size only says where between two cells the shore lies.
+fn Cells.land(self, cell: Cell) -> F32 {
+  if @depth(cell) > 0 { return -softened(@depth(cell) + @ice(cell)) }
+  if @height(cell) >= 0 { return softened(@height(cell)) }
+
+  // The sea is drawn on under the front of the ice, so that no false beach shows between them.
+  var is_ice_front = false
+  for side in 0..4 {
+    is_ice_front = is_ice_front or @depth(neighbor(cell, side)) > 0
+  }
+
+  if is_ice_front and @ice(cell) > 0 { -softened(-@height(cell)) } else { softened(3) }
+}
+
+// Keeps a cliff from crowding the cell beside it out of the picture.
+fn softened(meters: F32) -> F32 { ln(1.02 + meters / 40) }
+
+fn Cells.ice_edge(self, cell: Cell) -> F32 {
+  is_grounded = @ice(cell) > 0 and @depth(cell) == 0
+  if is_grounded { 0.05 + min(sqrt(@ice(cell)) / 22, 1) } else { -0.3 }
+}
+
+fn Cells.top(self, cell: Cell) -> F32 { @height(cell) + @ice(cell) + @depth(cell) }
+
+fn Cells.ice_slope(self, cell: Cell) -> Vec2 {
+  across = @top(neighbor(cell, 1)) - @top(neighbor(cell, 0))
+  down = @top(neighbor(cell, 3)) - @top(neighbor(cell, 2))
+  vec2(across, down) / 2
+}
+
+pub fn Fields.spot(self, at: Vec2) -> Spot {
+  (edges, surface) = (smooth_sample(@edges, at), @surface.sample(at / map_size))
+  Spot {
+    land: edges.r,
+    ice_edge: edges.g,
+    height: edges.b,
+    ice: edges.a,
+    ice_slope: surface.rg(),
+    depth: surface.b,
+    greenery: max(surface.a, 0),
+    lake: max(-surface.a, 0),
+  }
+}
+
+// Reads a texture of cells along a curve that passes through each cell's own value. It never goes
+// beyond the four nearest cells, so it can't invent an island or a pond.
+pub fn smooth_sample(texture: Texture, at: Vec2) -> Rgba {
+  corner = (at - 0.5).map(floor)
+  share = at - 0.5 - corner
+  (x, y) = (corner.x.to_int_clamped(-9, 999), corner.y.to_int_clamped(-9, 999))
+  curve(
+    along_row(texture, x, y - 1, share.x),
+    along_row(texture, x, y, share.x),
+    along_row(texture, x, y + 1, share.x),
+    along_row(texture, x, y + 2, share.x),
+    share.y,
+  )
+}
+
+fn along_row(texture: Texture, x: Int, y: Int, share: F32) -> Rgba {
+  (before, after) = (texture.load(x -% 1, y), texture.load(x +% 2, y))
+  curve(before, texture.load(x, y), texture.load(x +% 1, y), after, share)
+}
+
+// A Catmull-Rom curve from b to c, which is kept between them.
+fn curve(a: Rgba, b: Rgba, c: Rgba, d: Rgba, t: F32) -> Rgba {
+  bend = a * 2 - b * 5 + c * 4 - d + ((b - c) * 3 + d - a) * t
+  free = b + (c - a + bend * t) * (t / 2)
+  rgba(
+    between(free.r, b.r, c.r),
+    between(free.g, b.g, c.g),
+    between(free.b, b.b, c.b),
+    between(free.a, b.a, c.a),
+  )
+}
+
+fn between(x: F32, a: F32, b: F32) -> F32 { clamp(x, min(a, b), max(a, b)) }

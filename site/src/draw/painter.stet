@@ -1,0 +1,24 @@
+// Holds what's kept on the GPU, and draws each frame.
+import browser
+import graphics { Frame }
+import shading { vec2 }
+import ../rules/survey { Survey }
+import ./fields { Fields }
+import ./map
+import ./relief { Relief }
+import ./terrain { open_sea }
+
+pub type Painter { fields: Fields, relief: Relief }
+
+pub fn Painter.new() -> Painter { Painter { fields: Fields(), relief: Relief() } }
+
+pub fn Painter.draw(self, canvas: HTMLCanvasElement, survey: Survey, time: F32) {
+  graphics.resize_to_display(canvas)
+  @fields.load(survey)
+  frame = Frame.new(canvas)
+  camera = map.camera_for(vec2(F32(frame.width), F32(frame.height)))
+  frame.render_to_screen(open_sea, (edit pass) => {
+    pass.camera = camera
+    map.draw_ground(edit pass, @fields, @relief, survey.chill, time)
+  })
+}

@@ -1,0 +1,29 @@
+// Everything that goes on in the world, with no page and no drawing.
+import ./climate { Climate, Mode }
+import ./earth { Dab, Earth, years_per_step }
+import ./geography
+import ./survey { Survey }
+
+// `now` is a survey of the earth as it is.
+pub type World {
+  pub readonly earth: Earth,
+  pub readonly climate: Climate,
+  pub readonly now: Survey,
+}
+
+// The first ice age has just begun, so that there's something to watch.
+pub fn World.new() -> World {
+  (earth, climate) = (Earth(geography.bedrock()), Climate())
+  var world = World { now: Survey.of(earth, climate.chill), earth, climate }
+  world.advance(50)
+  world
+}
+
+pub fn World.advance(edit self, steps: Size) {
+  for _ in 0..steps {
+    @climate.pass(years_per_step)
+    @earth.step(@climate)
+  }
+
+  @now = Survey.of(@earth, @climate.chill)
+}
