@@ -1,5 +1,5 @@
 import test_tabs { open_tab, wait }
-import ./viewer { look, map_color, open_world, seen_at }
+import ./viewer { hold_at, look, map_color, number_in, open_world, seen_at, text_of }
 
 with test_tabs
 
@@ -38,4 +38,39 @@ test "the map comes back after the GPU is lost" {
 test "a browser with no GPU is told so" {
   tab = open_tab("/")
   expect tab.is_visible("This page needs WebGPU.")
+}
+
+test "the brush piles ice where it's held, out of the sea, and melts it again" {
+  set_time_limit(120s)
+  tab = open_world()
+  tab.click("Pause")
+  wait(250ms)
+  (level, ice) = (number_in(tab, "#sea-level"), number_in(tab, "#ice"))
+  hold_at(tab, 186.0, 40.0, 2s)
+  look(tab)
+  expect seen_at(tab, 184.0, 50.0) == :ice and seen_at(tab, 180.0, 62.0) == :plants
+  expect number_in(tab, "#sea-level") < level - 15 and number_in(tab, "#ice") > ice + 150_000
+  expect tab.attribute("Still", "aria-pressed") == "true"
+
+  tab.click("Melt")
+  hold_at(tab, 186.0, 40.0, 2s)
+  look(tab)
+  expect seen_at(tab, 184.0, 50.0) == :plants
+  expect (number_in(tab, "#sea-level") - level).abs() <= 1
+}
+
+test "time passes at the chosen pace, and a warm climate leaves a hollow but no ice" {
+  set_time_limit(120s)
+  tab = open_tab("/")
+  tab.set_frame_rate(4)
+  wait(4s)
+  tab.click("Pause")
+  wait(2s)
+  expect text_of(tab, "#year") == "Year 3,000"
+
+  tab.click("Warm")
+  tab.click("Fast")
+  wait(2s)
+  expect text_of(tab, "#year") == "Year 6,000" and text_of(tab, "#ice") == "0 km³"
+  expect number_in(tab, "#hollow") < -20 and number_in(tab, "#bulge") > 0
 }

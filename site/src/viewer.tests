@@ -34,6 +34,26 @@ pub fn map_color(tab: BrowserTab, x: F64, y: F64) -> TestColor {
   tab.color_at(css("#map"), left, top)
 }
 
+pub fn point_to(tab: BrowserTab, x: F64, y: F64) {
+  scale = tab.bounding_box(css(".sheet")).width / F64(grid.width)
+  tab.point_at(css(".sheet"), x * scale, y * scale)
+}
+
+pub fn hold_at(tab: BrowserTab, x: F64, y: F64, time: Duration) {
+  point_to(tab, x, y)
+  tab.pointer_down()
+  wait(time)
+  tab.pointer_up()
+}
+
+pub fn text_of(tab: BrowserTab, selector: Str) -> Text { tab.texts(css(selector)).join(" | ") }
+
+// The number in a figure such as "−1,200 m".
+pub fn number_in(tab: BrowserTab, selector: Str) -> Int {
+  plain = text_of(tab, selector).replace("−", "-").replace(",", "")
+  plain.cut(' ').0.to_int() else panic("it's no number")
+}
+
 pub type Look = ice | water | plants | bare | other
 
 // What a person would take a color on the map for.

@@ -8,17 +8,20 @@ import ./map
 import ./relief { Relief }
 import ./terrain { open_sea }
 
+// What one frame shows. `time` is in seconds, and only moves the waves and the like.
+pub data Scene { survey: read Survey, time: F32 }
+
 pub type Painter { fields: Fields, relief: Relief }
 
 pub fn Painter.new() -> Painter { Painter { fields: Fields(), relief: Relief() } }
 
-pub fn Painter.draw(self, canvas: HTMLCanvasElement, survey: Survey, time: F32) {
+pub fn Painter.draw(self, canvas: HTMLCanvasElement, scene: Scene) {
   graphics.resize_to_display(canvas)
-  @fields.load(survey)
+  @fields.load(scene.survey)
   frame = Frame.new(canvas)
   camera = map.camera_for(vec2(F32(frame.width), F32(frame.height)))
   frame.render_to_screen(open_sea, (edit pass) => {
     pass.camera = camera
-    map.draw_ground(edit pass, @fields, @relief, survey.chill, time)
+    map.draw_ground(edit pass, @fields, @relief, scene.survey.chill, scene.time)
   })
 }

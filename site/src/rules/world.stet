@@ -27,3 +27,10 @@ pub fn World.advance(edit self, steps: Size) {
 
   @now = Survey.of(@earth, @climate.chill)
 }
+
+pub fn World.choose(edit self, mode: Mode) { @climate.choose(mode) }
+
+pub fn World.paint(edit self, dab: Dab) {
+  @earth.paint(dab)
+  @now = Survey.of(@earth, @climate.chill)
+}

@@ -1,0 +1,55 @@
+// Follows the pointer over the map, and turns a press into dabs of ice.
+import shading { Vec2, vec2 }
+import ../draw/fields { map_size }
+import ../rules/earth { Dab }
+import ../rules/geography
+import ../rules/grid { meter }
+import ./controls { Tool }
+
+// How many meters of ice the middle of the brush adds in a second. It melts twice as fast.
+const meters_per_second = 1300.0
+
+// The shortest press counts as this long, so that a quick click leaves a mark.
+const shortest_seconds = 0.08
+
+// Where the pointer is on the map, in cells, and the tool that it's holding down.
+pub var hover: Vec2? = none
+pub var held: Tool? = none
+
+// A press that hasn't been painted yet, which may be over before the next frame.
+var fresh_press: (Vec2, Tool)? = none
+
+// The event has to be from an element that covers the map exactly.
+pub fn place_of(event: PointerEvent) -> Vec2 {
+  vec2(F32(event.x / max(event.width, 1.0)), F32(event.y / max(event.height, 1.0))) * map_size
+}
+
+// Shift or the right button always melts.
+pub fn press(event: PointerEvent) {
+  chosen = if event.shift or event.button == 2 { Tool.melt } else { controls.tool }
+  @hover = place_of(event)
+  @held = chosen
+  @fresh_press = (place_of(event), chosen)
+  controls.take_over()
+}
+
+pub fn move(event: PointerEvent) { @hover = place_of(event) }
+
+pub fn release() { @held = none }
+
+pub fn leave() { (@hover, @held) = (none, none) }
+
+// What the brush has painted in a frame that lasted this long.
+pub fn next_dab(seconds: F64) -> Dab? {
+  if @fresh_press.take() is some((at, chosen)) {
+    return dab(at, chosen, max(seconds, shortest_seconds))
+  }
+
+  dab(try @hover, try @held, seconds)
+}
+
+fn dab(at: Vec2, chosen: Tool, seconds: F64) -> Dab {
+  amount = (seconds * meters_per_second * F64(meter)).to_int_clamped(0, 1000 * meter)
+  depth = if chosen == :freeze { amount } else { -2 * amount }
+  Dab { middle: geography.cell_of(at), radius: controls.radius, depth }
+}

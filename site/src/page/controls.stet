@@ -1,0 +1,91 @@
+// What the viewer has chosen, and the controls that choose it.
+import icons { Icon }
+import widgets/toasts
+import ../rules/climate { Mode }
+
+pub table Tool | label: Str {
+  freeze       | "Add ice"
+  melt         | "Melt"
+}
+
+pub table Pace | label: Str | steps_per_second: F64 {
+  paused       | "Pause"    | 0.0
+  steady       | "Play"     | 25.0
+  fast         | "Fast"     | 75.0
+}
+
+pub type Radius = Int where 4 <= it <= 32
+
+pub var tool = Tool.freeze
+pub var radius: Radius = 16
+pub var mode = Mode.cycle
+pub var pace = Pace.steady
+
+// The cycle would soon bury or melt whatever is painted, so it gives way to the viewer.
+pub fn take_over() {
+  if @mode != :cycle { return }
+  @mode = :still
+  toasts.show("The climate is holding still for you. Choose Warm to melt the ice.")
+}
+
+table mode_label(choice: Mode) -> Str {
+  :cycle => "Cycle"
+  :cold  => "Cold"
+  :still => "Still"
+  :warm  => "Warm"
+}
+
+table mode_tip(choice: Mode) -> Str {
+  :cycle => "Ice ages come and go"
+  :cold  => "Snow keeps falling"
+  :still => "Only you add or melt ice"
+  :warm  => "All the ice melts"
+}
+
+pub view Controls() {
+  <fieldset>
+    <legend>"Drag on the map to"</legend>
+    <div class="segmented">
+      for choice in Tool.all {
+        <button aria-pressed={@tool == choice} on.click={@tool = choice}>
+          <Icon name={if choice == :freeze { icons.snowflake } else { icons.flame }}/>
+          {choice.label}
+        </button>
+      }
+    </div>
+    <label class="slider">
+      "Brush" <input type="range" min="4" max="32" value={edit @radius}/>
+    </label>
+  </fieldset>
+  <fieldset>
+    <legend>"Climate"</legend>
+    <div class="segmented">
+      for choice in Mode.all {
+        <button
+          aria-pressed={@mode == choice}
+          data-tip={mode_tip(choice)}
+          on.click={@mode = choice}
+        >
+          {mode_label(choice)}
+        </button>
+      }
+    </div>
+  </fieldset>
+  <fieldset>
+    <legend>"Time"</legend>
+    <div class="segmented">
+      for choice in Pace.all {
+        <button aria-pressed={@pace == choice} on.click={@pace = choice}>
+          <Icon
+            name={match choice {
+              :paused => icons.pause
+              :steady => icons.play
+              :fast => icons.fast_forward
+            }}
+          />
+          {choice.label}
+        </button>
+      }
+    </div>
+  </fieldset>
+}

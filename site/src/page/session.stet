@@ -1,0 +1,53 @@
+// Runs the world by the viewer's choices, and draws it on each frame.
+import browser
+import gpu
+import ../draw/painter { Painter, Scene }
+import ../rules/figures { Figures }
+import ../rules/world { World }
+import ./brush
+import ./controls
+
+pub var has_gpu: Bool? = none
+pub var figures = Figures {}
+var map_canvas: HTMLCanvasElement? = none
+
+pub fn show_map_on(canvas: HTMLCanvasElement) { @map_canvas = canvas }
+
+// A browser may take its GPU away, as after a long sleep, and then have none for a while.
+task find_gpu {
+  loop {
+    @has_gpu = await gpu.start()
+    if @has_gpu == true {
+      await gpu.lost()
+      @has_gpu = none
+    }
+
+    await sleep(2s)
+  }
+}
+
+// The world is on the CPU, so it outlasts the GPU. Only the painter has to be made again.
+task play {
+  var world = World(), painter: Painter? = none
+  var last_frame = await Window.next_frame(), steps_due = 0.0
+  loop {
+    now = await Window.next_frame()
+
+    // A hidden tab gets no frames, so the gap is limited.
+    seconds = min(now - last_frame, 250.0) / 1000.0
+    last_frame = now
+    steps_due += seconds * controls.pace.steps_per_second
+    steps = steps_due.floor().to_int_clamped(0, 100)
+    steps_due -= F64(steps)
+
+    world.choose(controls.mode)
+    if brush.next_dab(seconds) is some(dab) { world.paint(dab) }
+    if steps > 0 { world.advance(steps) }
+    @figures = Figures.of(world.now)
+
+    if @has_gpu != true { painter = none } else if painter is none { painter = Painter() }
+    if painter is some(ready) and @map_canvas is some(canvas) {
+      ready.draw(canvas, Scene { survey: world.now, time: F32(now / 1000.0 % 3600.0) })
+    }
+  }
+}
