@@ -3,6 +3,7 @@ import browser
 import gpu
 import ../draw/painter { Painter, Scene }
 import ../rules/figures { Figures }
+import ../rules/grid
 import ../rules/world { World }
 import ./brush
 import ./controls
@@ -28,7 +29,7 @@ task find_gpu {
 
 // The world is on the CPU, so it outlasts the GPU. Only the painter has to be made again.
 task play {
-  var world = World(), painter: Painter? = none
+  var world = World(grid.cell_at(116, 54), grid.cell_at(170, 64)), painter: Painter? = none
   var last_frame = await Window.next_frame(), steps_due = 0.0
   loop {
     now = await Window.next_frame()

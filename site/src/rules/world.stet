@@ -2,6 +2,8 @@
 import ./climate { Climate, Mode }
 import ./earth { Dab, Earth, years_per_step }
 import ./geography
+import ./grid { Cell }
+import ./history { History, years_apart }
 import ./survey { Survey }
 
 // `now` is a survey of the earth as it is.
@@ -9,12 +11,20 @@ pub type World {
   pub readonly earth: Earth,
   pub readonly climate: Climate,
   pub readonly now: Survey,
+  pub readonly history: History,
 }
 
 // The first ice age has just begun, so that there's something to watch.
-pub fn World.new() -> World {
+pub fn World.new(from: Cell, to: Cell) -> World {
   (earth, climate) = (Earth(geography.bedrock()), Climate())
-  var world = World { now: Survey.of(earth, climate.chill), earth, climate }
+  var world = World {
+    now: Survey.of(earth, climate.chill),
+    earth,
+    climate,
+    history: History(from, to),
+  }
+
+  world.history.keep(world.now)
   world.advance(50)
   world
 }
@@ -23,6 +33,7 @@ pub fn World.advance(edit self, steps: Size) {
   for _ in 0..steps {
     @climate.pass(years_per_step)
     @earth.step(@climate)
+    if @earth.year % years_apart == 0 { @history.keep(Survey.of(@earth, @climate.chill)) }
   }
 
   @now = Survey.of(@earth, @climate.chill)
@@ -33,4 +44,10 @@ pub fn World.choose(edit self, mode: Mode) { @climate.choose(mode) }
 pub fn World.paint(edit self, dab: Dab) {
   @earth.paint(dab)
   @now = Survey.of(@earth, @climate.chill)
+}
+
+// Asks when these two places were joined. The history answers a little more at each call.
+pub fn World.study(edit self, from: Cell, to: Cell) {
+  @history.choose_places(from, to)
+  @history.search(16)
 }

@@ -1,0 +1,114 @@
+// Surveys of the past, and whether two chosen places were joined by land in each.
+import ./grid { Cell }
+import ./paths { are_joined }
+import ./survey { Survey }
+
+pub const years_apart = 300
+pub const years_kept = 60_000
+
+// `is_joined` is none until the survey has been searched for a route between the chosen places.
+pub type Record { pub readonly survey: Survey, pub readonly is_joined: Bool? }
+
+pub type History {
+  pub readonly records: List<Record> = [],
+  pub readonly from: Cell,
+  pub readonly to: Cell,
+}
+  claim every later in 0..@records.size {
+    every earlier in 0..later { @records[earlier].survey.year < @records[later].survey.year }
+  }
+  // No answer is wrong, or left over from places that were chosen before.
+  claim every record in @records {
+    if record.is_joined is some(answer) {
+      answer == are_joined(record.survey.dry_land(), @from, @to)
+    }
+  }
+
+pub fn History.new(from: Cell, to: Cell) -> History { History { from, to } }
+
+// Adds a survey, unless it's no later than the last, and forgets the oldest if there are too many.
+pub fn History.keep(edit self, take survey: Survey) {
+  if @records.last() is some(last) and last.survey.year >= survey.year { return }
+  if @records.size > years_kept / years_apart { _ = @records.remove(0) }
+  is_joined = survey.route(@from, @to) is not none
+  @records.push(Record { survey, is_joined })
+}
+
+pub fn History.choose_places(edit self, from: Cell, to: Cell) {
+  claim @from == from and @to == to
+
+  if (from, to) == (@from, @to) { return }
+  for k in 0..@records.size { @records[k].is_joined = none }
+  (@from, @to) = (from, to)
+}
+
+// Searching all of history would stall the page, so each call does at most this many surveys,
+// starting from the latest.
+pub fn History.search(edit self, most: Size) {
+  for _ in 0..most {
+    k = @records.find_last_where(record => record.is_joined is none) else return
+    @records[k].is_joined = @records[k].survey.route(@from, @to) is not none
+  }
+}
+
+// The last survey that's no later than this year.
+pub fn History.survey_at(self, year: Int) -> read Survey? {
+  (try @records.last_where(record => record.survey.year <= year)).survey
+}
+
+// The years of the first and last surveys in a run.
+pub data Span { first: Int, last: Int }
+
+pub spec fn is_spanned(spans: [Span], year: Int) -> Bool {
+  any k in 0..spans.size { spans[k].first <= year <= spans[k].last }
+}
+
+// The times when the places are known to have been joined, oldest first.
+pub fn History.bridges(self) -> List<Span> {
+  // A bridge is reported only if there was a dry path at every survey in it.
+  claim every span in result {
+    every record in @records {
+      if span.first <= record.survey.year <= span.last {
+        are_joined(record.survey.dry_land(), @from, @to)
+      }
+    }
+  }
+
+  // Each survey in which a path has been found is part of a bridge.
+  claim every record in @records {
+    if record.is_joined == true { is_spanned(result, record.survey.year) }
+  }
+
+  var spans = List<Span>()
+  for k, record in @records {
+    invariant every span in spans { span.first <= span.last }
+    invariant every earlier in 0..k {
+      if @records[earlier].is_joined == true { is_spanned(spans, @records[earlier].survey.year) }
+    }
+
+    if record.is_joined != true { continue }
+    year = record.survey.year
+    if k > 0 and spans.last() is some(last) and last.last == @records[k - 1].survey.year {
+      spec before = spans
+      spans[spans.size - 1].last = year
+      proof widening_loses_no_year(before, spans)
+      prove spans[spans.size - 1].first <= year <= spans[spans.size - 1].last
+      prove is_spanned(spans, year)
+    } else {
+      spans.push(Span { first: year, last: year })
+    }
+  }
+
+  spans
+}
+
+proof fn widening_loses_no_year(narrow: [Span], wide: [Span]) {
+  require narrow.size == wide.size
+  require every k in 0..narrow.size {
+    wide[k].first == narrow[k].first and wide[k].last >= narrow[k].last
+  }
+
+  claim every year: Int {
+    if is_spanned(narrow, year) { is_spanned(wide, year) }
+  }
+}
