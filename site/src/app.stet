@@ -4,6 +4,7 @@ import widgets/tooltips
 import ./page/chart { Chart }
 import ./page/controls { Controls }
 import ./page/readout { Readout }
+import ./page/timeline { Timeline }
 
 view Page() {
   <main class="dark">
@@ -14,6 +15,7 @@ view Page() {
       </p>
     </header>
     <Chart/>
+    <Timeline/>
     <aside>
       <Readout/>
       <Controls/>

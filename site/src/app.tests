@@ -1,5 +1,5 @@
 import test_tabs { open_tab, wait }
-import ./viewer { hold_at, look, map_color, number_in, open_world, seen_at, text_of }
+import ./viewer { drag_pin, hold_at, look, map_color, number_in, open_world, seen_at, text_of }
 
 with test_tabs
 
@@ -73,4 +73,24 @@ test "time passes at the chosen pace, and a warm climate leaves a hollow but no 
   wait(2s)
   expect text_of(tab, "#year") == "Year 6,000" and text_of(tab, "#ice") == "0 km³"
   expect number_in(tab, "#hollow") < -20 and number_in(tab, "#bulge") > 0
+}
+
+test "the pins can be moved anywhere, and a dry path between them is drawn in gold" {
+  set_time_limit(120s)
+  tab = open_world()
+  tab.click("Pause")
+  expect text_of(tab, "#verdict") == "There's no dry path from A to B"
+
+  drag_pin(tab, "B", 76.5, 54.5)
+  look(tab)
+  expect text_of(tab, "#verdict") == "A and B are joined by land, 600 km apart on foot"
+  dot = map_color(tab, 96.5, 54.5)
+  expect dot.r > 230 and dot.g > 180 and dot.b < 120
+  expect tab.attribute("Cycle", "aria-pressed") == "true"
+
+  drag_pin(tab, "B", 60.5, 32.5)
+  expect text_of(tab, "#verdict") == "B is under the ice"
+  for _ in 0..9 { tab.press_in("Place A", "right") }
+  wait(250ms)
+  expect text_of(tab, "#verdict") == "A is under the sea"
 }

@@ -46,6 +46,14 @@ pub fn hold_at(tab: BrowserTab, x: F64, y: F64, time: Duration) {
   tab.pointer_up()
 }
 
+pub fn drag_pin(tab: BrowserTab, letter: Str, x: F64, y: F64) {
+  tab.hover("Place {letter}")
+  tab.pointer_down()
+  point_to(tab, x, y)
+  tab.pointer_up()
+  wait(250ms)
+}
+
 pub fn text_of(tab: BrowserTab, selector: Str) -> Text { tab.texts(css(selector)).join(" | ") }
 
 // The number in a figure such as "−1,200 m".

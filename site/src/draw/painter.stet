@@ -1,15 +1,16 @@
 // Holds what's kept on the GPU, and draws each frame.
 import browser
 import graphics { Frame }
-import shading { vec2 }
+import shading { Vec2, vec2 }
 import ../rules/survey { Survey }
 import ./fields { Fields }
 import ./map
 import ./relief { Relief }
 import ./terrain { open_sea }
+import ./trail
 
 // What one frame shows. `time` is in seconds, and only moves the waves and the like.
-pub data Scene { survey: read Survey, time: F32 }
+pub data Scene { survey: read Survey, trail: List<Vec2>, time: F32 }
 
 pub type Painter { fields: Fields, relief: Relief }
 
@@ -23,5 +24,6 @@ pub fn Painter.draw(self, canvas: HTMLCanvasElement, scene: Scene) {
   frame.render_to_screen(open_sea, (edit pass) => {
     pass.camera = camera
     map.draw_ground(edit pass, @fields, @relief, scene.survey.chill, scene.time)
+    trail.draw(edit pass, scene.trail, scene.time)
   })
 }

@@ -4,10 +4,16 @@ import shading { Vec2 }
 import ../rules/grid
 import ./brush
 import ./controls
+import ./pins { Pins }
 import ./session
 
 pub fn percent_across(x: F32) -> F32 { x * 100 / grid.width }
 pub fn percent_down(y: F32) -> F32 { y * 100 / grid.height }
+
+fn follow(event: PointerEvent) {
+  brush.move(event)
+  if pins.dragged is some(end) { pins.move(end, brush.place_of(event)) }
+}
 
 pub view Chart() {
   <section class="chart" aria-label="Map">
@@ -19,14 +25,21 @@ pub view Chart() {
     ></canvas>
     <div
       class="sheet"
-      on.pointerdown={brush.press(event)}
-      on.pointermove={brush.move(event)}
-      on.pointerup={brush.release()}
-      on.pointercancel={brush.leave()}
+      on.pointerdown={if pins.dragged is none { brush.press(event) }}
+      on.pointermove={follow(event)}
+      on.pointerup={
+        brush.release()
+        pins.release()
+      }
+      on.pointercancel={
+        brush.leave()
+        pins.release()
+      }
       on.pointerleave={brush.leave()}
       on.contextmenu.prevent={}
     >
-      if brush.hover is some(at) { <Ring at={at}/> }
+      if brush.hover is some(at) and pins.dragged is none { <Ring at={at}/> }
+      <Pins/>
     </div>
     <p class="year" id="year">"Year {(session.figures.year / 100 * 100).with_commas()}"</p>
     if session.has_gpu == false { <p class="no-gpu" role="alert">"This page needs WebGPU."</p> }

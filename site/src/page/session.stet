@@ -2,14 +2,16 @@
 import browser
 import gpu
 import ../draw/painter { Painter, Scene }
+import ../rules/crossing { Crossing }
 import ../rules/figures { Figures }
-import ../rules/grid
 import ../rules/world { World }
 import ./brush
 import ./controls
+import ./pins
 
 pub var has_gpu: Bool? = none
 pub var figures = Figures {}
+pub var crossing: Crossing = :parted
 var map_canvas: HTMLCanvasElement? = none
 
 pub fn show_map_on(canvas: HTMLCanvasElement) { @map_canvas = canvas }
@@ -29,7 +31,7 @@ task find_gpu {
 
 // The world is on the CPU, so it outlasts the GPU. Only the painter has to be made again.
 task play {
-  var world = World(grid.cell_at(116, 54), grid.cell_at(170, 64)), painter: Painter? = none
+  var world = World(pins.from, pins.to), painter: Painter? = none
   var last_frame = await Window.next_frame(), steps_due = 0.0
   loop {
     now = await Window.next_frame()
@@ -45,10 +47,15 @@ task play {
     if brush.next_dab(seconds) is some(dab) { world.paint(dab) }
     if steps > 0 { world.advance(steps) }
     @figures = Figures.of(world.now)
+    @crossing = Crossing.between(world.now, pins.from, pins.to)
 
     if @has_gpu != true { painter = none } else if painter is none { painter = Painter() }
     if painter is some(ready) and @map_canvas is some(canvas) {
-      ready.draw(canvas, Scene { survey: world.now, time: F32(now / 1000.0 % 3600.0) })
+      ready.draw(canvas, Scene {
+        survey: world.now,
+        trail: @crossing.trail(),
+        time: F32(now / 1000.0 % 3600.0),
+      })
     }
   }
 }

@@ -1,0 +1,50 @@
+// The two pins that mark the chosen places.
+import shading { Vec2, vec2 }
+import ../rules/crossing { End }
+import ../rules/geography { cell_of, middle_of }
+import ../rules/grid { Cell, cell_at }
+import ./chart { percent_across, percent_down }
+
+pub var from: Cell = cell_at(116, 54)
+pub var to: Cell = cell_at(170, 64)
+pub var dragged: End? = none
+
+fn place_of(end: End) -> Vec2 {
+  middle_of(if end == :start { @from } else { @to })
+}
+
+pub fn move(end: End, at: Vec2) {
+  if end == :start { @from = cell_of(at) } else { @to = cell_of(at) }
+}
+
+pub fn release() { @dragged = none }
+
+fn nudge(end: End, event: KeyEvent) {
+  step = match event.key {
+    "ArrowLeft" => vec2(-2, 0)
+    "ArrowRight" => vec2(2, 0)
+    "ArrowUp" => vec2(0, -2)
+    "ArrowDown" => vec2(0, 2)
+    else => return
+  }
+
+  event.prevent_default()
+  move(end, place_of(end) + step)
+}
+
+// A press bubbles up to the map's sheet, which follows the pointer from there.
+pub view Pins() {
+  for end in End.all {
+    <button
+      class="pin plain"
+      aria-label="Place {end.letter}"
+      data-tip="Drag to any place, or use the arrow keys"
+      style.left="{percent_across(place_of(end).x)}%"
+      style.top="{percent_down(place_of(end).y)}%"
+      on.pointerdown={@dragged = end}
+      on.keydown={nudge(end, event)}
+    >
+      {end.letter}
+    </button>
+  }
+}
