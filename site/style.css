@@ -54,6 +54,24 @@ canvas { position: absolute; inset: 0; width: 100%; height: 100%; }
 .timeline header { display: flex; align-items: center; gap: 0.2rem 1rem; min-height: 1.9rem; }
 #verdict { margin: 0 auto 0 0; font-weight: 600; font-variant-numeric: tabular-nums; }
 #verdict.joined { color: var(--gold); }
+.key { color: var(--faint); font-size: 0.75rem; white-space: nowrap; }
+.key::before { content: ""; display: inline-block; width: 0.9rem; height: 3px; margin-right: 0.35rem; vertical-align: middle; background: var(--tint); }
+.sea { --tint: #5fb4e0; }
+.hollow { --tint: var(--ember); }
+.bridge { --tint: var(--gold); }
+
+.track { position: relative; display: grid; grid-template-rows: 3.6rem 1.15rem 1.15rem; }
+.track svg { width: 100%; height: 100%; background: #0e2238; }
+.track polygon { fill: #1d5a86; opacity: 0.55; }
+.track polyline { fill: none; stroke: var(--tint); stroke-width: 1.6px; vector-effect: non-scaling-stroke; }
+.bridges { position: relative; margin: 0; padding: 0; list-style: none; background: #142c46; }
+.bridges li { position: absolute; inset-block: 0; min-width: 3px; container-type: inline-size; overflow: hidden; border-radius: 2px; background: var(--gold); color: #3a2605; font-size: 0.72rem; font-weight: 600; line-height: 1.15rem; text-align: center; white-space: nowrap; }
+@container (max-width: 6.2rem) { .bridges span { opacity: 0; } }
+.years { position: relative; overflow: hidden; color: var(--faint); font-size: 0.7rem; }
+.years span { position: absolute; padding-left: 0.25rem; border-left: 1px solid var(--rule); }
+.cursor { position: absolute; top: 0; bottom: 1.15rem; width: 2px; margin-left: -1px; background: var(--ink); }
+.track input { position: absolute; inset: 0 -8px; width: calc(100% + 16px); max-width: none; height: 100%; margin: 0; opacity: 0; cursor: ew-resize; }
+.track:has(input:focus-visible) { outline: 2px solid var(--ice); }
 
 @media (max-width: 760px) {
   main { display: flex; flex-direction: column; height: auto; }

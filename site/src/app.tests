@@ -1,4 +1,5 @@
-import test_tabs { open_tab, wait }
+import test_tabs { BrowserTab, css, open_tab, wait }
+import ./rules/history { Span }
 import ./viewer { drag_pin, hold_at, look, map_color, number_in, open_world, seen_at, text_of }
 
 with test_tabs
@@ -93,4 +94,58 @@ test "the pins can be moved anywhere, and a dry path between them is drawn in go
   for _ in 0..9 { tab.press_in("Place A", "right") }
   wait(250ms)
   expect text_of(tab, "#verdict") == "A is under the sea"
+}
+
+fn only_bridge(tab: BrowserTab) -> Span {
+  [first, "to", last] = text_of(tab, ".bridges li").replace(",", "").split(' ').list()
+    else panic("there isn't just one bridge")
+  Span { first: first.to_int() else panic("no year"), last: last.to_int() else panic("no year") }
+}
+
+fn was_joined(tab: BrowserTab, year: Int) -> Bool {
+  tab.type("Year to look back at", "{year}")
+  wait(250ms)
+  tab.has_text(css("#verdict"), "are joined")
+}
+
+test "the timeline shows when the pins were joined, wherever they're moved afterward" {
+  set_time_limit(180s)
+  tab = open_tab("/")
+  tab.set_frame_rate(4)
+  tab.click("Fast")
+  expect tab.count(css(".bridges li")) == 0
+  wait(12s)
+  tab.click("Pause")
+  expect text_of(tab, "#year") == "Year 19,000"
+  strait = only_bridge(tab)
+  expect 4000 < strait.first < 9000 and 14_000 < strait.last < 17_000
+  years = [strait.first - 300, strait.first, strait.last, strait.last + 300]
+  expect years.map(year => was_joined(tab, year)) == [false, true, true, false]
+
+  // The nearest island was joined sooner, and the farthest never was.
+  drag_pin(tab, "B", 122.0, 88.0)
+  wait(1s)
+  expect only_bridge(tab).first < strait.first
+  drag_pin(tab, "B", 209.0, 95.0)
+  wait(1s)
+  expect tab.count(css(".bridges li")) == 0
+}
+
+test "looking back shows the map and the figures as they were, and time waits" {
+  set_time_limit(180s)
+  tab = open_world()
+  tab.click("Warm")
+  wait(4s)
+  look(tab)
+  expect seen_at(tab, 60.0, 45.0) == :plants and text_of(tab, "#ice") == "0 km³"
+
+  tab.type("Year to look back at", "900")
+  wait(2s)
+  look(tab)
+  expect seen_at(tab, 60.0, 45.0) == :ice and number_in(tab, "#ice") > 50_000
+  expect text_of(tab, "#year") == "Year 900"
+
+  tab.click("Back to the present")
+  wait(250ms)
+  expect text_of(tab, "#year") == "Year 3,600"
 }

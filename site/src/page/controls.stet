@@ -21,8 +21,21 @@ pub var radius: Radius = 16
 pub var mode = Mode.cycle
 pub var pace = Pace.steady
 
+// While the viewer looks at a past year, time waits.
+pub var past_year: Int? = none
+
+pub fn look_back(year: Int?) { @past_year = year }
+
+pub live steps_per_second = if @past_year is none { @pace.steps_per_second } else { 0.0 }
+
+fn set_pace(chosen: Pace) {
+  @pace = chosen
+  if chosen != :paused { @past_year = none }
+}
+
 // The cycle would soon bury or melt whatever is painted, so it gives way to the viewer.
 pub fn take_over() {
+  @past_year = none
   if @mode != :cycle { return }
   @mode = :still
   toasts.show("The climate is holding still for you. Choose Warm to melt the ice.")
@@ -75,7 +88,7 @@ pub view Controls() {
     <legend>"Time"</legend>
     <div class="segmented">
       for choice in Pace.all {
-        <button aria-pressed={@pace == choice} on.click={@pace = choice}>
+        <button aria-pressed={@pace == choice} on.click={set_pace(choice)}>
           <Icon
             name={match choice {
               :paused => icons.pause

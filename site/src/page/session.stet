@@ -4,6 +4,8 @@ import gpu
 import ../draw/painter { Painter, Scene }
 import ../rules/crossing { Crossing }
 import ../rules/figures { Figures }
+import ../rules/history { Span }
+import ../rules/survey { Survey }
 import ../rules/world { World }
 import ./brush
 import ./controls
@@ -12,6 +14,8 @@ import ./pins
 pub var has_gpu: Bool? = none
 pub var figures = Figures {}
 pub var crossing: Crossing = :parted
+pub var past: List<Figures> = []
+pub var bridges: List<Span> = []
 var map_canvas: HTMLCanvasElement? = none
 
 pub fn show_map_on(canvas: HTMLCanvasElement) { @map_canvas = canvas }
@@ -39,23 +43,32 @@ task play {
     // A hidden tab gets no frames, so the gap is limited.
     seconds = min(now - last_frame, 250.0) / 1000.0
     last_frame = now
-    steps_due += seconds * controls.pace.steps_per_second
+    steps_due += seconds * controls.steps_per_second
     steps = steps_due.floor().to_int_clamped(0, 100)
     steps_due -= F64(steps)
 
     world.choose(controls.mode)
     if brush.next_dab(seconds) is some(dab) { world.paint(dab) }
     if steps > 0 { world.advance(steps) }
-    @figures = Figures.of(world.now)
-    @crossing = Crossing.between(world.now, pins.from, pins.to)
+    world.study(pins.from, pins.to)
+    survey = world.survey_at(controls.past_year)
+    report(world, survey)
 
     if @has_gpu != true { painter = none } else if painter is none { painter = Painter() }
     if painter is some(ready) and @map_canvas is some(canvas) {
       ready.draw(canvas, Scene {
-        survey: world.now,
+        survey,
         trail: @crossing.trail(),
         time: F32(now / 1000.0 % 3600.0),
       })
     }
   }
+}
+
+// Tells the rest of the page about the survey that's on show, and about the past.
+fn report(world: World, survey: Survey) {
+  @figures = Figures.of(survey)
+  @crossing = Crossing.between(survey, pins.from, pins.to)
+  @past = world.history.records.map(record => record.figures)
+  @bridges = world.history.bridges()
 }

@@ -1,6 +1,9 @@
-// Says whether the two places are joined.
+// Says whether the two places are joined, and shows when they were.
 import ../rules/crossing { Crossing }
+import ../rules/figures { Figures }
+import ../rules/history
 import ../rules/survey { Cover }
+import ./controls
 import ./session
 
 table cover_name(cover: Cover) -> Str {
@@ -19,10 +22,92 @@ fn verdict(crossing: Crossing) -> Text {
   }
 }
 
+// The years at the two ends of the timeline.
+live first_year = session.past.first()?.year else 0
+live latest_year = session.past.last()?.year else 0
+live last_year = max(@latest_year, @first_year + 18_000)
+live shown_year = controls.past_year else @latest_year
+
+// The present is anywhere from the latest survey on.
+fn slide_to(position: Str) {
+  year = position.to_int() else return
+  controls.look_back(if year < @latest_year { year } else { none })
+}
+
+fn percent_along(year: Int) -> F64 {
+  F64(year - @first_year) * 100.0 / F64(@last_year - @first_year)
+}
+
 pub view Timeline() {
   <section class="timeline" aria-label="Timeline">
     <header>
       <p id="verdict" class.joined={session.crossing is :joined(_)}>{verdict(session.crossing)}</p>
+      if controls.past_year is none {
+        <span class="key sea">"Sea level"</span>
+        <span class="key hollow">"Hollow"</span>
+        <span class="key bridge">"A and B joined"</span>
+      } else {
+        <button class="primary small" on.click={controls.look_back(none)}>
+          "Back to the present"
+        </button>
+      }
     </header>
+    <div class="track">
+      <Curves/>
+      <Bridges/>
+      <Years/>
+      <div class="cursor" style.left="{percent_along(@shown_year)}%"></div>
+      <input
+        type="range"
+        aria-label="Year to look back at"
+        data-tip="Drag to look back in time"
+        min={@first_year}
+        max={@last_year}
+        step={history.years_apart}
+        value="{@shown_year}"
+        on.input={slide_to(value)}
+      />
+    </div>
   </section>
+}
+
+// Each curve has a scale of its own, so that the hollow can be seen to lag behind the sea.
+view Curves() {
+  live sea = points(figures => 12.0 - F64(figures.sea_level) * 0.38)
+  live hollow = points(figures => 12.0 - F64(figures.hollow) * 0.075)
+
+  <svg viewBox="0 0 100 100" preserveAspectRatio="none" aria-hidden="true">
+    <polygon class="sea" points="0,100 {@sea} {percent_along(@latest_year)},100"/>
+    <polyline class="sea" points={@sea}/>
+    <polyline class="hollow" points={@hollow}/>
+  </svg>
+}
+
+fn points(height: fn(Figures) -> F64) -> Text {
+  session.past
+    .map(figures => "{percent_along(figures.year).to_fixed(2)},{height(figures).to_fixed(1)}")
+    .join(" ")
+}
+
+view Bridges() {
+  <ul class="bridges" aria-label="When A and B were joined by land">
+    for span in session.bridges key span.first {
+      <li
+        style.left="{percent_along(span.first)}%"
+        style.width="{percent_along(span.last) - percent_along(span.first)}%"
+      >
+        <span>"{span.first.with_commas()} to {span.last.with_commas()}"</span>
+      </li>
+    }
+  </ul>
+}
+
+view Years() {
+  live gap = if @last_year - @first_year > 30_000 { 10_000 } else { 5000 }
+
+  <div class="years" aria-hidden="true">
+    for k in @first_year.ceil_div(@gap)..=@last_year / @gap {
+      <span style.left="{percent_along(k * @gap)}%">{(k * @gap).with_commas()}</span>
+    }
+  </div>
 }

@@ -1,4 +1,5 @@
 // Surveys of the past, and whether two chosen places were joined by land in each.
+import ./figures { Figures }
 import ./grid { Cell }
 import ./paths { are_joined }
 import ./survey { Survey }
@@ -7,7 +8,11 @@ pub const years_apart = 300
 pub const years_kept = 60_000
 
 // `is_joined` is none until the survey has been searched for a route between the chosen places.
-pub type Record { pub readonly survey: Survey, pub readonly is_joined: Bool? }
+pub type Record {
+  pub readonly survey: Survey,
+  pub readonly figures: Figures,
+  pub readonly is_joined: Bool?,
+}
 
 pub type History {
   pub readonly records: List<Record> = [],
@@ -31,7 +36,7 @@ pub fn History.keep(edit self, take survey: Survey) {
   if @records.last() is some(last) and last.survey.year >= survey.year { return }
   if @records.size > years_kept / years_apart { _ = @records.remove(0) }
   is_joined = survey.route(@from, @to) is not none
-  @records.push(Record { survey, is_joined })
+  @records.push(Record { figures: Figures.of(survey), survey, is_joined })
 }
 
 pub fn History.choose_places(edit self, from: Cell, to: Cell) {

@@ -51,3 +51,9 @@ pub fn World.study(edit self, from: Cell, to: Cell) {
   @history.choose_places(from, to)
   @history.search(16)
 }
+
+// The survey of a past year, or of the present if there's no year or it has been forgotten.
+pub fn World.survey_at(self, year: Int?) -> read Survey {
+  if year is some(past) and @history.survey_at(past) is some(survey) { return survey }
+  @now
+}
