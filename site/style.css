@@ -64,6 +64,8 @@ canvas { position: absolute; inset: 0; width: 100%; height: 100%; }
 .track svg { width: 100%; height: 100%; background: #0e2238; }
 .track polygon { fill: #1d5a86; opacity: 0.55; }
 .track polyline { fill: none; stroke: var(--tint); stroke-width: 1.6px; vector-effect: non-scaling-stroke; }
+.shores { position: absolute; inset: 0 0 auto; height: 3.6rem; }
+.shores span { position: absolute; width: 7px; height: 7px; translate: -50% -50%; border-radius: 50%; }
 .bridges { position: relative; margin: 0; padding: 0; list-style: none; background: #142c46; }
 .bridges li { position: absolute; inset-block: 0; min-width: 3px; container-type: inline-size; overflow: hidden; border-radius: 2px; background: var(--gold); color: #3a2605; font-size: 0.72rem; font-weight: 600; line-height: 1.15rem; text-align: center; white-space: nowrap; }
 @container (max-width: 6.2rem) { .bridges span { opacity: 0; } }

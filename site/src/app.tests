@@ -1,4 +1,6 @@
 import test_tabs { BrowserTab, css, open_tab, wait }
+import ./rules/geography
+import ./rules/grid
 import ./rules/history { Span }
 import ./viewer { drag_pin, hold_at, look, map_color, number_in, open_world, seen_at, text_of }
 
@@ -148,4 +150,30 @@ test "looking back shows the map and the figures as they were, and time waits" {
   tab.click("Back to the present")
   wait(250ms)
   expect text_of(tab, "#year") == "Year 3,600"
+}
+
+// Whether there's a red pixel within a cell and a half of the first eastern coast in this row.
+fn has_red_at_first_coast(tab: BrowserTab, y: grid.Row) -> Bool {
+  bedrock = geography.bedrock()
+  var coast = 116
+  while bedrock[grid.cell_at(coast, y)] >= 0 { coast += 1 }
+  any k in -5..=5 {
+    color = map_color(tab, F64(coast) + F64(k) * 0.3, F64(y) + 0.5)
+    color.r > color.g + 70
+  }
+}
+
+test "a falling sea leaves its first shoreline in red, which can be hidden" {
+  set_time_limit(180s)
+  tab = open_world()
+  tab.click("Fast")
+  wait(3s)
+  tab.click("Pause")
+  look(tab)
+  expect has_red_at_first_coast(tab, 57)
+  expect tab.count(css(".shores span")) == 4
+
+  tab.click("Old shorelines")
+  look(tab)
+  expect not has_red_at_first_coast(tab, 57) and tab.count(css(".shores span")) == 0
 }

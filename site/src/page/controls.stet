@@ -20,6 +20,7 @@ pub var tool = Tool.freeze
 pub var radius: Radius = 16
 pub var mode = Mode.cycle
 pub var pace = Pace.steady
+pub var shows_shorelines = true
 
 // While the viewer looks at a past year, time waits.
 pub var past_year: Int? = none
@@ -100,5 +101,11 @@ pub view Controls() {
         </button>
       }
     </div>
+  </fieldset>
+  <fieldset>
+    <legend>"Show"</legend>
+    <label>
+      <input type="checkbox" role="switch" checked={edit @shows_shorelines}/>"Old shorelines"
+    </label>
   </fieldset>
 }

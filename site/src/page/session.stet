@@ -55,10 +55,12 @@ task play {
     report(world, survey)
 
     if @has_gpu != true { painter = none } else if painter is none { painter = Painter() }
-    if painter is some(ready) and @map_canvas is some(canvas) {
+    if edit painter is some(ready) and @map_canvas is some(canvas) {
       ready.draw(canvas, Scene {
         survey,
+        history: world.history,
         trail: @crossing.trail(),
+        shows_shorelines: controls.shows_shorelines,
         time: F32(now / 1000.0 % 3600.0),
       })
     }

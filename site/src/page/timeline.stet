@@ -1,4 +1,5 @@
 // Says whether the two places are joined, and shows when they were.
+import ../draw/shorelines
 import ../rules/crossing { Crossing }
 import ../rules/figures { Figures }
 import ../rules/history
@@ -54,6 +55,7 @@ pub view Timeline() {
     </header>
     <div class="track">
       <Curves/>
+      if controls.shows_shorelines { <Shores/> }
       <Bridges/>
       <Years/>
       <div class="cursor" style.left="{percent_along(@shown_year)}%"></div>
@@ -73,8 +75,8 @@ pub view Timeline() {
 
 // Each curve has a scale of its own, so that the hollow can be seen to lag behind the sea.
 view Curves() {
-  live sea = points(figures => 12.0 - F64(figures.sea_level) * 0.38)
-  live hollow = points(figures => 12.0 - F64(figures.hollow) * 0.075)
+  live sea = points(sea_height)
+  live hollow = points(hollow_height)
 
   <svg viewBox="0 0 100 100" preserveAspectRatio="none" aria-hidden="true">
     <polygon class="sea" points="0,100 {@sea} {percent_along(@latest_year)},100"/>
@@ -83,10 +85,29 @@ view Curves() {
   </svg>
 }
 
+// These are percentages down from the top of the chart.
+fn sea_height(figures: Figures) -> F64 { 12.0 - F64(figures.sea_level) * 0.38 }
+fn hollow_height(figures: Figures) -> F64 { 12.0 - F64(figures.hollow) * 0.075 }
+
 fn points(height: fn(Figures) -> F64) -> Text {
   session.past
     .map(figures => "{percent_along(figures.year).to_fixed(2)},{height(figures).to_fixed(1)}")
     .join(" ")
+}
+
+// Each shoreline on the map has a dot of its color on the curve of the sea.
+view Shores() {
+  <div class="shores" aria-hidden="true">
+    for figures in session.past key figures.year {
+      if not shorelines.is_shown(figures.year, session.figures.year) { continue }
+      color = shorelines.color_of(figures.year)
+      <span
+        style.left="{percent_along(figures.year)}%"
+        style.top="{sea_height(figures)}%"
+        style.background-color="rgb({color >> 16} {(color >> 8) & 255} {color & 255})"
+      ></span>
+    }
+  </div>
 }
 
 view Bridges() {
