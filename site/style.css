@@ -17,7 +17,7 @@ body { margin: 0; background: var(--panel); color: var(--ink); }
 
 main {
   display: grid;
-  grid-template: "header chart" auto "aside chart" minmax(0, 1fr) "aside timeline" auto / 18.5rem minmax(0, 1fr);
+  grid-template: "header chart" auto "aside chart" minmax(0, 1fr) "aside slice" clamp(6rem, 18dvh, 12rem) "aside timeline" auto / 18.5rem minmax(0, 1fr);
   height: 100dvh;
   background: var(--panel);
 }
@@ -45,10 +45,16 @@ canvas { position: absolute; inset: 0; width: 100%; height: 100%; }
 .sheet { position: absolute; inset: 0; margin: auto; width: min(100cqw, 200cqh); height: min(50cqw, 100cqh); cursor: crosshair; touch-action: none; }
 .ring { position: absolute; aspect-ratio: 1; translate: -50% -50%; border: 1.5px solid var(--ice); border-radius: 50%; box-shadow: 0 0 0 1px #0b1a2b55; pointer-events: none; }
 .ring.melting { border-color: var(--ember); }
+.cut { position: absolute; inset: 0; width: 100%; height: 100%; pointer-events: none; }
+.cut line { stroke: #ffffff55; stroke-width: 1px; stroke-dasharray: 2 5; vector-effect: non-scaling-stroke; }
 .pin { position: absolute; z-index: 1; display: grid; place-content: center; width: 1.6rem; height: 1.6rem; min-height: 0; padding: 0; translate: -50% -50%; border: 2px solid #3a2605; border-radius: 50%; background: var(--gold); color: #3a2605; font-weight: 700; cursor: grab; touch-action: none; }
 .year { position: absolute; top: 0.6rem; left: 1rem; margin: 0; font: 1.5rem var(--font-heading); font-variant-numeric: tabular-nums; pointer-events: none; }
 .no-gpu { position: absolute; inset: 0; display: grid; place-content: center; margin: 0; font-size: 1.2rem; }
 .toasts { --toasts-inset: 1rem 1rem auto auto; }
+
+.slice { grid-area: slice; position: relative; overflow: hidden; font-size: 0.72rem; user-select: none; }
+.slice p { position: absolute; right: 0; bottom: 0; margin: 0; padding: 0.05rem 0.8rem; border-top-left-radius: 4px; background: #3d0f0acc; }
+.slice b { position: absolute; top: 0.3rem; height: 30%; padding-left: 0.3rem; border-left: 1px solid; color: var(--gold); text-shadow: 0 0 3px black; }
 
 .timeline { grid-area: timeline; padding: 0.5rem 1rem 0.4rem; }
 .timeline header { display: flex; align-items: center; gap: 0.2rem 1rem; min-height: 1.9rem; }
@@ -79,5 +85,6 @@ canvas { position: absolute; inset: 0; width: 100%; height: 100%; }
   main { display: flex; flex-direction: column; height: auto; }
   main > header { padding-bottom: 0.8rem; }
   .chart { height: 62vw; }
+  .slice { height: 7rem; }
   .year { font-size: 1rem; top: 0.3rem; left: 0.6rem; }
 }

@@ -4,6 +4,7 @@ import widgets/tooltips
 import ./page/chart { Chart }
 import ./page/controls { Controls }
 import ./page/readout { Readout }
+import ./page/slice { Slice }
 import ./page/timeline { Timeline }
 
 view Page() {
@@ -15,6 +16,7 @@ view Page() {
       </p>
     </header>
     <Chart/>
+    <Slice/>
     <Timeline/>
     <aside>
       <Readout/>

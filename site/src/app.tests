@@ -1,8 +1,10 @@
-import test_tabs { BrowserTab, css, open_tab, wait }
+import test_tabs { BrowserTab, TestColor, css, open_tab, wait }
 import ./rules/geography
 import ./rules/grid
 import ./rules/history { Span }
-import ./viewer { drag_pin, hold_at, look, map_color, number_in, open_world, seen_at, text_of }
+import ./viewer {
+  drag_pin, hold_at, look, look_of, map_color, number_in, open_world, seen_at, text_of,
+}
 
 with test_tabs
 
@@ -176,4 +178,36 @@ test "a falling sea leaves its first shoreline in red, which can be hidden" {
   tab.click("Old shorelines")
   look(tab)
   expect not has_red_at_first_coast(tab, 57) and tab.count(css(".shores span")) == 0
+}
+
+// The color in the slice, at a share of the way across it and down it.
+fn slice_color(tab: BrowserTab, across: F64, down: F64) -> TestColor {
+  box = tab.bounding_box(css("#slice"))
+  tab.color_at(css("#slice"), across * box.width, down * box.height)
+}
+
+fn is_soft_rock(color: TestColor) -> Bool { color.r > 130 and color.r > color.b + 50 }
+
+test "the slice and the view of the deep rock show a hollow under the ice, and a bulge beside it" {
+  set_time_limit(240s)
+  tab = open_world()
+  expect is_soft_rock(slice_color(tab, 0.3, 0.8))
+  expect look_of(slice_color(tab, 0.65, 0.38)) == :water
+
+  tab.click("Fast")
+  wait(7s)
+  tab.click("Deep rock")
+  look(tab)
+  expect look_of(slice_color(tab, 0.3, 0.2)) == :ice
+    and look_of(slice_color(tab, 0.3, 0.42)) == :ice
+  expect not is_soft_rock(slice_color(tab, 0.3, 0.8)) and is_soft_rock(slice_color(tab, 0.3, 0.94))
+  expect look_of(slice_color(tab, 0.01, 0.52)) == :water
+
+  // The bulge lifts the soft rock above where it lies under the eastern land.
+  expect is_soft_rock(slice_color(tab, 0.46, 0.717))
+    and not is_soft_rock(slice_color(tab, 0.82, 0.717))
+
+  (hollow, bulge, far) =
+    (map_color(tab, 66.0, 36.0), map_color(tab, 56.0, 72.0), map_color(tab, 190.0, 40.0))
+  expect hollow.b > hollow.r + 80 and bulge.r > bulge.b + 60 and far.r + far.b < 200
 }

@@ -31,3 +31,10 @@ fn ground_color(pixel: Fragment, patch: Patch) -> Rgb {
 pub fn inside(pixel: Fragment, field: F32) -> F32 {
   saturate(0.5 + field / max(pixel.width_of(_ => field), 0.0001))
 }
+
+// How much of the pixel is on a thin line where a field is 0. The line widens with the map.
+pub fn outline(pixel: Fragment, field: F32) -> F32 {
+  pixels_away = field.abs() / max(pixel.derivative(_ => field).length(), 0.00001)
+  half_width = max(0.13 / pixel.width_of(here => here.position_2d().x), 0.55)
+  saturate(half_width + 0.5 - pixels_away)
+}

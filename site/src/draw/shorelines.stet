@@ -2,12 +2,13 @@
 // the coast was then, so it lies exactly where the coast did.
 import gpu
 import graphics { Fragment, RenderPass }
-import shading { Quad, Rgb, Rgba, saturate, smoothstep, srgb }
+import shading { Quad, Rgb, Rgba, smoothstep, srgb }
 import ../rules/geography { middle_of }
 import ../rules/grid { Cell, cell_at, cell_count }
 import ../rules/history { History }
 import ../rules/survey { Survey }
 import ./fields { Fields, Spot }
+import ./map { outline }
 import ./relief { Relief }
 
 const years_apart = 6 * history.years_apart
@@ -15,7 +16,7 @@ const years_apart = 6 * history.years_apart
 // The colors go round in order, and a line has faded by the time that its color comes up again.
 // There's no green among them, since it would be lost on the land.
 const colors: [u32; 11] = [
-  0xff4747, 0xff8a3d, 0xffc9a1, 0xe9fbff, 0x6fe9f0, 0x3fb0ff,
+  0xff4747, 0xff8a3d, 0xffc48f, 0xa8f0dc, 0x55dcf0, 0x3fb0ff,
   0x5878ff, 0x8f6bff, 0xc95cff, 0xff5cd6, 0xff7fa3,
 ]
 
@@ -85,11 +86,8 @@ pub fn Shorelines.draw(self, edit pass: RenderPass, today: Fields, relief: Relie
 }
 
 fn line_color(pixel: Fragment, then: Spot, today: Spot, color: Rgba) -> Rgba {
-  pixels_away = then.land.abs() / max(pixel.derivative(_ => then.land).length(), 0.00001)
-  half_width = max(0.14 / pixel.width_of(here => here.position_2d().x), 0.55)
-
   // A line is dim under water, is hidden by ice, and gives way where the coast is still on it.
   clearness = smoothstep(0.01, 0.06, today.land) + smoothstep(-0.01, -0.06, today.land) * 0.4
   bareness = smoothstep(0, -0.1, max(today.ice_edge, then.ice_edge))
-  color.rgb().with_alpha(color.a * saturate(half_width + 0.5 - pixels_away) * clearness * bareness)
+  color.rgb().with_alpha(color.a * outline(pixel, then.land) * clearness * bareness)
 }

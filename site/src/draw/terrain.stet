@@ -1,26 +1,28 @@
 // The colors of land, water and ice.
-import shading { Rgb, Vec2, exp, gray, noise, rgb, saturate, sin, smoothstep, srgb, tanh, vec2 }
+import shading {
+  Rgb, Vec2, exp, floor, gray, mix, noise, random, rgb, saturate, sin, smoothstep, srgb, tanh, vec2,
+}
 import ./fields { Spot }
 import ./relief { Detail }
 
-const sand = srgb(0xdcc99b)
+pub const sand = srgb(0xdcc99b)
 const salt = srgb(0xe9d6c0)
 const marsh = srgb(0x6f9e68)
-const meadow = srgb(0x92ab64)
+pub const meadow = srgb(0x92ab64)
 const forest = srgb(0x3f7549)
 const steppe = srgb(0xb0a57c)
 const taiga = srgb(0x55705c)
 const moor = srgb(0x96865f)
 const crag = srgb(0x9b9490)
 
-const shallows = srgb(0x5fb4bd)
+pub const shallows = srgb(0x5fb4bd)
 const shelf = srgb(0x26799f)
 pub const open_sea = srgb(0x0f2f52)
 const lake_water = srgb(0x58c7a6)
 const foam = srgb(0xe4f6f5)
 
-const snow = srgb(0xf7fafd)
-const snow_shadow = srgb(0x8fb0d8)
+pub const snow = srgb(0xf7fafd)
+pub const snow_shadow = srgb(0x8fb0d8)
 const glacier = srgb(0xa9d8ea)
 
 // One pixel of the map, which is `size` cells wide. `chill` is the climate's, and `time` is in
@@ -71,11 +73,27 @@ pub fn Patch.water_color(self) -> Rgb {
   (water * seabed * (0.97 + swell * 0.13)).mix(foam, surf).mix(snow, @floes())
 }
 
-// Ice that floats is drawn as a scatter of floes, and so is the cold sea in front of a glacier.
+// Ice that floats breaks into floes, which shrink as it melts.
 fn Patch.floes(self) -> F32 {
-  packing = 0.55 * smoothstep(0, 60, @spot.ice)
-  floe = noise(@at * 1.9 + vec2(@time * 0.2, 0)) * 0.6 + @detail.grain * 0.4
-  smoothstep(0.92, 0.97, floe + packing) * 0.85
+  if @spot.ice < 0.5 { return 0 }
+  crack = mix(0.6, 0.07, smoothstep(0, 130, @spot.ice))
+  smoothstep(crack, crack + 0.09, from_crack((@at + @detail.wobble) * 0.55 + vec2(@time * 0.05, 0)))
+      * 0.7
+    + smoothstep(0, 130, @spot.ice) * 0.2
+}
+
+// Scatters one point to each square, and says how far this place is from being midway between the
+// nearest two.
+fn from_crack(at: Vec2) -> F32 {
+  var nearest: F32 = 9, second: F32 = 9
+  for k in 0..9 {
+    square = at.map(floor) + vec2(F32(k % 3 - 1), F32(k / 3 - 1))
+    seed = (square.x * 2 + square.y * 4099).to_int_clamped(-999_999, 999_999)
+    distance = (square + vec2(random(seed), random(seed + 1)) - at).length()
+    (nearest, second) = (min(nearest, distance), min(second, max(nearest, distance)))
+  }
+
+  second - nearest
 }
 
 pub fn Patch.ice_color(self) -> Rgb {

@@ -21,6 +21,7 @@ pub var radius: Radius = 16
 pub var mode = Mode.cycle
 pub var pace = Pace.steady
 pub var shows_shorelines = true
+pub var shows_rock = false
 
 // While the viewer looks at a past year, time waits.
 pub var past_year: Int? = none
@@ -107,5 +108,6 @@ pub view Controls() {
     <label>
       <input type="checkbox" role="switch" checked={edit @shows_shorelines}/>"Old shorelines"
     </label>
+    <label><input type="checkbox" role="switch" checked={edit @shows_rock}/>"Deep rock"</label>
   </fieldset>
 }

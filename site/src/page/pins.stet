@@ -1,5 +1,6 @@
 // The two pins that mark the chosen places.
 import shading { Vec2, vec2 }
+import ../draw/section { Cut }
 import ../rules/crossing { End }
 import ../rules/geography { cell_of, middle_of }
 import ../rules/grid { Cell, cell_at }
@@ -9,7 +10,9 @@ pub var from: Cell = cell_at(116, 54)
 pub var to: Cell = cell_at(170, 64)
 pub var dragged: End? = none
 
-fn place_of(end: End) -> Vec2 {
+pub live cut = Cut.through(middle_of(@from), middle_of(@to))
+
+pub fn place_of(end: End) -> Vec2 {
   middle_of(if end == :start { @from } else { @to })
 }
 
@@ -34,6 +37,9 @@ fn nudge(end: End, event: KeyEvent) {
 
 // A press bubbles up to the map's sheet, which follows the pointer from there.
 pub view Pins() {
+  <svg class="cut" viewBox="0 0 {grid.width} {grid.height}" aria-hidden="true">
+    <line x1={@cut.start.x} y1={@cut.start.y} x2={@cut.end.x} y2={@cut.end.y}/>
+  </svg>
   for end in End.all {
     <button
       class="pin plain"

@@ -17,8 +17,10 @@ pub var crossing: Crossing = :parted
 pub var past: List<Figures> = []
 pub var bridges: List<Span> = []
 var map_canvas: HTMLCanvasElement? = none
+var slice_canvas: HTMLCanvasElement? = none
 
 pub fn show_map_on(canvas: HTMLCanvasElement) { @map_canvas = canvas }
+pub fn show_slice_on(canvas: HTMLCanvasElement) { @slice_canvas = canvas }
 
 // A browser may take its GPU away, as after a long sleep, and then have none for a while.
 task find_gpu {
@@ -55,15 +57,23 @@ task play {
     report(world, survey)
 
     if @has_gpu != true { painter = none } else if painter is none { painter = Painter() }
-    if edit painter is some(ready) and @map_canvas is some(canvas) {
-      ready.draw(canvas, Scene {
-        survey,
-        history: world.history,
-        trail: @crossing.trail(),
-        shows_shorelines: controls.shows_shorelines,
-        time: F32(now / 1000.0 % 3600.0),
-      })
+    if edit painter is some(ready) and (@map_canvas, @slice_canvas) is (some(map), some(slice)) {
+      ready.draw(scene_of(world, survey, now), map, slice)
     }
+  }
+}
+
+fn scene_of(world: World, survey: Survey, milliseconds: F64) -> Scene {
+  Scene {
+    survey,
+    history: world.history,
+    trail: @crossing.trail(),
+    cut: pins.cut,
+    shows_shorelines: controls.shows_shorelines,
+    shows_rock: controls.shows_rock,
+
+    // An F32 can't hold a long time exactly, so it starts over each hour.
+    time: F32(milliseconds / 1000.0 % 3600.0),
   }
 }
 
