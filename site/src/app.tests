@@ -211,3 +211,24 @@ test "the slice and the view of the deep rock show a hollow under the ice, and a
     (map_color(tab, 66.0, 36.0), map_color(tab, 56.0, 72.0), map_color(tab, 190.0, 40.0))
   expect hollow.b > hollow.r + 80 and bulge.r > bulge.b + 60 and far.r + far.b < 200
 }
+
+// Whether there's a mammoth's brown anywhere in a patch of the map, 16 cells by 12.
+fn has_mammoth_around(tab: BrowserTab, x: F64, y: F64) -> Bool {
+  any k in 0..48 {
+    color = map_color(tab, x - 7.0 + F64(k % 8) * 2.0, y - 6.0 + F64(k / 8) * 2.0)
+    color.g < 100 and color.r > color.g + 25 and color.r < 170 and color.g > color.b
+  }
+}
+
+test "the mammoths cross from A to B once there's a bridge" {
+  set_time_limit(240s)
+  tab = open_world()
+  tab.click("Old shorelines")
+  look(tab)
+  expect has_mammoth_around(tab, 116.0, 54.0) and not has_mammoth_around(tab, 170.0, 64.0)
+
+  tab.click("Fast")
+  wait(7500ms)
+  look(tab)
+  expect has_mammoth_around(tab, 170.0, 64.0) and not has_mammoth_around(tab, 116.0, 54.0)
+}

@@ -2,10 +2,12 @@
 import browser
 import graphics { Frame }
 import shading { Vec2, vec2 }
+import ../rules/herd { Mammoth }
 import ../rules/history { History }
 import ../rules/survey { Survey }
 import ./deep_rock { DeepRock }
 import ./fields { Fields }
+import ./mammoths
 import ./map
 import ./relief { Relief }
 import ./section { Cut, Section }
@@ -18,6 +20,7 @@ pub data Scene {
   survey: read Survey,
   history: read History,
   trail: List<Vec2>,
+  herd: [Mammoth],
   cut: Cut,
   shows_shorelines: Bool,
   shows_rock: Bool,
@@ -57,6 +60,7 @@ fn Painter.draw_map(self, scene: Scene, canvas: HTMLCanvasElement) {
     }
 
     trail.draw(edit pass, scene.trail, scene.time)
+    if not scene.shows_rock { mammoths.draw(edit pass, scene.herd) }
   })
 }
 

@@ -4,6 +4,8 @@ import gpu
 import ../draw/painter { Painter, Scene }
 import ../rules/crossing { Crossing }
 import ../rules/figures { Figures }
+import ../rules/geography { middle_of }
+import ../rules/herd { Herd }
 import ../rules/history { Span }
 import ../rules/survey { Survey }
 import ../rules/world { World }
@@ -38,6 +40,7 @@ task find_gpu {
 // The world is on the CPU, so it outlasts the GPU. Only the painter has to be made again.
 task play {
   var world = World(pins.from, pins.to), painter: Painter? = none
+  var herd = Herd(middle_of(pins.from))
   var last_frame = await Window.next_frame(), steps_due = 0.0
   loop {
     now = await Window.next_frame()
@@ -55,19 +58,32 @@ task play {
     world.study(pins.from, pins.to)
     survey = world.survey_at(controls.past_year)
     report(world, survey)
+    move_herd(edit herd, survey, seconds)
 
     if @has_gpu != true { painter = none } else if painter is none { painter = Painter() }
     if edit painter is some(ready) and (@map_canvas, @slice_canvas) is (some(map), some(slice)) {
-      ready.draw(scene_of(world, survey, now), map, slice)
+      ready.draw(scene_of(world, survey, herd, now), map, slice)
     }
   }
 }
 
-fn scene_of(world: World, survey: Survey, milliseconds: F64) -> Scene {
+// The herd keeps the pace that's chosen, in steps too short to stride over a cell of water.
+fn move_herd(edit herd: Herd, survey: Survey, seconds: F64) {
+  herd_seconds = seconds * controls.steps_per_second / controls.Pace.steady.steps_per_second
+  steps = (herd_seconds * 20.0).ceil().to_int_clamped(0, 100)
+  trail = @crossing.trail()
+  places = (middle_of(pins.from), middle_of(pins.to))
+  for _ in 0..steps {
+    herd.step(survey, trail, places, F32(herd_seconds) / F32(steps))
+  }
+}
+
+fn scene_of(world: World, survey: Survey, herd: Herd, milliseconds: F64) -> Scene {
   Scene {
     survey,
     history: world.history,
     trail: @crossing.trail(),
+    herd: if controls.past_year is none { herd.mammoths[..] } else { herd.mammoths[..0] },
     cut: pins.cut,
     shows_shorelines: controls.shows_shorelines,
     shows_rock: controls.shows_rock,

@@ -23,14 +23,19 @@ pub fn Crossing.between(survey: Survey, from: Cell, to: Cell) -> Crossing {
   :parted
 }
 
-// The route with its corners cut, or nothing if there's no route. Each point is still inside its
-// own cell, so it's on dry land.
+// The route pulled taut, or nothing if there's no route. Each point is still inside its own cell,
+// so it's on dry land.
 pub fn Crossing.trail(self) -> List<Vec2> {
   :joined(route) = self else return []
-  List.filled_by(route.size, k => {
-    if k == 0 or k == route.size - 1 { return middle_of(route[k]) }
-    middle_of(route[k]) * 0.5 + (middle_of(route[k - 1]) + middle_of(route[k + 1])) * 0.25
-  })
+  var points = route.map(middle_of)
+  for _ in 0..8 {
+    for k in 1..points.size - 1 {
+      (middle, pulled) = (middle_of(route[k]), (points[k - 1] + points[k + 1]) / 2)
+      points[k] = pulled.max(middle - 0.45).min(middle + 0.45)
+    }
+  }
+
+  points
 }
 
 // How far the walk is, to the nearest 10 km.

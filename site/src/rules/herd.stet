@@ -1,0 +1,126 @@
+// A herd of mammoths, which grazes near one of the chosen places and crosses to the other when it
+// can.
+import math { tau }
+import random { Rng }
+import shading { Vec2, direction, saturate, vec2 }
+import ./crossing { End }
+import ./geography { cell_of }
+import ./survey { Survey }
+
+const herd_size = 7
+
+// These speeds are in cells a second.
+const walking_speed: F32 = 6.5
+const grazing_speed: F32 = 1.1
+
+// The herd sets out no more often than this.
+const seconds_between_journeys: F32 = 26
+
+// `size` is 1.0 for a grown mammoth. `stride` counts the cells that it has walked, and `presence`
+// falls from 1.0 to 0.0 when it's lost. Each has its own `berth` from the trail and its own
+// `haste`, so that they don't all walk in one spot.
+pub data Mammoth {
+  at: Vec2,
+  berth: Vec2,
+  size: F32,
+  haste: F32,
+  heading: Vec2 = vec2(1, 0),
+  stride: F32 = 0,
+  presence: F32 = 1,
+}
+
+pub type Herd {
+  pub readonly mammoths: List<Mammoth>,
+  home: End = :start,
+  seconds_to_wait: F32 = 0,
+  rng: Rng,
+}
+
+pub fn Herd.new(near: Vec2) -> Herd {
+  mammoths = List.filled_by(herd_size, k => {
+    berth = direction(F32(k) * 2.4) * (4 + F32(k) * 0.75) * vec2(1.2, 0.8)
+    Mammoth {
+      at: near + berth,
+      berth,
+      size: if k % 3 == 1 { 0.68 } else { 1 },
+      haste: 1.2 - F32(k) * 0.06,
+    }
+  })
+
+  Herd { mammoths, rng: random.new(7) }
+}
+
+// `trail` is the dry route between the two `places`, and is empty if there's none.
+pub fn Herd.step(edit self, survey: Survey, trail: [Vec2], places: (Vec2, Vec2), seconds: F32) {
+  @seconds_to_wait -= seconds
+  if @seconds_to_wait <= 0 and not trail.is_empty() {
+    @home = @farther_of(places)
+    @seconds_to_wait = seconds_between_journeys
+  }
+
+  home = if @home == :start { places.0 } else { places.1 }
+  way_home = if @home == :start { trail.reversed() } else { trail.list() }
+  for edit mammoth in @mammoths {
+    nearest = nearest_on(way_home, mammoth.at)
+    is_astray = nearest is some(k) and (way_home[k] - mammoth.at).length() > 22
+    if is_astray or not survey.is_dry(cell_of(mammoth.at)) {
+      mammoth.fade(survey, [home, places.0, places.1], seconds)
+      continue
+    }
+
+    mammoth.presence = saturate(mammoth.presence + seconds)
+    if nearest is some(k) and k + 1 < way_home.size and not mammoth.is_near(home) {
+      mammoth.travel(survey, way_home[k..min(k + 5, way_home.size)], seconds)
+    } else {
+      mammoth.graze(survey, home, F32(@rng.float()), seconds)
+    }
+  }
+}
+
+fn Herd.farther_of(self, places: (Vec2, Vec2)) -> End {
+  nearer_start =
+    @mammoths.count(each => (each.at - places.0).length() < (each.at - places.1).length())
+  if 2 * nearer_start > @mammoths.size { :finish } else { :start }
+}
+
+fn nearest_on(trail: [Vec2], at: Vec2) -> Int? {
+  trail.find(try trail.min_by(point => (point - at).length_squared()))
+}
+
+// Takes a step, unless it would be into water or onto ice.
+fn Mammoth.walk(edit self, survey: Survey, toward: Vec2, cells: F32) -> Bool {
+  next = @at + toward.normalize_or_zero() * cells
+  if not survey.is_dry(cell_of(next)) { return false }
+  (@at, @heading, @stride) = (next, toward.normalize_or_zero(), @stride + cells)
+  true
+}
+
+fn Mammoth.is_near(self, home: Vec2) -> Bool { (@at - home).length() < @berth.length() + 5 }
+
+// It walks beside the stretch of trail ahead, and closes in on it where the way is narrow.
+fn Mammoth.travel(edit self, survey: Survey, stretch: [Vec2], seconds: F32) {
+  (next, ahead) = (stretch[1], stretch[stretch.size - 1])
+  beside = ahead + (ahead - stretch[0]).normalize_or_zero().perpendicular() * (@berth.y * 0.6)
+  aim = if survey.is_dry(cell_of(beside)) { beside } else { ahead }
+  for goal in [aim, next, vec2(next.x, @at.y), vec2(@at.x, next.y)] {
+    if @walk(survey, goal - @at, walking_speed * @haste * seconds) { return }
+  }
+}
+
+// It ambles about, and drifts back to its own spot if home is near. `chance` is from 0.0 to 1.0.
+fn Mammoth.graze(edit self, survey: Survey, home: Vec2, chance: F32, seconds: F32) {
+  to_spot = home + @berth - @at
+  var toward = if chance < seconds * 0.3 { direction(chance * 9000 * F32(tau)) } else { @heading }
+  if 3.5 < to_spot.length() < 30 { toward = toward + to_spot * (seconds * 0.5) }
+  is_shore_ahead = not survey.is_dry(cell_of(@at + toward * 2))
+  if is_shore_ahead { toward = toward.rotate(direction(seconds * 4)) }
+  if not @walk(survey, toward, grazing_speed * seconds) { @heading = -toward }
+}
+
+// A mammoth that the sea or the ice has caught fades away, and another turns up at a dry refuge.
+fn Mammoth.fade(edit self, survey: Survey, refuges: [Vec2], seconds: F32) {
+  @presence = saturate(@presence - seconds * 3)
+  if @presence > 0 { return }
+  spots = refuges.map(refuge => refuge + @berth) + refuges
+  @at = spots.first_where(spot => survey.is_dry(cell_of(spot))) else @at
+}
