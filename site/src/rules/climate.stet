@@ -1,32 +1,51 @@
 // How cold the world is, and where that makes snow lie or ice melt.
-import shading { clamp, smoothstep, vec2 }
+import shading { Vec2, clamp, smoothstep, vec2 }
 import ./geography
 import ./grid { Cell, meter }
 
 // In a cycle, ice ages come and go. When it's still, no snow falls and no ice melts on land.
 pub type Mode = cycle | cold | still | warm
 
-pub const cycle_years = 36_000
-pub const cold_years = 14_000
+// An ice age and the warm time after it. The cold is worst at `pole`, and reaches about `reach`
+// cells from there.
+data Age { cold_years: Int, warm_years: Int, pole: Vec2, reach: F32 }
+
+// These come round in turn: one each in the west, the east, the north and the south.
+const ages: [Age; 4] = [
+  Age { cold_years: 14_000, warm_years: 17_000, pole: vec2(66, 28), reach: 92 },
+  Age { cold_years: 13_000, warm_years: 13_000, pole: vec2(180, 30), reach: 110 },
+  Age { cold_years: 13_000, warm_years: 17_000, pole: vec2(104, 10), reach: 128 },
+  Age { cold_years: 12_000, warm_years: 14_000, pole: vec2(48, 66), reach: 85 },
+]
 
 // It takes this long to go from the warmest climate to the coldest, or back.
 const turning_years: F32 = 1200
 
 // `chill` runs from 0.0 in the warmest times to 1.0 in an ice age. `phase` is the years since this
-// cycle began.
-pub type Climate { pub readonly mode: Mode = :cycle, pub readonly chill: F32 = 0.8, phase: Int = 0 }
+// age began.
+pub type Climate {
+  pub readonly mode: Mode = :cycle,
+  pub readonly chill: F32 = 0.8,
+  age: Int = 0,
+  phase: Int = 0,
+}
+  where 0 <= age < ages.size
 
 pub fn Climate.new() -> Climate { Climate {} }
 
-// A cycle starts over with a new ice age.
+// A cycle starts over with the cold.
 pub fn Climate.choose(edit self, mode: Mode) {
   if mode != @mode { (@mode, @phase) = (mode, 0) }
 }
 
 pub fn Climate.pass(edit self, years: Size) {
-  @phase = (@phase + years) % cycle_years
+  if @mode == :cycle { @phase += years }
+  if @phase >= ages[@age].cold_years + ages[@age].warm_years {
+    (@age, @phase) = ((@age + 1) % ages.size, 0)
+  }
+
   goal: F32 = match @mode {
-    :cycle => if @phase < cold_years { 1 } else { 0 }
+    :cycle => if @phase < ages[@age].cold_years { 1 } else { 0 }
     :cold => 1
     :still => @chill
     :warm => 0
@@ -36,10 +55,10 @@ pub fn Climate.pass(edit self, years: Size) {
   @chill += clamp(goal - @chill, -most, most)
 }
 
-// The height in meters above which snow lasts all year. It's lowest in the northwest.
+// The height in meters above which snow lasts all year.
 fn Climate.snow_line(self, cell: Cell) -> F32 {
-  from_pole = (geography.middle_of(cell) - vec2(66, 28)) * vec2(0.85, 1.1)
-  3700 - @chill * 4100 + 2600 * smoothstep(0, 92, from_pole.length())
+  from_pole = (geography.middle_of(cell) - ages[@age].pole) * vec2(0.85, 1.1)
+  3700 - @chill * 4100 + 2600 * smoothstep(0, ages[@age].reach, from_pole.length())
 }
 
 // How much ice a cell gains in a step, if its surface is at this height. It's negative for a loss.

@@ -53,12 +53,12 @@ test "a tower of ice slumps into a round dome, and a thin sheet stays put" {
   expect 0 < water.ice[cell_at(74, 28)] < water.ice[cell_at(71, 28)] < water.ice[north]
 }
 
-test "a cycle is cold, then warm, then cold again" {
-  var cycling = Climate(), chills = List<F32>()
+test "a cycle is cold in the west, then warm, and then cold in the east" {
+  var cycling = Climate(), snowy = List<(Bool, Bool)>()
   for _ in 0..4 {
     for _ in 0..100 { cycling.pass(100) }
-    chills.push(cycling.chill)
+    snowy.push((cycling.snowfall(north, 0) > 0, cycling.snowfall(cell_at(180, 30), 0) > 0))
   }
 
-  expect chills == [1, 0, 0, 1]
+  expect snowy == [(true, false), (false, false), (false, false), (false, true)]
 }
