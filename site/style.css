@@ -50,7 +50,7 @@ canvas { position: absolute; inset: 0; width: 100%; height: 100%; }
 .pin { position: absolute; z-index: 1; display: grid; place-content: center; width: 1.6rem; height: 1.6rem; min-height: 0; padding: 0; translate: -50% -50%; border: 2px solid #3a2605; border-radius: 50%; background: var(--gold); color: #3a2605; font-weight: 700; cursor: grab; touch-action: none; }
 .year { position: absolute; top: 0.6rem; left: 1rem; margin: 0; font: 1.5rem var(--font-heading); font-variant-numeric: tabular-nums; pointer-events: none; }
 .no-gpu { position: absolute; inset: 0; display: grid; place-content: center; margin: 0; font-size: 1.2rem; }
-.toasts { --toasts-inset: 1rem 1rem auto auto; }
+.toasts { --toasts-inset: auto auto 0.6rem 0.6rem; max-width: 17.3rem; }
 
 .slice { grid-area: slice; position: relative; overflow: hidden; font-size: 0.72rem; user-select: none; }
 .slice p { position: absolute; right: 0; bottom: 0; margin: 0; padding: 0.05rem 0.8rem; border-top-left-radius: 4px; background: #3d0f0acc; }

@@ -3,7 +3,7 @@ import ./rules/geography
 import ./rules/grid
 import ./rules/history { Span }
 import ./viewer {
-  drag_pin, hold_at, look, look_of, map_color, number_in, open_world, seen_at, text_of,
+  drag_pin, hold_at, look, look_of, map_color, number_in, open_world, point_to, seen_at, text_of,
 }
 
 with test_tabs
@@ -231,4 +231,21 @@ test "the mammoths cross from A to B once there's a bridge" {
   wait(7500ms)
   look(tab)
   expect has_mammoth_around(tab, 170.0, 64.0) and not has_mammoth_around(tab, 116.0, 54.0)
+}
+
+// How many pixels are lit up along a line of open ocean, north of the eastern land.
+fn count_wisps(tab: BrowserTab) -> Int {
+  List.filled_by(60, k => map_color(tab, 150.0 + F64(k) * 0.4, 8.0)).count(color => color.g > 90)
+}
+
+test "wisps cross the ocean while the brush is making ice" {
+  set_time_limit(180s)
+  tab = open_world()
+  tab.click("Pause")
+  expect count_wisps(tab) == 0
+
+  point_to(tab, 180.0, 36.0)
+  tab.pointer_down()
+  look(tab)
+  expect count_wisps(tab) > 0
 }

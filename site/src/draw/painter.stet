@@ -14,6 +14,7 @@ import ./section { Cut, Section }
 import ./shorelines { Shorelines }
 import ./terrain { open_sea }
 import ./trail
+import ./vapor { Vapor }
 
 // What one frame shows. `time` is in seconds, and only moves the waves and the like.
 pub data Scene {
@@ -21,6 +22,7 @@ pub data Scene {
   history: read History,
   trail: List<Vec2>,
   herd: [Mammoth],
+  vapor: Vapor,
   cut: Cut,
   shows_shorelines: Bool,
   shows_rock: Bool,
@@ -61,6 +63,7 @@ fn Painter.draw_map(self, scene: Scene, canvas: HTMLCanvasElement) {
 
     trail.draw(edit pass, scene.trail, scene.time)
     if not scene.shows_rock { mammoths.draw(edit pass, scene.herd) }
+    scene.vapor.draw(edit pass, @fields, @rock.motes, scene.time)
   })
 }
 

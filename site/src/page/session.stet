@@ -2,6 +2,7 @@
 import browser
 import gpu
 import ../draw/painter { Painter, Scene }
+import ../draw/vapor { Vapor }
 import ../rules/crossing { Crossing }
 import ../rules/figures { Figures }
 import ../rules/geography { middle_of }
@@ -18,6 +19,7 @@ pub var figures = Figures {}
 pub var crossing: Crossing = :parted
 pub var past: List<Figures> = []
 pub var bridges: List<Span> = []
+var vapor = Vapor {}
 var map_canvas: HTMLCanvasElement? = none
 var slice_canvas: HTMLCanvasElement? = none
 
@@ -53,7 +55,7 @@ task play {
     steps_due -= F64(steps)
 
     world.choose(controls.mode)
-    if brush.next_dab(seconds) is some(dab) { world.paint(dab) }
+    paint(edit world, seconds)
     if steps > 0 { world.advance(steps) }
     world.study(pins.from, pins.to)
     survey = world.survey_at(controls.past_year)
@@ -65,6 +67,16 @@ task play {
       ready.draw(scene_of(world, survey, herd, now), map, slice)
     }
   }
+}
+
+fn paint(edit world: World, seconds: F64) {
+  var taken = 0
+  if brush.next_dab(seconds) is some(dab) {
+    taken = world.paint(dab)
+    (@vapor.at, @vapor.radius) = (middle_of(dab.middle), F32(dab.radius))
+  }
+
+  @vapor.follow(F32(taken.clamp(-1, 1)), F32(seconds))
 }
 
 // The herd keeps the pace that's chosen, in steps too short to stride over a cell of water.
@@ -84,6 +96,7 @@ fn scene_of(world: World, survey: Survey, herd: Herd, milliseconds: F64) -> Scen
     history: world.history,
     trail: @crossing.trail(),
     herd: if controls.past_year is none { herd.mammoths[..] } else { herd.mammoths[..0] },
+    vapor: @vapor,
     cut: pins.cut,
     shows_shorelines: controls.shows_shorelines,
     shows_rock: controls.shows_rock,

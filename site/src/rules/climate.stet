@@ -28,8 +28,7 @@ pub type Climate {
   pub readonly chill: F32 = 0.8,
   age: Int = 0,
   phase: Int = 0,
-}
-  where 0 <= age < ages.size
+} where 0 <= age < ages.size
 
 pub fn Climate.new() -> Climate { Climate {} }
 

@@ -74,7 +74,9 @@ fn grow(edit greenery: List<u8>, water: Water) {
 // A round stroke of the brush, which is deepest in the middle. A negative depth melts ice.
 pub data Dab { middle: Cell, radius: Int, depth: Int } where radius >= 1
 
-pub fn Earth.paint(edit self, dab: Dab) {
+// Returns how much water it took from the ocean, which is negative if it gave some back.
+pub fn Earth.paint(edit self, dab: Dab) -> ignorable Int {
+  offshore_before = @water.offshore
   reach = dab.radius * dab.radius
   for cell in 0..cell_count {
     nearness = reach - grid.distance_squared(cell, dab.middle)
@@ -83,5 +85,7 @@ pub fn Earth.paint(edit self, dab: Dab) {
     if dab.depth > 0 { @water.freeze(cell, amount) } else { @water.melt(cell, amount) }
   }
 
+  taken = offshore_before - @water.offshore
   @water.settle(@ground)
+  taken
 }

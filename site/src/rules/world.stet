@@ -41,9 +41,11 @@ pub fn World.advance(edit self, steps: Size) {
 
 pub fn World.choose(edit self, mode: Mode) { @climate.choose(mode) }
 
-pub fn World.paint(edit self, dab: Dab) {
-  @earth.paint(dab)
+// Returns how much water it took from the ocean, which is negative if it gave some back.
+pub fn World.paint(edit self, dab: Dab) -> Int {
+  taken = @earth.paint(dab)
   @now = Survey.of(@earth, @climate.chill)
+  taken
 }
 
 // Asks when these two places were joined. The history answers a little more at each call.
