@@ -48,7 +48,13 @@ canvas { position: absolute; inset: 0; width: 100%; height: 100%; }
 .cut { position: absolute; inset: 0; width: 100%; height: 100%; pointer-events: none; }
 .cut line { stroke: #ffffff55; stroke-width: 1px; stroke-dasharray: 2 5; vector-effect: non-scaling-stroke; }
 .pin { position: absolute; z-index: 1; display: grid; place-content: center; width: 1.6rem; height: 1.6rem; min-height: 0; padding: 0; translate: -50% -50%; border: 2px solid #3a2605; border-radius: 50%; background: var(--gold); color: #3a2605; font-weight: 700; cursor: grab; touch-action: none; }
-.year { position: absolute; top: 0.6rem; left: 1rem; margin: 0; font: 1.5rem var(--font-heading); font-variant-numeric: tabular-nums; pointer-events: none; }
+.name { position: absolute; translate: -50% -50%; color: #fff; font: clamp(7px, 1.15cqw, 15px) var(--font-heading); letter-spacing: 0.08em; text-shadow: 0 0 2px #0b1a2b, 0 0 4px #0b1a2b; white-space: nowrap; opacity: 0.9; pointer-events: none; }
+.name.water { font-style: italic; }
+.headline { position: absolute; top: 0.4rem; inset-inline: 1rem; display: flex; align-items: baseline; justify-content: space-between; gap: 1rem; font-family: var(--font-heading); text-shadow: 0 0 4px #0b1a2b; pointer-events: none; }
+.headline p { margin: 0; }
+#year { font-size: 1.5rem; font-variant-numeric: tabular-nums; white-space: nowrap; }
+#news { font-size: 1.1rem; font-style: italic; }
+#probe { position: absolute; bottom: 0; left: 0; margin: 0; padding: 0.2rem 1rem; border-top-right-radius: 4px; background: #0b1a2bcc; font-size: 0.82rem; font-variant-numeric: tabular-nums; pointer-events: none; }
 .no-gpu { position: absolute; inset: 0; display: grid; place-content: center; margin: 0; font-size: 1.2rem; }
 .toasts { --toasts-inset: auto auto 0.6rem 0.6rem; max-width: 17.3rem; }
 
@@ -86,5 +92,8 @@ canvas { position: absolute; inset: 0; width: 100%; height: 100%; }
   main > header { padding-bottom: 0.8rem; }
   .chart { height: 62vw; }
   .slice { height: 7rem; }
-  .year { font-size: 1rem; top: 0.3rem; left: 0.6rem; }
+  #year { font-size: 1rem; }
+  #news, #probe { font-size: 0.78rem; }
+  .key { display: none; }
+  .pin { width: 1.35rem; height: 1.35rem; font-size: 0.8rem; }
 }

@@ -249,3 +249,17 @@ test "wisps cross the ocean while the brush is making ice" {
   look(tab)
   expect count_wisps(tab) > 0
 }
+
+test "the map names its places, says what's happening, and describes what's under the pointer" {
+  set_time_limit(120s)
+  tab = open_world()
+  expect tab.is_visible("The Hollow") and tab.count(css("#probe")) == 0
+  expect text_of(tab, "#news") == "The ice is growing, and drawing down the sea."
+
+  point_to(tab, 50.0, 81.0)
+  wait(250ms)
+  expect text_of(tab, "#probe").contains("m below the sea but cut off from it")
+  point_to(tab, 60.0, 32.0)
+  wait(250ms)
+  expect text_of(tab, "#probe").starts_with("Ice, ")
+}

@@ -2,8 +2,10 @@
 import browser
 import shading { Vec2 }
 import ../rules/grid
+import ../rules/narration
 import ./brush
 import ./controls
+import ./names { Names }
 import ./pins { Pins }
 import ./session
 
@@ -38,10 +40,15 @@ pub view Chart() {
       on.pointerleave={brush.leave()}
       on.contextmenu.prevent={}
     >
+      <Names/>
       if brush.hover is some(at) and pins.dragged is none { <Ring at={at}/> }
       <Pins/>
     </div>
-    <p class="year" id="year">"Year {(session.figures.year / 100 * 100).with_commas()}"</p>
+    <div class="headline">
+      <p id="year">"Year {(session.figures.year / 100 * 100).with_commas()}"</p>
+      <p id="news">{narration.headline(session.past, session.figures)}</p>
+    </div>
+    if session.under_pointer is some(words) { <p id="probe">{words}</p> }
     if session.has_gpu == false { <p class="no-gpu" role="alert">"This page needs WebGPU."</p> }
   </section>
 }

@@ -5,9 +5,10 @@ import ../draw/painter { Painter, Scene }
 import ../draw/vapor { Vapor }
 import ../rules/crossing { Crossing }
 import ../rules/figures { Figures }
-import ../rules/geography { middle_of }
+import ../rules/geography { cell_of, middle_of }
 import ../rules/herd { Herd }
 import ../rules/history { Span }
+import ../rules/narration
 import ../rules/survey { Survey }
 import ../rules/world { World }
 import ./brush
@@ -19,6 +20,7 @@ pub var figures = Figures {}
 pub var crossing: Crossing = :parted
 pub var past: List<Figures> = []
 pub var bridges: List<Span> = []
+pub var under_pointer: Text? = none
 var vapor = Vapor {}
 var map_canvas: HTMLCanvasElement? = none
 var slice_canvas: HTMLCanvasElement? = none
@@ -110,6 +112,7 @@ fn scene_of(world: World, survey: Survey, herd: Herd, milliseconds: F64) -> Scen
 fn report(world: World, survey: Survey) {
   @figures = Figures.of(survey)
   @crossing = Crossing.between(survey, pins.from, pins.to)
+  @under_pointer = brush.hover.map(at => narration.describe(survey, cell_of(at)))
   @past = world.history.records.map(record => record.figures)
   @bridges = world.history.bridges()
 }

@@ -1,0 +1,49 @@
+// Puts what's happening into words.
+import ./figures { Figures }
+import ./grid { Cell, meter }
+import ./survey { Survey, quarter }
+import ./water
+
+// A smaller change in the ice than this, in cubic kilometers a year, isn't worth a mention.
+const least_ice_rate = 5
+
+// Describes the present by the latest surveys, so that the words don't change at every frame. The
+// land moves slowly, and is judged over a longer time than the ice.
+pub fn headline(past: [Figures], now: Figures) -> Text {
+  if now.sea_level <= water.lowest_level / meter + 2 {
+    return "The ocean has no more water to give."
+  }
+
+  k = past.find_last_where(figures => figures.year <= now.year) else 0
+  if k == 0 { return "" }
+
+  (latest, recent, older) = (past[k], past[k - 1], past[max(k - 3, 0)])
+  ice_rate = (latest.ice - recent.ice) / (latest.year - recent.year)
+  rise = (latest.hollow - older.hollow) * meter / (latest.year - older.year)
+  if ice_rate < -least_ice_rate { return "The ice is melting back into the sea." }
+  if ice_rate > least_ice_rate { return "The ice is growing, and drawing down the sea." }
+  if rise < 0 { return "The land is sinking, about {-rise} mm a year." }
+  if rise > 0 and latest.hollow < -5 {
+    return "The land is springing back, about {rise} mm a year."
+  }
+
+  "The land is almost at rest."
+}
+
+// Describes one cell.
+pub fn describe(survey: Survey, cell: Cell) -> Text {
+  height = meters(survey.height[cell])
+  surface = match survey.cover(cell) {
+    :sea => "Sea, {meters(survey.depth[cell] + survey.ice[cell]).with_commas()} m deep"
+    :lake => "A lake that the sea left behind, {meters(survey.depth[cell]).with_commas()} m deep"
+    :ice => "Ice, {meters(survey.ice[cell]).with_commas()} m thick"
+    :land if height < 0 => "Dry land, {(-height).with_commas()} m below the sea but cut off from it"
+    :land => "Land, {height.with_commas()} m above the sea"
+  }
+
+  lift = survey.mantle.lift_at(cell) / meter
+  if lift == 0 { return "{surface}." }
+  "{surface}. The ground is {if lift < 0 { "pressed down" } else { "lifted" }} {lift.abs().with_commas()} m."
+}
+
+fn meters(quarters: i16) -> Int { Int(quarters) * quarter / meter }

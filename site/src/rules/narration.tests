@@ -1,0 +1,56 @@
+import ./climate { Climate }
+import ./earth { Dab, Earth }
+import ./grid { cell_at, cell_count }
+
+const before = Figures { year: 600, sea_level: -50, ice: 500_000, hollow: -200 }
+
+fn headline_for(figures: Figures) -> Text {
+  now = Figures { ..figures, year: 1000 }
+  headline([before, now, Figures { year: 1400 }], now)
+}
+
+expect headline_for(Figures { ..before, ice: 600_000 })
+  == "The ice is growing, and drawing down the sea."
+
+expect headline_for(Figures { ..before, ice: 400_000 }) == "The ice is melting back into the sea."
+expect headline_for(Figures { ..before, sea_level: -219 }) == "The ocean has no more water to give."
+
+expect headline_for(Figures { ..before, hollow: -212 })
+  == "The land is sinking, about 30 mm a year."
+
+expect headline_for(Figures { ..before, hollow: -180 })
+  == "The land is springing back, about 50 mm a year."
+
+expect headline_for(Figures { ..before, hollow: -2 }) == "The land is almost at rest."
+expect headline_for(before) == "The land is almost at rest."
+expect headline([], before) == ""
+
+test "a cell is described by what covers it, and by how far it has moved" {
+  var earth = Earth(
+    List.filled_by(
+      cell_count,
+      cell => i32(
+        meter * match grid.column(cell) {
+          0..=19 => -1500
+          30..=39 => -60
+          else => 250
+        }
+      ),
+    )
+  )
+  survey = Survey.of(earth, 0)
+  expect [5, 35, 100].map(x => describe(survey, cell_at(x, 50))) == [
+    "Sea, 1,500 m deep.",
+    "Dry land, 60 m below the sea but cut off from it.",
+    "Land, 250 m above the sea.",
+  ]
+
+  var still = Climate()
+  still.choose(:still)
+  earth.paint(Dab { middle: cell_at(120, 50), radius: 20, depth: 400 * meter })
+  for _ in 0..100 { earth.step(still) }
+  loaded = Survey.of(earth, 0)
+  expect describe(loaded, cell_at(120, 50))
+    .starts_with("Ice, 400 m thick. The ground is pressed down ")
+  expect describe(loaded, cell_at(146, 50)).contains("The ground is lifted ")
+}
