@@ -22,19 +22,23 @@ main {
   background: var(--panel);
 }
 
-main > header { grid-area: header; padding: 1.1rem 1.1rem 0; }
+main > header { grid-area: header; padding: 1.1rem 1.1rem 0.8rem; }
 h1 { margin: 0 0 0.3rem; font-size: 1.4rem; font-weight: 500; }
 main > header p { margin: 0; color: var(--faint); font-size: 0.82rem; line-height: 1.4; }
 
-aside { grid-area: aside; display: flex; flex-direction: column; gap: 0.85rem; padding: 0.9rem 1.1rem; overflow-y: auto; }
+aside { grid-area: aside; display: flex; flex-direction: column; gap: 0.7rem; padding: 0 1.1rem 0.6rem; overflow-y: auto; }
 fieldset { display: grid; gap: 0.45rem; min-width: 0; margin: 0; padding: 0; border: 0; }
-legend, dt { margin: 0; padding: 0; color: var(--faint); font-size: 0.75rem; font-weight: 500; }
+legend, .figures dt { margin: 0; padding: 0; color: var(--faint); font-size: 0.75rem; font-weight: 500; }
 legend { margin-bottom: 0.25rem; }
 .segmented { display: flex; width: 100%; }
 .segmented button { flex: 1; padding-inline: 0.3rem; }
 .segmented button[aria-pressed="true"] { background: var(--ice); color: var(--panel); }
 .slider { display: flex; align-items: center; gap: 0.7rem; color: var(--faint); font-size: 0.75rem; }
 .slider input { flex: 1; }
+.ideas { padding-top: 0.7rem; border-top: 1px solid var(--rule); color: var(--faint); font-size: 0.8rem; line-height: 1.35; }
+.ideas h2 { margin: 0 0 0.3rem; color: var(--ink); font-size: 0.95rem; font-weight: 500; }
+.ideas ul { display: grid; gap: 0.3rem; margin: 0; padding-left: 1rem; }
+aside footer { display: flex; justify-content: space-between; margin-top: auto; }
 
 .figures { display: grid; grid-template-columns: 1fr 1fr; gap: 0.5rem; margin: 0; padding: 0.7rem 0; border-block: 1px solid var(--rule); }
 .figures dd { margin: 0; font-size: 1.2rem; font-variant-numeric: tabular-nums; }
@@ -48,9 +52,9 @@ canvas { position: absolute; inset: 0; width: 100%; height: 100%; }
 .cut { position: absolute; inset: 0; width: 100%; height: 100%; pointer-events: none; }
 .cut line { stroke: #ffffff55; stroke-width: 1px; stroke-dasharray: 2 5; vector-effect: non-scaling-stroke; }
 .pin { position: absolute; z-index: 1; display: grid; place-content: center; width: 1.6rem; height: 1.6rem; min-height: 0; padding: 0; translate: -50% -50%; border: 2px solid #3a2605; border-radius: 50%; background: var(--gold); color: #3a2605; font-weight: 700; cursor: grab; touch-action: none; }
-.name { position: absolute; translate: -50% -50%; color: #fff; font: clamp(7px, 1.15cqw, 15px) var(--font-heading); letter-spacing: 0.08em; text-shadow: 0 0 2px #0b1a2b, 0 0 4px #0b1a2b; white-space: nowrap; opacity: 0.9; pointer-events: none; }
+.name { position: absolute; translate: -50% -50%; color: #fff; font: clamp(7px, 1.15cqw, 15px) var(--font-heading); letter-spacing: 0.08em; text-shadow: 0 0 1px #0b1a2b, 0 0 2px #0b1a2b, 0 0 3px #0b1a2b, 0 0 5px #0b1a2b; white-space: nowrap; opacity: 0.9; pointer-events: none; }
 .name.water { font-style: italic; }
-.headline { position: absolute; top: 0.4rem; inset-inline: 1rem; display: flex; align-items: baseline; justify-content: space-between; gap: 1rem; font-family: var(--font-heading); text-shadow: 0 0 4px #0b1a2b; pointer-events: none; }
+.headline { position: absolute; top: 0.4rem; inset-inline: 1rem; display: grid; grid-template-columns: 1fr auto 1fr; align-items: baseline; gap: 1rem; font-family: var(--font-heading); text-shadow: 0 0 4px #0b1a2b; pointer-events: none; }
 .headline p { margin: 0; }
 #year { font-size: 1.5rem; font-variant-numeric: tabular-nums; white-space: nowrap; }
 #news { font-size: 1.1rem; font-style: italic; }
@@ -89,9 +93,10 @@ canvas { position: absolute; inset: 0; width: 100%; height: 100%; }
 
 @media (max-width: 760px) {
   main { display: flex; flex-direction: column; height: auto; }
-  main > header { padding-bottom: 0.8rem; }
   .chart { height: 62vw; }
   .slice { height: 7rem; }
+  .slice p { font-size: 0.58rem; line-height: 1.1; }
+  .headline { grid-template-columns: 1fr auto; }
   #year { font-size: 1rem; }
   #news, #probe { font-size: 0.78rem; }
   .key { display: none; }

@@ -3,12 +3,13 @@ import widgets/toasts
 import widgets/tooltips
 import ./page/chart { Chart }
 import ./page/controls { Controls }
+import ./page/help { Help }
 import ./page/readout { Readout }
 import ./page/slice { Slice }
 import ./page/timeline { Timeline }
 
 view Page() {
-  <main class="dark">
+  <main class="dark" on.keydown={help.press(event)}>
     <header>
       <h1>"The Land Springs Back"</h1>
       <p>
@@ -21,6 +22,7 @@ view Page() {
     <aside>
       <Readout/>
       <Controls/>
+      <Help/>
     </aside>
     <toasts.ToastList/>
     <tooltips.Tooltips/>

@@ -1,4 +1,4 @@
-import test_tabs { BrowserTab, TestColor, css, open_tab, wait }
+import test_tabs { BrowserTab, TestColor, css, open_blank_tab, open_tab, wait }
 import ./rules/geography
 import ./rules/grid
 import ./rules/history { Span }
@@ -262,4 +262,43 @@ test "the map names its places, says what's happening, and describes what's unde
   point_to(tab, 60.0, 32.0)
   wait(250ms)
   expect text_of(tab, "#probe").starts_with("Ice, ")
+}
+
+test "the keys work the controls, and starting over forgets the past" {
+  set_time_limit(120s)
+  tab = open_tab("/")
+  tab.set_frame_rate(4)
+  for key in ["m", "w", "f", "r", "s"] { tab.press(key) }
+  expect ["Melt", "Warm", "Fast"].all(button => tab.attribute(button, "aria-pressed") == "true")
+  expect tab.is_checked("Deep rock") and not tab.is_checked("Old shorelines")
+  tab.click("Keys")
+  expect tab.is_visible("Pause or play")
+  tab.click("Close")
+
+  wait(2s)
+  expect text_of(tab, "#ice") == "0 km³"
+  tab.click("Start over")
+  tab.press("p")
+  wait(1s)
+  expect text_of(tab, "#year") == "Year 1,000" and number_in(tab, "#ice") > 0
+}
+
+test "the page fits a phone, where a finger paints ice" {
+  set_time_limit(120s)
+  tab = open_blank_tab()
+  tab.add_gpu()
+  tab.add_touch_screen()
+  tab.resize(390, 800)
+  tab.set_frame_rate(4)
+  tab.visit("/")
+  tab.click("Pause")
+  wait(500ms)
+  expect not tab.overflows_horizontally(css("html"))
+
+  ice = number_in(tab, "#ice")
+  tab.finger_down(css(".sheet"), 325.0, 60.0)
+  wait(1s)
+  tab.finger_up()
+  wait(250ms)
+  expect number_in(tab, "#ice") > ice + 100_000
 }

@@ -1,5 +1,6 @@
 // What the viewer has chosen, and the controls that choose it.
 import icons { Icon }
+import widgets/shortcuts
 import widgets/toasts
 import ../rules/climate { Mode }
 
@@ -41,6 +42,39 @@ pub fn take_over() {
   if @mode != :cycle { return }
   @mode = :still
   toasts.show("The climate is holding still for you. Choose Warm to melt the ice.")
+}
+
+// The world is made afresh each time that this changes.
+pub var worlds_begun = 1
+
+pub fn start_over() {
+  @worlds_begun += 1
+  @mode = :cycle
+  set_pace(:steady)
+}
+
+pub table Order | label: Text           | keys: shortcuts.Keys {
+  add_ice       | "Add ice"             | "i"
+  melt          | "Melt"                | "m"
+  cycle         | "Cycle the climate"   | "c"
+  warm          | "Warm the climate"    | "w"
+  pause         | "Pause or play"       | "p"
+  hurry         | "Go fast or steadily" | "f"
+  shorelines    | "Show old shorelines" | "s"
+  deep_rock     | "Show the deep rock"  | "r"
+}
+
+pub fn obey(order: Order) {
+  match order {
+    :add_ice => @tool = :freeze
+    :melt => @tool = :melt
+    :cycle => @mode = :cycle
+    :warm => @mode = :warm
+    :pause => set_pace(if @steps_per_second == 0.0 { :steady } else { :paused })
+    :hurry => set_pace(if @pace == :fast { :steady } else { :fast })
+    :shorelines => @shows_shorelines = not @shows_shorelines
+    :deep_rock => @shows_rock = not @shows_rock
+  }
 }
 
 table mode_label(choice: Mode) -> Str {

@@ -43,6 +43,8 @@ task find_gpu {
 
 // The world is on the CPU, so it outlasts the GPU. Only the painter has to be made again.
 task play {
+  restart on controls.worlds_begun
+
   var world = World(pins.from, pins.to), painter: Painter? = none
   var herd = Herd(middle_of(pins.from))
   var last_frame = await Window.next_frame(), steps_due = 0.0
