@@ -121,6 +121,6 @@ fn Mammoth.graze(edit self, survey: Survey, home: Vec2, chance: F32, seconds: F3
 fn Mammoth.fade(edit self, survey: Survey, refuges: [Vec2], seconds: F32) {
   @presence = saturate(@presence - seconds * 3)
   if @presence > 0 { return }
-  spots = refuges.map(refuge => refuge + @berth) + refuges
+  spots = refuges.flat_map(refuge => [refuge + @berth, refuge - @berth * 0.5, refuge])
   @at = spots.first_where(spot => survey.is_dry(cell_of(spot))) else @at
 }
