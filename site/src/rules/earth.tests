@@ -1,5 +1,6 @@
 import ./geography
 import ./grid { cell_at, meter }
+import ./survey { Survey }
 
 const hollow = cell_at(70, 42)
 const basin = cell_at(50, 80)
@@ -63,4 +64,65 @@ test "ice on the sill presses it down, and lets the sea into the basin" {
 
   earth.paint(Dab { middle: cell_at(36, 80), radius: 20, depth: -9000 * meter })
   expect earth.is_sea(basin)
+}
+
+test "ice in the corner of the map can't cut the sea off from the ocean" {
+  var earth = Earth(geography.bedrock())
+  earth.paint(Dab { middle: inlet, radius: 12, depth: 4000 * meter })
+  run(edit earth, 400)
+  expect earth.is_sea(strait)
+}
+
+type Reach = Int where 4 <= it <= 32
+type Meters = Int where -4500 <= it <= 4500
+data Stroke { middle: Cell, radius: Reach, meters: Meters, mode: climate.Mode }
+
+// Finds the sea the slow way, by letting it seep in from the whole rim until it stops.
+fn seep(earth: Earth) -> List<Bool> {
+  var is_wet = List.filled(cell_count, false), has_grown = true
+  while has_grown {
+    has_grown = false
+    for k in 0..2 * cell_count {
+      cell = if k < cell_count { k } else { 2 * cell_count - 1 - k }
+      if is_wet[cell] or Int(earth.ground[cell]) + earth.water.ice[cell] >= earth.water.level {
+        continue
+      }
+
+      (x, y) = (cell % grid.width, cell / grid.width)
+      is_rim = x == 0 or y == 0 or x == grid.width - 1 or y == grid.height - 1
+      if is_rim
+          or is_wet[cell - 1]
+          or is_wet[cell + 1]
+          or is_wet[cell - grid.width]
+          or is_wet[cell + grid.width] {
+        (is_wet[cell], has_grown) = (true, true)
+      }
+    }
+  }
+
+  is_wet
+}
+
+test "whatever is painted, the sea is just what seeps in from the rim" (strokes: [Stroke; 3]) {
+  set_time_limit(240s)
+  var earth = Earth(geography.bedrock())
+  for stroke in strokes {
+    earth.paint(Dab { middle: stroke.middle, radius: stroke.radius, depth: stroke.meters * meter })
+    run(edit earth, years_per_step, mode: stroke.mode)
+  }
+
+  expect List.filled_by(cell_count, cell => earth.is_sea(cell)) == seep(earth)
+}
+
+test "the heaviest ice that the ocean can pay for, beside the rim, upsets nothing" {
+  set_time_limit(120s)
+  var earth = Earth(geography.bedrock())
+  for _ in 0..15 {
+    earth.paint(Dab { middle: cell_at(22, 22), radius: 32, depth: 9000 * meter })
+    run(edit earth, 1000)
+  }
+
+  expect List.filled_by(cell_count, cell => earth.is_sea(cell)) == seep(earth)
+  expect -240 * meter < earth.water.level < -150 * meter
+  expect Survey.of(earth, 0).cover(inlet) == :sea
 }

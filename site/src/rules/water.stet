@@ -33,6 +33,14 @@ pub type Water {
 }
   // Ice plus seawater is constant.
   claim @ice.sum() + @depth.sum() + @offshore == water_supply
+  claim every cell: Cell { @ice[cell] <= most_ice(cell) }
+
+// The ocean beyond the map carries off ice that comes near it, so the rim is always open water.
+pub fn most_ice(cell: Cell) -> Size {
+  (x, y) = (grid.column(cell), grid.row(cell))
+  from_rim = min(min(x, grid.width - 1 - x), min(y, grid.height - 1 - y))
+  min(thickest_ice, from_rim * 400 * meter)
+}
 
 // The cells where the ground, with any ice on it, is below this level.
 pub fn low_cells(ground: Heights, ice: Depths, level: Int) -> Mask {
@@ -79,7 +87,7 @@ pub fn Water.new(ground: Heights) -> Water {
 pub fn Water.freeze(edit self, cell: Cell, amount: Size) {
   claim @depth == old @depth
 
-  taken = max(min(amount, min(@spare(), thickest_ice - Int(@ice[cell]))), 0)
+  taken = max(min(amount, min(@spare(), most_ice(cell) - @ice[cell])), 0)
   @offshore -= taken
   @ice[cell] += i32(taken)
 }
@@ -100,7 +108,7 @@ pub fn Water.melt(edit self, cell: Cell, amount: Size) {
 pub fn Water.slide(edit self, from: Cell, to: Cell, amount: Size) {
   claim @depth == old @depth
 
-  moved = i32(max(min(amount, min(Int(@ice[from]), thickest_ice - Int(@ice[to]))), 0))
+  moved = i32(max(min(amount, min(Int(@ice[from]), most_ice(to) - @ice[to])), 0))
   @ice[from] -= moved
   @ice[to] += moved
 }

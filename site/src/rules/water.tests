@@ -12,7 +12,7 @@ fn coast(sill_meters: Int) -> Heights {
     cell => i32(
       meter * match grid.column(cell) {
         0..=99 => -2000
-        100..=102 => sill_meters
+        100..=102 if 1 <= grid.row(cell) < grid.height - 1 => sill_meters
         103..=115 => -60
         else => 300
       }
@@ -26,7 +26,9 @@ fn settle_fully(edit water: Water, ground: Heights) {
 
 fn cover_plain(edit water: Water, meters: Size) {
   for cell in 0..cell_count {
-    if grid.column(cell) >= 124 { water.freeze(cell, meters * meter) }
+    if 120 <= grid.column(cell) < 220 and 8 <= grid.row(cell) < 104 {
+      water.freeze(cell, meters * meter)
+    }
   }
 }
 
@@ -42,10 +44,10 @@ test "a basin below the sea stays dry behind a sill, and floods when the sill si
 
 test "ice lowers the sea by its volume over the ocean's area, and melting brings it back" {
   var water = Water(coast(5))
-  cover_plain(edit water, 324)
+  cover_plain(edit water, 378)
   settle_fully(edit water, coast(5))
 
-  // The ice is on 100 columns. The sea is on 100, and as wide as 224 more beyond the map.
+  // The ice is on 100 by 96 cells. The sea is on 100 by 112, and on 224 by 112 beyond the map.
   expect (water.level + 100 * meter).abs() <= 2
 
   for cell in 0..cell_count { water.melt(cell, thickest_ice) }
