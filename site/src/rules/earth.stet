@@ -47,7 +47,16 @@ fn weight_of(water: Water) -> Load {
   weight
 }
 
+// Water has risen only in cells that are joined to the ocean, however low the others are.
+pub spec fn floods_only_from_ocean(before: Earth, after: Earth) -> Bool {
+  every cell: Cell {
+    if after.water.depth[cell] > before.water.depth[cell] { after.is_sea(cell) }
+  }
+}
+
 pub fn Earth.step(edit self, climate: Climate) {
+  claim floods_only_from_ocean(old self, self)
+
   @year += years_per_step
   glaciers.weather(edit @water, @ground, climate)
   glaciers.flow(edit @water, @ground)
@@ -76,6 +85,8 @@ pub data Dab { middle: Cell, radius: Int, depth: Int } where radius >= 1
 
 // Returns how much water it took from the ocean, which is negative if it gave some back.
 pub fn Earth.paint(edit self, dab: Dab) -> ignorable Int {
+  claim floods_only_from_ocean(old self, self)
+
   offshore_before = @water.offshore
   reach = dab.radius * dab.radius
   for cell in 0..cell_count {

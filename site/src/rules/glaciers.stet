@@ -7,6 +7,8 @@ import ./water { Heights, Water, thickest_ice }
 
 // Snow builds ice on land, warmth melts it, and ice that floats breaks away.
 pub fn weather(edit water: Water, ground: Heights, climate: Climate) {
+  claim water.depth == old water.depth
+
   for cell in 0..cell_count {
     if water.ocean.reaches(cell) {
       if water.ice[cell] > 0 { water.melt(cell, 4 * meter + water.depth[cell] / 12) }
@@ -20,6 +22,8 @@ pub fn weather(edit water: Water, ground: Heights, climate: Climate) {
 
 // Ice spreads downhill under its own weight, which shapes a heap into a dome.
 pub fn flow(edit water: Water, ground: Heights) {
+  claim water.depth == old water.depth
+
   surface = List.filled_by(cell_count, cell => F32(Int(ground[cell]) + water.ice[cell]))
   softness = List.filled_by(cell_count, cell => softness_at(cell, water.ice[cell], surface))
   for cell in 0..cell_count {

@@ -151,7 +151,7 @@ proof fn reaches_only_joined(flood: Flood, cell: Cell) {
   }
 }
 
-pub proof fn path_joins(open: Mask, path: List<Cell>, from: Cell, to: Cell) {
+proof fn path_joins(open: Mask, path: List<Cell>, from: Cell, to: Cell) {
   require is_path(open, path, from, to)
   claim are_joined(open, from, to)
 }

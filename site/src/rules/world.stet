@@ -13,6 +13,9 @@ pub type World {
   pub readonly now: Survey,
   pub readonly history: History,
 }
+  claim every cell: Cell {
+    @now.is_dry(cell) == (@earth.water.ice[cell] == 0 and @earth.water.depth[cell] == 0)
+  }
 
 // The first ice age has just begun, so that there's something to watch.
 pub fn World.new(from: Cell, to: Cell) -> World {
