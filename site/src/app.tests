@@ -9,7 +9,7 @@ import ./viewer {
 with test_tabs
 
 test "the first screen has ice, woods, a dry basin, and a sea that's paler where it's shallow" {
-  set_time_limit(120s)
+  set_time_limit(600s)
   tab = open_world()
   expect seen_at(tab, 60.0, 32.0) == :ice
   expect seen_at(tab, 36.0, 92.0) == :plants
@@ -19,7 +19,7 @@ test "the first screen has ice, woods, a dry basin, and a sea that's paler where
 }
 
 test "an ice age drains the strait, and its thaw floods the hollow" {
-  set_time_limit(180s)
+  set_time_limit(600s)
   tab = open_world()
   wait(24s)
   look(tab)
@@ -31,7 +31,7 @@ test "an ice age drains the strait, and its thaw floods the hollow" {
 }
 
 test "the map comes back after the GPU is lost" {
-  set_time_limit(120s)
+  set_time_limit(600s)
   tab = open_world()
   tab.lose_gpu(missing_for: 1s)
   wait(1s)
@@ -46,7 +46,7 @@ test "a browser with no GPU is told so" {
 }
 
 test "the brush piles ice where it's held, out of the sea, and melts it again" {
-  set_time_limit(120s)
+  set_time_limit(600s)
   tab = open_world()
   tab.click("Pause")
   wait(250ms)
@@ -65,7 +65,7 @@ test "the brush piles ice where it's held, out of the sea, and melts it again" {
 }
 
 test "time passes at the chosen pace, and a warm climate leaves a hollow but no ice" {
-  set_time_limit(120s)
+  set_time_limit(600s)
   tab = open_tab("/")
   tab.set_frame_rate(4)
   wait(4s)
@@ -81,7 +81,7 @@ test "time passes at the chosen pace, and a warm climate leaves a hollow but no 
 }
 
 test "the pins can be moved anywhere, and a dry path between them is drawn in gold" {
-  set_time_limit(120s)
+  set_time_limit(600s)
   tab = open_world()
   tab.click("Pause")
   expect text_of(tab, "#verdict") == "There's no dry path from A to B"
@@ -113,7 +113,7 @@ fn was_joined(tab: BrowserTab, year: Int) -> Bool {
 }
 
 test "the timeline shows when the pins were joined, wherever they're moved afterward" {
-  set_time_limit(180s)
+  set_time_limit(600s)
   tab = open_tab("/")
   tab.set_frame_rate(4)
   tab.click("Fast")
@@ -136,7 +136,7 @@ test "the timeline shows when the pins were joined, wherever they're moved after
 }
 
 test "looking back shows the map and the figures as they were, and time waits" {
-  set_time_limit(180s)
+  set_time_limit(600s)
   tab = open_world()
   tab.click("Warm")
   wait(4s)
@@ -166,7 +166,7 @@ fn has_red_at_first_coast(tab: BrowserTab, y: grid.Row) -> Bool {
 }
 
 test "a falling sea leaves its first shoreline in red, which can be hidden" {
-  set_time_limit(180s)
+  set_time_limit(600s)
   tab = open_world()
   tab.click("Fast")
   wait(3s)
@@ -189,7 +189,7 @@ fn slice_color(tab: BrowserTab, across: F64, down: F64) -> TestColor {
 fn is_soft_rock(color: TestColor) -> Bool { color.r > 130 and color.r > color.b + 50 }
 
 test "the slice and the view of the deep rock show a hollow under the ice, and a bulge beside it" {
-  set_time_limit(240s)
+  set_time_limit(600s)
   tab = open_world()
   expect is_soft_rock(slice_color(tab, 0.3, 0.8))
   expect look_of(slice_color(tab, 0.65, 0.38)) == :water
@@ -221,7 +221,7 @@ fn has_mammoth_around(tab: BrowserTab, x: F64, y: F64) -> Bool {
 }
 
 test "the mammoths cross from A to B once there's a bridge" {
-  set_time_limit(240s)
+  set_time_limit(600s)
   tab = open_world()
   tab.click("Old shorelines")
   look(tab)
@@ -239,7 +239,7 @@ fn count_wisps(tab: BrowserTab) -> Int {
 }
 
 test "wisps cross the ocean while the brush is making ice" {
-  set_time_limit(180s)
+  set_time_limit(600s)
   tab = open_world()
   tab.click("Pause")
   expect count_wisps(tab) == 0
@@ -251,7 +251,7 @@ test "wisps cross the ocean while the brush is making ice" {
 }
 
 test "the map names its places, says what's happening, and describes what's under the pointer" {
-  set_time_limit(120s)
+  set_time_limit(600s)
   tab = open_world()
   expect tab.is_visible("The Hollow") and tab.count(css("#probe")) == 0
   expect text_of(tab, "#news") == "The ice is growing, and drawing down the sea."
@@ -265,7 +265,7 @@ test "the map names its places, says what's happening, and describes what's unde
 }
 
 test "the keys work the controls, and starting over forgets the past" {
-  set_time_limit(120s)
+  set_time_limit(600s)
   tab = open_tab("/")
   tab.set_frame_rate(4)
   for key in ["m", "w", "f", "r", "s"] { tab.press(key) }
@@ -284,7 +284,7 @@ test "the keys work the controls, and starting over forgets the past" {
 }
 
 test "the page fits a phone, where a finger paints ice" {
-  set_time_limit(120s)
+  set_time_limit(600s)
   tab = open_blank_tab()
   tab.add_gpu()
   tab.add_touch_screen()

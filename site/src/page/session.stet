@@ -14,6 +14,7 @@ import ../rules/world { World }
 import ./brush
 import ./controls
 import ./pins
+import ./stepper { Stepper }
 
 pub var has_gpu: Bool? = none
 pub var figures = Figures {}
@@ -47,20 +48,17 @@ task play {
 
   var world = World(pins.from, pins.to), painter: Painter? = none
   var herd = Herd(middle_of(pins.from))
-  var last_frame = await Window.next_frame(), steps_due = 0.0
+  var last_frame = await Window.next_frame(), stepper = Stepper()
   loop {
     now = await Window.next_frame()
 
     // A hidden tab gets no frames, so the gap is limited.
     seconds = min(now - last_frame, 250.0) / 1000.0
     last_frame = now
-    steps_due += seconds * controls.steps_per_second
-    steps = steps_due.floor().to_int_clamped(0, 100)
-    steps_due -= F64(steps)
 
     world.choose(controls.mode)
     paint(edit world, seconds)
-    if steps > 0 { world.advance(steps) }
+    advance(edit world, edit stepper, seconds)
     world.study(pins.from, pins.to)
     survey = world.survey_at(controls.past_year)
     report(world, survey)
@@ -81,6 +79,14 @@ fn paint(edit world: World, seconds: F64) {
   }
 
   @vapor.follow(F32(taken.clamp(-1, 1)), F32(seconds))
+}
+
+fn advance(edit world: World, edit stepper: Stepper, seconds: F64) {
+  steps = stepper.take_steps(seconds * controls.steps_per_second)
+  if steps == 0 { return }
+  start = Clock.monotonic()
+  world.advance(steps)
+  stepper.note_time(steps, Clock.monotonic() - start)
 }
 
 // The herd keeps the pace that's chosen, in steps too short to stride over a cell of water.
@@ -115,6 +121,9 @@ fn report(world: World, survey: Survey) {
   @figures = Figures.of(survey)
   @crossing = Crossing.between(survey, pins.from, pins.to)
   @under_pointer = brush.hover.map(at => narration.describe(survey, cell_of(at)))
-  @past = world.history.records.map(record => record.figures)
-  @bridges = world.history.bridges()
+
+  // Setting these redraws the timeline, so they're only set when they have changed.
+  (records, spans) = (world.history.records.map(record => record.figures), world.history.bridges())
+  if records != @past { @past = records }
+  if spans != @bridges { @bridges = spans }
 }
