@@ -18,16 +18,26 @@ test "the first screen has ice, woods, a dry basin, and a sea that's paler where
   expect map_color(tab, 145.0, 57.0).g > map_color(tab, 120.0, 5.0).g + 50
 }
 
-test "an ice age drains the strait, and its thaw floods the hollow" {
+test "an ice age drains the strait and strands a lake, and its thaw floods the hollow" {
   set_time_limit(600s)
   tab = open_world()
-  wait(24s)
+  tab.click("Old shorelines")
+  tab.click("Fast")
+  wait(6s)
   look(tab)
-  expect seen_at(tab, 70.0, 42.0) == :ice and seen_at(tab, 145.0, 55.0) == :plants
+  expect seen_at(tab, 70.0, 46.0) == :ice and seen_at(tab, 145.0, 53.0) == :plants
+  lake = map_color(tab, 92.0, 73.0)
+  expect lake.g > lake.r + 50 and lake.g > lake.b + 10 and lake.b > lake.r + 30
 
-  wait(11s)
+  // The last of the sheet floats, and breaks into floes with water between them.
+  wait(3500ms)
   look(tab)
-  expect seen_at(tab, 70.0, 42.0) == :water and seen_at(tab, 145.0, 55.0) == :water
+  floes = List.filled_by(30, k => map_color(tab, 58.0 + F64(k) * 0.5, 33.0))
+  expect floes.any(color => color.r > 200) and floes.any(color => color.r < 170)
+
+  wait(500ms)
+  look(tab)
+  expect seen_at(tab, 70.0, 46.0) == :water and seen_at(tab, 145.0, 53.0) == :water
 }
 
 test "the map comes back after the GPU is lost" {
@@ -56,6 +66,11 @@ test "the brush piles ice where it's held, out of the sea, and melts it again" {
   expect seen_at(tab, 184.0, 50.0) == :ice and seen_at(tab, 180.0, 62.0) == :plants
   expect number_in(tab, "#sea-level") < level - 15 and number_in(tab, "#ice") > ice + 150_000
   expect tab.attribute("Still", "aria-pressed") == "true"
+
+  // The ring is round the pointer, and is as wide as the brush.
+  (ring, sheet) = (tab.bounding_box(css(".ring")), tab.bounding_box(css(".sheet")))
+  cell = sheet.width / F64(grid.width)
+  expect (ring.width / cell - 32.0).abs() < 1.0 and ((ring.x - sheet.x) / cell - 170.0).abs() < 1.0
 
   tab.click("Melt")
   hold_at(tab, 186.0, 40.0, 2s)
@@ -210,6 +225,12 @@ test "the slice and the view of the deep rock show a hollow under the ice, and a
   (hollow, bulge, far) =
     (map_color(tab, 66.0, 36.0), map_color(tab, 56.0, 72.0), map_color(tab, 190.0, 40.0))
   expect hollow.b > hollow.r + 80 and bulge.r > bulge.b + 60 and far.r + far.b < 200
+
+  // Pale motes show the rock's flow, in both views.
+  expect any k in 0..80 { map_color(tab, 40.0 + F64(k) * 0.4, 68.0).g > 140 }
+  expect any k in 0..80 {
+    slice_color(tab, 0.04 + F64(k % 20) * 0.01, 0.91 + F64(k / 20) * 0.02).b > 90
+  }
 }
 
 // Whether there's a mammoth's brown anywhere in a patch of the map, 16 cells by 12.
@@ -291,6 +312,7 @@ test "the page fits a phone, where a finger paints ice" {
   tab.resize(390, 800)
   tab.set_frame_rate(4)
   tab.visit("/")
+  tab.set_gpu_drawing(false)
   tab.click("Pause")
   wait(500ms)
   expect not tab.overflows_horizontally(css("html"))
