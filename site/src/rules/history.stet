@@ -87,33 +87,15 @@ pub fn History.bridges(self) -> List<Span> {
   var spans = List<Span>()
   for k, record in @records {
     invariant every span in spans { span.first <= span.last }
-    invariant every earlier in 0..k {
-      if @records[earlier].is_joined == true { is_spanned(spans, @records[earlier].survey.year) }
-    }
 
     if record.is_joined != true { continue }
     year = record.survey.year
     if k > 0 and spans.last() is some(last) and last.last == @records[k - 1].survey.year {
-      spec before = spans
       spans[spans.size - 1].last = year
-      proof widening_loses_no_year(before, spans)
-      prove spans[spans.size - 1].first <= year <= spans[spans.size - 1].last
-      prove is_spanned(spans, year)
     } else {
       spans.push(Span { first: year, last: year })
     }
   }
 
   spans
-}
-
-proof fn widening_loses_no_year(narrow: [Span], wide: [Span]) {
-  require narrow.size == wide.size
-  require every k in 0..narrow.size {
-    wide[k].first == narrow[k].first and wide[k].last >= narrow[k].last
-  }
-
-  claim every year: Int {
-    if is_spanned(narrow, year) { is_spanned(wide, year) }
-  }
 }

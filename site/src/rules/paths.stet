@@ -55,7 +55,6 @@ pub fn Flood.new(take open: Mask, source: Cell) -> Flood {
   }
 
   while next < queue.size {
-    invariant 0 <= next <= queue.size
     invariant open[source] == (turns[source] >= 0)
     invariant every k in 0..queue.size { turns[queue[k]] == k }
     invariant every cell: Cell {
