@@ -87,7 +87,7 @@ table mode_label(choice: Mode) -> Str {
 table mode_tip(choice: Mode) -> Str {
   :cycle => "Ice ages come and go"
   :cold  => "Snow keeps falling"
-  :still => "Only you add or melt ice"
+  :still => "No snow falls, and only ice that floats melts"
   :warm  => "All the ice melts"
 }
 
