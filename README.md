@@ -24,7 +24,7 @@ These are proved, for any land and anything that's painted on it.
 
 - **Ice plus seawater is constant,** to the millimeter, and neither is ever negative. Seawater
   includes lakes, and an open ocean beyond the map's edge.
-- **The deep rock is constant,** and no block has less than none.
+- **The deep rock is constant,** and its thickness is never negative.
 - **A cell is sea exactly when a path of low cells joins it to the ocean.** It's low if its ground,
   with any ice on it, is below the sea's level. The ocean comes in at the northwest corner. Neither
   time nor the brush ever adds water to a cell that isn't joined to it.

@@ -3,7 +3,8 @@ import ./rules/geography
 import ./rules/grid
 import ./rules/history { Span }
 import ./viewer {
-  drag_pin, hold_at, look, look_of, map_color, number_in, open_world, point_to, seen_at, text_of,
+  drag_pin, hold_at, look, look_of, map_color, number_in, on_canvas, open_world, point_to, seen_at,
+  text_of,
 }
 
 with test_tabs
@@ -104,6 +105,10 @@ test "the pins can be moved anywhere, and a dry path between them is drawn in go
   drag_pin(tab, "B", 76.5, 54.5)
   look(tab)
   expect text_of(tab, "#verdict") == "A and B are joined by land, 600 km apart on foot"
+  (pin, map) = (tab.bounding_box("Place B"), tab.bounding_box(css("#map")))
+  (left, top) = on_canvas(tab, 76.5, 54.5)
+  expect (pin.x + pin.width / 2.0 - map.x - left).abs() < 1.0
+  expect (pin.y + pin.height / 2.0 - map.y - top).abs() < 1.0
   dot = map_color(tab, 96.5, 54.5)
   expect dot.r > 230 and dot.g > 180 and dot.b < 120
   expect tab.attribute("Cycle", "aria-pressed") == "true"
@@ -140,6 +145,12 @@ test "the timeline shows when the pins were joined, wherever they're moved after
   expect 4000 < strait.first < 9000 and 14_000 < strait.last < 17_000
   years = [strait.first - 300, strait.first, strait.last, strait.last + 300]
   expect years.map(year => was_joined(tab, year)) == [false, true, true, false]
+
+  // The bar's ends are where the cursor stands in those years.
+  bar = tab.bounding_box(css(".bridges li"))
+  for (year, x) in [(strait.first, bar.x), (strait.last, bar.x + bar.width)] {
+    expect was_joined(tab, year) and (tab.bounding_box(css(".cursor")).x - x).abs() < 2.0
+  }
 
   // The nearest island was joined sooner, and the farthest never was.
   drag_pin(tab, "B", 122.0, 88.0)

@@ -4,7 +4,7 @@ import graphics { Fragment, RenderPass, Texture }
 import math { pi }
 import shading { Quad, Rgb, Vec2, fract, random, rgba, saturate, sin, smoothstep, srgb, tanh, vec2 }
 import ../rules/grid { meter }
-import ../rules/mantle { Mantle, block_at }
+import ../rules/mantle { Block, Mantle, block_at }
 import ./fields { Fields, map_size, smooth_sample }
 import ./map { inside, outline }
 import ./relief { Relief }
@@ -30,12 +30,20 @@ pub fn DeepRock.new() -> DeepRock {
   }
 }
 
+// Which way the rock is creeping through a block. Its length is from 0.0 to 1.0, and makes the most
+// of a slow flow.
+fn flow_through(rock: Mantle, block: Block) -> Vec2 {
+  (x, y) = (block % mantle.columns, block / mantle.columns)
+  east = rock.pressure[block_at(x - 1, y)] - rock.pressure[block_at(x + 1, y)]
+  south = rock.pressure[block_at(x, y - 1)] - rock.pressure[block_at(x, y + 1)]
+  push = vec2(F32(east), F32(south)) / meter
+  push / (push.length() + 5)
+}
+
 pub fn DeepRock.load(self, rock: Mantle) {
   texels = gpu.Buffer.of(List.filled_by(mantle.block_count, block => {
-    (x, y) = (block % mantle.columns, block / mantle.columns)
-    east = rock.pressure[block_at(x - 1, y)] - rock.pressure[block_at(x + 1, y)]
-    south = rock.pressure[block_at(x, y - 1)] - rock.pressure[block_at(x, y + 1)]
-    rgba(F32(rock.lift(block)), F32(east), F32(south), 0) / meter
+    flow = flow_through(rock, block)
+    rgba(F32(rock.lift(block)) / meter, flow.x, flow.y, 0)
   }))
 
   @blocks.fill((x, y) => texels.items()[block_at(x, y)])
@@ -43,11 +51,7 @@ pub fn DeepRock.load(self, rock: Mantle) {
 
 pub fn DeepRock.lift_at(self, at: Vec2) -> F32 { smooth_sample(@blocks, at / mantle.block_cells).r }
 
-// Which way the rock is creeping. Its length is from 0.0 to 1.0, and makes the most of a slow flow.
-pub fn DeepRock.flow_at(self, at: Vec2) -> Vec2 {
-  push = @blocks.sample(at / map_size).gb()
-  push / (push.length() + 5)
-}
+pub fn DeepRock.flow_at(self, at: Vec2) -> Vec2 { @blocks.sample(at / map_size).gb() }
 
 // A speck that's carried along for a few seconds, and then starts again somewhere else. `start` is
 // from (0, 0) to (1, 1), and `age` from 0.0 to 1.0.
