@@ -20,7 +20,8 @@ Left alone, it goes through four different ice ages in about four minutes. You c
 
 ## Its rules
 
-These are proved, for any land and anything that's painted on it.
+These are proved, for any land and anything that's painted on it. That no number overflows isn't
+proved, and is checked as it runs.
 
 - **Ice plus seawater is constant,** to the millimeter, and neither is ever negative. Seawater
   includes lakes, and an open ocean beyond the map's edge.
