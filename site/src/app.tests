@@ -27,8 +27,7 @@ test "an ice age drains the strait and strands a lake, and its thaw floods the h
   wait(6s)
   look(tab)
   expect seen_at(tab, 70.0, 46.0) == :ice and seen_at(tab, 145.0, 53.0) == :plants
-  lake = map_color(tab, 92.0, 73.0)
-  expect lake.g > lake.r + 50 and lake.g > lake.b + 10 and lake.b > lake.r + 30
+  expect is_lake_green(map_color(tab, 92.0, 73.0))
 
   // The last of the sheet floats, and breaks into floes with water between them.
   wait(3500ms)
@@ -78,6 +77,51 @@ test "the brush piles ice where it's held, out of the sea, and melts it again" {
   look(tab)
   expect seen_at(tab, 184.0, 50.0) == :plants
   expect (number_in(tab, "#sea-level") - level).abs() <= 1
+}
+
+// Pauses at year 1,200, and chooses the widest brush.
+fn open_paused_world() -> BrowserTab {
+  tab = open_world()
+  tab.click("Pause")
+  tab.type("Brush", "32")
+  expect text_of(tab, "#year") == "Year 1,200"
+  tab
+}
+
+// Holds the brush on The Hollow until the sea is at this level or below it.
+fn draw_sea_down(tab: BrowserTab, meters: Int) {
+  while number_in(tab, "#sea-level") > meters { hold_at(tab, 60.5, 40.5, 250ms) }
+}
+
+fn words_at(tab: BrowserTab, x: F64, y: F64) -> Text {
+  point_to(tab, x, y)
+  wait(250ms)
+  text_of(tab, "#probe")
+}
+
+fn is_lake_green(color: TestColor) -> Bool {
+  color.g > color.r + 50 and color.g > color.b + 10 and color.b > color.r + 30
+}
+
+test "the gulf stays a lake of one depth as the sea falls, and is sea again when it comes back" {
+  set_time_limit(600s)
+  tab = open_paused_world()
+  for (level, salt_pan) in [(-70, "Dry land, "), (-120, "Land, "), (-181, "Land, ")] {
+    draw_sea_down(tab, level)
+    expect words_at(tab, 94.5, 76.5) == "A lake that the sea left behind, 90 m deep."
+    expect words_at(tab, 50.0, 81.0).starts_with(salt_pan)
+    look(tab)
+    expect is_lake_green(map_color(tab, 94.5, 76.5))
+    expect tab.has_text(css("#verdict"), "A and B are joined")
+  }
+
+  drag_pin(tab, "B", 94.5, 76.5)
+  expect text_of(tab, "#verdict") == "B is under a lake"
+
+  tab.click("Melt")
+  hold_at(tab, 60.5, 40.5, 4s)
+  expect number_in(tab, "#sea-level").abs() <= 2
+  expect words_at(tab, 94.5, 76.5) == "Sea, 148 m deep."
 }
 
 test "time passes at the chosen pace, and a warm climate leaves a hollow but no ice" {

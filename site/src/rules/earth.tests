@@ -5,6 +5,7 @@ import ./survey { Survey }
 const hollow = cell_at(70, 42)
 const basin = cell_at(50, 80)
 const strait = cell_at(145, 62)
+const gulf = cell_at(94, 76)
 
 fn run(edit earth: Earth, years: Int, mode: climate.Mode = :still) {
   var weather = Climate()
@@ -71,6 +72,20 @@ test "ice in the corner of the map can't cut the sea off from the ocean" {
   earth.paint(Dab { middle: inlet, radius: 12, depth: 4000 * meter })
   run(edit earth, 400)
   expect earth.is_sea(strait)
+}
+
+test "left alone, the first ice age strands the gulf as a lake that stands well above the sea" {
+  set_time_limit(120s)
+  var earth = Earth(geography.bedrock()), weather = Climate()
+  while earth.year < 10_500 {
+    weather.pass(years_per_step)
+    earth.step(weather)
+    if earth.year <= 5000 { expect earth.is_sea(gulf) }
+    if earth.year >= 5500 { expect not earth.is_sea(gulf) }
+  }
+
+  expect 34 * meter <= earth.water.depth[gulf] <= 40 * meter
+  expect earth.ground[gulf] + earth.water.depth[gulf] > earth.water.level + 30 * meter
 }
 
 type Reach = Int where 4 <= it <= 32

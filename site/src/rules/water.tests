@@ -1,3 +1,4 @@
+import ./earth
 import ./grid { cell_at }
 
 const ocean = cell_at(10, 50)
@@ -91,4 +92,86 @@ test "a cell holds no more ice than the limit, and gives no more than it has" {
   water.slide(plain + 1, plain, 5)
   water.slide(plain + 1, plain + 2, 9)
   expect water.ice[plain..plain + 3] == [thickest_ice, 0, 7]
+}
+
+// ## Lakes
+
+// Going inland there's deep ocean, a strip of ground at each of these heights, and high land.
+fn strips(meters: [Int]) -> Heights {
+  List.filled_by(cell_count, cell => {
+    (x, y) = (grid.column(cell), grid.row(cell))
+    is_strip = 100 <= x < 100 + meters.size and 1 <= y < grid.height - 1
+    i32(meter * if x < 100 { -2000 } else if is_strip { meters[x - 100] } else { 300 })
+  })
+}
+
+fn depths_on_strips(water: Water, count: Size) -> List<F64> {
+  List.filled_by(count, k => F64(water.depth[cell_at(100 + k, 50)]) / F64(meter))
+}
+
+// Takes the sea down to about -100 m, with no time passing.
+fn draw_down(edit water: Water, ground: Heights, stages: Size) {
+  for _ in 0..stages {
+    cover_plain(edit water, 380 / stages)
+    water.settle(ground)
+  }
+
+  settle_fully(edit water, ground)
+  expect (water.level + 100 * meter).abs() < 2 * meter
+}
+
+test "a falling sea leaves each basin full to its brim, in one go or a meter at a time" {
+  ground = strips([-30, -40, -80, -10, -60])
+  var water = Water(ground)
+  draw_down(edit water, ground, each(1, 95))
+  expect depths_on_strips(water, 5) == [0.0, 10.0, 50.0, 0.0, 50.0]
+}
+
+test "lakes above the sea dry by 10 m in 1,000 years, and the ocean gets their water" {
+  ground = strips([-30, -40, -80, -10, -60])
+  var water = Water(ground)
+  draw_down(edit water, ground, 1)
+  level_before = water.level
+  for _ in 0..1000 / earth.years_per_step {
+    water.evaporate()
+    water.settle(ground)
+  }
+
+  expect depths_on_strips(water, 5) == [0.0, 0.0, 40.0, 0.0, 40.0]
+  expect water.level > level_before
+}
+
+test "a dam of ice holds a lake above the sea, and it spills to the sill when the dam melts" {
+  ground = strips([-50, -60])
+  var water = Water(ground)
+  for y in 0..grid.height { water.freeze(cell_at(100, y), 100 * meter) }
+  water.settle(ground)
+  draw_down(edit water, ground, 1)
+  expect depths_on_strips(water, 2) == [0.0, 60.0]
+
+  for y in 0..grid.height { water.melt(cell_at(100, y), thickest_ice) }
+  water.settle(ground)
+  expect depths_on_strips(water, 2) == [0.0, 10.0] and water.level < -90 * meter
+}
+
+test "ice in a lake spills what it lifts over the brim, and its cell isn't filled again" {
+  ground = strips([-10, -60, -60, -60])
+  var water = Water(ground)
+  draw_down(edit water, ground, 1)
+  water.freeze(cell_at(101, 50), 20 * meter)
+  water.freeze(cell_at(102, 50), 70 * meter)
+  water.settle(ground)
+  expect depths_on_strips(water, 4) == [0.0, 30.0, 0.0, 50.0]
+
+  for x in 101..=102 { water.melt(cell_at(x, 50), thickest_ice) }
+  water.settle(ground)
+  expect depths_on_strips(water, 4) == [0.0, 30.0, 0.0, 50.0]
+}
+
+test "a lake spills where the ground tilts it over the brim, and nowhere else" {
+  ground = strips([-10, -60, -60])
+  var water = Water(ground)
+  draw_down(edit water, ground, 1)
+  water.settle(strips([-15, -70, -55]))
+  expect depths_on_strips(water, 3) == [0.0, 50.0, 40.0]
 }
