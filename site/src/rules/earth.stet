@@ -5,7 +5,7 @@ import ./glaciers
 import ./grid { Cell, cell_count }
 import ./mantle { Load, Mantle }
 import ./paths { are_joined }
-import ./water { Heights, Water, inlet, is_settled, low_cells }
+import ./water { Heights, Water, evaporation, inlet, is_brimful, is_settled, low_cells }
 
 pub const years_per_step = 20
 
@@ -54,8 +54,19 @@ pub spec fn floods_only_from_ocean(before: Earth, after: Earth) -> Bool {
   }
 }
 
+// A cell that isn't sea has lost no more water than could have dried, unless it's still full to its
+// brim.
+pub spec fn drains_only_over_brim(before: Earth, after: Earth, dried: Int) -> Bool {
+  every cell: Cell {
+    if after.water.depth[cell] < before.water.depth[cell] - dried {
+      after.is_sea(cell) or is_brimful(after.water, after.ground, cell)
+    }
+  }
+}
+
 pub fn Earth.step(edit self, climate: Climate) {
   claim floods_only_from_ocean(old self, self)
+  claim drains_only_over_brim(old self, self, evaporation)
 
   @year += years_per_step
   glaciers.weather(edit @water, @ground, climate)
@@ -86,6 +97,7 @@ pub data Dab { middle: Cell, radius: Int, depth: Int } where radius >= 1
 // Returns how much water it took from the ocean, which is negative if it gave some back.
 pub fn Earth.paint(edit self, dab: Dab) -> ignorable Int {
   claim floods_only_from_ocean(old self, self)
+  claim drains_only_over_brim(old self, self, 0)
 
   offshore_before = @water.offshore
   reach = dab.radius * dab.radius

@@ -15,7 +15,7 @@ pub const lowest_level = -220 * meter
 pub const thickest_ice = 4500 * meter
 
 // How much a lake loses at each step, once it's cut off from the ocean.
-const evaporation = meter / 5
+pub const evaporation = meter / 5
 
 pub type Heights = List<i32> where it.size == cell_count
 pub type Depth = i32 where it >= 0
@@ -49,16 +49,35 @@ pub fn low_cells(ground: Heights, ice: Depths, level: Int) -> Mask {
   List.filled_by(cell_count, cell => Int(ground[cell]) + ice[cell] < level)
 }
 
-// The sea is every low cell that other low cells join to the ocean, and it's level there. No water
-// stands above that level anywhere.
+// A cell's brim is the lowest height at which water could run from it to the ocean, over the ground
+// and any ice on it. So a height is above the brim if there's a way there that stays below it.
+pub spec fn is_above_brim(ground: Heights, ice: Depths, cell: Cell, height: Int) -> Bool {
+  are_joined(low_cells(ground, ice, height), cell, inlet)
+}
+
+// The top of whatever is on a cell.
+pub spec fn surface(water: Water, ground: Heights, cell: Cell) -> Int {
+  ground[cell] + water.ice[cell] + water.depth[cell]
+}
+
+// Whether one more millimeter of water on this cell would run off.
+pub spec fn is_brimful(water: Water, ground: Heights, cell: Cell) -> Bool {
+  is_above_brim(ground, water.ice, cell, surface(water, ground, cell) + 1)
+}
+
+// The sea is every low cell that other low cells join to the ocean, and it's level there. No other
+// water stands above its brim.
 pub spec fn is_settled(water: Water, ground: Heights) -> Bool {
   water.ocean.source == inlet
     and (every cell: Cell {
       water.ocean.open[cell] == (ground[cell] + water.ice[cell] < water.level)
     })
     and (every cell: Cell {
-      room = max(water.level - ground[cell] - water.ice[cell], 0)
-      if water.ocean.reaches(cell) { water.depth[cell] == room } else { water.depth[cell] <= room }
+      if water.ocean.reaches(cell) {
+        surface(water, ground, cell) == water.level
+      } else {
+        not is_above_brim(ground, water.ice, cell, surface(water, ground, cell))
+      }
     })
 }
 
@@ -127,6 +146,11 @@ pub fn Water.settle(edit self, ground: Heights) {
     }
   }
 
+  // A cell that's cut off loses only the water that it can't hold.
+  claim every cell: Cell {
+    if @depth[cell] < (old @depth)[cell] { @ocean.reaches(cell) or is_brimful(self, ground, cell) }
+  }
+
   // The map's own cells take their share of any rise. Counting them all as sea keeps the level from
   // overshooting, and it closes most of the gap each time.
   excess = @offshore - @offshore_at_rest - @level * offshore_area
@@ -142,7 +166,7 @@ pub fn Water.settle(edit self, ground: Heights) {
 
 // Lakes dry up, and their water comes back to the ocean as rain.
 pub fn Water.evaporate(edit self) {
-  claim every cell: Cell { @depth[cell] <= (old @depth)[cell] }
+  claim every cell: Cell { 0 <= (old @depth)[cell] - @depth[cell] <= evaporation }
 
   for cell in 0..cell_count {
     if @ocean.reaches(cell) { continue }

@@ -175,3 +175,70 @@ test "a lake spills where the ground tilts it over the brim, and nowhere else" {
   water.settle(strips([-15, -70, -55]))
   expect depths_on_strips(water, 3) == [0.0, 50.0, 40.0]
 }
+
+// ## Lakes, against a slow model
+
+// A plot of 5 by 5 cells has the ocean along its western side, and high land on the others.
+const plot_width = 5
+const plot_size = plot_width * plot_width
+
+type Square = Int where 0 <= it < plot_size
+
+// With so few heights, many are tied.
+type Tens = Int where 0 <= it <= 9
+type Event = freeze(Square, Tens) | melt(Square) | move(Square, Tens) | ebb(Tens) | rise | dry
+
+fn cell_of(square: Square) -> Cell { cell_at(100 + square % plot_width, 50 + square / plot_width) }
+
+fn height_of(tens: Tens) -> i32 { i32((10 - 10 * tens) * meter) }
+
+// Finds each square's brim the slow way, by lowering them all until none can go lower.
+fn slow_brims(tops: [Int]) -> List<Int> {
+  var brims = List.filled(plot_size, 9999 * meter)
+  for _ in 0..plot_size {
+    for a in 0..plot_size {
+      if a % plot_width == 0 { brims[a] = tops[a] }
+      for b in 0..plot_size {
+        apart = (a % plot_width - b % plot_width).abs() + (a / plot_width - b / plot_width).abs()
+        if apart == 1 { brims[a] = min(brims[a], max(brims[b], tops[a])) }
+      }
+    }
+  }
+
+  brims
+}
+
+test "lakes agree with a slow model" (plot: [Tens; 25], events: [Event; 12]) {
+  set_time_limit(240s)
+  var ground = strips([])
+  for square, tens in plot { ground[cell_of(square)] = height_of(tens) }
+  var water = Water(ground)
+  var depths = List.filled_by(plot_size, square => Int(water.depth[cell_of(square)]))
+  var is_sea = depths.map(depth => depth > 0)
+  for event in events {
+    match event {
+      :freeze(square, tens) => water.freeze(cell_of(square), tens * 10 * meter)
+      :melt(square) => water.melt(cell_of(square), thickest_ice)
+      :move(square, tens) => ground[cell_of(square)] = height_of(tens)
+      :ebb(tens) => cover_plain(edit water, tens * 30)
+      :rise => for cell in 0..cell_count {
+        if grid.column(cell) >= 120 { water.melt(cell, 150 * meter) }
+      }
+      :dry => water.evaporate()
+    }
+
+    water.settle(ground)
+    tops = List.filled_by(plot_size, k => Int(ground[cell_of(k)]) + water.ice[cell_of(k)])
+    for square, brim in slow_brims(tops) {
+      if event == :dry and not is_sea[square] { depths[square] = max(depths[square] - 200, 0) }
+      is_sea[square] = brim < water.level
+      depths[square] = if is_sea[square] {
+        water.level - tops[square]
+      } else {
+        min(depths[square], brim - tops[square])
+      }
+    }
+
+    expect List.filled_by(plot_size, square => Int(water.depth[cell_of(square)])) == depths
+  }
+}
