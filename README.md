@@ -29,6 +29,11 @@ proved, and is checked as it runs.
 - **A cell is sea exactly when a path of low cells joins it to the ocean.** It's low if its ground,
   with any ice on it, is below the sea's level. The ocean comes in at the northwest corner. Neither
   time nor the brush ever adds water to a cell that isn't joined to it.
+- **No lake stands above its brim.** A cell's brim is the lowest height at which water could run
+  from it to the ocean, from side to side of cells, over the ground and any ice on it.
+- **A lake loses water only by drying, or by spilling over its brim.** If a cell that's cut off
+  loses more than has dried in the time that's passed, it's left full to its brim, whatever the
+  sea's level. So when the sea leaves a cell, the water that's below the brim stays.
 - **Two places are reported as joined exactly when a continuous dry path exists,** and the route
   that's found is such a path. Dry means with no water and no ice at all, and cells that only touch
   at a corner aren't joined.
@@ -38,7 +43,8 @@ proved, and is checked as it runs.
 These are only tested.
 
 - How the world moves: that a load makes a hollow and a bulge, that the hollow floods and recovers,
-  how far the sea falls, how ice flows, and that the whole rim of the map counts as the ocean.
+  how far the sea falls, how ice flows, that lakes dry by 10 m in 1,000 years, and that the whole
+  rim of the map counts as the ocean.
 - That the history is surveyed, and is searched again to its start after a pin moves.
 - That the mammoths keep to dry land.
 - All that the page shows. Tests with a GPU look in the picture for ice, land, sea, lakes, floes,
@@ -51,8 +57,12 @@ These are only tested.
   in one. The line above it that says whether A and B are joined now is always up to date.
 - Ice blocks a walker, since a glacier isn't a land bridge. It's measured by the water that it
   holds, and breaks up where it floats.
-- Sea that gets cut off stays as a lake, and slowly dries. A basin that's never been joined to the
-  ocean stays dry, however low it is.
+- Sea that gets cut off stays as a lake, and slowly dries. It can stand above the sea, and is sea
+  again once that comes over its rim. What it loses goes straight to the ocean, and fills no basin
+  on the way. A basin that's never been joined to the ocean stays dry, however low it is.
+- A lake's surface can be uneven, because a cell that's cut off never gains water, even from the
+  rest of its lake. Each cell's water rides up and down on its ground and ice. So a lake tilts with
+  the land, and ice that's piled in it and then melted leaves a dip, or a dry hole.
 - The ocean gives no more water for ice once it's about 220 m down.
 - A shoreline is kept every 1,800 years, and fades after about 20,000.
 - The rock flows between blocks of 4 by 4 cells, and none leaves the map. It's a toy, with about the
@@ -64,7 +74,7 @@ It's all in site/src.
 
 - **rules/** is the world, with no page in it, and its quantities are whole millimeters. Start with
   earth.stet, which ties mantle.stet to water.stet. paths.stet has the one flood that both the sea
-  and the routes use, with its proof.
+  and the routes use, with its proof, and brims.stet finds how high each lake can stand.
 - **draw/** has the shaders, which draw any survey, present or past. Start with painter.stet.
 - **page/** has the controls and the timeline, and session.stet runs each frame.
 

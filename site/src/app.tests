@@ -108,7 +108,7 @@ test "the gulf stays a lake of one depth as the sea falls, and is sea again when
   tab = open_paused_world()
   for (level, salt_pan) in [(-70, "Dry land, "), (-120, "Land, "), (-181, "Land, ")] {
     draw_sea_down(tab, level)
-    expect words_at(tab, 94.5, 76.5) == "A lake that the sea left behind, 90 m deep."
+    expect words_at(tab, 94.5, 76.5) == "A lake that the sea left behind, 91 m deep."
     expect words_at(tab, 50.0, 81.0).starts_with(salt_pan)
     look(tab)
     expect is_lake_green(map_color(tab, 94.5, 76.5))

@@ -42,6 +42,12 @@ pub proof fn every_neighbor_has_a_side(a: Cell, b: Cell) {
   claim b == neighbor(a, 0) or b == neighbor(a, 1) or b == neighbor(a, 2) or b == neighbor(a, 3)
 }
 
+pub proof fn neighbors_are_mutual(cell: Cell) {
+  claim every side: Side {
+    any back: Side { neighbor(neighbor(cell, side), back) == cell }
+  }
+}
+
 pub fn distance_squared(a: Cell, b: Cell) -> Int {
   (across, down) = (column(a) - column(b), row(a) - row(b))
   across * across + down * down

@@ -13,8 +13,11 @@ pub spec fn is_path(open: Mask, path: [Cell], from: Cell, to: Cell) -> Bool {
     and (every k in 1..path.size { are_neighbors(path[k - 1], path[k]) })
 }
 
+// Unlike a List, this has no limit on its size, so a proof can always make it longer.
+pub spec data Walk { cells: [Cell] }
+
 pub spec fn are_joined(open: Mask, from: Cell, to: Cell) -> Bool {
-  any path: List<Cell> { is_path(open, path, from, to) }
+  any walk: Walk { is_path(open, walk.cells, from, to) }
 }
 
 const never_reached = -1
@@ -146,22 +149,22 @@ proof fn reaches_only_joined(flood: Flood, cell: Cell) {
   claim if flood.turns[cell] >= 0 { are_joined(flood.open, cell, flood.source) }
 
   if flood.turns[cell] >= 0 {
-    path_joins(flood.open, trail(flood, cell), cell, flood.source)
+    path_joins(flood.open, Walk { cells: trail(flood, cell) }, cell, flood.source)
   }
 }
 
-proof fn path_joins(open: Mask, path: List<Cell>, from: Cell, to: Cell) {
-  require is_path(open, path, from, to)
+pub proof fn path_joins(open: Mask, walk: Walk, from: Cell, to: Cell) {
+  require is_path(open, walk.cells, from, to)
   claim are_joined(open, from, to)
 }
 
 proof fn reaches_all_joined(flood: Flood, cell: Cell) {
   claim if are_joined(flood.open, cell, flood.source) { flood.turns[cell] >= 0 }
 
-  prove every path: List<Cell> {
-    if is_path(flood.open, path, cell, flood.source) { flood.turns[cell] >= 0 }
+  prove every walk: Walk {
+    if is_path(flood.open, walk.cells, cell, flood.source) { flood.turns[cell] >= 0 }
   } by {
-    reaches_along(flood, path, cell, 0)
+    reaches_along(flood, walk.cells, cell, 0)
   }
 }
 
@@ -174,5 +177,32 @@ proof fn reaches_along(flood: Flood, path: [Cell], from: Cell, k: Int) {
   if k + 1 < path.size {
     reaches_along(flood, path, from, k + 1)
     grid.every_neighbor_has_a_side(path[k + 1], path[k])
+  }
+}
+
+// ## Making longer paths, and opening more cells
+
+pub proof fn joins_neighbor(open: Mask, cell: Cell, beside: Cell, to: Cell) {
+  require open[cell] and are_neighbors(cell, beside) and are_joined(open, beside, to)
+  claim are_joined(open, cell, to)
+
+  prove every walk: Walk {
+    if is_path(open, walk.cells, beside, to) { are_joined(open, cell, to) }
+  } by {
+    path_joins(open, Walk { cells: [cell] + walk.cells }, cell, to)
+  }
+}
+
+pub proof fn joins_wider(open: Mask, wider: Mask, from: Cell, to: Cell) {
+  require every cell: Cell {
+    if open[cell] { wider[cell] }
+  }
+
+  claim if are_joined(open, from, to) { are_joined(wider, from, to) }
+
+  prove every walk: Walk {
+    if is_path(open, walk.cells, from, to) { are_joined(wider, from, to) }
+  } by {
+    path_joins(wider, walk, from, to)
   }
 }

@@ -1,5 +1,6 @@
 // All the water in the world, as ice, as seawater on the map, or in the open ocean beyond its edge.
 // Ice is measured by the water that it holds.
+import ./brims
 import ./grid { Cell, cell_count, meter }
 import ./paths { Flood, Mask, are_joined }
 
@@ -135,7 +136,7 @@ pub fn Water.slide(edit self, from: Cell, to: Cell, amount: Size) {
 // ## The sea
 
 // Moves the sea's level toward that of the ocean beyond the map, and lets the sea into every low
-// cell that it can reach. Water that it has left behind stays as lakes.
+// cell that it can reach. Water that it has left behind stays as lakes, up to their brims.
 pub fn Water.settle(edit self, ground: Heights) {
   claim is_settled(self, ground)
 
@@ -156,12 +157,34 @@ pub fn Water.settle(edit self, ground: Heights) {
   excess = @offshore - @offshore_at_rest - @level * offshore_area
   @level += excess / (offshore_area + cell_count)
   @ocean = Flood(low_cells(ground, @ice, @level), inlet)
+  brim = brims.find(ground, @ice, @ocean, @level, @highest_surface(ground))
   for cell in 0..cell_count {
-    room = max(@level - ground[cell] - @ice[cell], 0)
+    room = max(brim[cell] - ground[cell] - @ice[cell], 0)
     depth = if @ocean.reaches(cell) { room } else { min(room, Int(@depth[cell])) }
     @offshore += @depth[cell] - depth
     @depth[cell] = i32(depth)
   }
+}
+
+// How high the highest lake stands, or the sea if that's higher.
+fn Water.highest_surface(self, ground: Heights) -> Int {
+  claim result >= @level
+  claim every cell: Cell {
+    if @depth[cell] > 0 and not @ocean.reaches(cell) { surface(self, ground, cell) <= result }
+  }
+
+  var highest = @level
+  for cell in 0..cell_count {
+    invariant every done in 0..cell {
+      if @depth[done] > 0 and not @ocean.reaches(done) { surface(self, ground, done) <= highest }
+    }
+
+    if @depth[cell] > 0 and not @ocean.reaches(cell) {
+      highest = max(highest, Int(ground[cell]) + @ice[cell] + @depth[cell])
+    }
+  }
+
+  highest
 }
 
 // Lakes dry up, and their water comes back to the ocean as rain.
