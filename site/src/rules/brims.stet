@@ -123,9 +123,7 @@ pub fn find(ground: Heights, ice: Depths, sea: Flood, level: Int, ceiling: Int) 
       }
     }
   } by {
-    if height > brims[cell] {
-      runs_off_higher(ground, ice, cell, brims[cell] + 1, height)
-    } else {
+    if height <= brims[cell] {
       runs_off_higher(ground, ice, cell, height, brims[cell])
       no_lower_way_out(ground, ice, brims, level, cell)
     }
@@ -147,10 +145,6 @@ spec fn drains_neighbors(ground: Heights, ice: Depths, brims: Brims, cell: Cell)
 proof fn runs_off_higher(ground: Heights, ice: Depths, cell: Cell, low: Int, high: Int) {
   claim if low <= high and is_above_brim(ground, ice, cell, low) {
     is_above_brim(ground, ice, cell, high)
-  }
-
-  if low <= high {
-    paths.joins_wider(low_cells(ground, ice, low), low_cells(ground, ice, high), cell, inlet)
   }
 }
 

@@ -180,8 +180,7 @@ proof fn reaches_along(flood: Flood, path: [Cell], from: Cell, k: Int) {
   }
 }
 
-// ## Making longer paths, and opening more cells
-
+// A path can be made a cell longer.
 pub proof fn joins_neighbor(open: Mask, cell: Cell, beside: Cell, to: Cell) {
   require open[cell] and are_neighbors(cell, beside) and are_joined(open, beside, to)
   claim are_joined(open, cell, to)
@@ -190,19 +189,5 @@ pub proof fn joins_neighbor(open: Mask, cell: Cell, beside: Cell, to: Cell) {
     if is_path(open, walk.cells, beside, to) { are_joined(open, cell, to) }
   } by {
     path_joins(open, Walk { cells: [cell] + walk.cells }, cell, to)
-  }
-}
-
-pub proof fn joins_wider(open: Mask, wider: Mask, from: Cell, to: Cell) {
-  require every cell: Cell {
-    if open[cell] { wider[cell] }
-  }
-
-  claim if are_joined(open, from, to) { are_joined(wider, from, to) }
-
-  prove every walk: Walk {
-    if is_path(open, walk.cells, from, to) { are_joined(wider, from, to) }
-  } by {
-    path_joins(wider, walk, from, to)
   }
 }
