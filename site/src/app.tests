@@ -288,6 +288,30 @@ test "the slice and the view of the deep rock show a hollow under the ice, and a
   }
 }
 
+// Puts the slice along the gulf's row. Both pins are at sea, so no route is drawn.
+fn slice_through_gulf(tab: BrowserTab) {
+  drag_pin(tab, "A", 3.5, 76.5)
+  drag_pin(tab, "B", 220.5, 76.5)
+}
+
+fn is_slice_water(color: TestColor) -> Bool { color.g > 140 and color.b > color.r + 50 }
+
+test "a lake far above the sea is full in the slice, and darker on the map where it's deep" {
+  set_time_limit(600s)
+  tab = open_paused_world()
+  slice_through_gulf(tab)
+  draw_sea_down(tab, -181)
+  look(tab)
+
+  // These rows are at about -20 m and -100 m. The lake is at -58 m, and the sea is below them all.
+  gulf = 92.5 / F64(grid.width)
+  expect [0.379, 0.41].map(down => is_slice_water(slice_color(tab, gulf, down))) == [false, true]
+  expect not is_slice_water(slice_color(tab, 0.01, 0.41))
+
+  // The first is 91 m deep, and the second 8 m.
+  expect map_color(tab, 94.5, 76.5).g < map_color(tab, 97.5, 76.5).g - 15
+}
+
 // Whether there's a mammoth's brown anywhere in a patch of the map, 16 cells by 12.
 fn has_mammoth_around(tab: BrowserTab, x: F64, y: F64) -> Bool {
   any k in 0..48 {
