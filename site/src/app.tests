@@ -312,6 +312,40 @@ test "a lake far above the sea is full in the slice, and darker on the map where
   expect map_color(tab, 94.5, 76.5).g < map_color(tab, 97.5, 76.5).g - 15
 }
 
+// Colors from all over the gulf in the slice, and from shore to shore on the map. Dry land is
+// colored by its height above the sea, so on the map it's none.
+fn picture_of_gulf(tab: BrowserTab) -> List<TestColor?> {
+  look(tab)
+  in_slice = List.filled_by(36, k => {
+    some(slice_color(tab, (88.5 + F64(k % 12)) / F64(grid.width), 0.385 + F64(k / 12) * 0.016))
+  })
+
+  on_map = List.filled_by(52, k => {
+    color = map_color(tab, 88.0 + F64(k) * 0.25, 76.5)
+    if color.g > color.r + 25 { some(color) } else { none }
+  })
+
+  in_slice + on_map
+}
+
+// Waves move a color a little from one frame to the next.
+fn are_alike(a: TestColor?, b: TestColor?) -> Bool {
+  if (a, b) is (some(first), some(second)) { return (first.g - second.g).abs() <= 12 }
+  a == b
+}
+
+test "the sea's level changes nothing in how a lake is drawn" {
+  set_time_limit(600s)
+  tab = open_paused_world()
+  tab.click("Old shorelines")
+  slice_through_gulf(tab)
+  draw_sea_down(tab, -70)
+  before = picture_of_gulf(tab)
+  draw_sea_down(tab, -215)
+  after = picture_of_gulf(tab)
+  expect List.filled_by(before.size, k => k).filter(k => not are_alike(before[k], after[k])) == []
+}
+
 // Whether there's a mammoth's brown anywhere in a patch of the map, 16 cells by 12.
 fn has_mammoth_around(tab: BrowserTab, x: F64, y: F64) -> Bool {
   any k in 0..48 {
