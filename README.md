@@ -49,6 +49,7 @@ These are only tested.
 - That the mammoths keep to dry land.
 - All that the page shows. Tests with a GPU look in the picture for ice, land, sea, lakes, floes,
   shorelines, the route, mammoths, the brush's wisps and the deep rock, and read the page's text.
+  They check that a lake looks the same on the map and in the slice, however far the sea falls.
   They draw in software, so nobody has measured its frame rate on a real GPU.
 
 ## Choices that the brief left open

@@ -8,21 +8,21 @@ import ../rules/survey { Survey }
 pub const map_size = vec2(grid.width, grid.height)
 
 // What's at one place on the map. `land` is above 0 out of the water and below 0 in it, and
-// `ice_edge` is above 0 on ice that rests on the ground. Heights are in meters, and slopes in
-// meters a cell.
+// `ice_edge` is above 0 on ice that rests on the ground. `height` is the ground's, and `waterline`
+// is that of the water here. Both are in meters above the sea, and slopes are in meters a cell.
 pub data Spot {
   land: F32,
   ice_edge: F32,
   height: F32,
   ice: F32,
   ice_slope: Vec2,
-  depth: F32,
+  waterline: F32,
   greenery: F32,
   lake: F32,
 }
 
 // The channels of `edges` are land, ice_edge, height and ice. Those of `surface` are ice_slope,
-// depth and greenery, where the greenery of a lake is -1.
+// waterline and greenery, where the greenery of a lake is -1.
 pub type Fields { edges: Texture, surface: Texture }
 
 pub fn Fields.new() -> Fields {
@@ -33,20 +33,27 @@ pub fn Fields.new() -> Fields {
 }
 
 // A survey's cells on the GPU.
-type Cells { heights: gpu.Buffer<i16>, ices: gpu.Buffer<i16>, depths: gpu.Buffer<i16> }
+type Cells {
+  heights: gpu.Buffer<i16>,
+  ices: gpu.Buffer<i16>,
+  depths: gpu.Buffer<i16>,
+  is_ocean: gpu.Buffer<Bool>,
+}
 
 fn Cells.height(self, cell: Cell) -> F32 { F32(@heights.items()[cell]) / 4 }
 fn Cells.ice(self, cell: Cell) -> F32 { F32(@ices.items()[cell]) / 4 }
 fn Cells.depth(self, cell: Cell) -> F32 { F32(@depths.items()[cell]) / 4 }
+fn Cells.is_lake(self, cell: Cell) -> Bool { @depth(cell) > 0 and not @is_ocean.items()[cell] }
 
 pub fn Fields.load(self, survey: Survey) {
   cells = Cells {
     heights: gpu.Buffer.of(survey.height),
     ices: gpu.Buffer.of(survey.ice),
     depths: gpu.Buffer.of(survey.depth),
+    is_ocean: gpu.Buffer.of(survey.is_ocean),
   }
 
-  (greenery, is_ocean) = (gpu.Buffer.of(survey.greenery), gpu.Buffer.of(survey.is_ocean))
+  greenery = gpu.Buffer.of(survey.greenery)
   @edges.fill((x, y) => {
     cell = grid.cell_at(x, y)
     rgba(cells.land(cell), cells.ice_edge(cell), cells.height(cell), cells.ice(cell))
@@ -54,25 +61,45 @@ pub fn Fields.load(self, survey: Survey) {
 
   @surface.fill((x, y) => {
     cell = grid.cell_at(x, y)
-    is_lake = cells.depth(cell) > 0 and not is_ocean.items()[cell]
     slope = cells.ice_slope(cell)
-    green = if is_lake { -1 } else { F32(greenery.items()[cell]) / 255 }
-    rgba(slope.x, slope.y, cells.depth(cell), green)
+    green = if cells.is_lake(cell) { -1 } else { F32(greenery.items()[cell]) / 255 }
+    rgba(slope.x, slope.y, cells.waterline(cell), green)
   })
 }
 
 // The sign comes from the rules, and the size only says where between two cells the shore lies.
 fn Cells.land(self, cell: Cell) -> F32 {
   if @depth(cell) > 0 { return -softened(@depth(cell) + @ice(cell)) }
-  if @height(cell) >= 0 { return softened(@height(cell)) }
+  above_water = @height(cell) - @waterline(cell)
+  if above_water >= 0 { return softened(above_water) }
 
-  // The sea is drawn on under the front of the ice, so that no false beach shows between them.
+  // The water is drawn on under the front of the ice, so that no false beach shows between them.
   var is_ice_front = false
   for side in 0..4 {
     is_ice_front = is_ice_front or @depth(neighbor(cell, side)) > 0
   }
 
-  if is_ice_front and @ice(cell) > 0 { -softened(-@height(cell)) } else { softened(3) }
+  if is_ice_front and @ice(cell) > 0 { -softened(-above_water) } else { softened(3) }
+}
+
+// How high the water on a cell stands. A dry cell goes by the lowest water around it, so that a
+// lake is drawn level right up to its shore, or by the sea if there's none.
+fn Cells.waterline(self, cell: Cell) -> F32 {
+  if @depth(cell) > 0 { return @water_top(cell) }
+
+  var lowest: F32? = none
+  for beside in [neighbor(cell, 0), cell, neighbor(cell, 1)] {
+    for near in [neighbor(beside, 2), beside, neighbor(beside, 3)] {
+      if @depth(near) > 0 { lowest = min(@water_top(near), lowest else @water_top(near)) }
+    }
+  }
+
+  lowest else 0
+}
+
+// The sea is at exactly 0, however the survey has rounded its depth.
+fn Cells.water_top(self, cell: Cell) -> F32 {
+  if @is_lake(cell) { @top(cell) } else { 0 }
 }
 
 // Keeps a cliff from crowding the cell beside it out of the picture.
@@ -99,7 +126,7 @@ pub fn Fields.spot(self, at: Vec2) -> Spot {
     height: edges.b,
     ice: edges.a,
     ice_slope: surface.rg(),
-    depth: surface.b,
+    waterline: surface.b,
     greenery: max(surface.a, 0),
     lake: max(-surface.a, 0),
   }

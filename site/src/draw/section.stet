@@ -48,12 +48,7 @@ data Layers { water: F32, ice: F32, ground: F32, resting: F32, soft_rock: F32 }
 fn Layers.of(spot: Spot, lift: F32, sea_level: F32) -> Layers {
   ground = sea_level + spot.height
   ice = if spot.ice_edge > 0 { spot.ice } else { 0 }
-  water = if spot.land < 0 {
-    min(mix(sea_level, ground + spot.depth, spot.lake), sea_level)
-  } else {
-    ground
-  }
-
+  water = if spot.land < 0 { sea_level + spot.waterline } else { ground }
   Layers {
     water: row_of(water),
     ice: row_of(ground + ice),

@@ -57,7 +57,7 @@ fn Patch.plant_color(self) -> Rgb {
 fn lit(color: Rgb, light: F32) -> Rgb { color * (gray(1) + rgb(0.72, 0.64, 0.48) * light) }
 
 pub fn Patch.water_color(self) -> Rgb {
-  depth = max(-@spot.height, 0)
+  depth = max(@spot.waterline - @spot.height, 0)
   clear =
     shallows.mix(shelf, 1 - exp(-depth / 55)).mix(open_sea, smoothstep(0, 1, 1 - exp(-depth / 330)))
   water = clear.mix(lake_water * (0.55 + 0.45 * exp(-depth / 60)), smoothstep(0.1, 0.7, @spot.lake))
