@@ -32,8 +32,8 @@ proved, and is checked as it runs.
 - **No lake stands above its brim.** A cell's brim is the lowest height at which water could run
   from it to the ocean, from side to side of cells, over the ground and any ice on it.
 - **A lake loses water only by drying, or by spilling over its brim.** If a cell that's cut off
-  loses more than has dried in the time that's passed, it's left full to its brim, whatever the
-  sea's level. So when the sea leaves a cell, the water that's below the brim stays.
+  loses more than could have dried in the time that's passed, it's left full to its brim, whatever
+  the sea's level. So when the sea leaves a cell, the water that's below the brim stays.
 - **Two places are reported as joined exactly when a continuous dry path exists,** and the route
   that's found is such a path. Dry means with no water and no ice at all, and cells that only touch
   at a corner aren't joined.
@@ -49,7 +49,7 @@ These are only tested.
 - That the mammoths keep to dry land.
 - All that the page shows. Tests with a GPU look in the picture for ice, land, sea, lakes, floes,
   shorelines, the route, mammoths, the brush's wisps and the deep rock, and read the page's text.
-  They check that a lake looks the same on the map and in the slice, however far the sea falls.
+  They check that the sea's fall changes nothing in how the map and the slice draw a lake.
   They draw in software, so nobody has measured its frame rate on a real GPU.
 
 ## Choices that the brief left open
