@@ -57,7 +57,8 @@ These are only tested.
 - The past is surveyed every 300 years, so the timeline can miss a shorter bridge, or a shorter gap
   in one. The line above it that says whether A and B are joined now is always up to date.
 - Ice blocks a walker, since a glacier isn't a land bridge. It's measured by the water that it
-  holds, and breaks up where it floats.
+  holds. It floats wherever its cell has water, at sea or in a lake, and there it breaks up in any
+  climate, and no snow settles.
 - Sea that gets cut off stays as a lake, and slowly dries. It can stand above the sea, and is sea
   again once that comes over its rim. What it loses goes straight to the ocean, and fills no basin
   on the way. A basin that's never been joined to the ocean stays dry, however low it is.

@@ -5,12 +5,12 @@ import ./climate { Climate }
 import ./grid { Cell, cell_count, meter, neighbor }
 import ./water { Heights, Water, thickest_ice }
 
-// Snow builds ice on land, warmth melts it, and ice that floats breaks away.
+// Snow builds ice on land, warmth melts it, and ice that floats breaks up, at sea or in a lake.
 pub fn weather(edit water: Water, ground: Heights, climate: Climate) {
   claim water.depth == old water.depth
 
   for cell in 0..cell_count {
-    if water.ocean.reaches(cell) {
+    if water.depth[cell] > 0 {
       if water.ice[cell] > 0 { water.melt(cell, 4 * meter + water.depth[cell] / 12) }
       continue
     }

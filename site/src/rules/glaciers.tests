@@ -38,6 +38,30 @@ test "floating ice breaks away even when the climate is still" {
   expect water.ice[cell_at(5, 50)] == 0
 }
 
+// The plain, with a channel from the ocean to a basin in the north that's 120 m below the sea.
+fn inlet_to_basin(channel_meters: Int) -> Heights {
+  var ground = plain()
+  for x in 10..grid.column(north) { ground[cell_at(x, 28)] = i32(channel_meters * meter) }
+  ground[north] = -120 * meter
+  ground
+}
+
+test "ice breaks up in a lake as it does at sea, and no snow settles on either" {
+  ground = inlet_to_basin(each(-10, 50))
+  var water = Water(inlet_to_basin(-10))
+  water.settle(ground)
+  expect water.ocean.reaches(north) == (ground[north - 1] < 0)
+
+  chosen = settled_climate(each(climate.Mode.all))
+  weather(edit water, ground, chosen)
+  expect water.ice[north] == 0
+
+  // It loses 4 m, and a twelfth of the water's depth.
+  water.freeze(north, 20 * meter)
+  weather(edit water, ground, chosen)
+  expect water.ice[north] == 6 * meter and water.depth[north] == 120 * meter
+}
+
 test "a tower of ice slumps into a round dome, and a thin sheet stays put" {
   var water = Water(plain())
   for cell in 0..cell_count {
