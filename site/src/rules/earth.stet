@@ -12,7 +12,7 @@ pub const years_per_step = 20
 // `bedrock` is where the ground lies at rest, and `resting_weight` is the sea that it bears then.
 // `greenery` runs from 0 on ground that has just come out of the sea or the ice, to 255.
 pub type Earth {
-  bedrock: Heights,
+  pub readonly bedrock: Heights,
   resting_weight: Load,
   pub readonly ground: Heights,
   pub readonly mantle: Mantle,
@@ -22,8 +22,15 @@ pub type Earth {
 }
   // The sea is never out of date, whatever has moved the ground or the ice.
   claim is_settled(@water, @ground)
+  // The ground moves just as far as the rock under it does.
+  claim every cell: Cell { @ground[cell] == @bedrock[cell] + @mantle.lift_at(cell) }
+  claim every method {
+    @bedrock == old @bedrock and @resting_weight == old @resting_weight
+  }
 
 pub fn Earth.new(take bedrock: Heights) -> Earth {
+  claim result.bedrock == bedrock and result.ground == bedrock and result.year == 0
+
   water = Water(bedrock)
   greenery = List.filled_by(cell_count, cell => u8(if water.depth[cell] == 0 { 255 } else { 0 }))
   resting_weight = weight_of(water)

@@ -34,6 +34,8 @@ pub type Mantle { pub readonly rock: Thicknesses, pub readonly pressure: Pressur
   claim @rock.sum() == rock_supply
 
 pub fn Mantle.new() -> Mantle {
+  claim every block: Block { result.lift(block) == 0 }
+
   Mantle {
     rock: List.filled(block_count, resting_thickness),
     pressure: List.filled(block_count, 0),
@@ -98,8 +100,33 @@ fn Mantle.shift(edit self, from: Block, to: Block, amount: Int) {
   @rock[to] += moved
 }
 
+// For a column or a row of cells: its own block, the next nearest, and how many eighths of its lift
+// it takes from its own.
+spec fn nearest_blocks(position: Int) -> (Int, Int, Int) {
+  own = position / block_cells
+  match position % block_cells {
+    0 => (own, own - 1, 5)
+    1 => (own, own - 1, 7)
+    2 => (own, own + 1, 7)
+    else => (own, own + 1, 5)
+  }
+}
+
+// The weighted mean of the four blocks that are nearest a cell, in 64ths of a millimeter.
+spec fn exact_lift(mantle: Mantle, cell: Cell) -> Int {
+  (x, next_x, across) = nearest_blocks(grid.column(cell))
+  (y, next_y, down) = nearest_blocks(grid.row(cell))
+  own_row = across * mantle.lift(block_at(x, y)) + (8 - across) * mantle.lift(block_at(next_x, y))
+  next_row =
+    across * mantle.lift(block_at(x, next_y)) + (8 - across) * mantle.lift(block_at(next_x, next_y))
+  down * own_row + (8 - down) * next_row
+}
+
 // How far the ground of a cell has been lifted, blended from the four nearest blocks.
 pub fn Mantle.lift_at(self, cell: Cell) -> Int {
+  // Rounding moves it by less than 2 mm.
+  claim (64 * result - exact_lift(self, cell)).abs() < 2 * 64
+
   (x, east_share) = between_blocks(grid.column(cell))
   (y, south_share) = between_blocks(grid.row(cell))
   north = blend(@lift(block_at(x, y)), @lift(block_at(x + 1, y)), east_share)
