@@ -5,7 +5,9 @@ import ./glaciers
 import ./grid { Cell, cell_count }
 import ./mantle { Load, Mantle }
 import ./paths { are_joined }
-import ./water { Heights, Water, evaporation, inlet, is_brimful, is_settled, low_cells }
+import ./water {
+  Heights, Water, evaporation, follows_ocean, inlet, is_brimful, is_settled, low_cells,
+}
 
 pub const years_per_step = 20
 
@@ -27,9 +29,14 @@ pub type Earth {
   claim every method {
     @bedrock == old @bedrock and @resting_weight == old @resting_weight
   }
+  claim every method { @water.offshore_at_rest == old @water.offshore_at_rest }
 
 pub fn Earth.new(take bedrock: Heights) -> Earth {
   claim result.bedrock == bedrock and result.ground == bedrock and result.year == 0
+  claim result.water.level == 0 and result.water.offshore == result.water.offshore_at_rest
+  claim every cell: Cell {
+    result.water.ice[cell] == 0 and (result.water.depth[cell] > 0) == result.is_sea(cell)
+  }
 
   water = Water(bedrock)
   greenery = List.filled_by(cell_count, cell => u8(if water.depth[cell] == 0 { 255 } else { 0 }))
@@ -71,9 +78,19 @@ pub spec fn drains_only_over_brim(before: Earth, after: Earth, dried: Int) -> Bo
   }
 }
 
+// The water that's offshore once the ice has grown or shrunk, and before the sea has moved.
+pub spec fn left_offshore(before: Earth, after: Earth) -> Int {
+  before.water.offshore + before.water.ice.sum() - after.water.ice.sum()
+}
+
 pub fn Earth.step(edit self, climate: Climate) {
   claim floods_only_from_ocean(old self, self)
   claim drains_only_over_brim(old self, self, evaporation)
+
+  // The ocean also gets what the lakes have lost by drying.
+  claim any dried in 0..=evaporation * cell_count {
+    follows_ocean(old @water, @water, left_offshore(old self, self) + dried)
+  }
 
   @year += years_per_step
   glaciers.weather(edit @water, @ground, climate)
@@ -105,6 +122,7 @@ pub data Dab { middle: Cell, radius: Int, depth: Int } where radius >= 1
 pub fn Earth.paint(edit self, dab: Dab) -> ignorable Int {
   claim floods_only_from_ocean(old self, self)
   claim drains_only_over_brim(old self, self, 0)
+  claim follows_ocean(old @water, @water, left_offshore(old self, self))
 
   offshore_before = @water.offshore
   reach = dab.radius * dab.radius

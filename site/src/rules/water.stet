@@ -8,7 +8,7 @@ import ./paths { Flood, Mask, are_joined }
 pub const inlet: Cell = 0
 
 // The ocean beyond the map is as wide as this many cells.
-const offshore_area = cell_count
+pub const offshore_area = cell_count
 pub const water_supply = 2 * cell_count * 4000 * meter
 
 // The ocean gives no more water for ice once it's down to this level.
@@ -30,11 +30,12 @@ pub type Water {
   pub readonly offshore: Size,
   pub readonly level: Int,
   pub readonly ocean: Flood,
-  offshore_at_rest: Int,
+  pub readonly offshore_at_rest: Size,
 }
   // Ice plus seawater is constant.
   claim @ice.sum() + @depth.sum() + @offshore == water_supply
   claim every cell: Cell { @ice[cell] <= most_ice(cell) }
+  claim every method { @offshore_at_rest == old @offshore_at_rest }
 
 // The ocean beyond the map carries off ice that comes near it, so the rim is always open water.
 pub fn most_ice(cell: Cell) -> Size {
@@ -82,9 +83,21 @@ pub spec fn is_settled(water: Water, ground: Heights) -> Bool {
     })
 }
 
+// The sea has gone halfway, to within a millimeter, to the level of an open ocean that holds
+// `offshore`. That's 0 at rest, and goes up or down by the water that it gains or loses, over its
+// area.
+pub spec fn follows_ocean(before: Water, after: Water, offshore: Int) -> Bool {
+  surplus = offshore - before.offshore_at_rest
+  ((2 * after.level - before.level) * offshore_area - surplus).abs() < 2 * offshore_area
+}
+
 // An ocean at level 0, with no ice and no lakes.
 pub fn Water.new(ground: Heights) -> Water {
   claim is_settled(result, ground)
+  claim result.level == 0 and result.offshore == result.offshore_at_rest
+  claim every cell: Cell {
+    result.ice[cell] == 0 and (result.depth[cell] > 0) == result.ocean.reaches(cell)
+  }
 
   nothing: Depths = List.filled(cell_count, 0)
   var water = Water {
@@ -138,7 +151,14 @@ pub fn Water.slide(edit self, from: Cell, to: Cell, amount: Size) {
 // Moves the sea's level toward that of the ocean beyond the map, and lets the sea into every low
 // cell that it can reach. Water that it has left behind stays as lakes, up to their brims.
 pub fn Water.settle(edit self, ground: Heights) {
-  claim is_settled(self, ground)
+  claim is_settled(self, ground) and @ice == old @ice
+  claim follows_ocean(old self, self, old @offshore)
+
+  // The sea never moves away from the open ocean's level, or past it, so it can't swing or run off.
+  spec surplus = old (@offshore - @offshore_at_rest)
+  claim min(old @level * offshore_area, surplus)
+    <= @level * offshore_area
+    <= max(old @level * offshore_area, surplus)
 
   // Water never appears in a cell that's cut off from the ocean, however low it is.
   claim every cell: Cell {
