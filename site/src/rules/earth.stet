@@ -2,12 +2,10 @@
 // ground, and the ground decides where the sea goes.
 import ./climate { Climate }
 import ./glaciers
-import ./grid { Cell, cell_count }
+import ./grid { Cell, cell_count, meter }
 import ./mantle { Load, Mantle }
 import ./paths { are_joined }
-import ./water {
-  Heights, Water, evaporation, follows_ocean, inlet, is_brimful, is_settled, low_cells,
-}
+import ./water { Heights, Water, follows_ocean, inlet, is_brimful, is_settled, low_cells }
 
 pub const years_per_step = 20
 
@@ -78,6 +76,15 @@ pub spec fn drains_only_over_brim(before: Earth, after: Earth, dried: Int) -> Bo
   }
 }
 
+// A cell that was cut off, and still is, has lost at least this much water, or all that it had.
+pub spec fn lakes_have_dried(before: Earth, after: Earth, dried: Int) -> Bool {
+  every cell: Cell {
+    if not before.is_sea(cell) and not after.is_sea(cell) {
+      after.water.depth[cell] <= max(before.water.depth[cell] - dried, 0)
+    }
+  }
+}
+
 // The water that's offshore once the ice has grown or shrunk, and before the sea has moved.
 pub spec fn left_offshore(before: Earth, after: Earth) -> Int {
   before.water.offshore + before.water.ice.sum() - after.water.ice.sum()
@@ -85,12 +92,15 @@ pub spec fn left_offshore(before: Earth, after: Earth) -> Int {
 
 pub fn Earth.step(edit self, climate: Climate) {
   claim floods_only_from_ocean(old self, self)
-  claim drains_only_over_brim(old self, self, evaporation)
+
+  // Lakes dry by 10 m in 1,000 years, no faster and no slower.
+  claim @year == old @year + years_per_step
+  spec drying = 10 * meter * years_per_step / 1000
+  claim drains_only_over_brim(old self, self, drying)
+  claim lakes_have_dried(old self, self, drying)
 
   // The ocean also gets what the lakes have lost by drying.
-  claim any dried in 0..=evaporation * cell_count {
-    follows_ocean(old @water, @water, left_offshore(old self, self) + dried)
-  }
+  claim follows_ocean(old @water, @water, left_offshore(old self, self), drying * cell_count)
 
   @year += years_per_step
   glaciers.weather(edit @water, @ground, climate)
@@ -122,7 +132,7 @@ pub data Dab { middle: Cell, radius: Int, depth: Int } where radius >= 1
 pub fn Earth.paint(edit self, dab: Dab) -> ignorable Int {
   claim floods_only_from_ocean(old self, self)
   claim drains_only_over_brim(old self, self, 0)
-  claim follows_ocean(old @water, @water, left_offshore(old self, self))
+  claim follows_ocean(old @water, @water, left_offshore(old self, self), 0)
 
   offshore_before = @water.offshore
   reach = dab.radius * dab.radius

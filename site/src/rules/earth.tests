@@ -1,5 +1,5 @@
 import ./geography
-import ./grid { cell_at, meter }
+import ./grid { cell_at }
 import ./survey { Survey }
 
 const hollow = cell_at(70, 42)

@@ -84,11 +84,12 @@ pub spec fn is_settled(water: Water, ground: Heights) -> Bool {
 }
 
 // The sea has gone halfway, to within a millimeter, to the level of an open ocean that holds
-// `offshore`. That's 0 at rest, and goes up or down by the water that it gains or loses, over its
-// area.
-pub spec fn follows_ocean(before: Water, after: Water, offshore: Int) -> Bool {
+// `offshore`, and up to `rain` more. That level is 0 at rest, and goes up or down by the water that
+// the ocean gains or loses, over its area.
+pub spec fn follows_ocean(before: Water, after: Water, offshore: Int, rain: Int) -> Bool {
   surplus = offshore - before.offshore_at_rest
-  ((2 * after.level - before.level) * offshore_area - surplus).abs() < 2 * offshore_area
+  aim = (2 * after.level - before.level) * offshore_area
+  surplus - 2 * offshore_area < aim < surplus + rain + 2 * offshore_area
 }
 
 // An ocean at level 0, with no ice and no lakes.
@@ -152,7 +153,7 @@ pub fn Water.slide(edit self, from: Cell, to: Cell, amount: Size) {
 // cell that it can reach. Water that it has left behind stays as lakes, up to their brims.
 pub fn Water.settle(edit self, ground: Heights) {
   claim is_settled(self, ground) and @ice == old @ice
-  claim follows_ocean(old self, self, old @offshore)
+  claim follows_ocean(old self, self, old @offshore, 0)
 
   // The sea never moves away from the open ocean's level, or past it, so it can't swing or run off.
   spec surplus = old (@offshore - @offshore_at_rest)
@@ -209,7 +210,12 @@ fn Water.highest_surface(self, ground: Heights) -> Int {
 
 // Lakes dry up, and their water comes back to the ocean as rain.
 pub fn Water.evaporate(edit self) {
-  claim every cell: Cell { 0 <= (old @depth)[cell] - @depth[cell] <= evaporation }
+  claim @ice == old @ice and @level == old @level
+  claim 0 <= @offshore - old @offshore <= evaporation * cell_count
+  claim every cell: Cell {
+    before = (old @depth)[cell]
+    @depth[cell] == if @ocean.reaches(cell) { before } else { max(before - evaporation, 0) }
+  }
 
   for cell in 0..cell_count {
     if @ocean.reaches(cell) { continue }
