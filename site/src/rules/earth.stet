@@ -5,7 +5,7 @@ import ./glaciers
 import ./grid { Cell, cell_count, meter }
 import ./mantle { Load, Mantle }
 import ./paths { are_joined }
-import ./water { Heights, Water, follows_ocean, inlet, is_brimful, is_settled, low_cells }
+import ./water { Heights, Water, follows_ocean, inlet, is_brimful, is_settled, low_cells, most_ice }
 
 pub const years_per_step = 20
 
@@ -128,11 +128,47 @@ fn grow(edit greenery: List<u8>, water: Water) {
 // A round stroke of the brush, which is deepest in the middle. A negative depth melts ice.
 pub data Dab { middle: Cell, radius: Int, depth: Int } where radius >= 1
 
+// How much ice a dab adds to a cell or melts from it, if nothing runs out. It's the dab's full
+// depth in the middle, and falls with the square of the distance to nothing at its radius.
+spec fn share_of(dab: Dab, cell: Cell) -> Int {
+  across = grid.column(cell) - grid.column(dab.middle)
+  down = grid.row(cell) - grid.row(dab.middle)
+  (reach, away) = (dab.radius * dab.radius, across * across + down * down)
+  if away < reach { dab.depth.abs() * (reach - away) / reach } else { 0 }
+}
+
+// A cell has lost its share of the dab or all of its ice, or has gained its share or all that it
+// can hold. It gets less only if the ocean has run out.
+spec fn has_share(before: Water, after: Water, dab: Dab, cell: Cell, has_run_out: Bool) -> Bool {
+  (had, has) = (before.ice[cell], after.ice[cell])
+  if dab.depth <= 0 { return has == max(had - share_of(dab, cell), 0) }
+  due = min(had + share_of(dab, cell), most_ice(cell))
+  has == due or (has_run_out and had <= has < due)
+}
+
+// The dab has changed the ice as it should, and has moved no rock and taken no time.
+pub spec fn is_painted(before: Earth, after: Earth, dab: Dab) -> Bool {
+  has_run_out = after.water.ice.sum() - before.water.ice.sum() >= before.water.spare()
+  (every cell: Cell { has_share(before.water, after.water, dab, cell, has_run_out) })
+    and after.mantle == before.mantle
+    and after.year == before.year
+}
+
 // Returns how much water it took from the ocean, which is negative if it gave some back.
 pub fn Earth.paint(edit self, dab: Dab) -> ignorable Int {
   claim floods_only_from_ocean(old self, self)
   claim drains_only_over_brim(old self, self, 0)
   claim follows_ocean(old @water, @water, left_offshore(old self, self), 0)
+  claim is_painted(old self, self, dab)
+  claim result == @water.ice.sum() - old @water.ice.sum()
+
+  // It never takes more than the ocean can give, or touches ice outside the brush's ring.
+  claim result <= max(old @water.spare(), 0)
+  claim every cell: Cell {
+    if grid.distance_squared(cell, dab.middle) >= dab.radius * dab.radius {
+      @water.ice[cell] == (old @water.ice)[cell]
+    }
+  }
 
   offshore_before = @water.offshore
   reach = dab.radius * dab.radius

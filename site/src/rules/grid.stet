@@ -19,6 +19,11 @@ pub fn cell_at(x: Column, y: Row) -> Cell { y * width + x }
 pub fn column(cell: Cell) -> Column { cell % width }
 pub fn row(cell: Cell) -> Row { cell / width }
 
+// Whether a cell is at least this many cells in from every edge of the map.
+pub spec fn is_inside(cell: Cell, margin: Int) -> Bool {
+  margin <= column(cell) < width - margin and margin <= row(cell) < height - margin
+}
+
 // Whether two cells share a side. Cells that only touch at a corner don't.
 pub spec fn are_neighbors(a: Cell, b: Cell) -> Bool {
   (column(a) - column(b)).abs() + (row(a) - row(b)).abs() == 1

@@ -39,6 +39,9 @@ pub type Water {
 
 // The ocean beyond the map carries off ice that comes near it, so the rim is always open water.
 pub fn most_ice(cell: Cell) -> Size {
+  claim if grid.is_inside(cell, 1) { 400 * meter <= result <= 4500 * meter } else { result == 0 }
+  claim if grid.is_inside(cell, 12) { result == 4500 * meter }
+
   (x, y) = (grid.column(cell), grid.row(cell))
   from_rim = min(min(x, grid.width - 1 - x), min(y, grid.height - 1 - y))
   min(thickest_ice, from_rim * 400 * meter)
@@ -127,7 +130,11 @@ pub fn Water.freeze(edit self, cell: Cell, amount: Size) {
 }
 
 // How much more the ocean can give.
-pub fn Water.spare(self) -> Int { @offshore - @offshore_at_rest - lowest_level * offshore_area }
+pub fn Water.spare(self) -> Int {
+  claim result == @offshore - (@offshore_at_rest - 220 * meter * offshore_area)
+
+  @offshore - @offshore_at_rest - lowest_level * offshore_area
+}
 
 // Returns up to this much of a cell's ice to the ocean.
 pub fn Water.melt(edit self, cell: Cell, amount: Size) {
