@@ -21,6 +21,9 @@ const ages: [Age; 4] = [
 // It takes this long to go from the warmest climate to the coldest, or back.
 const turning_years: F32 = 1200
 
+// No cell gets more snow than this in a step.
+pub const heaviest_snow = 4200
+
 // `chill` runs from 0.0 in the warmest times to 1.0 in an ice age. `phase` is the years since this
 // age began.
 pub type Climate {
@@ -29,15 +32,25 @@ pub type Climate {
   age: Int = 0,
   phase: Int = 0,
 } where 0 <= age < ages.size
+  claim 0 <= @chill <= 1
 
 pub fn Climate.new() -> Climate { Climate {} }
 
 // A cycle starts over with the cold.
 pub fn Climate.choose(edit self, mode: Mode) {
+  claim @mode == mode and @chill == old @chill
+
   if mode != @mode { (@mode, @phase) = (mode, 0) }
 }
 
 pub fn Climate.pass(edit self, years: Size) {
+  claim @mode == old @mode
+  claim if @mode == :still { @chill == old @chill }
+
+  // The cold and the warmth both come on at every step, until they're complete.
+  claim if years == 20 and @mode == :cold { @chill >= min(old @chill + 0.016, 1) }
+  claim if years == 20 and @mode == :warm { @chill <= max(old @chill - 0.016, 0) }
+
   if @mode == :cycle { @phase += years }
   if @phase >= ages[@age].cold_years + ages[@age].warm_years {
     (@age, @phase) = ((@age + 1) % ages.size, 0)
@@ -46,22 +59,31 @@ pub fn Climate.pass(edit self, years: Size) {
   goal: F32 = match @mode {
     :cycle => if @phase < ages[@age].cold_years { 1 } else { 0 }
     :cold => 1
-    :still => @chill
+    :still => return
     :warm => 0
   }
 
   most = F32(years) / turning_years
-  @chill += clamp(goal - @chill, -most, most)
+  @chill = clamp(goal, @chill - most, @chill + most)
 }
 
 // The height in meters above which snow lasts all year.
 fn Climate.snow_line(self, cell: Cell) -> F32 {
+  claim 3699 - @chill * 4100 <= result <= 6301 - @chill * 4100
+
   from_pole = (geography.middle_of(cell) - ages[@age].pole) * vec2(0.85, 1.1)
   3700 - @chill * 4100 + 2600 * smoothstep(0, ages[@age].reach, from_pole.length())
 }
 
 // How much ice a cell gains in a step, if its surface is at this height. It's negative for a loss.
 pub fn Climate.snowfall(self, cell: Cell, surface: Int) -> Int {
+  claim -30 * meter <= result <= heaviest_snow
+  claim if @mode == :still { result == 0 }
+
+  // Wherever the cold is centered, an ice age snows on high ground, and a warm time melts low ice.
+  claim if @mode != :still and @chill >= 0.99 and surface >= 2400 * meter { result >= 2 * meter }
+  claim if @mode != :still and @chill <= 0.01 and surface <= 3500 * meter { result <= -2 * meter }
+
   if @mode == :still { return 0 }
   above_line = F32(surface) / meter - @snow_line(cell)
   (clamp(above_line / 70, -30, 4.2) * meter).to_int_clamped()

@@ -102,6 +102,12 @@ pub fn Earth.step(edit self, climate: Climate) {
   // The ocean also gets what the lakes have lost by drying.
   claim follows_ocean(old @water, @water, left_offshore(old self, self), drying * cell_count)
 
+  // The ice grows or shrinks by just what the weather brings, wherever it then flows.
+  claim if glaciers.can_snow_freely(old @water) {
+    @water.ice.sum() == range_list(0, cell_count)
+      .sum(cell => { glaciers.weathered(old @water, old @ground, climate, cell) })
+  }
+
   @year += years_per_step
   glaciers.weather(edit @water, @ground, climate)
   glaciers.flow(edit @water, @ground)

@@ -1,13 +1,33 @@
 // What happens to ice once it's there. All of it goes through Water, so nothing here can make or
 // lose any.
 import shading { smoothstep, vec2 }
-import ./climate { Climate }
+import ./climate { Climate, heaviest_snow }
 import ./grid { Cell, cell_count, meter, neighbor }
-import ./water { Heights, Water, thickest_ice }
+import ./water { Heights, Water, most_ice, thickest_ice }
+
+// The ice that a step's weather leaves on a cell, if the ocean has the water to give.
+pub spec fn weathered(water: Water, ground: Heights, climate: Climate, cell: Cell) -> Int {
+  (ice, depth) = (water.ice[cell], water.depth[cell])
+  if depth > 0 { return max(ice - 4 * meter - depth / 12, 0) }
+  min(max(ice + climate.snowfall(cell, ground[cell] + ice), 0), most_ice(cell))
+}
+
+// Whether the ocean could pay for the heaviest snow on the whole map.
+pub spec fn can_snow_freely(water: Water) -> Bool { water.spare() >= heaviest_snow * cell_count }
 
 // Snow builds ice on land, warmth melts it, and ice that floats breaks up, at sea or in a lake.
 pub fn weather(edit water: Water, ground: Heights, climate: Climate) {
   claim water.depth == old water.depth
+
+  // If the ocean is running short, less snow may fall, but no less ice melts.
+  claim every cell: Cell {
+    due = weathered(old water, ground, climate, cell)
+    if can_snow_freely(old water) {
+      water.ice[cell] == due
+    } else {
+      min((old water.ice)[cell], due) <= water.ice[cell] <= due
+    }
+  }
 
   for cell in 0..cell_count {
     if water.depth[cell] > 0 {
@@ -22,7 +42,7 @@ pub fn weather(edit water: Water, ground: Heights, climate: Climate) {
 
 // Ice spreads downhill under its own weight, which shapes a heap into a dome.
 pub fn flow(edit water: Water, ground: Heights) {
-  claim water.depth == old water.depth
+  claim water.depth == old water.depth and water.offshore == old water.offshore
 
   surface = List.filled_by(cell_count, cell => F32(Int(ground[cell]) + water.ice[cell]))
   softness = List.filled_by(cell_count, cell => softness_at(cell, water.ice[cell], surface))
