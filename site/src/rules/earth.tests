@@ -1,6 +1,7 @@
 import ./geography
 import ./grid { cell_at }
 import ./survey { Survey }
+import ./water { sea_range }
 
 const hollow = cell_at(70, 42)
 const basin = cell_at(50, 80)
@@ -140,4 +141,22 @@ test "the heaviest ice that the ocean can pay for, beside the rim, upsets nothin
   expect List.filled_by(cell_count, cell => earth.is_sea(cell)) == seep(earth)
   expect -240 * meter < earth.water.level < -150 * meter
   expect Survey.of(earth, 0).cover(inlet) == :sea
+}
+
+test "the heaviest ice, moved from one land to the other, stays well inside the world's limits" {
+  set_time_limit(240s)
+  var earth = Earth(geography.bedrock())
+  for middle in [hollow, cell_at(185, 45)] {
+    earth.paint(Dab { middle: strait, radius: 300, depth: -9000 * meter })
+    for _ in 0..50 {
+      earth.paint(Dab { middle, radius: 32, depth: 4000 * meter })
+      run(edit earth, 200)
+      expect earth.water.level.abs() < sea_range * 2 / 3
+      expect every block in 0..mantle.block_count {
+        mantle.deepest_hollow * 2 / 3 < earth.mantle.lift(block) < mantle.highest_bulge * 2 / 3
+      }
+    }
+
+    expect earth.mantle.lift_at(middle) < -700 * meter
+  }
 }

@@ -12,6 +12,12 @@ pub const block_count = columns * rows
 const resting_thickness = 100_000 * meter
 pub const rock_supply = block_count * resting_thickness
 
+// The crust bends no further than this. The heaviest ice that's been tried goes about half as far.
+pub const deepest_hollow = -2500 * meter
+pub const highest_bulge = 1000 * meter
+const thinnest = resting_thickness + deepest_hollow
+const thickest = resting_thickness + highest_bulge
+
 // At each step, one part in this many of a difference in pressure flows to a neighbor.
 const viscosity = 4
 
@@ -24,7 +30,9 @@ pub type Block = Int where 0 <= it < block_count
 // The extra weight on each block, as a depth of water.
 pub type Load = List<Int> where it.size == block_count
 
-type Thicknesses = List<Size> where it.size == block_count
+pub type Lift = Int where deepest_hollow <= it <= highest_bulge
+type Thickness = Int where thinnest <= it <= thickest
+type Thicknesses = List<Thickness> where it.size == block_count
 
 // A pressure is given as the height of rock that would cause it, and is 0 at rest.
 pub type Pressures = List<Int> where it.size == block_count
@@ -51,7 +59,7 @@ pub fn block_under(cell: Cell) -> Block {
 }
 
 // How far a block's top is above where it rests. It's negative in a hollow.
-pub fn Mantle.lift(self, block: Block) -> Int { @rock[block] - resting_thickness }
+pub fn Mantle.lift(self, block: Block) -> Lift { @rock[block] - resting_thickness }
 
 // Lets rock flow for one step, from each block to those of its neighbors that are under less
 // pressure.
@@ -95,9 +103,13 @@ fn sum_around(values: [Int], block: Block) -> Int {
 
 // Moves rock from one block to another, or back if the amount is negative.
 fn Mantle.shift(edit self, from: Block, to: Block, amount: Int) {
-  moved = amount.clamp(-@rock[to], @rock[from])
+  moved = amount.clamp(-@most_to_move(to, from), @most_to_move(from, to))
   @rock[from] -= moved
   @rock[to] += moved
+}
+
+fn Mantle.most_to_move(self, from: Block, to: Block) -> Size {
+  min(@rock[from] - thinnest, thickest - @rock[to])
 }
 
 // For a column or a row of cells: its own block, the next nearest, and how many eighths of its lift
@@ -123,7 +135,7 @@ spec fn exact_lift(mantle: Mantle, cell: Cell) -> Int {
 }
 
 // How far the ground of a cell has been lifted, blended from the four nearest blocks.
-pub fn Mantle.lift_at(self, cell: Cell) -> Int {
+pub fn Mantle.lift_at(self, cell: Cell) -> Lift {
   // Rounding moves it by less than 2 mm.
   claim (64 * result - exact_lift(self, cell)).abs() < 2 * 64
 
@@ -136,12 +148,13 @@ pub fn Mantle.lift_at(self, cell: Cell) -> Int {
 
 // Places between blocks are counted in half cells, since a block's middle is on a cell's edge.
 const shares = 2 * block_cells
+type Share = Int where 0 <= it < shares
 
 // The last block whose middle comes before this column or row, and the shares of the way to the
 // next.
-fn between_blocks(position: Int) -> (Int, Int) {
+fn between_blocks(position: Size) -> (Int, Share) {
   half_cells = 2 * position + 1 + block_cells
   (half_cells / shares - 1, half_cells % shares)
 }
 
-fn blend(a: Int, b: Int, share: Int) -> Int { a + (b - a) * share / shares }
+fn blend(a: Lift, b: Lift, share: Share) -> Lift { a + (b - a) * share / shares }

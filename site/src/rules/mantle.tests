@@ -45,6 +45,16 @@ test "the land keeps rising long after the load has gone, and at last is level" 
   expect every block in 0..block_count { mantle.lift(block).abs() < meter }
 }
 
+test "a load far beyond any ice stops at the crust's limits, and the land recovers from it" {
+  var mantle = Mantle()
+  bear(edit mantle, sheet().map(weight => weight * 100), 100)
+  lifts = List.filled_by(block_count, block => mantle.lift(block) / meter)
+  expect lifts.min() == -2500 and lifts.max() == 1000
+
+  bear(edit mantle, List.filled(block_count, 0), 100)
+  expect lift_east(mantle, 0) > -2000
+}
+
 test "the ground follows the blocks, and a round load leaves it the same on opposite sides" {
   var mantle = Mantle()
   bear(edit mantle, sheet(), 100)

@@ -15,6 +15,10 @@ pub const water_supply = 2 * cell_count * 4000 * meter
 pub const lowest_level = -220 * meter
 pub const thickest_ice = 4500 * meter
 
+// The sea stops this far from where it began. No ice that's been tried takes it near there.
+pub const sea_range = 400 * meter
+pub type Level = Int where -sea_range <= it <= sea_range
+
 // How much a lake loses at each step, once it's cut off from the ocean.
 pub const evaporation = meter / 5
 
@@ -28,7 +32,7 @@ pub type Water {
   pub readonly ice: Depths,
   pub readonly depth: Depths,
   pub readonly offshore: Size,
-  pub readonly level: Int,
+  pub readonly level: Level,
   pub readonly ocean: Flood,
   pub readonly offshore_at_rest: Size,
 }
@@ -88,11 +92,12 @@ pub spec fn is_settled(water: Water, ground: Heights) -> Bool {
 
 // The sea has gone halfway, to within a millimeter, to the level of an open ocean that holds
 // `offshore`, and up to `rain` more. That level is 0 at rest, and goes up or down by the water that
-// the ocean gains or loses, over its area.
+// the ocean gains or loses, over its area. The sea falls short only at the end of its range.
 pub spec fn follows_ocean(before: Water, after: Water, offshore: Int, rain: Int) -> Bool {
   surplus = offshore - before.offshore_at_rest
   aim = (2 * after.level - before.level) * offshore_area
-  surplus - 2 * offshore_area < aim < surplus + rain + 2 * offshore_area
+  (aim > surplus - 2 * offshore_area or after.level == sea_range)
+    and (aim < surplus + rain + 2 * offshore_area or after.level == -sea_range)
 }
 
 // An ocean at level 0, with no ice and no lakes.
@@ -183,7 +188,7 @@ pub fn Water.settle(edit self, ground: Heights) {
   // The map's own cells take their share of any rise. Counting them all as sea keeps the level from
   // overshooting, and it closes most of the gap each time.
   excess = @offshore - @offshore_at_rest - @level * offshore_area
-  @level += excess / (offshore_area + cell_count)
+  @level = (@level + excess / (offshore_area + cell_count)).clamp(-sea_range, sea_range)
   @ocean = Flood(low_cells(ground, @ice, @level), inlet)
   brim = brims.find(ground, @ice, @ocean, @level, @highest_surface(ground))
   for cell in 0..cell_count {

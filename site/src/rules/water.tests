@@ -85,6 +85,16 @@ test "the ocean stops giving at its lowest level" {
   expect (water.level - lowest_level).abs() < meter
 }
 
+test "the sea stops at the end of its range, and comes back from there" {
+  var water = Water(coast(5))
+  (meters, limit) = each((-5000, -400), (1000, 400))
+  settle_fully(edit water, List.filled(cell_count, i32(meters * meter)))
+  expect water.level == limit * meter
+
+  settle_fully(edit water, coast(5))
+  expect water.level.abs() < 20 * meter
+}
+
 test "a cell holds no more ice than the limit, and gives no more than it has" {
   var water = Water(coast(5))
   water.freeze(plain, 9000 * meter)
