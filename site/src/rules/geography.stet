@@ -1,6 +1,7 @@
 // The land as it lies with no ice on it. Places are measured in cells, and heights in meters.
 import shading { Vec2, clamp, direction, mix, noise, smoothstep, vec2 }
 import ./grid { Cell, cell_count, meter }
+import ./rim
 import ./water { Heights }
 
 // Below the edge of the shelf, the sea floor falls this many times as steeply as the patches say.
@@ -109,6 +110,21 @@ pub fn cell_of(at: Vec2) -> Cell {
   grid.cell_at(at.x.to_int_clamped(0, grid.width - 1), at.y.to_int_clamped(0, grid.height - 1))
 }
 
+// The floor of the deep ocean, in millimeters.
+const rim_height = -1420 * meter
+
 pub fn bedrock() -> Heights {
-  List.filled_by(cell_count, cell => i32((meters_at(middle_of(cell)) * meter).to_int_clamped()))
+  claim rim.is_deep(result)
+
+  List.filled_by(cell_count, cell => if grid.is_on_rim(cell) {
+    rim_height
+  } else {
+    height_of(cell)
+  })
+}
+
+fn height_of(cell: Cell) -> i32 { i32((meters_at(middle_of(cell)) * meter).to_int_clamped()) }
+
+test "the sea floor meets the rim without a step" {
+  expect every cell in 0..cell_count { not grid.is_on_rim(cell) or height_of(cell) == rim_height }
 }

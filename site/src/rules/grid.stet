@@ -24,6 +24,12 @@ pub spec fn is_inside(cell: Cell, margin: Int) -> Bool {
   margin <= column(cell) < width - margin and margin <= row(cell) < height - margin
 }
 
+pub fn is_on_rim(cell: Cell) -> Bool {
+  claim result == not is_inside(cell, 1)
+
+  column(cell) == 0 or column(cell) == width - 1 or row(cell) == 0 or row(cell) == height - 1
+}
+
 // Whether two cells share a side. Cells that only touch at a corner don't.
 pub spec fn are_neighbors(a: Cell, b: Cell) -> Bool {
   (column(a) - column(b)).abs() + (row(a) - row(b)).abs() == 1

@@ -191,3 +191,27 @@ pub proof fn joins_neighbor(open: Mask, cell: Cell, beside: Cell, to: Cell) {
     path_joins(open, Walk { cells: [cell] + walk.cells }, cell, to)
   }
 }
+
+// One path can be followed by another.
+pub proof fn joins_through(open: Mask, from: Cell, middle: Cell, to: Cell) {
+  require are_joined(open, from, middle) and are_joined(open, middle, to)
+  claim are_joined(open, from, to)
+
+  prove every walk: Walk {
+    if is_path(open, walk.cells, from, middle) { are_joined(open, from, to) }
+  } by {
+    joins_along(open, walk.cells, to, 0)
+  }
+}
+
+proof fn joins_along(open: Mask, path: [Cell], to: Cell, k: Int) {
+  require 0 <= k < path.size and is_path(open, path, path[0], path[path.size - 1])
+  require are_joined(open, path[path.size - 1], to)
+  claim are_joined(open, path[k], to)
+  decreases path.size - k
+
+  if k + 1 < path.size {
+    joins_along(open, path, to, k + 1)
+    joins_neighbor(open, path[k], path[k + 1], to)
+  }
+}

@@ -4,6 +4,7 @@ import ./earth { Dab, Earth, years_per_step }
 import ./geography
 import ./grid { Cell }
 import ./history { History, years_apart }
+import ./rim
 import ./survey { Survey }
 
 // `now` is a survey of the earth as it is.
@@ -13,9 +14,17 @@ pub type World {
   pub readonly now: Survey,
   pub readonly history: History,
 }
+  claim rim.is_deep(@earth.bedrock)
   claim every cell: Cell {
     @now.is_dry(cell) == (@earth.water.ice[cell] == 0 and @earth.water.depth[cell] == 0)
   }
+
+// Whatever has been painted, and however much time has passed, the whole rim is ocean.
+pub proof fn rim_is_ocean(world: World) {
+  claim rim.is_ocean(world.earth)
+
+  rim.deep_rim_is_ocean(world.earth)
+}
 
 // The first ice age has just begun, so that there's something to watch.
 pub fn World.new(from: Cell, to: Cell) -> World {
