@@ -26,11 +26,38 @@ pub type Survey {
   pub readonly chill: F32,
 }
 
-pub fn Survey.of(earth: Earth, chill: F32) -> Survey {
-  // Even a millimeter of ice or water is enough to keep a cell from counting as dry.
-  claim every cell: Cell {
-    result.is_dry(cell) == (earth.water.ice[cell] == 0 and earth.water.depth[cell] == 0)
+// The survey says what's on this cell of the earth. Its heights are right to a quarter of a meter,
+// and even a millimeter of ice or water is enough to keep the cell from counting as dry.
+spec fn shows_cell(survey: Survey, earth: Earth, cell: Cell) -> Bool {
+  (ice, depth) = (earth.water.ice[cell], earth.water.depth[cell])
+  cover: Cover = if earth.is_sea(cell) {
+    :sea
+  } else if depth > 0 {
+    :lake
+  } else if ice > 0 {
+    :ice
+  } else {
+    :land
   }
+
+  (survey.height[cell] * 250 - (earth.ground[cell] - earth.water.level)).abs() < 250
+    and 0 <= survey.ice[cell] * 250 - ice < 250
+    and 0 <= survey.depth[cell] * 250 - depth < 250
+    and survey.is_ocean[cell] == earth.is_sea(cell)
+    and survey.is_dry(cell) == (ice == 0 and depth == 0)
+    and survey.cover(cell) == cover
+}
+
+pub spec fn is_survey_of(survey: Survey, earth: Earth) -> Bool {
+  survey.year == earth.year
+    and survey.level == earth.water.level
+    and identical(survey.mantle, earth.mantle)
+    and survey.greenery == earth.greenery
+    and every cell: Cell { shows_cell(survey, earth, cell) }
+}
+
+pub fn Survey.of(earth: Earth, chill: F32) -> Survey {
+  claim is_survey_of(result, earth) and identical(result.chill, chill)
 
   level = earth.water.level
   Survey {

@@ -5,7 +5,7 @@ import ./geography
 import ./grid { Cell }
 import ./history { History, years_apart }
 import ./rim
-import ./survey { Survey }
+import ./survey { Survey, is_survey_of }
 
 // `now` is a survey of the earth as it is.
 pub type World {
@@ -15,9 +15,7 @@ pub type World {
   pub readonly history: History,
 }
   claim rim.is_deep(@earth.bedrock)
-  claim every cell: Cell {
-    @now.is_dry(cell) == (@earth.water.ice[cell] == 0 and @earth.water.depth[cell] == 0)
-  }
+  claim is_survey_of(@now, @earth) and identical(@now.chill, @climate.chill)
 
 // Whatever has been painted, and however much time has passed, the whole rim is ocean.
 pub proof fn rim_is_ocean(world: World) {
@@ -55,6 +53,9 @@ pub fn World.choose(edit self, mode: Mode) { @climate.choose(mode) }
 
 // Returns how much water it took from the ocean, which is negative if it gave some back.
 pub fn World.paint(edit self, dab: Dab) -> Int {
+  claim earth.is_painted(old @earth, @earth, dab)
+  claim result == @earth.water.ice.sum() - old @earth.water.ice.sum()
+
   taken = @earth.paint(dab)
   @now = Survey.of(@earth, @climate.chill)
   taken
@@ -68,6 +69,8 @@ pub fn World.study(edit self, from: Cell, to: Cell) {
 
 // The survey of a past year, or of the present if there's no year or it has been forgotten.
 pub fn World.survey_at(self, year: Int?) -> read Survey {
+  claim if year is none { identical(result, @now) }
+
   if year is some(past) and @history.survey_at(past) is some(survey) { return survey }
   @now
 }
