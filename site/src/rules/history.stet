@@ -28,11 +28,29 @@ pub type History {
       answer == are_joined(record.survey.dry_land(), @from, @to)
     }
   }
+  claim every record in @records { record.figures == Figures.of(record.survey) }
 
 pub fn History.new(from: Cell, to: Cell) -> History { History { from, to } }
 
+pub spec fn has_same_surveys(before: History, after: History) -> Bool {
+  after.records.size == before.records.size
+    and every k, record in before.records { identical(after.records[k].survey, record.survey) }
+}
+
 // Adds a survey, unless it's no later than the last, and forgets the oldest if there are too many.
 pub fn History.keep(edit self, take survey: Survey) {
+  spec before = old @records
+  claim @from == old @from and @to == old @to
+  claim if before.last() is some(last) and last.survey.year >= survey.year {
+    identical(@records, before)
+  } else {
+    kept = if before.size > 200 { before[1..] } else { before[..] }
+    @records.size == kept.size + 1
+      and identical(@records[..kept.size], kept)
+      and identical(@records[kept.size].survey, survey)
+      and @records[kept.size].is_joined is not none
+  }
+
   if @records.last() is some(last) and last.survey.year >= survey.year { return }
   if @records.size > years_kept / years_apart { _ = @records.remove(0) }
   is_joined = survey.route(@from, @to) is not none
@@ -40,7 +58,7 @@ pub fn History.keep(edit self, take survey: Survey) {
 }
 
 pub fn History.choose_places(edit self, from: Cell, to: Cell) {
-  claim @from == from and @to == to
+  claim @from == from and @to == to and has_same_surveys(old self, self)
 
   if (from, to) == (@from, @to) { return }
   for k in 0..@records.size { @records[k].is_joined = none }
@@ -50,14 +68,25 @@ pub fn History.choose_places(edit self, from: Cell, to: Cell) {
 // Searching all of history would stall the page, so each call does at most this many surveys,
 // starting from the latest.
 pub fn History.search(edit self, most: Size) {
+  claim @from == old @from and @to == old @to and has_same_surveys(old self, self)
+
   for _ in 0..most {
     k = @records.find_last_where(record => record.is_joined is none) else return
     @records[k].is_joined = @records[k].survey.route(@from, @to) is not none
   }
 }
 
+pub spec fn is_latest(history: History, survey: Survey, year: Int) -> Bool {
+  survey.year <= year
+    and (any record in history.records { identical(record.survey, survey) })
+    and every record in history.records { not (survey.year < record.survey.year <= year) }
+}
+
 // The last survey that's no later than this year.
 pub fn History.survey_at(self, year: Int) -> read Survey? {
+  claim (result is none) == every record in @records { record.survey.year > year }
+  claim if result is some(found) { is_latest(self, found, year) }
+
   (try @records.last_where(record => record.survey.year <= year)).survey
 }
 

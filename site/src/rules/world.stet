@@ -16,6 +16,26 @@ pub type World {
 }
   claim rim.is_deep(@earth.bedrock)
   claim is_survey_of(@now, @earth) and identical(@now.chill, @climate.chill)
+  claim is_surveyed(@history, @earth.year)
+  // The past never changes, whatever is painted and however much time passes.
+  claim every method { has_same_past(old @history, @history) }
+
+// There's a survey for every 300th year, from the latest back to year 0 or through 60,000 years.
+spec fn is_surveyed(past: History, year: Int) -> Bool {
+  latest = year - year % 300
+  first = max(latest - 60_000, 0)
+  year % years_per_step == 0
+    and past.records.size == (latest - first) / 300 + 1
+    and every k, record in past.records { record.survey.year == first + 300 * k }
+}
+
+spec fn has_same_past(before: History, after: History) -> Bool {
+  every earlier in before.records {
+    every later in after.records {
+      if later.survey.year == earlier.survey.year { identical(later.survey, earlier.survey) }
+    }
+  }
+}
 
 // Whatever has been painted, and however much time has passed, the whole rim is ocean.
 pub proof fn rim_is_ocean(world: World) {
@@ -40,6 +60,13 @@ pub fn World.new(from: Cell, to: Cell) -> World {
 }
 
 pub fn World.advance(edit self, steps: Size) {
+  claim @earth.year == old @earth.year + steps * years_per_step
+
+  // A new survey is of the earth as it was in that year.
+  claim if steps > 0 and @earth.year % years_apart == 0 {
+    @history.records.last() is some(latest) and is_survey_of(latest.survey, @earth)
+  }
+
   for _ in 0..steps {
     @climate.pass(years_per_step)
     @earth.step(@climate)
@@ -53,7 +80,7 @@ pub fn World.choose(edit self, mode: Mode) { @climate.choose(mode) }
 
 // Returns how much water it took from the ocean, which is negative if it gave some back.
 pub fn World.paint(edit self, dab: Dab) -> Int {
-  claim earth.is_painted(old @earth, @earth, dab)
+  claim earth.is_painted(old @earth, @earth, dab) and identical(@history, old @history)
   claim result == @earth.water.ice.sum() - old @earth.water.ice.sum()
 
   taken = @earth.paint(dab)
@@ -63,13 +90,19 @@ pub fn World.paint(edit self, dab: Dab) -> Int {
 
 // Asks when these two places were joined. The history answers a little more at each call.
 pub fn World.study(edit self, from: Cell, to: Cell) {
+  claim @history.from == from and @history.to == to and identical(@earth, old @earth)
+
   @history.choose_places(from, to)
   @history.search(16)
 }
 
 // The survey of a past year, or of the present if there's no year or it has been forgotten.
 pub fn World.survey_at(self, year: Int?) -> read Survey {
-  claim if year is none { identical(result, @now) }
+  claim if year is some(past) and past >= @history.records[0].survey.year {
+    history.is_latest(@history, result, past)
+  } else {
+    identical(result, @now)
+  }
 
   if year is some(past) and @history.survey_at(past) is some(survey) { return survey }
   @now
