@@ -37,6 +37,11 @@ pub spec fn has_same_surveys(before: History, after: History) -> Bool {
     and every k, record in before.records { identical(after.records[k].survey, record.survey) }
 }
 
+// How many surveys have yet to be searched for a route between the chosen places.
+pub spec fn unsearched(history: History) -> Int {
+  history.records.count(record => record.is_joined is none)
+}
+
 // Adds a survey, unless it's no later than the last, and forgets the oldest if there are too many.
 pub fn History.keep(edit self, take survey: Survey) {
   spec before = old @records
@@ -59,6 +64,7 @@ pub fn History.keep(edit self, take survey: Survey) {
 
 pub fn History.choose_places(edit self, from: Cell, to: Cell) {
   claim @from == from and @to == to and has_same_surveys(old self, self)
+  claim if from == old @from and to == old @to { identical(self, old self) }
 
   if (from, to) == (@from, @to) { return }
   for k in 0..@records.size { @records[k].is_joined = none }
@@ -69,6 +75,7 @@ pub fn History.choose_places(edit self, from: Cell, to: Cell) {
 // starting from the latest.
 pub fn History.search(edit self, most: Size) {
   claim @from == old @from and @to == old @to and has_same_surveys(old self, self)
+  claim unsearched(self) == max(unsearched(old self) - most, 0)
 
   for _ in 0..most {
     k = @records.find_last_where(record => record.is_joined is none) else return
@@ -97,6 +104,10 @@ pub spec fn is_spanned(spans: [Span], year: Int) -> Bool {
   any k in 0..spans.size { spans[k].first <= year <= spans[k].last }
 }
 
+spec fn has_year(history: History, year: Int) -> Bool {
+  any record in history.records { record.survey.year == year }
+}
+
 // The times when the places are known to have been joined, oldest first.
 pub fn History.bridges(self) -> List<Span> {
   // A bridge is reported only if there was a dry path at every survey in it.
@@ -111,6 +122,20 @@ pub fn History.bridges(self) -> List<Span> {
   // Each survey in which a path has been found is part of a bridge.
   claim every record in @records {
     if record.is_joined == true { is_spanned(result, record.survey.year) }
+  }
+
+  // A bridge runs from one survey to another, and isn't broken between two that both have a path.
+  claim every span in result {
+    span.first <= span.last and has_year(self, span.first) and has_year(self, span.last)
+  }
+
+  claim every k in 1..@records.size {
+    (earlier, later) = (@records[k - 1], @records[k])
+    if earlier.is_joined == true and later.is_joined == true {
+      any span in result {
+        span.first <= earlier.survey.year and later.survey.year <= span.last
+      }
+    }
   }
 
   var spans = List<Span>()

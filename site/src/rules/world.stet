@@ -3,7 +3,7 @@ import ./climate { Climate, Mode }
 import ./earth { Dab, Earth, years_per_step }
 import ./geography
 import ./grid { Cell }
-import ./history { History, years_apart }
+import ./history { History, unsearched, years_apart }
 import ./rim
 import ./survey { Survey, is_survey_of }
 
@@ -61,6 +61,8 @@ pub fn World.new(from: Cell, to: Cell) -> World {
 
 pub fn World.advance(edit self, steps: Size) {
   claim @earth.year == old @earth.year + steps * years_per_step
+  claim @history.from == old @history.from and @history.to == old @history.to
+  claim unsearched(@history) <= unsearched(old @history)
 
   // A new survey is of the earth as it was in that year.
   claim if steps > 0 and @earth.year % years_apart == 0 {
@@ -91,6 +93,10 @@ pub fn World.paint(edit self, dab: Dab) -> Int {
 // Asks when these two places were joined. The history answers a little more at each call.
 pub fn World.study(edit self, from: Cell, to: Cell) {
   claim @history.from == from and @history.to == to and identical(@earth, old @earth)
+
+  // Each call searches 16 more of the 201 surveys, so 13 calls always reach the oldest.
+  spec is_same = from == old @history.from and to == old @history.to
+  claim unsearched(@history) <= max((if is_same { unsearched(old @history) } else { 201 }) - 16, 0)
 
   @history.choose_places(from, to)
   @history.search(16)
