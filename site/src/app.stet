@@ -1,4 +1,6 @@
 // The page. The rules are in rules/, the shaders in draw/, and the page's parts in page/.
+must only panic explicitly
+
 import widgets/toasts
 import widgets/tooltips
 import ./page/chart { Chart }

@@ -6,6 +6,7 @@ import shading { Quad, Rgb, Vec2, fract, random, rgba, saturate, sin, smoothstep
 import ../rules/grid { meter }
 import ../rules/mantle { Block, Mantle, block_at }
 import ./fields { Fields, map_size, smooth_sample }
+import ./lookup { item }
 import ./map { inside, outline }
 import ./relief { Relief }
 import ./terrain
@@ -46,7 +47,7 @@ pub fn DeepRock.load(self, rock: Mantle) {
     rgba(F32(rock.lift(block)) / meter, flow.x, flow.y, 0)
   }))
 
-  @blocks.fill((x, y) => texels.items()[block_at(x, y)])
+  @blocks.fill((x, y) => item(texels, block_at(x, y)))
 }
 
 pub fn DeepRock.lift_at(self, at: Vec2) -> F32 { smooth_sample(@blocks, at / mantle.block_cells).r }

@@ -1,5 +1,5 @@
 fn bear(edit rock: Mantle, meters: Int) {
-  load = List.filled_by(mantle.block_count, block => if block == block_at(20, 14) {
+  load: mantle.Load = List.filled_by(mantle.block_count, block => if block == block_at(20, 14) {
     meters * meter
   } else {
     0

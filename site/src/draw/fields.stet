@@ -4,6 +4,7 @@ import graphics { Texture }
 import shading { Rgba, Vec2, clamp, floor, ln, rgba, sqrt, vec2 }
 import ../rules/grid { Cell, neighbor }
 import ../rules/survey { Survey }
+import ./lookup { cell_of_pixel, item }
 
 pub const map_size = vec2(grid.width, grid.height)
 
@@ -40,10 +41,10 @@ type Cells {
   is_ocean: gpu.Buffer<Bool>,
 }
 
-fn Cells.height(self, cell: Cell) -> F32 { F32(@heights.items()[cell]) / 4 }
-fn Cells.ice(self, cell: Cell) -> F32 { F32(@ices.items()[cell]) / 4 }
-fn Cells.depth(self, cell: Cell) -> F32 { F32(@depths.items()[cell]) / 4 }
-fn Cells.is_lake(self, cell: Cell) -> Bool { @depth(cell) > 0 and not @is_ocean.items()[cell] }
+fn Cells.height(self, cell: Cell) -> F32 { F32(item(@heights, cell)) / 4 }
+fn Cells.ice(self, cell: Cell) -> F32 { F32(item(@ices, cell)) / 4 }
+fn Cells.depth(self, cell: Cell) -> F32 { F32(item(@depths, cell)) / 4 }
+fn Cells.is_lake(self, cell: Cell) -> Bool { @depth(cell) > 0 and not item(@is_ocean, cell) }
 
 pub fn Fields.load(self, survey: Survey) {
   cells = Cells {
@@ -55,14 +56,14 @@ pub fn Fields.load(self, survey: Survey) {
 
   greenery = gpu.Buffer.of(survey.greenery)
   @edges.fill((x, y) => {
-    cell = grid.cell_at(x, y)
+    cell = cell_of_pixel(x, y)
     rgba(cells.land(cell), cells.ice_edge(cell), cells.height(cell), cells.ice(cell))
   })
 
   @surface.fill((x, y) => {
-    cell = grid.cell_at(x, y)
+    cell = cell_of_pixel(x, y)
     slope = cells.ice_slope(cell)
-    green = if cells.is_lake(cell) { -1 } else { F32(greenery.items()[cell]) / 255 }
+    green = if cells.is_lake(cell) { -1 } else { F32(item(greenery, cell)) / 255 }
     rgba(slope.x, slope.y, cells.waterline(cell), green)
   })
 }

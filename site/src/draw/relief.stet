@@ -5,6 +5,7 @@ import shading { Vec2, noise, rgba, smoothstep, tanh, transparent, vec2 }
 import ../rules/geography
 import ../rules/grid { meter }
 import ./fields { map_size, smooth_sample }
+import ./lookup { cell_of_pixel, item }
 
 const pixels_per_cell = 8
 
@@ -17,7 +18,7 @@ pub type Relief { picture: Texture }
 pub fn Relief.new() -> Relief {
   bedrock = gpu.Buffer.of(geography.bedrock())
   heights = graphics.create_writable_texture(grid.width, grid.height, format: :r32_float)
-  heights.fill((x, y) => rgba(F32(bedrock.items()[grid.cell_at(x, y)]) / meter, 0, 0, 0))
+  heights.fill((x, y) => rgba(F32(item(bedrock, cell_of_pixel(x, y))) / meter, 0, 0, 0))
 
   (width, height) = (grid.width * pixels_per_cell, grid.height * pixels_per_cell)
   picture = graphics.create_texture_by_drawing(width, height, transparent, (edit pass) => {

@@ -25,19 +25,19 @@ const years_shown = years_apart * colors.size
 pub fn color_of(year: Int) -> u32 { colors[(year / years_apart).floor_mod(colors.size)] }
 
 // Whether the coast of one year is marked on the map of another.
-pub fn is_shown(year: Int, map_year: Int) -> Bool {
+pub fn is_shown(year: Size, map_year: Size) -> Bool {
   year % years_apart == 0 and map_year - years_shown < year < map_year
 }
 
 // `coast` is the cells that the line can pass through.
-type Shoreline { year: Int, fields: Fields, coast: gpu.Buffer<u32> }
+type Shoreline { year: Size, fields: Fields, coast: gpu.Buffer<u32> }
 
 pub type Shorelines { lines: List<Shoreline> = [] }
 
 pub fn Shorelines.new() -> Shorelines { Shorelines {} }
 
 // Keeps just the lines that belong on the map of this year, oldest first.
-pub fn Shorelines.update(edit self, history: History, map_year: Int) {
+pub fn Shorelines.update(edit self, history: History, map_year: Size) {
   @lines.retain(line => is_shown(line.year, map_year))
   for record in history.records {
     year = record.survey.year
@@ -69,7 +69,7 @@ fn coastal_cells(survey: Survey) -> List<u32> {
   cells
 }
 
-pub fn Shorelines.draw(self, edit pass: RenderPass, today: Fields, relief: Relief, map_year: Int) {
+pub fn Shorelines.draw(self, edit pass: RenderPass, today: Fields, relief: Relief, map_year: Size) {
   for line in @lines {
     strength = smoothstep(1, 0.7, F32(map_year - line.year) / years_shown)
     color = srgb(color_of(line.year)).with_alpha(strength)

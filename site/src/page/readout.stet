@@ -1,8 +1,9 @@
 // The figures beside the map.
+import ../rules/figures { Meters }
 import ./session
 
 // Writes a height with its sign, and with a true minus.
-pub fn signed_meters(meters: Int) -> Text {
+pub fn signed_meters(meters: Meters) -> Text {
   if meters > 0 { "+{meters} m" } else if meters < 0 { "−{-meters} m" } else { "0 m" }
 }
 

@@ -4,7 +4,7 @@ import gpu
 import ../draw/painter { Painter, Scene }
 import ../draw/vapor { Vapor }
 import ../rules/crossing { Crossing }
-import ../rules/figures { Figures }
+import ../rules/figures { Figures, Past }
 import ../rules/geography { cell_of, middle_of }
 import ../rules/herd { Herd }
 import ../rules/history { Span }
@@ -19,7 +19,7 @@ import ./stepper { Stepper }
 pub var has_gpu: Bool? = none
 pub var figures = Figures {}
 pub var crossing: Crossing = :parted
-pub var past: List<Figures> = []
+pub var past: Past = []
 pub var bridges: List<Span> = []
 pub var under_pointer: Text? = none
 var vapor = Vapor {}
@@ -123,7 +123,7 @@ fn report(world: World, survey: Survey) {
   @under_pointer = brush.hover.map(at => narration.describe(survey, cell_of(at)))
 
   // Setting these redraws the timeline, so they're only set when they have changed.
-  (records, spans) = (world.history.records.map(record => record.figures), world.history.bridges())
+  (records, spans) = (world.history.figures(), world.history.bridges())
   if records != @past { @past = records }
   if spans != @bridges { @bridges = spans }
 }

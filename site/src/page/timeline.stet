@@ -24,8 +24,8 @@ fn verdict(crossing: Crossing) -> Text {
 }
 
 // The years at the two ends of the timeline.
-live first_year = session.past.first()?.year else 0
-live latest_year = session.past.last()?.year else 0
+live first_year: Size = session.past.first()?.year else 0
+live latest_year: Size = session.past.last()?.year else 0
 live last_year = max(@latest_year, @first_year + 18_000)
 live shown_year = controls.past_year else @latest_year
 
@@ -36,7 +36,7 @@ fn slide_to(position: Str) {
 }
 
 fn percent_along(year: Int) -> F64 {
-  F64(year - @first_year) * 100.0 / F64(@last_year - @first_year)
+  (F64(year) - F64(@first_year)) * 100.0 / (F64(@last_year) - F64(@first_year))
 }
 
 pub view Timeline() {
@@ -123,8 +123,10 @@ view Bridges() {
   </ul>
 }
 
+type Gap = Int where 5000 <= it <= 10_000
+
 view Years() {
-  live gap = if @last_year - @first_year > 30_000 { 10_000 } else { 5000 }
+  live gap: Gap = if @last_year > @first_year + 30_000 { 10_000 } else { 5000 }
 
   <div class="years" aria-hidden="true">
     for k in @first_year.ceil_div(@gap)..=@last_year / @gap {

@@ -10,6 +10,7 @@ pub type Brims = List<Int> where it.size == cell_count
 pub fn find(ground: Heights, ice: Depths, sea: Flood, level: Int, ceiling: Int) -> Brims {
   proved require sea.source == inlet and sea.open == low_cells(ground, ice, level)
   proved require level <= ceiling
+  claim every cell: Cell { level <= result[cell] <= ceiling }
   claim every cell: Cell {
     if sea.reaches(cell) { result[cell] == level }
   }

@@ -8,7 +8,7 @@ pub type Mode = cycle | cold | still | warm
 
 // An ice age and the warm time after it. The cold is worst at `pole`, and reaches about `reach`
 // cells from there.
-data Age { cold_years: Int, warm_years: Int, pole: Vec2, reach: F32 }
+data Age { cold_years: u16, warm_years: u16, pole: Vec2, reach: F32 }
 
 // These come round in turn: one each in the west, the east, the north and the south.
 const ages: [Age; 4] = [
@@ -30,7 +30,7 @@ pub type Climate {
   pub readonly mode: Mode = :cycle,
   pub readonly chill: F32 = 0.8,
   age: Int = 0,
-  phase: Int = 0,
+  phase: Size = 0,
 } where 0 <= age < ages.size
   claim 0 <= @chill <= 1
 
@@ -51,8 +51,10 @@ pub fn Climate.pass(edit self, years: Size) {
   claim if years == 20 and @mode == :cold { @chill >= min(old @chill + 0.016, 1) }
   claim if years == 20 and @mode == :warm { @chill <= max(old @chill - 0.016, 0) }
 
-  if @mode == :cycle { @phase += years }
-  if @phase >= ages[@age].cold_years + ages[@age].warm_years {
+  phase = if @mode == :cycle { @phase + years } else { @phase }
+  if phase < ages[@age].cold_years + ages[@age].warm_years {
+    @phase = phase
+  } else {
     (@age, @phase) = ((@age + 1) % ages.size, 0)
   }
 

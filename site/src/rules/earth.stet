@@ -5,19 +5,27 @@ import ./glaciers
 import ./grid { Cell, cell_count, meter }
 import ./mantle { Load, Mantle }
 import ./paths { are_joined }
-import ./water { Heights, Water, follows_ocean, inlet, is_brimful, is_settled, low_cells, most_ice }
+import ./water {
+  Heights, Water, deepest_water, follows_ocean, inlet, is_brimful, is_settled, low_cells, most_ice,
+}
 
 pub const years_per_step = 20
+
+// Land at rest lies within this of the sea's level, which leaves it room to sink and to rise.
+pub const bedrock_range = 2500 * meter
+pub type Bedrock = Heights where it.all(height => -bedrock_range <= height <= bedrock_range)
+
+type Greenery = List<u8> where it.size == cell_count
 
 // `bedrock` is where the ground lies at rest, and `resting_weight` is the sea that it bears then.
 // `greenery` runs from 0 on ground that has just come out of the sea or the ice, to 255.
 pub type Earth {
-  pub readonly bedrock: Heights,
+  pub readonly bedrock: Bedrock,
   resting_weight: Load,
   pub readonly ground: Heights,
   pub readonly mantle: Mantle,
   pub readonly water: Water,
-  pub readonly greenery: List<u8>,
+  pub readonly greenery: Greenery,
   pub readonly year: Size = 0,
 }
   // The sea is never out of date, whatever has moved the ground or the ice.
@@ -29,7 +37,7 @@ pub type Earth {
   }
   claim every method { @water.offshore_at_rest == old @water.offshore_at_rest }
 
-pub fn Earth.new(take bedrock: Heights) -> Earth {
+pub fn Earth.new(take bedrock: Bedrock) -> Earth {
   claim result.bedrock == bedrock and result.ground == bedrock and result.year == 0
   claim result.water.level == 0 and result.water.offshore == result.water.offshore_at_rest
   claim every cell: Cell {
@@ -53,6 +61,8 @@ pub fn Earth.is_sea(self, cell: Cell) -> Bool {
 fn weight_of(water: Water) -> Load {
   var weight: Load = List.filled(mantle.block_count, 0)
   for cell in 0..cell_count {
+    invariant every each in weight { 0 <= each <= cell * 2 * deepest_water }
+
     weight[mantle.block_under(cell)] += Int(water.ice[cell]) + water.depth[cell]
   }
 
@@ -108,7 +118,7 @@ pub fn Earth.step(edit self, climate: Climate) {
       .sum(cell => { glaciers.weathered(old @water, old @ground, climate, cell) })
   }
 
-  @year += years_per_step
+  @year = Size.of(@year + years_per_step) else panic("the years have run out")
   glaciers.weather(edit @water, @ground, climate)
   glaciers.flow(edit @water, @ground)
 
@@ -124,7 +134,7 @@ pub fn Earth.step(edit self, climate: Climate) {
 }
 
 // Plants take about 2,500 years to cover bare ground.
-fn grow(edit greenery: List<u8>, water: Water) {
+fn grow(edit greenery: Greenery, water: Water) {
   for cell in 0..cell_count {
     is_dry = water.ice[cell] == 0 and water.depth[cell] == 0
     greenery[cell] = if is_dry { min(greenery[cell], 253) + 2 } else { 0 }
@@ -132,7 +142,8 @@ fn grow(edit greenery: List<u8>, water: Water) {
 }
 
 // A round stroke of the brush, which is deepest in the middle. A negative depth melts ice.
-pub data Dab { middle: Cell, radius: Int, depth: Int } where radius >= 1
+pub data Dab { middle: Cell, radius: Int, depth: Int }
+  where 1 <= radius <= 1000 and -10_000 * meter <= depth <= 10_000 * meter
 
 // How much ice a dab adds to a cell or melts from it, if nothing runs out. It's the dab's full
 // depth in the middle, and falls with the square of the distance to nothing at its radius.

@@ -3,22 +3,30 @@ import ./grid { meter }
 import ./mantle
 import ./survey { Survey, quarter }
 
-// Heights are in whole meters, and the ice is in cubic kilometers.
+pub type Meters = Int where -10_000 <= it <= 10_000
+type CubicKilometers = Int where -100_000_000 <= it <= 100_000_000
+
 pub data Figures {
-  year: Int = 0,
-  sea_level: Int = 0,
-  ice: Int = 0,
-  hollow: Int = 0,
-  bulge: Int = 0,
+  year: Size = 0,
+  sea_level: Meters = 0,
+  ice: CubicKilometers = 0,
+  hollow: Meters = 0,
+  bulge: Meters = 0,
 }
 
+// The figures of past surveys, oldest first.
+pub type Past = List<Figures> where every k in 1..it.size { it[k - 1].year < it[k].year }
+
 pub fn Figures.of(survey: Survey) -> Figures {
+  claim result.year == survey.year
+
   var lowest = 0, highest = 0
   for block in 0..mantle.block_count {
     lift = survey.mantle.lift(block)
     (lowest, highest) = (min(lowest, lift), max(highest, lift))
   }
 
+  proof sum_bounds(survey.ice, depth => Int(depth), -32_768, 32_767)
   ice_meters = survey.ice.sum(depth => Int(depth)) * quarter / meter
   Figures {
     year: survey.year,

@@ -1,8 +1,8 @@
 // The land as it lies with no ice on it. Places are measured in cells, and heights in meters.
 import shading { Vec2, clamp, direction, mix, noise, smoothstep, vec2 }
+import ./earth { Bedrock, bedrock_range }
 import ./grid { Cell, cell_count, meter }
 import ./rim
-import ./water { Heights }
 
 // Below the edge of the shelf, the sea floor falls this many times as steeply as the patches say.
 const shelf_edge: F32 = -160
@@ -113,7 +113,7 @@ pub fn cell_of(at: Vec2) -> Cell {
 // The floor of the deep ocean, in millimeters.
 const rim_height = -1420 * meter
 
-pub fn bedrock() -> Heights {
+pub fn bedrock() -> Bedrock {
   claim rim.is_deep(result)
 
   List.filled_by(cell_count, cell => if grid.is_on_rim(cell) {
@@ -123,7 +123,9 @@ pub fn bedrock() -> Heights {
   })
 }
 
-fn height_of(cell: Cell) -> i32 { i32((meters_at(middle_of(cell)) * meter).to_int_clamped()) }
+fn height_of(cell: Cell) -> i32 {
+  i32((meters_at(middle_of(cell)) * meter).to_int_clamped(-bedrock_range, bedrock_range))
+}
 
 test "the sea floor meets the rim without a step" {
   expect every cell in 0..cell_count { not grid.is_on_rim(cell) or height_of(cell) == rim_height }

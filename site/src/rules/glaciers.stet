@@ -58,6 +58,8 @@ pub fn flow(edit water: Water, ground: Heights) {
 
 // The share of a drop that flows in a step. Ice gives way only where it's both thick and steep.
 fn softness_at(cell: Cell, thickness: i32, surface: [F32]) -> F32 {
+  require surface.size == cell_count
+
   if thickness == 0 { return 0 }
 
   // The slope is taken toward the lower neighbors, since a peak would otherwise count as level.

@@ -99,6 +99,8 @@ fn Mammoth.is_near(self, home: Vec2) -> Bool { (@at - home).length() < @berth.le
 
 // It walks beside the stretch of trail ahead, and closes in on it where the way is narrow.
 fn Mammoth.travel(edit self, survey: Survey, stretch: [Vec2], seconds: F32) {
+  require stretch.size >= 2
+
   (next, ahead) = (stretch[1], stretch[stretch.size - 1])
   beside = ahead + (ahead - stretch[0]).normalize_or_zero().perpendicular() * (@berth.y * 0.6)
   aim = if survey.is_dry(cell_of(beside)) { beside } else { ahead }

@@ -1,5 +1,5 @@
 // Surveys of the past, and whether two chosen places were joined by land in each.
-import ./figures { Figures }
+import ./figures { Figures, Past }
 import ./grid { Cell }
 import ./paths { are_joined }
 import ./survey { Survey }
@@ -83,6 +83,8 @@ pub fn History.search(edit self, most: Size) {
   }
 }
 
+pub fn History.figures(self) -> Past { @records.map(record => record.figures) }
+
 pub spec fn is_latest(history: History, survey: Survey, year: Int) -> Bool {
   survey.year <= year
     and (any record in history.records { identical(record.survey, survey) })
@@ -98,7 +100,7 @@ pub fn History.survey_at(self, year: Int) -> read Survey? {
 }
 
 // The years of the first and last surveys in a run.
-pub data Span { first: Int, last: Int }
+pub data Span { first: Size, last: Size }
 
 pub spec fn is_spanned(spans: [Span], year: Int) -> Bool {
   any k in 0..spans.size { spans[k].first <= year <= spans[k].last }

@@ -2,6 +2,7 @@
 // away, and rises where it has gathered. It moves only on a large scale, so it's kept in blocks
 // that are several cells wide.
 import ./grid { Cell, meter }
+import ./water { water_supply }
 
 pub const block_cells = 4
 pub const columns = grid.width / block_cells
@@ -27,15 +28,16 @@ const sharing = 25
 
 pub type Block = Int where 0 <= it < block_count
 
-// The extra weight on each block, as a depth of water.
-pub type Load = List<Int> where it.size == block_count
+// The extra weight on each block, as a depth of water. It's never more than all the water there is.
+pub type Weight = Int where -water_supply <= it <= water_supply
+pub type Load = List<Weight> where it.size == block_count
 
 pub type Lift = Int where deepest_hollow <= it <= highest_bulge
 type Thickness = Int where thinnest <= it <= thickest
 type Thicknesses = List<Thickness> where it.size == block_count
 
 // A pressure is given as the height of rock that would cause it, and is 0 at rest.
-pub type Pressures = List<Int> where it.size == block_count
+pub type Pressures = List<Weight> where it.size == block_count
 
 pub type Mantle { pub readonly rock: Thicknesses, pub readonly pressure: Pressures }
   // No rock is ever made or lost.
@@ -93,7 +95,9 @@ fn Mantle.bear(edit self, load: Load) {
   }
 }
 
-fn sum_around(values: [Int], block: Block) -> Int {
+fn sum_around(values: [Weight], block: Block) -> Int {
+  require values.size == block_count
+
   (x, y) = (block % columns, block / columns)
   values[block_at(x - 1, y)]
     + values[block_at(x + 1, y)]

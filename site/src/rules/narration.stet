@@ -1,5 +1,5 @@
 // Puts what's happening into words.
-import ./figures { Figures }
+import ./figures { Figures, Past }
 import ./grid { Cell, meter }
 import ./survey { Survey, quarter }
 import ./water
@@ -9,7 +9,7 @@ const least_ice_rate = 5
 
 // Describes the present by the latest surveys, so that the words don't change at every frame. The
 // land moves slowly, and is judged over a longer time than the ice.
-pub fn headline(past: [Figures], now: Figures) -> Text {
+pub fn headline(past: Past, now: Figures) -> Text {
   if now.sea_level <= water.lowest_level / meter + 2 {
     return "The ocean has no more water to give."
   }
@@ -34,7 +34,7 @@ pub fn headline(past: [Figures], now: Figures) -> Text {
 pub fn describe(survey: Survey, cell: Cell) -> Text {
   height = meters(survey.height[cell])
   surface = match survey.cover(cell) {
-    :sea => "Sea, {meters(survey.depth[cell] + survey.ice[cell]).with_commas()} m deep"
+    :sea => "Sea, {meters(i32(survey.depth[cell]) + survey.ice[cell]).with_commas()} m deep"
     :lake => "A lake that the sea left behind, {meters(survey.depth[cell]).with_commas()} m deep"
     :ice => "Ice, {meters(survey.ice[cell]).with_commas()} m thick"
     :land if height < 0 => "Dry land, {(-height).with_commas()} m below the sea but cut off from it"
@@ -46,4 +46,4 @@ pub fn describe(survey: Survey, cell: Cell) -> Text {
   "{surface}. The ground is {if lift < 0 { "pressed down" } else { "lifted" }} {lift.abs().with_commas()} m."
 }
 
-fn meters(quarters: i16) -> Int { Int(quarters) * quarter / meter }
+fn meters(quarters: i32) -> Int { Int(quarters) * quarter / meter }

@@ -16,7 +16,7 @@ pub type Cover = land | ice | sea | lake
 // `height` is the ground's, above the sea of the time. `level` is that sea's, in millimeters.
 pub type Survey {
   pub readonly year: Size,
-  pub readonly level: Int,
+  pub readonly level: water.Level,
   pub readonly height: Quarters,
   pub readonly ice: Quarters,
   pub readonly depth: Quarters,

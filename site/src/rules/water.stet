@@ -9,7 +9,9 @@ pub const inlet: Cell = 0
 
 // The ocean beyond the map is as wide as this many cells.
 pub const offshore_area = cell_count
-pub const water_supply = 2 * cell_count * 4000 * meter
+
+// There's more than the map could ever hold as ice and as water, so the ocean never runs dry.
+pub const water_supply = 2 * cell_count * deepest_water
 
 // The ocean gives no more water for ice once it's down to this level.
 pub const lowest_level = -220 * meter
@@ -22,8 +24,13 @@ pub type Level = Int where -sea_range <= it <= sea_range
 // How much a lake loses at each step, once it's cut off from the ocean.
 pub const evaporation = meter / 5
 
-pub type Heights = List<i32> where it.size == cell_count
-pub type Depth = i32 where it >= 0
+// The ground is never further than this from where the sea began, which limits the water's depth.
+pub const ground_range = 5000 * meter
+pub const deepest_water = ground_range + sea_range
+
+pub type Height = i32 where -ground_range <= it <= ground_range
+pub type Heights = List<Height> where it.size == cell_count
+pub type Depth = i32 where 0 <= it <= deepest_water
 pub type Depths = List<Depth> where it.size == cell_count
 
 // `depth` is the seawater on each cell. `offshore` is the rest, and the sea's level is 0 when that
@@ -123,6 +130,13 @@ pub fn Water.new(ground: Heights) -> Water {
   water
 }
 
+proof fn ocean_never_runs_dry(ice: Depths, depth: Depths) {
+  claim ice.sum() + depth.sum() <= water_supply
+
+  sum_bounds(ice, each => each, 0, deepest_water)
+  sum_bounds(depth, each => each, 0, deepest_water)
+}
+
 // ## Ice
 
 // Turns up to this much of the ocean into ice on a cell.
@@ -130,8 +144,9 @@ pub fn Water.freeze(edit self, cell: Cell, amount: Size) {
   claim @depth == old @depth
 
   taken = max(min(amount, min(@spare(), most_ice(cell) - @ice[cell])), 0)
-  @offshore -= taken
   @ice[cell] += i32(taken)
+  proof ocean_never_runs_dry(@ice, @depth)
+  @offshore -= taken
 }
 
 // How much more the ocean can give.
@@ -194,14 +209,16 @@ pub fn Water.settle(edit self, ground: Heights) {
   for cell in 0..cell_count {
     room = max(brim[cell] - ground[cell] - @ice[cell], 0)
     depth = if @ocean.reaches(cell) { room } else { min(room, Int(@depth[cell])) }
-    @offshore += @depth[cell] - depth
+    lost = @depth[cell] - depth
     @depth[cell] = i32(depth)
+    proof ocean_never_runs_dry(@ice, @depth)
+    @offshore += lost
   }
 }
 
 // How high the highest lake stands, or the sea if that's higher.
 fn Water.highest_surface(self, ground: Heights) -> Int {
-  claim result >= @level
+  claim @level <= result <= ground_range + 2 * deepest_water
   claim every cell: Cell {
     if @depth[cell] > 0 and not @ocean.reaches(cell) { surface(self, ground, cell) <= result }
   }
