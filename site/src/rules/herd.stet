@@ -50,8 +50,16 @@ pub fn Herd.new(near: Vec2) -> Herd {
   Herd { mammoths, rng: random.new(7) }
 }
 
+// A mammoth has stayed where it was, or has moved to a dry cell.
+spec fn keeps_to_land(survey: Survey, before: Vec2, after: Vec2) -> Bool {
+  identical(after, before) or survey.is_dry(cell_of(after))
+}
+
 // `trail` is the dry route between the two `places`, and is empty if there's none.
 pub fn Herd.step(edit self, survey: Survey, trail: [Vec2], places: (Vec2, Vec2), seconds: F32) {
+  claim @mammoths.size == old @mammoths.size
+  claim every k, mammoth in @mammoths { keeps_to_land(survey, (old @mammoths)[k].at, mammoth.at) }
+
   @seconds_to_wait -= seconds
   if @seconds_to_wait <= 0 and not trail.is_empty() {
     @home = @farther_of(places)
