@@ -1,6 +1,6 @@
 // The few numbers that sum up a survey.
 import ./grid { meter }
-import ./mantle
+import ./mantle { Block }
 import ./survey { Survey, quarter }
 
 pub type Meters = Int where -10_000 <= it <= 10_000
@@ -17,8 +17,21 @@ pub data Figures {
 // The figures of past surveys, oldest first.
 pub type Past = List<Figures> where every k in 1..it.size { it[k - 1].year < it[k].year }
 
+spec fn is_some_lift(survey: Survey, meters: Int) -> Bool {
+  any block: Block { survey.mantle.lift(block) / meter == meters }
+}
+
 pub fn Figures.of(survey: Survey) -> Figures {
-  claim result.year == survey.year
+  claim result.year == survey.year and (result.sea_level * meter - survey.level).abs() < meter
+
+  // The hollow and the bulge are those of the lowest block and the highest, or 0 if there's none.
+  claim result.hollow <= 0 <= result.bulge
+  claim every block: Block {
+    result.hollow <= survey.mantle.lift(block) / meter <= result.bulge
+  }
+
+  claim result.hollow == 0 or is_some_lift(survey, result.hollow)
+  claim result.bulge == 0 or is_some_lift(survey, result.bulge)
 
   var lowest = 0, highest = 0
   for block in 0..mantle.block_count {
