@@ -58,6 +58,32 @@ test "melting floods the hollow before it can recover, and then the land rises o
   expect not earth.is_sea(hollow) and earth.water.depth[hollow] == 0
 }
 
+test "the hollow is centered under the ice" {
+  var earth = Earth(List.filled(cell_count, 100 * meter))
+
+  // These four cells surround the point where four blocks meet, in the middle of the map.
+  for (x, y) in [(111, 55), (112, 55), (111, 56), (112, 56)] {
+    earth.paint(Dab { middle: cell_at(x, y), radius: 16, depth: 100 * meter })
+  }
+
+  run(edit earth, 1000)
+  around = [(101, 55), (122, 55), (111, 45), (111, 66)].map(((x, y)) => earth.ground[cell_at(x, y)])
+  expect around.all(height => height < 95 * meter and (height - around[0]).abs() < meter / 10)
+}
+
+test "ice kills the plants, and they take about 2,500 years to come back" {
+  var earth = Earth(geography.bedrock())
+  earth.paint(Dab { middle: hollow, radius: 3, depth: meter })
+  run(edit earth, years_per_step)
+  expect [hollow, strait, basin].map(cell => earth.greenery[cell]) == [0, 0, 255]
+
+  earth.paint(Dab { middle: hollow, radius: 3, depth: -meter })
+  run(edit earth, 2500)
+  expect earth.greenery[hollow] == 250
+  run(edit earth, 100)
+  expect [hollow, strait].map(cell => earth.greenery[cell]) == [255, 0]
+}
+
 test "ice on the sill presses it down, and lets the sea into the basin" {
   var earth = Earth(geography.bedrock())
   earth.paint(Dab { middle: cell_at(36, 80), radius: 11, depth: 2000 * meter })

@@ -113,6 +113,7 @@ pub fn cell_of(at: Vec2) -> Cell {
 // The floor of the deep ocean, in millimeters.
 const rim_height = -1420 * meter
 
+// allow(slow-guard): It goes through the same list anyway.
 pub fn bedrock() -> Bedrock {
   claim rim.is_deep(result)
 

@@ -83,6 +83,7 @@ pub fn History.search(edit self, most: Size) {
   }
 }
 
+// allow(slow-guard): It goes through the same short list anyway.
 pub fn History.figures(self) -> Past { @records.map(record => record.figures) }
 
 pub spec fn is_latest(history: History, survey: Survey, year: Int) -> Bool {

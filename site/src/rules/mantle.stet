@@ -57,6 +57,9 @@ pub fn block_at(x: Int, y: Int) -> Block {
 }
 
 pub fn block_under(cell: Cell) -> Block {
+  claim 0 <= grid.column(cell) - result % columns * block_cells < block_cells
+  claim 0 <= grid.row(cell) - result / columns * block_cells < block_cells
+
   block_at(grid.column(cell) / block_cells, grid.row(cell) / block_cells)
 }
 

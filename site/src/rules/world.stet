@@ -46,6 +46,8 @@ pub proof fn rim_is_ocean(world: World) {
 
 // The first ice age has just begun, so that there's something to watch.
 pub fn World.new(from: Cell, to: Cell) -> World {
+  claim result.history.from == from and result.history.to == to
+
   (earth, climate) = (Earth(geography.bedrock()), Climate())
   var world = World {
     now: Survey.of(earth, climate.chill),
@@ -78,7 +80,11 @@ pub fn World.advance(edit self, steps: Size) {
   @now = Survey.of(@earth, @climate.chill)
 }
 
-pub fn World.choose(edit self, mode: Mode) { @climate.choose(mode) }
+pub fn World.choose(edit self, mode: Mode) {
+  claim @climate.mode == mode and identical(@earth, old @earth)
+
+  @climate.choose(mode)
+}
 
 // Returns how much water it took from the ocean, which is negative if it gave some back.
 pub fn World.paint(edit self, dab: Dab) -> Int {

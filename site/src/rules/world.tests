@@ -1,0 +1,19 @@
+import ./grid { cell_at, meter }
+
+const hollow = cell_at(70, 42)
+
+test "the world follows the climate that's chosen, and the past stays as it was" {
+  var world = World(cell_at(116, 54), cell_at(170, 64))
+  first_ice = world.survey_at(900).ice.sum(depth => Int(depth))
+  expect world.now.year == 1000 and world.now.chill == 1 and first_ice > 0
+
+  world.choose(:warm)
+  world.advance(100)
+  expect world.now.year == 3000 and world.now.chill == 0 and world.now.ice.all(depth => depth == 0)
+
+  // This year has just been surveyed, and a dab changes only the present.
+  _ = world.paint(Dab { middle: hollow, radius: 8, depth: 100 * meter })
+  expect world.survey_at(none).cover(hollow) == :ice
+    and world.survey_at(3000).cover(hollow) == :land
+  expect world.survey_at(1199).ice.sum(depth => Int(depth)) == first_ice
+}
