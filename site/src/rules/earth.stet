@@ -36,6 +36,11 @@ pub type Earth {
     @bedrock == old @bedrock and @resting_weight == old @resting_weight
   }
   claim every method { @water.offshore_at_rest == old @water.offshore_at_rest }
+  // Nothing floods a cell that's cut off, or drains a lake faster than it dries.
+  claim every method { floods_only_from_ocean(old self, self) }
+  claim every method {
+    drains_only_over_brim(old self, self, drying_in(@year - old @year))
+  }
 
 pub fn Earth.new(take bedrock: Bedrock) -> Earth {
   claim result.bedrock == bedrock and result.ground == bedrock and result.year == 0
@@ -76,6 +81,9 @@ pub spec fn floods_only_from_ocean(before: Earth, after: Earth) -> Bool {
   }
 }
 
+// A lake dries by 10 m in 1,000 years.
+spec fn drying_in(years: Int) -> Int { 10 * meter * years / 1000 }
+
 // A cell that isn't sea has lost no more water than could have dried, unless it's still full to its
 // brim.
 pub spec fn drains_only_over_brim(before: Earth, after: Earth, dried: Int) -> Bool {
@@ -101,12 +109,8 @@ pub spec fn left_offshore(before: Earth, after: Earth) -> Int {
 }
 
 pub fn Earth.step(edit self, climate: Climate) {
-  claim floods_only_from_ocean(old self, self)
-
-  // Lakes dry by 10 m in 1,000 years, no faster and no slower.
+  spec drying = drying_in(years_per_step)
   claim @year == old @year + years_per_step
-  spec drying = 10 * meter * years_per_step / 1000
-  claim drains_only_over_brim(old self, self, drying)
   claim lakes_have_dried(old self, self, drying)
 
   // The ocean also gets what the lakes have lost by drying.
@@ -173,8 +177,6 @@ pub spec fn is_painted(before: Earth, after: Earth, dab: Dab) -> Bool {
 
 // Returns how much water it took from the ocean, which is negative if it gave some back.
 pub fn Earth.paint(edit self, dab: Dab) -> ignorable Int {
-  claim floods_only_from_ocean(old self, self)
-  claim drains_only_over_brim(old self, self, 0)
   claim follows_ocean(old @water, @water, left_offshore(old self, self), 0)
   claim is_painted(old self, self, dab)
   claim result == @water.ice.sum() - old @water.ice.sum()
