@@ -66,8 +66,6 @@ pub fn Earth.is_sea(self, cell: Cell) -> Bool {
 fn weight_of(water: Water) -> Load {
   var weight: Load = List.filled(mantle.block_count, 0)
   for cell in 0..cell_count {
-    invariant every each in weight { 0 <= each <= cell * 2 * deepest_water }
-
     weight[mantle.block_under(cell)] += Int(water.ice[cell]) + water.depth[cell]
   }
 

@@ -39,7 +39,6 @@ pub fn Figures.of(survey: Survey) -> Figures {
     (lowest, highest) = (min(lowest, lift), max(highest, lift))
   }
 
-  proof sum_bounds(survey.ice, depth => Int(depth), -32_768, 32_767)
   ice_meters = survey.ice.sum(depth => Int(depth)) * quarter / meter
   Figures {
     year: survey.year,

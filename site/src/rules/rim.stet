@@ -67,7 +67,6 @@ proof fn any_edge_will_do(open: Mask, cell: Cell) {
   claim are_joined(open, cell, inlet)
     == any edge: Cell { is_on_rim(edge) and are_joined(open, cell, edge) }
 
-  prove is_on_rim(inlet)
   prove every edge: Cell {
     if is_on_rim(edge) and are_joined(open, cell, edge) { are_joined(open, cell, inlet) }
   } by {

@@ -132,9 +132,6 @@ pub fn Water.new(ground: Heights) -> Water {
 
 proof fn ocean_never_runs_dry(ice: Depths, depth: Depths) {
   claim ice.sum() + depth.sum() <= water_supply
-
-  sum_bounds(ice, each => each, 0, deepest_water)
-  sum_bounds(depth, each => each, 0, deepest_water)
 }
 
 // ## Ice
