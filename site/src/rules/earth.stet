@@ -1,13 +1,11 @@
 // The rock and the water together. The weight of the water moves the rock, the rock moves the
 // ground, and the ground decides where the sea goes.
 import ./climate { Climate }
-import ./glaciers
+import ./glaciers { can_snow_freely, weathered }
 import ./grid { Cell, cell_count, meter }
 import ./mantle { Load, Mantle }
 import ./paths { are_joined }
-import ./water {
-  Heights, Water, deepest_water, follows_ocean, inlet, is_brimful, is_settled, low_cells, most_ice,
-}
+import ./water { Heights, Water, follows_ocean, inlet, is_brimful, is_settled, low_cells, most_ice }
 
 pub const years_per_step = 20
 
@@ -115,9 +113,9 @@ pub fn Earth.step(edit self, climate: Climate) {
   claim follows_ocean(old @water, @water, left_offshore(old self, self), drying * cell_count)
 
   // The ice grows or shrinks by just what the weather brings, wherever it then flows.
-  claim if glaciers.can_snow_freely(old @water) {
-    @water.ice.sum() == range_list(0, cell_count)
-      .sum(cell => { glaciers.weathered(old @water, old @ground, climate, cell) })
+  claim if can_snow_freely(old @water) {
+    cells = range_list(0, cell_count)
+    @water.ice.sum() == cells.sum(cell => weathered(old @water, old @ground, climate, cell))
   }
 
   @year = Size.of(@year + years_per_step) else panic("the years have run out")
