@@ -20,33 +20,82 @@ Left alone, it goes through four different ice ages in about four minutes. You c
 
 ## Its rules
 
-These are proved, for any land and anything that's painted on it. That no number overflows isn't
-proved, and is checked as it runs.
+These are proved, for any land that starts within 2,500 m of the sea's level, and whatever is
+painted on it. A step is 20 years, and a dab is one frame's touch of the brush.
+
+### The rock
+
+- **The deep rock is constant.** No hollow is deeper than 2,500 m, and no bulge higher than 1,000 m.
+- **The ground moves just as far as the rock under it.** A cell's height is its height at rest, plus
+  a weighted mean of how far the four nearest blocks of rock have moved, to within 2 mm. How the
+  rock flows under a load is only tested.
+
+### The sea and the lakes
 
 - **Ice plus seawater is constant,** to the millimeter, and neither is ever negative. Seawater
   includes lakes, and an open ocean beyond the map's edge.
-- **The deep rock is constant,** and its thickness is never negative.
+- **The sea's level follows the open ocean's,** which starts at 0 and goes by the water that it
+  holds. Each dab takes the sea halfway there, to the millimeter, and each step does to within
+  10 cm. It stops at 400 m up or down. Where it comes to rest is only tested.
 - **A cell is sea exactly when a path of low cells joins it to the ocean.** It's low if its ground,
-  with any ice on it, is below the sea's level. The ocean comes in at the northwest corner. Neither
-  time nor the brush ever adds water to a cell that isn't joined to it.
+  with any ice on it, is below the sea's level. Neither time nor the brush ever adds water to a cell
+  that isn't joined to the ocean.
+- **On this map, the whole rim is always ocean,** with no ice on it. The code lets the ocean in at
+  the northwest corner, and the sea and the brims come out as if it came in all round.
 - **No lake stands above its brim.** A cell's brim is the lowest height at which water could run
   from it to the ocean, from side to side of cells, over the ground and any ice on it.
-- **A lake loses water only by drying, or by spilling over its brim.** If a cell that's cut off
-  loses more than could have dried in the time that's passed, it's left full to its brim, whatever
-  the sea's level. So when the sea leaves a cell, the water that's below the brim stays.
+- **A lake dries by 10 m in 1,000 years, and otherwise loses water only over its brim.** A cell that
+  stays cut off through a step loses at least that step's share, or all that it has. If a cell
+  that's cut off loses more than could have dried, it's left full to its brim, whatever the sea's
+  level. So when the sea leaves a cell, the water that's below the brim stays.
+
+### The ice
+
+- **A dab adds or melts just its own shape of ice:** its full depth in the middle, less with the
+  square of the distance, and none beyond its ring. It adds less only where a cell can hold no more,
+  or once the ocean has no more to give. It moves no rock, and takes no time.
+- **The weather gives each cell just what the climate says,** up to what it can hold, and ice that
+  floats breaks up, at sea or in a lake. A step changes the total of ice by just that. This is
+  proved while the open ocean is at least 4.2 m above the lowest level at which it gives water.
+  Below that, it's only proved that the weather melts in full, and brings no more snow than is due.
+- **Cold and Warm turn the climate as its time passes, and Still brings the land no snow or thaw.**
+  In the full cold of an ice age, snow is due on all land above 2,400 m, and in full warmth, ice on
+  land melts wherever its top is below 3,500 m. Where the snow line lies otherwise is only tested,
+  and so is that the climate keeps time with the earth.
+
+### The surveys and the bridges
+
+- **The survey of the present matches the earth.** It has the earth's year, sea level and rock, its
+  heights and depths to a quarter of a meter, and just which cells are sea, lake, ice or dry land.
+  The figures for the sea, the hollow and the bulge are the survey's, in whole meters.
+- **The past never changes.** There's a survey for every 300th year of the last 60,000, taken from
+  the earth as it was then, and no dab or step alters one. Looking back at a year that's still kept
+  gives the last survey that's no later.
 - **Two places are reported as joined exactly when a continuous dry path exists,** and the route
   that's found is such a path. Dry means with no water and no ice at all, and cells that only touch
   at a corner aren't joined.
 - **A bridge on the timeline had a dry path at every survey in it,** between the places that are
-  chosen now. Each survey in which a path has been found is in a bridge.
+  chosen now. Each survey in which a path has been found is in a bridge, and two in a row are in the
+  same one. After a pin moves, 13 rounds of searching reach the oldest survey.
+- **A mammoth never moves onto a cell that isn't dry.** The sea or the ice can still come to it.
 
-These are only tested.
+### Overflow
+
+No whole number in this project's code overflows, no index is out of range, and no whole number is
+divided by zero. That's proved of the rules, the page and the shaders, but not of Stet's libraries.
+Three things are checked as it runs instead:
+
+- The count of years, which would last over a million years of play.
+- The count of times that you've started over.
+- That the shaders' buffers and textures are the size of the map.
+
+### What's only tested
 
 - How the world moves: that a load makes a hollow and a bulge, that the hollow floods and recovers,
-  how far the sea falls, how ice flows, that lakes dry by 10 m in 1,000 years, and that the whole
-  rim of the map counts as the ocean.
-- That the history is surveyed, and is searched again to its start after a pin moves.
-- That the mammoths keep to dry land.
+  how far the sea falls, how ice flows, how plants grow back, and that the four ice ages come round.
+- That the heaviest ice stays well inside the limits on the hollow, the bulge and the sea.
+- That a route is a shortest one, its length, the figure for the ice, and that the herd crosses.
+- That the page hands the rules the right dab, climate and pins, and searches once a frame.
 - All that the page shows. Tests with a GPU look in the picture for ice, land, sea, lakes, floes,
   shorelines, the route, mammoths, the brush's wisps and the deep rock, and read the page's text.
   They check that the sea's fall changes nothing in how the map and the slice draw a lake.
@@ -65,7 +114,10 @@ These are only tested.
 - A lake's surface can be uneven, because a cell that's cut off never gains water, even from the
   rest of its lake. Each cell's water rides up and down on its ground and ice. So a lake tilts with
   the land, and ice that's piled in it and then melted leaves a dip, or a dry hole.
-- The ocean gives no more water for ice once it's about 220 m down.
+- The ocean gives no more water for ice once it's about 220 m down. A cell holds up to 4,500 m of
+  ice, and less within 12 cells of the rim.
+- The limits on the hollow, the bulge and the sea are there to keep the rim under water and a
+  survey's heights in 16 bits. The heaviest ice that's been tried goes about halfway to them.
 - A shoreline is kept every 1,800 years, and fades after about 20,000.
 - The rock flows between blocks of 4 by 4 cells, and none leaves the map. It's a toy, with about the
   right densities and times, and its bulge is higher than the real Earth's.
@@ -76,7 +128,8 @@ It's all in site/src.
 
 - **rules/** is the world, with no page in it, and its quantities are whole millimeters. Start with
   earth.stet, which ties mantle.stet to water.stet. paths.stet has the one flood that both the sea
-  and the routes use, with its proof, and brims.stet finds how high each lake can stand.
+  and the routes use, with its proof, and brims.stet finds how high each lake can stand. rim.stet is
+  the proof that the rim is ocean.
 - **draw/** has the shaders, which draw any survey, present or past. Start with painter.stet.
 - **page/** has the controls and the timeline, and session.stet runs each frame.
 
