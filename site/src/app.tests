@@ -50,6 +50,17 @@ test "the map comes back after the GPU is lost" {
   expect seen_at(tab, 60.0, 32.0) == :ice and seen_at(tab, 145.0, 57.0) == :water
 }
 
+test "the world goes on after the GPU is lost and found again while its tab is hidden" {
+  set_time_limit(600s)
+  tab = open_world()
+  tab.hide()
+  tab.lose_gpu(missing_for: 1s)
+  wait(10s)
+  tab.show()
+  look(tab)
+  expect seen_at(tab, 60.0, 32.0) == :ice and seen_at(tab, 145.0, 57.0) == :water
+}
+
 test "a browser with no GPU is told so" {
   tab = open_tab("/")
   expect tab.is_visible("This page needs WebGPU.")
