@@ -61,6 +61,28 @@ test "the world goes on after the GPU is lost and found again while its tab is h
   expect seen_at(tab, 60.0, 32.0) == :ice and seen_at(tab, 145.0, 57.0) == :water
 }
 
+// The GPU is lost after 1 second, and the page has it again by 5 seconds.
+test "the world outlasts a lost GPU, whichever frames the page misses" {
+  set_time_limit(600s)
+  (hidden_at, shown_at) = each((0, 2), (0, 8), (2, 8), (6, 8))
+  tab = open_world()
+  tab.click("Pause")
+  hold_at(tab, 186.0, 40.0, 500ms)
+  for second in 0..=8 {
+    if second == hidden_at { tab.hide() }
+    if second == 1 { tab.lose_gpu(missing_for: 3s) }
+    if second == shown_at { tab.show() }
+    wait(1s)
+  }
+
+  look(tab)
+  expect seen_at(tab, 186.0, 40.0) == :ice and seen_at(tab, 120.0, 5.0) == :water
+
+  tab.click("Play")
+  wait(1s)
+  expect text_of(tab, "#year") == "Year 1,700"
+}
+
 test "a browser with no GPU is told so" {
   tab = open_tab("/")
   expect tab.is_visible("This page needs WebGPU.")
