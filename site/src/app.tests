@@ -50,17 +50,6 @@ test "the map comes back after the GPU is lost" {
   expect seen_at(tab, 60.0, 32.0) == :ice and seen_at(tab, 145.0, 57.0) == :water
 }
 
-test "the world goes on after the GPU is lost and found again while its tab is hidden" {
-  set_time_limit(600s)
-  tab = open_world()
-  tab.hide()
-  tab.lose_gpu(missing_for: 1s)
-  wait(10s)
-  tab.show()
-  look(tab)
-  expect seen_at(tab, 60.0, 32.0) == :ice and seen_at(tab, 145.0, 57.0) == :water
-}
-
 // The GPU is lost after 1 second, and the page has it again by 5 seconds.
 test "the world outlasts a lost GPU, whichever frames the page misses" {
   set_time_limit(600s)

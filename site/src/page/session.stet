@@ -29,13 +29,16 @@ var slice_canvas: HTMLCanvasElement? = none
 pub fn show_map_on(canvas: HTMLCanvasElement) { @map_canvas = canvas }
 pub fn show_slice_on(canvas: HTMLCanvasElement) { @slice_canvas = canvas }
 
+// A hidden tab has no frames, so the GPU can go and come back between one frame and the next.
+var is_painter_lost = false
+
 // A browser may take its GPU away, as after a long sleep, and then have none for a while.
 task find_gpu {
   loop {
     @has_gpu = await gpu.start()
     if @has_gpu == true {
       await gpu.lost()
-      @has_gpu = none
+      (@has_gpu, @is_painter_lost) = (none, true)
     }
 
     await sleep(2s)
@@ -64,7 +67,8 @@ task play {
     report(world, survey)
     move_herd(edit herd, survey, seconds)
 
-    if @has_gpu != true { painter = none } else if painter is none { painter = Painter() }
+    if @is_painter_lost { (painter, @is_painter_lost) = (none, false) }
+    if painter is none and @has_gpu == true { painter = Painter() }
     if edit painter is some(ready) and (@map_canvas, @slice_canvas) is (some(map), some(slice)) {
       ready.draw(scene_of(world, survey, herd, now), map, slice)
     }
