@@ -17,3 +17,15 @@ test "the world follows the climate that's chosen, and the past stays as it was"
     and world.survey_at(3000).cover(hollow) == :land
   expect world.survey_at(1199).ice.sum(depth => Int(depth)) == first_ice
 }
+
+test "a bridge on the timeline is broken where ice blocked it between two surveys" {
+  (from, to) = (cell_at(116, 54), cell_at(100, 58))
+  var world = World(from, to)
+  _ = world.paint(Dab { middle: to, radius: 4, depth: 100 * meter })
+  world.advance(5)
+  expect world.now.year == 1100 and world.now.route(from, to) is none
+
+  _ = world.paint(Dab { middle: to, radius: 8, depth: -200 * meter })
+  world.advance(20)
+  expect world.history.bridges().map(span => (span.first, span.last)) == [(0, 900), (1200, 1500)]
+}
