@@ -15,6 +15,9 @@ pub type Bedrock = Heights where it.all(height => -bedrock_range <= height <= be
 
 type Greenery = List<u8> where it.size == cell_count
 
+// How many steps ago each cell was last under water or ice, up to 255.
+pub type DrySteps = List<u8> where it.size == cell_count
+
 // `bedrock` is where the ground lies at rest, and `resting_weight` is the sea that it bears then.
 // `greenery` runs from 0 on ground that has just come out of the sea or the ice, to 255.
 pub type Earth {
@@ -24,6 +27,7 @@ pub type Earth {
   pub readonly mantle: Mantle,
   pub readonly water: Water,
   pub readonly greenery: Greenery,
+  pub readonly dry_steps: DrySteps,
   pub readonly year: Size = 0,
 }
   // The sea is never out of date, whatever has moved the ground or the ice.
@@ -39,6 +43,8 @@ pub type Earth {
   claim every method {
     drains_only_over_brim(old self, self, drying_in(@year - old @year))
   }
+  // No cell is covered without being counted, however briefly.
+  claim every method { counts_dry_steps(old self, self) }
 
 pub fn Earth.new(take bedrock: Bedrock) -> Earth {
   claim result.bedrock == bedrock and result.ground == bedrock and result.year == 0
@@ -47,10 +53,13 @@ pub fn Earth.new(take bedrock: Bedrock) -> Earth {
     result.water.ice[cell] == 0 and (result.water.depth[cell] > 0) == result.is_sea(cell)
   }
 
+  claim every cell: Cell { result.dry_steps[cell] == if result.is_sea(cell) { 0 } else { 255 } }
+
   water = Water(bedrock)
   greenery = List.filled_by(cell_count, cell => u8(if water.depth[cell] == 0 { 255 } else { 0 }))
+  dry_steps = List.filled_by(cell_count, cell => u8(if water.is_dry(cell) { 255 } else { 0 }))
   resting_weight = weight_of(water)
-  Earth { ground: bedrock, bedrock, resting_weight, mantle: Mantle(), water, greenery }
+  Earth { ground: bedrock, bedrock, resting_weight, mantle: Mantle(), water, greenery, dry_steps }
 }
 
 pub fn Earth.is_sea(self, cell: Cell) -> Bool {
@@ -99,6 +108,15 @@ pub spec fn lakes_have_dried(before: Earth, after: Earth, dried: Int) -> Bool {
   }
 }
 
+// A covered cell's count is 0, and a dry one's has grown by the steps that have passed.
+pub spec fn counts_dry_steps(before: Earth, after: Earth) -> Bool {
+  steps = (after.year - before.year) / years_per_step
+  every cell: Cell {
+    is_covered = after.water.ice[cell] > 0 or after.water.depth[cell] > 0
+    after.dry_steps[cell] == if is_covered { 0 } else { min(before.dry_steps[cell] + steps, 255) }
+  }
+}
+
 // The water that's offshore once the ice has grown or shrunk, and before the sea has moved.
 pub spec fn left_offshore(before: Earth, after: Earth) -> Int {
   before.water.offshore + before.water.ice.sum() - after.water.ice.sum()
@@ -131,13 +149,19 @@ pub fn Earth.step(edit self, climate: Climate) {
   @water.evaporate()
   @water.settle(@ground)
   grow(edit @greenery, @water)
+  age_dry_land(edit @dry_steps, @water, 1)
+}
+
+fn age_dry_land(edit dry_steps: DrySteps, water: Water, steps: u8) {
+  for cell in 0..cell_count {
+    dry_steps[cell] = if water.is_dry(cell) { min(dry_steps[cell], 255 - steps) + steps } else { 0 }
+  }
 }
 
 // Plants take about 2,500 years to cover bare ground.
 fn grow(edit greenery: Greenery, water: Water) {
   for cell in 0..cell_count {
-    is_dry = water.ice[cell] == 0 and water.depth[cell] == 0
-    greenery[cell] = if is_dry { min(greenery[cell], 253) + 2 } else { 0 }
+    greenery[cell] = if water.is_dry(cell) { min(greenery[cell], 253) + 2 } else { 0 }
   }
 }
 
@@ -196,5 +220,6 @@ pub fn Earth.paint(edit self, dab: Dab) -> ignorable Int {
 
   taken = offshore_before - @water.offshore
   @water.settle(@ground)
+  age_dry_land(edit @dry_steps, @water, 0)
   taken
 }

@@ -111,6 +111,12 @@ spec fn has_year(history: History, year: Int) -> Bool {
   any record in history.records { record.survey.year == year }
 }
 
+// Whether one path between the places stayed dry from the survey before this one until this one.
+spec fn has_lasting_path(history: History, k: Int) -> Bool {
+  land = history.records[k].survey.dry_since(history.records[k - 1].survey.year)
+  are_joined(land, history.from, history.to)
+}
+
 // The times when the places are known to have been joined, oldest first.
 pub fn History.bridges(self) -> List<Span> {
   // A bridge is reported only if there was a dry path at every survey in it.
@@ -119,6 +125,13 @@ pub fn History.bridges(self) -> List<Span> {
       if span.first <= record.survey.year <= span.last {
         are_joined(record.survey.dry_land(), @from, @to)
       }
+    }
+  }
+
+  // Nor does it run from one survey to the next, unless a path stayed dry all the while.
+  claim every span in result {
+    every k in 1..@records.size {
+      if span.first < @records[k].survey.year <= span.last { has_lasting_path(self, k) }
     }
   }
 

@@ -6,19 +6,27 @@ const west = cell_at(50, 21)
 const east = cell_at(150, 21)
 const neck = cell_at(100, 21)
 
-// Surveys a strip of land once a step. It's blocked by ice in the middle at each `false`.
-fn history_of(is_open: [Bool]) -> History {
-  var earth = Earth(List.filled_by(cell_count, cell => {
+// A strip of land that's three cells wide.
+fn strip() -> Earth {
+  Earth(List.filled_by(cell_count, cell => {
     is_land = 20 <= grid.row(cell) < 23 and grid.column(cell) < 200
     i32(if is_land { 100 * meter } else { -900 * meter })
   }))
+}
 
-  var history = History(west, east), still = Climate()
+fn step(edit earth: Earth) {
+  var still = Climate()
   still.choose(:still)
-  for is_clear in is_open {
+  earth.step(still)
+}
+
+// Surveys the strip after each step. It's blocked by ice in the middle at each `false`.
+fn history_of(is_open: [Bool]) -> History {
+  var earth = strip(), history = History(west, east)
+  for k, is_clear in is_open {
     earth.paint(Dab { middle: neck, radius: 3, depth: if is_clear { -900 * meter } else { meter } })
+    if k > 0 { step(edit earth) }
     history.keep(Survey.of(earth, 0))
-    earth.step(still)
   }
 
   history
@@ -50,4 +58,41 @@ test "a year is shown by the last survey before it" {
 test "the oldest surveys are forgotten" {
   history = history_of(List.filled(205, true))
   expect history.records.size == 201 and history.bridges() == [Span { first: 80, last: 4080 }]
+}
+
+// The strip's three rows can each be blocked at the neck. A survey comes straight after a step.
+type Lane = Int where 0 <= it < 3
+type Event = block(Lane) | block_all | clear(Lane) | clear_all | step | survey
+
+test "a bridge lasts just while some way across stays open" (events: [Event; 10], is_late: Bool) {
+  set_time_limit(240s)
+  var earth = strip(), history = History(west, if is_late { west } else { east })
+  var is_open = [true; 3], stayed_open = [false; 3], expected = List<Span>()
+  for event in [Event.survey] + events.list() + [Event.clear_all, Event.survey] {
+    for lane in 0..3 {
+      if event == :block(lane) or event == :block_all { is_open[lane] = false }
+      if event == :clear(lane) or event == :clear_all { is_open[lane] = true }
+      stayed_open[lane] = stayed_open[lane] and is_open[lane]
+      middle = cell_at(100, 20 + lane)
+      if is_open[lane] != earth.water.is_dry(middle) {
+        earth.paint(Dab { middle, radius: 1, depth: if is_open[lane] { -meter } else { meter } })
+      }
+    }
+
+    if event is :step | :survey { step(edit earth) }
+    if event != :survey { continue }
+    history.keep(Survey.of(earth, 0))
+    if stayed_open.has(true) {
+      expected[expected.size - 1].last = earth.year
+    } else if is_open.has(true) {
+      expected.push(Span { first: earth.year, last: earth.year })
+    }
+
+    stayed_open = copy is_open
+  }
+
+  // The answer is the same whether the places were chosen at the start or only now.
+  history.choose_places(west, east)
+  history.search(20)
+  expect history.bridges() == expected
 }

@@ -1,6 +1,6 @@
 // The earth at one moment, in a form that's small enough to keep hundreds of. The page draws from
 // a survey, whether it's of the present or of the past.
-import ./earth { Earth }
+import ./earth { DrySteps, Earth, years_per_step }
 import ./grid { Cell, cell_count, meter }
 import ./mantle { Mantle }
 import ./paths { Flood, Mask, are_joined, is_path }
@@ -22,6 +22,7 @@ pub type Survey {
   pub readonly depth: Quarters,
   pub readonly is_ocean: Mask,
   pub readonly greenery: List<u8>,
+  pub readonly dry_steps: DrySteps,
   pub readonly mantle: Mantle,
   pub readonly chill: F32,
 }
@@ -53,6 +54,7 @@ pub spec fn is_survey_of(survey: Survey, earth: Earth) -> Bool {
     and survey.level == earth.water.level
     and identical(survey.mantle, earth.mantle)
     and survey.greenery == earth.greenery
+    and survey.dry_steps == earth.dry_steps
     and every cell: Cell { shows_cell(survey, earth, cell) }
 }
 
@@ -68,6 +70,7 @@ pub fn Survey.of(earth: Earth, chill: F32) -> Survey {
     depth: List.filled_by(cell_count, cell => rounded_up(earth.water.depth[cell])),
     is_ocean: List.filled_by(cell_count, cell => earth.is_sea(cell)),
     greenery: earth.greenery,
+    dry_steps: earth.dry_steps,
     mantle: earth.mantle,
     chill,
   }
@@ -91,6 +94,18 @@ pub fn Survey.dry_land(self) -> Mask {
   claim every cell: Cell { result[cell] == @is_dry(cell) }
 
   List.filled_by(cell_count, cell => @is_dry(cell))
+}
+
+// The land that has been dry at every moment from the start of this year to the survey.
+pub fn Survey.dry_since(self, year: Size) -> Mask {
+  claim every cell: Cell {
+    last_covered = @year - @dry_steps[cell] * years_per_step
+    result[cell] == (@is_dry(cell) and last_covered < year)
+  }
+
+  List.filled_by(cell_count, cell => {
+    @is_dry(cell) and Int(@dry_steps[cell]) * years_per_step > @year - year
+  })
 }
 
 // A shortest way to walk from one cell to the other, if they're joined by land.

@@ -130,6 +130,8 @@ pub fn Water.new(ground: Heights) -> Water {
   water
 }
 
+pub fn Water.is_dry(self, cell: Cell) -> Bool { @ice[cell] == 0 and @depth[cell] == 0 }
+
 proof fn ocean_never_runs_dry(ice: Depths, depth: Depths) {
   claim ice.sum() + depth.sum() <= water_supply
 }
