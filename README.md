@@ -74,9 +74,10 @@ painted on it. A step is 20 years, and a dab is one frame's touch of the brush.
 - **Two places are reported as joined exactly when a continuous dry path exists,** and the route
   that's found is such a path. Dry means with no water and no ice at all, and cells that only touch
   at a corner aren't joined.
-- **A bridge on the timeline had a dry path at every survey in it,** between the places that are
-  chosen now. Each survey in which a path has been found is in a bridge, and two in a row are in the
-  same one. After a pin moves, 13 rounds of searching reach the oldest survey.
+- **A bridge on the timeline had a dry path all the while,** between the places that are chosen now.
+  Each survey in which a path has been found is in a bridge. Two in a row are in the same one
+  exactly when one path stayed dry through every step and dab between them. After a pin moves, 13
+  rounds of searching reach the oldest survey.
 - **A mammoth never moves onto a cell that isn't dry.** The sea or the ice can still come to it.
 
 ### Overflow
@@ -103,8 +104,10 @@ Three things are checked as it runs instead:
 
 ## Choices that the brief left open
 
-- The past is surveyed every 300 years, so the timeline can miss a shorter bridge, or a shorter gap
-  in one. The line above it that says whether A and B are joined now is always up to date.
+- The past is surveyed every 300 years, so the timeline can miss a shorter bridge, and up to 300
+  years at each end of a longer one. It also shows a gap where the way across changed between two
+  surveys, so that no one path lasted. The line above it that says whether A and B are joined now is
+  always up to date.
 - Ice blocks a walker, since a glacier isn't a land bridge. It's measured by the water that it
   holds. It floats wherever its cell has water, at sea or in a lake, and there it breaks up in any
   climate, and no snow settles.

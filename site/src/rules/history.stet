@@ -1,17 +1,19 @@
 // Surveys of the past, and whether two chosen places were joined by land in each.
 import ./figures { Figures, Past }
 import ./grid { Cell }
-import ./paths { are_joined }
+import ./paths { Flood, are_joined }
 import ./survey { Survey }
 
 pub const years_apart = 300
 pub const years_kept = 60_000
 
 // `is_joined` is none until the survey has been searched for a route between the chosen places.
+// After that, `has_lasted` says whether one had stayed dry ever since the survey before.
 pub type Record {
   pub readonly survey: Survey,
   pub readonly figures: Figures,
-  pub readonly is_joined: Bool?,
+  pub readonly is_joined: Bool? = none,
+  has_lasted: Bool = false,
 }
 
 pub type History {
@@ -28,7 +30,16 @@ pub type History {
       answer == are_joined(record.survey.dry_land(), @from, @to)
     }
   }
+  claim every k in 1..@records.size {
+    if @records[k].is_joined == true { @records[k].has_lasted == has_lasting_path(self, k) }
+  }
   claim every record in @records { record.figures == Figures.of(record.survey) }
+
+// Whether one path between the places stayed dry from the survey before this one until this one.
+spec fn has_lasting_path(history: History, k: Int) -> Bool {
+  land = history.records[k].survey.dry_since(history.records[k - 1].survey.year)
+  are_joined(land, history.from, history.to)
+}
 
 pub fn History.new(from: Cell, to: Cell) -> History { History { from, to } }
 
@@ -58,8 +69,18 @@ pub fn History.keep(edit self, take survey: Survey) {
 
   if @records.last() is some(last) and last.survey.year >= survey.year { return }
   if @records.size > years_kept / years_apart { _ = @records.remove(0) }
+  @records.push(Record { figures: Figures.of(survey), survey })
+  @search_record(@records.size - 1)
+}
+
+fn History.search_record(edit self, k: Size) {
+  require k < @records.size
+
+  survey = @records[k].survey
   is_joined = survey.route(@from, @to) is not none
-  @records.push(Record { figures: Figures.of(survey), survey, is_joined })
+  has_lasted =
+    is_joined and k > 0 and Flood(survey.dry_since(@records[k - 1].survey.year), @to).reaches(@from)
+  (@records[k].is_joined, @records[k].has_lasted) = (is_joined, has_lasted)
 }
 
 pub fn History.choose_places(edit self, from: Cell, to: Cell) {
@@ -79,7 +100,7 @@ pub fn History.search(edit self, most: Size) {
 
   for _ in 0..most {
     k = @records.find_last_where(record => record.is_joined is none) else return
-    @records[k].is_joined = @records[k].survey.route(@from, @to) is not none
+    @search_record(k)
   }
 }
 
@@ -111,12 +132,6 @@ spec fn has_year(history: History, year: Int) -> Bool {
   any record in history.records { record.survey.year == year }
 }
 
-// Whether one path between the places stayed dry from the survey before this one until this one.
-spec fn has_lasting_path(history: History, k: Int) -> Bool {
-  land = history.records[k].survey.dry_since(history.records[k - 1].survey.year)
-  are_joined(land, history.from, history.to)
-}
-
 // The times when the places are known to have been joined, oldest first.
 pub fn History.bridges(self) -> List<Span> {
   // A bridge is reported only if there was a dry path at every survey in it.
@@ -140,14 +155,14 @@ pub fn History.bridges(self) -> List<Span> {
     if record.is_joined == true { is_spanned(result, record.survey.year) }
   }
 
-  // A bridge runs from one survey to another, and isn't broken between two that both have a path.
+  // A bridge runs from one survey to another, and isn't broken where a path stayed dry.
   claim every span in result {
     span.first <= span.last and has_year(self, span.first) and has_year(self, span.last)
   }
 
   claim every k in 1..@records.size {
     (earlier, later) = (@records[k - 1], @records[k])
-    if earlier.is_joined == true and later.is_joined == true {
+    if earlier.is_joined == true and later.is_joined == true and has_lasting_path(self, k) {
       any span in result {
         span.first <= earlier.survey.year and later.survey.year <= span.last
       }
@@ -157,10 +172,16 @@ pub fn History.bridges(self) -> List<Span> {
   var spans = List<Span>()
   for k, record in @records {
     invariant every span in spans { span.first <= span.last }
+    invariant if k > 0 and @records[k - 1].is_joined == true {
+      spans.last() is some(last) and last.last == @records[k - 1].survey.year
+    }
 
     if record.is_joined != true { continue }
     year = record.survey.year
-    if k > 0 and spans.last() is some(last) and last.last == @records[k - 1].survey.year {
+    if k > 0
+        and record.has_lasted
+        and spans.last() is some(last)
+        and last.last == @records[k - 1].survey.year {
       spans[spans.size - 1].last = year
     } else {
       spans.push(Span { first: year, last: year })
