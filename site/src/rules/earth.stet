@@ -53,7 +53,9 @@ pub fn Earth.new(take bedrock: Bedrock) -> Earth {
     result.water.ice[cell] == 0 and (result.water.depth[cell] > 0) == result.is_sea(cell)
   }
 
-  claim every cell: Cell { result.dry_steps[cell] == if result.is_sea(cell) { 0 } else { 255 } }
+  claim every cell: Cell {
+    result.dry_steps[cell] == if result.is_sea(cell) { 0 } else { 255 }
+  }
 
   water = Water(bedrock)
   greenery = List.filled_by(cell_count, cell => u8(if water.depth[cell] == 0 { 255 } else { 0 }))

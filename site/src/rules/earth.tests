@@ -186,3 +186,12 @@ test "the heaviest ice, moved from one land to the other, stays well inside the 
     expect earth.mantle.lift_at(middle) < -700 * meter
   }
 }
+
+test "a dab that the ocean can't pay for in full is still round, and deepest in its middle" {
+  var earth = Earth(geography.bedrock())
+  earth.paint(Dab { middle: hollow, radius: 32, depth: 3400 * meter })
+  earth.paint(Dab { middle: cell_at(180, 50), radius: 32, depth: 4000 * meter })
+  [north, middle, south] =
+    [34, 50, 66].map(y => Int(earth.water.ice[cell_at(180, y)])) else panic("there are three")
+  expect north == south and 0 < south < middle < 4000 * meter
+}

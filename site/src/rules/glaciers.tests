@@ -86,3 +86,16 @@ test "a cycle is cold in the west, then warm, and then cold in the east" {
 
   expect snowy == [(true, false), (false, false), (false, false), (false, true)]
 }
+
+test "snow that the ocean can't pay for in full falls alike to the north and the south" {
+  var water = Water(plain())
+  for cell in 0..cell_count {
+    if 130 <= grid.column(cell) < 210 and grid.row(cell) >= 50 {
+      water.freeze(cell, min(thickest_ice, water.spare() - 500 * meter))
+    }
+  }
+
+  weather(edit water, plain(), settled_climate(:cold))
+  expect water.ice[cell_at(66, 20)] == water.ice[cell_at(66, 35)]
+  expect 0 < water.ice[cell_at(66, 35)] < meter
+}
