@@ -180,19 +180,22 @@ spec fn share_of(dab: Dab, cell: Cell) -> Int {
   if away < reach { dab.depth.abs() * (reach - away) / reach } else { 0 }
 }
 
-// A cell has lost its share of the dab or all of its ice, or has gained its share or all that it
-// can hold. It gets less only if the ocean has run out.
-spec fn has_share(before: Water, after: Water, dab: Dab, cell: Cell, has_run_out: Bool) -> Bool {
+// A cell is due its share of a dab that adds ice, or all that it can hold.
+spec fn ice_due(water: Water, dab: Dab, cell: Cell) -> Int {
+  min(share_of(dab, cell), most_ice(cell) - water.ice[cell])
+}
+
+// A cell has lost its share of the dab or all of its ice, or has gained its ration.
+spec fn has_share(before: Water, after: Water, dab: Dab, cell: Cell) -> Bool {
   (had, has) = (before.ice[cell], after.ice[cell])
   if dab.depth <= 0 { return has == max(had - share_of(dab, cell), 0) }
-  due = min(had + share_of(dab, cell), most_ice(cell))
-  has == due or (has_run_out and had <= has < due)
+  total = range_list(0, cell_count).sum(other => ice_due(before, dab, other))
+  has == had + water.ration(before, ice_due(before, dab, cell), total)
 }
 
 // The dab has changed the ice as it should, and has moved no rock and taken no time.
 pub spec fn is_painted(before: Earth, after: Earth, dab: Dab) -> Bool {
-  has_run_out = after.water.ice.sum() - before.water.ice.sum() >= before.water.spare()
-  (every cell: Cell { has_share(before.water, after.water, dab, cell, has_run_out) })
+  (every cell: Cell { has_share(before.water, after.water, dab, cell) })
     and after.mantle == before.mantle
     and after.year == before.year
 }

@@ -3,13 +3,17 @@
 import shading { smoothstep, vec2 }
 import ./climate { Climate, heaviest_snow }
 import ./grid { Cell, cell_count, meter, neighbor }
-import ./water { Heights, Water, most_ice, thickest_ice }
+import ./water { Heights, Water, most_ice, ration, thickest_ice }
 
 // The ice that a step's weather leaves on a cell, if the ocean has the water to give.
 pub spec fn weathered(water: Water, ground: Heights, climate: Climate, cell: Cell) -> Int {
   (ice, depth) = (water.ice[cell], water.depth[cell])
   if depth > 0 { return max(ice - 4 * meter - depth / 12, 0) }
   min(max(ice + climate.snowfall(cell, ground[cell] + ice), 0), most_ice(cell))
+}
+
+spec fn snow_due(water: Water, ground: Heights, climate: Climate, cell: Cell) -> Int {
+  max(weathered(water, ground, climate, cell) - water.ice[cell], 0)
 }
 
 // Whether the ocean could pay for the heaviest snow on the whole map.
@@ -19,14 +23,18 @@ pub spec fn can_snow_freely(water: Water) -> Bool { water.spare() >= heaviest_sn
 pub fn weather(edit water: Water, ground: Heights, climate: Climate) {
   claim water.depth == old water.depth
 
-  // If the ocean is running short, less snow may fall, but no less ice melts.
   claim every cell: Cell {
-    due = weathered(old water, ground, climate, cell)
     if can_snow_freely(old water) {
-      water.ice[cell] == due
-    } else {
-      min((old water.ice)[cell], due) <= water.ice[cell] <= due
+      water.ice[cell] == weathered(old water, ground, climate, cell)
     }
+  }
+
+  // If the ocean is running short, the snow is rationed, but no less ice melts.
+  spec total = range_list(0, cell_count).sum(cell => snow_due(old water, ground, climate, cell))
+  claim every cell: Cell {
+    unmelted = min((old water.ice)[cell], weathered(old water, ground, climate, cell))
+    snow = ration(old water, snow_due(old water, ground, climate, cell), total)
+    water.ice[cell] == unmelted + snow
   }
 
   for cell in 0..cell_count {

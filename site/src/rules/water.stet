@@ -138,6 +138,13 @@ proof fn ocean_never_runs_dry(ice: Depths, depth: Depths) {
 
 // ## Ice
 
+// The ice that a cell gets, if it's due this much and the whole map is due `total`. When the ocean
+// can't pay for it all, every cell gets the same fraction of its due, rounded down.
+pub spec fn ration(water: Water, due: Int, total: Int) -> Int {
+  spare = max(water.spare(), 0)
+  if total <= spare { due } else { due * spare / total }
+}
+
 // Turns up to this much of the ocean into ice on a cell.
 pub fn Water.freeze(edit self, cell: Cell, amount: Size) {
   claim @depth == old @depth
