@@ -53,15 +53,17 @@ painted on it. A step is 20 years, and a dab is one frame's touch of the brush.
 
 - **A dab adds or melts just its own shape of ice:** its full depth in the middle, less with the
   square of the distance, and none beyond its ring. It adds less only where a cell can hold no more,
-  or once the ocean has no more to give. It moves no rock, and takes no time.
+  or when the ocean can't pay for it all. It moves no rock, and takes no time.
 - **The weather gives each cell just what the climate says,** up to what it can hold, and ice that
-  floats breaks up, at sea or in a lake. A step changes the total of ice by just that. This is
+  floats breaks up, at sea or in a lake. That a step changes the total of ice by just that is
   proved while the open ocean is at least 4.2 m above the lowest level at which it gives water.
-  Below that, it's only proved that the weather melts in full, and brings no more snow than is due.
+- **When the ocean runs short, every cell gets the same fraction of its due,** to the millimeter,
+  from a dab or from the snow. No less ice melts.
 - **Cold and Warm turn the climate as its time passes, and Still brings the land no snow or thaw.**
   In the full cold of an ice age, snow is due on all land above 2,400 m, and in full warmth, ice on
-  land melts wherever its top is below 3,500 m. Where the snow line lies otherwise is only tested,
-  and so is that the climate keeps time with the earth.
+  land melts wherever its top is below 3,500 m. On this map only ice stands as high as 2,400 m, so
+  it's only tested that snow ever falls on bare ground. So is where the snow line lies, and that
+  the climate keeps time with the earth.
 
 ### The surveys and the bridges
 

@@ -5,7 +5,9 @@ import ./glaciers { can_snow_freely, weathered }
 import ./grid { Cell, cell_count, meter }
 import ./mantle { Load, Mantle }
 import ./paths { are_joined }
-import ./water { Heights, Water, follows_ocean, inlet, is_brimful, is_settled, low_cells, most_ice }
+import ./water {
+  Gains, Heights, Water, follows_ocean, inlet, is_brimful, is_settled, low_cells, most_ice,
+}
 
 pub const years_per_step = 20
 
@@ -155,6 +157,11 @@ pub fn Earth.step(edit self, climate: Climate) {
 }
 
 fn age_dry_land(edit dry_steps: DrySteps, water: Water, steps: u8) {
+  claim every cell: Cell {
+    aged = min((old dry_steps)[cell] + steps, 255)
+    dry_steps[cell] == if water.is_dry(cell) { aged } else { 0 }
+  }
+
   for cell in 0..cell_count {
     dry_steps[cell] = if water.is_dry(cell) { min(dry_steps[cell], 255 - steps) + steps } else { 0 }
   }
@@ -216,13 +223,20 @@ pub fn Earth.paint(edit self, dab: Dab) -> ignorable Int {
 
   offshore_before = @water.offshore
   reach = dab.radius * dab.radius
-  for cell in 0..cell_count {
+  gains: Gains = List.filled_by(cell_count, cell => {
     nearness = reach - grid.distance_squared(cell, dab.middle)
-    if nearness <= 0 { continue }
-    amount = dab.depth.abs() * nearness / reach
-    if dab.depth > 0 { @water.freeze(cell, amount) } else { @water.melt(cell, amount) }
+    if nearness > 0 { dab.depth * nearness / reach } else { 0 }
+  })
+
+  proof if dab.depth > 0 {
+    sum_same(
+      range_list(0, cell_count),
+      cell => @water.room_for(cell, gains[cell]),
+      cell => ice_due(@water, dab, cell),
+    )
   }
 
+  @water.change_ice(gains)
   taken = offshore_before - @water.offshore
   @water.settle(@ground)
   age_dry_land(edit @dry_steps, @water, 0)

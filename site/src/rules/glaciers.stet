@@ -3,7 +3,7 @@
 import shading { smoothstep, vec2 }
 import ./climate { Climate, heaviest_snow }
 import ./grid { Cell, cell_count, meter, neighbor }
-import ./water { Heights, Water, most_ice, ration, thickest_ice }
+import ./water { Gains, Heights, Water, most_ice, ration, thickest_ice }
 
 // The ice that a step's weather leaves on a cell, if the ocean has the water to give.
 pub spec fn weathered(water: Water, ground: Heights, climate: Climate, cell: Cell) -> Int {
@@ -37,15 +37,13 @@ pub fn weather(edit water: Water, ground: Heights, climate: Climate) {
     water.ice[cell] == unmelted + snow
   }
 
-  for cell in 0..cell_count {
-    if water.depth[cell] > 0 {
-      if water.ice[cell] > 0 { water.melt(cell, 4 * meter + water.depth[cell] / 12) }
-      continue
-    }
+  gains: Gains = List.filled_by(cell_count, cell => if water.depth[cell] > 0 {
+    -4 * meter - water.depth[cell] / 12
+  } else {
+    climate.snowfall(cell, Int(ground[cell]) + water.ice[cell])
+  })
 
-    gain = climate.snowfall(cell, Int(ground[cell]) + water.ice[cell])
-    if gain > 0 { water.freeze(cell, gain) } else { water.melt(cell, -gain) }
-  }
+  water.change_ice(gains)
 }
 
 // Ice spreads downhill under its own weight, which shapes a heap into a dome.

@@ -145,6 +145,66 @@ pub spec fn ration(water: Water, due: Int, total: Int) -> Int {
   if total <= spare { due } else { due * spare / total }
 }
 
+// How much ice each cell is to gain. It's negative for a loss.
+pub type Gain = Int where -10_000 * meter <= it <= 10_000 * meter
+pub type Gains = List<Gain> where it.size == cell_count
+
+// As much of a gain as the cell can hold.
+pub fn Water.room_for(self, cell: Cell, gain: Gain) -> Size {
+  max(min(gain, most_ice(cell) - @ice[cell]), 0)
+}
+
+// Melts what each cell is to lose, and freezes its ration of what it's to gain.
+pub fn Water.change_ice(edit self, gains: Gains) {
+  spec before = old self
+  spec cells = range_list(0, cell_count)
+  spec all_due = cells.sum(cell => before.room_for(cell, gains[cell]))
+  claim @depth == old @depth and @level == old @level and identical(@ocean, old @ocean)
+  claim old @offshore - @offshore <= max(old @spare(), 0)
+  claim every cell: Cell {
+    snow = ration(before, before.room_for(cell, gains[cell]), all_due)
+    @ice[cell] == max(before.ice[cell] + min(gains[cell], 0), 0) + snow
+  }
+
+  var total = 0
+  for cell in 0..cell_count {
+    invariant total == cells[..cell].sum(done => @room_for(done, gains[done]))
+
+    total += @room_for(cell, gains[cell])
+  }
+
+  paid = min(total, max(@spare(), 0))
+  for cell in 0..cell_count {
+    invariant (before.offshore - @offshore) * total
+      <= paid * cells[..cell].sum(done => before.room_for(done, gains[done]))
+
+    invariant every other: Cell {
+      snow = ration(before, before.room_for(other, gains[other]), total)
+      changed = max(before.ice[other] + min(gains[other], 0), 0) + snow
+      @ice[other] == if other < cell { changed } else { before.ice[other] }
+    }
+
+    due = @room_for(cell, gains[cell])
+    spec so_far = cells[..cell].sum(done => before.room_for(done, gains[done]))
+    prove so_far + due == cells[..cell + 1].sum(done => before.room_for(done, gains[done]))
+    prove so_far + due <= total
+    proof ration_is_affordable(before.offshore - @offshore, so_far, due, paid, total)
+    if due > 0 { @freeze(cell, due * paid / total) }
+    if gains[cell] < 0 { @melt(cell, -gains[cell]) }
+  }
+}
+
+// While the cells so far have taken no more than their fraction, there's enough for the next one's.
+proof fn ration_is_affordable(taken: Int, so_far: Int, due: Int, paid: Int, total: Int) {
+  require due >= 0 and 0 <= paid <= total and so_far + due <= total
+  require taken * total <= paid * so_far
+  claim if total > 0 {
+    taken + due * paid / total <= paid and 0 <= due * paid / total <= due
+  }
+
+  claim if total > 0 and paid == total { due * paid / total == due }
+}
+
 // Turns up to this much of the ocean into ice on a cell.
 pub fn Water.freeze(edit self, cell: Cell, amount: Size) {
   claim @depth == old @depth
