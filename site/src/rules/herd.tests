@@ -49,3 +49,22 @@ test "a herd that the ice buries turns up at the other place" {
   _ = roam(edit herd, earth, 3)
   expect is_around(herd, east)
 }
+
+test "no mammoth wanders between two lands that only touch at a corner" {
+  survey = Survey.of(
+    Earth(List.filled_by(cell_count, cell => {
+      (x, y) = (grid.column(cell), grid.row(cell))
+      is_land = (10 <= x < 80 and 10 <= y < 50) or (80 <= x < 200 and 50 <= y < 100)
+      i32(meter * if is_land { 200 } else { -900 })
+    })),
+    0,
+  )
+
+  // The herd is drawn toward its home, which is just beyond the corner.
+  var herd = Herd(middle_of(cell_at(each(60..70), 40)))
+  for _ in 0..2000 {
+    herd.step(survey, [], (middle_of(cell_at(85, 55)), middle_of(cell_at(130, 70))), 0.05)
+  }
+
+  expect herd.mammoths.all(mammoth => mammoth.at.x < 80)
+}
