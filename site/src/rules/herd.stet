@@ -5,6 +5,7 @@ import random { Rng }
 import shading { Vec2, direction, saturate, vec2 }
 import ./crossing { End }
 import ./geography { cell_of }
+import ./paths { are_joined }
 import ./survey { Survey }
 
 const herd_size = 7
@@ -55,10 +56,18 @@ spec fn keeps_to_land(survey: Survey, before: Vec2, after: Vec2) -> Bool {
   identical(after, before) or survey.is_dry(cell_of(after))
 }
 
+// A mammoth that can be seen has gone only where there's a dry path.
+spec fn keeps_to_paths(survey: Survey, before: Vec2, after: Mammoth) -> Bool {
+  if after.presence > 0 and not identical(after.at, before) {
+    are_joined(survey.dry_land(), cell_of(before), cell_of(after.at))
+  }
+}
+
 // `trail` is the dry route between the two `places`, and is empty if there's none.
 pub fn Herd.step(edit self, survey: Survey, trail: [Vec2], places: (Vec2, Vec2), seconds: F32) {
   claim @mammoths.size == old @mammoths.size
   claim every k, mammoth in @mammoths { keeps_to_land(survey, (old @mammoths)[k].at, mammoth.at) }
+  claim every k, mammoth in @mammoths { keeps_to_paths(survey, (old @mammoths)[k].at, mammoth) }
 
   @seconds_to_wait -= seconds
   if @seconds_to_wait <= 0 and not trail.is_empty() {
