@@ -80,7 +80,9 @@ painted on it. A step is 20 years, and a dab is one frame's touch of the brush.
   Each survey in which a path has been found is in a bridge. Two in a row are in the same one
   exactly when one path stayed dry through every step and dab between them. After a pin moves, 13
   rounds of searching reach the oldest survey.
-- **A mammoth never moves onto a cell that isn't dry.** The sea or the ice can still come to it.
+- **A mammoth never moves onto a cell that isn't dry, and walks only where there's a dry path.** The
+  sea or the ice can still come to it. One that's caught, or is far from the route, fades out of
+  sight and turns up near either pin.
 
 ### Overflow
 

@@ -93,7 +93,7 @@ fn advance(edit world: World, edit stepper: Stepper, seconds: F64) {
   stepper.note_time(steps, Clock.monotonic() - start)
 }
 
-// The herd keeps the pace that's chosen, in steps too short to stride over a cell of water.
+// The herd keeps the pace that's chosen, in steps that are shorter than a cell.
 fn move_herd(edit herd: Herd, survey: Survey, seconds: F64) {
   herd_seconds = seconds * controls.steps_per_second / controls.Pace.steady.steps_per_second
   steps = (herd_seconds * 20.0).ceil().to_int_clamped(0, 100)

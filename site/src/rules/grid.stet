@@ -15,7 +15,12 @@ pub type Side = Int where 0 <= it < 4
 // Heights and depths are whole millimeters, so that moving some never rounds any away.
 pub const meter = 1000
 
-pub fn cell_at(x: Column, y: Row) -> Cell { y * width + x }
+pub fn cell_at(x: Column, y: Row) -> Cell {
+  claim column(result) == x and row(result) == y
+
+  y * width + x
+}
+
 pub fn column(cell: Cell) -> Column { cell % width }
 pub fn row(cell: Cell) -> Row { cell / width }
 

@@ -104,10 +104,10 @@ fn nearest_on(trail: [Vec2], at: Vec2) -> Int? {
   trail.find(try trail.min_by(point => (point - at).length_squared()))
 }
 
-// Takes a step, unless it would be into water or onto ice.
+// Takes a step, unless it would be into or over water or ice.
 fn Mammoth.walk(edit self, survey: Survey, toward: Vec2, cells: F32) -> Bool {
   next = @at + toward.normalize_or_zero() * cells
-  if not survey.is_dry(cell_of(next)) { return false }
+  if not survey.can_stride(cell_of(@at), cell_of(next)) { return false }
   (@at, @heading, @stride) = (next, toward.normalize_or_zero(), @stride + cells)
   true
 }
@@ -117,6 +117,7 @@ fn Mammoth.is_near(self, home: Vec2) -> Bool { (@at - home).length() < @berth.le
 // It walks beside the stretch of trail ahead, and closes in on it where the way is narrow.
 fn Mammoth.travel(edit self, survey: Survey, stretch: [Vec2], seconds: F32) {
   require stretch.size >= 2
+  claim keeps_to_land(survey, old @at, @at) and keeps_to_paths(survey, old @at, self)
 
   (next, ahead) = (stretch[1], stretch[stretch.size - 1])
   beside = ahead + (ahead - stretch[0]).normalize_or_zero().perpendicular() * (@berth.y * 0.6)

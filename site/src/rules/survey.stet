@@ -1,9 +1,9 @@
 // The earth at one moment, in a form that's small enough to keep hundreds of. The page draws from
 // a survey, whether it's of the present or of the past.
 import ./earth { DrySteps, Earth, years_per_step }
-import ./grid { Cell, cell_count, meter }
+import ./grid { Cell, cell_at, cell_count, column, meter, row }
 import ./mantle { Mantle }
-import ./paths { Flood, Mask, are_joined, is_path }
+import ./paths { Flood, Mask, Walk, are_joined, is_path }
 import ./water
 
 // A survey's heights are in quarters of a meter.
@@ -106,6 +106,23 @@ pub fn Survey.dry_since(self, year: Size) -> Mask {
   List.filled_by(cell_count, cell => {
     @is_dry(cell) and Int(@dry_steps[cell]) * years_per_step > @year - year
   })
+}
+
+// Whether one stride on dry land leads from one cell to the other. It may cut a corner, but only if
+// there's a dry way round.
+pub fn Survey.can_stride(self, from: Cell, to: Cell) -> Bool {
+  claim if result { @is_dry(to) and are_joined(@dry_land(), from, to) }
+
+  is_far = (column(from) - column(to)).abs() > 1 or (row(from) - row(to)).abs() > 1
+  if is_far or not @is_dry(from) or not @is_dry(to) { return false }
+  (across, down) = (cell_at(column(to), row(from)), cell_at(column(from), row(to)))
+  corner = if @is_dry(across) { across } else { down }
+  if not @is_dry(corner) { return false }
+
+  proof paths.path_joins(@dry_land(), Walk { cells: [to] }, to, to)
+  proof if corner != to { paths.joins_neighbor(@dry_land(), corner, to, to) }
+  proof if from != corner { paths.joins_neighbor(@dry_land(), from, corner, to) }
+  true
 }
 
 // A shortest way to walk from one cell to the other, if they're joined by land.
