@@ -1,5 +1,6 @@
 import ./climate { Climate }
 import ./earth { Dab, Earth }
+import ./geography
 import ./grid { cell_at, cell_count }
 
 const before = Figures { year: 600, sea_level: -50, ice: 500_000, hollow: -200 }
@@ -53,4 +54,24 @@ test "a cell is described by what covers it, and by how far it has moved" {
   expect describe(loaded, cell_at(120, 50))
     .starts_with("Ice, 400 m thick. The ground is pressed down ")
   expect describe(loaded, cell_at(146, 50)).contains("The ground is lifted ")
+}
+
+const gulf = cell_at(94, 76)
+
+// The sea has fallen some 110 m, and has left the gulf as a lake.
+fn earth_with_lakes() -> Earth {
+  var earth = Earth(geography.bedrock())
+  for _ in 0..4 {
+    earth.paint(Dab { middle: cell_at(60, 40), radius: 32, depth: 700 * meter })
+  }
+
+  earth
+}
+
+test "ice that floats in a lake counts toward its depth, as it does at sea" {
+  var earth = earth_with_lakes()
+  expect describe(Survey.of(earth, 0), gulf) == "A lake that the sea left behind, 91 m deep."
+
+  earth.paint(Dab { middle: gulf, radius: 2, depth: 80 * meter })
+  expect describe(Survey.of(earth, 0), gulf) == "A lake that the sea left behind, 91 m deep."
 }
