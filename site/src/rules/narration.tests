@@ -75,3 +75,28 @@ test "ice that floats in a lake counts toward its depth, as it does at sea" {
   earth.paint(Dab { middle: gulf, radius: 2, depth: 80 * meter })
   expect describe(Survey.of(earth, 0), gulf) == "A lake that the sea left behind, 91 m deep."
 }
+
+type Near = Int where -12 <= it <= 12
+type Thickness = Int where 0 <= it <= 150
+
+// The first number in a description.
+fn figure_in(words: Str) -> Int {
+  words.replace(",", "").split(' ').list().filter_map(word => word.to_int()).first()
+    else panic("it has no number")
+}
+
+test "a depth or a thickness is all that lies on the ground" (east: Near, meters: Thickness) {
+  set_time_limit(240s)
+  var earth = earth_with_lakes()
+  earth.paint(Dab { middle: cell_at(94 + east, 76), radius: 32, depth: meters * meter })
+  survey = Survey.of(earth, 0)
+
+  // This row has sea, lakes and land.
+  for x in 0..grid.width {
+    cell = cell_at(x, 76)
+    covering = Int(earth.water.ice[cell]) + earth.water.depth[cell]
+    if covering > 0 {
+      expect (figure_in(describe(survey, cell)) * meter - covering).abs() < meter
+    }
+  }
+}
