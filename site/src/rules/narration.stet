@@ -33,10 +33,13 @@ pub fn headline(past: Past, now: Figures) -> Text {
 // Describes one cell.
 pub fn describe(survey: Survey, cell: Cell) -> Text {
   height = meters(survey.height[cell])
+
+  // Ice that floats counts as the water that it's in.
+  covering = meters(i32(survey.depth[cell]) + survey.ice[cell]).with_commas()
   surface = match survey.cover(cell) {
-    :sea => "Sea, {meters(i32(survey.depth[cell]) + survey.ice[cell]).with_commas()} m deep"
-    :lake => "A lake that the sea left behind, {meters(survey.depth[cell]).with_commas()} m deep"
-    :ice => "Ice, {meters(survey.ice[cell]).with_commas()} m thick"
+    :sea => "Sea, {covering} m deep"
+    :lake => "A lake that the sea left behind, {covering} m deep"
+    :ice => "Ice, {covering} m thick"
     :land if height < 0 => "Dry land, {(-height).with_commas()} m below the sea but cut off from it"
     :land => "Land, {height.with_commas()} m above the sea"
   }
