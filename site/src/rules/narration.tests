@@ -26,6 +26,12 @@ expect headline_for(Figures { ..before, hollow: -2 }) == "The land is almost at 
 expect headline_for(before) == "The land is almost at rest."
 expect headline([], before) == ""
 
+test "ice that has all been melted since the last survey isn't said to be growing" {
+  past: Past = [before, Figures { ..before, year: 900, ice: 600_000 }]
+  expect headline(past, Figures { ..before, year: 1000, ice: 0 })
+    == "The ice is melting back into the sea."
+}
+
 test "a cell is described by what covers it, and by how far it has moved" {
   var earth = Earth(
     List.filled_by(
