@@ -32,6 +32,23 @@ test "ice that has all been melted since the last survey isn't said to be growin
     == "The ice is melting back into the sea."
 }
 
+type Thousands = Int where 0 <= it <= 2000
+type Steps = Int where 0 <= it < 15
+
+test "the headline agrees with the ice that's there now" (ices: [Thousands; 3], steps: Steps) {
+  [earlier, later, present] = ices
+  past: Past = [
+    Figures { year: 600, ice: earlier * 1000 },
+    Figures { year: 900, ice: later * 1000 },
+  ]
+
+  words = headline(past, Figures { year: 900 + 20 * steps, ice: present * 1000 })
+  if present <= min(earlier, later) { expect not words.contains("growing") }
+  if present >= max(earlier, later) { expect not words.contains("melting") }
+  if present > max(earlier, later) + 10 { expect words.contains("growing") }
+  if present < min(earlier, later) - 10 { expect words.contains("melting") }
+}
+
 test "a cell is described by what covers it, and by how far it has moved" {
   var earth = Earth(
     List.filled_by(
