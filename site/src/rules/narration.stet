@@ -7,8 +7,9 @@ import ./water
 // A smaller change in the ice than this, in cubic kilometers a year, isn't worth a mention.
 const least_ice_rate = 5
 
-// Describes the present by the latest surveys, so that the words don't change at every frame. The
-// land moves slowly, and is judged over a longer time than the ice.
+// Describes the last few centuries, so that the words don't change at every frame. The ice is
+// judged up to the present, since the brush can change it at once. The land moves slowly, and is
+// judged over a longer time.
 pub fn headline(past: Past, now: Figures) -> Text {
   if now.sea_level <= water.lowest_level / meter + 2 {
     return "The ocean has no more water to give."
@@ -18,7 +19,7 @@ pub fn headline(past: Past, now: Figures) -> Text {
   if k == 0 { return "" }
 
   (latest, recent, older) = (past[k], past[k - 1], past[max(k - 3, 0)])
-  ice_rate = (latest.ice - recent.ice) / (latest.year - recent.year)
+  ice_rate = (now.ice - recent.ice) / (now.year - recent.year)
   rise = (latest.hollow - older.hollow) * meter / (latest.year - older.year)
   if ice_rate < -least_ice_rate { return "The ice is melting back into the sea." }
   if ice_rate > least_ice_rate { return "The ice is growing, and drawing down the sea." }
