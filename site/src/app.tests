@@ -110,6 +110,18 @@ fn open_paused_world() -> BrowserTab {
   tab
 }
 
+test "a brush that's dragged off the map paints nothing" {
+  set_time_limit(600s)
+  tab = open_paused_world()
+  point_to(tab, 10.0, 60.0)
+  tab.pointer_down()
+  point_to(tab, -60.0, 60.0)
+  wait(250ms)
+  ice = number_in(tab, "#ice")
+  wait(1s)
+  expect number_in(tab, "#ice") == ice
+}
+
 // Holds the brush on The Hollow until the sea is at this level or below it.
 fn draw_sea_down(tab: BrowserTab, meters: Int) {
   while number_in(tab, "#sea-level") > meters { hold_at(tab, 60.5, 40.5, 250ms) }
