@@ -122,6 +122,25 @@ test "a brush that's dragged off the map paints nothing" {
   expect number_in(tab, "#ice") == ice
 }
 
+test "in a drag over each edge and back, the brush shows and paints just while it's on the map" {
+  set_time_limit(600s)
+  tab = open_paused_world()
+  point_to(tab, 112.0, 56.0)
+  tab.pointer_down()
+  wait(250ms)
+  for (x, y) in [
+    (-1.0, 56.0), (1.0, 56.0), (112.0, -1.0), (112.0, 1.0), (225.0, 56.0), (223.0, 56.0),
+    (112.0, 113.0), (112.0, 111.0), (-60.0, 130.0), (180.0, 40.0),
+  ] {
+    ice = number_in(tab, "#ice")
+    point_to(tab, x, y)
+    wait(250ms)
+    is_on_map = 0.0 < x < F64(grid.width) and 0.0 < y < F64(grid.height)
+    expect (number_in(tab, "#ice") > ice) == is_on_map
+    expect [".ring", "#probe"].all(part => (tab.count(css(part)) > 0) == is_on_map)
+  }
+}
+
 // Holds the brush on The Hollow until the sea is at this level or below it.
 fn draw_sea_down(tab: BrowserTab, meters: Int) {
   while number_in(tab, "#sea-level") > meters { hold_at(tab, 60.5, 40.5, 250ms) }
