@@ -110,18 +110,6 @@ fn open_paused_world() -> BrowserTab {
   tab
 }
 
-test "a brush that's dragged off the map paints nothing" {
-  set_time_limit(600s)
-  tab = open_paused_world()
-  point_to(tab, 10.0, 60.0)
-  tab.pointer_down()
-  point_to(tab, -60.0, 60.0)
-  wait(250ms)
-  ice = number_in(tab, "#ice")
-  wait(1s)
-  expect number_in(tab, "#ice") == ice
-}
-
 test "in a drag over each edge and back, the brush shows and paints just while it's on the map" {
   set_time_limit(600s)
   tab = open_paused_world()
@@ -129,9 +117,11 @@ test "in a drag over each edge and back, the brush shows and paints just while i
   tab.pointer_down()
   wait(250ms)
   for (x, y) in [
-    (-1.0, 56.0), (1.0, 56.0), (112.0, -1.0), (112.0, 1.0), (225.0, 56.0), (223.0, 56.0),
+    (112.0, -1.0), (112.0, 1.0), (-1.0, 56.0), (1.0, 56.0), (225.0, 56.0), (223.0, 56.0),
     (112.0, 113.0), (112.0, 111.0), (-60.0, 130.0), (180.0, 40.0),
   ] {
+    // Only a wide window has room to the east of the map.
+    if x > F64(grid.width) { tab.resize(1300, 600) }
     ice = number_in(tab, "#ice")
     point_to(tab, x, y)
     wait(250ms)

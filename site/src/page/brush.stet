@@ -3,7 +3,7 @@ import shading { Vec2, vec2 }
 import ../draw/fields { map_size }
 import ../rules/earth { Dab }
 import ../rules/geography
-import ../rules/grid { meter }
+import ../rules/grid { Cell, meter }
 import ./controls { Tool }
 
 // How many meters of ice the middle of the brush adds in a second. It melts twice as fast.
@@ -12,28 +12,35 @@ const meters_per_second = 1300.0
 // The shortest press counts as this long, so that a quick click leaves a mark.
 const shortest_seconds = 0.08
 
-// Where the pointer is on the map, in cells, and the tool that it's holding down.
-pub var hover: Vec2? = none
+// The cell that the brush is on, and the tool that's held down. The ring, the dabs and the words
+// for what's there all go by this one cell.
+pub var hover: Cell? = none
 pub var held: Tool? = none
 
 // A press that hasn't been painted yet, which may be over before the next frame.
-var fresh_press: (Vec2, Tool)? = none
+var fresh_press: (Cell, Tool)? = none
 
 // The event has to be from an element that covers the map exactly.
 pub fn place_of(event: PointerEvent) -> Vec2 {
   vec2(F32(event.x / max(event.width, 1.0)), F32(event.y / max(event.height, 1.0))) * map_size
 }
 
+// A drag goes on beyond the map's edge, where there's no cell.
+fn cell_under(event: PointerEvent) -> Cell? {
+  is_on_map = 0.0 <= event.x <= event.width and 0.0 <= event.y <= event.height
+  if is_on_map { geography.cell_of(place_of(event)) } else { none }
+}
+
 // Shift or the right button always melts.
 pub fn press(event: PointerEvent) {
   chosen = if event.shift or event.button == 2 { Tool.melt } else { controls.tool }
-  @hover = place_of(event)
+  @hover = cell_under(event)
   @held = chosen
-  @fresh_press = (place_of(event), chosen)
+  @fresh_press = @hover.map(cell => (cell, chosen))
   controls.take_over()
 }
 
-pub fn move(event: PointerEvent) { @hover = place_of(event) }
+pub fn move(event: PointerEvent) { @hover = cell_under(event) }
 
 pub fn release() { @held = none }
 
@@ -41,15 +48,15 @@ pub fn leave() { (@hover, @held) = (none, none) }
 
 // What the brush has painted in a frame that lasted this long.
 pub fn next_dab(seconds: F64) -> Dab? {
-  if @fresh_press.take() is some((at, chosen)) {
-    return dab(at, chosen, max(seconds, shortest_seconds))
+  if @fresh_press.take() is some((cell, chosen)) {
+    return dab(cell, chosen, max(seconds, shortest_seconds))
   }
 
   dab(try @hover, try @held, seconds)
 }
 
-fn dab(at: Vec2, chosen: Tool, seconds: F64) -> Dab {
+fn dab(middle: Cell, chosen: Tool, seconds: F64) -> Dab {
   amount = (seconds * meters_per_second * F64(meter)).to_int_clamped(0, 1000 * meter)
   depth = if chosen == :freeze { amount } else { -2 * amount }
-  Dab { middle: geography.cell_of(at), radius: controls.radius, depth }
+  Dab { middle, radius: controls.radius, depth }
 }

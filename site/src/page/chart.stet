@@ -1,6 +1,7 @@
 // The map, and the sheet that lies over it to take the pointer and hold the lettering.
 import browser
 import shading { Vec2 }
+import ../rules/geography { middle_of }
 import ../rules/grid
 import ../rules/narration
 import ./brush
@@ -41,7 +42,7 @@ pub view Chart() {
       on.contextmenu.prevent={}
     >
       <Names/>
-      if brush.hover is some(at) and pins.dragged is none { <Ring at={at}/> }
+      if brush.hover is some(cell) and pins.dragged is none { <Ring at={middle_of(cell)}/> }
       <Pins/>
     </div>
     <div class="headline">

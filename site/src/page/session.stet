@@ -5,7 +5,7 @@ import ../draw/painter { Painter, Scene }
 import ../draw/vapor { Vapor }
 import ../rules/crossing { Crossing }
 import ../rules/figures { Figures, Past }
-import ../rules/geography { cell_of, middle_of }
+import ../rules/geography { middle_of }
 import ../rules/herd { Herd }
 import ../rules/history { Span }
 import ../rules/narration
@@ -124,7 +124,7 @@ fn scene_of(world: World, survey: Survey, herd: Herd, milliseconds: F64) -> Scen
 fn report(world: World, survey: Survey) {
   @figures = Figures.of(survey)
   @crossing = Crossing.between(survey, pins.from, pins.to)
-  @under_pointer = brush.hover.map(at => narration.describe(survey, cell_of(at)))
+  @under_pointer = brush.hover.map(cell => narration.describe(survey, cell))
 
   // Setting these redraws the timeline, so they're only set when they have changed.
   (records, spans) = (world.history.figures(), world.history.bridges())
