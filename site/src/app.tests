@@ -480,3 +480,26 @@ test "the page fits a phone, where a finger paints ice" {
   wait(250ms)
   expect number_in(tab, "#ice") > ice + 100_000
 }
+
+fn open_touched_world() -> BrowserTab {
+  tab = open_blank_tab()
+  tab.add_gpu()
+  tab.add_touch_screen()
+  tab.resize(1000, 700)
+  tab.set_frame_rate(4)
+  tab.visit("/")
+  tab.set_gpu_drawing(false)
+  tab.click("Pause")
+  wait(500ms)
+  tab
+}
+
+test "a pin that one finger holds doesn't jump to another" {
+  set_time_limit(600s)
+  tab = open_touched_world()
+  pin = tab.bounding_box("Place A")
+  tab.finger_down("Place A", pin.width / 2.0, pin.height / 2.0)
+  tab.finger_down(css(".sheet"), 100.0, 100.0, finger: 2)
+  tab.finger_move(css(".sheet"), 120.0, 100.0, finger: 2)
+  expect tab.bounding_box("Place A") == pin
+}
