@@ -1,4 +1,4 @@
-import test_tabs { BrowserTab, TestColor, css, open_blank_tab, open_tab, wait }
+import test_tabs { BoundingBox, BrowserTab, TestColor, css, open_blank_tab, open_tab, wait }
 import ./rules/geography
 import ./rules/grid
 import ./rules/history { Span }
@@ -502,4 +502,45 @@ test "a pin that one finger holds doesn't jump to another" {
   tab.finger_down(css(".sheet"), 100.0, 100.0, finger: 2)
   tab.finger_move(css(".sheet"), 120.0, 100.0, finger: 2)
   expect tab.bounding_box("Place A") == pin
+}
+
+// All that a finger can change: where the pins and the brush are, and whether ice is being made.
+fn doings(tab: BrowserTab) -> (List<BoundingBox>, Bool) {
+  wait(250ms)
+  ice = number_in(tab, "#ice")
+  wait(250ms)
+  (tab.bounding_boxes(css(".pin, .ring")), number_in(tab, "#ice") > ice)
+}
+
+test "whatever one finger is doing on the map, a second changes nothing" {
+  set_time_limit(600s)
+  tab = open_touched_world()
+  sheet = css(".sheet")
+  for first in [css(".name", text: "Eastmark"), "Place A"] {
+    for second in [css(".name", text: "Salt Pan"), "Place B"] {
+      touch(tab, first, 1)
+      before = doings(tab)
+      expect before.1 == (first != "Place A")
+
+      touch(tab, second, 2)
+      expect doings(tab) == before
+      tab.finger_move(sheet, 300.0, 250.0, finger: 2)
+      expect doings(tab) == before
+      tab.finger_up(finger: 2)
+      expect doings(tab) == before
+
+      // The first finger still has hold, until it lets go.
+      tab.finger_move(sheet, if second == "Place B" { 350.0 } else { 400.0 }, 150.0)
+      expect doings(tab).0 != before.0
+      tab.finger_up()
+      expect not doings(tab).1
+    }
+  }
+}
+
+// Puts a finger on the map, in the middle of a pin or a name.
+fn touch(tab: BrowserTab, target: Str, finger: Int) {
+  (box, sheet) = (tab.bounding_box(target), tab.bounding_box(css(".sheet")))
+  (x, y) = (box.x + box.width / 2.0 - sheet.x, box.y + box.height / 2.0 - sheet.y)
+  tab.finger_down(css(".sheet"), x, y, finger: finger)
 }
