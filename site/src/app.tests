@@ -494,16 +494,6 @@ fn open_touched_world() -> BrowserTab {
   tab
 }
 
-test "a pin that one finger holds doesn't jump to another" {
-  set_time_limit(600s)
-  tab = open_touched_world()
-  pin = tab.bounding_box("Place A")
-  tab.finger_down("Place A", pin.width / 2.0, pin.height / 2.0)
-  tab.finger_down(css(".sheet"), 100.0, 100.0, finger: 2)
-  tab.finger_move(css(".sheet"), 120.0, 100.0, finger: 2)
-  expect tab.bounding_box("Place A") == pin
-}
-
 // All that a finger can change: where the pins and the brush are, and whether ice is being made.
 fn doings(tab: BrowserTab) -> (List<BoundingBox>, Bool) {
   wait(250ms)

@@ -13,9 +13,30 @@ import ./session
 pub fn percent_across(x: F32) -> F32 { x * 100 / grid.width }
 pub fn percent_down(y: F32) -> F32 { y * 100 / grid.height }
 
+// The pointer that's holding the brush or a pin. The map ignores any other until that lets go.
+var holder: Int? = none
+
+pub fn heeds(event: PointerEvent) -> Bool { @holder is none or @holder == event.id }
+
+fn press(event: PointerEvent) {
+  @holder = event.id
+  if pins.dragged is none { brush.press(event) }
+}
+
 fn follow(event: PointerEvent) {
   brush.move(event)
   if pins.dragged is some(end) { pins.move(end, brush.place_of(event)) }
+}
+
+fn release() {
+  @holder = none
+  brush.release()
+  pins.release()
+}
+
+fn leave() {
+  release()
+  brush.leave()
 }
 
 pub view Chart() {
@@ -28,17 +49,11 @@ pub view Chart() {
     ></canvas>
     <div
       class="sheet"
-      on.pointerdown={if pins.dragged is none { brush.press(event) }}
-      on.pointermove={follow(event)}
-      on.pointerup={
-        brush.release()
-        pins.release()
-      }
-      on.pointercancel={
-        brush.leave()
-        pins.release()
-      }
-      on.pointerleave={brush.leave()}
+      on.pointerdown={if heeds(event) { press(event) }}
+      on.pointermove={if heeds(event) { follow(event) }}
+      on.pointerup={if heeds(event) { release() }}
+      on.pointercancel={if heeds(event) { leave() }}
+      on.pointerleave={if heeds(event) { leave() }}
       on.contextmenu.prevent={}
     >
       <Names/>

@@ -47,7 +47,7 @@ pub view Pins() {
       data-tip="Drag to any place, or use the arrow keys"
       style.left="{percent_across(place_of(end).x)}%"
       style.top="{percent_down(place_of(end).y)}%"
-      on.pointerdown={@dragged = end}
+      on.pointerdown={if chart.heeds(event) { @dragged = end }}
       on.keydown={nudge(end, event)}
     >
       {end.letter}
