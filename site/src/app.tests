@@ -534,3 +534,12 @@ fn touch(tab: BrowserTab, target: Str, finger: Int) {
   (x, y) = (box.x + box.width / 2.0 - sheet.x, box.y + box.height / 2.0 - sheet.y)
   tab.finger_down(css(".sheet"), x, y, finger: finger)
 }
+
+test "the keyboard can paint ice" {
+  set_time_limit(600s)
+  tab = open_paused_world()
+  ice = number_in(tab, "#ice")
+  tab.press_in(css("#map"), "space")
+  wait(250ms)
+  expect number_in(tab, "#ice") > ice
+}
