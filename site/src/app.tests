@@ -494,7 +494,7 @@ fn open_touched_world() -> BrowserTab {
   tab
 }
 
-// All that a finger can change: where the pins and the brush are, and whether ice is being made.
+// Where the pins and the brush are, and whether ice is being made.
 fn doings(tab: BrowserTab) -> (List<BoundingBox>, Bool) {
   wait(250ms)
   ice = number_in(tab, "#ice")
@@ -542,4 +542,64 @@ test "the keyboard can paint ice" {
   tab.press_in(css("#map"), "space")
   wait(250ms)
   expect number_in(tab, "#ice") > ice
+}
+
+// What the page says of the world, and where its pins and its brush are.
+fn outcome(tab: BrowserTab) -> (Text, List<BoundingBox>) {
+  wait(250ms)
+  (text_of(tab, "#probe, #verdict, .figures dd"), tab.bounding_boxes(css(".pin, .ring")))
+}
+
+test "the keys do to the map just what the pointer does" {
+  set_time_limit(600s)
+  tab = open_paused_world()
+  drag_pin(tab, "A", 113.5, 55.5)
+  point_to(tab, 71.5, 46.5)
+  looking = outcome(tab)
+  tab.pointer_down()
+  wait(500ms)
+  point_to(tab, 71.5, 44.5)
+  wait(500ms)
+  tab.pointer_up()
+  frozen = outcome(tab)
+  tab.key_down("shift")
+  hold_at(tab, 71.5, 44.5, 250ms)
+  tab.key_up("shift")
+  melted = outcome(tab)
+  expect looking.0 != frozen.0 and frozen.0 != melted.0
+  tab.close()
+
+  // A starts at column 116, row 54, and the brush at column 68, row 42.
+  keys = open_paused_world()
+  for key in ["left", "shift+left", "shift+down"] { keys.press_in("Place A", key) }
+  keys.press("shift+tab")
+  for key in ["right", "shift+right", "down", "down"] { keys.press(key) }
+  expect outcome(keys) == looking
+
+  keys.key_down("space")
+  wait(250ms)
+  keys.key_repeat("space")
+  wait(250ms)
+  keys.press("up")
+  wait(500ms)
+  keys.key_up("space")
+  expect outcome(keys) == frozen
+  keys.press("shift+space")
+  expect outcome(keys) == melted
+}
+
+test "the brush is put away when the focus leaves, unless a pointer has taken it" {
+  set_time_limit(600s)
+  tab = open_paused_world()
+  tab.focus(css("#map"))
+  tab.key_down("space")
+  expect doings(tab).1
+  tab.press("tab")
+  expect not doings(tab).1 and tab.count(css(".ring")) == 0
+  tab.key_up("space")
+
+  tab.focus(css("#map"))
+  point_to(tab, 186.0, 40.0)
+  tab.pointer_down()
+  expect doings(tab).1
 }
