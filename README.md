@@ -16,6 +16,7 @@ Left alone, it goes through four different ice ages in about four minutes. You c
   60,000 years, and a herd of mammoths crosses between them when it can.
 - **Drag along the timeline** to see the map as it was. Each of its dots has the color of that
   year's shoreline.
+- **Use the keyboard:** Tab to the map or a pin, move with the arrows, and hold Space to paint.
 - **Watch the rock creep,** in the slice under the map, or all over it with *Deep rock*.
 
 ## Its rules
@@ -100,7 +101,9 @@ Three things are checked as it runs instead:
   how far the sea falls, how ice flows, how plants grow back, and that the four ice ages come round.
 - That the heaviest ice stays well inside the limits on the hollow, the bulge and the sea.
 - That a route is a shortest one, its length, the figure for the ice, and that the herd crosses.
-- That the page hands the rules the right dab, climate and pins, and searches once a frame.
+- That the page hands the rules the right dab, climate and pins, and searches once a frame. The keys
+  do what the pointer does, a second finger does nothing, and the brush paints only on the map.
+- The headline, the words for what's under the brush, and that the world outlasts a lost GPU.
 - All that the page shows. Tests with a GPU look in the picture for ice, land, sea, lakes, floes,
   shorelines, the route, mammoths, the brush's wisps and the deep rock, and read the page's text.
   They check that the sea's fall changes nothing in how the map and the slice draw a lake.

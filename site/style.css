@@ -46,6 +46,8 @@ aside footer { display: flex; justify-content: space-between; margin-top: auto; 
 /* The canvas fits the whole map inside itself, and the sheet is sized to lie exactly over the map. */
 .chart { grid-area: chart; position: relative; container-type: size; overflow: hidden; background: #0f2f52; user-select: none; }
 canvas { position: absolute; inset: 0; width: 100%; height: 100%; }
+#map { pointer-events: none; }
+#map:focus-visible { outline: 2px solid var(--ice); outline-offset: -2px; }
 .sheet { position: absolute; inset: 0; margin: auto; width: min(100cqw, 200cqh); height: min(50cqw, 100cqh); cursor: crosshair; touch-action: none; }
 .ring { position: absolute; aspect-ratio: 1; translate: -50% -50%; border: 1.5px solid var(--ice); border-radius: 50%; box-shadow: 0 0 0 1px #0b1a2b55; pointer-events: none; }
 .ring.melting { border-color: var(--ember); }

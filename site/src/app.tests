@@ -535,15 +535,6 @@ fn touch(tab: BrowserTab, target: Str, finger: Int) {
   tab.finger_down(css(".sheet"), x, y, finger: finger)
 }
 
-test "the keyboard can paint ice" {
-  set_time_limit(600s)
-  tab = open_paused_world()
-  ice = number_in(tab, "#ice")
-  tab.press_in(css("#map"), "space")
-  wait(250ms)
-  expect number_in(tab, "#ice") > ice
-}
-
 // What the page says of the world, and where its pins and its brush are.
 fn outcome(tab: BrowserTab) -> (Text, List<BoundingBox>) {
   wait(250ms)
@@ -584,7 +575,9 @@ test "the keys do to the map just what the pointer does" {
   wait(500ms)
   keys.key_up("space")
   expect outcome(keys) == frozen
-  keys.press("shift+space")
+  for key in ["shift", "space"] { keys.key_down(key) }
+  wait(250ms)
+  for key in ["space", "shift"] { keys.key_up(key) }
   expect outcome(keys) == melted
 }
 

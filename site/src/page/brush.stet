@@ -1,9 +1,10 @@
-// Follows the pointer over the map, and turns a press into dabs of ice.
+// Follows the pointer or the keys over the map, and turns a press into dabs of ice.
 import shading { Vec2, vec2 }
 import ../draw/fields { map_size }
 import ../rules/earth { Dab }
 import ../rules/geography
-import ../rules/grid { Cell, meter }
+import ../rules/grid { Cell, cell_at, meter }
+import ./arrows
 import ./controls { Tool }
 
 // How many meters of ice the middle of the brush adds in a second. It melts twice as fast.
@@ -20,6 +21,9 @@ pub var held: Tool? = none
 // A press that hasn't been painted yet, which may be over before the next frame.
 var fresh_press: (Cell, Tool)? = none
 
+// Where the keys last left the brush, which is at first in The Hollow.
+var parked: Cell = cell_at(68, 42)
+
 // The event has to be from an element that covers the map exactly.
 pub fn place_of(event: PointerEvent) -> Vec2 {
   vec2(F32(event.x / max(event.width, 1.0)), F32(event.y / max(event.height, 1.0))) * map_size
@@ -31,20 +35,37 @@ fn cell_under(event: PointerEvent) -> Cell? {
   if is_on_map { geography.cell_of(place_of(event)) } else { none }
 }
 
-// Shift or the right button always melts.
-pub fn press(event: PointerEvent) {
-  chosen = if event.shift or event.button == 2 { Tool.melt } else { controls.tool }
-  @hover = cell_under(event)
+fn press_on(cell: Cell?, must_melt: Bool) {
+  chosen = if must_melt { Tool.melt } else { controls.tool }
+  @hover = cell
   @held = chosen
-  @fresh_press = @hover.map(cell => (cell, chosen))
+  @fresh_press = cell.map(middle => (middle, chosen))
   controls.take_over()
 }
+
+// Shift or the right button always melts.
+pub fn press(event: PointerEvent) { press_on(cell_under(event), event.shift or event.button == 2) }
 
 pub fn move(event: PointerEvent) { @hover = cell_under(event) }
 
 pub fn release() { @held = none }
 
 pub fn leave() { (@hover, @held) = (none, none) }
+
+pub fn appear() { @hover = @hover else @parked }
+
+// The arrow keys move the brush, and the space bar holds it down.
+pub fn key_down(event: KeyEvent) {
+  here = @hover else @parked
+  if arrows.follow(here, event) is some(there) { (@hover, @parked) = (there, there) }
+  if event.key != " " { return }
+  event.prevent_default()
+  if not event.repeat { press_on(here, event.shift) }
+}
+
+pub fn key_up(event: KeyEvent) {
+  if event.key == " " { release() }
+}
 
 // What the brush has painted in a frame that lasted this long.
 pub fn next_dab(seconds: F64) -> Dab? {

@@ -13,7 +13,8 @@ import ./session
 pub fn percent_across(x: F32) -> F32 { x * 100 / grid.width }
 pub fn percent_down(y: F32) -> F32 { y * 100 / grid.height }
 
-// The pointer that's holding the brush or a pin. The map ignores any other until that lets go.
+// The pointer that's holding the brush or a pin. Until it lets go, the map ignores any other, and
+// the keys.
 var holder: Int? = none
 
 pub fn heeds(event: PointerEvent) -> Bool { @holder is none or @holder == event.id }
@@ -43,9 +44,15 @@ pub view Chart() {
   <section class="chart" aria-label="Map">
     <canvas
       id="map"
-      role="img"
+      role="application"
+      tabindex="0"
       aria-label="A map of two lands and some islands. Drag on it to add ice or to melt it."
+      data-tip="Move the brush with the arrow keys, and hold Space to use it"
       on.mount={session.show_map_on(element)}
+      on.focus={if @holder is none { brush.appear() }}
+      on.keydown={if @holder is none { brush.key_down(event) }}
+      on.keyup={if @holder is none { brush.key_up(event) }}
+      on.blur={if @holder is none { brush.leave() }}
     ></canvas>
     <div
       class="sheet"

@@ -35,6 +35,9 @@ pub view Help() {
     <dialog.Dialog aria-label="Keys" on.close={@is_open = false}>
       <h2>"Keys"</h2>
       <shortcuts.Sheet commands={@commands}/>
+      <p>
+        "Tab to the map or a pin, and the arrow keys move the brush or the pin, by less with Shift. Hold Space to use the brush."
+      </p>
       <p>"To melt ice with either brush, hold Shift or use the right button."</p>
       <button on.click={@is_open = false}>"Close"</button>
     </dialog.Dialog>

@@ -1,9 +1,10 @@
 // The two pins that mark the chosen places.
-import shading { Vec2, vec2 }
+import shading { Vec2 }
 import ../draw/section { Cut }
 import ../rules/crossing { End }
 import ../rules/geography { cell_of, middle_of }
 import ../rules/grid { Cell, cell_at }
+import ./arrows
 import ./chart { percent_across, percent_down }
 
 pub var from: Cell = cell_at(116, 54)
@@ -23,16 +24,7 @@ pub fn move(end: End, at: Vec2) {
 pub fn release() { @dragged = none }
 
 fn nudge(end: End, event: KeyEvent) {
-  step = match event.key {
-    "ArrowLeft" => vec2(-2, 0)
-    "ArrowRight" => vec2(2, 0)
-    "ArrowUp" => vec2(0, -2)
-    "ArrowDown" => vec2(0, 2)
-    else => return
-  }
-
-  event.prevent_default()
-  move(end, place_of(end) + step)
+  if arrows.follow(cell_of(place_of(end)), event) is some(cell) { move(end, middle_of(cell)) }
 }
 
 // A press bubbles up to the map's sheet, which follows the pointer from there.
