@@ -3,8 +3,8 @@ import shading { vec2 }
 import ../rules/geography { cell_of, middle_of }
 import ../rules/grid { Cell }
 
-// Where an arrow key leads from this cell, which is two cells away, or one with Shift. Any other key
-// leads nowhere, and is left to the browser.
+// Where an arrow key leads from this cell, which is two cells away, or one with Shift. Any other
+// key leads nowhere, and is left to the browser.
 pub fn follow(from: Cell, event: KeyEvent) -> Cell? {
   toward = match event.key {
     "ArrowLeft" => vec2(-1, 0)

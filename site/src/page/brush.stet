@@ -44,7 +44,9 @@ fn press_on(cell: Cell?, must_melt: Bool) {
 }
 
 // Shift or the right button always melts.
-pub fn press(event: PointerEvent) { press_on(cell_under(event), event.shift or event.button == 2) }
+pub fn press(event: PointerEvent) {
+  press_on(cell_under(event), event.shift or event.button == 2)
+}
 
 pub fn move(event: PointerEvent) { @hover = cell_under(event) }
 

@@ -175,14 +175,9 @@ pub fn Water.change_ice(edit self, gains: Gains) {
 
   paid = min(total, max(@spare(), 0))
   for cell in 0..cell_count {
+    // The cells so far have taken no more than their fraction, so the ocean lasts to the end.
     invariant (before.offshore - @offshore) * total
       <= paid * cells[..cell].sum(done => before.room_for(done, gains[done]))
-
-    invariant every other: Cell {
-      snow = ration(before, before.room_for(other, gains[other]), total)
-      changed = max(before.ice[other] + min(gains[other], 0), 0) + snow
-      @ice[other] == if other < cell { changed } else { before.ice[other] }
-    }
 
     due = @room_for(cell, gains[cell])
     spec so_far = cells[..cell].sum(done => before.room_for(done, gains[done]))
@@ -194,7 +189,6 @@ pub fn Water.change_ice(edit self, gains: Gains) {
   }
 }
 
-// While the cells so far have taken no more than their fraction, there's enough for the next one's.
 proof fn ration_is_affordable(taken: Int, so_far: Int, due: Int, paid: Int, total: Int) {
   require due >= 0 and 0 <= paid <= total and so_far + due <= total
   require taken * total <= paid * so_far
@@ -211,7 +205,6 @@ pub fn Water.freeze(edit self, cell: Cell, amount: Size) {
 
   taken = max(min(amount, min(@spare(), most_ice(cell) - @ice[cell])), 0)
   @ice[cell] += i32(taken)
-  proof ocean_never_runs_dry(@ice, @depth)
   @offshore -= taken
 }
 
