@@ -1,5 +1,5 @@
 // Follows the pointer or the keys over the map, and turns a press into dabs of ice.
-import shading { Vec2, vec2 }
+import shading { vec2 }
 import ../draw/fields { map_size }
 import ../rules/earth { Dab }
 import ../rules/geography
@@ -25,14 +25,15 @@ var fresh_press: (Cell, Tool)? = none
 var parked: Cell = cell_at(68, 42)
 
 // The event has to be from an element that covers the map exactly.
-pub fn place_of(event: PointerEvent) -> Vec2 {
-  vec2(F32(event.x / max(event.width, 1.0)), F32(event.y / max(event.height, 1.0))) * map_size
+pub fn nearest_cell(event: PointerEvent) -> Cell {
+  shares = vec2(F32(event.x / max(event.width, 1.0)), F32(event.y / max(event.height, 1.0)))
+  geography.cell_of(shares * map_size)
 }
 
 // A drag goes on beyond the map's edge, where there's no cell.
 fn cell_under(event: PointerEvent) -> Cell? {
   is_on_map = 0.0 <= event.x <= event.width and 0.0 <= event.y <= event.height
-  if is_on_map { geography.cell_of(place_of(event)) } else { none }
+  if is_on_map { nearest_cell(event) } else { none }
 }
 
 fn press_on(cell: Cell?, must_melt: Bool) {

@@ -26,7 +26,7 @@ fn press(event: PointerEvent) {
 
 fn follow(event: PointerEvent) {
   brush.move(event)
-  if pins.dragged is some(end) { pins.move(end, brush.place_of(event)) }
+  if pins.dragged is some(end) { pins.move(end, brush.nearest_cell(event)) }
 }
 
 fn release() {

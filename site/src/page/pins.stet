@@ -2,7 +2,7 @@
 import shading { Vec2 }
 import ../draw/section { Cut }
 import ../rules/crossing { End }
-import ../rules/geography { cell_of, middle_of }
+import ../rules/geography { middle_of }
 import ../rules/grid { Cell, cell_at }
 import ./arrows
 import ./chart { percent_across, percent_down }
@@ -13,18 +13,20 @@ pub var dragged: End? = none
 
 pub live cut = Cut.through(middle_of(@from), middle_of(@to))
 
-pub fn place_of(end: End) -> Vec2 {
-  middle_of(if end == :start { @from } else { @to })
+fn cell_under(end: End) -> Cell {
+  if end == :start { @from } else { @to }
 }
 
-pub fn move(end: End, at: Vec2) {
-  if end == :start { @from = cell_of(at) } else { @to = cell_of(at) }
+pub fn place_of(end: End) -> Vec2 { middle_of(cell_under(end)) }
+
+pub fn move(end: End, cell: Cell) {
+  if end == :start { @from = cell } else { @to = cell }
 }
 
 pub fn release() { @dragged = none }
 
 fn nudge(end: End, event: KeyEvent) {
-  if arrows.follow(cell_of(place_of(end)), event) is some(cell) { move(end, middle_of(cell)) }
+  if arrows.follow(cell_under(end), event) is some(cell) { move(end, cell) }
 }
 
 // A press bubbles up to the map's sheet, which follows the pointer from there.
