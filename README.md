@@ -19,6 +19,19 @@ Left alone, it goes through four different ice ages in about four minutes. You c
 - **Use the keyboard:** Tab to the map or a pin, move with the arrows, and hold Space to paint.
 - **Watch the rock creep,** in the slice under the map, or all over it with *Deep rock*.
 
+## Open questions
+
+- **Should a lake run level within itself?** A cell that's cut off never gains water, so one click
+  of ice in the gulf's lake, melted again, leaves a dry pit in 91 m of water, and a route may cross
+  such ground. Left alone, a lake stands 19 m above the dry cell beside it in the year 100,000, and
+  one rides on 900 m of ice in the year 66,000. Leveling a lake would mean giving up that rule.
+- **Should the timeline show a bridge that comes and goes between two surveys?** It doesn't. That
+  would take keeping the dry land of every step, and 15 times the searching when a pin moves.
+- **Should a world be saved?** Reloading the page loses it, and *Start over* doesn't ask first.
+- **Should the brush work while you look back?** It returns to the present and paints there, on a
+  map that you weren't looking at. It could return without painting.
+- **Should a lost mammoth turn up across the sea?** It can, which may look like a crossing.
+
 ## Its rules
 
 These are proved, for any land that starts within 2,500 m of the sea's level, and whatever is
@@ -79,8 +92,9 @@ painted on it. A step is 20 years, and a dab is one frame's touch of the brush.
   at a corner aren't joined.
 - **A bridge on the timeline had a dry path all the while,** between the places that are chosen now.
   Each survey in which a path has been found is in a bridge. Two in a row are in the same one
-  exactly when one path stayed dry through every step and dab between them. After a pin moves, 13
-  rounds of searching reach the oldest survey.
+  exactly when one path stayed dry between them, going by a count of each cell's dry steps that's
+  proved right at every step and dab. After a pin moves, 13 rounds of searching reach the oldest
+  survey.
 - **A mammoth never moves onto a cell that isn't dry, and walks only where there's a dry path.** The
   sea or the ice can still come to it. One that's caught, or is far from the route, fades out of
   sight and turns up near either pin.
