@@ -35,7 +35,7 @@ fn release() {
   pins.release()
 }
 
-fn leave() {
+fn cancel() {
   release()
   brush.leave()
 }
@@ -59,8 +59,8 @@ pub view Chart() {
       on.pointerdown={if heeds(event) { press(event) }}
       on.pointermove={if heeds(event) { follow(event) }}
       on.pointerup={if heeds(event) { release() }}
-      on.pointercancel={if heeds(event) { leave() }}
-      on.pointerleave={if heeds(event) { leave() }}
+      on.pointercancel={if heeds(event) { cancel() }}
+      on.pointerleave={if heeds(event) { brush.leave() }}
       on.contextmenu.prevent={}
     >
       <Names/>
