@@ -115,6 +115,29 @@ test "left alone, the first ice age strands the gulf as a lake that stands well 
   expect earth.ground[gulf] + earth.water.depth[gulf] > earth.water.level + 30 * meter
 }
 
+fn surface_of(earth: Earth, cell: Cell) -> Int {
+  Int(earth.ground[cell]) + earth.water.ice[cell] + earth.water.depth[cell]
+}
+
+fn cycle_until(edit earth: Earth, edit weather: Climate, year: Int) {
+  while earth.year < year {
+    weather.pass(years_per_step)
+    earth.step(weather)
+  }
+}
+
+test "a click of ice in the gulf's lake, melted again, leaves no pit" {
+  set_time_limit(120s)
+  var earth = Earth(geography.bedrock()), weather = Climate()
+  cycle_until(edit earth, edit weather, 11_000)
+  expect 28 * meter <= earth.water.depth[gulf] <= 36 * meter
+
+  earth.paint(Dab { middle: gulf, radius: 4, depth: 104 * meter })
+  earth.paint(Dab { middle: gulf, radius: 4, depth: -208 * meter })
+  expect earth.water.depth[gulf] > 15 * meter and not earth.is_sea(gulf)
+  expect (surface_of(earth, gulf) - surface_of(earth, cell_at(90, 76))).abs() <= meter / 10
+}
+
 type Reach = Int where 4 <= it <= 32
 type Meters = Int where -4500 <= it <= 4500
 data Stroke { middle: Cell, radius: Reach, meters: Meters, mode: climate.Mode }

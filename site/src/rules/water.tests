@@ -186,6 +186,36 @@ test "a lake spills where the ground tilts it over the brim, and nowhere else" {
   expect depths_on_strips(water, 3) == [0.0, 50.0, 40.0]
 }
 
+// Whether these cells hold these meters of water, each to within 10 cm, and just that much in all.
+fn hold(water: Water, cells: [Cell], meters: [Int]) -> Bool {
+  cells.sum(cell => Int(water.depth[cell])) == meters.sum() * meter
+    and every k, cell in cells { (water.depth[cell] - meters[k] * meter).abs() <= meter / 10 }
+}
+
+// Takes water from the ocean, and stands it on a cell.
+fn pour(edit water: Water, cell: Cell, amount: Size) {
+  water.depth[cell] += i32(amount)
+  water.offshore -= amount
+}
+
+test "a ridge parts two lakes in one basin, and only what overtops it crosses" {
+  row = List.filled_by(5, k => cell_at(110 + k, 50))
+  var ground = strips(List.filled(20, 110))
+  for k, meters in [10, 10, 40, 10, 10] { ground[row[k]] = i32(meters * meter) }
+  var water = Water(ground)
+  for cell in row[..2] { pour(edit water, cell, 20 * meter) }
+  water.settle(ground)
+  expect hold(water, row, [20, 20, 0, 0, 0])
+
+  water.freeze(row[0], 30 * meter)
+  water.settle(ground)
+  expect hold(water, row, [0, 30, 0, 5, 5])
+
+  water.melt(row[0], 30 * meter)
+  water.settle(ground)
+  expect hold(water, row, [15, 15, 0, 5, 5])
+}
+
 // ## Lakes, against a slow model
 
 // A plot of 5 by 5 cells has the ocean along its western side, and high land on the others.
