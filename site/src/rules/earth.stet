@@ -6,7 +6,8 @@ import ./grid { Cell, cell_count, meter }
 import ./mantle { Load, Mantle }
 import ./paths { are_joined }
 import ./water {
-  Gains, Heights, Water, follows_ocean, inlet, is_brimful, is_settled, low_cells, most_ice,
+  Gains, Heights, Water, follows_ocean, inlet, is_brimful, is_settled, lakes_are_level, low_cells,
+  most_ice,
 }
 
 pub const years_per_step = 20
@@ -34,6 +35,8 @@ pub type Earth {
 }
   // The sea is never out of date, whatever has moved the ground or the ice.
   claim is_settled(@water, @ground)
+  // Nor is a lake, which never tilts, or stands over a lower cell beside it.
+  claim lakes_are_level(@water, @ground)
   // The ground moves just as far as the rock under it does.
   claim every cell: Cell { @ground[cell] == @bedrock[cell] + @mantle.lift_at(cell) }
   claim every method {

@@ -1,7 +1,7 @@
 // All the water in the world, as ice, as seawater on the map, or in the open ocean beyond its edge.
 // Ice is measured by the water that it holds.
 import ./brims
-import ./grid { Cell, cell_count, meter }
+import ./grid { Cell, Side, cell_count, meter, neighbor }
 import ./paths { Flood, Mask, are_joined }
 
 // The ocean comes in at this cell, which is far out in deep water.
@@ -97,6 +97,27 @@ pub spec fn is_settled(water: Water, ground: Heights) -> Bool {
     })
 }
 
+// The cells that have water, and that the sea doesn't reach.
+spec fn lake_cells(water: Water) -> Mask {
+  List.filled_by(cell_count, cell => water.depth[cell] > 0 and not water.ocean.reaches(cell))
+}
+
+// Lake cells that are joined side to side share one surface, to within 10 cm. No other cell beside
+// them, with any ice on it, is more than 10 cm below that.
+pub spec fn lakes_are_level(water: Water, ground: Heights) -> Bool {
+  every cell: Cell {
+    every other: Cell {
+      if are_joined(lake_cells(water), cell, other) {
+        lowest = surface(water, ground, cell) - meter / 10
+        surface(water, ground, other) >= lowest and every side: Side {
+          beside = neighbor(other, side)
+          lake_cells(water)[beside] or ground[beside] + water.ice[beside] >= lowest
+        }
+      }
+    }
+  }
+}
+
 // The sea has gone halfway, to within a millimeter, to the level of an open ocean that holds
 // `offshore`, and up to `rain` more. That level is 0 at rest, and goes up or down by the water that
 // the ocean gains or loses, over its area. The sea falls short only at the end of its range.
@@ -109,7 +130,7 @@ pub spec fn follows_ocean(before: Water, after: Water, offshore: Int, rain: Int)
 
 // An ocean at level 0, with no ice and no lakes.
 pub fn Water.new(ground: Heights) -> Water {
-  claim is_settled(result, ground)
+  claim is_settled(result, ground) and lakes_are_level(result, ground)
   claim result.level == 0 and result.offshore == result.offshore_at_rest
   claim every cell: Cell {
     result.ice[cell] == 0 and (result.depth[cell] > 0) == result.ocean.reaches(cell)
@@ -238,7 +259,7 @@ pub fn Water.slide(edit self, from: Cell, to: Cell, amount: Size) {
 // Moves the sea's level toward that of the ocean beyond the map, and lets the sea into every low
 // cell that it can reach. Water that it has left behind stays as lakes, up to their brims.
 pub fn Water.settle(edit self, ground: Heights) {
-  claim is_settled(self, ground) and @ice == old @ice
+  claim is_settled(self, ground) and lakes_are_level(self, ground) and @ice == old @ice
   claim follows_ocean(old self, self, old @offshore, 0)
 
   // The sea never moves away from the open ocean's level, or past it, so it can't swing or run off.
