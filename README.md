@@ -21,10 +21,6 @@ Left alone, it goes through four different ice ages in about four minutes. You c
 
 ## Open questions
 
-- **Should a lake run level within itself?** A cell that's cut off never gains water, so one click
-  of ice in the gulf's lake, melted again, leaves a dry pit in 91 m of water, and a route may cross
-  such ground. Left alone, a lake stands 19 m above the dry cell beside it in the year 100,000, and
-  one rides on 900 m of ice in the year 66,000. Leveling a lake would mean giving up that rule.
 - **Should the timeline show a bridge that comes and goes between two surveys?** It doesn't. That
   would take keeping the dry land of every step, and 15 times the searching when a pin moves.
 - **Should a world be saved?** Reloading the page loses it, and *Start over* doesn't ask first.
@@ -52,16 +48,20 @@ painted on it. A step is 20 years, and a dab is one frame's touch of the brush.
   holds. Each dab takes the sea halfway there, to the millimeter, and each step does to within
   10 cm. It stops at 400 m up or down. Where it comes to rest is only tested.
 - **A cell is sea exactly when a path of low cells joins it to the ocean.** It's low if its ground,
-  with any ice on it, is below the sea's level. Neither time nor the brush ever adds water to a cell
-  that isn't joined to the ocean.
+  with any ice on it, is below the sea's level.
 - **On this map, the whole rim is always ocean,** with no ice on it. The code lets the ocean in at
   the northwest corner, and the sea and the brims come out as if it came in all round.
 - **No lake stands above its brim.** A cell's brim is the lowest height at which water could run
   from it to the ocean, from side to side of cells, over the ground and any ice on it.
-- **A lake dries by 10 m in 1,000 years, and otherwise loses water only over its brim.** A cell that
-  stays cut off through a step loses at least that step's share, or all that it has. If a cell
-  that's cut off loses more than could have dried, it's left full to its brim, whatever the sea's
-  level. So when the sea leaves a cell, the water that's below the brim stays.
+- **A lake is level after every step and dab.** Lake cells that are joined side to side share one
+  surface, to within 10 cm. No cell beside them, with any ice on it, is more than 10 cm below that.
+- **A basin gains no water, and loses it only by drying or over its brim.** A basin is the cut-off
+  cells, joined side to side, whose ground and ice lie below their brim. Each lake cell gives up 10 m
+  in 1,000 years, or all that it has, and then whatever stands above its brim, whatever the sea's
+  level. The basin holds just the rest, to the millimeter. So when the sea leaves a basin, the water
+  that's below the brim stays, and a basin with no water stays dry until the sea reaches it.
+- **Only what overtops a ridge crosses it.** If the cells around any part of a basin end up higher
+  than its surface beside them, none of its water has run out over them.
 
 ### The ice
 
@@ -135,9 +135,9 @@ Three things are checked as it runs instead:
 - Sea that gets cut off stays as a lake, and slowly dries. It can stand above the sea, and is sea
   again once that comes over its rim. What it loses goes straight to the ocean, and fills no basin
   on the way. A basin that's never been joined to the ocean stays dry, however low it is.
-- A lake's surface can be uneven, because a cell that's cut off never gains water, even from the
-  rest of its lake. Each cell's water rides up and down on its ground and ice. So a lake tilts with
-  the land, and ice that's piled in it and then melted leaves a dip, or a dry hole.
+- Water spills before it levels. What ice or a tilt lifts above the brim goes to the ocean, even if
+  the rest of the basin has room, so a click of ice lowers a lake. Meltwater goes to the ocean too.
+- Water runs down the steepest way, and can lie in a closed hollow of the ice.
 - The ocean gives no more water for ice once it's about 220 m down. A cell holds up to 4,500 m of
   ice, and less within 12 cells of the rim.
 - The limits on the hollow, the bulge and the sea are there to keep the rim under water and a
@@ -152,8 +152,8 @@ It's all in site/src.
 
 - **rules/** is the world, with no page in it, and its quantities are whole millimeters. Start with
   earth.stet, which ties mantle.stet to water.stet. paths.stet has the one flood that both the sea
-  and the routes use, with its proof, and brims.stet finds how high each lake can stand. rim.stet is
-  the proof that the rim is ocean.
+  and the routes use, with its proof, brims.stet finds how high each lake can stand, and lakes.stet
+  levels it. rim.stet is the proof that the rim is ocean.
 - **draw/** has the shaders, which draw any survey, present or past. Start with painter.stet.
 - **page/** has the controls and the timeline, and session.stet runs each frame.
 

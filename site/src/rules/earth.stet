@@ -6,8 +6,8 @@ import ./grid { Cell, cell_count, meter }
 import ./mantle { Load, Mantle }
 import ./paths { are_joined }
 import ./water {
-  Gains, Heights, Water, follows_ocean, inlet, is_brimful, is_settled, lakes_are_level, low_cells,
-  most_ice,
+  Gains, Heights, Water, dried_by, follows_ocean, inlet, is_settled, lakes_are_level, low_cells,
+  most_ice, stays_in_basins,
 }
 
 pub const years_per_step = 20
@@ -43,10 +43,9 @@ pub type Earth {
     @bedrock == old @bedrock and @resting_weight == old @resting_weight
   }
   claim every method { @water.offshore_at_rest == old @water.offshore_at_rest }
-  // Nothing floods a cell that's cut off, or drains a lake faster than it dries.
-  claim every method { floods_only_from_ocean(old self, self) }
+  // Nothing floods a basin that's cut off, or drains one but by drying it or over its brim.
   claim every method {
-    drains_only_over_brim(old self, self, drying_in(@year - old @year))
+    stays_in_basins(dried_by(old @water, drying_in(@year - old @year)), @water, @ground)
   }
   // No cell is covered without being counted, however briefly.
   claim every method { counts_dry_steps(old self, self) }
@@ -86,34 +85,8 @@ fn weight_of(water: Water) -> Load {
   weight
 }
 
-// Water has risen only in cells that are joined to the ocean, however low the others are.
-pub spec fn floods_only_from_ocean(before: Earth, after: Earth) -> Bool {
-  every cell: Cell {
-    if after.water.depth[cell] > before.water.depth[cell] { after.is_sea(cell) }
-  }
-}
-
-// A lake dries by 10 m in 1,000 years.
+// Each cell of a lake gives up 10 m in 1,000 years.
 spec fn drying_in(years: Int) -> Int { 10 * meter * years / 1000 }
-
-// A cell that isn't sea has lost no more water than could have dried, unless it's still full to its
-// brim.
-pub spec fn drains_only_over_brim(before: Earth, after: Earth, dried: Int) -> Bool {
-  every cell: Cell {
-    if after.water.depth[cell] < before.water.depth[cell] - dried {
-      after.is_sea(cell) or is_brimful(after.water, after.ground, cell)
-    }
-  }
-}
-
-// A cell that was cut off, and still is, has lost at least this much water, or all that it had.
-pub spec fn lakes_have_dried(before: Earth, after: Earth, dried: Int) -> Bool {
-  every cell: Cell {
-    if not before.is_sea(cell) and not after.is_sea(cell) {
-      after.water.depth[cell] <= max(before.water.depth[cell] - dried, 0)
-    }
-  }
-}
 
 // A covered cell's count is 0, and a dry one's has grown by the steps that have passed.
 pub spec fn counts_dry_steps(before: Earth, after: Earth) -> Bool {
@@ -132,7 +105,6 @@ pub spec fn left_offshore(before: Earth, after: Earth) -> Int {
 pub fn Earth.step(edit self, climate: Climate) {
   spec drying = drying_in(years_per_step)
   claim @year == old @year + years_per_step
-  claim lakes_have_dried(old self, self, drying)
 
   // The ocean also gets what the lakes have lost by drying.
   claim follows_ocean(old @water, @water, left_offshore(old self, self), drying * cell_count)

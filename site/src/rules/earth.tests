@@ -138,6 +138,43 @@ test "a click of ice in the gulf's lake, melted again, leaves no pit" {
   expect (surface_of(earth, gulf) - surface_of(earth, cell_at(90, 76))).abs() <= meter / 10
 }
 
+// Goes round each lake, and expects none of it, or of its shore, to be 10 cm below its highest
+// cell. Returns how many lakes there are.
+fn count_level_lakes(earth: Earth) -> Int {
+  var is_unseen =
+    List.filled_by(cell_count, cell => earth.water.depth[cell] > 0 and not earth.is_sea(cell))
+  var count = 0
+  while is_unseen.find(true) is some(first) {
+    var waiting: List<Cell> = [first], highest = surface_of(earth, first), lowest = highest
+    while waiting.pop() is some(cell) {
+      lowest = min(lowest, surface_of(earth, cell))
+      if not replace(edit is_unseen[cell], false) { continue }
+      highest = max(highest, surface_of(earth, cell))
+      waiting.extend([cell - 1, cell + 1, cell - grid.width, cell + grid.width])
+    }
+
+    expect highest - lowest <= meter / 10
+    count += 1
+  }
+
+  count
+}
+
+test "left alone, the Salt Pan stays dry through an ice age, and every lake is at rest in all four" {
+  set_time_limit(600s)
+  var earth = Earth(geography.bedrock()), weather = Climate()
+  while earth.year < 17_000 {
+    cycle_until(edit earth, edit weather, earth.year + years_per_step)
+    expect earth.water.depth[basin] == 0
+    if earth.year == 16_000 { expect count_level_lakes(earth) > 0 }
+  }
+
+  for year in [66_000, 96_000, 106_000] {
+    cycle_until(edit earth, edit weather, year)
+    expect count_level_lakes(earth) > 0
+  }
+}
+
 type Reach = Int where 4 <= it <= 32
 type Meters = Int where -4500 <= it <= 4500
 data Stroke { middle: Cell, radius: Reach, meters: Meters, mode: climate.Mode }

@@ -2,6 +2,7 @@
 // Ice is measured by the water that it holds.
 import ./brims
 import ./grid { Cell, Side, cell_count, meter, neighbor }
+import ./lakes { Amounts, Basins, Levels, splits_none, total_in }
 import ./paths { Flood, Mask, are_joined }
 
 // The ocean comes in at this cell, which is far out in deep water.
@@ -76,11 +77,6 @@ pub spec fn surface(water: Water, ground: Heights, cell: Cell) -> Int {
   ground[cell] + water.ice[cell] + water.depth[cell]
 }
 
-// Whether one more millimeter of water on this cell would run off.
-pub spec fn is_brimful(water: Water, ground: Heights, cell: Cell) -> Bool {
-  is_above_brim(ground, water.ice, cell, surface(water, ground, cell) + 1)
-}
-
 // The sea is every low cell that other low cells join to the ocean, and it's level there. No other
 // water stands above its brim.
 pub spec fn is_settled(water: Water, ground: Heights) -> Bool {
@@ -116,6 +112,59 @@ pub spec fn lakes_are_level(water: Water, ground: Heights) -> Bool {
       }
     }
   }
+}
+
+// How much of this depth of water on a cell stands no higher than its brim.
+spec fn below_brim(ground: Heights, ice: Depths, cell: Cell, depth: Depth) -> Int {
+  decreases depth
+
+  if depth > 0 and is_above_brim(ground, ice, cell, ground[cell] + ice[cell] + depth) {
+    below_brim(ground, ice, cell, depth - 1)
+  } else {
+    depth
+  }
+}
+
+// A basin is made of cells that are cut off, and whose ground and ice lie below their brim.
+spec fn basin_cells(water: Water, ground: Heights) -> Mask {
+  List.filled_by(cell_count, cell => {
+    not water.ocean.reaches(cell)
+      and not is_above_brim(ground, water.ice, cell, ground[cell] + water.ice[cell] + 1)
+  })
+}
+
+// Whether every cell beside a region, with any ice on it, stands above the region's surface there.
+spec fn is_behind_ridge(water: Water, ground: Heights, region: Mask) -> Bool {
+  every cell: Cell {
+    every side: Side {
+      beside = neighbor(cell, side)
+      if region[cell] and not region[beside] {
+        ground[beside] + water.ice[beside] > surface(water, ground, cell)
+      }
+    }
+  }
+}
+
+// Of the water that each cell had, what stood above its brim is gone. Each basin holds just the
+// rest of its own, and none of that has crossed a ridge without overtopping it.
+pub spec fn stays_in_basins(had: Depths, water: Water, ground: Heights) -> Bool {
+  every region: Mask {
+    if every cell: Cell { not (region[cell] and water.ocean.reaches(cell)) } {
+      kept = total_in(region, cell => below_brim(ground, water.ice, cell, had[cell]))
+      held = total_in(region, cell => water.depth[cell])
+      (if splits_none(basin_cells(water, ground), region) { held == kept })
+        and (if is_behind_ridge(water, ground, region) { held >= kept })
+    }
+  }
+}
+
+// The water on each cell, once each that's cut off has given up this much, or all that it has.
+pub spec fn dried_by(water: Water, amount: Size) -> Depths {
+  List.filled_by(cell_count, cell => if water.ocean.reaches(cell) {
+    water.depth[cell]
+  } else {
+    i32(max(water.depth[cell] - amount, 0))
+  })
 }
 
 // The sea has gone halfway, to within a millimeter, to the level of an open ocean that holds
@@ -257,9 +306,11 @@ pub fn Water.slide(edit self, from: Cell, to: Cell, amount: Size) {
 // ## The sea
 
 // Moves the sea's level toward that of the ocean beyond the map, and lets the sea into every low
-// cell that it can reach. Water that it has left behind stays as lakes, up to their brims.
+// cell that it can reach. Water that it has left behind stays as lakes, up to their brims, and
+// comes to rest there.
 pub fn Water.settle(edit self, ground: Heights) {
   claim is_settled(self, ground) and lakes_are_level(self, ground) and @ice == old @ice
+  claim stays_in_basins(old @depth, self, ground)
   claim follows_ocean(old self, self, old @offshore, 0)
 
   // The sea never moves away from the open ocean's level, or past it, so it can't swing or run off.
@@ -268,27 +319,23 @@ pub fn Water.settle(edit self, ground: Heights) {
     <= @level * offshore_area
     <= max(old @level * offshore_area, surplus)
 
-  // Water never appears in a cell that's cut off from the ocean, however low it is.
-  claim every cell: Cell {
-    if @depth[cell] > (old @depth)[cell] {
-      are_joined(low_cells(ground, @ice, @level), cell, inlet)
-    }
-  }
-
-  // A cell that's cut off loses only the water that it can't hold.
-  claim every cell: Cell {
-    if @depth[cell] < (old @depth)[cell] { @ocean.reaches(cell) or is_brimful(self, ground, cell) }
-  }
-
   // The map's own cells take their share of any rise. Counting them all as sea keeps the level from
   // overshooting, and it closes most of the gap each time.
   excess = @offshore - @offshore_at_rest - @level * offshore_area
   @level = (@level + excess / (offshore_area + cell_count)).clamp(-sea_range, sea_range)
   @ocean = Flood(low_cells(ground, @ice, @level), inlet)
   brim = brims.find(ground, @ice, @ocean, @level, @highest_surface(ground))
-  for cell in 0..cell_count {
-    room = max(brim[cell] - ground[cell] - @ice[cell], 0)
-    depth = if @ocean.reaches(cell) { room } else { min(room, Int(@depth[cell])) }
+  floors: Levels = List.filled_by(cell_count, cell => Int(ground[cell]) + @ice[cell])
+  var depths: Amounts = List.filled_by(cell_count, cell => {
+    room = max(brim[cell] - floors[cell], 0)
+    if @ocean.reaches(cell) { room } else { min(room, Int(@depth[cell])) }
+  })
+
+  // The sea is in no basin.
+  lake_brims: Levels =
+    List.filled_by(cell_count, cell => if @ocean.reaches(cell) { floors[cell] } else { brim[cell] })
+  lakes.level(edit depths, Basins { floors, brims: lake_brims })
+  for cell, depth in depths {
     lost = @depth[cell] - depth
     @depth[cell] = i32(depth)
     proof ocean_never_runs_dry(@ice, @depth)
@@ -321,10 +368,7 @@ fn Water.highest_surface(self, ground: Heights) -> Int {
 pub fn Water.evaporate(edit self) {
   claim @ice == old @ice and @level == old @level
   claim 0 <= @offshore - old @offshore <= evaporation * cell_count
-  claim every cell: Cell {
-    before = (old @depth)[cell]
-    @depth[cell] == if @ocean.reaches(cell) { before } else { max(before - evaporation, 0) }
-  }
+  claim @depth == dried_by(old self, evaporation)
 
   for cell in 0..cell_count {
     if @ocean.reaches(cell) { continue }

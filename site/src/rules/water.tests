@@ -164,26 +164,32 @@ test "a dam of ice holds a lake above the sea, and it spills to the sill when th
   expect depths_on_strips(water, 2) == [0.0, 10.0] and water.level < -90 * meter
 }
 
-test "ice in a lake spills what it lifts over the brim, and its cell isn't filled again" {
-  ground = strips([-10, -60, -60, -60])
+test "ice in a lake spills what it lifts over the brim, and the rest spreads when it melts" {
+  ground = strips([-10, -60, -60, -60, -60])
   var water = Water(ground)
   draw_down(edit water, ground, 1)
-  water.freeze(cell_at(101, 50), 20 * meter)
-  water.freeze(cell_at(102, 50), 70 * meter)
-  water.settle(ground)
-  expect depths_on_strips(water, 4) == [0.0, 30.0, 0.0, 50.0]
+  for y in 1..grid.height - 1 {
+    water.freeze(cell_at(101, y), 20 * meter)
+    water.freeze(cell_at(102, y), 70 * meter)
+  }
 
-  for x in 101..=102 { water.melt(cell_at(x, 50), thickest_ice) }
   water.settle(ground)
-  expect depths_on_strips(water, 4) == [0.0, 30.0, 0.0, 50.0]
+  expect depths_on_strips(water, 5) == [0.0, 30.0, 0.0, 50.0, 50.0]
+
+  for cell in 0..cell_count {
+    if grid.column(cell) < 120 { water.melt(cell, thickest_ice) }
+  }
+
+  water.settle(ground)
+  expect depths_on_strips(water, 5) == [0.0, 32.5, 32.5, 32.5, 32.5]
 }
 
-test "a lake spills where the ground tilts it over the brim, and nowhere else" {
+test "a lake spills where the ground tilts it over the brim, and the rest lies level" {
   ground = strips([-10, -60, -60])
   var water = Water(ground)
   draw_down(edit water, ground, 1)
   water.settle(strips([-15, -70, -55]))
-  expect depths_on_strips(water, 3) == [0.0, 50.0, 40.0]
+  expect depths_on_strips(water, 3) == [0.0, 52.5, 37.5]
 }
 
 // Whether these cells hold these meters of water, each to within 10 cm, and just that much in all.
@@ -232,6 +238,10 @@ fn cell_of(square: Square) -> Cell { cell_at(100 + square % plot_width, 50 + squ
 
 fn height_of(tens: Tens) -> i32 { i32((10 - 10 * tens) * meter) }
 
+fn are_beside(a: Square, b: Square) -> Bool {
+  (a % plot_width - b % plot_width).abs() + (a / plot_width - b / plot_width).abs() == 1
+}
+
 // Finds each square's brim the slow way, by lowering them all until none can go lower.
 fn slow_brims(tops: [Int]) -> List<Int> {
   var brims = List.filled(plot_size, 9999 * meter)
@@ -239,13 +249,55 @@ fn slow_brims(tops: [Int]) -> List<Int> {
     for a in 0..plot_size {
       if a % plot_width == 0 { brims[a] = tops[a] }
       for b in 0..plot_size {
-        apart = (a % plot_width - b % plot_width).abs() + (a / plot_width - b / plot_width).abs()
-        if apart == 1 { brims[a] = min(brims[a], max(brims[b], tops[a])) }
+        if are_beside(a, b) { brims[a] = min(brims[a], max(brims[b], tops[a])) }
       }
     }
   }
 
   brims
+}
+
+// The squares that can be reached from this one, if `can_pass` allows each step.
+fn reached_from(start: Square, can_pass: fn(Square, Square) -> Bool) -> List<Square> {
+  var found: List<Square> = [start], next = 0
+  while next < found.size {
+    for square in 0..plot_size {
+      if are_beside(found[next], square)
+          and can_pass(found[next], square)
+          and not found.has(square) {
+        found.push(square)
+      }
+    }
+
+    next += 1
+  }
+
+  found
+}
+
+// Where water could run either way, either is right. So this checks where the water that was `kept`
+// below the brims has come to rest, and doesn't work it out.
+fn expect_rest(tops: [Int], is_basin: [Bool], kept: [Int], depths: [Int]) {
+  for start in 0..plot_size {
+    if not is_basin[start] {
+      expect depths[start] == kept[start]
+      continue
+    }
+
+    squares = reached_from(start, (_, to) => is_basin[to])
+    expect squares.sum(square => depths[square]) == squares.sum(square => kept[square])
+
+    // Water that can't get over the ground around it is still there.
+    downstream =
+      reached_from(start, (from, to) => is_basin[to] and tops[to] <= tops[from] + depths[from])
+    expect downstream.sum(square => depths[square]) >= downstream.sum(square => kept[square])
+    if depths[start] == 0 { continue }
+
+    lake_and_shore = reached_from(start, (from, _) => depths[from] > 0)
+    for square in lake_and_shore {
+      expect tops[square] + depths[square] >= tops[start] + depths[start] - meter / 10
+    }
+  }
 }
 
 test "lakes agree with a slow model" (plot: [Tens; 25], events: [Event; 12]) {
@@ -269,7 +321,8 @@ test "lakes agree with a slow model" (plot: [Tens; 25], events: [Event; 12]) {
 
     water.settle(ground)
     tops = List.filled_by(plot_size, k => Int(ground[cell_of(k)]) + water.ice[cell_of(k)])
-    for square, brim in slow_brims(tops) {
+    brims = slow_brims(tops)
+    for square, brim in brims {
       if event == :dry and not is_sea[square] { depths[square] = max(depths[square] - 200, 0) }
       is_sea[square] = brim < water.level
       depths[square] = if is_sea[square] {
@@ -279,6 +332,23 @@ test "lakes agree with a slow model" (plot: [Tens; 25], events: [Event; 12]) {
       }
     }
 
-    expect List.filled_by(plot_size, square => Int(water.depth[cell_of(square)])) == depths
+    is_basin = List.filled_by(plot_size, k => not is_sea[k] and tops[k] < brims[k])
+    settled = List.filled_by(plot_size, square => Int(water.depth[cell_of(square)]))
+    expect_rest(tops, is_basin, depths, settled)
+    depths = settled
   }
+}
+
+test "water that's stood anywhere in a rough basin comes to rest" (plot: [(Tens, Tens); 25]) {
+  set_time_limit(240s)
+  var ground = strips([])
+  for y in 0..grid.height { ground[cell_at(99, y)] = 300 * meter }
+  for square, (tens, _) in plot { ground[cell_of(square)] = height_of(tens) }
+  var water = Water(ground)
+  poured = plot.map(((_, amount)) => Int(amount) * 2345)
+  for square, amount in poured { pour(edit water, cell_of(square), amount) }
+  water.settle(ground)
+  tops = List.filled_by(plot_size, square => Int(ground[cell_of(square)]))
+  settled = List.filled_by(plot_size, square => Int(water.depth[cell_of(square)]))
+  expect_rest(tops, [true; plot_size], poured, settled)
 }

@@ -29,3 +29,11 @@ test "a bridge on the timeline is broken where ice blocked it between two survey
   world.advance(20)
   expect world.history.bridges().map(span => (span.first, span.last)) == [(0, 900), (1200, 1500)]
 }
+
+test "left alone, the first bridge from A to B lasts from 6,600 to 15,300" {
+  set_time_limit(120s)
+  var world = World(cell_at(116, 54), cell_at(170, 64))
+  world.advance(800)
+  [bridge] = world.history.bridges() else panic("there isn't just one bridge")
+  expect (bridge.first - 6600).abs() <= 300 and (bridge.last - 15_300).abs() <= 300
+}
