@@ -36,8 +36,8 @@ pub fn Fields.new() -> Fields {
 // A survey's cells on the GPU.
 type Cells {
   heights: gpu.Buffer<i16>,
-  ices: gpu.Buffer<i16>,
-  depths: gpu.Buffer<i16>,
+  ices: gpu.Buffer<u16>,
+  depths: gpu.Buffer<u16>,
   is_ocean: gpu.Buffer<Bool>,
 }
 

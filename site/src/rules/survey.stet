@@ -9,6 +9,7 @@ import ./water
 // A survey's heights are in quarters of a meter.
 pub const quarter = meter / 4
 pub type Quarters = List<i16> where it.size == cell_count
+pub type QuartersDeep = List<u16> where it.size == cell_count
 
 // Ice that floats counts as the water that it's in.
 pub type Cover = land | ice | sea | lake
@@ -18,8 +19,8 @@ pub type Survey {
   pub readonly year: Size,
   pub readonly level: water.Level,
   pub readonly height: Quarters,
-  pub readonly ice: Quarters,
-  pub readonly depth: Quarters,
+  pub readonly ice: QuartersDeep,
+  pub readonly depth: QuartersDeep,
   pub readonly is_ocean: Mask,
   pub readonly greenery: List<u8>,
   pub readonly dry_steps: DrySteps,
@@ -76,7 +77,7 @@ pub fn Survey.of(earth: Earth, chill: F32) -> Survey {
   }
 }
 
-fn rounded_up(depth: water.Depth) -> i16 { i16((Int(depth) + quarter - 1) / quarter) }
+fn rounded_up(depth: water.Depth) -> u16 { u16((Int(depth) + quarter - 1) / quarter) }
 
 pub fn Survey.is_dry(self, cell: Cell) -> Bool { @ice[cell] == 0 and @depth[cell] == 0 }
 

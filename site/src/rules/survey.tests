@@ -35,3 +35,35 @@ test "the thinnest ice across the neck blocks the way" {
   expect [cell_at(100, 21), west, cell_at(100, 50)].map(cell => survey.cover(cell))
     == [:ice, :land, :sea]
 }
+
+test "a lake that's squeezed between walls of ice can be deeper than any sea" {
+  // A shallow channel runs from the ocean to a trench in a plateau.
+  var bedrock: water.Heights = List.filled_by(
+    cell_count,
+    cell => i32(meter * if grid.column(cell) < 10 { -900 } else { 2500 }),
+  )
+  for x in 10..40 {
+    bedrock[cell_at(x, 50)] = i32(meter * if x < 20 { -10 } else { -2500 })
+  }
+
+  var earth = Earth(bedrock)
+  for x in 19..=40 {
+    for y in 49..=51 {
+      is_wall = y != 50 or x == 19 or x == 40
+      if is_wall {
+        earth.paint(Dab { middle: cell_at(x, y), radius: 1, depth: 4500 * meter })
+      }
+    }
+  }
+
+  // Ice on the floor of the trench pushes its water to the far end, gently enough to spill none.
+  for _ in 0..15 {
+    for x in 20..38 {
+      earth.paint(Dab { middle: cell_at(x, 50), radius: 1, depth: 300 * meter })
+    }
+  }
+
+  end = cell_at(39, 50)
+  expect earth.water.depth[end] > 6000 * meter
+  expect (Int(Survey.of(earth, 0).depth[end]) * quarter - earth.water.depth[end]).abs() < quarter
+}

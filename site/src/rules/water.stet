@@ -25,9 +25,11 @@ pub type Level = Int where -sea_range <= it <= sea_range
 // How much a lake loses at each step, once it's cut off from the ocean.
 pub const evaporation = meter / 5
 
-// The ground is never further than this from where the sea began, which limits the water's depth.
+// The ground is never further than this from where the sea began. That limits how high a brim can
+// be, and so the water's depth.
 pub const ground_range = 5000 * meter
-pub const deepest_water = ground_range + sea_range
+pub const highest_brim = ground_range + thickest_ice
+pub const deepest_water = ground_range + highest_brim
 
 pub type Height = i32 where -ground_range <= it <= ground_range
 pub type Heights = List<Height> where it.size == cell_count
