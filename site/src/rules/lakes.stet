@@ -37,20 +37,22 @@ pub fn level(edit depths: Amounts, basins: Basins) {
     }
   }
 
-  // Taking the pools in turn lets the small ones fill before a large one has to spread over them.
-  var queue = List<Cell>(), next = 0
+  var due = Set<Cell>()
   for cell in 0..cell_count {
-    if is_heaped(basins, depths, levels, cell) { queue.push(cell) }
+    if is_heaped(basins, depths, levels, cell) { due.add(cell) }
   }
 
-  while next < queue.size {
-    cell = queue[next]
-    if is_heaped(basins, depths, levels, cell) {
+  // A pool that another has overflowed into waits for the next round. So the small ones fill first,
+  // and a large one isn't spread again for each that it meets.
+  while due.size > 0 {
+    var fed = Set<Cell>()
+    for cell in due {
+      if fed.has(cell) or not is_heaped(basins, depths, levels, cell) { continue }
       pool = Pool.around(basins, depths, levels, cell)
-      if pool.fill(edit depths, edit levels, basins) is some(bottom) { queue.push(bottom) }
+      if pool.fill(edit depths, edit levels, basins) is some(bottom) { fed.add(bottom) }
     }
 
-    next += 1
+    due = fed
   }
 }
 
