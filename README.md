@@ -153,7 +153,7 @@ It's all in site/src.
 - **rules/** is the world, with no page in it, and its quantities are whole millimeters. Start with
   earth.stet, which ties mantle.stet to water.stet. paths.stet has the one flood that both the sea
   and the routes use, with its proof, brims.stet finds how high each lake can stand, and lakes.stet
-  levels it. rim.stet is the proof that the rim is ocean.
+  levels it, by the rules in basins.stet. rim.stet is the proof that the rim is ocean.
 - **draw/** has the shaders, which draw any survey, present or past. Start with painter.stet.
 - **page/** has the controls and the timeline, and session.stet runs each frame.
 

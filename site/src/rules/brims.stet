@@ -11,6 +11,7 @@ pub fn find(ground: Heights, ice: Depths, sea: Flood, level: Int, ceiling: Int) 
   proved require sea.source == inlet and sea.open == low_cells(ground, ice, level)
   proved require level <= ceiling
   claim every cell: Cell { level <= result[cell] <= ceiling }
+  claim every cell: Cell { drains_neighbors(ground, ice, result, cell) }
   claim every cell: Cell {
     if sea.reaches(cell) { result[cell] == level }
   }
@@ -136,14 +137,14 @@ pub fn find(ground: Heights, ice: Depths, sea: Flood, level: Int, ceiling: Int) 
 // ## Why those are the brims
 
 // Whether the way out through this cell has been offered to all of its neighbors.
-spec fn drains_neighbors(ground: Heights, ice: Depths, brims: Brims, cell: Cell) -> Bool {
+pub spec fn drains_neighbors(ground: Heights, ice: Depths, brims: Brims, cell: Cell) -> Bool {
   every side: Side {
     there = neighbor(cell, side)
     brims[there] <= max(brims[cell], ground[there] + ice[there])
   }
 }
 
-proof fn runs_off_higher(ground: Heights, ice: Depths, cell: Cell, low: Int, high: Int) {
+pub proof fn runs_off_higher(ground: Heights, ice: Depths, cell: Cell, low: Int, high: Int) {
   claim if low <= high and is_above_brim(ground, ice, cell, low) {
     is_above_brim(ground, ice, cell, high)
   }

@@ -10,8 +10,8 @@ test "a basin as large as the map comes to rest, though it has thousands of pits
     else => (grid.column(cell) + grid.row(cell)) % 2 * cell
   })
 
-  var depths: Amounts = List.filled(cell_count, 40_000)
-  level(edit depths, Basins { floors, brims: List.filled(cell_count, 2_000_000) })
+  basin = Basins(floors, List.filled(cell_count, true), List.filled(cell_count, 2_000_000))
+  depths = level(basin, List.filled(cell_count, 40_000))
   expect depths.sum() == 40_000 * cell_count
   expect every cell in 0..cell_count {
     every side in 0..4 {

@@ -1,9 +1,10 @@
 // All the water in the world, as ice, as seawater on the map, or in the open ocean beyond its edge.
 // Ice is measured by the water that it holds.
+import ./basins { Amounts, Basins, splits_none, total_in }
 import ./brims
 import ./grid { Cell, Side, cell_count, meter, neighbor }
-import ./lakes { Amounts, Basins, Levels, splits_none, total_in }
-import ./paths { Flood, Mask, are_joined }
+import ./lakes
+import ./paths { Flood, Mask, Walk, are_joined }
 
 // The ocean comes in at this cell, which is far out in deep water.
 pub const inlet: Cell = 0
@@ -160,6 +161,28 @@ pub spec fn stays_in_basins(had: Depths, water: Water, ground: Heights) -> Bool 
   }
 }
 
+// A basin with no water stays dry until the sea reaches it, however low it is.
+pub proof fn stays_dry(had: Depths, water: Water, ground: Heights, region: Mask) {
+  require stays_in_basins(had, water, ground) and splits_none(basin_cells(water, ground), region)
+  require every cell: Cell {
+    if region[cell] { had[cell] == 0 and not water.ocean.reaches(cell) }
+  }
+
+  claim every cell: Cell {
+    if region[cell] { water.depth[cell] == 0 }
+  }
+
+  nothing: Amounts = List.filled(cell_count, 0)
+  held: Amounts = List.filled_by(cell_count, cell => water.depth[cell])
+  basins.is_volume(region, nothing, cell => below_brim(ground, water.ice, cell, had[cell]))
+  basins.is_volume(region, held, cell => water.depth[cell])
+  prove every cell: Cell {
+    if region[cell] { held[cell] == 0 }
+  } by {
+    if held[cell] > 0 { basins.volume_grows_at(region, nothing, held, cell) }
+  }
+}
+
 // The water on each cell, once each that's cut off has given up this much, or all that it has.
 pub spec fn dried_by(water: Water, amount: Size) -> Depths {
   List.filled_by(cell_count, cell => if water.ocean.reaches(cell) {
@@ -197,7 +220,14 @@ pub fn Water.new(ground: Heights) -> Water {
     offshore_at_rest: water_supply,
   }
 
+  spec had = water.depth
   water.settle(ground)
+  proof stays_dry(
+    had,
+    water,
+    ground,
+    List.filled_by(cell_count, cell => not water.ocean.reaches(cell)),
+  )
   water.offshore_at_rest = water.offshore
   water
 }
@@ -326,23 +356,92 @@ pub fn Water.settle(edit self, ground: Heights) {
   excess = @offshore - @offshore_at_rest - @level * offshore_area
   @level = (@level + excess / (offshore_area + cell_count)).clamp(-sea_range, sea_range)
   @ocean = Flood(low_cells(ground, @ice, @level), inlet)
-  brim = brims.find(ground, @ice, @ocean, @level, @highest_surface(ground))
-  floors: Levels = List.filled_by(cell_count, cell => Int(ground[cell]) + @ice[cell])
-  var depths: Amounts = List.filled_by(cell_count, cell => {
-    room = max(brim[cell] - floors[cell], 0)
-    if @ocean.reaches(cell) { room } else { min(room, Int(@depth[cell])) }
-  })
+  spec had = @depth
+  hollows = @spill(ground)
+  @level_lakes(ground, hollows, proof_only(had))
+}
 
-  // The sea is in no basin.
-  lake_brims: Levels =
-    List.filled_by(cell_count, cell => if @ocean.reaches(cell) { floors[cell] } else { brim[cell] })
-  lakes.level(edit depths, Basins { floors, brims: lake_brims })
-  for cell, depth in depths {
+// Brings the sea to its level and each lake down to its brim, and returns the basins that the lakes
+// are left in.
+fn Water.spill(edit self, ground: Heights) -> Basins {
+  proved require @ocean.source == inlet and @ocean.open == low_cells(ground, @ice, @level)
+  claim @ice == old @ice and @level == old @level and identical(@ocean, old @ocean)
+  claim lies_in(self, ground, result) and has_spilled(old @depth, self, ground)
+
+  spec had = @depth
+  ceiling = @highest_surface(ground)
+  brim = brims.find(ground, @ice, @ocean, @level, ceiling)
+  for cell in 0..cell_count {
+    invariant every other: Cell {
+      room = max(brim[other] - ground[other] - @ice[other], 0)
+      @depth[other]
+        == if other >= cell {
+          had[other]
+        } else if @ocean.reaches(other) {
+          room
+        } else {
+          min(room, had[other])
+        }
+    }
+
+    room = max(brim[cell] - ground[cell] - @ice[cell], 0)
+    depth = if @ocean.reaches(cell) { room } else { min(room, Int(@depth[cell])) }
     lost = @depth[cell] - depth
     @depth[cell] = i32(depth)
     proof ocean_never_runs_dry(@ice, @depth)
     @offshore += lost
   }
+
+  prove has_spilled(had, self, ground) by {
+    prove every cell: Cell {
+      if not @ocean.reaches(cell) { @depth[cell] == below_brim(ground, @ice, cell, had[cell]) }
+    } by {
+      spills_to(ground, @ice, cell, had[cell], brim[cell])
+    }
+  }
+
+  floors = List.filled_by(cell_count, cell => Int(ground[cell]) + @ice[cell])
+  holds = List.filled_by(cell_count, cell => not @ocean.reaches(cell) and floors[cell] < brim[cell])
+  prove every cell: Cell {
+    if holds[cell] {
+      brim[cell] <= highest_brim and every side: Side {
+        not @ocean.reaches(neighbor(cell, side)) or brim[cell] > @level
+      }
+    }
+  } by {
+    runs_off_over_all(ground, @ice, cell)
+    prove every side: Side {
+      if @ocean.reaches(neighbor(cell, side)) { floors[cell] >= @level }
+    } by {
+      if floors[cell] < @level {
+        paths.joins_neighbor(@ocean.open, cell, neighbor(cell, side), inlet)
+      }
+    }
+  }
+
+  prove every cell: Cell {
+    every side: Side { brim[cell] <= max(brim[neighbor(cell, side)], floors[cell]) }
+  } by {
+    grid.neighbors_are_mutual(cell)
+  }
+
+  Basins(floors, holds, brim)
+}
+
+fn Water.level_lakes(edit self, ground: Heights, hollows: Basins, had: ProofOnly<Depths>) {
+  proved require lies_in(self, ground, hollows) and has_spilled(had, self, ground)
+  claim @ice == old @ice and @level == old @level and identical(@ocean, old @ocean)
+  claim lies_in(self, ground, hollows)
+  claim lakes_are_level(self, ground) and stays_in_basins(had, self, ground)
+
+  amounts: Amounts = List.filled_by(cell_count, cell => Int(@depth[cell]))
+  spec before = amounts
+  proof adds_up_alike(@depth, before, cell_count)
+  after = lakes.level(hollows, amounts)
+  depths: Depths = List.filled_by(cell_count, cell => i32(after[cell]))
+  proof adds_up_alike(depths, after, cell_count)
+  @depth = depths
+  proof is_leveled(had, self, ground, hollows, before, after)
 }
 
 // How high the highest lake stands, or the sea if that's higher.
@@ -377,5 +476,111 @@ pub fn Water.evaporate(edit self) {
     lost = min(@depth[cell], evaporation)
     @depth[cell] -= lost
     @offshore += lost
+  }
+}
+
+// ## Why the lakes are level, and keep their water
+
+// The sea is level, and all other water is in these basins, no higher than their brims.
+spec fn lies_in(water: Water, ground: Heights, hollows: Basins) -> Bool {
+  every cell: Cell {
+    hollows.floors[cell] == ground[cell] + water.ice[cell]
+      and if water.ocean.reaches(cell) {
+        not hollows.holds[cell] and surface(water, ground, cell) == water.level
+      } else if hollows.holds[cell] {
+        surface(water, ground, cell) <= hollows.brims[cell]
+          and not is_above_brim(ground, water.ice, cell, hollows.brims[cell])
+      } else {
+        water.depth[cell] == 0
+      }
+  }
+}
+
+spec fn has_spilled(had: Depths, water: Water, ground: Heights) -> Bool {
+  every cell: Cell {
+    if not water.ocean.reaches(cell) {
+      water.depth[cell] == below_brim(ground, water.ice, cell, had[cell])
+    }
+  }
+}
+
+proof fn spills_to(ground: Heights, ice: Depths, cell: Cell, depth: Depth, brim: Int) {
+  require every height: Int {
+    if ground[cell] + ice[cell] < height <= ground[cell] + ice[cell] + depth {
+      is_above_brim(ground, ice, cell, height) == (height > brim)
+    }
+  }
+
+  claim below_brim(ground, ice, cell, depth) == min(depth, max(brim - ground[cell] - ice[cell], 0))
+  decreases depth
+
+  if depth > 0 { spills_to(ground, ice, cell, depth - 1, brim) }
+}
+
+// Water that stands above all the ground and ice can run west, and then north to the inlet.
+proof fn runs_off_over_all(ground: Heights, ice: Depths, cell: Cell) {
+  require every other: Cell { ice[other] <= thickest_ice }
+  claim is_above_brim(ground, ice, cell, highest_brim + 1)
+  decreases cell
+
+  open = low_cells(ground, ice, highest_brim + 1)
+  if cell == inlet {
+    paths.path_joins(open, Walk { cells: [inlet] }, inlet, inlet)
+  } else {
+    next = if grid.column(cell) > 0 { cell - 1 } else { cell - grid.width }
+    runs_off_over_all(ground, ice, next)
+    paths.joins_neighbor(open, cell, next, inlet)
+  }
+}
+
+proof fn adds_up_alike(depths: Depths, amounts: Amounts, count: Int) {
+  require 0 <= count <= cell_count and every cell: Cell { depths[cell] == amounts[cell] }
+  claim depths[..count].sum() == amounts[..count].sum()
+  decreases count
+
+  if count > 0 { adds_up_alike(depths, amounts, count - 1) }
+}
+
+proof fn is_leveled(
+  had: Depths,
+  water: Water,
+  ground: Heights,
+  hollows: Basins,
+  before: Amounts,
+  after: Amounts,
+) {
+  require lies_in(water, ground, hollows) and lakes.is_at_rest(hollows, after)
+  require basins.has_run_down(hollows, lakes.surfaces(hollows, after), before, after)
+  require every cell: Cell { water.depth[cell] == after[cell] }
+  require every cell: Cell {
+    if not water.ocean.reaches(cell) {
+      before[cell] == below_brim(ground, water.ice, cell, had[cell])
+    }
+  }
+
+  claim lakes_are_level(water, ground) and stays_in_basins(had, water, ground)
+
+  prove lake_cells(water) == lakes.wet_cells(hollows, after)
+  prove every cell: Cell {
+    if hollows.holds[cell] { basin_cells(water, ground)[cell] }
+  } by {
+    brims.runs_off_higher(ground, water.ice, cell, hollows.floors[cell] + 1, hollows.brims[cell])
+  }
+
+  levels = lakes.surfaces(hollows, after)
+  prove every region: Mask {
+    if every cell: Cell { not (region[cell] and water.ocean.reaches(cell)) } {
+      kept = total_in(region, cell => below_brim(ground, water.ice, cell, had[cell]))
+      held = total_in(region, cell => water.depth[cell])
+      (if splits_none(basin_cells(water, ground), region) { held == kept })
+        and (if is_behind_ridge(water, ground, region) { held >= kept })
+    }
+  } by {
+    basins.is_volume(region, before, cell => below_brim(ground, water.ice, cell, had[cell]))
+    basins.is_volume(region, after, cell => water.depth[cell])
+    prove if is_behind_ridge(water, ground, region) { basins.is_walled(hollows, levels, region) }
+    if splits_none(basin_cells(water, ground), region) {
+      basins.keeps_own_water(hollows, levels, before, after, region)
+    }
   }
 }
