@@ -83,31 +83,13 @@ pub spec fn has_run_down(basins: Basins, levels: Levels, before: Amounts, after:
 
 spec fn outside(region: Mask) -> Mask { List.filled_by(cell_count, cell => not region[cell]) }
 
-proof fn parts_add_up(region: Mask, depths: Amounts, count: Int) {
-  require 0 <= count <= cell_count
-  claim range_list(0, count).sum(cell => if region[cell] { depths[cell] } else { 0 })
-      + range_list(0, count).sum(cell => if outside(region)[cell] { depths[cell] } else { 0 })
-    == depths[..count].sum()
-  decreases count
-
-  if count > 0 { parts_add_up(region, depths, count - 1) }
-}
-
 pub proof fn is_volume(region: Mask, depths: Amounts, amount: fn(Cell) -> Int) {
   require every cell: Cell { not region[cell] or amount(cell) == depths[cell] }
   claim total_in(region, amount) == volume(region, depths)
-
-  sum_same(
-    range_list(0, cell_count),
-    cell => if region[cell] { amount(cell) } else { 0 },
-    cell => if region[cell] { depths[cell] } else { 0 },
-  )
 }
 
 proof fn volumes_add_up(region: Mask, depths: Amounts) {
   claim volume(region, depths) + volume(outside(region), depths) == depths.sum()
-
-  parts_add_up(region, depths, cell_count)
 }
 
 pub proof fn volume_grows(region: Mask, before: Amounts, after: Amounts) {
@@ -116,12 +98,6 @@ pub proof fn volume_grows(region: Mask, before: Amounts, after: Amounts) {
   }
 
   claim volume(region, after) >= volume(region, before)
-
-  sum_le(
-    range_list(0, cell_count),
-    cell => if region[cell] { before[cell] } else { 0 },
-    cell => if region[cell] { after[cell] } else { 0 },
-  )
 }
 
 // If none of a region's cells has lost water and one has gained some, it has more than it had.
@@ -134,7 +110,6 @@ pub proof fn volume_grows_at(region: Mask, before: Amounts, after: Amounts, at: 
   claim volume(region, after) > volume(region, before)
 
   between: Amounts = before.with_item_at(at, after[at])
-  volume_grows(region, between, after)
   sum_differs_at(
     range_list(0, cell_count),
     at,
@@ -150,12 +125,9 @@ pub proof fn loses_none(region: Mask, before: Amounts, after: Amounts) {
     or every cell: Cell { region[cell] or after[cell] <= before[cell] }
   claim volume(region, after) >= volume(region, before)
 
-  if every cell: Cell { not region[cell] or after[cell] >= before[cell] } {
-    volume_grows(region, before, after)
-  } else {
+  if every cell: Cell { region[cell] or after[cell] <= before[cell] } {
     volume_grows(outside(region), after, before)
     volumes_add_up(region, before)
-    volumes_add_up(region, after)
   }
 }
 
@@ -170,10 +142,7 @@ pub proof fn keeps_own_water(
   require has_run_down(basins, levels, before, after) and splits_none(basins.holds, region)
   claim volume(region, after) == volume(region, before)
 
-  prove is_walled(basins, levels, region) and is_walled(basins, levels, outside(region))
-
   volumes_add_up(region, before)
-  volumes_add_up(region, after)
 }
 
 // Higher water has more ways out, so one move can be followed by another.
@@ -188,8 +157,4 @@ pub proof fn runs_on(
   require has_run_down(basins, low, first, second) and has_run_down(basins, high, second, third)
   require every cell: Cell { low[cell] <= high[cell] }
   claim has_run_down(basins, high, first, third)
-
-  prove every region: Mask {
-    if is_walled(basins, high, region) { is_walled(basins, low, region) }
-  }
 }

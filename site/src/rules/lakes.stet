@@ -53,14 +53,10 @@ pub fn level(basins: Basins, take depths: Amounts) -> Amounts {
   // A pool that another has overflowed into waits for the next round. So the small ones fill first,
   // and a large one isn't spread again for each that it meets.
   while due.size > 0 {
-    invariant identical(runoff.basins, basins)
-    invariant has_run_down(basins, runoff.levels, start, runoff.depths)
     invariant every cell: Cell { not runoff.is_heaped(cell) or due.has(cell) }
 
     var fed = Set<Cell>()
     for cell in due {
-      invariant identical(runoff.basins, basins)
-      invariant has_run_down(basins, runoff.levels, start, runoff.depths)
       invariant every other: Cell {
         not runoff.is_heaped(other) or fed.has(other) or _rest.has(other)
       }
@@ -100,9 +96,7 @@ fn Runoff.new(basins: Basins, take depths: Amounts) -> Runoff {
   claim identical(result.basins, basins)
   claim has_run_down(basins, result.levels, old depths, result.depths)
 
-  spec start = depths
   for cell in 0..cell_count {
-    invariant has_run_down(basins, basins.floors, start, depths)
     invariant every done in 0..cell {
       if basins.holds[done] and depths[done] > 0 { is_bottom(basins, basins.floors, done) }
     }
@@ -139,14 +133,8 @@ fn bottom_from(basins: Basins, levels: Levels, start: Cell) -> Cell {
 
   var here = start
   loop {
-    invariant basins.holds[here]
-    invariant every region: Mask {
-      if is_walled(basins, levels, region) and region[start] { region[here] }
-    }
-
     var lowest = here
     for side in 0..4 {
-      invariant basins.holds[lowest]
       invariant lowest == here
         or (levels[lowest] < levels[here] and any way: Side { lowest == neighbor(here, way) })
       invariant every done in 0..side {
@@ -285,7 +273,6 @@ fn Runoff.fill(edit self, pool: Pool) -> Cell? {
 
   odd = if pool.outlet is none { pool.spare } else { 0 }
   for k, cell in pool.cells {
-    invariant identical(@basins, before.basins)
     invariant @depths.sum()
         + pool.cells[..k].sum(done => before.basins.floors[done] + before.depths[done])
       == before.depths.sum() + pool.level * k + min(k, odd)
@@ -333,16 +320,6 @@ proof fn is_on_one_side(basins: Basins, levels: Levels, pool: Pool, region: Mask
   claim every cell in pool.cells { region[cell] == region[pool.cells[0]] }
   claim if pool.outlet is some(outlet) and region[pool.cells[0]] { region[outlet] }
 
-  prove every a in pool.cells {
-    every b: Cell {
-      if are_neighbors(a, b) and basins.holds[b] and basins.floors[b] <= pool.level and region[a] {
-        region[b]
-      }
-    }
-  } by {
-    grid.every_neighbor_has_a_side(a, b)
-  }
-
   spreads_along(pool.cells, region, pool.cells.size)
 }
 
@@ -358,10 +335,7 @@ proof fn spreads_along(cells: [Cell], region: Mask, count: Int) {
   claim every k in 0..count { region[cells[k]] == region[cells[0]] }
   decreases count
 
-  if count > 1 {
-    spreads_along(cells, region, count - 1)
-    prove touches(cells[..count - 1], cells[count - 1])
-  }
+  if count > 1 { spreads_along(cells, region, count - 1) }
 }
 
 proof fn ends_at_rest(runoff: Runoff, start: Amounts) {

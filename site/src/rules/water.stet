@@ -176,11 +176,6 @@ pub proof fn stays_dry(had: Depths, water: Water, ground: Heights, region: Mask)
   held: Amounts = List.filled_by(cell_count, cell => water.depth[cell])
   basins.is_volume(region, nothing, cell => below_brim(ground, water.ice, cell, had[cell]))
   basins.is_volume(region, held, cell => water.depth[cell])
-  prove every cell: Cell {
-    if region[cell] { held[cell] == 0 }
-  } by {
-    if held[cell] > 0 { basins.volume_grows_at(region, nothing, held, cell) }
-  }
 }
 
 // The water on each cell, once each that's cut off has given up this much, or all that it has.
@@ -436,11 +431,8 @@ fn Water.level_lakes(edit self, ground: Heights, hollows: Basins, had: ProofOnly
 
   amounts: Amounts = List.filled_by(cell_count, cell => Int(@depth[cell]))
   spec before = amounts
-  proof adds_up_alike(@depth, before, cell_count)
   after = lakes.level(hollows, amounts)
-  depths: Depths = List.filled_by(cell_count, cell => i32(after[cell]))
-  proof adds_up_alike(depths, after, cell_count)
-  @depth = depths
+  @depth = List.filled_by(cell_count, cell => i32(after[cell]))
   proof is_leveled(had, self, ground, hollows, before, after)
 }
 
@@ -531,14 +523,6 @@ proof fn runs_off_over_all(ground: Heights, ice: Depths, cell: Cell) {
     runs_off_over_all(ground, ice, next)
     paths.joins_neighbor(open, cell, next, inlet)
   }
-}
-
-proof fn adds_up_alike(depths: Depths, amounts: Amounts, count: Int) {
-  require 0 <= count <= cell_count and every cell: Cell { depths[cell] == amounts[cell] }
-  claim depths[..count].sum() == amounts[..count].sum()
-  decreases count
-
-  if count > 0 { adds_up_alike(depths, amounts, count - 1) }
 }
 
 proof fn is_leveled(
