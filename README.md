@@ -137,7 +137,9 @@ Three things are checked as it runs instead:
   on the way. A basin that's never been joined to the ocean stays dry, however low it is.
 - Water spills before it levels. What ice or a tilt lifts above the brim goes to the ocean, even if
   the rest of the basin has room, so a click of ice lowers a lake. Meltwater goes to the ocean too.
-- Water runs down the steepest way, and can lie in a closed hollow of the ice.
+- Water runs down the steepest way, and can lie in a closed hollow of the ice. The pointer gives one
+  depth for the water and the ice, and says how much of it is ice if that's 1 m or more. It goes by
+  the survey, which rounds up to a quarter of a meter.
 - The ocean gives no more water for ice once it's about 220 m down. A cell holds up to 4,500 m of
   ice, and less within 12 cells of the rim.
 - The limits on the hollow, the bulge and the sea are there to keep the rim under water and a

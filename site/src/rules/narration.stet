@@ -37,9 +37,11 @@ pub fn describe(survey: Survey, cell: Cell) -> Text {
 
   // Ice that floats counts as the water that it's in.
   covering = meters(i32(survey.depth[cell]) + survey.ice[cell]).with_commas()
+  ice = meters(survey.ice[cell])
+  depth = "{covering} m deep" + if ice >= 1 { ", {ice.with_commas()} m of it ice" } else { "" }
   surface = match survey.cover(cell) {
-    :sea => "Sea, {covering} m deep"
-    :lake => "A lake that the sea left behind, {covering} m deep"
+    :sea => "Sea, {depth}"
+    :lake => "A lake that the sea left behind, {depth}"
     :ice => "Ice, {covering} m thick"
     :land if height < 0 => "Dry land, {(-height).with_commas()} m below the sea but cut off from it"
     :land => "Land, {height.with_commas()} m above the sea"

@@ -96,7 +96,21 @@ test "ice that floats in a lake counts toward its depth, as it does at sea" {
   expect describe(Survey.of(earth, 0), gulf) == "A lake that the sea left behind, 91 m deep."
 
   earth.paint(Dab { middle: gulf, radius: 2, depth: 80 * meter })
-  expect describe(Survey.of(earth, 0), gulf) == "A lake that the sea left behind, 91 m deep."
+  expect describe(Survey.of(earth, 0), gulf)
+    == "A lake that the sea left behind, 91 m deep, 80 m of it ice."
+}
+
+test "the ice in the sea is named once there's a meter of it" {
+  (ice, words) = each(
+    (meter * 3 / 4, "Sea, 1,420 m deep."),
+    (meter, "Sea, 1,420 m deep, 1 m of it ice."),
+    (1200 * meter, "Sea, 1,420 m deep, 1,200 m of it ice."),
+  )
+
+  // The sea is 1,420.5 m deep, and the ice lowers it by a few centimeters.
+  var earth = Earth(List.filled(cell_count, -1_420_500))
+  earth.paint(Dab { middle: gulf, radius: 1, depth: ice })
+  expect describe(Survey.of(earth, 0), gulf) == words
 }
 
 type Near = Int where -12 <= it <= 12
