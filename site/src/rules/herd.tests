@@ -43,11 +43,20 @@ test "the herd waits for a bridge, crosses it dry-shod, and stays over when it d
   expect roam(edit herd, two_lands(5), 25) and is_around(herd, west)
 }
 
-test "a herd that the ice buries turns up at the other place" {
+fn is_out_of_sight(herd: Herd) -> Bool { herd.mammoths.all(mammoth => mammoth.presence == 0) }
+
+test "a herd that's buried with its pin stays out of sight, and comes back there after a thaw" {
   var herd = Herd(middle_of(west)), earth = two_lands(-5)
-  earth.paint(Dab { middle: west, radius: 16, depth: meter })
+  pin = each(west, east)
+  if pin == east {
+    expect roam(edit herd, two_lands(5), 25) and is_around(herd, east)
+  }
+
+  earth.paint(Dab { middle: pin, radius: 20, depth: meter })
   _ = roam(edit herd, earth, 3)
-  expect is_around(herd, east)
+  expect is_out_of_sight(herd)
+
+  expect roam(edit herd, two_lands(-5), 3) and is_around(herd, pin)
 }
 
 test "no mammoth wanders between two lands that only touch at a corner" {
