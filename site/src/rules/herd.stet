@@ -5,7 +5,7 @@ import random { Rng }
 import shading { Vec2, direction, saturate, vec2 }
 import ./crossing { End }
 import ./geography { cell_of }
-import ./paths { are_joined }
+import ./paths { Walk, are_joined, is_path }
 import ./survey { Survey }
 
 const herd_size = 7
@@ -17,9 +17,13 @@ const grazing_speed: F32 = 1.1
 // The herd sets out no more often than this.
 const seconds_between_journeys: F32 = 26
 
+// A mammoth that's at a pin has no more than this many cells to walk to it.
+const longest_stroll = 30
+
 // `size` is 1.0 for a grown mammoth. `stride` counts the cells that it has walked, and `presence`
 // falls from 1.0 to 0.0 when it's lost. Each has its own `berth` from the trail and its own
-// `haste`, so that they don't all walk in one spot.
+// `haste`, so that they don't all walk in one spot. `reached` is the pin that it last came to on
+// foot.
 pub data Mammoth {
   at: Vec2,
   berth: Vec2,
@@ -28,6 +32,7 @@ pub data Mammoth {
   heading: Vec2 = vec2(1, 0),
   stride: F32 = 0,
   presence: F32 = 1,
+  reached: End = :start,
 }
 
 pub type Herd {
@@ -56,10 +61,35 @@ spec fn keeps_to_land(survey: Survey, before: Vec2, after: Vec2) -> Bool {
   identical(after, before) or survey.is_dry(cell_of(after))
 }
 
-// A mammoth that can be seen has gone only where there's a dry path.
-spec fn keeps_to_paths(survey: Survey, before: Vec2, after: Mammoth) -> Bool {
-  if after.presence > 0 and not identical(after.at, before) {
-    are_joined(survey.dry_land(), cell_of(before), cell_of(after.at))
+// A mammoth has gone only where there's a dry path.
+spec fn keeps_to_paths(survey: Survey, before: Vec2, after: Vec2) -> Bool {
+  identical(after, before) or are_joined(survey.dry_land(), cell_of(before), cell_of(after))
+}
+
+spec fn is_by_its_pin(survey: Survey, places: (Vec2, Vec2), mammoth: Mammoth) -> Bool {
+  pin = if mammoth.reached == :start { places.0 } else { places.1 }
+  any walk: Walk {
+    walk.cells.size <= longest_stroll
+      and is_path(survey.dry_land(), walk.cells, cell_of(mammoth.at), cell_of(pin))
+  }
+}
+
+// A mammoth that's in sight goes on foot, and takes a new pin only by walking up to it. One that's
+// lost keeps its pin, and turns up nowhere else.
+spec fn crosses_only_on_foot(
+  survey: Survey,
+  places: (Vec2, Vec2),
+  before: Mammoth,
+  after: Mammoth,
+) -> Bool {
+  if before.presence > 0 {
+    keeps_to_paths(survey, before.at, after.at)
+      and if after.reached != before.reached {
+        not identical(after.at, before.at) and is_by_its_pin(survey, places, after)
+      }
+  } else {
+    after.reached == before.reached
+      and if after.presence > 0 { is_by_its_pin(survey, places, after) }
   }
 }
 
@@ -67,7 +97,9 @@ spec fn keeps_to_paths(survey: Survey, before: Vec2, after: Mammoth) -> Bool {
 pub fn Herd.step(edit self, survey: Survey, trail: [Vec2], places: (Vec2, Vec2), seconds: F32) {
   claim @mammoths.size == old @mammoths.size
   claim every k, mammoth in @mammoths { keeps_to_land(survey, (old @mammoths)[k].at, mammoth.at) }
-  claim every k, mammoth in @mammoths { keeps_to_paths(survey, (old @mammoths)[k].at, mammoth) }
+  claim every k, mammoth in @mammoths {
+    crosses_only_on_foot(survey, places, (old @mammoths)[k], mammoth)
+  }
 
   @seconds_to_wait -= seconds
   if @seconds_to_wait <= 0 and not trail.is_empty() {
@@ -117,7 +149,7 @@ fn Mammoth.is_near(self, home: Vec2) -> Bool { (@at - home).length() < @berth.le
 // It walks beside the stretch of trail ahead, and closes in on it where the way is narrow.
 fn Mammoth.travel(edit self, survey: Survey, stretch: [Vec2], seconds: F32) {
   require stretch.size >= 2
-  claim keeps_to_land(survey, old @at, @at) and keeps_to_paths(survey, old @at, self)
+  claim keeps_to_land(survey, old @at, @at) and keeps_to_paths(survey, old @at, @at)
 
   (next, ahead) = (stretch[1], stretch[stretch.size - 1])
   beside = ahead + (ahead - stretch[0]).normalize_or_zero().perpendicular() * (@berth.y * 0.6)
