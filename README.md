@@ -26,7 +26,6 @@ Left alone, it goes through four different ice ages in about four minutes. You c
 - **Should a world be saved?** Reloading the page loses it, and *Start over* doesn't ask first.
 - **Should the brush work while you look back?** It returns to the present and paints there, on a
   map that you weren't looking at. It could return without painting.
-- **Should a lost mammoth turn up across the sea?** It can, which may look like a crossing.
 
 ## Its rules
 
@@ -97,7 +96,11 @@ painted on it. A step is 20 years, and a dab is one frame's touch of the brush.
   survey.
 - **A mammoth never moves onto a cell that isn't dry, and walks only where there's a dry path.** The
   sea or the ice can still come to it. One that's caught, or is far from the route, fades out of
-  sight and turns up near either pin.
+  sight and is lost.
+- **A lost mammoth turns up only by the pin that it last reached on foot,** which is A at first,
+  wherever that pin now is. It's out of sight until that pin is on dry land, and is then back within
+  a dry walk of 30 cells. Its pin changes only when it walks to within such a walk of the other.
+  That it also takes the new pin whenever it does arrive is only tested.
 
 ### Overflow
 
@@ -144,6 +147,9 @@ Three things are checked as it runs instead:
   ice, and less within 12 cells of the rim.
 - The limits on the hollow, the bulge and the sea are there to keep the rim under water and a
   survey's heights in 16 bits. The heaviest ice that's been tried goes about halfway to them.
+- A mammoth has reached a pin when it steps into the ground where it grazes, 9 to 14 cells around
+  it, with a short dry walk to that pin and no shorter one to the other. So a pin that's just across
+  a channel hasn't been reached.
 - A shoreline is kept every 1,800 years, and fades after about 20,000.
 - The rock flows between blocks of 4 by 4 cells, and none leaves the map. It's a toy, with about the
   right densities and times, and its bulge is higher than the real Earth's.

@@ -410,6 +410,26 @@ test "the mammoths cross from A to B once there's a bridge" {
   expect has_mammoth_around(tab, 170.0, 64.0) and not has_mammoth_around(tab, 116.0, 54.0)
 }
 
+test "a herd that's buried with A isn't seen at B, and comes back wherever A is dry" {
+  set_time_limit(600s)
+  tab = open_world()
+  tab.click("Old shorelines")
+  hold_at(tab, 112.5, 50.5, 500ms)
+  wait(3s)
+  look(tab)
+  expect text_of(tab, "#verdict") == "A is under the ice"
+  expect not has_mammoth_around(tab, 170.0, 64.0) and not has_mammoth_around(tab, 116.0, 54.0)
+
+  for button in ["Pause", "Melt"] { tab.click(button) }
+  tab.type("Brush", "32")
+  hold_at(tab, 112.5, 50.5, 500ms)
+  drag_pin(tab, "A", 62.5, 72.5)
+  tab.click("Play")
+  wait(3s)
+  look(tab)
+  expect has_mammoth_around(tab, 62.0, 72.0) and not has_mammoth_around(tab, 170.0, 64.0)
+}
+
 // How many pixels are lit up along a line of open ocean, north of the eastern land.
 fn count_wisps(tab: BrowserTab) -> Int {
   List.filled_by(60, k => map_color(tab, 150.0 + F64(k) * 0.4, 8.0)).count(color => color.g > 90)

@@ -11,7 +11,8 @@ pub var from: Cell = cell_at(116, 54)
 pub var to: Cell = cell_at(170, 64)
 pub var dragged: End? = none
 
-pub live cut = Cut.through(middle_of(@from), middle_of(@to))
+pub live places = (middle_of(@from), middle_of(@to))
+pub live cut = Cut.through(@places.0, @places.1)
 
 fn cell_under(end: End) -> Cell {
   if end == :start { @from } else { @to }

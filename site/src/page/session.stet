@@ -50,7 +50,7 @@ task play {
   restart on controls.worlds_begun
 
   var world = World(pins.from, pins.to), painter: Painter? = none
-  var herd = Herd(middle_of(pins.from))
+  var herd = Herd(world.now, pins.places)
   var last_frame = await Window.next_frame(), stepper = Stepper()
   loop {
     now = await Window.next_frame()
@@ -98,9 +98,8 @@ fn move_herd(edit herd: Herd, survey: Survey, seconds: F64) {
   herd_seconds = seconds * controls.steps_per_second / controls.Pace.steady.steps_per_second
   steps = (herd_seconds * 20.0).ceil().to_int_clamped(0, 100)
   trail = @crossing.trail()
-  places = (middle_of(pins.from), middle_of(pins.to))
   for _ in 0..steps {
-    herd.step(survey, trail, places, F32(herd_seconds) / F32(steps))
+    herd.step(survey, trail, pins.places, F32(herd_seconds) / F32(steps))
   }
 }
 

@@ -10,6 +10,10 @@ pub table End | letter: Str {
   finish      | "B"
 }
 
+pub fn End.other(self) -> End {
+  if self == :start { :finish } else { :start }
+}
+
 pub type Crossing = joined(route: List<Cell>) | covered(end: End, by: Cover) | parted
 
 pub fn Crossing.between(survey: Survey, from: Cell, to: Cell) -> Crossing {

@@ -4,7 +4,7 @@ import math { tau }
 import random { Rng }
 import shading { Vec2, direction, saturate, vec2 }
 import ./crossing { End }
-import ./geography { cell_of }
+import ./geography { cell_of, middle_of }
 import ./paths { Walk, are_joined, is_path }
 import ./survey { Survey }
 
@@ -31,7 +31,7 @@ pub data Mammoth {
   haste: F32,
   heading: Vec2 = vec2(1, 0),
   stride: F32 = 0,
-  presence: F32 = 1,
+  presence: F32 = 0,
   reached: End = :start,
 }
 
@@ -42,18 +42,29 @@ pub type Herd {
   rng: Rng,
 }
 
-pub fn Herd.new(near: Vec2) -> Herd {
+// The herd starts at A, and is out of sight if that isn't on dry land.
+pub fn Herd.new(survey: Survey, places: (Vec2, Vec2)) -> Herd {
+  claim every mammoth in result.mammoths {
+    mammoth.reached == :start and if mammoth.presence > 0 { is_by_its_pin(survey, places, mammoth) }
+  }
+
   mammoths = List.filled_by(herd_size, k => {
-    berth = direction(F32(k) * 2.4) * (4 + F32(k) * 0.75) * vec2(1.2, 0.8)
-    Mammoth {
-      at: near + berth,
-      berth,
+    var mammoth = Mammoth {
+      at: places.0,
+      berth: direction(F32(k) * 2.4) * (4 + F32(k) * 0.75) * vec2(1.2, 0.8),
       size: if k % 3 == 1 { 0.68 } else { 1 },
       haste: 1.2 - F32(k) * 0.06,
     }
+
+    mammoth.turn_up(survey, places, 1)
+    mammoth
   })
 
   Herd { mammoths, rng: random.new(7) }
+}
+
+fn place_of(end: End, places: (Vec2, Vec2)) -> Vec2 {
+  if end == :start { places.0 } else { places.1 }
 }
 
 // A mammoth has stayed where it was, or has moved to a dry cell.
@@ -66,12 +77,21 @@ spec fn keeps_to_paths(survey: Survey, before: Vec2, after: Vec2) -> Bool {
   identical(after, before) or are_joined(survey.dry_land(), cell_of(before), cell_of(after))
 }
 
-spec fn is_by_its_pin(survey: Survey, places: (Vec2, Vec2), mammoth: Mammoth) -> Bool {
-  pin = if mammoth.reached == :start { places.0 } else { places.1 }
+spec fn is_a_stroll(survey: Survey, from: Vec2, to: Vec2) -> Bool {
   any walk: Walk {
     walk.cells.size <= longest_stroll
-      and is_path(survey.dry_land(), walk.cells, cell_of(mammoth.at), cell_of(pin))
+      and is_path(survey.dry_land(), walk.cells, cell_of(from), cell_of(to))
   }
+}
+
+proof fn strolls(survey: Survey, walk: Walk, from: Vec2, to: Vec2) {
+  require walk.cells.size <= longest_stroll
+    and is_path(survey.dry_land(), walk.cells, cell_of(from), cell_of(to))
+  claim is_a_stroll(survey, from, to)
+}
+
+spec fn is_by_its_pin(survey: Survey, places: (Vec2, Vec2), mammoth: Mammoth) -> Bool {
+  is_a_stroll(survey, mammoth.at, if mammoth.reached == :start { places.0 } else { places.1 })
 }
 
 // A mammoth that's in sight goes on foot, and takes a new pin only by walking up to it. One that's
@@ -101,19 +121,33 @@ pub fn Herd.step(edit self, survey: Survey, trail: [Vec2], places: (Vec2, Vec2),
     crosses_only_on_foot(survey, places, (old @mammoths)[k], mammoth)
   }
 
+  // One that's lost is back as soon as its pin is on dry land.
+  claim every k, before in old @mammoths {
+    if seconds > 0 and survey.is_dry(cell_of(place_of(before.reached, places))) {
+      before.presence > 0 or @mammoths[k].presence > 0
+    }
+  }
+
   @seconds_to_wait -= seconds
   if @seconds_to_wait <= 0 and not trail.is_empty() {
     @home = @farther_of(places)
     @seconds_to_wait = seconds_between_journeys
   }
 
-  home = if @home == :start { places.0 } else { places.1 }
+  home = place_of(@home, places)
   way_home = if @home == :start { trail.reversed() } else { trail.list() }
   for edit mammoth in @mammoths {
+    if not (mammoth.presence > 0) {
+      mammoth.turn_up(survey, places, saturate(seconds))
+      continue
+    }
+
+    // One that the sea or the ice has caught fades away, and so does one that's far from the trail.
+    here = cell_of(mammoth.at)
     nearest = nearest_on(way_home, mammoth.at)
     is_astray = nearest is some(k) and (way_home[k] - mammoth.at).length() > 22
-    if is_astray or not survey.is_dry(cell_of(mammoth.at)) {
-      mammoth.fade(survey, [home, places.0, places.1], seconds)
+    if is_astray or not survey.is_dry(here) {
+      mammoth.presence = saturate(mammoth.presence - seconds * 3)
       continue
     }
 
@@ -123,6 +157,8 @@ pub fn Herd.step(edit self, survey: Survey, trail: [Vec2], places: (Vec2, Vec2),
     } else {
       mammoth.graze(survey, home, F32(@rng.float()), seconds)
     }
+
+    if cell_of(mammoth.at) != here { mammoth.arrive(survey, places) }
   }
 }
 
@@ -144,12 +180,16 @@ fn Mammoth.walk(edit self, survey: Survey, toward: Vec2, cells: F32) -> Bool {
   true
 }
 
-fn Mammoth.is_near(self, home: Vec2) -> Bool { (@at - home).length() < @berth.length() + 5 }
+// This goes by its cell, so that it changes only as the mammoth steps from one to the next.
+fn Mammoth.is_near(self, place: Vec2) -> Bool {
+  (middle_of(cell_of(@at)) - place).length() < @berth.length() + 5
+}
 
 // It walks beside the stretch of trail ahead, and closes in on it where the way is narrow.
 fn Mammoth.travel(edit self, survey: Survey, stretch: [Vec2], seconds: F32) {
   require stretch.size >= 2
   claim keeps_to_land(survey, old @at, @at) and keeps_to_paths(survey, old @at, @at)
+  claim @reached == old @reached
 
   (next, ahead) = (stretch[1], stretch[stretch.size - 1])
   beside = ahead + (ahead - stretch[0]).normalize_or_zero().perpendicular() * (@berth.y * 0.6)
@@ -169,10 +209,43 @@ fn Mammoth.graze(edit self, survey: Survey, home: Vec2, chance: F32, seconds: F3
   if not @walk(survey, toward, grazing_speed * seconds) { @heading = -toward }
 }
 
-// A mammoth that the sea or the ice has caught fades away, and another turns up at a dry refuge.
-fn Mammoth.fade(edit self, survey: Survey, refuges: [Vec2], seconds: F32) {
-  @presence = saturate(@presence - seconds * 3)
-  if @presence > 0 { return }
-  spots = refuges.flat_map(refuge => [refuge + @berth, refuge - @berth * 0.5, refuge])
-  @at = spots.first_where(spot => survey.is_dry(cell_of(spot))) else @at
+// Whether it's a short walk from a spot to this pin, and no shorter to the other. A spot that's
+// just across a channel is neither.
+fn belongs_to(survey: Survey, places: (Vec2, Vec2), end: End, spot: Vec2) -> Bool {
+  claim if result { is_a_stroll(survey, spot, place_of(end, places)) }
+
+  (here, pin) = (cell_of(spot), cell_of(place_of(end, places)))
+  way = survey.route(here, pin) else return false
+  if way.size > longest_stroll { return false }
+  proof strolls(survey, Walk { cells: way }, spot, place_of(end, places))
+  other_way = survey.route(here, cell_of(place_of(end.other(), places))) else return true
+  way.size <= other_way.size
+}
+
+// Takes the other pin for its own, if it has walked up to it.
+fn Mammoth.arrive(edit self, survey: Survey, places: (Vec2, Vec2)) {
+  claim identical(self, Mammoth { ..old self, reached: @reached })
+  claim @reached == old @reached or is_by_its_pin(survey, places, self)
+
+  other = @reached.other()
+  if @is_near(place_of(other, places)) and belongs_to(survey, places, other, @at) {
+    @reached = other
+  }
+}
+
+// A lost mammoth comes back into sight by its own pin, once that's on dry land.
+fn Mammoth.turn_up(edit self, survey: Survey, places: (Vec2, Vec2), presence: F32) {
+  claim @reached == old @reached and keeps_to_land(survey, old @at, @at)
+  claim if survey.is_dry(cell_of(place_of(@reached, places))) {
+    is_by_its_pin(survey, places, self) and identical(@presence, presence)
+  } else {
+    identical(self, old self)
+  }
+
+  pin = place_of(@reached, places)
+  if not survey.is_dry(cell_of(pin)) { return }
+  proof strolls(survey, Walk { cells: [cell_of(pin)] }, pin, pin)
+  spots = [pin + @berth, pin - @berth * 0.5]
+  @at = spots.first_where(spot => belongs_to(survey, places, @reached, spot)) else pin
+  @presence = presence
 }
