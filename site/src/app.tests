@@ -267,6 +267,37 @@ test "looking back shows the map and the figures as they were, and time waits" {
   expect text_of(tab, "#year") == "Year 3,600"
 }
 
+fn open_paused_at_11_000() -> BrowserTab {
+  tab = open_world()
+  tab.click("Fast")
+  wait(6250ms)
+  tab.click("Play")
+  wait(750ms)
+  tab.click("Pause")
+  wait(250ms)
+  expect text_of(tab, "#year") == "Year 11,000"
+  tab
+}
+
+fn look_back(tab: BrowserTab, year: Int) {
+  tab.type("Year to look back at", "{year}")
+  wait(250ms)
+  expect text_of(tab, "#year") == "Year {year.with_commas()}"
+}
+
+test "a press while looking back only returns to the present, and the next one paints" {
+  set_time_limit(600s)
+  tab = open_paused_at_11_000()
+  ice = number_in(tab, "#ice")
+  look_back(tab, 3000)
+  hold_at(tab, 170.5, 70.5, 1s)
+  expect text_of(tab, "#year") == "Year 11,000" and number_in(tab, "#ice") == ice
+  expect tab.attribute("Cycle", "aria-pressed") == "true"
+
+  hold_at(tab, 170.5, 70.5, 1s)
+  expect number_in(tab, "#ice") > ice and tab.attribute("Still", "aria-pressed") == "true"
+}
+
 // Whether there's a red pixel within a cell and a half of the first eastern coast in this row.
 fn has_red_at_first_coast(tab: BrowserTab, y: grid.Row) -> Bool {
   bedrock = geography.bedrock()
