@@ -298,6 +298,78 @@ test "a press while looking back only returns to the present, and the next one p
   expect number_in(tab, "#ice") > ice and tab.attribute("Still", "aria-pressed") == "true"
 }
 
+type Grip = pointer | space
+
+// Puts the brush down on the ice in The Hollow, where either tool has something to do.
+fn put_down(tab: BrowserTab, grip: Grip) {
+  if grip == :pointer {
+    point_to(tab, 60.5, 36.5)
+    tab.pointer_down()
+  } else {
+    tab.focus(css("#map"))
+    tab.key_down("space")
+  }
+}
+
+fn drag_on(tab: BrowserTab, grip: Grip) {
+  wait(250ms)
+  if grip == :pointer {
+    point_to(tab, 64.5, 34.5)
+  } else {
+    tab.key_repeat("space")
+    tab.press("up")
+  }
+
+  wait(250ms)
+}
+
+fn lift(tab: BrowserTab, grip: Grip) {
+  if grip == :pointer { tab.pointer_up() } else { tab.key_up("space") }
+  wait(250ms)
+}
+
+fn present(tab: BrowserTab) -> Text { text_of(tab, "#year, .figures dd, [aria-pressed=true]") }
+
+test "however the brush is used, it changes only a map that's on show" {
+  set_time_limit(600s)
+  tab = open_world()
+  tab.click("Pause")
+  for grip in Grip.all {
+    for (tool, is_dragged) in [
+      ("Add ice", true), ("Melt", true), ("Add ice", false), ("Melt", false),
+    ] {
+      for button in [tool, "Cycle"] { tab.click(button) }
+      before = present(tab)
+      look_back(tab, 300)
+      put_down(tab, grip)
+      if is_dragged { drag_on(tab, grip) }
+      lift(tab, grip)
+      expect present(tab) == before
+
+      // The next press paints, but only until the viewer looks back again.
+      ice = number_in(tab, "#ice")
+      put_down(tab, grip)
+      wait(250ms)
+      expect number_in(tab, "#ice") != ice
+      painted = present(tab)
+      look_back(tab, 300)
+      drag_on(tab, grip)
+      tab.type("Year to look back at", "1200")
+      drag_on(tab, grip)
+      lift(tab, grip)
+      expect present(tab) == painted
+    }
+  }
+}
+
+test "a pin can be dragged over the past, which stays on show" {
+  set_time_limit(600s)
+  tab = open_paused_world()
+  look_back(tab, 300)
+  drag_pin(tab, "B", 100.5, 58.5)
+  expect text_of(tab, "#year") == "Year 300" and tab.has_text(css("#verdict"), "are joined")
+}
+
 // Whether there's a red pixel within a cell and a half of the first eastern coast in this row.
 fn has_red_at_first_coast(tab: BrowserTab, y: grid.Row) -> Bool {
   bedrock = geography.bedrock()
