@@ -15,7 +15,7 @@ Left alone, it goes through four different ice ages in about four minutes. You c
 - **Drag the pins A and B** anywhere. The timeline shows when they were joined by land in the last
   60,000 years, and a herd of mammoths crosses between them when it can.
 - **Drag along the timeline** to see the map as it was. Each of its dots has the color of that
-  year's shoreline.
+  year's shoreline. A press on the map then only returns to the present, and the next one paints.
 - **Use the keyboard:** Tab to the map or a pin, move with the arrows, and hold Space to paint.
 - **Watch the rock creep,** in the slice under the map, or all over it with *Deep rock*.
 
@@ -24,8 +24,6 @@ Left alone, it goes through four different ice ages in about four minutes. You c
 - **Should the timeline show a bridge that comes and goes between two surveys?** It doesn't. That
   would take keeping the dry land of every step, and 15 times the searching when a pin moves.
 - **Should a world be saved?** Reloading the page loses it, and *Start over* doesn't ask first.
-- **Should the brush work while you look back?** It returns to the present and paints there, on a
-  map that you weren't looking at. It could return without painting.
 
 ## Its rules
 
@@ -119,7 +117,8 @@ Three things are checked as it runs instead:
 - That the heaviest ice stays well inside the limits on the hollow, the bulge and the sea.
 - That a route is a shortest one, its length, the figure for the ice, and that the herd crosses.
 - That the page hands the rules the right dab, climate and pins, and searches once a frame. The keys
-  do what the pointer does, a second finger does nothing, and the brush paints only on the map.
+  do what the pointer does, a second finger does nothing, and the brush paints only on the map, and
+  only while that shows the present. Looking back ends a stroke.
 - The headline, the words for what's under the brush, and that the world outlasts a lost GPU.
 - All that the page shows. Tests with a GPU look in the picture for ice, land, sea, lakes, floes,
   shorelines, the route, mammoths, the brush's wisps and the deep rock, and read the page's text.

@@ -36,9 +36,16 @@ fn cell_under(event: PointerEvent) -> Cell? {
   if is_on_map { nearest_cell(event) } else { none }
 }
 
+// The brush changes only the present, so a press on the past just returns to it.
 fn press_on(cell: Cell?, must_melt: Bool) {
-  chosen = if must_melt { Tool.melt } else { controls.tool }
   @hover = cell
+  if controls.past_year is not none {
+    controls.look_back(none)
+    release()
+    return
+  }
+
+  chosen = if must_melt { Tool.melt } else { controls.tool }
   @held = chosen
   @fresh_press = cell.map(middle => (middle, chosen))
   controls.take_over()
@@ -72,6 +79,8 @@ pub fn key_up(event: KeyEvent) {
 
 // What the brush has painted in a frame that lasted this long.
 pub fn next_dab(seconds: F64) -> Dab? {
+  // One hand can look back while the other holds the brush, and that ends the stroke.
+  if controls.past_year is not none { (@held, @fresh_press) = (none, none) }
   if @fresh_press.take() is some((cell, chosen)) {
     return dab(cell, chosen, max(seconds, shortest_seconds))
   }

@@ -38,7 +38,6 @@ fn set_pace(chosen: Pace) {
 
 // The cycle would soon bury or melt whatever is painted, so it gives way to the viewer.
 pub fn take_over() {
-  @past_year = none
   if @mode != :cycle { return }
   @mode = :still
   toasts.show("The climate is holding still for you. Choose Warm to melt the ice.")
