@@ -279,6 +279,25 @@ fn open_paused_at_11_000() -> BrowserTab {
   tab
 }
 
+test "the gulf's lake closes over a click of ice that's melted again, while time stands still" {
+  set_time_limit(600s)
+  tab = open_paused_at_11_000()
+  tab.type("Brush", "4")
+  hold_at(tab, 94.5, 76.5, 0s)
+  expect words_at(tab, 94.5, 76.5).starts_with("Ice, ")
+
+  tab.click("Melt")
+  hold_at(tab, 94.5, 76.5, 0s)
+  (name, rest) = words_at(tab, 94.5, 76.5).cut(',')
+  expect name == "A lake that the sea left behind"
+  expect (rest?.trim().cut(' ').0.to_int() else 0) > 15
+  look(tab)
+  expect is_lake_green(map_color(tab, 94.5, 76.5))
+
+  drag_pin(tab, "A", 94.5, 76.5)
+  expect text_of(tab, "#verdict") == "A is under a lake" and text_of(tab, "#year") == "Year 11,000"
+}
+
 fn look_back(tab: BrowserTab, year: Int) {
   tab.type("Year to look back at", "{year}")
   wait(250ms)
