@@ -1,6 +1,6 @@
 // All the water in the world, as ice, as seawater on the map, or in the open ocean beyond its edge.
 // Ice is measured by the water that it holds.
-import ./basins { Amounts, Basins, splits_none, total_in }
+import ./basins { Amounts, Basins, Levels, splits_none, total_in }
 import ./brims
 import ./grid { Cell, Side, cell_count, meter, neighbor }
 import ./lakes
@@ -387,16 +387,23 @@ fn Water.spill(edit self, ground: Heights) -> Basins {
     @offshore += lost
   }
 
-  prove has_spilled(had, self, ground) by {
-    prove every cell: Cell {
-      if not @ocean.reaches(cell) { @depth[cell] == below_brim(ground, @ice, cell, had[cell]) }
-    } by {
-      spills_to(ground, @ice, cell, had[cell], brim[cell])
-    }
+  prove every cell: Cell {
+    if not @ocean.reaches(cell) { @depth[cell] == below_brim(ground, @ice, cell, had[cell]) }
+  } by {
+    spills_to(ground, @ice, cell, had[cell], brim[cell])
   }
 
-  floors = List.filled_by(cell_count, cell => Int(ground[cell]) + @ice[cell])
-  holds = List.filled_by(cell_count, cell => not @ocean.reaches(cell) and floors[cell] < brim[cell])
+  var floors: Levels = List.filled(cell_count, 0), holds: Mask = List.filled(cell_count, false)
+  for cell in 0..cell_count {
+    invariant every done in 0..cell {
+      floors[done] == ground[done] + @ice[done]
+        and holds[done] == (not @ocean.reaches(done) and floors[done] < brim[done])
+    }
+
+    floors[cell] = Int(ground[cell]) + @ice[cell]
+    holds[cell] = not @ocean.reaches(cell) and floors[cell] < brim[cell]
+  }
+
   prove every cell: Cell {
     if holds[cell] {
       brim[cell] <= highest_brim and every side: Side {
@@ -423,16 +430,32 @@ fn Water.spill(edit self, ground: Heights) -> Basins {
   Basins(floors, holds, brim)
 }
 
+// Lets the water in the basins come to rest. `had` is the water that there was before any spilled.
 fn Water.level_lakes(edit self, ground: Heights, hollows: Basins, had: ProofOnly<Depths>) {
   proved require lies_in(self, ground, hollows) and has_spilled(had, self, ground)
   claim @ice == old @ice and @level == old @level and identical(@ocean, old @ocean)
   claim lies_in(self, ground, hollows)
   claim lakes_are_level(self, ground) and stays_in_basins(had, self, ground)
 
-  amounts: Amounts = List.filled_by(cell_count, cell => Int(@depth[cell]))
+  var amounts: Amounts = List.filled(cell_count, 0)
+  for cell in 0..cell_count {
+    invariant every done in 0..cell { amounts[done] == @depth[done] }
+
+    amounts[cell] = @depth[cell]
+  }
+
   spec before = amounts
   after = lakes.level(hollows, amounts)
-  @depth = List.filled_by(cell_count, cell => i32(after[cell]))
+  var depths: Depths = List.filled(cell_count, 0)
+  for cell in 0..cell_count {
+    invariant every done in 0..cell { depths[done] == after[done] }
+
+    depths[cell] = i32(after[cell])
+  }
+
+  proof adds_up_alike(@depth, before)
+  proof adds_up_alike(depths, after)
+  @depth = depths
   proof is_leveled(had, self, ground, hollows, before, after)
 }
 
@@ -523,6 +546,11 @@ proof fn runs_off_over_all(ground: Heights, ice: Depths, cell: Cell) {
     runs_off_over_all(ground, ice, next)
     paths.joins_neighbor(open, cell, next, inlet)
   }
+}
+
+proof fn adds_up_alike(depths: Depths, amounts: Amounts) {
+  require every cell: Cell { depths[cell] == amounts[cell] }
+  claim depths.sum() == amounts.sum()
 }
 
 proof fn is_leveled(
