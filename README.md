@@ -19,12 +19,6 @@ Left alone, it goes through four different ice ages in about four minutes. You c
 - **Use the keyboard:** Tab to the map or a pin, move with the arrows, and hold Space to paint.
 - **Watch the rock creep,** in the slice under the map, or all over it with *Deep rock*.
 
-## Open questions
-
-- **Should the timeline show a bridge that comes and goes between two surveys?** It doesn't. That
-  would take keeping the dry land of every step, and 15 times the searching when a pin moves.
-- **Should a world be saved?** Reloading the page loses it, and *Start over* doesn't ask first.
-
 ## Its rules
 
 These are proved, for any land that starts within 2,500 m of the sea's level, and whatever is
@@ -58,7 +52,7 @@ painted on it. A step is 20 years, and a dab is one frame's touch of the brush.
   level. The basin holds just the rest, to the millimeter. So when the sea leaves a basin, the water
   that's below the brim stays, and a basin with no water stays dry until the sea reaches it.
 - **Only what overtops a ridge crosses it.** If the cells around any part of a basin end up higher
-  than its surface beside them, none of its water has run out over them.
+  than its surface beside them, that part has lost no water to the rest.
 
 ### The ice
 
@@ -114,6 +108,7 @@ Three things are checked as it runs instead:
 
 - How the world moves: that a load makes a hollow and a bulge, that the hollow floods and recovers,
   how far the sea falls, how ice flows, how plants grow back, and that the four ice ages come round.
+- That leveling always finishes, which it does for a basin as large as the map.
 - That the heaviest ice stays well inside the limits on the hollow, the bulge and the sea.
 - That a route is a shortest one, its length, the figure for the ice, and that the herd crosses.
 - That the page hands the rules the right dab, climate and pins, and searches once a frame. The keys
@@ -130,13 +125,14 @@ Three things are checked as it runs instead:
 - The past is surveyed every 300 years, so the timeline can miss a shorter bridge, and up to 300
   years at each end of a longer one. It also shows a gap where the way across changed between two
   surveys, so that no one path lasted. The line above it that says whether A and B are joined now is
-  always up to date.
+  always up to date. Showing every bridge would take keeping the dry land of every step.
+- A world isn't saved, so reloading the page loses it, and *Start over* doesn't ask first.
 - Ice blocks a walker, since a glacier isn't a land bridge. It's measured by the water that it
   holds. It floats wherever its cell has water, at sea or in a lake, and there it breaks up in any
   climate, and no snow settles.
 - Sea that gets cut off stays as a lake, and slowly dries. It can stand above the sea, and is sea
   again once that comes over its rim. What it loses goes straight to the ocean, and fills no basin
-  on the way. A basin that's never been joined to the ocean stays dry, however low it is.
+  on the way.
 - Water spills before it levels. What ice or a tilt lifts above the brim goes to the ocean, even if
   the rest of the basin has room, so a click of ice lowers a lake. Meltwater goes to the ocean too.
 - Water runs down the steepest way, and can lie in a closed hollow of the ice. The pointer gives one
