@@ -47,8 +47,8 @@ painted on it. A step is 20 years, and a dab is one frame's touch of the brush.
 - **A lake is level after every step and dab.** Lake cells that are joined side to side share one
   surface, to within 10 cm. No cell beside them, with any ice on it, is more than 10 cm below that.
 - **A basin gains no water, and loses it only by drying or over its brim.** A basin is the cut-off
-  cells, joined side to side, whose ground and ice lie below their brim. Each lake cell gives up 10 m
-  in 1,000 years, or all that it has, and then whatever stands above its brim, whatever the sea's
+  cells, joined side to side, whose ground and ice lie below their brim. Each lake cell gives up
+  10 m in 1,000 years, or all that it has, and then what stands above its brim, whatever the sea's
   level. The basin holds just the rest, to the millimeter. So when the sea leaves a basin, the water
   that's below the brim stays, and a basin with no water stays dry until the sea reaches it.
 - **Only what overtops a ridge crosses it.** If the cells around any part of a basin end up higher

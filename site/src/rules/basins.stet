@@ -125,10 +125,8 @@ pub proof fn loses_none(region: Mask, before: Amounts, after: Amounts) {
     or every cell: Cell { region[cell] or after[cell] <= before[cell] }
   claim volume(region, after) >= volume(region, before)
 
-  if every cell: Cell { region[cell] or after[cell] <= before[cell] } {
-    volume_grows(outside(region), after, before)
-    volumes_add_up(region, before)
-  }
+  volumes_add_up(region, before)
+  volumes_add_up(region, after)
 }
 
 // There's no way out of whole basins, or in.

@@ -160,7 +160,7 @@ fn count_level_lakes(earth: Earth) -> Int {
   count
 }
 
-test "left alone, the Salt Pan stays dry through an ice age, and every lake is at rest in all four" {
+test "left alone, the Salt Pan stays dry in the first ice age, and lakes rest in all four" {
   set_time_limit(600s)
   var earth = Earth(geography.bedrock()), weather = Climate()
   while earth.year < 17_000 {

@@ -217,7 +217,6 @@ fn belongs_to(survey: Survey, places: (Vec2, Vec2), end: End, spot: Vec2) -> Boo
   (here, pin) = (cell_of(spot), cell_of(place_of(end, places)))
   way = survey.route(here, pin) else return false
   if way.size > longest_stroll { return false }
-  proof strolls(survey, Walk { cells: way }, spot, place_of(end, places))
   other_way = survey.route(here, cell_of(place_of(end.other(), places))) else return true
   way.size <= other_way.size
 }

@@ -438,20 +438,12 @@ fn Water.level_lakes(edit self, ground: Heights, hollows: Basins, had: ProofOnly
   claim lakes_are_level(self, ground) and stays_in_basins(had, self, ground)
 
   var amounts: Amounts = List.filled(cell_count, 0)
-  for cell in 0..cell_count {
-    invariant every done in 0..cell { amounts[done] == @depth[done] }
-
-    amounts[cell] = @depth[cell]
-  }
+  for cell in 0..cell_count { amounts[cell] = @depth[cell] }
 
   spec before = amounts
   after = lakes.level(hollows, amounts)
   var depths: Depths = List.filled(cell_count, 0)
-  for cell in 0..cell_count {
-    invariant every done in 0..cell { depths[done] == after[done] }
-
-    depths[cell] = i32(after[cell])
-  }
+  for cell in 0..cell_count { depths[cell] = i32(after[cell]) }
 
   proof adds_up_alike(@depth, before)
   proof adds_up_alike(depths, after)
