@@ -19,6 +19,22 @@ Left alone, it goes through four different ice ages in about four minutes. You c
 - **Use the keyboard:** Tab to the map or a pin, move with the arrows, and hold Space to paint.
 - **Watch the rock creep,** in the slice under the map, or all over it with *Deep rock*.
 
+## Running water
+
+- Ice that melts anywhere but at sea becomes water on its own cell. Within that step or dab it runs
+  the steepest way down, from side to side of cells, over the ground and any ice, to the sea or a
+  basin. So does water that ice, a tilt, a falling sea or a lowered dam leaves outside a basin.
+- A basin spills only once it's full to its brim. The rest leaves at its lowest outlet and runs on,
+  filling any basin that it meets. What a lake holds is kept from the sea, and weighs on the rock.
+- Rivers show where water ran in the last step or dab, and are wider where more ran. They leave
+  their cells dry, so they break no route or bridge, and drown no mammoth.
+- Take the cells that were lake at the last survey, and have since lost over 20 m of water each. If
+  they've lost 2,000 km³ or more in all, that's a flood, and the headline says so. If it's still so
+  at the next survey, the timeline marks that year, and the headline stays until 600 years later or
+  a newer flood. **A lake that fills and empties between two surveys is missed.**
+- *Lakes* is the water in them in the year on show. It and a flood's size are rounded down to
+  hundreds of km³.
+
 ## Its rules
 
 These are proved, for any land that starts within 2,500 m of the sea's level, and whatever is
@@ -131,10 +147,8 @@ Three things are checked as it runs instead:
   holds. It floats wherever its cell has water, at sea or in a lake, and there it breaks up in any
   climate, and no snow settles.
 - Sea that gets cut off stays as a lake, and slowly dries. It can stand above the sea, and is sea
-  again once that comes over its rim. What it loses goes straight to the ocean, and fills no basin
-  on the way.
-- Water spills before it levels. What ice or a tilt lifts above the brim goes to the ocean, even if
-  the rest of the basin has room, so a click of ice lowers a lake. Meltwater goes to the ocean too.
+  again once that comes over its rim. What any lake loses by drying goes straight to the ocean, and
+  new ice is made only from the ocean.
 - Water runs down the steepest way, and can lie in a closed hollow of the ice. The pointer gives one
   depth for the water and the ice, and says how much of it is ice if that's 1 m or more. It goes by
   the survey, which rounds up to a quarter of a meter.
