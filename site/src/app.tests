@@ -151,7 +151,7 @@ test "the gulf stays a lake of one depth as the sea falls, and is sea again when
   tab = open_paused_world()
   for (level, salt_pan) in [(-70, "Dry land, "), (-120, "Land, "), (-181, "Land, ")] {
     draw_sea_down(tab, level)
-    expect words_at(tab, 94.5, 76.5) == "A lake that the sea left behind, 91 m deep."
+    expect words_at(tab, 94.5, 76.5) == "A lake, 91 m deep."
     expect words_at(tab, 50.0, 81.0).starts_with(salt_pan)
     look(tab)
     expect is_lake_green(map_color(tab, 94.5, 76.5))
@@ -289,7 +289,7 @@ test "the gulf's lake closes over a click of ice that's melted again, while time
   tab.click("Melt")
   hold_at(tab, 94.5, 76.5, 0s)
   (name, rest) = words_at(tab, 94.5, 76.5).cut(',')
-  expect name == "A lake that the sea left behind"
+  expect name == "A lake"
   expect (rest?.trim().cut(' ').0.to_int() else 0) > 15
   look(tab)
   expect is_lake_green(map_color(tab, 94.5, 76.5))

@@ -36,13 +36,14 @@ pub fn describe(survey: Survey, cell: Cell) -> Text {
   height = meters(survey.height[cell])
 
   // Ice that floats counts as the water that it's in.
-  covering = meters(i32(survey.depth[cell]) + survey.ice[cell]).with_commas()
+  covering = meters(i32(survey.depth[cell]) + survey.ice[cell])
   ice = meters(survey.ice[cell])
-  depth = "{covering} m deep" + if ice >= 1 { ", {ice.with_commas()} m of it ice" } else { "" }
+  amount = if covering == 0 { "less than 1" } else { covering.with_commas() }
+  depth = "{amount} m deep" + if ice >= 1 { ", {ice.with_commas()} m of it ice" } else { "" }
   surface = match survey.cover(cell) {
     :sea => "Sea, {depth}"
-    :lake => "A lake that the sea left behind, {depth}"
-    :ice => "Ice, {covering} m thick"
+    :lake => "A lake, {depth}"
+    :ice => "Ice, {covering.with_commas()} m thick"
     :land if height < 0 => "Dry land, {(-height).with_commas()} m below the sea but cut off from it"
     :land => "Land, {height.with_commas()} m above the sea"
   }

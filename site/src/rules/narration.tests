@@ -93,11 +93,10 @@ fn earth_with_lakes() -> Earth {
 
 test "ice that floats in a lake counts toward its depth, as it does at sea" {
   var earth = earth_with_lakes()
-  expect describe(Survey.of(earth, 0), gulf) == "A lake that the sea left behind, 91 m deep."
+  expect describe(Survey.of(earth, 0), gulf) == "A lake, 91 m deep."
 
   earth.paint(Dab { middle: gulf, radius: 2, depth: 80 * meter })
-  expect describe(Survey.of(earth, 0), gulf)
-    == "A lake that the sea left behind, 91 m deep, 80 m of it ice."
+  expect describe(Survey.of(earth, 0), gulf) == "A lake, 91 m deep, 80 m of it ice."
 }
 
 test "the ice in the sea is named once there's a meter of it" {
@@ -111,6 +110,16 @@ test "the ice in the sea is named once there's a meter of it" {
   var earth = Earth(List.filled(cell_count, -1_420_500))
   earth.paint(Dab { middle: gulf, radius: 1, depth: ice })
   expect describe(Survey.of(earth, 0), gulf) == words
+}
+
+test "the shallowest water is less than 1 m deep, and not 0 m" {
+  (depth, words) = each(
+    (1, "Sea, less than 1 m deep."),
+    (meter * 3 / 4, "Sea, less than 1 m deep."),
+    (meter, "Sea, 1 m deep."),
+  )
+
+  expect describe(Survey.of(Earth(List.filled(cell_count, i32(-depth))), 0), gulf) == words
 }
 
 type Near = Int where -12 <= it <= 12
