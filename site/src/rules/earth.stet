@@ -7,7 +7,7 @@ import ./mantle { Load, Mantle }
 import ./paths { are_joined }
 import ./water {
   Gains, Heights, Water, dried_by, follows_ocean, inlet, is_settled, lakes_are_level, low_cells,
-  most_ice, stays_in_basins,
+  most_ice, runs_downhill,
 }
 
 pub const years_per_step = 20
@@ -43,9 +43,9 @@ pub type Earth {
     @bedrock == old @bedrock and @resting_weight == old @resting_weight
   }
   claim every method { @water.offshore_at_rest == old @water.offshore_at_rest }
-  // Nothing floods a basin that's cut off, or drains one but by drying it or over its brim.
+  // Water never runs uphill, and a basin that isn't full loses it only by drying.
   claim every method {
-    stays_in_basins(dried_by(old @water, drying_in(@year - old @year)), @water, @ground)
+    runs_downhill(dried_by(old @water, drying_in(@year - old @year)), @water, @ground)
   }
   // No cell is covered without being counted, however briefly.
   claim every method { counts_dry_steps(old self, self) }

@@ -39,9 +39,10 @@ test "floating ice breaks away even when the climate is still" {
 }
 
 // The plain, with a channel from the ocean to a basin in the north that's 120 m below the sea.
-fn inlet_to_basin(channel_meters: Int) -> Heights {
+fn inlet_to_basin(mouth_meters: Int) -> Heights {
   var ground = plain()
-  for x in 10..grid.column(north) { ground[cell_at(x, 28)] = i32(channel_meters * meter) }
+  for x in 11..grid.column(north) { ground[cell_at(x, 28)] = -10 * meter }
+  ground[cell_at(10, 28)] = i32(mouth_meters * meter)
   ground[north] = -120 * meter
   ground
 }
@@ -50,7 +51,7 @@ test "ice breaks up in a lake as it does at sea, and no snow settles on either" 
   ground = inlet_to_basin(each(-10, 50))
   var water = Water(inlet_to_basin(-10))
   water.settle(ground)
-  expect water.ocean.reaches(north) == (ground[north - 1] < 0)
+  expect water.ocean.reaches(north) == (ground[cell_at(10, 28)] < 0)
 
   chosen = settled_climate(each(climate.Mode.all))
   weather(edit water, ground, chosen)

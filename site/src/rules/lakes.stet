@@ -1,49 +1,55 @@
-// Lets the water in each basin run downhill until it's at rest.
+// Lets water run downhill and fill what it meets, until it's at rest or has reached the ocean.
 import ./basins {
-  Amounts, Basins, Levels, has_run_down, is_walled, keeps_own_water, loses_none, runs_on, volume,
-  volume_grows_at,
+  Amounts, Land, Levels, cells_below, has_run_down, has_way_out, is_walled, loses_none, runs_on,
+  volume,
 }
 import ./grid { Cell, Side, are_neighbors, cell_count, neighbor }
 import ./paths { Mask, Walk, are_joined, is_path }
-import ./water { highest_brim, water_supply }
+import ./water { highest_brim, inlet, water_supply }
 
-pub spec fn surfaces(basins: Basins, depths: Amounts) -> Levels {
-  List.filled_by(cell_count, cell => basins.floors[cell] + depths[cell])
+// What has reached the ocean stands on no cell.
+pub spec fn surfaces(land: Land, depths: Amounts) -> Levels {
+  List.filled_by(
+    cell_count,
+    cell => land.floors[cell] + if land.holds[cell] { depths[cell] } else { 0 },
+  )
 }
 
-pub spec fn is_within_brims(basins: Basins, depths: Amounts) -> Bool {
+pub spec fn is_within_brims(land: Land, depths: Amounts) -> Bool {
   every cell: Cell {
-    if basins.holds[cell] { basins.floors[cell] + depths[cell] <= basins.brims[cell] }
+    if land.holds[cell] {
+      not has_way_out(land, cell, land.floors[cell] + depths[cell])
+    }
   }
 }
 
-pub spec fn wet_cells(basins: Basins, depths: Amounts) -> Mask {
-  List.filled_by(cell_count, cell => basins.holds[cell] and depths[cell] > 0)
+pub spec fn wet_cells(land: Land, depths: Amounts) -> Mask {
+  List.filled_by(cell_count, cell => land.holds[cell] and depths[cell] > 0)
 }
 
 // No cell of a lake, or beside it, is more than a millimeter below any of its surface.
-pub spec fn is_at_rest(basins: Basins, depths: Amounts) -> Bool {
+pub spec fn is_at_rest(land: Land, depths: Amounts) -> Bool {
   every cell: Cell {
     every other: Cell {
-      if are_joined(wet_cells(basins, depths), cell, other) {
-        lowest = basins.floors[cell] + depths[cell] - 1
-        basins.floors[other] + depths[other] >= lowest and every side: Side {
+      if are_joined(wet_cells(land, depths), cell, other) {
+        lowest = land.floors[cell] + depths[cell] - 1
+        land.floors[other] + depths[other] >= lowest and every side: Side {
           beside = neighbor(other, side)
-          wet_cells(basins, depths)[beside] or basins.floors[beside] >= lowest
+          wet_cells(land, depths)[beside] or land.floors[beside] >= lowest
         }
       }
     }
   }
 }
 
-// Where the water in the basins comes to rest.
-pub fn level(basins: Basins, take depths: Amounts) -> Amounts {
-  proved require is_within_brims(basins, depths) and depths.sum() <= water_supply
-  claim is_at_rest(basins, result) and is_within_brims(basins, result)
-  claim has_run_down(basins, surfaces(basins, result), old depths, result)
+// Where the water comes to rest. What reaches the ocean is left on the cell where it got there.
+pub fn level(land: Land, take depths: Amounts) -> Amounts {
+  proved require depths.sum() <= water_supply
+  claim is_at_rest(land, result) and is_within_brims(land, result)
+  claim has_run_down(land, surfaces(land, result), old depths, result)
 
   spec start = depths
-  var runoff = Runoff(basins, depths), due = Set<Cell>()
+  var runoff = Runoff(land, depths), due = Set<Cell>()
   for cell in 0..cell_count {
     invariant every done in 0..cell { not runoff.is_heaped(done) or due.has(done) }
 
@@ -64,7 +70,7 @@ pub fn level(basins: Basins, take depths: Amounts) -> Amounts {
       if fed.has(cell) or not runoff.is_heaped(cell) { continue }
       spec before = runoff
       if runoff.fill(runoff.pool_around(cell)) is some(bottom) { fed.add(bottom) }
-      proof runs_on(basins, before.levels, runoff.levels, start, before.depths, runoff.depths)
+      proof runs_on(land, before.levels, runoff.levels, start, before.depths, runoff.depths)
     }
 
     due = fed
@@ -74,100 +80,117 @@ pub fn level(basins: Basins, take depths: Amounts) -> Amounts {
   runoff.depths
 }
 
-// Water is at rest up to `levels`, and whatever stands above them is loose.
-type Runoff { basins: read Basins, depths: Amounts, levels: Levels }
+// Water is at rest up to `levels`, and whatever stands above them is loose. A cell `has_room` if
+// its pool ran out of water before it found an outlet.
+type Runoff { land: read Land, depths: Amounts, levels: Levels, has_room: Mask }
   claim @depths.sum() <= water_supply
   claim every cell: Cell {
-    @basins.floors[cell] <= @levels[cell] <= @basins.floors[cell] + @depths[cell]
+    @land.floors[cell] <= @levels[cell] <= @land.floors[cell] + @depths[cell]
+      and (@land.holds[cell] or @levels[cell] == @land.floors[cell])
   }
   claim every cell: Cell {
-    if @basins.holds[cell] and @depths[cell] > 0 { is_bottom(@basins, @levels, cell) }
+    if @land.holds[cell] and @depths[cell] > 0 { is_bottom(@levels, cell) }
+  }
+  claim every cell: Cell {
+    if @has_room[cell] { not has_way_out(@land, cell, @levels[cell] + 1) }
   }
 
-spec fn is_bottom(basins: Basins, levels: Levels, cell: Cell) -> Bool {
-  every side: Side {
-    if basins.holds[neighbor(cell, side)] { levels[neighbor(cell, side)] >= levels[cell] }
-  }
+spec fn is_bottom(levels: Levels, cell: Cell) -> Bool {
+  every side: Side { levels[neighbor(cell, side)] >= levels[cell] }
 }
 
 // At first all the water is loose, and has run to the bottom of its slope.
-fn Runoff.new(basins: Basins, take depths: Amounts) -> Runoff {
+fn Runoff.new(land: Land, take depths: Amounts) -> Runoff {
   proved require depths.sum() <= water_supply
-  claim identical(result.basins, basins)
-  claim has_run_down(basins, result.levels, old depths, result.depths)
+  claim identical(result.land, land)
+  claim has_run_down(land, result.levels, old depths, result.depths)
 
   for cell in 0..cell_count {
     invariant every done in 0..cell {
-      if basins.holds[done] and depths[done] > 0 { is_bottom(basins, basins.floors, done) }
+      if land.holds[done] and depths[done] > 0 { is_bottom(land.floors, done) }
     }
 
-    if basins.holds[cell] and depths[cell] > 0 {
+    if land.holds[cell] and depths[cell] > 0 {
       spec before = depths
       amount = replace(edit depths[cell], 0)
-      depths[bottom_from(basins, basins.floors, cell)] += amount
+      depths[bottom_from(land, land.floors, cell)] += amount
       prove every region: Mask {
-        if is_walled(basins, basins.floors, region) {
-          volume(region, depths) >= volume(region, before)
-        }
+        if is_walled(land, land.floors, region) { volume(region, depths) >= volume(region, before) }
       } by {
         loses_none(region, before, depths)
       }
     }
   }
 
-  Runoff { basins, depths, levels: basins.floors }
+  Runoff { land, depths, levels: land.floors, has_room: List.filled(cell_count, false) }
 }
 
-// Water seldom shares out evenly, so a cell may keep one loose millimeter.
+// Water seldom shares out evenly, so a cell that has room may keep one loose millimeter.
 fn Runoff.is_heaped(self, cell: Cell) -> Bool {
-  @basins.holds[cell] and @basins.floors[cell] + @depths[cell] > @levels[cell] + 1
+  kept = if @has_room[cell] { 1 } else { 0 }
+  @land.holds[cell] and @land.floors[cell] + @depths[cell] > @levels[cell] + kept
+}
+
+// The neighbor with the lowest floor, of those whose water stands lower than this cell's. If
+// there's none, it's the cell itself.
+fn way_down(land: Land, levels: Levels, here: Cell) -> Cell {
+  claim if result == here {
+    is_bottom(levels, here)
+  } else {
+    levels[result] < levels[here] and any side: Side { result == neighbor(here, side) }
+  }
+
+  // No way down is steeper.
+  claim every side: Side {
+    there = neighbor(here, side)
+    if levels[there] < levels[here] { land.floors[result] <= land.floors[there] }
+  }
+
+  var steepest = here
+  for side in 0..4 {
+    there = neighbor(here, side)
+    is_steeper = steepest == here or land.floors[there] < land.floors[steepest]
+    if is_steeper and levels[there] < levels[here] { steepest = there }
+  }
+
+  steepest
 }
 
 // Where the steepest way down from a cell ends.
-fn bottom_from(basins: Basins, levels: Levels, start: Cell) -> Cell {
-  proved require basins.holds[start] and every cell: Cell { basins.floors[cell] <= levels[cell] }
-  claim basins.holds[result] and is_bottom(basins, levels, result)
+fn bottom_from(land: Land, levels: Levels, start: Cell) -> Cell {
+  proved require every cell: Cell { land.floors[cell] <= levels[cell] }
+  claim not land.holds[result] or is_bottom(levels, result)
   claim every region: Mask {
-    if is_walled(basins, levels, region) and region[start] { region[result] }
+    if is_walled(land, levels, region) and region[start] { region[result] }
   }
 
   var here = start
-  loop {
-    var lowest = here
-    for side in 0..4 {
-      invariant lowest == here
-        or (levels[lowest] < levels[here] and any way: Side { lowest == neighbor(here, way) })
-      invariant every done in 0..side {
-        if basins.holds[neighbor(here, done)] { levels[neighbor(here, done)] >= levels[lowest] }
-      }
-
-      there = neighbor(here, side)
-      if basins.holds[there] and levels[there] < levels[lowest] { lowest = there }
-    }
-
-    if lowest == here { return here }
-    here = lowest
+  while land.holds[here] {
+    there = way_down(land, levels, here)
+    if there == here { break }
+    here = there
   }
+
+  here
 }
 
 // ## Pools
 
-// Cells whose water would fill them all to one level, with some to spare. That runs off by the
-// outlet, and if there's none it's less than a millimeter for each cell.
+// Cells whose water would fill them all to one level, with some to spare. That runs off from the
+// outlet, which is one of them, and if there's none it's less than a millimeter for each cell.
 data Pool { cells: List<Cell>, level: Int, spare: Int, outlet: Cell? = none }
 
 spec fn touches(cells: [Cell], cell: Cell) -> Bool {
   any j in 0..cells.size { are_neighbors(cells[j], cell) }
 }
 
-// The cells are all in one piece of a basin, and have this much more water than fills them to
-// `level`.
+// The cells are all in one piece, and have this much more water than fills them to `level`.
 spec fn fills(runoff: Runoff, cells: [Cell], level: Int, spare: Int) -> Bool {
   cells.all_distinct(cell => cell)
     and (every k in 1..cells.size { touches(cells[..k], cells[k]) })
-    and (every cell in cells { runoff.basins.holds[cell] and runoff.levels[cell] <= level })
+    and (every cell in cells { runoff.levels[cell] <= level })
     and spare >= 0
-    and cells.sum(cell => runoff.basins.floors[cell] + runoff.depths[cell])
+    and cells.sum(cell => runoff.land.floors[cell] + runoff.depths[cell])
       == level * cells.size + spare
 }
 
@@ -175,7 +198,7 @@ spec fn fills(runoff: Runoff, cells: [Cell], level: Int, spare: Int) -> Bool {
 spec fn is_banked(runoff: Runoff, cells: [Cell], level: Int, cell: Cell) -> Bool {
   every side: Side {
     beside = neighbor(cell, side)
-    if runoff.basins.holds[beside] { cells.has(beside) or runoff.levels[beside] >= level }
+    cells.has(beside) or runoff.levels[beside] >= level
   }
 }
 
@@ -183,23 +206,23 @@ spec fn is_pool(runoff: Runoff, pool: Pool) -> Bool {
   fills(runoff, pool.cells, pool.level, pool.spare)
     and pool.level <= highest_brim + 2 * water_supply
     and (every cell in pool.cells {
-      if pool.outlet is none or pool.level > runoff.basins.floors[cell] {
-        is_banked(runoff, pool.cells, pool.level, cell)
+      if pool.level > runoff.land.floors[cell] {
+        runoff.land.holds[cell] and is_banked(runoff, pool.cells, pool.level, cell)
       }
     })
     and if pool.outlet is some(outlet) {
-      runoff.basins.holds[outlet]
-        and touches(pool.cells, outlet)
-        and runoff.levels[outlet] < pool.level
+      pool.cells.has(outlet)
     } else {
-      pool.spare < pool.cells.size
+      pool.spare < pool.cells.size and every cell in pool.cells {
+        runoff.land.holds[cell] and is_banked(runoff, pool.cells, pool.level + 1, cell)
+      }
     }
 }
 
 // Spreads from a cell to the lowest on its shore, for as long as the water that it has gathered can
 // rise that far, or until the ground falls away.
 fn Runoff.pool_around(self, start: Cell) -> Pool {
-  proved require @basins.holds[start]
+  proved require @land.holds[start]
   claim is_pool(self, result) and result.cells.has(start)
 
   var cells = List<Cell>(), level = @levels[start], spare = 0
@@ -212,8 +235,7 @@ fn Runoff.pool_around(self, start: Cell) -> Pool {
     invariant if cells.is_empty() {
       shore.items() == [start] and level == @levels[start]
     } else {
-      cells.has(start)
-        and every cell in shore.items() { @basins.holds[cell] and touches(cells, cell) }
+      cells.has(start) and every cell in shore.items() { touches(cells, cell) }
     }
 
     invariant any cell: Cell { level == @levels[cell] }
@@ -221,39 +243,38 @@ fn Runoff.pool_around(self, start: Cell) -> Pool {
     invariant every cell in cells {
       every side: Side {
         beside = neighbor(cell, side)
-        if @basins.holds[beside] { cells.has(beside) or shore.items().has(beside) }
+        cells.has(beside) or shore.items().has(beside)
       }
     }
 
     invariant every cell in cells {
-      if level > @basins.floors[cell] { is_banked(self, cells, level, cell) }
+      if level > @land.floors[cell] { is_banked(self, cells, level, cell) }
     }
 
     proof pigeonhole_in_range(cells, cell => cell, 0, cell_count)
     here = shore.pop((a, b) => @levels[a] < @levels[b]) else break
     if covered.has(here) { continue }
-    if @levels[here] < level { return Pool { cells, level, spare, outlet: here } }
+    if @levels[here] < level { return Pool { outlet: cells.last(), cells, level, spare } }
     needed = (@levels[here] - level) * cells.size
     if needed > spare { break }
 
     level = @levels[here]
-    spare += @basins.floors[here] + @depths[here] - level - needed
+    spare += @land.floors[here] + @depths[here] - level - needed
     cells.push(here)
+    if not @land.holds[here] { return Pool { cells, level, spare, outlet: here } }
     covered.add(here)
     spec waiting = shore.items()
     for side in 0..4 {
       invariant is_heap(shore.items(), (a, b) => @levels[a] < @levels[b])
       invariant every cell in waiting { shore.items().has(cell) }
-      invariant every cell in shore.items() { @basins.holds[cell] and touches(cells, cell) }
+      invariant every cell in shore.items() { touches(cells, cell) }
       invariant every done in 0..side {
         beside = neighbor(here, done)
-        if @basins.holds[beside] { cells.has(beside) or shore.items().has(beside) }
+        cells.has(beside) or shore.items().has(beside)
       }
 
       there = neighbor(here, side)
-      if @basins.holds[there] and not covered.has(there) {
-        shore.push(there, (a, b) => @levels[a] < @levels[b])
-      }
+      if not covered.has(there) { shore.push(there, (a, b) => @levels[a] < @levels[b]) }
     }
   }
 
@@ -264,9 +285,9 @@ fn Runoff.pool_around(self, start: Cell) -> Pool {
 fn Runoff.fill(edit self, pool: Pool) -> Cell? {
   spec before = old self
   proved require is_pool(self, pool)
-  claim identical(@basins, before.basins)
+  claim identical(@land, before.land)
   claim every cell: Cell { @levels[cell] >= before.levels[cell] }
-  claim has_run_down(@basins, @levels, before.depths, @depths)
+  claim has_run_down(@land, @levels, before.depths, @depths)
   claim every cell: Cell {
     if @is_heaped(cell) and result != cell { before.is_heaped(cell) and not pool.cells.has(cell) }
   }
@@ -274,29 +295,30 @@ fn Runoff.fill(edit self, pool: Pool) -> Cell? {
   odd = if pool.outlet is none { pool.spare } else { 0 }
   for k, cell in pool.cells {
     invariant @depths.sum()
-        + pool.cells[..k].sum(done => before.basins.floors[done] + before.depths[done])
+        + pool.cells[..k].sum(done => before.land.floors[done] + before.depths[done])
       == before.depths.sum() + pool.level * k + min(k, odd)
     invariant every other: Cell {
       if pool.cells[..k].has(other) {
         @levels[other] == pool.level
-          and 0 <= @basins.floors[other] + @depths[other] - pool.level <= min(odd, 1)
+          and 0 <= @land.floors[other] + @depths[other] - pool.level <= min(odd, 1)
       } else {
         @levels[other] == before.levels[other] and @depths[other] == before.depths[other]
       }
     }
 
     @levels[cell] = pool.level
-    @depths[cell] = pool.level - @basins.floors[cell] + if k < odd { 1 } else { 0 }
+    @has_room[cell] = pool.outlet is none
+    @depths[cell] = pool.level - @land.floors[cell] + if k < odd { 1 } else { 0 }
   }
 
-  bottom = pool.outlet.map(outlet => bottom_from(@basins, @levels, outlet))
+  bottom = pool.outlet.map(outlet => bottom_from(@land, @levels, outlet))
   if bottom is some(cell) { @depths[cell] += pool.spare }
   prove every region: Mask {
-    if is_walled(@basins, @levels, region) {
+    if is_walled(@land, @levels, region) {
       volume(region, @depths) >= volume(region, before.depths)
     }
   } by {
-    is_on_one_side(@basins, @levels, pool, region)
+    is_on_one_side(@land, @levels, pool, region)
     loses_none(region, before.depths, @depths)
   }
 
@@ -305,20 +327,13 @@ fn Runoff.fill(edit self, pool: Pool) -> Cell? {
 
 // ## Why that leaves the water at rest
 
-// Water can run all over a pool that has been filled, and out by its outlet.
-proof fn is_on_one_side(basins: Basins, levels: Levels, pool: Pool, region: Mask) {
-  require is_walled(basins, levels, region)
+// Water can run all over a pool that has been filled.
+proof fn is_on_one_side(land: Land, levels: Levels, pool: Pool, region: Mask) {
+  require is_walled(land, levels, region)
   require every k in 1..pool.cells.size { touches(pool.cells[..k], pool.cells[k]) }
-  require every cell in pool.cells {
-    basins.holds[cell] and basins.floors[cell] <= levels[cell] == pool.level
-  }
-
-  require if pool.outlet is some(outlet) {
-    basins.holds[outlet] and touches(pool.cells, outlet) and basins.floors[outlet] <= pool.level
-  }
+  require every cell in pool.cells { land.floors[cell] <= levels[cell] == pool.level }
 
   claim every cell in pool.cells { region[cell] == region[pool.cells[0]] }
-  claim if pool.outlet is some(outlet) and region[pool.cells[0]] { region[outlet] }
 
   spreads_along(pool.cells, region, pool.cells.size)
 }
@@ -340,14 +355,12 @@ proof fn spreads_along(cells: [Cell], region: Mask, count: Int) {
 
 proof fn ends_at_rest(runoff: Runoff, start: Amounts) {
   require every cell: Cell { not runoff.is_heaped(cell) }
-  require is_within_brims(runoff.basins, start)
-  require has_run_down(runoff.basins, runoff.levels, start, runoff.depths)
-  claim is_at_rest(runoff.basins, runoff.depths) and is_within_brims(runoff.basins, runoff.depths)
-  claim has_run_down(runoff.basins, surfaces(runoff.basins, runoff.depths), start, runoff.depths)
+  require has_run_down(runoff.land, runoff.levels, start, runoff.depths)
+  claim is_at_rest(runoff.land, runoff.depths) and is_within_brims(runoff.land, runoff.depths)
+  claim has_run_down(runoff.land, surfaces(runoff.land, runoff.depths), start, runoff.depths)
 
-  (land, depths) = (runoff.basins, runoff.depths)
+  (land, depths) = (runoff.land, runoff.depths)
   runs_on(land, runoff.levels, surfaces(land, depths), start, depths, depths)
-  stays_within_brims(runoff, start)
   prove every cell: Cell {
     every other: Cell {
       every walk: Walk {
@@ -363,7 +376,7 @@ proof fn ends_at_rest(runoff: Runoff, start: Amounts) {
 
 proof fn is_level_along(runoff: Runoff, path: [Cell], k: Int) {
   require 0 <= k < path.size
-  require is_path(wet_cells(runoff.basins, runoff.depths), path, path[0], path[path.size - 1])
+  require is_path(wet_cells(runoff.land, runoff.depths), path, path[0], path[path.size - 1])
   claim runoff.levels[path[k]] == runoff.levels[path[0]]
   decreases k
 
@@ -371,32 +384,5 @@ proof fn is_level_along(runoff: Runoff, path: [Cell], k: Int) {
     is_level_along(runoff, path, k - 1)
     grid.every_neighbor_has_a_side(path[k - 1], path[k])
     grid.every_neighbor_has_a_side(path[k], path[k - 1])
-  }
-}
-
-// If one cell is full to its brim then so is its whole basin, which leaves no water to go higher.
-proof fn stays_within_brims(runoff: Runoff, start: Amounts) {
-  require every cell: Cell { not runoff.is_heaped(cell) }
-  require is_within_brims(runoff.basins, start)
-  require has_run_down(runoff.basins, runoff.levels, start, runoff.depths)
-  claim is_within_brims(runoff.basins, runoff.depths)
-
-  land = runoff.basins
-  full: Mask =
-    List.filled_by(cell_count, cell => land.holds[cell] and runoff.levels[cell] >= land.brims[cell])
-  prove every cell: Cell {
-    every side: Side {
-      beside = neighbor(cell, side)
-      if land.holds[cell] and land.holds[beside] { full[cell] == full[beside] }
-    }
-  } by {
-    grid.neighbors_are_mutual(cell)
-  }
-
-  keeps_own_water(land, runoff.levels, start, runoff.depths, full)
-  prove every cell: Cell {
-    if full[cell] { runoff.depths[cell] <= start[cell] }
-  } by {
-    if runoff.depths[cell] > start[cell] { volume_grows_at(full, start, runoff.depths, cell) }
   }
 }

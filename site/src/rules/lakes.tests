@@ -4,15 +4,16 @@ test "a basin as large as the map comes to rest, though it has thousands of pits
   set_time_limit(120s)
   var rng = random.new(1)
   shape = each("rough", "sloping", "checkered")
-  floors: Levels = List.filled_by(cell_count, cell => match shape {
+  var floors: Levels = List.filled_by(cell_count, cell => match shape {
     "rough" => rng.below(100_000)
     "sloping" => grid.column(cell) * 3000 + rng.below(10_000)
     else => (grid.column(cell) + grid.row(cell)) % 2 * cell
   })
 
-  basin = Basins(floors, List.filled(cell_count, true), List.filled(cell_count, 2_000_000))
-  depths = level(basin, List.filled(cell_count, 40_000))
-  expect depths.sum() == 40_000 * cell_count
+  floors[inlet] = 2_000_000
+  basin = Land(floors, List.filled_by(cell_count, cell => cell != inlet))
+  depths = level(basin, List.filled_by(cell_count, cell => if cell == inlet { 0 } else { 40_000 }))
+  expect depths.sum() == 40_000 * (cell_count - 1)
   expect every cell in 0..cell_count {
     every side in 0..4 {
       beside = neighbor(cell, side)

@@ -1,7 +1,6 @@
 // All the water in the world, as ice, as seawater on the map, or in the open ocean beyond its edge.
 // Ice is measured by the water that it holds.
-import ./basins { Amounts, Basins, Levels, splits_none, total_in }
-import ./brims
+import ./basins { Amounts, Land, Levels, total_in }
 import ./grid { Cell, Side, cell_count, meter, neighbor }
 import ./lakes
 import ./paths { Flood, Mask, Walk, are_joined }
@@ -117,25 +116,6 @@ pub spec fn lakes_are_level(water: Water, ground: Heights) -> Bool {
   }
 }
 
-// How much of this depth of water on a cell stands no higher than its brim.
-spec fn below_brim(ground: Heights, ice: Depths, cell: Cell, depth: Depth) -> Int {
-  decreases depth
-
-  if depth > 0 and is_above_brim(ground, ice, cell, ground[cell] + ice[cell] + depth) {
-    below_brim(ground, ice, cell, depth - 1)
-  } else {
-    depth
-  }
-}
-
-// A basin is made of cells that are cut off, and whose ground and ice lie below their brim.
-spec fn basin_cells(water: Water, ground: Heights) -> Mask {
-  List.filled_by(cell_count, cell => {
-    not water.ocean.reaches(cell)
-      and not is_above_brim(ground, water.ice, cell, ground[cell] + water.ice[cell] + 1)
-  })
-}
-
 // Whether every cell beside a region, with any ice on it, stands above the region's surface there.
 spec fn is_behind_ridge(water: Water, ground: Heights, region: Mask) -> Bool {
   every cell: Cell {
@@ -148,34 +128,45 @@ spec fn is_behind_ridge(water: Water, ground: Heights, region: Mask) -> Bool {
   }
 }
 
-// Of the water that each cell had, what stood above its brim is gone. Each basin holds just the
-// rest of its own, and none of that has crossed a ridge without overtopping it.
-pub spec fn stays_in_basins(had: Depths, water: Water, ground: Heights) -> Bool {
-  every region: Mask {
-    if every cell: Cell { not (region[cell] and water.ocean.reaches(cell)) } {
-      kept = total_in(region, cell => below_brim(ground, water.ice, cell, had[cell]))
-      held = total_in(region, cell => water.depth[cell])
-      (if splits_none(basin_cells(water, ground), region) { held == kept })
-        and (if is_behind_ridge(water, ground, region) { held >= kept })
+// Whether all the water around a region stands below the ground and ice beside it in the region.
+spec fn is_out_of_reach(water: Water, ground: Heights, region: Mask) -> Bool {
+  every cell: Cell {
+    every side: Side {
+      beside = neighbor(cell, side)
+      if not region[cell] and region[beside] {
+        ground[beside] + water.ice[beside] > surface(water, ground, cell)
+      }
     }
   }
 }
 
-// A basin with no water stays dry until the sea reaches it, however low it is.
-pub proof fn stays_dry(had: Depths, water: Water, ground: Heights, region: Mask) {
-  require stays_in_basins(had, water, ground) and splits_none(basin_cells(water, ground), region)
-  require every cell: Cell {
-    if region[cell] { had[cell] == 0 and not water.ocean.reaches(cell) }
+// A basin is made of cells, joined side to side, whose ground and ice lie below their brim. This
+// says that a region is made of whole basins, and that none of it is full to its brim.
+spec fn has_room(water: Water, ground: Heights, region: Mask) -> Bool {
+  every cell: Cell {
+    if region[cell] {
+      not is_above_brim(ground, water.ice, cell, surface(water, ground, cell) + 1)
+        and every side: Side {
+          beside = neighbor(cell, side)
+          floor = ground[beside] + water.ice[beside]
+          region[beside] or is_above_brim(ground, water.ice, beside, floor + 1)
+        }
+    }
   }
+}
 
-  claim every cell: Cell {
-    if region[cell] { water.depth[cell] == 0 }
+// Take any part of the land, and the water that it had. It has gained none unless some could run
+// down into it. It has lost none if it's a basin that isn't full, or is behind a ridge.
+pub spec fn runs_downhill(had: Depths, water: Water, ground: Heights) -> Bool {
+  every region: Mask {
+    if not region[inlet] and every cell: Cell { not (region[cell] and water.ocean.reaches(cell)) } {
+      given = total_in(region, cell => had[cell])
+      held = total_in(region, cell => water.depth[cell])
+      (if is_out_of_reach(water, ground, region) { held <= given })
+        and (if has_room(water, ground, region) { held >= given })
+        and (if is_behind_ridge(water, ground, region) { held >= given })
+    }
   }
-
-  nothing: Amounts = List.filled(cell_count, 0)
-  held: Amounts = List.filled_by(cell_count, cell => water.depth[cell])
-  basins.is_volume(region, nothing, cell => below_brim(ground, water.ice, cell, had[cell]))
-  basins.is_volume(region, held, cell => water.depth[cell])
 }
 
 // The water on each cell, once each that's cut off has given up this much, or all that it has.
@@ -215,14 +206,7 @@ pub fn Water.new(ground: Heights) -> Water {
     offshore_at_rest: water_supply,
   }
 
-  spec had = water.depth
-  water.settle(ground)
-  proof stays_dry(
-    had,
-    water,
-    ground,
-    List.filled_by(cell_count, cell => not water.ocean.reaches(cell)),
-  )
+  water.fill_sea(ground)
   water.offshore_at_rest = water.offshore
   water
 }
@@ -333,11 +317,10 @@ pub fn Water.slide(edit self, from: Cell, to: Cell, amount: Size) {
 // ## The sea
 
 // Moves the sea's level toward that of the ocean beyond the map, and lets the sea into every low
-// cell that it can reach. Water that it has left behind stays as lakes, up to their brims, and
-// comes to rest there.
+// cell that it can reach. All other water runs downhill, and comes to rest in lakes or in the sea.
 pub fn Water.settle(edit self, ground: Heights) {
   claim is_settled(self, ground) and lakes_are_level(self, ground) and @ice == old @ice
-  claim stays_in_basins(old @depth, self, ground)
+  claim runs_downhill(old @depth, self, ground)
   claim follows_ocean(old self, self, old @offshore, 0)
 
   // The sea never moves away from the open ocean's level, or past it, so it can't swing or run off.
@@ -351,125 +334,39 @@ pub fn Water.settle(edit self, ground: Heights) {
   excess = @offshore - @offshore_at_rest - @level * offshore_area
   @level = (@level + excess / (offshore_area + cell_count)).clamp(-sea_range, sea_range)
   @ocean = Flood(low_cells(ground, @ice, @level), inlet)
-  spec had = @depth
-  hollows = @spill(ground)
-  @level_lakes(ground, hollows, proof_only(had))
+  @run_off(ground)
+  @fill_sea(ground)
 }
 
-// Brings the sea to its level and each lake down to its brim, and returns the basins that the lakes
-// are left in.
-fn Water.spill(edit self, ground: Heights) -> Basins {
-  proved require @ocean.source == inlet and @ocean.open == low_cells(ground, @ice, @level)
-  claim @ice == old @ice and @level == old @level and identical(@ocean, old @ocean)
-  claim lies_in(self, ground, result) and has_spilled(old @depth, self, ground)
+// Lets the water on the land run downhill, and gives the ocean what reaches it. On a map with no
+// sea, that's what reaches the inlet.
+fn Water.run_off(edit self, ground: Heights) {
+  land = Land(
+    List.filled_by(cell_count, cell => Int(ground[cell]) + @ice[cell]),
+    List.filled_by(cell_count, cell => cell != inlet and not @ocean.reaches(cell)),
+  )
 
-  spec had = @depth
-  ceiling = @highest_surface(ground)
-  brim = brims.find(ground, @ice, @ocean, @level, ceiling)
+  before: Amounts =
+    List.filled_by(cell_count, cell => if @ocean.reaches(cell) { 0 } else { Int(@depth[cell]) })
+  after = lakes.level(land, before)
   for cell in 0..cell_count {
-    invariant every other: Cell {
-      room = max(brim[other] - ground[other] - @ice[other], 0)
-      @depth[other]
-        == if other >= cell {
-          had[other]
-        } else if @ocean.reaches(other) {
-          room
-        } else {
-          min(room, had[other])
-        }
-    }
+    kept = if land.holds[cell] { after[cell] } else { 0 }
+    proof runs_off_over_all(ground, @ice, cell)
+    if not @ocean.reaches(cell) { @depth[cell] = i32(kept) }
+    @offshore += after[cell] - kept
+  }
+}
 
-    room = max(brim[cell] - ground[cell] - @ice[cell], 0)
-    depth = if @ocean.reaches(cell) { room } else { min(room, Int(@depth[cell])) }
-    lost = @depth[cell] - depth
-    @depth[cell] = i32(depth)
+// Brings every cell of the sea to its level.
+fn Water.fill_sea(edit self, ground: Heights) {
+  proved require @ocean.open == low_cells(ground, @ice, @level)
+
+  for cell in 0..cell_count {
+    if not @ocean.reaches(cell) { continue }
+    lost = replace(edit @depth[cell], i32(@level - ground[cell] - @ice[cell])) - @depth[cell]
     proof ocean_never_runs_dry(@ice, @depth)
     @offshore += lost
   }
-
-  prove every cell: Cell {
-    if not @ocean.reaches(cell) { @depth[cell] == below_brim(ground, @ice, cell, had[cell]) }
-  } by {
-    spills_to(ground, @ice, cell, had[cell], brim[cell])
-  }
-
-  var floors: Levels = List.filled(cell_count, 0), holds: Mask = List.filled(cell_count, false)
-  for cell in 0..cell_count {
-    invariant every done in 0..cell {
-      floors[done] == ground[done] + @ice[done]
-        and holds[done] == (not @ocean.reaches(done) and floors[done] < brim[done])
-    }
-
-    floors[cell] = Int(ground[cell]) + @ice[cell]
-    holds[cell] = not @ocean.reaches(cell) and floors[cell] < brim[cell]
-  }
-
-  prove every cell: Cell {
-    if holds[cell] {
-      brim[cell] <= highest_brim and every side: Side {
-        not @ocean.reaches(neighbor(cell, side)) or brim[cell] > @level
-      }
-    }
-  } by {
-    runs_off_over_all(ground, @ice, cell)
-    prove every side: Side {
-      if @ocean.reaches(neighbor(cell, side)) { floors[cell] >= @level }
-    } by {
-      if floors[cell] < @level {
-        paths.joins_neighbor(@ocean.open, cell, neighbor(cell, side), inlet)
-      }
-    }
-  }
-
-  prove every cell: Cell {
-    every side: Side { brim[cell] <= max(brim[neighbor(cell, side)], floors[cell]) }
-  } by {
-    grid.neighbors_are_mutual(cell)
-  }
-
-  Basins(floors, holds, brim)
-}
-
-// Lets the water in the basins come to rest. `had` is the water that there was before any spilled.
-fn Water.level_lakes(edit self, ground: Heights, hollows: Basins, had: ProofOnly<Depths>) {
-  proved require lies_in(self, ground, hollows) and has_spilled(had, self, ground)
-  claim @ice == old @ice and @level == old @level and identical(@ocean, old @ocean)
-  claim lies_in(self, ground, hollows)
-  claim lakes_are_level(self, ground) and stays_in_basins(had, self, ground)
-
-  var amounts: Amounts = List.filled(cell_count, 0)
-  for cell in 0..cell_count { amounts[cell] = @depth[cell] }
-
-  spec before = amounts
-  after = lakes.level(hollows, amounts)
-  var depths: Depths = List.filled(cell_count, 0)
-  for cell in 0..cell_count { depths[cell] = i32(after[cell]) }
-
-  proof adds_up_alike(@depth, before)
-  proof adds_up_alike(depths, after)
-  @depth = depths
-  proof is_leveled(had, self, ground, hollows, before, after)
-}
-
-// How high the highest lake stands, or the sea if that's higher.
-fn Water.highest_surface(self, ground: Heights) -> Int {
-  claim @level <= result <= ground_range + 2 * deepest_water
-  claim every cell: Cell {
-    if @depth[cell] > 0 and not @ocean.reaches(cell) { surface(self, ground, cell) <= result }
-  }
-
-  var highest = @level
-  for cell in 0..cell_count {
-    invariant every done in 0..cell {
-      if @depth[done] > 0 and not @ocean.reaches(done) { surface(self, ground, done) <= highest }
-    }
-
-    if @depth[cell] > 0 and not @ocean.reaches(cell) {
-      highest = max(highest, Int(ground[cell]) + @ice[cell] + @depth[cell])
-    }
-  }
-
-  highest
 }
 
 // Lakes dry up, and their water comes back to the ocean as rain.
@@ -488,42 +385,6 @@ pub fn Water.evaporate(edit self) {
 
 // ## Why the lakes are level, and keep their water
 
-// The sea is level, and all other water is in these basins, no higher than their brims.
-spec fn lies_in(water: Water, ground: Heights, hollows: Basins) -> Bool {
-  every cell: Cell {
-    hollows.floors[cell] == ground[cell] + water.ice[cell]
-      and if water.ocean.reaches(cell) {
-        not hollows.holds[cell] and surface(water, ground, cell) == water.level
-      } else if hollows.holds[cell] {
-        surface(water, ground, cell) <= hollows.brims[cell]
-          and not is_above_brim(ground, water.ice, cell, hollows.brims[cell])
-      } else {
-        water.depth[cell] == 0
-      }
-  }
-}
-
-spec fn has_spilled(had: Depths, water: Water, ground: Heights) -> Bool {
-  every cell: Cell {
-    if not water.ocean.reaches(cell) {
-      water.depth[cell] == below_brim(ground, water.ice, cell, had[cell])
-    }
-  }
-}
-
-proof fn spills_to(ground: Heights, ice: Depths, cell: Cell, depth: Depth, brim: Int) {
-  require every height: Int {
-    if ground[cell] + ice[cell] < height <= ground[cell] + ice[cell] + depth {
-      is_above_brim(ground, ice, cell, height) == (height > brim)
-    }
-  }
-
-  claim below_brim(ground, ice, cell, depth) == min(depth, max(brim - ground[cell] - ice[cell], 0))
-  decreases depth
-
-  if depth > 0 { spills_to(ground, ice, cell, depth - 1, brim) }
-}
-
 // Water that stands above all the ground and ice can run west, and then north to the inlet.
 proof fn runs_off_over_all(ground: Heights, ice: Depths, cell: Cell) {
   require every other: Cell { ice[other] <= thickest_ice }
@@ -537,54 +398,5 @@ proof fn runs_off_over_all(ground: Heights, ice: Depths, cell: Cell) {
     next = if grid.column(cell) > 0 { cell - 1 } else { cell - grid.width }
     runs_off_over_all(ground, ice, next)
     paths.joins_neighbor(open, cell, next, inlet)
-  }
-}
-
-proof fn adds_up_alike(depths: Depths, amounts: Amounts) {
-  require every cell: Cell { depths[cell] == amounts[cell] }
-  claim depths.sum() == amounts.sum()
-}
-
-proof fn is_leveled(
-  had: Depths,
-  water: Water,
-  ground: Heights,
-  hollows: Basins,
-  before: Amounts,
-  after: Amounts,
-) {
-  require lies_in(water, ground, hollows) and lakes.is_at_rest(hollows, after)
-  require basins.has_run_down(hollows, lakes.surfaces(hollows, after), before, after)
-  require every cell: Cell { water.depth[cell] == after[cell] }
-  require every cell: Cell {
-    if not water.ocean.reaches(cell) {
-      before[cell] == below_brim(ground, water.ice, cell, had[cell])
-    }
-  }
-
-  claim lakes_are_level(water, ground) and stays_in_basins(had, water, ground)
-
-  prove lake_cells(water) == lakes.wet_cells(hollows, after)
-  prove every cell: Cell {
-    if hollows.holds[cell] { basin_cells(water, ground)[cell] }
-  } by {
-    brims.runs_off_higher(ground, water.ice, cell, hollows.floors[cell] + 1, hollows.brims[cell])
-  }
-
-  levels = lakes.surfaces(hollows, after)
-  prove every region: Mask {
-    if every cell: Cell { not (region[cell] and water.ocean.reaches(cell)) } {
-      kept = total_in(region, cell => below_brim(ground, water.ice, cell, had[cell]))
-      held = total_in(region, cell => water.depth[cell])
-      (if splits_none(basin_cells(water, ground), region) { held == kept })
-        and (if is_behind_ridge(water, ground, region) { held >= kept })
-    }
-  } by {
-    basins.is_volume(region, before, cell => below_brim(ground, water.ice, cell, had[cell]))
-    basins.is_volume(region, after, cell => water.depth[cell])
-    prove if is_behind_ridge(water, ground, region) { basins.is_walled(hollows, levels, region) }
-    if splits_none(basin_cells(water, ground), region) {
-      basins.keeps_own_water(hollows, levels, before, after, region)
-    }
   }
 }

@@ -164,7 +164,7 @@ test "a dam of ice holds a lake above the sea, and it spills to the sill when th
   expect depths_on_strips(water, 2) == [0.0, 10.0] and water.level < -90 * meter
 }
 
-test "ice in a lake spills what it lifts over the brim, and the rest spreads when it melts" {
+test "water that ice lifts out of a lake fills the basin behind it, and spreads when the ice melts" {
   ground = strips([-10, -60, -60, -60, -60])
   var water = Water(ground)
   draw_down(edit water, ground, 1)
@@ -174,22 +174,22 @@ test "ice in a lake spills what it lifts over the brim, and the rest spreads whe
   }
 
   water.settle(ground)
-  expect depths_on_strips(water, 5) == [0.0, 30.0, 0.0, 50.0, 50.0]
+  expect depths_on_strips(water, 5) == [0.0, 30.0, 0.0, 70.0, 70.0]
 
   for cell in 0..cell_count {
     if grid.column(cell) < 120 { water.melt(cell, thickest_ice) }
   }
 
   water.settle(ground)
-  expect depths_on_strips(water, 5) == [0.0, 32.5, 32.5, 32.5, 32.5]
+  expect depths_on_strips(water, 5) == [0.0, 42.5, 42.5, 42.5, 42.5]
 }
 
-test "a lake spills where the ground tilts it over the brim, and the rest lies level" {
+test "a tilted lake lies level, and spills only what its basin has no room for" {
   ground = strips([-10, -60, -60])
   var water = Water(ground)
   draw_down(edit water, ground, 1)
   water.settle(strips([-15, -70, -55]))
-  expect depths_on_strips(water, 3) == [0.0, 52.5, 37.5]
+  expect depths_on_strips(water, 3) == [0.0, 55.0, 40.0]
 }
 
 // Whether these cells hold these meters of water, each to within 10 cm, and just that much in all.
@@ -220,6 +220,56 @@ test "a ridge parts two lakes in one basin, and only what overtops it crosses" {
   water.melt(row[0], 30 * meter)
   water.settle(ground)
   expect hold(water, row, [15, 15, 0, 5, 5])
+}
+
+// ## Running water
+
+// One row of cells at these heights, with the sea at its east end and walls on its other sides.
+fn valley(meters: [Int]) -> Heights {
+  var ground: Heights = List.filled_by(cell_count, cell => {
+    is_wall = 99 <= grid.column(cell) < 100 + meters.size and 49 <= grid.row(cell) <= 51
+    i32(meter * if is_wall { 300 } else { -2000 })
+  })
+
+  for k, height in meters { ground[valley_cell(k)] = i32(height * meter) }
+  ground
+}
+
+fn valley_cell(k: Int) -> Cell { cell_at(100 + k, 50) }
+
+fn valley_holds(water: Water, meters: [Int]) -> Bool {
+  hold(water, List.filled_by(meters.size, valley_cell), meters)
+}
+
+// All the water in the sea and beyond the map, as a depth on one cell.
+fn in_ocean(water: Water) -> Int {
+  sea = List.filled_by(cell_count, cell => if water.ocean.reaches(cell) {
+    water.depth[cell]
+  } else {
+    0
+  })
+
+  water.offshore + sea.sum(depth => Int(depth))
+}
+
+test "water that ice lifts above the brim stays in a basin that has room for it" {
+  ground = valley([10, 10, 10, 50])
+  var water = Water(ground)
+  for k in 0..3 { pour(edit water, valley_cell(k), 20 * meter) }
+  water.settle(ground)
+  water.freeze(valley_cell(0), 30 * meter)
+  ocean_before = in_ocean(water)
+  water.settle(ground)
+  expect valley_holds(water, [0, 30, 30, 0]) and in_ocean(water) == ocean_before
+}
+
+test "not even a millimeter stays on level ground that has a way down" {
+  ground = valley([40, 40, 40, 10, 30, 30])
+  var water = Water(ground)
+  pour(edit water, valley_cell(each(0, 3, 4)), 1)
+  pour(edit water, valley_cell(3), 20 * meter)
+  water.settle(ground)
+  expect valley_holds(water, [0, 0, 0, 20, 0, 0])
 }
 
 // ## Lakes, against a slow model
@@ -275,22 +325,20 @@ fn reached_from(start: Square, can_pass: fn(Square, Square) -> Bool) -> List<Squ
   found
 }
 
-// Where water could run either way, either is right. So this checks where the water that was `kept`
-// below the brims has come to rest, and doesn't work it out.
-fn expect_rest(tops: [Int], is_basin: [Bool], kept: [Int], depths: [Int]) {
+// Where water could run either way, either is right. So this checks where the water that the
+// squares `had` has come to rest, and doesn't work it out. Water that `drains` from a square is
+// gone.
+fn expect_rest(tops: [Int], drains: [Bool], had: [Int], depths: [Int]) {
   for start in 0..plot_size {
-    if not is_basin[start] {
-      expect depths[start] == kept[start]
-      continue
+    // Water that can't get over the ground around it is still there.
+    downstream = reached_from(start, (from, to) => tops[to] <= tops[from] + depths[from])
+    if not downstream.any(square => drains[square]) {
+      expect downstream.sum(square => depths[square]) >= downstream.sum(square => had[square])
     }
 
-    squares = reached_from(start, (_, to) => is_basin[to])
-    expect squares.sum(square => depths[square]) == squares.sum(square => kept[square])
-
-    // Water that can't get over the ground around it is still there.
-    downstream =
-      reached_from(start, (from, to) => is_basin[to] and tops[to] <= tops[from] + depths[from])
-    expect downstream.sum(square => depths[square]) >= downstream.sum(square => kept[square])
+    // None has come from lower down.
+    upstream = reached_from(start, (to, from) => tops[to] <= tops[from] + depths[from])
+    expect upstream.sum(square => depths[square]) <= upstream.sum(square => had[square])
     if depths[start] == 0 { continue }
 
     lake_and_shore = reached_from(start, (from, _) => depths[from] > 0)
@@ -322,19 +370,21 @@ test "lakes agree with a slow model" (plot: [Tens; 25], events: [Event; 12]) {
     water.settle(ground)
     tops = List.filled_by(plot_size, k => Int(ground[cell_of(k)]) + water.ice[cell_of(k)])
     brims = slow_brims(tops)
+    settled = List.filled_by(plot_size, square => Int(water.depth[cell_of(square)]))
+    var on_land = List.filled(plot_size, 0)
     for square, brim in brims {
       if event == :dry and not is_sea[square] { depths[square] = max(depths[square] - 200, 0) }
       is_sea[square] = brim < water.level
-      depths[square] = if is_sea[square] {
-        water.level - tops[square]
+      if is_sea[square] {
+        expect settled[square] == water.level - tops[square]
       } else {
-        min(depths[square], brim - tops[square])
+        expect settled[square] <= brim - tops[square]
+        on_land[square] = settled[square]
       }
     }
 
-    is_basin = List.filled_by(plot_size, k => not is_sea[k] and tops[k] < brims[k])
-    settled = List.filled_by(plot_size, square => Int(water.depth[cell_of(square)]))
-    expect_rest(tops, is_basin, depths, settled)
+    drains = List.filled_by(plot_size, square => is_sea[square] or square % plot_width == 0)
+    expect_rest(tops, drains, depths, on_land)
     depths = settled
   }
 }
@@ -350,5 +400,60 @@ test "water that's stood anywhere in a rough basin comes to rest" (plot: [(Tens,
   water.settle(ground)
   tops = List.filled_by(plot_size, square => Int(ground[cell_of(square)]))
   settled = List.filled_by(plot_size, square => Int(water.depth[cell_of(square)]))
-  expect_rest(tops, [true; plot_size], poured, settled)
+  expect_rest(tops, [false; plot_size], poured, settled)
+}
+
+// Where no two squares are as high, the rules say just how much each basin gets. Its water is
+// counted on the first of its squares.
+type Catchment { tops: List<Int>, brims: List<Int>, held: List<Int> }
+
+fn Catchment.is_in_basin(self, square: Square) -> Bool { @tops[square] < @brims[square] }
+
+fn Catchment.basin(self, square: Square) -> List<Square> {
+  reached_from(square, (_, to) => @is_in_basin(to)).sorted()
+}
+
+fn Catchment.room(self, square: Square) -> Int {
+  basin_squares = @basin(square)
+  basin_squares.sum(other => @brims[other] - @tops[other]) - @held[basin_squares[0]]
+}
+
+fn Catchment.run(edit self, start: Square, take amount: Int) {
+  var here = start
+  while here % plot_width != 0 {
+    if @is_in_basin(here) {
+      taken = min(amount, @room(here))
+      @held[@basin(here)[0]] += taken
+      amount -= taken
+      if amount == 0 { return }
+      here = @tops.find(@brims[here]) else panic("a brim is as high as its outlet")
+    } else {
+      // It doesn't run back into a basin that's spilling over this square.
+      here = List
+          .filled_by(plot_size, square => square)
+          .filter(to => are_beside(here, to) and @tops[to] < @tops[here])
+          .filter(to => @brims[to] < @tops[here] or @room(to) > 0)
+          .min_by(to => @tops[to])
+        else panic("it has no way down")
+    }
+  }
+}
+
+test "each basin gets just what runs down into it, until it's full" (plot: [(Tens, Tens); 25]) {
+  set_time_limit(240s)
+  var ground = strips([])
+  tops = List.filled_by(plot_size, square => (plot[square].0 + 1) * 10 * meter + square * 7 % 25)
+  for square, top in tops { ground[cell_of(square)] = i32(top) }
+  var water = Water(ground)
+  var model = Catchment { brims: slow_brims(tops), tops, held: List.filled(plot_size, 0) }
+  for square, (_, amount) in plot {
+    pour(edit water, cell_of(square), amount * amount * 345)
+    model.run(square, amount * amount * 345)
+  }
+
+  water.settle(ground)
+  for square in 0..plot_size {
+    squares = if model.is_in_basin(square) { model.basin(square) } else { [square] }
+    expect squares.sum(other => Int(water.depth[cell_of(other)])) == model.held[squares[0]]
+  }
 }
