@@ -97,9 +97,10 @@ pub spec fn counts_dry_steps(before: Earth, after: Earth) -> Bool {
   }
 }
 
-// The water that's offshore once the ice has grown or shrunk, and before the sea has moved.
+// The water that's offshore once the ice has grown or shrunk and the rivers have run, and before
+// the sea has moved.
 pub spec fn left_offshore(before: Earth, after: Earth) -> Int {
-  before.water.offshore + before.water.ice.sum() - after.water.ice.sum()
+  before.water.offshore + before.water.ice.sum() - after.water.ice.sum() + after.water.inflow
 }
 
 pub fn Earth.step(edit self, climate: Climate) {

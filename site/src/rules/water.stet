@@ -37,7 +37,8 @@ pub type Depth = i32 where 0 <= it <= deepest_water
 pub type Depths = List<Depth> where it.size == cell_count
 
 // `depth` is the seawater on each cell. `offshore` is the rest, and the sea's level is 0 when that
-// is `offshore_at_rest`. `ocean` is where the sea reached when it last settled.
+// is `offshore_at_rest`. `ocean` is where the sea reached when it last settled, and `inflow` is
+// the water that then ran into it.
 pub type Water {
   pub readonly ice: Depths,
   pub readonly depth: Depths,
@@ -45,6 +46,7 @@ pub type Water {
   pub readonly level: Level,
   pub readonly ocean: Flood,
   pub readonly offshore_at_rest: Size,
+  pub readonly inflow: Size = 0,
 }
   // Ice plus seawater is constant.
   claim @ice.sum() + @depth.sum() + @offshore == water_supply
@@ -316,26 +318,38 @@ pub fn Water.slide(edit self, from: Cell, to: Cell, amount: Size) {
 
 // ## The sea
 
-// Moves the sea's level toward that of the ocean beyond the map, and lets the sea into every low
-// cell that it can reach. All other water runs downhill, and comes to rest in lakes or in the sea.
+// Lets the water on the land run downhill, to rest in lakes or to join the ocean. The sea's level
+// moves toward that ocean's, and the sea comes into every low cell that it can reach.
 pub fn Water.settle(edit self, ground: Heights) {
   claim is_settled(self, ground) and lakes_are_level(self, ground) and @ice == old @ice
   claim runs_downhill(old @depth, self, ground)
-  claim follows_ocean(old self, self, old @offshore, 0)
+  claim follows_ocean(old self, self, old @offshore + @inflow, 0)
 
   // The sea never moves away from the open ocean's level, or past it, so it can't swing or run off.
-  spec surplus = old (@offshore - @offshore_at_rest)
-  claim min(old @level * offshore_area, surplus)
+  spec old_surplus = old (@offshore - @offshore_at_rest)
+  claim min(old @level * offshore_area, old_surplus + @inflow)
     <= @level * offshore_area
-    <= max(old @level * offshore_area, surplus)
+    <= max(old @level * offshore_area, old_surplus + @inflow)
 
-  // The map's own cells take their share of any rise. Counting them all as sea keeps the level from
-  // overshooting, and it closes most of the gap each time.
-  excess = @offshore - @offshore_at_rest - @level * offshore_area
-  @level = (@level + excess / (offshore_area + cell_count)).clamp(-sea_range, sea_range)
+  // A falling sea leaves water on the land, so it moves first. What runs into it can only raise it.
+  (start, surplus) = (@level, @offshore - @offshore_at_rest)
+  @level = next_level(start, surplus)
   @ocean = Flood(low_cells(ground, @ice, @level), inlet)
   @run_off(ground)
+  risen = next_level(start, surplus + @inflow)
+  if risen > @level {
+    @level = risen
+    @ocean = Flood(low_cells(ground, @ice, @level), inlet)
+  }
+
   @fill_sea(ground)
+}
+
+// The map's own cells take their share of any rise. Counting them all as sea keeps the level from
+// overshooting, and it closes most of the gap each time.
+fn next_level(level: Level, surplus: Int) -> Level {
+  excess = surplus - level * offshore_area
+  (level + excess / (offshore_area + cell_count)).clamp(-sea_range, sea_range)
 }
 
 // Lets the water on the land run downhill, and gives the ocean what reaches it. On a map with no
@@ -349,12 +363,15 @@ fn Water.run_off(edit self, ground: Heights) {
   before: Amounts =
     List.filled_by(cell_count, cell => if @ocean.reaches(cell) { 0 } else { Int(@depth[cell]) })
   after = lakes.level(land, before)
+  @inflow = 0
   for cell in 0..cell_count {
     kept = if land.holds[cell] { after[cell] } else { 0 }
     proof runs_off_over_all(ground, @ice, cell)
     if not @ocean.reaches(cell) { @depth[cell] = i32(kept) }
-    @offshore += after[cell] - kept
+    @inflow += after[cell] - kept
   }
+
+  @offshore += @inflow
 }
 
 // Brings every cell of the sea to its level.

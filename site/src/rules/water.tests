@@ -263,6 +263,21 @@ test "water that ice lifts above the brim stays in a basin that has room for it"
   expect valley_holds(water, [0, 30, 30, 0]) and in_ocean(water) == ocean_before
 }
 
+test "the sea rises at once by what runs into it, and comes over a low shore" {
+  ground = valley([100, -20, 1])
+  var water = Water(ground)
+
+  // The ocean is set to be at rest once it has lent this water.
+  for x in 99..103 {
+    for y in [49, 51] { pour(edit water, cell_at(x, y), 10_000 * meter) }
+  }
+
+  water.offshore_at_rest = water.offshore
+  water.settle(ground)
+  expect water.inflow == 80_000 * meter and water.level == 80_000 * meter / (2 * cell_count)
+  expect water.ocean.reaches(valley_cell(1))
+}
+
 test "not even a millimeter stays on level ground that has a way down" {
   ground = valley([40, 40, 40, 10, 30, 30])
   var water = Water(ground)
