@@ -86,6 +86,7 @@ test "the brush piles ice where it's held, out of the sea, and melts it again" {
   hold_at(tab, 186.0, 40.0, 2s)
   look(tab)
   expect seen_at(tab, 184.0, 50.0) == :ice and seen_at(tab, 180.0, 62.0) == :plants
+  expect seen_at(tab, 185.0, 53.0) == :ice
   expect number_in(tab, "#sea-level") < level - 15 and number_in(tab, "#ice") > ice + 150_000
   expect tab.attribute("Still", "aria-pressed") == "true"
 
@@ -97,7 +98,7 @@ test "the brush piles ice where it's held, out of the sea, and melts it again" {
   tab.click("Melt")
   hold_at(tab, 186.0, 40.0, 2s)
   look(tab)
-  expect seen_at(tab, 184.0, 50.0) == :plants
+  expect seen_at(tab, 185.0, 53.0) == :plants and is_lake_green(map_color(tab, 179.5, 51.5))
   expect (number_in(tab, "#sea-level") - level).abs() <= 1
 }
 
@@ -164,7 +165,9 @@ test "the gulf stays a lake of one depth as the sea falls, and is sea again when
   tab.click("Melt")
   hold_at(tab, 60.5, 40.5, 4s)
   expect number_in(tab, "#sea-level").abs() <= 2
-  expect words_at(tab, 94.5, 76.5) == "Sea, 148 m deep."
+
+  // The lakes that the meltwater has filled keep the sea a little lower than it was.
+  expect words_at(tab, 94.5, 76.5) == "Sea, 147 m deep."
 }
 
 test "time passes at the chosen pace, and a warm climate leaves a hollow but no ice" {

@@ -1,13 +1,14 @@
 // The rock and the water together. The weight of the water moves the rock, the rock moves the
 // ground, and the ground decides where the sea goes.
+import ./basins { Amounts }
 import ./climate { Climate }
-import ./glaciers { can_snow_freely, weathered }
+import ./glaciers { can_snow_freely, melted_by_weather, weathered }
 import ./grid { Cell, cell_count, meter }
 import ./mantle { Load, Mantle }
 import ./paths { are_joined }
 import ./water {
   Gains, Heights, Water, dried_by, follows_ocean, inlet, is_settled, lakes_are_level, low_cells,
-  most_ice, runs_downhill,
+  most_ice, runs_downhill, thawed,
 }
 
 pub const years_per_step = 20
@@ -43,10 +44,6 @@ pub type Earth {
     @bedrock == old @bedrock and @resting_weight == old @resting_weight
   }
   claim every method { @water.offshore_at_rest == old @water.offshore_at_rest }
-  // Water never runs uphill, and a basin that isn't full loses it only by drying.
-  claim every method {
-    runs_downhill(dried_by(old @water, drying_in(@year - old @year)), @water, @ground)
-  }
   // No cell is covered without being counted, however briefly.
   claim every method { counts_dry_steps(old self, self) }
 
@@ -99,16 +96,26 @@ pub spec fn counts_dry_steps(before: Earth, after: Earth) -> Bool {
 
 // The water that's offshore once the ice has grown or shrunk and the rivers have run, and before
 // the sea has moved.
-pub spec fn left_offshore(before: Earth, after: Earth) -> Int {
-  before.water.offshore + before.water.ice.sum() - after.water.ice.sum() + after.water.inflow
+pub spec fn left_offshore(before: Earth, after: Earth, melted: Amounts) -> Int {
+  frozen = after.water.ice.sum() - before.water.ice.sum()
+  before.water.offshore - frozen - melted.sum() + after.water.inflow
 }
 
 pub fn Earth.step(edit self, climate: Climate) {
   spec drying = drying_in(years_per_step)
+  spec melted = melted_by_weather(old @water, old @ground, climate)
   claim @year == old @year + years_per_step
 
+  // Water never runs uphill, and a basin that isn't full loses it only by drying.
+  claim runs_downhill(dried_by(old @water, drying), melted, @water, @ground)
+
   // The ocean also gets what the lakes have lost by drying.
-  claim follows_ocean(old @water, @water, left_offshore(old self, self), drying * cell_count)
+  claim follows_ocean(
+    old @water,
+    @water,
+    left_offshore(old self, self, melted),
+    drying * cell_count,
+  )
 
   // The ice grows or shrinks by just what the weather brings, wherever it then flows.
   claim if can_snow_freely(old @water) {
@@ -183,14 +190,24 @@ pub spec fn is_painted(before: Earth, after: Earth, dab: Dab) -> Bool {
     and after.year == before.year
 }
 
+// The ice that a dab has melted anywhere but at sea.
+pub spec fn melted_by_dab(before: Earth, after: Earth) -> Amounts {
+  thawed(before.water, cell => after.water.ice[cell])
+}
+
+// How much water a dab has taken from the ocean, less what has gone back to it.
+pub spec fn taken_by_dab(before: Earth, after: Earth) -> Int {
+  before.water.offshore - left_offshore(before, after, melted_by_dab(before, after))
+}
+
 // Returns how much water it took from the ocean, which is negative if it gave some back.
 pub fn Earth.paint(edit self, dab: Dab) -> ignorable Int {
-  claim follows_ocean(old @water, @water, left_offshore(old self, self), 0)
-  claim is_painted(old self, self, dab)
-  claim result == @water.ice.sum() - old @water.ice.sum()
+  claim is_painted(old self, self, dab) and result == taken_by_dab(old self, self)
+  claim runs_downhill(old @water.depth, melted_by_dab(old self, self), @water, @ground)
+  claim follows_ocean(old @water, @water, old @water.offshore - result, 0)
 
   // It never takes more than the ocean can give, or touches ice outside the brush's ring.
-  claim result <= max(old @water.spare(), 0)
+  claim @water.ice.sum() - old @water.ice.sum() <= max(old @water.spare(), 0)
   claim every cell: Cell {
     if grid.distance_squared(cell, dab.middle) >= dab.radius * dab.radius {
       @water.ice[cell] == (old @water.ice)[cell]
@@ -216,5 +233,5 @@ pub fn Earth.paint(edit self, dab: Dab) -> ignorable Int {
   taken = offshore_before - @water.offshore
   @water.settle(@ground)
   age_dry_land(edit @dry_steps, @water, 0)
-  taken
+  taken - @water.inflow
 }

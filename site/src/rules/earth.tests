@@ -58,6 +58,23 @@ test "melting floods the hollow before it can recover, and then the land rises o
   expect not earth.is_sea(hollow) and earth.water.depth[hollow] == 0
 }
 
+test "a lake weighs on the rock, and a dab gives the ocean only what runs to it" {
+  // A wide basin in a plateau, with a coast in the west.
+  var earth = Earth(List.filled_by(cell_count, cell => {
+    is_basin = grid.distance_squared(cell, hollow) < 400
+    i32(meter * if grid.column(cell) < 10 { -900 } else if is_basin { 100 } else { 600 })
+  }))
+
+  taken = earth.paint(Dab { middle: hollow, radius: 15, depth: 600 * meter })
+  expect taken > 0 and earth.paint(Dab { middle: hollow, radius: 30, depth: -9000 * meter }) == 0
+  run(edit earth, 2000)
+  expect earth.mantle.lift_at(hollow) < -5 * meter and earth.water.level < -4 * meter
+
+  coast = cell_at(10, 50)
+  expect earth.paint(Dab { middle: coast, radius: 1, depth: meter }) == meter
+  expect earth.paint(Dab { middle: coast, radius: 1, depth: -meter }) == -meter
+}
+
 test "the hollow is centered under the ice" {
   var earth = Earth(List.filled(cell_count, 100 * meter))
 
@@ -107,11 +124,12 @@ test "left alone, the first ice age strands the gulf as a lake that stands well 
   while earth.year < 10_500 {
     weather.pass(years_per_step)
     earth.step(weather)
-    if earth.year <= 5000 { expect earth.is_sea(gulf) }
-    if earth.year >= 5500 { expect not earth.is_sea(gulf) }
+    if earth.year <= 5500 { expect earth.is_sea(gulf) }
+    if earth.year >= 6000 { expect not earth.is_sea(gulf) }
   }
 
-  expect 34 * meter <= earth.water.depth[gulf] <= 40 * meter
+  // Meltwater keeps it full.
+  expect 82 * meter <= earth.water.depth[gulf] <= 88 * meter
   expect earth.ground[gulf] + earth.water.depth[gulf] > earth.water.level + 30 * meter
 }
 
@@ -130,11 +148,11 @@ test "a click of ice in the gulf's lake, melted again, leaves no pit" {
   set_time_limit(120s)
   var earth = Earth(geography.bedrock()), weather = Climate()
   cycle_until(edit earth, edit weather, 11_000)
-  expect 28 * meter <= earth.water.depth[gulf] <= 36 * meter
+  expect 80 * meter <= earth.water.depth[gulf] <= 88 * meter
 
   earth.paint(Dab { middle: gulf, radius: 4, depth: 104 * meter })
   earth.paint(Dab { middle: gulf, radius: 4, depth: -208 * meter })
-  expect earth.water.depth[gulf] > 15 * meter and not earth.is_sea(gulf)
+  expect earth.water.depth[gulf] > 80 * meter and not earth.is_sea(gulf)
   expect (surface_of(earth, gulf) - surface_of(earth, cell_at(90, 76))).abs() <= meter / 10
 }
 
@@ -160,12 +178,12 @@ fn count_level_lakes(earth: Earth) -> Int {
   count
 }
 
-test "left alone, the Salt Pan stays dry in the first ice age, and lakes rest in all four" {
+test "left alone, the first ice age keeps the sea from the Salt Pan, and lakes rest in all four" {
   set_time_limit(600s)
   var earth = Earth(geography.bedrock()), weather = Climate()
   while earth.year < 17_000 {
     cycle_until(edit earth, edit weather, earth.year + years_per_step)
-    expect earth.water.depth[basin] == 0
+    expect not earth.is_sea(basin)
     if earth.year == 16_000 { expect count_level_lakes(earth) > 0 }
   }
 

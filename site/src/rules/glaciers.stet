@@ -1,15 +1,20 @@
 // What happens to ice once it's there. All of it goes through Water, so nothing here can make or
 // lose any.
 import shading { smoothstep, vec2 }
+import ./basins { Amounts }
 import ./climate { Climate, heaviest_snow }
 import ./grid { Cell, cell_count, meter, neighbor }
-import ./water { Gains, Heights, Water, most_ice, ration, thickest_ice }
+import ./water { Gains, Heights, Water, most_ice, ration, thawed, thickest_ice }
 
 // The ice that a step's weather leaves on a cell, if the ocean has the water to give.
 pub spec fn weathered(water: Water, ground: Heights, climate: Climate, cell: Cell) -> Int {
   (ice, depth) = (water.ice[cell], water.depth[cell])
   if depth > 0 { return max(ice - 4 * meter - depth / 12, 0) }
   min(max(ice + climate.snowfall(cell, ground[cell] + ice), 0), most_ice(cell))
+}
+
+pub spec fn melted_by_weather(water: Water, ground: Heights, climate: Climate) -> Amounts {
+  thawed(water, cell => weathered(water, ground, climate, cell))
 }
 
 spec fn snow_due(water: Water, ground: Heights, climate: Climate, cell: Cell) -> Int {
@@ -37,6 +42,11 @@ pub fn weather(edit water: Water, ground: Heights, climate: Climate) {
     water.ice[cell] == unmelted + snow
   }
 
+  claim every cell: Cell {
+    melted = melted_by_weather(old water, ground, climate)
+    water.meltwater[cell] == (old water.meltwater)[cell] + melted[cell]
+  }
+
   gains: Gains = List.filled_by(cell_count, cell => if water.depth[cell] > 0 {
     -4 * meter - water.depth[cell] / 12
   } else {
@@ -49,6 +59,7 @@ pub fn weather(edit water: Water, ground: Heights, climate: Climate) {
 // Ice spreads downhill under its own weight, which shapes a heap into a dome.
 pub fn flow(edit water: Water, ground: Heights) {
   claim water.depth == old water.depth and water.offshore == old water.offshore
+  claim water.meltwater == old water.meltwater
 
   surface = List.filled_by(cell_count, cell => F32(Int(ground[cell]) + water.ice[cell]))
   softness = List.filled_by(cell_count, cell => softness_at(cell, water.ice[cell], surface))

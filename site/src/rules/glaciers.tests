@@ -28,7 +28,7 @@ test "warmth melts ice, and a still climate leaves it" {
   expect water.ice[north] == 500 * meter
 
   weather(edit water, plain(), settled_climate(:warm))
-  expect water.ice[north] == 470 * meter
+  expect water.ice[north] == 470 * meter and water.meltwater[north] == 30 * meter
 }
 
 test "floating ice breaks away even when the climate is still" {
@@ -61,6 +61,9 @@ test "ice breaks up in a lake as it does at sea, and no snow settles on either" 
   water.freeze(north, 20 * meter)
   weather(edit water, ground, chosen)
   expect water.ice[north] == 6 * meter and water.depth[north] == 120 * meter
+
+  // In a lake, that water stays on its cell until it can run off.
+  expect water.meltwater[north] == if water.ocean.reaches(north) { 0 } else { 14 * meter }
 }
 
 test "a tower of ice slumps into a round dome, and a thin sheet stays put" {

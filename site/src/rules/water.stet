@@ -1,4 +1,4 @@
-// All the water in the world, as ice, as seawater on the map, or in the open ocean beyond its edge.
+// All the water in the world, as ice, as water on the map, or in the open ocean beyond its edge.
 // Ice is measured by the water that it holds.
 import ./basins { Amounts, Land, Levels, total_in }
 import ./grid { Cell, Side, cell_count, meter, neighbor }
@@ -36,20 +36,21 @@ pub type Heights = List<Height> where it.size == cell_count
 pub type Depth = i32 where 0 <= it <= deepest_water
 pub type Depths = List<Depth> where it.size == cell_count
 
-// `depth` is the seawater on each cell. `offshore` is the rest, and the sea's level is 0 when that
-// is `offshore_at_rest`. `ocean` is where the sea reached when it last settled, and `inflow` is
-// the water that then ran into it.
+// `depth` is the sea or the lake on each cell, and `meltwater` has yet to run off it. `offshore` is
+// the rest, and the sea's level is 0 when that is `offshore_at_rest`. `ocean` is where the sea
+// reached when it last settled, and `inflow` is the water that then ran into it.
 pub type Water {
   pub readonly ice: Depths,
   pub readonly depth: Depths,
+  pub readonly meltwater: Amounts,
   pub readonly offshore: Size,
   pub readonly level: Level,
   pub readonly ocean: Flood,
   pub readonly offshore_at_rest: Size,
   pub readonly inflow: Size = 0,
 }
-  // Ice plus seawater is constant.
-  claim @ice.sum() + @depth.sum() + @offshore == water_supply
+  // Ice plus all other water is constant.
+  claim @ice.sum() + @depth.sum() + @meltwater.sum() + @offshore == water_supply
   claim every cell: Cell { @ice[cell] <= most_ice(cell) }
   claim every method { @offshore_at_rest == old @offshore_at_rest }
 
@@ -82,9 +83,10 @@ pub spec fn surface(water: Water, ground: Heights, cell: Cell) -> Int {
 }
 
 // The sea is every low cell that other low cells join to the ocean, and it's level there. No other
-// water stands above its brim.
+// water stands above its brim, or has yet to run off.
 pub spec fn is_settled(water: Water, ground: Heights) -> Bool {
   water.ocean.source == inlet
+    and (every cell: Cell { water.meltwater[cell] == 0 })
     and (every cell: Cell {
       water.ocean.open[cell] == (ground[cell] + water.ice[cell] < water.level)
     })
@@ -157,12 +159,13 @@ spec fn has_room(water: Water, ground: Heights, region: Mask) -> Bool {
   }
 }
 
-// Take any part of the land, and the water that it had. It has gained none unless some could run
-// down into it. It has lost none if it's a basin that isn't full, or is behind a ridge.
-pub spec fn runs_downhill(had: Depths, water: Water, ground: Heights) -> Bool {
+// Take any part of the land, and the water that it had or that melted on it. It has gained none
+// unless some could run down into it. It has lost none if it's a basin that isn't full, or is
+// behind a ridge.
+pub spec fn runs_downhill(had: Depths, melted: Amounts, water: Water, ground: Heights) -> Bool {
   every region: Mask {
     if not region[inlet] and every cell: Cell { not (region[cell] and water.ocean.reaches(cell)) } {
-      given = total_in(region, cell => had[cell])
+      given = total_in(region, cell => had[cell] + melted[cell])
       held = total_in(region, cell => water.depth[cell])
       (if is_out_of_reach(water, ground, region) { held <= given })
         and (if has_room(water, ground, region) { held >= given })
@@ -202,6 +205,7 @@ pub fn Water.new(ground: Heights) -> Water {
   var water = Water {
     ice: nothing,
     depth: nothing,
+    meltwater: List.filled(cell_count, 0),
     offshore: water_supply,
     level: 0,
     ocean: Flood(low_cells(ground, nothing, 0), inlet),
@@ -228,6 +232,16 @@ pub spec fn ration(water: Water, due: Int, total: Int) -> Int {
   if total <= spare { due } else { due * spare / total }
 }
 
+// The water that each cell gets, if melting leaves it with this much ice. At sea it gets none,
+// since that water joins the ocean.
+pub spec fn thawed(water: Water, ice_left: fn(Cell) -> Int) -> Amounts {
+  List.filled_by(cell_count, cell => if water.ocean.reaches(cell) {
+    0
+  } else {
+    (water.ice[cell] - ice_left(cell)).clamp(0, water.ice[cell])
+  })
+}
+
 // How much ice each cell is to gain. It's negative for a loss.
 pub type Gain = Int where -10_000 * meter <= it <= 10_000 * meter
 pub type Gains = List<Gain> where it.size == cell_count
@@ -247,6 +261,10 @@ pub fn Water.change_ice(edit self, gains: Gains) {
   claim every cell: Cell {
     snow = ration(before, before.room_for(cell, gains[cell]), all_due)
     @ice[cell] == max(before.ice[cell] + min(gains[cell], 0), 0) + snow
+  }
+
+  claim every cell: Cell {
+    @meltwater[cell] == before.meltwater[cell] + thawed(before, other => @ice[other])[cell]
   }
 
   var total = 0
@@ -298,13 +316,13 @@ pub fn Water.spare(self) -> Int {
   @offshore - @offshore_at_rest - lowest_level * offshore_area
 }
 
-// Returns up to this much of a cell's ice to the ocean.
+// Turns up to this much of a cell's ice into water, which at sea joins the ocean.
 pub fn Water.melt(edit self, cell: Cell, amount: Size) {
   claim @depth == old @depth
 
   melted = min(amount, Int(@ice[cell]))
   @ice[cell] -= i32(melted)
-  @offshore += melted
+  if @ocean.reaches(cell) { @offshore += melted } else { @meltwater[cell] += melted }
 }
 
 // Moves up to this much ice from one cell to another.
@@ -322,7 +340,7 @@ pub fn Water.slide(edit self, from: Cell, to: Cell, amount: Size) {
 // moves toward that ocean's, and the sea comes into every low cell that it can reach.
 pub fn Water.settle(edit self, ground: Heights) {
   claim is_settled(self, ground) and lakes_are_level(self, ground) and @ice == old @ice
-  claim runs_downhill(old @depth, self, ground)
+  claim runs_downhill(old @depth, old @meltwater, self, ground)
   claim follows_ocean(old self, self, old @offshore + @inflow, 0)
 
   // The sea never moves away from the open ocean's level, or past it, so it can't swing or run off.
@@ -360,8 +378,10 @@ fn Water.run_off(edit self, ground: Heights) {
     List.filled_by(cell_count, cell => cell != inlet and not @ocean.reaches(cell)),
   )
 
-  before: Amounts =
-    List.filled_by(cell_count, cell => if @ocean.reaches(cell) { 0 } else { Int(@depth[cell]) })
+  before: Amounts = List.filled_by(
+    cell_count,
+    cell => @meltwater[cell] + if @ocean.reaches(cell) { 0 } else { Int(@depth[cell]) },
+  )
   after = lakes.level(land, before)
   @inflow = 0
   for cell in 0..cell_count {
@@ -371,6 +391,7 @@ fn Water.run_off(edit self, ground: Heights) {
     @inflow += after[cell] - kept
   }
 
+  @meltwater.fill(0)
   @offshore += @inflow
 }
 
@@ -388,7 +409,7 @@ fn Water.fill_sea(edit self, ground: Heights) {
 
 // Lakes dry up, and their water comes back to the ocean as rain.
 pub fn Water.evaporate(edit self) {
-  claim @ice == old @ice and @level == old @level
+  claim @ice == old @ice and @level == old @level and @meltwater == old @meltwater
   claim 0 <= @offshore - old @offshore <= evaporation * cell_count
   claim @depth == dried_by(old self, evaporation)
 

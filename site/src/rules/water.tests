@@ -53,7 +53,10 @@ test "ice lowers the sea by its volume over the ocean's area, and melting brings
 
   for cell in 0..cell_count { water.melt(cell, thickest_ice) }
   settle_fully(edit water, coast(5))
-  expect water.level.abs() <= 2 and water.ice.all(ice => ice == 0)
+
+  // The basin has filled on the way, and keeps 65 m on each of its 13 by 112 cells from the sea.
+  expect water.depth[basin] == 65 * meter and water.ice.all(ice => ice == 0)
+  expect (water.level + 65 * meter * 13 / (100 + 224)).abs() <= 2
 }
 
 test "a falling sea strands a lake, which dries up" {
@@ -181,7 +184,7 @@ test "water that ice lifts out of a lake fills the basin behind it, and spreads 
   }
 
   water.settle(ground)
-  expect depths_on_strips(water, 5) == [0.0, 42.5, 42.5, 42.5, 42.5]
+  expect depths_on_strips(water, 5) == [0.0, 50.0, 50.0, 50.0, 50.0]
 }
 
 test "a tilted lake lies level, and spills only what its basin has no room for" {
@@ -219,7 +222,7 @@ test "a ridge parts two lakes in one basin, and only what overtops it crosses" {
 
   water.melt(row[0], 30 * meter)
   water.settle(ground)
-  expect hold(water, row, [15, 15, 0, 5, 5])
+  expect hold(water, row, [30, 30, 0, 5, 5])
 }
 
 // ## Running water
@@ -250,6 +253,49 @@ fn in_ocean(water: Water) -> Int {
   })
 
   water.offshore + sea.sum(depth => Int(depth))
+}
+
+// Melts this much of a cell's ice, and says how many meters the ocean has gained.
+fn thaw(edit water: Water, ground: Heights, k: Int, meters: Size) -> F64 {
+  ocean_before = in_ocean(water)
+  water.melt(valley_cell(k), meters * meter)
+  water.settle(ground)
+  F64(in_ocean(water) - ocean_before) / F64(meter)
+}
+
+// The valley's cells have this much ice on them.
+fn iced(ground: Heights, meters: [Size]) -> Water {
+  var water = Water(ground)
+  for k, thickness in meters { water.freeze(valley_cell(k), thickness * meter) }
+  water.settle(ground)
+  water
+}
+
+test "meltwater fills each basin to its brim before any goes on to the sea" {
+  ground = valley([100, 20, 50, 10, 30])
+  var water = iced(ground, [60])
+  expect thaw(edit water, ground, 0, 20) == 0.0 and valley_holds(water, [0, 20, 0, 0, 0])
+  expect thaw(edit water, ground, 0, 20) == 0.0 and valley_holds(water, [0, 30, 0, 10, 0])
+  expect thaw(edit water, ground, 0, 20) == 10.0 and valley_holds(water, [0, 30, 0, 20, 0])
+}
+
+test "meltwater takes the steepest way down, and not the way to the lowest place" {
+  ground = valley([10, 80, 60, 20, 70])
+  var water = iced(ground, [0, 0, 30])
+  expect thaw(edit water, ground, 2, 30) == 0.0 and valley_holds(water, [0, 0, 0, 30, 0])
+}
+
+test "a dam of ice holds meltwater back, and lets it go when it melts" {
+  ground = valley([100, 20, 20, 30, 10])
+  var water = iced(ground, [50, 0, 0, 60])
+  expect thaw(edit water, ground, 0, 50) == 0.0 and valley_holds(water, [0, 25, 25, 0, 0])
+  expect thaw(edit water, ground, 3, 60) == 90.0 and valley_holds(water, [0, 10, 10, 0, 0])
+}
+
+test "ice that melts at sea joins the ocean" {
+  ground = valley([100, -50])
+  var water = iced(ground, [0, 30])
+  expect thaw(edit water, ground, 1, 30) == 30.0 and water.inflow == 0
 }
 
 test "water that ice lifts above the brim stays in a basin that has room for it" {
@@ -363,6 +409,16 @@ fn expect_rest(tops: [Int], drains: [Bool], had: [Int], depths: [Int]) {
   }
 }
 
+// Puts some of the plain's ice straight back in the ocean, so that none runs through the plot.
+fn uncover_plain(edit water: Water, meters: Size) {
+  for cell in 0..cell_count {
+    if grid.column(cell) < 120 { continue }
+    amount = min(Int(water.ice[cell]), meters * meter)
+    water.ice[cell] -= i32(amount)
+    water.offshore += amount
+  }
+}
+
 test "lakes agree with a slow model" (plot: [Tens; 25], events: [Event; 12]) {
   set_time_limit(240s)
   var ground = strips([])
@@ -373,12 +429,13 @@ test "lakes agree with a slow model" (plot: [Tens; 25], events: [Event; 12]) {
   for event in events {
     match event {
       :freeze(square, tens) => water.freeze(cell_of(square), tens * 10 * meter)
-      :melt(square) => water.melt(cell_of(square), thickest_ice)
+      :melt(square) => {
+        if not is_sea[square] { depths[square] += water.ice[cell_of(square)] }
+        water.melt(cell_of(square), thickest_ice)
+      }
       :move(square, tens) => ground[cell_of(square)] = height_of(tens)
       :ebb(tens) => cover_plain(edit water, tens * 30)
-      :rise => for cell in 0..cell_count {
-        if grid.column(cell) >= 120 { water.melt(cell, 150 * meter) }
-      }
+      :rise => uncover_plain(edit water, 150)
       :dry => water.evaporate()
     }
 

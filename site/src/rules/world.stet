@@ -89,7 +89,7 @@ pub fn World.choose(edit self, mode: Mode) {
 // Returns how much water it took from the ocean, which is negative if it gave some back.
 pub fn World.paint(edit self, dab: Dab) -> Int {
   claim earth.is_painted(old @earth, @earth, dab) and identical(@history, old @history)
-  claim result == @earth.water.ice.sum() - old @earth.water.ice.sum()
+  claim result == earth.taken_by_dab(old @earth, @earth)
 
   taken = @earth.paint(dab)
   @now = Survey.of(@earth, @climate.chill)

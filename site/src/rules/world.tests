@@ -19,7 +19,7 @@ test "the world follows the climate that's chosen, and the past stays as it was"
 }
 
 test "a bridge on the timeline is broken where ice blocked it between two surveys" {
-  (from, to) = (cell_at(116, 54), cell_at(100, 58))
+  (from, to) = (cell_at(116, 54), cell_at(104, 61))
   var world = World(from, to)
   _ = world.paint(Dab { middle: to, radius: 4, depth: 100 * meter })
   world.advance(5)
@@ -36,4 +36,32 @@ test "left alone, the first bridge from A to B lasts from 6,600 to 15,300" {
   world.advance(800)
   [bridge] = world.history.bridges() else panic("there isn't just one bridge")
   expect (bridge.first - 6600).abs() <= 300 and (bridge.last - 15_300).abs() <= 300
+
+  // The thaw has let the sea into The Hollow, and has filled the Salt Pan.
+  expect world.now.year == 17_000 and world.now.cover(hollow) == :sea
+  expect is_lake(world.now, cell_at(50, 80), 100, 200)
+}
+
+fn is_lake(survey: Survey, cell: Cell, least_meters: Int, most_meters: Int) -> Bool {
+  depth = Int(survey.depth[cell]) * 250
+  survey.cover(cell) == :lake and least_meters * meter < depth < most_meters * meter
+}
+
+fn advance_to(edit world: World, year: Int) {
+  world.advance((year - world.now.year) / years_per_step)
+}
+
+test "ice that melts on Westmark floods its own hollow" {
+  set_time_limit(120s)
+  var world = World(cell_at(116, 54), cell_at(170, 64))
+  world.choose(:still)
+  for _ in 0..50 {
+    _ = world.paint(Dab { middle: cell_at(72, 66), radius: 16, depth: 52 * meter })
+    world.advance(1)
+  }
+
+  advance_to(edit world, 8000)
+  world.choose(:warm)
+  advance_to(edit world, 9600)
+  expect is_lake(world.now, cell_at(70, 54), 90, 150)
 }
