@@ -8,7 +8,7 @@ import ./mantle { Load, Mantle }
 import ./paths { are_joined }
 import ./water {
   Gains, Heights, Water, dried_by, follows_ocean, inlet, is_settled, lakes_are_level, low_cells,
-  most_ice, runs_downhill, thawed,
+  most_ice, rivers_run_down, runs_downhill, thawed,
 }
 
 pub const years_per_step = 20
@@ -38,6 +38,7 @@ pub type Earth {
   claim is_settled(@water, @ground)
   // Nor is a lake, which never tilts, or stands over a lower cell beside it.
   claim lakes_are_level(@water, @ground)
+  claim rivers_run_down(@water, @ground)
   // The ground moves just as far as the rock under it does.
   claim every cell: Cell { @ground[cell] == @bedrock[cell] + @mantle.lift_at(cell) }
   claim every method {

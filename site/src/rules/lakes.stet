@@ -3,8 +3,9 @@ import ./basins {
   Amounts, Land, Levels, cells_below, has_run_down, has_way_out, is_walled, loses_none, runs_on,
   volume,
 }
-import ./grid { Cell, Side, are_neighbors, cell_count, neighbor }
+import ./grid { Cell, Side, are_neighbors, cell_count, meter, neighbor }
 import ./paths { Mask, Walk, are_joined, is_path }
+import ./rivers { Reach, Tracks, lead_down }
 import ./water { highest_brim, inlet, water_supply }
 
 // What has reached the ocean stands on no cell.
@@ -42,11 +43,13 @@ pub spec fn is_at_rest(land: Land, depths: Amounts) -> Bool {
   }
 }
 
-// Where the water comes to rest. What reaches the ocean is left on the cell where it got there.
-pub fn level(land: Land, take depths: Amounts) -> Amounts {
+// Where the water comes to rest, and the ways that it took. What reaches the ocean is left on the
+// cell where it got there.
+pub fn level(land: Land, take depths: Amounts) -> (Amounts, Tracks) {
   proved require depths.sum() <= water_supply
-  claim is_at_rest(land, result) and is_within_brims(land, result)
-  claim has_run_down(land, surfaces(land, result), old depths, result)
+  claim is_at_rest(land, result.0) and is_within_brims(land, result.0)
+  claim has_run_down(land, surfaces(land, result.0), old depths, result.0)
+  claim lead_down(result.1, land)
 
   spec start = depths
   var runoff = Runoff(land, depths), due = Set<Cell>()
@@ -77,13 +80,13 @@ pub fn level(land: Land, take depths: Amounts) -> Amounts {
   }
 
   proof ends_at_rest(runoff, start)
-  runoff.depths
+  (runoff.depths, runoff.tracks)
 }
 
 // Water is at rest up to `levels`, and whatever stands above them is loose. A cell `has_room` if
 // its pool ran out of water before it found an outlet.
-type Runoff { land: read Land, depths: Amounts, levels: Levels, has_room: Mask }
-  claim @depths.sum() <= water_supply
+type Runoff { land: read Land, depths: Amounts, levels: Levels, has_room: Mask, tracks: Tracks }
+  claim @depths.sum() <= water_supply and lead_down(@tracks, @land)
   claim every cell: Cell {
     @land.floors[cell] <= @levels[cell] <= @land.floors[cell] + @depths[cell]
       and (@land.holds[cell] or @levels[cell] == @land.floors[cell])
@@ -105,6 +108,7 @@ fn Runoff.new(land: Land, take depths: Amounts) -> Runoff {
   claim identical(result.land, land)
   claim has_run_down(land, result.levels, old depths, result.depths)
 
+  var tracks = Tracks()
   for cell in 0..cell_count {
     invariant every done in 0..cell {
       if land.holds[done] and depths[done] > 0 { is_bottom(land.floors, done) }
@@ -113,7 +117,7 @@ fn Runoff.new(land: Land, take depths: Amounts) -> Runoff {
     if land.holds[cell] and depths[cell] > 0 {
       spec before = depths
       amount = replace(edit depths[cell], 0)
-      depths[bottom_from(land, land.floors, cell)] += amount
+      depths[run_down(land, land.floors, edit tracks, cell, amount)] += amount
       prove every region: Mask {
         if is_walled(land, land.floors, region) { volume(region, depths) >= volume(region, before) }
       } by {
@@ -122,7 +126,7 @@ fn Runoff.new(land: Land, take depths: Amounts) -> Runoff {
     }
   }
 
-  Runoff { land, depths, levels: land.floors, has_room: List.filled(cell_count, false) }
+  Runoff { land, depths, levels: land.floors, has_room: List.filled(cell_count, false), tracks }
 }
 
 // Water seldom shares out evenly, so a cell that has room may keep one loose millimeter.
@@ -156,9 +160,15 @@ fn way_down(land: Land, levels: Levels, here: Cell) -> Cell {
   steepest
 }
 
-// Where the steepest way down from a cell ends.
-fn bottom_from(land: Land, levels: Levels, start: Cell) -> Cell {
-  proved require every cell: Cell { land.floors[cell] <= levels[cell] }
+// Follows this much water down the steepest way from a cell, and says where that ends.
+fn run_down(land: Land, levels: Levels, edit tracks: Tracks, start: Cell, amount: Size) -> Cell {
+  proved require every cell: Cell {
+    levels[cell] == land.floors[cell]
+      or (levels[cell] > land.floors[cell] and is_bottom(levels, cell))
+  }
+
+  proved require lead_down(tracks, land)
+  claim lead_down(tracks, land)
   claim not land.holds[result] or is_bottom(levels, result)
   claim every region: Mask {
     if is_walled(land, levels, region) and region[start] { region[result] }
@@ -168,6 +178,10 @@ fn bottom_from(land: Land, levels: Levels, start: Cell) -> Cell {
   while land.holds[here] {
     there = way_down(land, levels, here)
     if there == here { break }
+    if amount > 0 {
+      tracks.note(Reach { from: here, to: there, meters: F32(amount) / meter })
+    }
+
     here = there
   }
 
@@ -292,6 +306,16 @@ fn Runoff.fill(edit self, pool: Pool) -> Cell? {
     if @is_heaped(cell) and result != cell { before.is_heaped(cell) and not pool.cells.has(cell) }
   }
 
+  if pool.outlet is some(outlet)
+      and pool.cells.any(cell => cell != outlet and @land.floors[cell] == pool.level) {
+    @tracks.note_pool(
+      @land,
+      pool.cells,
+      outlet,
+      cell => @land.floors[cell] + @depths[cell] - pool.level,
+    )
+  }
+
   odd = if pool.outlet is none { pool.spare } else { 0 }
   for k, cell in pool.cells {
     invariant @depths.sum()
@@ -311,7 +335,7 @@ fn Runoff.fill(edit self, pool: Pool) -> Cell? {
     @depths[cell] = pool.level - @land.floors[cell] + if k < odd { 1 } else { 0 }
   }
 
-  bottom = pool.outlet.map(outlet => bottom_from(@land, @levels, outlet))
+  bottom = pool.outlet.map(outlet => run_down(@land, @levels, edit @tracks, outlet, pool.spare))
   if bottom is some(cell) { @depths[cell] += pool.spare }
   prove every region: Mask {
     if is_walled(@land, @levels, region) {

@@ -12,7 +12,8 @@ test "a basin as large as the map comes to rest, though it has thousands of pits
 
   floors[inlet] = 2_000_000
   basin = Land(floors, List.filled_by(cell_count, cell => cell != inlet))
-  depths = level(basin, List.filled_by(cell_count, cell => if cell == inlet { 0 } else { 40_000 }))
+  (depths, _) =
+    level(basin, List.filled_by(cell_count, cell => if cell == inlet { 0 } else { 40_000 }))
   expect depths.sum() == 40_000 * (cell_count - 1)
   expect every cell in 0..cell_count {
     every side in 0..4 {

@@ -4,6 +4,7 @@ import ./earth { DrySteps, Earth, years_per_step }
 import ./grid { Cell, cell_at, cell_count, column, meter, row }
 import ./mantle { Mantle }
 import ./paths { Flood, Mask, Walk, are_joined, is_path }
+import ./rivers { Reach }
 import ./water
 
 // A survey's heights are in quarters of a meter.
@@ -22,6 +23,7 @@ pub type Survey {
   pub readonly ice: QuartersDeep,
   pub readonly depth: QuartersDeep,
   pub readonly is_ocean: Mask,
+  pub readonly rivers: List<Reach>,
   pub readonly greenery: List<u8>,
   pub readonly dry_steps: DrySteps,
   pub readonly mantle: Mantle,
@@ -54,6 +56,7 @@ pub spec fn is_survey_of(survey: Survey, earth: Earth) -> Bool {
   survey.year == earth.year
     and survey.level == earth.water.level
     and identical(survey.mantle, earth.mantle)
+    and identical(survey.rivers, earth.water.rivers)
     and survey.greenery == earth.greenery
     and survey.dry_steps == earth.dry_steps
     and every cell: Cell { shows_cell(survey, earth, cell) }
@@ -70,6 +73,7 @@ pub fn Survey.of(earth: Earth, chill: F32) -> Survey {
     ice: List.filled_by(cell_count, cell => rounded_up(earth.water.ice[cell])),
     depth: List.filled_by(cell_count, cell => rounded_up(earth.water.depth[cell])),
     is_ocean: List.filled_by(cell_count, cell => earth.is_sea(cell)),
+    rivers: earth.water.rivers,
     greenery: earth.greenery,
     dry_steps: earth.dry_steps,
     mantle: earth.mantle,

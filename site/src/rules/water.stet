@@ -1,9 +1,10 @@
 // All the water in the world, as ice, as water on the map, or in the open ocean beyond its edge.
 // Ice is measured by the water that it holds.
 import ./basins { Amounts, Land, Levels, total_in }
-import ./grid { Cell, Side, cell_count, meter, neighbor }
+import ./grid { Cell, Side, are_neighbors, cell_count, meter, neighbor }
 import ./lakes
 import ./paths { Flood, Mask, Walk, are_joined }
+import ./rivers { Reach, Tracks }
 
 // The ocean comes in at this cell, which is far out in deep water.
 pub const inlet: Cell = 0
@@ -38,7 +39,8 @@ pub type Depths = List<Depth> where it.size == cell_count
 
 // `depth` is the sea or the lake on each cell, and `meltwater` has yet to run off it. `offshore` is
 // the rest, and the sea's level is 0 when that is `offshore_at_rest`. `ocean` is where the sea
-// reached when it last settled, and `inflow` is the water that then ran into it.
+// reached when it last settled, `inflow` is the water that then ran into it, and `rivers` are the
+// ways that water then took.
 pub type Water {
   pub readonly ice: Depths,
   pub readonly depth: Depths,
@@ -48,6 +50,7 @@ pub type Water {
   pub readonly ocean: Flood,
   pub readonly offshore_at_rest: Size,
   pub readonly inflow: Size = 0,
+  pub readonly rivers: List<Reach> = [],
 }
   // Ice plus all other water is constant.
   claim @ice.sum() + @depth.sum() + @meltwater.sum() + @offshore == water_supply
@@ -117,6 +120,15 @@ pub spec fn lakes_are_level(water: Water, ground: Heights) -> Bool {
         }
       }
     }
+  }
+}
+
+// A river runs from side to side of cells, never uphill, and leaves no water on them.
+pub spec fn rivers_run_down(water: Water, ground: Heights) -> Bool {
+  every reach in water.rivers {
+    are_neighbors(reach.from, reach.to)
+      and ground[reach.to] + water.ice[reach.to] <= ground[reach.from] + water.ice[reach.from]
+      and water.depth[reach.from] == 0
   }
 }
 
@@ -196,6 +208,7 @@ pub spec fn follows_ocean(before: Water, after: Water, offshore: Int, rain: Int)
 // An ocean at level 0, with no ice and no lakes.
 pub fn Water.new(ground: Heights) -> Water {
   claim is_settled(result, ground) and lakes_are_level(result, ground)
+  claim result.rivers.is_empty()
   claim result.level == 0 and result.offshore == result.offshore_at_rest
   claim every cell: Cell {
     result.ice[cell] == 0 and (result.depth[cell] > 0) == result.ocean.reaches(cell)
@@ -340,7 +353,7 @@ pub fn Water.slide(edit self, from: Cell, to: Cell, amount: Size) {
 // moves toward that ocean's, and the sea comes into every low cell that it can reach.
 pub fn Water.settle(edit self, ground: Heights) {
   claim is_settled(self, ground) and lakes_are_level(self, ground) and @ice == old @ice
-  claim runs_downhill(old @depth, old @meltwater, self, ground)
+  claim runs_downhill(old @depth, old @meltwater, self, ground) and rivers_run_down(self, ground)
   claim follows_ocean(old self, self, old @offshore + @inflow, 0)
 
   // The sea never moves away from the open ocean's level, or past it, so it can't swing or run off.
@@ -353,7 +366,7 @@ pub fn Water.settle(edit self, ground: Heights) {
   (start, surplus) = (@level, @offshore - @offshore_at_rest)
   @level = next_level(start, surplus)
   @ocean = Flood(low_cells(ground, @ice, @level), inlet)
-  @run_off(ground)
+  tracks = @run_off(ground)
   risen = next_level(start, surplus + @inflow)
   if risen > @level {
     @level = risen
@@ -361,6 +374,7 @@ pub fn Water.settle(edit self, ground: Heights) {
   }
 
   @fill_sea(ground)
+  @rivers = tracks.rivers(@depth)
 }
 
 // The map's own cells take their share of any rise. Counting them all as sea keeps the level from
@@ -372,7 +386,7 @@ fn next_level(level: Level, surplus: Int) -> Level {
 
 // Lets the water on the land run downhill, and gives the ocean what reaches it. On a map with no
 // sea, that's what reaches the inlet.
-fn Water.run_off(edit self, ground: Heights) {
+fn Water.run_off(edit self, ground: Heights) -> Tracks {
   land = Land(
     List.filled_by(cell_count, cell => Int(ground[cell]) + @ice[cell]),
     List.filled_by(cell_count, cell => cell != inlet and not @ocean.reaches(cell)),
@@ -382,7 +396,7 @@ fn Water.run_off(edit self, ground: Heights) {
     cell_count,
     cell => @meltwater[cell] + if @ocean.reaches(cell) { 0 } else { Int(@depth[cell]) },
   )
-  after = lakes.level(land, before)
+  (after, tracks) = lakes.level(land, before)
   @inflow = 0
   for cell in 0..cell_count {
     kept = if land.holds[cell] { after[cell] } else { 0 }
@@ -393,6 +407,7 @@ fn Water.run_off(edit self, ground: Heights) {
 
   @meltwater.fill(0)
   @offshore += @inflow
+  tracks
 }
 
 // Brings every cell of the sea to its level.

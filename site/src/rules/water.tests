@@ -279,6 +279,30 @@ test "meltwater fills each basin to its brim before any goes on to the sea" {
   expect thaw(edit water, ground, 0, 20) == 10.0 and valley_holds(water, [0, 30, 0, 20, 0])
 }
 
+// Each of the valley's rivers, as the cell that it leaves, the one that it enters, and its meters.
+fn rivers_in(water: Water) -> List<(Int, Int, F32)> {
+  water.rivers.map(reach => (reach.from - valley_cell(0), reach.to - valley_cell(0), reach.meters))
+}
+
+test "a river leads through each lake to the sea, leaves its cells dry, and lasts only while it runs" {
+  ground = valley([100, 20, 50, 10, 30])
+  var water = iced(ground, [60])
+  _ = thaw(edit water, ground, 0, 20)
+  expect rivers_in(water) == [(0, 1, 20)]
+  _ = thaw(edit water, ground, 0, 40)
+  expect rivers_in(water) == [(0, 1, 40), (2, 3, 30), (4, 5, 10)] and water.is_dry(valley_cell(2))
+  water.settle(ground)
+  expect rivers_in(water) == []
+}
+
+test "a river grows as others join it, and crosses level ground" {
+  ground = valley([90, 80, 40, 40, 40, 30])
+  var water = Water(ground)
+  for k in [0, 1, 3] { pour(edit water, valley_cell(k), meter) }
+  water.settle(ground)
+  expect rivers_in(water) == [(0, 1, 1), (1, 2, 2), (2, 3, 2), (3, 4, 3), (4, 5, 3), (5, 6, 3)]
+}
+
 test "meltwater takes the steepest way down, and not the way to the lowest place" {
   ground = valley([10, 80, 60, 20, 70])
   var water = iced(ground, [0, 0, 30])
@@ -524,6 +548,18 @@ test "each basin gets just what runs down into it, until it's full" (plot: [(Ten
   }
 
   water.settle(ground)
+
+  // No river stops short of a lake or the sea, and those that reach the sea carry all that it got.
+  expect water.rivers.all(
+    reach => water.depth[reach.to] > 0 or water.rivers.any(next => next.from == reach.to)
+  )
+  var to_sea: F32 = 0
+  for reach in water.rivers {
+    if water.ocean.reaches(reach.to) { to_sea += reach.meters }
+  }
+
+  expect (to_sea - F32(water.inflow) / meter).abs() < 0.01
+
   for square in 0..plot_size {
     squares = if model.is_in_basin(square) { model.basin(square) } else { [square] }
     expect squares.sum(other => Int(water.depth[cell_of(other)])) == model.held[squares[0]]

@@ -18,6 +18,17 @@ test "the world follows the climate that's chosen, and the past stays as it was"
   expect world.survey_at(1199).ice.sum(depth => Int(depth)) == first_ice
 }
 
+test "a route crosses a river, and each survey keeps the rivers of its own year" {
+  var world = World(cell_at(116, 54), cell_at(170, 64))
+  past_rivers = world.survey_at(900).rivers
+  bank = cell_at(104, 61)
+  _ = world.paint(Dab { middle: bank, radius: 1, depth: meter })
+  _ = world.paint(Dab { middle: bank, radius: 1, depth: -meter })
+  expect world.now.rivers.any(reach => reach.from == bank and reach.meters == 1)
+  expect world.now.route(cell_at(116, 54), bank) is not none
+  expect past_rivers.size > 100 and world.survey_at(900).rivers == past_rivers
+}
+
 test "a bridge on the timeline is broken where ice blocked it between two surveys" {
   (from, to) = (cell_at(116, 54), cell_at(104, 61))
   var world = World(from, to)
