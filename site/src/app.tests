@@ -2,6 +2,8 @@ import test_tabs { BoundingBox, BrowserTab, TestColor, css, open_blank_tab, open
 import ./rules/geography
 import ./rules/grid
 import ./rules/history { Span }
+import ./rules/rivers { Reach }
+import ./rules/world { World }
 import ./viewer {
   drag_pin, hold_at, look, look_of, map_color, number_in, on_canvas, open_world, point_to, seen_at,
   text_of,
@@ -416,6 +418,43 @@ test "a falling sea leaves its first shoreline in red, which can be hidden" {
   tab.click("Old shorelines")
   look(tab)
   expect not has_red_at_first_coast(tab, 57) and tab.count(css(".shores span")) == 0
+}
+
+// How many of 49 points around the middle of a reach are the dark blue of a river.
+fn river_cover(tab: BrowserTab, reach: Reach) -> Int {
+  middle = geography.middle_of(reach.from).mix(geography.middle_of(reach.to), 0.5)
+  List
+    .filled_by(49, k => {
+      map_color(tab, F64(middle.x) + F64(k % 7 - 3) * 0.3, F64(middle.y) + F64(k / 7 - 3) * 0.3)
+    })
+    .count(color => color.b > color.g + 10 and color.r < 110)
+}
+
+test "looking back shows that year's rivers, which are wider where more ran" {
+  set_time_limit(600s)
+  tab = open_world()
+  for button in ["Old shorelines", "Warm"] { tab.click(button) }
+  wait(4s)
+  look_back(tab, 1800)
+  look(tab)
+
+  // The same world says where to look, which is well away from other water and from the ice.
+  var twin = World(0, 0)
+  twin.advance(10)
+  twin.choose(:warm)
+  twin.advance(30)
+  inland = twin.now.rivers.filter(reach => every k in 0..25 {
+    twin.now.is_dry(reach.from + k % 5 - 2 + (k / 5 - 2) * grid.width)
+  })
+
+  wide = inland.max_by(reach => reach.meters) else panic("there are no rivers")
+  narrow =
+    inland.first_where(reach => 10 < reach.meters < wide.meters / 10) else panic("none is small")
+  expect river_cover(tab, wide) > river_cover(tab, narrow) > 0
+
+  tab.click("Back to the present")
+  look(tab)
+  expect text_of(tab, "#ice") == "0 km³" and river_cover(tab, wide) == 0
 }
 
 // The color in the slice, at a share of the way across it and down it.

@@ -12,6 +12,7 @@ import ./map
 import ./relief { Relief }
 import ./section { Cut, Section }
 import ./shorelines { Shorelines }
+import ./streams
 import ./terrain { open_sea }
 import ./trail
 import ./vapor { Vapor }
@@ -59,6 +60,8 @@ fn Painter.draw_map(self, scene: Scene, canvas: HTMLCanvasElement) {
       if scene.shows_shorelines {
         @shorelines.draw(edit pass, @fields, @relief, scene.survey.year)
       }
+
+      streams.draw(edit pass, scene.survey.rivers, @fields, @relief, scene.time)
     }
 
     trail.draw(edit pass, scene.trail, scene.time)

@@ -60,8 +60,10 @@ task play {
     last_frame = now
 
     world.choose(controls.mode)
-    paint(edit world, seconds)
+
+    // The dab comes last, or its rivers would flicker as the steps replaced them.
     advance(edit world, edit stepper, seconds)
+    paint(edit world, seconds)
     world.study(pins.from, pins.to)
     survey = world.survey_at(controls.past_year)
     report(world, survey)

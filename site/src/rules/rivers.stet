@@ -16,7 +16,9 @@ pub spec fn is_downhill(land: Land, from: Cell, to: Cell) -> Bool {
 }
 
 pub spec fn lead_down(tracks: Tracks, land: Land) -> Bool {
-  every cell: Cell { tracks.ways[cell] == cell or is_downhill(land, cell, tracks.ways[cell]) }
+  every cell: Cell {
+    tracks.ways[cell] == cell or is_downhill(land, cell, tracks.ways[cell])
+  }
 }
 
 pub fn Tracks.new() -> Tracks {
@@ -29,9 +31,15 @@ pub fn Tracks.note(edit self, reach: Reach) {
   @meters[reach.from] += reach.meters
 }
 
-// Water crosses level ground only as part of a pool. This notes the way that each cell's loose water
-// takes through a pool to its outlet.
-pub fn Tracks.note_pool(edit self, land: Land, cells: [Cell], outlet: Cell, loose: fn(Cell) -> Int) {
+// Water crosses level ground only as part of a pool. This notes the way that each cell's loose
+// water takes through a pool to its outlet.
+pub fn Tracks.note_pool(
+  edit self,
+  land: Land,
+  cells: [Cell],
+  outlet: Cell,
+  loose: fn(Cell) -> Int,
+) {
   proved require lead_down(self, land)
   claim lead_down(self, land)
 
