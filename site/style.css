@@ -54,7 +54,8 @@ canvas { position: absolute; inset: 0; width: 100%; height: 100%; }
 .cut { position: absolute; inset: 0; width: 100%; height: 100%; pointer-events: none; }
 .cut line { stroke: #ffffff55; stroke-width: 1px; stroke-dasharray: 2 5; vector-effect: non-scaling-stroke; }
 .pin { position: absolute; z-index: 1; display: grid; place-content: center; width: 1.6rem; height: 1.6rem; min-height: 0; padding: 0; translate: -50% -50%; border: 2px solid #3a2605; border-radius: 50%; background: var(--gold); color: #3a2605; font-weight: 700; cursor: grab; touch-action: none; }
-.name { position: absolute; translate: -50% -50%; color: #fff; font: clamp(7px, 1.15cqw, 15px) var(--font-heading); letter-spacing: 0.08em; text-shadow: 0 0 1px #0b1a2b, 0 0 2px #0b1a2b, 0 0 3px #0b1a2b, 0 0 5px #0b1a2b; white-space: nowrap; opacity: 0.9; pointer-events: none; }
+/* Each name has a dark plate, so that it's as clear over ice or salt as over the sea. */
+.name { position: absolute; translate: -50% -50%; color: #fff; font: clamp(7px, 1.15cqw, 15px) var(--font-heading); letter-spacing: 0.08em; padding: 0 0.3em 0 0.38em; border-radius: 0.3em; background: #0b1a2bb3; white-space: nowrap; pointer-events: none; }
 .name.water { font-style: italic; }
 .headline { position: absolute; top: 0.4rem; inset-inline: 1rem; display: grid; grid-template-columns: 1fr auto 1fr; align-items: baseline; gap: 1rem; font-family: var(--font-heading); text-shadow: 0 0 4px #0b1a2b; pointer-events: none; }
 .headline p { margin: 0; }
