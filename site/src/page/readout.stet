@@ -1,5 +1,6 @@
 // The figures beside the map.
 import ../rules/figures { Meters }
+import ../rules/narration
 import ./session
 
 // Writes a height with its sign, and with a true minus.
@@ -15,5 +16,6 @@ pub view Readout() {
     <div><dt>"Ice"</dt><dd id="ice">"{(@figures.ice / 1000 * 1000).with_commas()} km³"</dd></div>
     <div><dt>"Deepest hollow"</dt><dd id="hollow">{signed_meters(@figures.hollow)}</dd></div>
     <div><dt>"Highest bulge"</dt><dd id="bulge">{signed_meters(@figures.bulge)}</dd></div>
+    <div><dt>"Lakes"</dt><dd id="lakes">{narration.in_hundreds(@figures.lakes)}</dd></div>
   </dl>
 }

@@ -10,6 +10,7 @@ pub data Figures {
   year: Size = 0,
   sea_level: Meters = 0,
   ice: CubicKilometers = 0,
+  lakes: CubicKilometers = 0,
   hollow: Meters = 0,
   bulge: Meters = 0,
 }
@@ -23,6 +24,7 @@ spec fn is_some_lift(survey: Survey, meters: Int) -> Bool {
 
 pub fn Figures.of(survey: Survey) -> Figures {
   claim result.year == survey.year and (result.sea_level * meter - survey.level).abs() < meter
+  claim 0 <= survey.lake_water * 225 - result.lakes * 1_000_000 < 1_000_000
 
   // The hollow and the bulge are those of the lowest block and the highest, or 0 if there's none.
   claim result.hollow <= 0 <= result.bulge
@@ -44,6 +46,7 @@ pub fn Figures.of(survey: Survey) -> Figures {
     year: survey.year,
     sea_level: survey.level / meter,
     ice: ice_meters * grid.cell_km * grid.cell_km / 1000,
+    lakes: survey.lake_water * grid.cell_km * grid.cell_km / (1000 * meter),
     hollow: lowest / meter,
     bulge: highest / meter,
   }

@@ -31,6 +31,10 @@ pub fn headline(past: Past, now: Figures) -> Text {
   "The land is almost at rest."
 }
 
+pub fn in_hundreds(cubic_kilometers: Int) -> Text {
+  "{(cubic_kilometers / 100 * 100).with_commas()} km³"
+}
+
 // Describes one cell.
 pub fn describe(survey: Survey, cell: Cell) -> Text {
   height = meters(survey.height[cell])

@@ -25,6 +25,7 @@ expect headline_for(Figures { ..before, hollow: -180 })
 expect headline_for(Figures { ..before, hollow: -2 }) == "The land is almost at rest."
 expect headline_for(before) == "The land is almost at rest."
 expect headline([], before) == ""
+expect [99, 100, 2299].map(in_hundreds) == ["0 km³", "100 km³", "2,200 km³"]
 
 test "ice that has all been melted since the last survey isn't said to be growing" {
   past: Past = [before, Figures { ..before, year: 900, ice: 600_000 }]

@@ -12,10 +12,13 @@ pub const quarter = meter / 4
 pub type Quarters = List<i16> where it.size == cell_count
 pub type QuartersDeep = List<u16> where it.size == cell_count
 
+type Volume = Int where 0 <= it <= cell_count * water.deepest_water
+
 // Ice that floats counts as the water that it's in.
 pub type Cover = land | ice | sea | lake
 
 // `height` is the ground's, above the sea of the time. `level` is that sea's, in millimeters.
+// `lake_water` is all that's in the lakes, as millimeters on one cell.
 pub type Survey {
   pub readonly year: Size,
   pub readonly level: water.Level,
@@ -23,6 +26,7 @@ pub type Survey {
   pub readonly ice: QuartersDeep,
   pub readonly depth: QuartersDeep,
   pub readonly is_ocean: Mask,
+  pub readonly lake_water: Volume,
   pub readonly rivers: List<Reach>,
   pub readonly greenery: List<u8>,
   pub readonly dry_steps: DrySteps,
@@ -56,6 +60,7 @@ pub spec fn is_survey_of(survey: Survey, earth: Earth) -> Bool {
   survey.year == earth.year
     and survey.level == earth.water.level
     and identical(survey.mantle, earth.mantle)
+    and survey.lake_water == range_list(0, cell_count).sum(cell => lake_depth(earth, cell))
     and identical(survey.rivers, earth.water.rivers)
     and survey.greenery == earth.greenery
     and survey.dry_steps == earth.dry_steps
@@ -65,6 +70,14 @@ pub spec fn is_survey_of(survey: Survey, earth: Earth) -> Bool {
 pub fn Survey.of(earth: Earth, chill: F32) -> Survey {
   claim is_survey_of(result, earth) and identical(result.chill, chill)
 
+  var lake_water = 0
+  for cell in 0..cell_count {
+    invariant lake_water == range_list(0, cell_count)[..cell].sum(done => lake_depth(earth, done))
+    invariant 0 <= lake_water <= cell * water.deepest_water
+
+    lake_water += lake_depth(earth, cell)
+  }
+
   level = earth.water.level
   Survey {
     year: earth.year,
@@ -73,12 +86,17 @@ pub fn Survey.of(earth: Earth, chill: F32) -> Survey {
     ice: List.filled_by(cell_count, cell => rounded_up(earth.water.ice[cell])),
     depth: List.filled_by(cell_count, cell => rounded_up(earth.water.depth[cell])),
     is_ocean: List.filled_by(cell_count, cell => earth.is_sea(cell)),
+    lake_water,
     rivers: earth.water.rivers,
     greenery: earth.greenery,
     dry_steps: earth.dry_steps,
     mantle: earth.mantle,
     chill,
   }
+}
+
+fn lake_depth(earth: Earth, cell: Cell) -> Int {
+  if earth.is_sea(cell) { 0 } else { earth.water.depth[cell] }
 }
 
 fn rounded_up(depth: water.Depth) -> u16 { u16((Int(depth) + quarter - 1) / quarter) }
