@@ -1,5 +1,6 @@
 // Surveys of the past, and whether two chosen places were joined by land in each.
 import ./figures { Figures, Past }
+import ./floods { Burst }
 import ./grid { Cell }
 import ./paths { Flood, are_joined }
 import ./survey { Survey }
@@ -8,10 +9,12 @@ pub const years_apart = 300
 pub const years_kept = 60_000
 
 // `is_joined` is none until the survey has been searched for a route between the chosen places.
-// After that, `has_lasted` says whether one had stayed dry ever since the survey before.
+// After that, `has_lasted` says whether one had stayed dry ever since the survey before. `burst` is
+// the flood that was news then.
 pub type Record {
   pub readonly survey: Survey,
   pub readonly figures: Figures,
+  pub readonly burst: Burst?,
   pub readonly is_joined: Bool? = none,
   has_lasted: Bool = false,
 }
@@ -34,6 +37,12 @@ pub type History {
     if @records[k].is_joined == true { @records[k].has_lasted == has_lasting_path(self, k) }
   }
   claim every record in @records { record.figures == Figures.of(record.survey) }
+  claim every k in 1..@records.size {
+    @records[k].burst == @records[k - 1].burst_by(@records[k].survey)
+  }
+
+// The flood that's news at a survey, if this is the last record before it.
+fn Record.burst_by(self, survey: Survey) -> Burst? { floods.latest(@survey, @burst, survey) }
 
 // Whether one path between the places stayed dry from the survey before this one until this one.
 spec fn has_lasting_path(history: History, k: Int) -> Bool {
@@ -68,8 +77,9 @@ pub fn History.keep(edit self, take survey: Survey) {
   }
 
   if @records.last() is some(last) and last.survey.year >= survey.year { return }
+  burst = if @records.last() is some(last) { last.burst_by(survey) } else { none }
   if @records.size > years_kept / years_apart { _ = @records.remove(0) }
-  @records.push(Record { figures: Figures.of(survey), survey })
+  @records.push(Record { figures: Figures.of(survey), burst, survey })
   @search_record(@records.size - 1)
 }
 
@@ -119,6 +129,20 @@ pub fn History.survey_at(self, year: Int) -> read Survey? {
   claim if result is some(found) { is_latest(self, found, year) }
 
   (try @records.last_where(record => record.survey.year <= year)).survey
+}
+
+// The flood that's news in a survey, whether that's of the present or is one of these.
+pub fn History.burst_in(self, survey: Survey) -> Burst? {
+  (try @records.last_where(record => record.survey.year <= survey.year)).burst_by(survey)
+}
+
+// The floods that were still so at a survey, oldest first.
+pub fn History.bursts(self) -> List<Burst> {
+  @records.filter_map(record => if record.burst?.year == record.survey.year {
+    record.burst
+  } else {
+    none
+  })
 }
 
 // The years of the first and last surveys in a run.

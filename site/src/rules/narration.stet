@@ -1,5 +1,6 @@
 // Puts what's happening into words.
 import ./figures { Figures, Past }
+import ./floods { Burst }
 import ./grid { Cell, meter }
 import ./survey { Survey, quarter }
 import ./water
@@ -10,7 +11,11 @@ const least_ice_rate = 5
 // Describes the last few centuries, so that the words don't change at every frame. The ice is
 // judged up to the present, since the brush can change it at once. The land moves slowly, and is
 // judged over a longer time.
-pub fn headline(past: Past, now: Figures) -> Text {
+pub fn headline(past: Past, now: Figures, burst: Burst? = none) -> Text {
+  if burst is some(flood) {
+    return "A lake has burst, and let go {in_hundreds(flood.volume)}."
+  }
+
   if now.sea_level <= water.lowest_level / meter + 2 {
     return "The ocean has no more water to give."
   }

@@ -1,5 +1,9 @@
 import ./earth { Dab }
+import ./figures { Figures }
+import ./floods { Burst }
 import ./grid { cell_at }
+import ./history { History }
+import ./narration { headline }
 
 const west = cell_at(50, 50)
 const east = cell_at(150, 50)
@@ -66,4 +70,57 @@ test "a lake that's squeezed between walls of ice can be deeper than any sea" {
   end = cell_at(39, 50)
   expect earth.water.depth[end] > 6000 * meter
   expect (Int(Survey.of(earth, 0).depth[end]) * quarter - earth.water.depth[end]).abs() < quarter
+}
+
+// ## Floods
+
+// A made-up survey, whose first cells have this many quarters of a meter of lake, or of sea.
+fn with_water(year: Size, cells: Int, quarters: u16, is_sea: Bool = false) -> Survey {
+  Survey {
+    ..Survey.of(Earth(List.filled(cell_count, meter)), 0),
+    year,
+    depth: List.filled_by(cell_count, cell => if cell < cells { quarters } else { 0 }),
+    is_ocean: List.filled_by(cell_count, cell => is_sea and cell < cells),
+  }
+}
+
+test "a flood is 2,000 km³ or more, from lake cells that have each lost over 20 m" {
+  (cells, quarters, volume) = each(
+    (100, 400, 2250),
+    (80, 400, 0),
+    (1000, 60, 0),
+    (1000, 80, 0),
+    (1000, 81, 4556),
+    (88, 404, 0),
+    (100, 356, 2002),
+  )
+
+  burst = floods.latest(with_water(0, cells, 500), none, with_water(20, cells, u16(500 - quarters)))
+  expect burst == if volume > 0 { some(Burst { year: 20, volume }) } else { none }
+}
+
+test "it's no flood when the sea deepens a lake or falls, but it is when a lake drops to the sea" {
+  (lake, sea) = (with_water(0, 100, 800), with_water(0, 100, 800, is_sea: true))
+  expect floods.latest(lake, none, with_water(20, 100, 1200, is_sea: true)) is none
+  expect floods.latest(sea, none, with_water(20, 100, 0)) is none
+  expect floods.latest(lake, none, with_water(20, 100, 400, is_sea: true))?.volume == 2250
+}
+
+test "a flood is marked if it lasts until a survey, and is news for 600 years or until a newer one" {
+  var history = History(0, 0)
+  history.keep(with_water(0, 100, 1000))
+
+  // The headline says so at once, in place of any other, though this lake then fills again.
+  burst = history.burst_in(with_water(100, 100, 600))
+  expect headline([], Figures { sea_level: -220 }, burst: burst)
+    == "A lake has burst, and let go 2,200 km³."
+
+  for k, quarters in [1000, 600, 600, 0, 0, 0] {
+    history.keep(with_water(300 * (k + 1), 100, u16(quarters)))
+  }
+
+  expect history.bursts() == [Burst { year: 600, volume: 2250 }, Burst { year: 1200, volume: 3375 }]
+  expect history.records.map(record => history.burst_in(record.survey)?.year)
+    == [none, none, 600, 600, 1200, 1200, none]
+  expect history.burst_in(with_water(1780, 100, 0))?.year == 1200
 }

@@ -1,3 +1,4 @@
+import ./figures { Figures }
 import ./grid { cell_at, meter }
 
 const hollow = cell_at(70, 42)
@@ -48,6 +49,8 @@ test "left alone, the first bridge from A to B lasts from 6,600 to 15,300" {
   [bridge] = world.history.bridges() else panic("there isn't just one bridge")
   expect (bridge.first - 6600).abs() <= 300 and (bridge.last - 15_300).abs() <= 300
 
+  expect world.history.bursts().all(burst => burst.year >= 14_000)
+
   // The thaw has let the sea into The Hollow, and has filled the Salt Pan.
   expect world.now.year == 17_000 and world.now.cover(hollow) == :sea
   expect is_lake(world.now, cell_at(50, 80), 100, 200)
@@ -75,4 +78,20 @@ test "ice that melts on Westmark floods its own hollow" {
   world.choose(:warm)
   advance_to(edit world, 9600)
   expect is_lake(world.now, cell_at(70, 54), 90, 150)
+}
+
+test "left alone, the third ice age dams a great lake in The Hollow, which bursts" {
+  set_time_limit(600s)
+  var world = World(cell_at(116, 54), cell_at(170, 64))
+  advance_to(edit world, 68_000)
+  expect is_lake(world.now, hollow, 150, 250) and Figures.of(world.now).lakes > 20_000
+
+  advance_to(edit world, 73_000)
+  expect Figures.of(world.now).lakes < 3000
+  expect world.history.bursts().any(burst => 70_200 <= burst.year <= 71_700)
+
+  then = world.survey_at(68_000)
+  expect is_lake(then, hollow, 150, 250) and Figures.of(then).lakes > 20_000
+  expect then.rivers.any(reach => then.cover(reach.to) == :lake)
+    and world.now.rivers.size < then.rivers.size
 }
