@@ -11,6 +11,7 @@
   --ice: #cfeaff;
   --ember: #ffa05c;
   --gold: #ffd25e;
+  --lake: #58c7a6;
 }
 
 body { margin: 0; background: var(--panel); color: var(--ink); }
@@ -78,6 +79,8 @@ canvas { position: absolute; inset: 0; width: 100%; height: 100%; }
 .sea { --tint: #5fb4e0; }
 .hollow { --tint: var(--ember); }
 .bridge { --tint: var(--gold); }
+.key.flood::before { width: 0.6rem; height: 0.6rem; }
+.key.flood::before, .mark { background: var(--lake); clip-path: polygon(0 100%, 50% 0, 100% 100%); }
 
 .track { position: relative; display: grid; grid-template-rows: 3.6rem 1.15rem 1.15rem; }
 .track svg { width: 100%; height: 100%; background: #0e2238; }
@@ -92,6 +95,8 @@ canvas { position: absolute; inset: 0; width: 100%; height: 100%; }
 .years span { position: absolute; padding-left: 0.25rem; border-left: 1px solid var(--rule); }
 .cursor { position: absolute; top: 0; bottom: 1.15rem; width: 2px; margin-left: -1px; background: var(--ink); }
 .track input { position: absolute; inset: 0 -8px; width: calc(100% + 16px); max-width: none; height: 100%; margin: 0; opacity: 0; cursor: ew-resize; }
+.mark { position: absolute; bottom: 2.3rem; width: 0.8rem; height: 0.9rem; min-height: 0; padding: 0; translate: -50%; border: 0; border-radius: 0; }
+.mark:hover, .mark:focus-visible { background: var(--ink); }
 .track:has(input:focus-visible) { outline: 2px solid var(--ice); }
 
 @media (max-width: 760px) {

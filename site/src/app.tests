@@ -457,6 +457,35 @@ test "looking back shows that year's rivers, which are wider where more ran" {
   expect text_of(tab, "#ice") == "0 km³" and river_cover(tab, wide) == 0
 }
 
+test "the first thaw's flood is in the headline, and is marked on the timeline with its size" {
+  set_time_limit(600s)
+  tab = open_tab("/")
+  tab.set_frame_rate(4)
+  tab.click("Fast")
+  wait(11s)
+  tab.click("Pause")
+  expect text_of(tab, "#year") == "Year 17,500" and tab.count(css(".mark")) == 1
+  expect not text_of(tab, "#news").contains("burst")
+  lakes = text_of(tab, "#lakes")
+
+  tab.hover(css(".mark"))
+  wait(1s)
+  expect tab.texts(css("[role=tooltip]")) == ["A flood of 5,000 km³ in year 15,600"]
+
+  tab.click(css(".mark"))
+  wait(250ms)
+  mark = tab.bounding_box(css(".mark"))
+  expect text_of(tab, "#year") == "Year 15,600" and text_of(tab, "#lakes") != lakes
+  expect (tab.bounding_box(css(".cursor")).x - mark.x - mark.width / 2.0).abs() < 2.0
+  for (year, is_news) in [(15_300, false), (15_600, true), (15_900, true), (16_200, false)] {
+    look_back(tab, year)
+    expect (text_of(tab, "#news") == "A lake has burst, and let go 5,000 km³.") == is_news
+  }
+
+  look_back(tab, 0)
+  expect text_of(tab, "#lakes") == "0 km³"
+}
+
 // The color in the slice, at a share of the way across it and down it.
 fn slice_color(tab: BrowserTab, across: F64, down: F64) -> TestColor {
   box = tab.bounding_box(css("#slice"))

@@ -5,6 +5,7 @@ import ../draw/painter { Painter, Scene }
 import ../draw/vapor { Vapor }
 import ../rules/crossing { Crossing }
 import ../rules/figures { Figures, Past }
+import ../rules/floods { Burst }
 import ../rules/geography { middle_of }
 import ../rules/herd { Herd }
 import ../rules/history { Span }
@@ -18,9 +19,11 @@ import ./stepper { Stepper }
 
 pub var has_gpu: Bool? = none
 pub var figures = Figures {}
+pub var burst: Burst? = none
 pub var crossing: Crossing = :parted
 pub var past: Past = []
 pub var bridges: List<Span> = []
+pub var bursts: List<Burst> = []
 pub var under_pointer: Text? = none
 var vapor = Vapor {}
 var map_canvas: HTMLCanvasElement? = none
@@ -124,11 +127,13 @@ fn scene_of(world: World, survey: Survey, herd: Herd, milliseconds: F64) -> Scen
 // Tells the rest of the page about the survey that's on show, and about the past.
 fn report(world: World, survey: Survey) {
   @figures = Figures.of(survey)
+  @burst = world.history.burst_in(survey)
   @crossing = Crossing.between(survey, pins.from, pins.to)
   @under_pointer = brush.hover.map(cell => narration.describe(survey, cell))
 
   // Setting these redraws the timeline, so they're only set when they have changed.
-  (records, spans) = (world.history.figures(), world.history.bridges())
+  (records, spans, marks) = (world.history.figures(), world.history.bridges(), world.history.bursts())
   if records != @past { @past = records }
   if spans != @bridges { @bridges = spans }
+  if marks != @bursts { @bursts = marks }
 }

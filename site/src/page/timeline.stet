@@ -3,6 +3,7 @@ import ../draw/shorelines
 import ../rules/crossing { Crossing }
 import ../rules/figures { Figures }
 import ../rules/history
+import ../rules/narration
 import ../rules/survey { Cover }
 import ./controls
 import ./session
@@ -30,9 +31,10 @@ live last_year = max(@latest_year, @first_year + 18_000)
 live shown_year = controls.past_year else @latest_year
 
 // The present is anywhere from the latest survey on.
+fn go_to(year: Int) { controls.look_back(if year < @latest_year { year } else { none }) }
+
 fn slide_to(position: Str) {
-  year = position.to_int() else return
-  controls.look_back(if year < @latest_year { year } else { none })
+  if position.to_int() is some(year) { go_to(year) }
 }
 
 fn percent_along(year: Int) -> F64 {
@@ -46,6 +48,7 @@ pub view Timeline() {
       if controls.past_year is none {
         <span class="key sea">"Sea level"</span>
         <span class="key hollow">"Hollow"</span>
+        <span class="key flood">"Flood"</span>
         <span class="key bridge">"A and B joined"</span>
       } else {
         <button class="primary small" on.click={controls.look_back(none)}>
@@ -69,6 +72,7 @@ pub view Timeline() {
         value="{@shown_year}"
         on.input={slide_to(value)}
       />
+      <Floods/>
     </div>
   </section>
 }
@@ -121,6 +125,20 @@ view Bridges() {
       </li>
     }
   </ul>
+}
+
+// The marks lie over the slider, so a press on one has to look back as the slider would have.
+view Floods() {
+  for burst in session.bursts key burst.year {
+    words = "A flood of {narration.in_hundreds(burst.volume)} in year {burst.year.with_commas()}"
+    <button
+      class="mark"
+      aria-label={words}
+      data-tip={words}
+      style.left="{percent_along(burst.year)}%"
+      on.click={go_to(burst.year)}
+    ></button>
+  }
 }
 
 type Gap = Int where 5000 <= it <= 10_000
