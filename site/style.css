@@ -27,7 +27,7 @@ main > header { grid-area: header; padding: 1.1rem 1.1rem 0.8rem; }
 h1 { margin: 0 0 0.3rem; font-size: 1.4rem; font-weight: 500; }
 main > header p { margin: 0; color: var(--faint); font-size: 0.82rem; line-height: 1.4; }
 
-aside { grid-area: aside; display: flex; flex-direction: column; gap: 0.7rem; padding: 0 1.1rem 0.6rem; overflow-y: auto; }
+aside { grid-area: aside; display: flex; flex-direction: column; gap: 0.7rem; padding: 0 1.1rem; overflow-y: auto; }
 fieldset { display: grid; gap: 0.45rem; min-width: 0; margin: 0; padding: 0; border: 0; }
 legend, .figures dt { margin: 0; padding: 0; color: var(--faint); font-size: 0.75rem; font-weight: 500; }
 legend { margin-bottom: 0.25rem; }
@@ -39,7 +39,7 @@ legend { margin-bottom: 0.25rem; }
 .ideas { padding-top: 0.7rem; border-top: 1px solid var(--rule); color: var(--faint); font-size: 0.8rem; line-height: 1.35; }
 .ideas h2 { margin: 0 0 0.3rem; color: var(--ink); font-size: 0.95rem; font-weight: 500; }
 .ideas ul { display: grid; gap: 0.3rem; margin: 0; padding-left: 1rem; }
-aside footer { display: flex; justify-content: space-between; margin-top: auto; }
+aside footer { position: sticky; bottom: 0; display: flex; justify-content: space-between; margin-top: auto; padding-bottom: 0.6rem; background: var(--panel); }
 
 .figures { display: grid; grid-template-columns: 1fr 1fr; gap: 0.5rem; margin: 0; padding: 0.7rem 0; border-block: 1px solid var(--rule); }
 .figures dd { margin: 0; font-size: 1.2rem; font-variant-numeric: tabular-nums; }

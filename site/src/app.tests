@@ -486,6 +486,22 @@ test "the first thaw's flood is in the headline, and is marked on the timeline w
   expect text_of(tab, "#lakes") == "0 km³"
 }
 
+test "the lake in the things to try can be made and burst, just as it says" {
+  set_time_limit(600s)
+  tab = open_paused_world()
+  hold_at(tab, 68.0, 41.0, 2s)
+  tab.type("Brush", "16")
+  tab.click("Melt")
+  hold_at(tab, 68.0, 41.0, 1s)
+  wait(1s)
+  expect text_of(tab, "#probe").starts_with("A lake, ") and number_in(tab, "#lakes") > 100_000
+  expect not text_of(tab, "#news").contains("burst")
+
+  for button in ["Warm", "Play"] { tab.click(button) }
+  wait(3s)
+  expect text_of(tab, "#news").starts_with("A lake has burst") and tab.count(css(".mark")) > 0
+}
+
 // The color in the slice, at a share of the way across it and down it.
 fn slice_color(tab: BrowserTab, across: F64, down: F64) -> TestColor {
   box = tab.bounding_box(css("#slice"))

@@ -18,6 +18,9 @@ pub view Help() {
   <section class="ideas">
     <h2>"Things to try"</h2>
     <ul>
+      <li>
+        "Pause, and add ice to The Hollow for two seconds with the widest brush. With one half as wide, melt a lake in its middle. Then choose Warm and Play to burst it."
+      </li>
       <li>"Bury The Hollow, let it sink, and then choose Warm."</li>
       <li>"Drag B to Farholm, and make enough ice to walk there."</li>
       <li>"The Salt Pan is below the sea. Sink the land to its west, and let the ocean in."</li>
