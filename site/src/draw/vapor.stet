@@ -1,5 +1,5 @@
 // Shows where the brush's water comes from. Wisps rise from the sea and settle as snow, or run back
-// to it as meltwater.
+// to it when meltwater gets that far.
 import gpu
 import graphics { RenderPass }
 import math { tau }

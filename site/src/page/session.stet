@@ -132,7 +132,8 @@ fn report(world: World, survey: Survey) {
   @under_pointer = brush.hover.map(cell => narration.describe(survey, cell))
 
   // Setting these redraws the timeline, so they're only set when they have changed.
-  (records, spans, marks) = (world.history.figures(), world.history.bridges(), world.history.bursts())
+  (records, spans, marks) =
+    (world.history.figures(), world.history.bridges(), world.history.bursts())
   if records != @past { @past = records }
   if spans != @bridges { @bridges = spans }
   if marks != @bursts { @bursts = marks }

@@ -31,7 +31,9 @@ live last_year = max(@latest_year, @first_year + 18_000)
 live shown_year = controls.past_year else @latest_year
 
 // The present is anywhere from the latest survey on.
-fn go_to(year: Int) { controls.look_back(if year < @latest_year { year } else { none }) }
+fn go_to(year: Int) {
+  controls.look_back(if year < @latest_year { year } else { none })
+}
 
 fn slide_to(position: Str) {
   if position.to_int() is some(year) { go_to(year) }

@@ -125,8 +125,19 @@ pub fn Earth.step(edit self, climate: Climate) {
   }
 
   @year = Size.of(@year + years_per_step) else panic("the years have run out")
+  spec (start, start_ground) = (@water, @ground)
   glaciers.weather(edit @water, @ground, climate)
+  prove @water.meltwater == melted
+  prove if can_snow_freely(start) {
+    @water.ice.sum()
+      == range_list(0, cell_count).sum(cell => weathered(start, start_ground, climate, cell))
+  }
+
+  spec ice = @water.ice.sum()
+  prove start.meltwater.sum() == 0
+  prove @water.offshore == start.offshore - (ice - start.ice.sum()) - melted.sum()
   glaciers.flow(edit @water, @ground)
+  prove @water.ice.sum() == ice and @water.level == start.level
 
   weight = weight_of(@water)
   @mantle.creep(List.filled_by(mantle.block_count, block => {

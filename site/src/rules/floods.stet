@@ -2,7 +2,8 @@
 import ./grid { Cell, cell_count, cell_km, meter }
 import ./survey { Survey, quarter }
 
-// A cell counts once it has lost more than this, and a flood is at least this many cubic kilometers.
+// A cell counts once it has lost more than this, and a flood is at least this many cubic
+// kilometers.
 const least_drop = 20 * meter
 const least_volume = 2000
 

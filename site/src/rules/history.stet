@@ -138,6 +138,14 @@ pub fn History.burst_in(self, survey: Survey) -> Burst? {
 
 // The floods that were still so at a survey, oldest first.
 pub fn History.bursts(self) -> List<Burst> {
+  claim every burst in result {
+    any record in @records { record.burst == burst and record.survey.year == burst.year }
+  }
+
+  claim every record in @records {
+    if record.burst is some(burst) and burst.year == record.survey.year { result.has(burst) }
+  }
+
   @records.filter_map(record => if record.burst?.year == record.survey.year {
     record.burst
   } else {

@@ -6,7 +6,7 @@ import ./basins {
 import ./grid { Cell, Side, are_neighbors, cell_count, meter, neighbor }
 import ./paths { Mask, Walk, are_joined, is_path }
 import ./rivers { Reach, Tracks, lead_down }
-import ./water { highest_brim, inlet, water_supply }
+import ./water { ground_range, highest_brim, inlet, water_supply }
 
 // What has reached the ocean stands on no cell.
 pub spec fn surfaces(land: Land, depths: Amounts) -> Levels {
@@ -218,7 +218,7 @@ spec fn is_banked(runoff: Runoff, cells: [Cell], level: Int, cell: Cell) -> Bool
 
 spec fn is_pool(runoff: Runoff, pool: Pool) -> Bool {
   fills(runoff, pool.cells, pool.level, pool.spare)
-    and pool.level <= highest_brim + 2 * water_supply
+    and -ground_range <= pool.level <= highest_brim + 2 * water_supply
     and (every cell in pool.cells {
       if pool.level > runoff.land.floors[cell] {
         runoff.land.holds[cell] and is_banked(runoff, pool.cells, pool.level, cell)
@@ -308,14 +308,14 @@ fn Runoff.fill(edit self, pool: Pool) -> Cell? {
 
   if pool.outlet is some(outlet)
       and pool.cells.any(cell => cell != outlet and @land.floors[cell] == pool.level) {
-    @tracks.note_pool(
-      @land,
+    loose = Map.of(
       pool.cells,
-      outlet,
-      cell => @land.floors[cell] + @depths[cell] - pool.level,
+      cell => (cell, F32(@land.floors[cell] + @depths[cell] - pool.level) / meter),
     )
+    @tracks.note_pool(@land, loose, outlet)
   }
 
+  proof if pool.outlet is none { is_shut_in(self, pool) }
   odd = if pool.outlet is none { pool.spare } else { 0 }
   for k, cell in pool.cells {
     invariant @depths.sum()
@@ -324,9 +324,12 @@ fn Runoff.fill(edit self, pool: Pool) -> Cell? {
     invariant every other: Cell {
       if pool.cells[..k].has(other) {
         @levels[other] == pool.level
+          and @has_room[other] == (pool.outlet is none)
           and 0 <= @land.floors[other] + @depths[other] - pool.level <= min(odd, 1)
       } else {
-        @levels[other] == before.levels[other] and @depths[other] == before.depths[other]
+        @levels[other] == before.levels[other]
+          and @depths[other] == before.depths[other]
+          and @has_room[other] == before.has_room[other]
       }
     }
 
@@ -377,6 +380,41 @@ proof fn spreads_along(cells: [Cell], region: Mask, count: Int) {
   if count > 1 { spreads_along(cells, region, count - 1) }
 }
 
+// A pool with no outlet could stand a millimeter higher, and still have no way to the ocean.
+proof fn is_shut_in(runoff: Runoff, pool: Pool) {
+  require is_pool(runoff, pool) and pool.outlet is none
+  claim every cell in pool.cells { not has_way_out(runoff.land, cell, pool.level + 1) }
+
+  region: Mask = List.filled_by(cell_count, cell => pool.cells.has(cell))
+  prove every cell: Cell {
+    every side: Side {
+      beside = neighbor(cell, side)
+      if region[cell] and not region[beside] { runoff.land.floors[beside] > pool.level }
+    }
+  } by {
+    grid.neighbors_are_mutual(cell)
+  }
+
+  prove every cell in pool.cells { not has_way_out(runoff.land, cell, pool.level + 1) } by {
+    paths.stays_inside(cells_below(runoff.land, pool.level + 1), region, cell, inlet)
+  }
+}
+
+// All that's lower than a lake and joined to it is part of it, so it can't be joined to the ocean.
+proof fn is_within_brim(runoff: Runoff, cell: Cell) {
+  require runoff.land.holds[cell] and not runoff.is_heaped(cell)
+  claim not has_way_out(runoff.land, cell, runoff.land.floors[cell] + runoff.depths[cell])
+
+  (land, height) = (runoff.land, runoff.levels[cell])
+  if land.floors[cell] + runoff.depths[cell] == height and runoff.depths[cell] > 0 {
+    region: Mask = List.filled_by(
+      cell_count,
+      other => land.floors[other] < height and runoff.levels[other] >= height,
+    )
+    paths.stays_inside(cells_below(land, height), region, cell, inlet)
+  }
+}
+
 proof fn ends_at_rest(runoff: Runoff, start: Amounts) {
   require every cell: Cell { not runoff.is_heaped(cell) }
   require has_run_down(runoff.land, runoff.levels, start, runoff.depths)
@@ -385,6 +423,14 @@ proof fn ends_at_rest(runoff: Runoff, start: Amounts) {
 
   (land, depths) = (runoff.land, runoff.depths)
   runs_on(land, runoff.levels, surfaces(land, depths), start, depths, depths)
+  prove every cell: Cell {
+    if land.holds[cell] {
+      not has_way_out(land, cell, land.floors[cell] + depths[cell])
+    }
+  } by {
+    is_within_brim(runoff, cell)
+  }
+
   prove every cell: Cell {
     every other: Cell {
       every walk: Walk {

@@ -192,6 +192,38 @@ pub proof fn joins_neighbor(open: Mask, cell: Cell, beside: Cell, to: Cell) {
   }
 }
 
+// No path leaves a region that has no open cell beside it.
+pub proof fn stays_inside(open: Mask, region: Mask, from: Cell, to: Cell) {
+  require region[from] and is_sealed(open, region)
+  claim if are_joined(open, from, to) { region[to] }
+
+  prove every walk: Walk {
+    if is_path(open, walk.cells, from, to) { region[to] }
+  } by {
+    stays_inside_along(open, region, walk.cells, walk.cells.size - 1)
+  }
+}
+
+pub spec fn is_sealed(open: Mask, region: Mask) -> Bool {
+  every cell: Cell {
+    every side: Side {
+      if region[cell] and open[neighbor(cell, side)] { region[neighbor(cell, side)] }
+    }
+  }
+}
+
+proof fn stays_inside_along(open: Mask, region: Mask, path: [Cell], k: Int) {
+  require 0 <= k < path.size and is_path(open, path, path[0], path[path.size - 1])
+  require region[path[0]] and is_sealed(open, region)
+  claim region[path[k]]
+  decreases k
+
+  if k > 0 {
+    stays_inside_along(open, region, path, k - 1)
+    grid.every_neighbor_has_a_side(path[k - 1], path[k])
+  }
+}
+
 // One path can be followed by another.
 pub proof fn joins_through(open: Mask, from: Cell, middle: Cell, to: Cell) {
   require are_joined(open, from, middle) and are_joined(open, middle, to)

@@ -1,6 +1,6 @@
 // Where water has run. Nothing in the world depends on this, and it's only kept to be drawn.
 import ./basins { Land }
-import ./grid { Cell, are_neighbors, cell_count, meter, neighbor }
+import ./grid { Cell, are_neighbors, cell_count, neighbor }
 import ./water { Depths }
 
 // Water ran from one cell to the next, and would have stood this many meters deep on one of them.
@@ -33,19 +33,15 @@ pub fn Tracks.note(edit self, reach: Reach) {
 
 // Water crosses level ground only as part of a pool. This notes the way that each cell's loose
 // water takes through a pool to its outlet.
-pub fn Tracks.note_pool(
-  edit self,
-  land: Land,
-  cells: [Cell],
-  outlet: Cell,
-  loose: fn(Cell) -> Int,
-) {
+pub fn Tracks.note_pool(edit self, land: Land, take loose: Map<Cell, F32>, outlet: Cell) {
   proved require lead_down(self, land)
   claim lead_down(self, land)
 
-  var unseen = Set.of(cells), steps: List<(Cell, Cell)> = [(outlet, outlet)], next = 0
+  var unseen = Set.of(loose.keys()), steps: List<(Cell, Cell)> = [(outlet, outlet)], next = 0
   _ = unseen.swap_remove(outlet)
   while next < steps.size {
+    invariant every (from, to) in steps { from == to or are_neighbors(from, to) }
+
     here = steps[next].0
     for side in 0..4 {
       there = neighbor(here, side)
@@ -58,10 +54,11 @@ pub fn Tracks.note_pool(
     next += 1
   }
 
-  var gathered = Map<Cell, F32>()
   for (from, to) in reverse steps[1..] {
-    meters = F32(loose(from)) / meter + (gathered.get(from) else 0)
-    gathered.get_or_insert(to, 0) += meters
+    invariant lead_down(self, land)
+
+    meters = loose.get(from) else panic("it's a cell of the pool")
+    loose.get_or_insert(to, 0) += meters
     if meters > 0 and land.floors[to] <= land.floors[from] { @note(Reach { from, to, meters }) }
   }
 }

@@ -56,6 +56,10 @@ spec fn shows_cell(survey: Survey, earth: Earth, cell: Cell) -> Bool {
     and survey.cover(cell) == cover
 }
 
+spec fn lake_depth(earth: Earth, cell: Cell) -> Int {
+  if earth.is_sea(cell) { 0 } else { earth.water.depth[cell] }
+}
+
 pub spec fn is_survey_of(survey: Survey, earth: Earth) -> Bool {
   survey.year == earth.year
     and survey.level == earth.water.level
@@ -75,7 +79,7 @@ pub fn Survey.of(earth: Earth, chill: F32) -> Survey {
     invariant lake_water == range_list(0, cell_count)[..cell].sum(done => lake_depth(earth, done))
     invariant 0 <= lake_water <= cell * water.deepest_water
 
-    lake_water += lake_depth(earth, cell)
+    if not earth.is_sea(cell) { lake_water += earth.water.depth[cell] }
   }
 
   level = earth.water.level
@@ -93,10 +97,6 @@ pub fn Survey.of(earth: Earth, chill: F32) -> Survey {
     mantle: earth.mantle,
     chill,
   }
-}
-
-fn lake_depth(earth: Earth, cell: Cell) -> Int {
-  if earth.is_sea(cell) { 0 } else { earth.water.depth[cell] }
 }
 
 fn rounded_up(depth: water.Depth) -> u16 { u16((Int(depth) + quarter - 1) / quarter) }

@@ -1,10 +1,10 @@
 // All the water in the world, as ice, as water on the map, or in the open ocean beyond its edge.
 // Ice is measured by the water that it holds.
-import ./basins { Amounts, Land, Levels, total_in }
+import ./basins { Amounts, Land, total_in }
 import ./grid { Cell, Side, are_neighbors, cell_count, meter, neighbor }
 import ./lakes
 import ./paths { Flood, Mask, Walk, are_joined }
-import ./rivers { Reach, Tracks }
+import ./rivers { Reach, Tracks, lead_down }
 
 // The ocean comes in at this cell, which is far out in deep water.
 pub const inlet: Cell = 0
@@ -55,6 +55,7 @@ pub type Water {
   // Ice plus all other water is constant.
   claim @ice.sum() + @depth.sum() + @meltwater.sum() + @offshore == water_supply
   claim every cell: Cell { @ice[cell] <= most_ice(cell) }
+  claim @offshore_at_rest + lowest_level * offshore_area >= 0
   claim every method { @offshore_at_rest == old @offshore_at_rest }
 
 // The ocean beyond the map carries off ice that comes near it, so the rim is always open water.
@@ -83,6 +84,10 @@ pub spec fn is_above_brim(ground: Heights, ice: Depths, cell: Cell, height: Int)
 // The top of whatever is on a cell.
 pub spec fn surface(water: Water, ground: Heights, cell: Cell) -> Int {
   ground[cell] + water.ice[cell] + water.depth[cell]
+}
+
+spec fn is_flooded(water: Water, ground: Heights) -> Bool {
+  water.ocean.source == inlet and water.ocean.open == low_cells(ground, water.ice, water.level)
 }
 
 // The sea is every low cell that other low cells join to the ocean, and it's level there. No other
@@ -144,12 +149,13 @@ spec fn is_behind_ridge(water: Water, ground: Heights, region: Mask) -> Bool {
   }
 }
 
-// Whether all the water around a region stands below the ground and ice beside it in the region.
+// Whether all the land around a region, with any ice or lake on it, is lower than the ground and
+// ice beside it in the region.
 spec fn is_out_of_reach(water: Water, ground: Heights, region: Mask) -> Bool {
   every cell: Cell {
     every side: Side {
       beside = neighbor(cell, side)
-      if not region[cell] and region[beside] {
+      if not region[cell] and not water.ocean.reaches(cell) and region[beside] {
         ground[beside] + water.ice[beside] > surface(water, ground, cell)
       }
     }
@@ -171,18 +177,31 @@ spec fn has_room(water: Water, ground: Heights, region: Mask) -> Bool {
   }
 }
 
-// Take any part of the land, and the water that it had or that melted on it. It has gained none
-// unless some could run down into it. It has lost none if it's a basin that isn't full, or is
-// behind a ridge.
+spec fn is_inland(water: Water, region: Mask) -> Bool {
+  not region[inlet] and every cell: Cell { not (region[cell] and water.ocean.reaches(cell)) }
+}
+
+// A region was given the water that it had, and what melted on it. It has gained no more unless
+// some could run down into it. It has lost none if it's a basin that isn't full, or is behind a
+// ridge.
+spec fn keeps_its_water(
+  had: Depths,
+  melted: Amounts,
+  water: Water,
+  ground: Heights,
+  region: Mask,
+) -> Bool {
+  given = total_in(region, cell => had[cell] + melted[cell])
+  held = total_in(region, cell => water.depth[cell])
+  (if is_out_of_reach(water, ground, region) { held <= given })
+    and (if has_room(water, ground, region) { held >= given })
+    and (if is_behind_ridge(water, ground, region) { held >= given })
+}
+
+// That holds for every part of the land, whatever its shape.
 pub spec fn runs_downhill(had: Depths, melted: Amounts, water: Water, ground: Heights) -> Bool {
   every region: Mask {
-    if not region[inlet] and every cell: Cell { not (region[cell] and water.ocean.reaches(cell)) } {
-      given = total_in(region, cell => had[cell] + melted[cell])
-      held = total_in(region, cell => water.depth[cell])
-      (if is_out_of_reach(water, ground, region) { held <= given })
-        and (if has_room(water, ground, region) { held >= given })
-        and (if is_behind_ridge(water, ground, region) { held >= given })
-    }
+    if is_inland(water, region) { keeps_its_water(had, melted, water, ground, region) }
   }
 }
 
@@ -363,11 +382,14 @@ pub fn Water.settle(edit self, ground: Heights) {
     <= max(old @level * offshore_area, old_surplus + @inflow)
 
   // A falling sea leaves water on the land, so it moves first. What runs into it can only raise it.
-  (start, surplus) = (@level, @offshore - @offshore_at_rest)
-  @level = next_level(start, surplus)
+  start = @level
+  @level = @level_after(start)
   @ocean = Flood(low_cells(ground, @ice, @level), inlet)
-  tracks = @run_off(ground)
-  risen = next_level(start, surplus + @inflow)
+  land = @land(ground)
+  spec (had, melted) = (@depth, @meltwater)
+  tracks = @run_off(ground, land)
+  spec low = self
+  risen = @level_after(start)
   if risen > @level {
     @level = risen
     @ocean = Flood(low_cells(ground, @ice, @level), inlet)
@@ -375,48 +397,86 @@ pub fn Water.settle(edit self, ground: Heights) {
 
   @fill_sea(ground)
   @rivers = tracks.rivers(@depth)
+  proof outlasts_rise(had, melted, low, self, ground)
 }
 
 // The map's own cells take their share of any rise. Counting them all as sea keeps the level from
 // overshooting, and it closes most of the gap each time.
-fn next_level(level: Level, surplus: Int) -> Level {
-  excess = surplus - level * offshore_area
+fn Water.level_after(self, level: Level) -> Level {
+  excess = @offshore - @offshore_at_rest - level * offshore_area
   (level + excess / (offshore_area + cell_count)).clamp(-sea_range, sea_range)
 }
 
-// Lets the water on the land run downhill, and gives the ocean what reaches it. On a map with no
-// sea, that's what reaches the inlet.
-fn Water.run_off(edit self, ground: Heights) -> Tracks {
-  land = Land(
+// On a map with no sea, water still joins the ocean at the inlet.
+fn Water.land(self, ground: Heights) -> Land {
+  claim is_land_of(result, self, ground)
+
+  Land(
     List.filled_by(cell_count, cell => Int(ground[cell]) + @ice[cell]),
     List.filled_by(cell_count, cell => cell != inlet and not @ocean.reaches(cell)),
   )
+}
 
-  before: Amounts = List.filled_by(
+// Lets the water on the land run downhill, and gives the ocean what reaches it.
+fn Water.run_off(edit self, ground: Heights, land: Land) -> Tracks {
+  proved require is_flooded(self, ground) and is_land_of(land, self, ground)
+  claim @ice == old @ice and @level == old @level and identical(@ocean, old @ocean)
+  claim has_run_off(old @depth, old @meltwater, self, ground) and lead_down(result, land)
+  claim @offshore == old @offshore + @inflow
+
+  spec (had, melted) = (@depth, @meltwater)
+  loose: Amounts = List.filled_by(
     cell_count,
     cell => @meltwater[cell] + if @ocean.reaches(cell) { 0 } else { Int(@depth[cell]) },
   )
-  (after, tracks) = lakes.level(land, before)
-  @inflow = 0
+  spec before = loose
+  proof is_some_of(before, had, melted)
+  (after, tracks) = lakes.level(land, loose)
+  proof stands_within_brims(self, ground, land, after)
+  var inflow = 0
   for cell in 0..cell_count {
+    invariant every other: Cell {
+      @depth[other]
+        == if other >= cell or @ocean.reaches(other) {
+          had[other]
+        } else if land.holds[other] {
+          after[other]
+        } else {
+          0
+        }
+    }
+
+    invariant @depth.sum() + inflow + before[..cell].sum()
+      == had.sum() + after[..cell].sum() + melted[..cell].sum()
+    invariant 0 <= inflow <= after[..cell].sum()
+
     kept = if land.holds[cell] { after[cell] } else { 0 }
-    proof runs_off_over_all(ground, @ice, cell)
     if not @ocean.reaches(cell) { @depth[cell] = i32(kept) }
-    @inflow += after[cell] - kept
+    inflow += after[cell] - kept
   }
 
-  @meltwater.fill(0)
-  @offshore += @inflow
+  @meltwater = List.filled(cell_count, 0)
+  @inflow = inflow
+  @offshore += inflow
+  proof has_come_to_rest(had, melted, self, ground, land, before, after)
   tracks
 }
 
 // Brings every cell of the sea to its level.
 fn Water.fill_sea(edit self, ground: Heights) {
-  proved require @ocean.open == low_cells(ground, @ice, @level)
+  proved require is_flooded(self, ground) and every cell: Cell { @meltwater[cell] == 0 }
+  claim @ice == old @ice and @level == old @level and identical(@ocean, old @ocean)
+  claim @meltwater == old @meltwater and @inflow == old @inflow and identical(@rivers, old @rivers)
+  claim every cell: Cell {
+    @depth[cell]
+      == if @ocean.reaches(cell) { @level - ground[cell] - @ice[cell] } else { (old @depth)[cell] }
+  }
 
   for cell in 0..cell_count {
     if not @ocean.reaches(cell) { continue }
-    lost = replace(edit @depth[cell], i32(@level - ground[cell] - @ice[cell])) - @depth[cell]
+    depth = @level - ground[cell] - @ice[cell]
+    lost = @depth[cell] - depth
+    @depth[cell] = i32(depth)
     proof ocean_never_runs_dry(@ice, @depth)
     @offshore += lost
   }
@@ -438,6 +498,52 @@ pub fn Water.evaporate(edit self) {
 
 // ## Why the lakes are level, and keep their water
 
+spec fn is_land_of(land: Land, water: Water, ground: Heights) -> Bool {
+  every cell: Cell {
+    land.floors[cell] == ground[cell] + water.ice[cell]
+      and land.holds[cell] == (cell != inlet and not water.ocean.reaches(cell))
+  }
+}
+
+// All that's claimed of the water on the land, once it has settled.
+spec fn has_run_off(had: Depths, melted: Amounts, water: Water, ground: Heights) -> Bool {
+  (every cell: Cell {
+    water.meltwater[cell] == 0
+      and (water.ocean.reaches(cell)
+        or not is_above_brim(ground, water.ice, cell, surface(water, ground, cell)))
+  })
+    and lakes_are_level(water, ground)
+    and runs_downhill(had, melted, water, ground)
+}
+
+proof fn is_some_of(amounts: Amounts, had: Depths, melted: Amounts) {
+  require every cell: Cell { amounts[cell] <= had[cell] + melted[cell] }
+  claim amounts.sum() <= had.sum() + melted.sum()
+}
+
+proof fn runs_off_higher(ground: Heights, ice: Depths, cell: Cell, low: Int, high: Int) {
+  claim if low <= high and is_above_brim(ground, ice, cell, low) {
+    is_above_brim(ground, ice, cell, high)
+  }
+}
+
+// Water can run off by way of any neighbor that it stands above.
+proof fn runs_off_by(ground: Heights, ice: Depths, cell: Cell, side: Side, low: Int, high: Int) {
+  claim if ground[cell] + ice[cell] < high
+      and low <= high
+      and is_above_brim(ground, ice, neighbor(cell, side), low) {
+    is_above_brim(ground, ice, cell, high)
+  }
+
+  beside = neighbor(cell, side)
+  runs_off_higher(ground, ice, beside, low, high)
+  if beside != cell
+      and ground[cell] + ice[cell] < high
+      and is_above_brim(ground, ice, beside, high) {
+    paths.joins_neighbor(low_cells(ground, ice, high), cell, beside, inlet)
+  }
+}
+
 // Water that stands above all the ground and ice can run west, and then north to the inlet.
 proof fn runs_off_over_all(ground: Heights, ice: Depths, cell: Cell) {
   require every other: Cell { ice[other] <= thickest_ice }
@@ -451,5 +557,154 @@ proof fn runs_off_over_all(ground: Heights, ice: Depths, cell: Cell) {
     next = if grid.column(cell) > 0 { cell - 1 } else { cell - grid.width }
     runs_off_over_all(ground, ice, next)
     paths.joins_neighbor(open, cell, next, inlet)
+  }
+}
+
+proof fn stands_within_brims(water: Water, ground: Heights, land: Land, depths: Amounts) {
+  require is_land_of(land, water, ground) and lakes.is_within_brims(land, depths)
+  claim every cell: Cell {
+    height = land.floors[cell] + depths[cell]
+    if land.holds[cell] {
+      not is_above_brim(ground, water.ice, cell, height) and height <= highest_brim
+    }
+  }
+
+  prove every cell: Cell {
+    height = land.floors[cell] + depths[cell]
+    if land.holds[cell] {
+      not is_above_brim(ground, water.ice, cell, height) and height <= highest_brim
+    }
+  } by {
+    prove basins.cells_below(land, land.floors[cell] + depths[cell])
+      == low_cells(ground, water.ice, land.floors[cell] + depths[cell])
+    runs_off_over_all(ground, water.ice, cell)
+    runs_off_higher(ground, water.ice, cell, highest_brim + 1, land.floors[cell] + depths[cell])
+  }
+}
+
+// A basin that isn't full has no way out.
+proof fn is_walled_until_full(water: Water, ground: Heights, region: Mask) {
+  claim if has_room(water, ground, region) { is_behind_ridge(water, ground, region) }
+
+  if has_room(water, ground, region) {
+    prove every cell: Cell {
+      every side: Side {
+        beside = neighbor(cell, side)
+        if region[cell] and not region[beside] {
+          ground[beside] + water.ice[beside] > surface(water, ground, cell)
+        }
+      }
+    } by {
+      floor = ground[neighbor(cell, side)] + water.ice[neighbor(cell, side)]
+      runs_off_by(ground, water.ice, cell, side, floor + 1, surface(water, ground, cell) + 1)
+    }
+  }
+}
+
+// The land beside the sea is no lower than the sea's level.
+proof fn coast_is_high(water: Water, ground: Heights) {
+  require is_flooded(water, ground)
+  claim every cell: Cell {
+    every side: Side {
+      beside = neighbor(cell, side)
+      if water.ocean.reaches(cell) and not water.ocean.reaches(beside) {
+        ground[cell] + water.ice[cell] < water.level <= ground[beside] + water.ice[beside]
+      }
+    }
+  }
+}
+
+proof fn has_come_to_rest(
+  had: Depths,
+  melted: Amounts,
+  water: Water,
+  ground: Heights,
+  land: Land,
+  before: Amounts,
+  after: Amounts,
+) {
+  require is_flooded(water, ground) and is_land_of(land, water, ground)
+  require lakes.is_at_rest(land, after) and lakes.is_within_brims(land, after)
+  require basins.has_run_down(land, lakes.surfaces(land, after), before, after)
+  require every cell: Cell {
+    water.meltwater[cell] == 0
+      and if not water.ocean.reaches(cell) {
+        before[cell] == had[cell] + melted[cell]
+          and water.depth[cell] == if land.holds[cell] { after[cell] } else { 0 }
+      }
+  }
+
+  claim has_run_off(had, melted, water, ground)
+
+  stands_within_brims(water, ground, land, after)
+  coast_is_high(water, ground)
+  prove lake_cells(water) == lakes.wet_cells(land, after)
+  prove lakes_are_level(water, ground)
+  levels = lakes.surfaces(land, after)
+  prove every region: Mask {
+    if is_inland(water, region) { keeps_its_water(had, melted, water, ground, region) }
+  } by {
+    basins.is_volume(region, before, cell => had[cell] + melted[cell])
+    basins.is_volume(region, after, cell => water.depth[cell])
+    is_walled_until_full(water, ground, region)
+    prove if is_behind_ridge(water, ground, region) { basins.is_walled(land, levels, region) }
+    if is_out_of_reach(water, ground, region) {
+      prove basins.is_walled(land, levels, basins.outside(region))
+      basins.gains_none(land, levels, before, after, region)
+    }
+  }
+}
+
+// A rising sea takes in whole lakes, and leaves the others as they were.
+proof fn outlasts_rise(had: Depths, melted: Amounts, low: Water, high: Water, ground: Heights) {
+  require is_flooded(low, ground) and is_flooded(high, ground) and low.level <= high.level
+  require high.ice == low.ice and high.meltwater == low.meltwater
+  require every cell: Cell {
+    high.ocean.reaches(cell) or high.depth[cell] == low.depth[cell]
+  }
+
+  require has_run_off(had, melted, low, ground)
+  claim has_run_off(had, melted, high, ground)
+
+  coast_is_high(high, ground)
+  prove every cell: Cell {
+    if low.ocean.reaches(cell) {
+      high.ocean.reaches(cell)
+    } else if high.ocean.reaches(cell) {
+      surface(low, ground, cell) < high.level
+    }
+  } by {
+    runs_off_higher(ground, low.ice, cell, low.level, high.level)
+    runs_off_higher(ground, low.ice, cell, high.level, surface(low, ground, cell))
+  }
+
+  prove every cell: Cell {
+    every side: Side {
+      if lake_cells(high)[cell] { not high.ocean.reaches(neighbor(cell, side)) }
+    }
+  } by {
+    grid.neighbors_are_mutual(cell)
+    runs_off_by(ground, low.ice, cell, side, high.level, surface(low, ground, cell))
+  }
+
+  prove every cell: Cell {
+    every other: Cell {
+      if are_joined(lake_cells(high), cell, other) {
+        are_joined(lake_cells(low), cell, other)
+          and lake_cells(high)[cell]
+          and lake_cells(high)[other]
+      }
+    }
+  }
+
+  prove lakes_are_level(high, ground)
+  prove every region: Mask {
+    if is_inland(high, region) { keeps_its_water(had, melted, high, ground, region) }
+  } by {
+    prove is_inland(low, region)
+    prove total_in(region, cell => high.depth[cell]) == total_in(region, cell => low.depth[cell])
+    is_walled_until_full(high, ground, region)
+    prove if is_behind_ridge(high, ground, region) { is_behind_ridge(low, ground, region) }
+    prove if is_out_of_reach(high, ground, region) { is_out_of_reach(low, ground, region) }
   }
 }
