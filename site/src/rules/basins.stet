@@ -80,7 +80,6 @@ pub proof fn loses_none(region: Mask, before: Amounts, after: Amounts) {
   claim volume(region, after) >= volume(region, before)
 
   volumes_add_up(region, before)
-  volumes_add_up(region, after)
 }
 
 // A region gains nothing if there's no way into it.
@@ -89,7 +88,6 @@ pub proof fn gains_none(land: Land, levels: Levels, before: Amounts, after: Amou
   claim volume(region, after) <= volume(region, before)
 
   volumes_add_up(region, before)
-  volumes_add_up(region, after)
 }
 
 // Higher water has more ways out, so one move can be followed by another.

@@ -134,7 +134,6 @@ pub fn Earth.step(edit self, climate: Climate) {
   }
 
   spec ice = @water.ice.sum()
-  prove start.meltwater.sum() == 0
   prove @water.offshore == start.offshore - (ice - start.ice.sum()) - melted.sum()
   glaciers.flow(edit @water, @ground)
   prove @water.ice.sum() == ice and @water.level == start.level
@@ -226,6 +225,7 @@ pub fn Earth.paint(edit self, dab: Dab) -> ignorable Int {
     }
   }
 
+  spec start = @water
   offshore_before = @water.offshore
   reach = dab.radius * dab.radius
   gains: Gains = List.filled_by(cell_count, cell => {
@@ -242,6 +242,8 @@ pub fn Earth.paint(edit self, dab: Dab) -> ignorable Int {
   }
 
   @water.change_ice(gains)
+  prove @water.meltwater == thawed(start, cell => @water.ice[cell])
+  prove start.meltwater.sum() == 0
   taken = offshore_before - @water.offshore
   @water.settle(@ground)
   age_dry_land(edit @dry_steps, @water, 0)

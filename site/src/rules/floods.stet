@@ -33,9 +33,6 @@ pub fn latest(last: Survey, told: Burst?, survey: Survey) -> Burst? {
 
   var lost = 0
   for cell in 0..cell_count {
-    invariant lost
-      == quarter * range_list(0, cell_count)[..cell].sum(done => quarters_lost(last, survey, done))
-
     drop = (Int(last.depth[cell]) - survey.depth[cell]) * quarter
     if drop > least_drop and not last.is_ocean[cell] { lost += drop }
   }

@@ -110,10 +110,6 @@ fn Runoff.new(land: Land, take depths: Amounts) -> Runoff {
 
   var tracks = Tracks()
   for cell in 0..cell_count {
-    invariant every done in 0..cell {
-      if land.holds[done] and depths[done] > 0 { is_bottom(land.floors, done) }
-    }
-
     if land.holds[cell] and depths[cell] > 0 {
       spec before = depths
       amount = replace(edit depths[cell], 0)

@@ -55,8 +55,6 @@ pub fn Tracks.note_pool(edit self, land: Land, take loose: Map<Cell, F32>, outle
   }
 
   for (from, to) in reverse steps[1..] {
-    invariant lead_down(self, land)
-
     meters = loose.get(from) else panic("it's a cell of the pool")
     loose.get_or_insert(to, 0) += meters
     if meters > 0 and land.floors[to] <= land.floors[from] { @note(Reach { from, to, meters }) }

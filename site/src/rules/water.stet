@@ -315,7 +315,6 @@ pub fn Water.change_ice(edit self, gains: Gains) {
     due = @room_for(cell, gains[cell])
     spec so_far = cells[..cell].sum(done => before.room_for(done, gains[done]))
     prove so_far + due == cells[..cell + 1].sum(done => before.room_for(done, gains[done]))
-    prove so_far + due <= total
     proof ration_is_affordable(before.offshore - @offshore, so_far, due, paid, total)
     if due > 0 { @freeze(cell, due * paid / total) }
     if gains[cell] < 0 { @melt(cell, -gains[cell]) }
@@ -536,7 +535,6 @@ proof fn runs_off_by(ground: Heights, ice: Depths, cell: Cell, side: Side, low: 
   }
 
   beside = neighbor(cell, side)
-  runs_off_higher(ground, ice, beside, low, high)
   if beside != cell
       and ground[cell] + ice[cell] < high
       and is_above_brim(ground, ice, beside, high) {
@@ -578,7 +576,6 @@ proof fn stands_within_brims(water: Water, ground: Heights, land: Land, depths: 
     prove basins.cells_below(land, land.floors[cell] + depths[cell])
       == low_cells(ground, water.ice, land.floors[cell] + depths[cell])
     runs_off_over_all(ground, water.ice, cell)
-    runs_off_higher(ground, water.ice, cell, highest_brim + 1, land.floors[cell] + depths[cell])
   }
 }
 
