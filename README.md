@@ -2,8 +2,9 @@
 
 A map of two lands and some islands, drawn in the browser by WebGPU. Ice is made of water from the
 ocean, so as it grows the sea falls and land bridges come up. Its weight squeezes soft rock aside,
-which sinks a hollow and lifts a bulge around it. When the ice melts, the sea floods the hollow, and
-the land takes thousands of years to rise out of it, leaving a ring of old shorelines.
+which sinks a hollow and lifts a bulge around it. When the ice melts, its water runs down in rivers
+and gathers in lakes, which can burst. They or the sea flood the hollow, and the land takes
+thousands of years to rise out of it, leaving a ring of old shorelines.
 
     stet run     # serves it at http://127.0.0.1:8080
     stet prove   # proves the claims
@@ -16,6 +17,7 @@ Left alone, it goes through four different ice ages in about four minutes. You c
   60,000 years, and a herd of mammoths crosses between them when it can.
 - **Drag along the timeline** to see the map as it was. Each of its dots has the color of that
   year's shoreline. A press on the map then only returns to the present, and the next one paints.
+  Point at a flood's mark for its year and size, or press it to look back at it.
 - **Use the keyboard:** Tab to the map or a pin, move with the arrows, and hold Space to paint.
 - **Watch the rock creep,** in the slice under the map, or all over it with *Deep rock*.
 
@@ -49,11 +51,12 @@ painted on it. A step is 20 years, and a dab is one frame's touch of the brush.
 
 ### The sea and the lakes
 
-- **Ice plus seawater is constant,** to the millimeter, and neither is ever negative. Seawater
-  includes lakes, and an open ocean beyond the map's edge.
+- **Ice plus all other water is constant,** to the millimeter, and neither is ever negative. That
+  includes the sea, the lakes, and an open ocean beyond the map's edge.
 - **The sea's level follows the open ocean's,** which starts at 0 and goes by the water that it
   holds. Each dab takes the sea halfway there, to the millimeter, and each step does to within
-  10 cm. It stops at 400 m up or down. Where it comes to rest is only tested.
+  10 cm. It stops at 400 m up or down. That this counts just the water that the rivers have brought
+  in that dab or step is only tested, and so is where it comes to rest.
 - **A cell is sea exactly when a path of low cells joins it to the ocean.** It's low if its ground,
   with any ice on it, is below the sea's level.
 - **On this map, the whole rim is always ocean,** with no ice on it. The code lets the ocean in at
@@ -62,13 +65,20 @@ painted on it. A step is 20 years, and a dab is one frame's touch of the brush.
   from it to the ocean, from side to side of cells, over the ground and any ice on it.
 - **A lake is level after every step and dab.** Lake cells that are joined side to side share one
   surface, to within 10 cm. No cell beside them, with any ice on it, is more than 10 cm below that.
-- **A basin gains no water, and loses it only by drying or over its brim.** A basin is the cut-off
-  cells, joined side to side, whose ground and ice lie below their brim. Each lake cell gives up
-  10 m in 1,000 years, or all that it has, and then what stands above its brim, whatever the sea's
-  level. The basin holds just the rest, to the millimeter. So when the sea leaves a basin, the water
-  that's below the brim stays, and a basin with no water stays dry until the sea reaches it.
-- **Only what overtops a ridge crosses it.** If the cells around any part of a basin end up higher
-  than its surface beside them, that part has lost no water to the rest.
+- **Ice that melts anywhere but at sea becomes water on its own cell,** and none is left waiting to
+  run off after a step or a dab.
+- **Water never runs uphill.** Take any part of the land. If all the land around it, with any ice or
+  lake, ends up lower than its own ground and ice there, it has gained no water but what melted on
+  it.
+- **A basin that isn't full loses water only by drying.** A basin is the cells, joined side to side,
+  whose ground and ice lie below their brim. Each lake cell gives up 10 m in 1,000 years, or all
+  that it has. If no cell of a basin ends up full to the brim, it holds at least the rest, and all
+  that melted in it, to the millimeter.
+- **Only what overtops a ridge crosses it.** If the cells around any part of the land end up higher
+  than its surface beside them, that part has lost no water but by drying.
+- **A river goes from side to side of cells, never uphill, and leaves no water on them.** That water
+  takes the steepest way, so that each basin gets just its own share, is tested against a slow
+  model. That rivers show all that ran, and how much, is only tested too.
 
 ### The ice
 
@@ -90,7 +100,11 @@ painted on it. A step is 20 years, and a dab is one frame's touch of the brush.
 
 - **The survey of the present matches the earth.** It has the earth's year, sea level and rock, its
   heights and depths to a quarter of a meter, and just which cells are sea, lake, ice or dry land.
-  The figures for the sea, the hollow and the bulge are the survey's, in whole meters.
+  It has the earth's rivers too. The figures for the sea, the hollow and the bulge are the survey's,
+  in whole meters, and the one for the lakes is their exact water, rounded down to whole km³.
+- **A flood is found exactly by the rule above,** going by the depths in two surveys. The timeline's
+  floods are just those that were found at a survey. Each is news for less than 600 years after it,
+  or until a newer one. That the page asks about the survey that's on show is only tested.
 - **The past never changes.** There's a survey for every 300th year of the last 60,000, taken from
   the earth as it was then, and no dab or step alters one. Looking back at a year that's still kept
   gives the last survey that's no later.
@@ -124,7 +138,8 @@ Three things are checked as it runs instead:
 
 - How the world moves: that a load makes a hollow and a bulge, that the hollow floods and recovers,
   how far the sea falls, how ice flows, how plants grow back, and that the four ice ages come round.
-- That leveling always finishes, which it does for a basin as large as the map.
+- That running water always comes to rest, which it does in a basin as large as the map.
+- Where the great lakes form and when they burst, and that the one in *Things to try* does.
 - That the heaviest ice stays well inside the limits on the hollow, the bulge and the sea.
 - That a route is a shortest one, its length, the figure for the ice, and that the herd crosses.
 - That the page hands the rules the right dab, climate and pins, and searches once a frame. The keys
@@ -132,7 +147,8 @@ Three things are checked as it runs instead:
   only while that shows the present. Looking back ends a stroke.
 - The headline, the words for what's under the brush, and that the world outlasts a lost GPU.
 - All that the page shows. Tests with a GPU look in the picture for ice, land, sea, lakes, floes,
-  shorelines, the route, mammoths, the brush's wisps and the deep rock, and read the page's text.
+  rivers, shorelines, the route, mammoths, the brush's wisps and the deep rock, and read the page's
+  text. That the names are clear was only judged by eye.
   They check that the sea's fall changes nothing in how the map and the slice draw a lake.
   They draw in software, so nobody has measured its frame rate on a real GPU.
 
@@ -152,6 +168,14 @@ Three things are checked as it runs instead:
 - Water runs down the steepest way, and can lie in a closed hollow of the ice. The pointer gives one
   depth for the water and the ice, and says how much of it is ice if that's 1 m or more. It goes by
   the survey, which rounds up to a quarter of a meter.
+- Steepest goes by the ground and ice, even under a lake. Water on a full lake's outlet doesn't run
+  back into that lake, and takes the steepest of the other ways.
+- A flood goes by the surveys' depths, so "over 20 m" is right to a quarter of a meter. It counts
+  water and not ice, so ice that pushes a lake aside can make one. A marked flood leaves the
+  headline in the 600th year after its mark.
+- While the brush is down, the rivers are its last dab's. They're faint on ice, or a thaw would hide
+  the sheet, and *Deep rock* leaves them out. Wisps go from melting ice to the sea only while water
+  is getting there.
 - The ocean gives no more water for ice once it's about 220 m down. A cell holds up to 4,500 m of
   ice, and less within 12 cells of the rim.
 - The limits on the hollow, the bulge and the sea are there to keep the rim under water and a
@@ -169,8 +193,9 @@ It's all in site/src.
 
 - **rules/** is the world, with no page in it, and its quantities are whole millimeters. Start with
   earth.stet, which ties mantle.stet to water.stet. paths.stet has the one flood that both the sea
-  and the routes use, with its proof, brims.stet finds how high each lake can stand, and lakes.stet
-  levels it, by the rules in basins.stet. rim.stet is the proof that the rim is ocean.
+  and the routes use, with its proof, and lakes.stet runs the rest of the water downhill, by the
+  rules in basins.stet. rivers.stet keeps its tracks, and floods.stet notices a burst. rim.stet is
+  the proof that the rim is ocean.
 - **draw/** has the shaders, which draw any survey, present or past. Start with painter.stet.
 - **page/** has the controls and the timeline, and session.stet runs each frame.
 

@@ -106,7 +106,7 @@ test "it's no flood when the sea deepens a lake or falls, but it is when a lake 
   expect floods.latest(lake, none, with_water(20, 100, 400, is_sea: true))?.volume == 2250
 }
 
-test "a flood is marked if it lasts until a survey, and is news for 600 years or until a newer one" {
+test "a flood that lasts until a survey is marked, and is news for 600 years or until the next" {
   var history = History(0, 0)
   history.keep(with_water(0, 100, 1000))
 

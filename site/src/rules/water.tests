@@ -167,7 +167,7 @@ test "a dam of ice holds a lake above the sea, and it spills to the sill when th
   expect depths_on_strips(water, 2) == [0.0, 10.0] and water.level < -90 * meter
 }
 
-test "water that ice lifts out of a lake fills the basin behind it, and spreads when the ice melts" {
+test "water that ice lifts out of a lake fills the basin behind it, and levels after a thaw" {
   ground = strips([-10, -60, -60, -60, -60])
   var water = Water(ground)
   draw_down(edit water, ground, 1)
@@ -284,7 +284,7 @@ fn rivers_in(water: Water) -> List<(Int, Int, F32)> {
   water.rivers.map(reach => (reach.from - valley_cell(0), reach.to - valley_cell(0), reach.meters))
 }
 
-test "a river leads through each lake to the sea, leaves its cells dry, and lasts only while it runs" {
+test "a river leads through lakes to the sea, leaves its cells dry, and is gone once it stops" {
   ground = valley([100, 20, 50, 10, 30])
   var water = iced(ground, [60])
   _ = thaw(edit water, ground, 0, 20)
