@@ -108,21 +108,46 @@ fn Runoff.new(land: Land, take depths: Amounts) -> Runoff {
   claim identical(result.land, land)
   claim has_run_down(land, result.levels, old depths, result.depths)
 
+  // A sweep each way gathers most of it into rivers, which leaves few to follow to their ends.
   var tracks = Tracks()
+  for k in 0..2 * cell_count {
+    from: Cell = if k < cell_count { k } else { 2 * cell_count - 1 - k }
+    if not land.holds[from] or depths[from] == 0 { continue }
+    to = way_down(land, land.floors, from)
+    if to == from { continue }
+    tracks.note(Reach { from, to, meters: F32(depths[from]) / meter })
+    shift(land, edit depths, from, to)
+  }
+
   for cell in 0..cell_count {
     if land.holds[cell] and depths[cell] > 0 {
-      spec before = depths
-      amount = replace(edit depths[cell], 0)
-      depths[run_down(land, land.floors, edit tracks, cell, amount)] += amount
-      prove every region: Mask {
-        if is_walled(land, land.floors, region) { volume(region, depths) >= volume(region, before) }
-      } by {
-        loses_none(region, before, depths)
-      }
+      bottom = run_down(land, land.floors, edit tracks, cell, depths[cell])
+      shift(land, edit depths, cell, bottom)
     }
   }
 
   Runoff { land, depths, levels: land.floors, has_room: List.filled(cell_count, false), tracks }
+}
+
+// Moves all of a cell's water to one that's downhill from it.
+fn shift(land: Land, edit depths: Amounts, from: Cell, to: Cell) {
+  proved require depths.sum() <= water_supply and every region: Mask {
+    if is_walled(land, land.floors, region) and region[from] { region[to] }
+  }
+
+  claim has_run_down(land, land.floors, old depths, depths)
+  claim every cell: Cell {
+    cell == to or depths[cell] == if cell == from { 0 } else { (old depths)[cell] }
+  }
+
+  spec before = depths
+  amount = replace(edit depths[from], 0)
+  depths[to] += amount
+  prove every region: Mask {
+    if is_walled(land, land.floors, region) { volume(region, depths) >= volume(region, before) }
+  } by {
+    loses_none(region, before, depths)
+  }
 }
 
 // Water seldom shares out evenly, so a cell that has room may keep one loose millimeter.
