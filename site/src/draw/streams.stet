@@ -4,57 +4,59 @@ import gpu
 import graphics { Fragment, RenderPass }
 import shading { Quad, Rgb, Vec2, mix, saturate, sin, smoothstep, sqrt, srgb }
 import ../rules/geography { middle_of }
-import ../rules/grid { Cell, cell_count }
-import ../rules/rivers { Reach }
-import ./fields { Fields }
-import ./map { inside }
+import ../rules/grid { cell_count }
+import ../rules/survey { Survey }
 import ./relief { Relief }
 
 const current = srgb(0x0a3f78)
 const ripple = srgb(0x3f93c9)
 
-// A straight piece of a river. `radius` is half its width, in cells.
-data Stretch { start: Vec2, end: Vec2, radius: F32 }
+// A straight piece of a river. `radius` is half its width, in cells, and `strength` is its opacity.
+data Stretch { start: Vec2, end: Vec2, radius: F32, strength: F32 }
 
 // A river cuts its corners, by going from the middle of one side of a cell to that of another. It
 // starts and ends in the middle of a cell, where it meets the water that's drawn there.
-fn stretches_of(reaches: [Reach]) -> List<Stretch> {
-  var onward: List<Cell> = List.filled_by(cell_count, cell => cell)
+fn stretches_of(survey: Survey) -> List<Stretch> {
+  var onward: List<grid.Cell?> = List.filled(cell_count, none)
   var is_fed = List.filled(cell_count, false)
-  for reach in reaches { (onward[reach.from], is_fed[reach.to]) = (reach.to, true) }
+  for reach in survey.rivers { (onward[reach.from], is_fed[reach.to]) = (reach.to, true) }
 
-  reaches.map(reach => {
+  survey.rivers.map(reach => {
     (from, to) = (middle_of(reach.from), middle_of(reach.to))
+    radius = 0.05 + 0.055 * sqrt(sqrt(reach.meters))
+
+    // Water runs off every cell of a thawing sheet, and would hide the ice if it weren't faint. A
+    // trickle of a few centimeters is barely there.
+    boldness: F32 = if survey.ice[reach.from] > 0 {
+      mix(0.3, 1, smoothstep(0.28, 0.55, radius))
+    } else {
+      1
+    }
+
     Stretch {
       start: if is_fed[reach.from] { from.mix(to, 0.5) } else { from },
-      end: to.mix(middle_of(onward[reach.to]), 0.5),
-      radius: 0.05 + 0.055 * sqrt(sqrt(reach.meters)),
+      end: if onward[reach.to] is some(next) { to.mix(middle_of(next), 0.5) } else { to },
+      radius,
+      strength: boldness * smoothstep(0.06, 0.12, radius),
     }
   })
 }
 
-pub fn draw(edit pass: RenderPass, reaches: [Reach], fields: Fields, relief: Relief, time: F32) {
+pub fn draw(edit pass: RenderPass, survey: Survey, relief: Relief, time: F32) {
   pass.draw_quads(
-    gpu.Buffer.of(stretches_of(reaches)),
+    gpu.Buffer.of(stretches_of(survey)),
     :alpha,
     stretch => stretch.bounds(),
     (pixel, stretch) => {
       at = pixel.position_2d() + relief.detail(pixel, pixel.position_2d()).wobble
-      spot = fields.spot(at)
-
-      // Water runs off every cell of a thawing sheet, and would hide the ice if it weren't faint.
-      on_ice = mix(0.35, 1, smoothstep(0.28, 0.55, stretch.radius))
-
-      // A river runs on a little way into the shallows, so that a pond doesn't break it.
-      strength = mix(smoothstep(-0.5, -0.1, spot.land), on_ice, inside(pixel, spot.ice_edge))
-      stretch.color_at(at, time).with_alpha(stretch.cover(pixel, at) * strength)
+      stretch.color_at(at, time).with_alpha(stretch.cover(pixel, at) * stretch.strength)
     },
   )
 }
 
 // This leaves room for the round ends, and for the wobble.
 fn Stretch.bounds(self) -> Quad {
-  margin = @radius + 0.7
+  margin = @radius + 0.55
   ahead = (@end - @start).normalize_or_zero() * margin
   Quad {
     center: @start.mix(@end, 0.5),
@@ -63,12 +65,12 @@ fn Stretch.bounds(self) -> Quad {
   }
 }
 
-// How much of a pixel the river covers. A trickle of a few centimeters is barely there.
+// How much of a pixel the river covers.
 fn Stretch.cover(self, pixel: Fragment, at: Vec2) -> F32 {
   line = @end - @start
   nearest = @start + line * saturate((at - @start).dot(line) / max(line.dot(line), 0.0001))
   pixel_size = max(pixel.width_of(here => here.position_2d().x), 0.0001)
-  saturate(0.5 + (@radius - (at - nearest).length()) / pixel_size) * smoothstep(0.06, 0.12, @radius)
+  saturate(0.5 + (@radius - (at - nearest).length()) / pixel_size)
 }
 
 fn Stretch.color_at(self, at: Vec2, time: F32) -> Rgb {

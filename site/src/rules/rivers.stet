@@ -22,7 +22,11 @@ pub spec fn lead_down(tracks: Tracks, land: Land) -> Bool {
 }
 
 pub fn Tracks.new() -> Tracks {
-  Tracks { ways: List.filled_by(cell_count, cell => cell), meters: List.filled(cell_count, 0) }
+  claim every cell: Cell { result.ways[cell] == cell }
+
+  var ways: List<Cell> = List.filled(cell_count, 0)
+  for cell in 0..cell_count { ways[cell] = cell }
+  Tracks { ways, meters: List.filled(cell_count, 0) }
 }
 
 // Water takes another way from a cell once the basin below it is full, and the river goes with it.

@@ -1,6 +1,6 @@
 // All the water in the world, as ice, as water on the map, or in the open ocean beyond its edge.
 // Ice is measured by the water that it holds.
-import ./basins { Amounts, Land, total_in }
+import ./basins { Amounts, Land, Levels, total_in }
 import ./grid { Cell, Side, are_neighbors, cell_count, meter, neighbor }
 import ./lakes
 import ./paths { Flood, Mask, Walk, are_joined }
@@ -410,10 +410,13 @@ fn Water.level_after(self, level: Level) -> Level {
 fn Water.land(self, ground: Heights) -> Land {
   claim is_land_of(result, self, ground)
 
-  Land(
-    List.filled_by(cell_count, cell => Int(ground[cell]) + @ice[cell]),
-    List.filled_by(cell_count, cell => cell != inlet and not @ocean.reaches(cell)),
-  )
+  var floors: Levels = List.filled(cell_count, 0), holds: Mask = List.filled(cell_count, false)
+  for cell in 0..cell_count {
+    floors[cell] = Int(ground[cell]) + @ice[cell]
+    holds[cell] = cell != inlet and not @ocean.reaches(cell)
+  }
+
+  Land(floors, holds)
 }
 
 // Lets the water on the land run downhill, and gives the ocean what reaches it.
@@ -424,10 +427,11 @@ fn Water.run_off(edit self, ground: Heights, land: Land) -> Tracks {
   claim @offshore == old @offshore + @inflow
 
   spec (had, melted) = (@depth, @meltwater)
-  loose: Amounts = List.filled_by(
-    cell_count,
-    cell => @meltwater[cell] + if @ocean.reaches(cell) { 0 } else { Int(@depth[cell]) },
-  )
+  var loose: Amounts = List.filled(cell_count, 0)
+  for cell in 0..cell_count {
+    loose[cell] = @meltwater[cell] + if @ocean.reaches(cell) { 0 } else { Int(@depth[cell]) }
+  }
+
   spec before = loose
   proof is_some_of(before, had, melted)
   (after, tracks) = lakes.level(land, loose)
