@@ -21,6 +21,15 @@ Left alone, it goes through four different ice ages in about four minutes. You c
 - **Use the keyboard:** Tab to the map or a pin, move with the arrows, and hold Space to paint.
 - **Watch the rock creep,** in the slice under the map, or all over it with *Deep rock*.
 
+## A bridge's age
+
+- While A and B are joined, the line above the timeline says for how long. That's from the year in
+  which this bridge starts on the timeline to the year on show, rounded down to hundreds, and is for
+  the places that are chosen now.
+- It gives no age if that comes to 0, or if this bridge isn't on the timeline yet. One that has been
+  cut since the last survey, and has opened again, is a new bridge.
+- The line may wrap, but the map and the timeline stay where they are as it changes.
+
 ## Running water
 
 - Ice that melts anywhere but at sea becomes water on its own cell. Within that step or dab it runs
@@ -29,7 +38,8 @@ Left alone, it goes through four different ice ages in about four minutes. You c
 - A basin spills only once it's full to its brim. The rest leaves at its lowest outlet and runs on,
   filling any basin that it meets. What a lake holds is kept from the sea, and weighs on the rock.
 - Rivers show where water ran in the last step or dab, and are wider where more ran. They leave
-  their cells dry, so they break no route or bridge, and drown no mammoth.
+  their cells dry, so they break no route or bridge, and drown no mammoth. On ice, only the few
+  largest are drawn.
 - Take the cells that were lake at the last survey, and have since lost over 20 m of water each. If
   they've lost 2,000 km³ or more in all, that's a flood, and the headline says so. If it's still so
   at the next survey, the timeline marks that year, and the headline stays until 600 years later or
