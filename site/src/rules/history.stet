@@ -201,6 +201,11 @@ pub fn History.bridges(self) -> List<Span> {
     }
   }
 
+  // No two bridges share a year.
+  claim every later in 0..result.size {
+    every earlier in 0..later { result[earlier].last < result[later].first }
+  }
+
   var spans = List<Span>()
   for k, record in @records {
     invariant every span in spans { span.first <= span.last }
@@ -221,4 +226,44 @@ pub fn History.bridges(self) -> List<Span> {
   }
 
   spans
+}
+
+// Whether a bridge on the timeline is the one that stands in a survey. It has to take in the last
+// record by then, and one path has to have stayed dry ever since.
+spec fn is_standing(history: History, span: Span, survey: Survey) -> Bool {
+  any record in history.records {
+    year = record.survey.year
+    is_latest(history, record.survey, survey.year)
+      and span.first <= year <= span.last
+      and are_joined(survey.dry_since(year), history.from, history.to)
+  }
+}
+
+// How many years the bridge in a survey has stood, whether that's of the present or is one of
+// these. It's rounded down to hundreds, and is 0 if there's no bridge or it isn't on the timeline.
+pub fn History.bridge_age(self, survey: Survey) -> Size {
+  claim result % 100 == 0
+  claim result == 0 or any span in @bridges() {
+    is_standing(self, span, survey) and 0 <= survey.year - span.first - result < 100
+  }
+
+  claim every span in @bridges() {
+    if is_standing(self, span, survey) { survey.year - span.first < result + 100 }
+  }
+
+  // It's never too great. In all of those years, a path stayed dry from each survey to the next.
+  claim if result > 0 {
+    are_joined(survey.dry_land(), @from, @to)
+      and @records[0].survey.year <= survey.year - result
+      and every k in 1..@records.size {
+        if survey.year - result < @records[k].survey.year <= survey.year {
+          has_lasting_path(self, k)
+        }
+      }
+  }
+
+  year = @survey_at(survey.year)?.year else return 0
+  span = @bridges().first_where(span => span.first <= year <= span.last) else return 0
+  if not Flood(survey.dry_since(year), @to).reaches(@from) { return 0 }
+  (survey.year - span.first) / 100 * 100
 }

@@ -96,3 +96,45 @@ test "a bridge lasts just while some way across stays open" (events: [Event; 10]
   history.search(20)
   expect history.bridges() == expected
 }
+
+fn pass(edit earth: Earth, steps: Size) {
+  for _ in 0..steps { step(edit earth) }
+}
+
+test "a bridge's age counts from the start of its own bar, in whole hundreds of years" {
+  // The bars are from 0 to 140, and from 180 to 400.
+  history = history_of(List.filled_by(21, k => k != 8))
+  ages = history.records.map(record => history.bridge_age(record.survey))
+  expect ages == List.filled_by(21, k => match k {
+    5..=7 | 14..=18 => 100
+    19..=20 => 200
+    else => 0
+  })
+
+  expect History(west, east).bridge_age(history.records[20].survey) == 0
+}
+
+test "a bridge that's been cut since the last survey has no age, even once it's open again" {
+  (radius, steps, age) = each((1, 0, 200), (1, 5, 300), (3, 0, 0), (3, 5, 0))
+  var earth = strip(), history = History(west, east)
+  history.keep(Survey.of(earth, 0))
+  pass(edit earth, 10)
+  history.keep(Survey.of(earth, 0))
+
+  // The smaller dab leaves a way round.
+  for depth in [meter, -meter] { earth.paint(Dab { middle: neck, radius, depth }) }
+  pass(edit earth, steps)
+  now = Survey.of(earth, 0)
+  expect now.route(west, east) is not none and history.bridge_age(now) == age
+  expect history.bridge_age(history.records[1].survey) == 200
+}
+
+test "other places have only the age that has been found for them so far" {
+  var history = history_of(List.filled(16, true))
+  now = copy history.records[15].survey
+  history.choose_places(west, cell_at(60, 21))
+  for age in [0, 100, 200, 300] {
+    expect history.bridge_age(now) == age
+    history.search(6)
+  }
+}
