@@ -196,7 +196,8 @@ test "the pins can be moved anywhere, and a dry path between them is drawn in go
 
   drag_pin(tab, "B", 76.5, 54.5)
   look(tab)
-  expect text_of(tab, "#verdict") == "A and B are joined by land, 600 km apart on foot"
+  expect text_of(tab, "#verdict")
+    == "A and B are joined by land, 600 km apart on foot, and have been for at least 1,200 years"
   (pin, map) = (tab.bounding_box("Place B"), tab.bounding_box(css("#map")))
   (left, top) = on_canvas(tab, 76.5, 54.5)
   expect (pin.x + pin.width / 2.0 - map.x - left).abs() < 1.0
@@ -307,6 +308,36 @@ fn look_back(tab: BrowserTab, year: Int) {
   tab.type("Year to look back at", "{year}")
   wait(250ms)
   expect text_of(tab, "#year") == "Year {year.with_commas()}"
+}
+
+const joined = "A and B are joined by land, 820 km apart on foot"
+const parted = "There's no dry path from A to B"
+
+test "the line gives the bridge's age, for the places that are chosen and the year on show" {
+  set_time_limit(600s)
+  tab = open_paused_at_11_000()
+  expect text_of(tab, "#verdict") == "{joined}, and have been for at least 4,100 years"
+
+  drag_pin(tab, "B", 110.5, 62.5)
+  wait(1s)
+  expect text_of(tab, "#verdict").ends_with(" on foot, and have been for at least 11,000 years")
+  drag_pin(tab, "B", 175.5, 90.5)
+  expect text_of(tab, "#verdict") == parted
+  drag_pin(tab, "B", 170.5, 64.5)
+  expect text_of(tab, "#verdict") == "{joined}, and have been for at least 4,100 years"
+
+  tab.click("Fast")
+  wait(6s)
+  tab.click("Pause")
+  expect text_of(tab, "#year") == "Year 20,000" and text_of(tab, "#verdict") == parted
+  for (year, ending) in [
+    (9000, "apart on foot, and have been for at least 2,100 years"),
+    (15_300, "apart on foot, and have been for at least 8,400 years"),
+    (6900, "apart on foot"),
+  ] {
+    look_back(tab, year)
+    expect text_of(tab, "#verdict").ends_with(ending)
+  }
 }
 
 test "a press while looking back only returns to the present, and the next one paints" {

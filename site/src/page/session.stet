@@ -21,6 +21,7 @@ pub var has_gpu: Bool? = none
 pub var figures = Figures {}
 pub var burst: Burst? = none
 pub var crossing: Crossing = :parted
+pub var bridge_age: Size = 0
 pub var past: Past = []
 pub var bridges: List<Span> = []
 pub var bursts: List<Burst> = []
@@ -129,6 +130,7 @@ fn report(world: World, survey: Survey) {
   @figures = Figures.of(survey)
   @burst = world.history.burst_in(survey)
   @crossing = Crossing.between(survey, pins.from, pins.to)
+  @bridge_age = world.history.bridge_age(survey)
   @under_pointer = brush.hover.map(cell => narration.describe(survey, cell))
 
   // Setting these redraws the timeline, so they're only set when they have changed.

@@ -15,10 +15,14 @@ table cover_name(cover: Cover) -> Str {
   :lake => "a lake"
 }
 
-fn verdict(crossing: Crossing) -> Text {
+fn joined_words(kilometers: Int, age: Size) -> Text {
+  words = "A and B are joined by land, {kilometers.with_commas()} km apart on foot"
+  if age == 0 { words } else { "{words}, and have been for at least {age.with_commas()} years" }
+}
+
+fn verdict(crossing: Crossing, age: Size) -> Text {
   match crossing {
-    :joined(_) =>
-      "A and B are joined by land, {crossing.kilometers().with_commas()} km apart on foot"
+    :joined(_) => joined_words(crossing.kilometers(), age)
     :covered(end, by) => "{end.letter} is under {cover_name(by)}"
     :parted => "There's no dry path from A to B"
   }
@@ -46,7 +50,7 @@ fn percent_along(year: Int) -> F64 {
 pub view Timeline() {
   <section class="timeline" aria-label="Timeline">
     <header>
-      <p id="verdict" class.joined={session.crossing is :joined(_)}>{verdict(session.crossing)}</p>
+      <p id="verdict" class.joined={session.crossing is :joined(_)}>{verdict(session.crossing, session.bridge_age)}</p>
       if controls.past_year is none {
         <span class="key sea">"Sea level"</span>
         <span class="key hollow">"Hollow"</span>
