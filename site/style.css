@@ -71,8 +71,17 @@ canvas { position: absolute; inset: 0; width: 100%; height: 100%; }
 .slice b { position: absolute; top: 0.3rem; height: 30%; padding-left: 0.3rem; border-left: 1px solid; color: var(--gold); text-shadow: 0 0 3px black; }
 
 .timeline { grid-area: timeline; padding: 0.5rem 1rem 0.4rem; }
-.timeline header { display: flex; align-items: center; gap: 0.2rem 1rem; min-height: 1.9rem; }
-#verdict { margin: 0 auto 0 0; font-weight: 600; font-variant-numeric: tabular-nums; }
+/* Only the window's width sets the header's height, so that nothing jumps. The line keeps room for
+   its longest words, and the keys keep theirs while the button stands in for them. */
+.timeline header { display: flex; flex-wrap: wrap-reverse; gap: 0 1rem; }
+.line, .legend { display: grid; align-items: center; }
+.line > *, .line::after, .legend > * { grid-area: 1 / 1; }
+.line { flex: 1 1 22rem; padding-block: 0.2rem; font-weight: 600; font-variant-numeric: tabular-nums; line-height: 1.25; }
+.line::after { content: attr(data-longest); visibility: hidden; }
+.legend { justify-items: end; height: 1.9rem; margin-left: auto; }
+.keys { display: flex; gap: 1rem; }
+.legend:has(button) .keys { visibility: hidden; }
+#verdict { margin: 0; }
 #verdict.joined { color: var(--gold); }
 .key { color: var(--faint); font-size: 0.75rem; white-space: nowrap; }
 .key::before { content: ""; display: inline-block; width: 0.9rem; height: 3px; margin-right: 0.35rem; vertical-align: middle; background: var(--tint); }
@@ -107,6 +116,7 @@ canvas { position: absolute; inset: 0; width: 100%; height: 100%; }
   .headline { grid-template-columns: 1fr auto; }
   #year { font-size: 1rem; }
   #news, #probe { font-size: 0.78rem; }
-  .key { display: none; }
+  .line { flex-basis: 100%; }
+  .keys { display: none; }
   .pin { width: 1.35rem; height: 1.35rem; font-size: 0.8rem; }
 }

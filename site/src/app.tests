@@ -741,6 +741,35 @@ test "the page fits a phone, where a finger paints ice" {
   expect number_in(tab, "#ice") > ice + 100_000
 }
 
+// Where the map and the timeline are. A phone's page scrolls, so they're measured from its top.
+fn layout(tab: BrowserTab) -> List<BoundingBox> {
+  top = tab.bounding_box(css("main")).y
+  tab.bounding_boxes(css(".sheet, .timeline, .track"))
+    .map(box => BoundingBox { ..box, y: box.y - top })
+}
+
+test "the map and the timeline stay put as the line changes, however wide the window is" {
+  set_time_limit(600s)
+  tab = open_paused_world()
+  for width in [320, 390, 600, 761, 1000, 1100, 1280, 1600] {
+    tab.resize(width, 800)
+    drag_pin(tab, "B", 170.5, 64.5)
+    expect text_of(tab, "#verdict") == parted
+    before = layout(tab)
+
+    drag_pin(tab, "B", 36.5, 92.5)
+    expect text_of(tab, "#verdict").ends_with("at least 1,200 years") and layout(tab) == before
+    for (year, ending) in [(900, "at least 900 years"), (0, "apart on foot")] {
+      look_back(tab, year)
+      expect text_of(tab, "#verdict").ends_with(ending) and layout(tab) == before
+      expect not tab.overflows_horizontally(css("html")) and not tab.is_visible("Flood")
+    }
+
+    tab.click("Back to the present")
+    expect tab.is_visible("Flood") == (width > 760)
+  }
+}
+
 fn open_touched_world() -> BrowserTab {
   tab = open_blank_tab()
   tab.add_gpu()

@@ -2,6 +2,7 @@
 import ../draw/shorelines
 import ../rules/crossing { Crossing }
 import ../rules/figures { Figures }
+import ../rules/grid
 import ../rules/history
 import ../rules/narration
 import ../rules/survey { Cover }
@@ -28,6 +29,9 @@ fn verdict(crossing: Crossing, age: Size) -> Text {
   }
 }
 
+// No walk is longer than one through every cell.
+const longest_verdict = joined_words(grid.cell_count * grid.cell_km, history.years_kept)
+
 // The years at the two ends of the timeline.
 live first_year: Size = session.past.first()?.year else 0
 live latest_year: Size = session.past.last()?.year else 0
@@ -50,17 +54,24 @@ fn percent_along(year: Int) -> F64 {
 pub view Timeline() {
   <section class="timeline" aria-label="Timeline">
     <header>
-      <p id="verdict" class.joined={session.crossing is :joined(_)}>{verdict(session.crossing, session.bridge_age)}</p>
-      if controls.past_year is none {
-        <span class="key sea">"Sea level"</span>
-        <span class="key hollow">"Hollow"</span>
-        <span class="key flood">"Flood"</span>
-        <span class="key bridge">"A and B joined"</span>
-      } else {
-        <button class="primary small" on.click={controls.look_back(none)}>
-          "Back to the present"
-        </button>
-      }
+      <div class="line" data-longest={longest_verdict}>
+        <p id="verdict" class.joined={session.crossing is :joined(_)}>
+          {verdict(session.crossing, session.bridge_age)}
+        </p>
+      </div>
+      <div class="legend">
+        <div class="keys">
+          <span class="key sea">"Sea level"</span>
+          <span class="key hollow">"Hollow"</span>
+          <span class="key flood">"Flood"</span>
+          <span class="key bridge">"A and B joined"</span>
+        </div>
+        if controls.past_year is not none {
+          <button class="primary small" on.click={controls.look_back(none)}>
+            "Back to the present"
+          </button>
+        }
+      </div>
     </header>
     <div class="track">
       <Curves/>
