@@ -18,7 +18,11 @@ table cover_name(cover: Cover) -> Str {
 
 fn joined_words(kilometers: Int, age: Size) -> Text {
   words = "A and B are joined by land, {kilometers.with_commas()} km apart on foot"
-  if age == 0 { words } else { "{words}, and have been for at least {age.with_commas()} years" }
+  if age == 0 {
+    words
+  } else {
+    "{words}, and have been for at least {age.with_commas()} years"
+  }
 }
 
 fn verdict(crossing: Crossing, age: Size) -> Text {
