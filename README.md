@@ -183,9 +183,10 @@ Three things are checked as it runs instead:
 - A flood goes by the surveys' depths, so "over 20 m" is right to a quarter of a meter. It counts
   water and not ice, so ice that pushes a lake aside can make one. A marked flood leaves the
   headline in the 600th year after its mark.
-- While the brush is down, the rivers are its last dab's. They're faint on ice, or a thaw would hide
-  the sheet, and *Deep rock* leaves them out. Wisps go from melting ice to the sea only while water
-  is getting there.
+- While the brush is down, the rivers are its last dab's. *Deep rock* leaves them out. Wisps go from
+  melting ice to the sea only while water is getting there.
+- The few largest rivers on ice are the six that carry most where they leave it, or end in a lake on
+  it. Each is drawn without its side streams, from where it grows larger than the seventh.
 - The ocean gives no more water for ice once it's about 220 m down. A cell holds up to 4,500 m of
   ice, and less within 12 cells of the rim.
 - The limits on the hollow, the bulge and the sea are there to keep the rim under water and a

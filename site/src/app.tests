@@ -2,7 +2,9 @@ import test_tabs { BoundingBox, BrowserTab, TestColor, css, open_blank_tab, open
 import ./rules/geography
 import ./rules/grid
 import ./rules/history { Span }
+import ./rules/paths { Flood, Mask }
 import ./rules/rivers { Reach }
+import ./rules/survey { Survey }
 import ./rules/world { World }
 import ./viewer {
   drag_pin, hold_at, look, look_of, map_color, number_in, on_canvas, open_world, point_to, seen_at,
@@ -486,6 +488,66 @@ test "looking back shows that year's rivers, which are wider where more ran" {
   tab.click("Back to the present")
   look(tab)
   expect text_of(tab, "#ice") == "0 km³" and river_cover(tab, wide) == 0
+}
+
+fn year_of(tab: BrowserTab) -> Int {
+  text_of(tab, "#year").replace("Year ", "").replace(",", "").to_int() else panic("it's no year")
+}
+
+// Runs to the very start of a century, with the last steps one to a frame.
+fn pause_in(tab: BrowserTab, year: Size) {
+  tab.click("Fast")
+  while year_of(tab) + 500 < year { wait(250ms) }
+  tab.click("Play")
+  tab.set_frame_rate(25)
+  while year_of(tab) < year { wait(20ms) }
+  tab.click("Pause")
+  tab.set_frame_rate(4)
+}
+
+// How red the map is at each half cell, along 20 cells of a row.
+fn reds_along(tab: BrowserTab, x: F64, y: F64) -> List<Int> {
+  List.filled_by(40, k => map_color(tab, x + F64(k) * 0.5, y).r)
+}
+
+// Whether the eastern dome is lit on its northern side, and has no line darker than its contours.
+fn shows_dome(tab: BrowserTab) -> Bool {
+  rows = [22.5, 26.5, 30.5, 34.5, 38.5, 42.5].map(y => reds_along(tab, 100.0, y))
+  rows[0].sum() > rows[5].sum() + 40 * 15
+    and rows.all(reds => every k in 1..reds.size { (reds[k] - reds[k - 1]).abs() < 27 })
+}
+
+// The reaches on the way from the great lake to the west coast.
+fn way_west(survey: Survey) -> List<Reach> {
+  var is_wet: Mask = List.filled_by(grid.cell_count, cell => survey.depth[cell] > 0)
+  for reach in survey.rivers { is_wet[reach.from] = reach.meters > 50 }
+  way = Flood(is_wet, grid.cell_at(5, 70)).path_from(grid.cell_at(70, 42))
+    else panic("there's none")
+  survey.rivers.filter(reach => way.has(reach.from))
+}
+
+test "in the third ice age the great lake's river can be followed, and the thaw hides no ice" {
+  set_time_limit(1800s)
+  tab = open_world()
+  tab.click("Old shorelines")
+  pause_in(tab, 68_200)
+  look(tab)
+  expect text_of(tab, "#year") == "Year 68,200" and shows_dome(tab)
+  expect text_of(tab, "#verdict").ends_with("at least 1,000 years")
+
+  var twin = World(0, 0)
+  twin.advance(3360)
+  way = way_west(twin.now)
+  expect way.size > 15 and way.all(reach => grid.column(reach.from) < 70)
+  expect way.filter(reach => river_cover(tab, reach) == 0) == []
+
+  pause_in(tab, 71_000)
+  look(tab)
+  expect text_of(tab, "#year") == "Year 71,000" and shows_dome(tab)
+
+  // One of the few rivers on the ice runs down the valley between the two domes.
+  expect reds_along(tab, 84.0, 36.5).any(red => red < 130)
+  for y in [18.5, 22.5, 26.5, 30.5] { expect reds_along(tab, 58.0, y).all(red => red > 175) }
 }
 
 test "the first thaw's flood is in the headline, and is marked on the timeline with its size" {

@@ -2,42 +2,65 @@
 // and has ripples that run downstream.
 import gpu
 import graphics { Fragment, RenderPass }
-import shading { Quad, Rgb, Vec2, mix, saturate, sin, smoothstep, sqrt, srgb }
+import shading { Quad, Rgb, Vec2, saturate, sin, smoothstep, sqrt, srgb }
 import ../rules/geography { middle_of }
 import ../rules/grid { cell_count }
-import ../rules/survey { Survey }
+import ../rules/rivers { Reach }
+import ../rules/survey { QuartersDeep, Survey }
 import ./relief { Relief }
 
 const current = srgb(0x0a3f78)
 const ripple = srgb(0x3f93c9)
 
+// Water runs off every cell of a thawing sheet, which would hide the ice if it were all drawn.
+const most_on_ice = 6
+
 // A straight piece of a river. `radius` is half its width, in cells, and `strength` is its opacity.
 data Stretch { start: Vec2, end: Vec2, radius: F32, strength: F32 }
+
+// The reaches to draw, which on ice are only the main streams of the few largest rivers. Those lose
+// as much water as the largest that's left out has, so that each thins away before it's dropped.
+fn shown(rivers: [Reach], ice: QuartersDeep) -> List<Reach> {
+  var reaches = rivers.filter(reach => ice[reach.from] == 0)
+  on_ice = rivers.filter(reach => ice[reach.from] > 0)
+  var runs_on = List.filled(cell_count, false)
+  var feeders: List<Reach?> = List.filled(cell_count, none)
+  for reach in on_ice {
+    runs_on[reach.from] = true
+    if reach.meters > (feeders[reach.to]?.meters else 0) { feeders[reach.to] = reach }
+  }
+
+  mouths = on_ice.filter(reach => not runs_on[reach.to]).sorted_by(reach => -reach.meters)
+  left_out = mouths.get(most_on_ice)?.meters else 0
+  for mouth in mouths[..min(most_on_ice, mouths.size)] {
+    var next = some(mouth)
+    while next is some(reach) and reach.meters > left_out {
+      reaches.push(Reach { ..reach, meters: reach.meters - left_out })
+      next = feeders[reach.from]
+    }
+  }
+
+  reaches
+}
 
 // A river cuts its corners, by going from the middle of one side of a cell to that of another. It
 // starts and ends in the middle of a cell, where it meets the water that's drawn there.
 fn stretches_of(survey: Survey) -> List<Stretch> {
+  reaches = shown(survey.rivers, survey.ice)
   var onward: List<grid.Cell?> = List.filled(cell_count, none)
   var is_fed = List.filled(cell_count, false)
-  for reach in survey.rivers { (onward[reach.from], is_fed[reach.to]) = (reach.to, true) }
+  for reach in reaches { (onward[reach.from], is_fed[reach.to]) = (reach.to, true) }
 
-  survey.rivers.map(reach => {
+  reaches.map(reach => {
     (from, to) = (middle_of(reach.from), middle_of(reach.to))
     radius = 0.05 + 0.055 * sqrt(sqrt(reach.meters))
-
-    // Water runs off every cell of a thawing sheet, and would hide the ice if it weren't faint. A
-    // trickle of a few centimeters is barely there.
-    boldness: F32 = if survey.ice[reach.from] > 0 {
-      mix(0.3, 1, smoothstep(0.28, 0.55, radius))
-    } else {
-      1
-    }
-
     Stretch {
       start: if is_fed[reach.from] { from.mix(to, 0.5) } else { from },
       end: if onward[reach.to] is some(next) { to.mix(middle_of(next), 0.5) } else { to },
       radius,
-      strength: boldness * smoothstep(0.06, 0.12, radius),
+
+      // A trickle of a few centimeters is barely there.
+      strength: smoothstep(0.06, 0.12, radius),
     }
   })
 }
