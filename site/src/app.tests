@@ -453,7 +453,7 @@ test "a falling sea leaves its first shoreline in red, which can be hidden" {
   expect not has_red_at_first_coast(tab, 57) and tab.count(css(".shores span")) == 0
 }
 
-// How many of 49 points around the middle of a reach are the dark blue of a river.
+// How many of 49 points around the middle of a reach are the blue of a river.
 fn river_cover(tab: BrowserTab, reach: Reach) -> Int {
   middle = geography.middle_of(reach.from).mix(geography.middle_of(reach.to), 0.5)
   List
@@ -515,6 +515,13 @@ fn shows_dome(tab: BrowserTab) -> Bool {
   rows = [22.5, 26.5, 30.5, 34.5, 38.5, 42.5].map(y => reds_along(tab, 100.0, y))
   rows[0].sum() > rows[5].sum() + 40 * 15
     and rows.all(reds => every k in 1..reds.size { (reds[k] - reds[k - 1]).abs() < 27 })
+}
+
+fn colors_along(tab: BrowserTab, reaches: [Reach]) -> List<TestColor> {
+  reaches.map(reach => {
+    middle = geography.middle_of(reach.from).mix(geography.middle_of(reach.to), 0.5)
+    map_color(tab, F64(middle.x), F64(middle.y))
+  })
 }
 
 // The reaches on the way from the great lake to the west coast.

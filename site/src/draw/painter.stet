@@ -61,7 +61,7 @@ fn Painter.draw_map(self, scene: Scene, canvas: HTMLCanvasElement) {
         @shorelines.draw(edit pass, @fields, @relief, scene.survey.year)
       }
 
-      streams.draw(edit pass, scene.survey, @relief, scene.time)
+      streams.draw(edit pass, scene.survey, @fields, @relief, scene.time)
     }
 
     trail.draw(edit pass, scene.trail, scene.time)

@@ -19,7 +19,7 @@ pub const shallows = srgb(0x5fb4bd)
 const shelf = srgb(0x26799f)
 pub const open_sea = srgb(0x0f2f52)
 const lake_water = srgb(0x58c7a6)
-const foam = srgb(0xe4f6f5)
+pub const foam = srgb(0xe4f6f5)
 
 pub const snow = srgb(0xf7fafd)
 pub const snow_shadow = srgb(0x8fb0d8)
