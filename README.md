@@ -65,8 +65,11 @@ painted on it. A step is 20 years, and a dab is one frame's touch of the brush.
   includes the sea, the lakes, and an open ocean beyond the map's edge.
 - **The sea's level follows the open ocean's,** which starts at 0 and goes by the water that it
   holds. Each dab takes the sea halfway there, to the millimeter, and each step does to within
-  10 cm. It stops at 400 m up or down. That this counts just the water that the rivers have brought
-  in that dab or step is only tested, and so is where it comes to rest.
+  10 cm. It stops at 400 m up or down. Where it comes to rest is only tested.
+- **The sea moves only by water that the ocean really gains or loses.** In each step and dab, the
+  rivers bring it just what the land has lost: the water that it had and all that melted on it, less
+  what dried and what its lakes then hold, to the millimeter. If that raises the sea over a basin,
+  what the basin held just before is known only by the rules for lakes below.
 - **A cell is sea exactly when a path of low cells joins it to the ocean.** It's low if its ground,
   with any ice on it, is below the sea's level.
 - **On this map, the whole rim is always ocean,** with no ice on it. The code lets the ocean in at

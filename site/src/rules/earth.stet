@@ -7,8 +7,8 @@ import ./grid { Cell, cell_count, meter }
 import ./mantle { Load, Mantle }
 import ./paths { are_joined }
 import ./water {
-  Gains, Heights, Water, dried_by, follows_ocean, inlet, is_settled, lakes_are_level, low_cells,
-  most_ice, rivers_run_down, runs_downhill, thawed,
+  Gains, Heights, Water, counts_inflow, dried_by, follows_ocean, inlet, is_settled, lakes_are_level,
+  low_cells, most_ice, rivers_run_down, runs_downhill, thawed,
 }
 
 pub const years_per_step = 20
@@ -118,6 +118,9 @@ pub fn Earth.step(edit self, climate: Climate) {
     drying * cell_count,
   )
 
+  // The rivers' share of that is just what the land has lost.
+  claim counts_inflow(old @water.level, dried_by(old @water, drying), melted, @water, @ground)
+
   // The ice grows or shrinks by just what the weather brings, wherever it then flows.
   claim if can_snow_freely(old @water) {
     cells = range_list(0, cell_count)
@@ -216,6 +219,13 @@ pub fn Earth.paint(edit self, dab: Dab) -> ignorable Int {
   claim is_painted(old self, self, dab) and result == taken_by_dab(old self, self)
   claim runs_downhill(old @water.depth, melted_by_dab(old self, self), @water, @ground)
   claim follows_ocean(old @water, @water, old @water.offshore - result, 0)
+  claim counts_inflow(
+    old @water.level,
+    old @water.depth,
+    melted_by_dab(old self, self),
+    @water,
+    @ground,
+  )
 
   // It never takes more than the ocean can give, or touches ice outside the brush's ring.
   claim @water.ice.sum() - old @water.ice.sum() <= max(old @water.spare(), 0)

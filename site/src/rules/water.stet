@@ -224,6 +224,101 @@ pub spec fn follows_ocean(before: Water, after: Water, offshore: Int, rain: Int)
     and (aim < surplus + rain + 2 * offshore_area or after.level == -sea_range)
 }
 
+// Where the sea stands while the rivers run. It has gone halfway from `start` to the level of an
+// ocean that holds all the water that isn't on the map.
+spec fn level_before_rivers(start: Level, had: Depths, melted: Amounts, water: Water) -> Int {
+  surplus = water_supply - water.ice.sum() - had.sum() - melted.sum() - water.offshore_at_rest
+  (start + (surplus - start * offshore_area) / (2 * offshore_area)).clamp(-sea_range, sea_range)
+}
+
+// `low` is this water before the rivers raised the sea. The land's water had come to rest, and lay
+// just as it does now wherever that's still land. The sea's own cells held what they had.
+spec fn is_before_rise(
+  low: Water,
+  had: Depths,
+  melted: Amounts,
+  water: Water,
+  ground: Heights,
+) -> Bool {
+  low.ice == water.ice
+    and is_flooded(low, ground)
+    and has_run_off(had, melted, low, ground)
+    and every cell: Cell {
+      (if low.ocean.reaches(cell) { low.depth[cell] == had[cell] })
+        and (water.ocean.reaches(cell) or low.depth[cell] == water.depth[cell])
+    }
+}
+
+// The rivers have brought the ocean just what the land has lost. That's the water that it had and
+// all that melted on it, less what it held once that had run off.
+pub spec fn counts_inflow(
+  start: Level,
+  had: Depths,
+  melted: Amounts,
+  water: Water,
+  ground: Heights,
+) -> Bool {
+  any low: Water {
+    low.level == level_before_rivers(start, had, melted, water)
+      and is_before_rise(low, had, melted, water, ground)
+      and water.inflow == had.sum() + melted.sum() - low.depth.sum()
+  }
+}
+
+// How much less water there is on the cells that were land with the sea at this level. Any that the
+// sea has since taken count as dry.
+spec fn lost_above(level: Int, had: Depths, water: Water, ground: Heights) -> Int {
+  range_list(0, cell_count).sum(cell => {
+    kept = if water.ocean.reaches(cell) { 0 } else { water.depth[cell] }
+    if is_above_brim(ground, water.ice, cell, level) { 0 } else { had[cell] - kept }
+  })
+}
+
+// So the rivers can have brought only one amount, unless they've raised the sea over a basin.
+pub proof fn inflow_is_exact(
+  start: Level,
+  had: Depths,
+  melted: Amounts,
+  water: Water,
+  ground: Heights,
+) {
+  require counts_inflow(start, had, melted, water, ground)
+  require every cell: Cell {
+    level = level_before_rivers(start, had, melted, water)
+    if water.ocean.reaches(cell) and not is_above_brim(ground, water.ice, cell, level) {
+      is_above_brim(ground, water.ice, cell, ground[cell] + water.ice[cell] + 1)
+    }
+  }
+
+  claim water.inflow
+    == melted.sum() + lost_above(level_before_rivers(start, had, melted, water), had, water, ground)
+
+  level = level_before_rivers(start, had, melted, water)
+  prove every low: Water {
+    if low.level == level and is_before_rise(low, had, melted, water, ground) {
+      had.sum() - low.depth.sum() == lost_above(level, had, water, ground)
+    }
+  } by {
+    if low.level == level and is_before_rise(low, had, melted, water, ground) {
+      prove every cell: Cell {
+        low.ocean.reaches(cell) == is_above_brim(ground, water.ice, cell, level)
+      }
+
+      prove every cell: Cell {
+        if water.ocean.reaches(cell) and not low.ocean.reaches(cell) { low.depth[cell] == 0 }
+      } by {
+        runs_off_higher(
+          ground,
+          water.ice,
+          cell,
+          ground[cell] + water.ice[cell] + 1,
+          surface(low, ground, cell),
+        )
+      }
+    }
+  }
+}
+
 // An ocean at level 0, with no ice and no lakes.
 pub fn Water.new(ground: Heights) -> Water {
   claim is_settled(result, ground) and lakes_are_level(result, ground)
@@ -373,6 +468,7 @@ pub fn Water.settle(edit self, ground: Heights) {
   claim is_settled(self, ground) and lakes_are_level(self, ground) and @ice == old @ice
   claim runs_downhill(old @depth, old @meltwater, self, ground) and rivers_run_down(self, ground)
   claim follows_ocean(old self, self, old @offshore + @inflow, 0)
+  claim counts_inflow(old @level, old @depth, old @meltwater, self, ground)
 
   // The sea never moves away from the open ocean's level, or past it, so it can't swing or run off.
   spec old_surplus = old (@offshore - @offshore_at_rest)
@@ -397,6 +493,9 @@ pub fn Water.settle(edit self, ground: Heights) {
   @fill_sea(ground)
   @rivers = tracks.rivers(@depth)
   proof outlasts_rise(had, melted, low, self, ground)
+  prove low.level == level_before_rivers(start, had, melted, self)
+  prove is_before_rise(low, had, melted, self, ground)
+  prove @inflow == had.sum() + melted.sum() - low.depth.sum()
 }
 
 // The map's own cells take their share of any rise. Counting them all as sea keeps the level from
@@ -425,6 +524,9 @@ fn Water.run_off(edit self, ground: Heights, land: Land) -> Tracks {
   claim @ice == old @ice and @level == old @level and identical(@ocean, old @ocean)
   claim has_run_off(old @depth, old @meltwater, self, ground) and lead_down(result, land)
   claim @offshore == old @offshore + @inflow
+  claim every cell: Cell {
+    if @ocean.reaches(cell) { @depth[cell] == (old @depth)[cell] }
+  }
 
   spec (had, melted) = (@depth, @meltwater)
   var loose: Amounts = List.filled(cell_count, 0)
