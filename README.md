@@ -91,7 +91,8 @@ painted on it. A step is 20 years, and a dab is one frame's touch of the brush.
   than its surface beside them, that part has lost no water but by drying.
 - **A river goes from side to side of cells, never uphill, and leaves no water on them.** That water
   takes the steepest way, so that each basin gets just its own share, is tested against a slow
-  model. That rivers show all that ran, and how much, is only tested too.
+  model. That a survey's rivers have all that ran, and how much, is only tested too, and so is which
+  of them are drawn on ice.
 
 ### The ice
 
@@ -129,6 +130,12 @@ painted on it. A step is 20 years, and a dab is one frame's touch of the brush.
   exactly when one path stayed dry between them, going by a count of each cell's dry steps that's
   proved right at every step and dab. After a pin moves, 13 rounds of searching reach the oldest
   survey.
+- **A bridge's age is counted from the start of its own bar,** and rounded down to hundreds. That bar
+  takes in the last survey by the year on show, and one path has stayed dry since that survey, going
+  by the same count. If there's no such bar, there's no age.
+- **The age is never too great.** The places that are chosen now are joined in the year on show, and
+  in all the years that it counts, a path stayed dry from each survey to the next. That the page asks
+  about the survey that's on show, and how it words the answer, are only tested.
 - **A mammoth never moves onto a cell that isn't dry, and walks only where there's a dry path.** The
   sea or the ice can still come to it. One that's caught, or is far from the route, fades out of
   sight and is lost.
@@ -158,10 +165,11 @@ Three things are checked as it runs instead:
 - That the page hands the rules the right dab, climate and pins, and searches once a frame. The keys
   do what the pointer does, a second finger does nothing, and the brush paints only on the map, and
   only while that shows the present. Looking back ends a stroke.
+- That the map and the timeline stay put as the line changes, in windows from 320 to 1,600 px wide.
 - The headline, the words for what's under the brush, and that the world outlasts a lost GPU.
 - All that the page shows. Tests with a GPU look in the picture for ice, land, sea, lakes, floes,
   rivers, shorelines, the route, mammoths, the brush's wisps and the deep rock, and read the page's
-  text. That the names are clear was only judged by eye.
+  text. That the names are clear, and that wide rivers look like water, were only judged by eye.
   They check that the sea's fall changes nothing in how the map and the slice draw a lake.
   They draw in software, so nobody has measured its frame rate on a real GPU.
 
@@ -171,6 +179,10 @@ Three things are checked as it runs instead:
   years at each end of a longer one. It also shows a gap where the way across changed between two
   surveys, so that no one path lasted. The line above it that says whether A and B are joined now is
   always up to date. Showing every bridge would take keeping the dry land of every step.
+- A bridge's age goes by its bar. So it starts again where the bar has a gap, grows as the bar fills
+  in after a pin moves, and leaves out the years that the timeline has forgotten.
+- The line always has room for its longest words. In a narrow window it has a row to itself, under
+  the timeline's keys or *Back to the present*.
 - A world isn't saved, so reloading the page loses it, and *Start over* doesn't ask first.
 - Ice blocks a walker, since a glacier isn't a land bridge. It's measured by the water that it
   holds. It floats wherever its cell has water, at sea or in a lake, and there it breaks up in any
