@@ -201,7 +201,8 @@ Three things are checked as it runs instead:
 - While the brush is down, the rivers are its last dab's. *Deep rock* leaves them out. Wisps go from
   melting ice to the sea only while water is getting there.
 - The few largest rivers on ice are the six that carry most where they leave it, or end in a lake on
-  it. Each is drawn without its side streams, from where it grows larger than the seventh.
+  it. Each is drawn without its side streams, from where it grows larger than the seventh. So a
+  smooth dome, whose rivers are all alike, shows next to none.
 - The ocean gives no more water for ice once it's about 220 m down. A cell holds up to 4,500 m of
   ice, and less within 12 cells of the rim.
 - The limits on the hollow, the bulge and the sea are there to keep the rim under water and a
