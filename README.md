@@ -50,7 +50,11 @@ Left alone, it goes through four different ice ages in about four minutes. You c
 ## Its rules
 
 These are proved, for any land that starts within 2,500 m of the sea's level, and whatever is
-painted on it. A step is 20 years, and a dab is one frame's touch of the brush.
+painted on it. A cell is 15 km square, a step is 20 years, and a dab is one frame's touch of the
+brush. A survey is a record of the whole map at one moment, and the page always shows one.
+
+The proofs stop short of the page. That it asks the rules about the right year and places, and how
+it words and draws their answers, are only tested.
 
 ### The rock
 
@@ -63,13 +67,14 @@ painted on it. A step is 20 years, and a dab is one frame's touch of the brush.
 
 - **Ice plus all other water is constant,** to the millimeter, and neither is ever negative. That
   includes the sea, the lakes, and an open ocean beyond the map's edge.
-- **The sea's level follows the open ocean's,** which starts at 0 and goes by the water that it
-  holds. Each dab takes the sea halfway there, to the millimeter, and each step does to within
-  10 cm. It stops at 400 m up or down. Where it comes to rest is only tested.
+- **The sea's level follows the open ocean's,** which starts at 0, and rises or falls with the water
+  that the ocean holds. Each dab closes half the gap between the two, to the millimeter, and so does
+  each step, to within 10 cm. The sea stops at 400 m up or down. Where it comes to rest is only
+  tested.
 - **The sea moves only by water that the ocean really gains or loses.** In each step and dab, the
-  rivers bring it just what the land has lost: the water that it had and all that melted on it, less
-  what dried and what its lakes then hold, to the millimeter. If that raises the sea over a basin,
-  what the basin held just before is known only by the rules for lakes below.
+  rivers bring the ocean just what the land has lost, to the millimeter. That's the land's water and
+  meltwater, less what dried and what stays in its lakes. If they raise the sea over a basin in that
+  step or dab, the basin's share isn't proved exactly, but only to obey the rules for lakes below.
 - **A cell is sea exactly when a path of low cells joins it to the ocean.** It's low if its ground,
   with any ice on it, is below the sea's level.
 - **On this map, the whole rim is always ocean,** with no ice on it. The code lets the ocean in at
@@ -80,13 +85,12 @@ painted on it. A step is 20 years, and a dab is one frame's touch of the brush.
   surface, to within 10 cm. No cell beside them, with any ice on it, is more than 10 cm below that.
 - **Ice that melts anywhere but at sea becomes water on its own cell,** and none is left waiting to
   run off after a step or a dab.
-- **Water never runs uphill.** Take any part of the land. If all the land around it, with any ice or
-  lake, ends up lower than its own ground and ice there, it has gained no water but what melted on
+- **Water never runs uphill.** Take any part of the land. If the ground and ice along its edge end
+  up higher than all the land, ice and lakes just outside, it has gained no water but what melted on
   it.
 - **A basin that isn't full loses water only by drying.** A basin is the cells, joined side to side,
   whose ground and ice lie below their brim. Each lake cell gives up 10 m in 1,000 years, or all
-  that it has. If no cell of a basin ends up full to the brim, it holds at least the rest, and all
-  that melted in it, to the millimeter.
+  that it has. The basin keeps the rest, and all that melted in it, to the millimeter.
 - **Only what overtops a ridge crosses it.** If the cells around any part of the land end up higher
   than its surface beside them, that part has lost no water but by drying.
 - **A river goes from side to side of cells, never uphill, and leaves no water on them.** That water
@@ -99,16 +103,17 @@ painted on it. A step is 20 years, and a dab is one frame's touch of the brush.
 - **A dab adds or melts just its own shape of ice:** its full depth in the middle, less with the
   square of the distance, and none beyond its ring. It adds less only where a cell can hold no more,
   or when the ocean can't pay for it all. It moves no rock, and takes no time.
-- **The weather gives each cell just what the climate says,** up to what it can hold, and ice that
-  floats breaks up, at sea or in a lake. That a step changes the total of ice by just that is
-  proved while the open ocean is at least 4.2 m above the lowest level at which it gives water.
+- **The weather gives each cell just the snow or thaw that the climate says,** up to what it can
+  hold. But ice on a cell with any water breaks up instead, in every climate, even if that's only a
+  pond on top of a sheet. Nothing else in a step changes the total of ice, which is proved while the
+  open ocean is less than 215 m down.
 - **When the ocean runs short, every cell gets the same fraction of its due,** to the millimeter,
   from a dab or from the snow. No less ice melts.
-- **Cold and Warm turn the climate as its time passes, and Still brings the land no snow or thaw.**
-  In the full cold of an ice age, snow is due on all land above 2,400 m, and in full warmth, ice on
-  land melts wherever its top is below 3,500 m. On this map only ice stands as high as 2,400 m, so
-  it's only tested that snow ever falls on bare ground. So is where the snow line lies, and that
-  the climate keeps time with the earth.
+- **Cold cools the climate, Warm warms it, and Still brings no snow or thaw.** In the full cold of
+  an ice age, snow is due on all land above 2,400 m, and in full warmth, ice on land melts wherever
+  its top is below 3,500 m. On this map only ice stands as high as 2,400 m, so it's only tested that
+  snow ever falls on bare ground. So is where the snow line lies, and that the climate moves on with
+  each step.
 
 ### The surveys and the bridges
 
@@ -116,9 +121,9 @@ painted on it. A step is 20 years, and a dab is one frame's touch of the brush.
   heights and depths to a quarter of a meter, and just which cells are sea, lake, ice or dry land.
   It has the earth's rivers too. The figures for the sea, the hollow and the bulge are the survey's,
   in whole meters, and the one for the lakes is their exact water, rounded down to whole km³.
-- **A flood is found exactly by the rule above,** going by the depths in two surveys. The timeline's
-  floods are just those that were found at a survey. Each is news for less than 600 years after it,
-  or until a newer one. That the page asks about the survey that's on show is only tested.
+- **Given two surveys, a flood is found exactly by the rule in *Running water*.** It stays news for
+  less than 600 years, or until a newer one, and the timeline marks just those that were found at a
+  survey. That the right two surveys are compared, for a mark or the headline, is only tested.
 - **The past never changes.** There's a survey for every 300th year of the last 60,000, taken from
   the earth as it was then, and no dab or step alters one. Looking back at a year that's still kept
   gives the last survey that's no later.
@@ -126,19 +131,17 @@ painted on it. A step is 20 years, and a dab is one frame's touch of the brush.
   that's found is such a path. Dry means with no water and no ice at all, and cells that only touch
   at a corner aren't joined.
 - **A bridge on the timeline had a dry path all the while,** between the places that are chosen now.
-  Each survey in which a path has been found is in a bridge. Two in a row are in the same one
-  exactly when one path stayed dry between them, going by a count of each cell's dry steps that's
-  proved right at every step and dab. After a pin moves, 13 rounds of searching reach the oldest
-  survey.
-- **A bridge's age is counted from the start of its own bar,** and rounded down to hundreds. That bar
-  takes in the last survey by the year on show, and one path has stayed dry since that survey, going
-  by the same count. If there's no such bar, there's no age.
-- **The age is never too great.** The places that are chosen now are joined in the year on show, and
-  in all the years that it counts, a path stayed dry from each survey to the next. That the page asks
-  about the survey that's on show, and how it words the answer, are only tested.
-- **A mammoth never moves onto a cell that isn't dry, and walks only where there's a dry path.** The
-  sea or the ice can still come to it. One that's caught, or is far from the route, fades out of
-  sight and is lost.
+  Every survey with a dry path gets a bar, within 13 frames of a pin's moving. Two in a row share a
+  bar exactly when one path stayed dry between them. That goes by a count of how long each cell has
+  been dry, which is proved right at every step and dab.
+- **A bridge's age is counted from the start of its own bar,** and rounded down to hundreds. There's
+  an age only if a bar includes the last survey up to the year on show, and one path has stayed dry
+  since that survey.
+- **The age is never too great.** The places are joined in the year on show, and in all the years
+  that the age counts, a path stayed dry from each survey to the next.
+- **A mammoth never moves onto a cell that isn't dry, or walks to one that no dry path leads to.**
+  The sea or the ice can still come to it. One that's caught, or is far from the route, fades out of
+  sight and is lost. The proof doesn't cover that fading, or say that a mammoth ever gets across.
 - **A lost mammoth turns up only by the pin that it last reached on foot,** which is A at first,
   wherever that pin now is. It's out of sight until that pin is on dry land, and is then back within
   a dry walk of 30 cells. Its pin changes only when it walks to within such a walk of the other.
@@ -148,11 +151,12 @@ painted on it. A step is 20 years, and a dab is one frame's touch of the brush.
 
 No whole number in this project's code overflows, no index is out of range, and no whole number is
 divided by zero. That's proved of the rules, the page and the shaders, but not of Stet's libraries.
-Three things are checked as it runs instead:
+Four things are checked as it runs instead:
 
 - The count of years, which would last over a million years of play.
 - The count of times that you've started over.
 - That the shaders' buffers and textures are the size of the map.
+- That a river which crosses level water is traced only through that water's own cells.
 
 ### What's only tested
 
@@ -161,10 +165,11 @@ Three things are checked as it runs instead:
 - That running water always comes to rest, which it does in a basin as large as the map.
 - Where the great lakes form and when they burst, and that the one in *Things to try* does.
 - That the heaviest ice stays well inside the limits on the hollow, the bulge and the sea.
-- That a route is a shortest one, its length, the figure for the ice, and that the herd crosses.
-- That the page hands the rules the right dab, climate and pins, and searches once a frame. The keys
-  do what the pointer does, a second finger does nothing, and the brush paints only on the map, and
-  only while that shows the present. Looking back ends a stroke.
+- That a route has the fewest steps from side to side of cells, which may not be the shortest walk.
+- The route's length, the figure for the ice, and that the herd crosses.
+- That the page hands the rules the right dab and climate, and fills in the bars on every frame. The
+  keys do what the pointer does, a second finger does nothing, and the brush paints only on the map,
+  and only while that shows the present. Looking back ends a stroke.
 - That the map and the timeline stay put as the line changes, in windows from 320 to 1,600 px wide.
 - The headline, the words for what's under the brush, and that the world outlasts a lost GPU.
 - All that the page shows. Tests with a GPU look in the picture for ice, land, sea, lakes, floes,
