@@ -65,3 +65,56 @@ README.md allows each of these, so I haven't counted them as bugs.
    from 1,220 to 1,460 takes in no survey, so it can get no bar and no age.
 5. **Should a world be saved?** A reload loses all that was painted and the whole timeline. So does
    one press of *Start over*, which is beside *Keys* and doesn't ask.
+
+## 2027-01-09, a second look, at 8791c4f
+
+I found one more bug, a small one, in the herd. No code has changed since the review above, so its
+bugs and questions still stand. Each case here was seen on the built page in Chromium, drawn in
+software.
+
+### What I tried
+
+- **Chromium's own input events:** three mouse buttons, two at once, letting go off the map, Tab in
+  a stroke, Space with the mouse, and shortcuts from the slider, a switch or no focus. No brush or
+  pin was left held. On a phone, I tapped and dragged the timeline and its marks, and painted.
+- **Long runs.** On the rules, a million years left alone came round to the same figures every four
+  ice ages, and under Warm the sea and the land went back to 0. On the page, 180,000 years and then
+  20 presses of *Start over* leaked no memory, and no buffers or textures.
+- **The largest input:** a wall of ice round the whole map, and all the ice that the ocean can give
+  in one heap, under Cold for 40,000 years and then Warm. With the wall, no frame took 40 ms, not
+  counting the drawing.
+- **The first thing to try,** from eight years between 1,000 and 25,000, melting for three lengths
+  of time. Each of the 24 made a lake, and then a marked flood.
+- The headline through four ice ages, the slice, changes of climate, and the herd on long routes.
+
+### Bugs
+
+1. **On a long route, the herd turns back before it gets there.**
+   - Input: drag A to 188,14 and B to 18,50, and press *Start over*. Pause in year 1,200, hold the
+     widest brush on 60,35 for four seconds, and choose Play.
+   - Right answer: the herd walks on to B. README.md says that it "crosses between them when it
+     can". A and B are joined from then to 27,000 at least, about 3,300 km apart on foot.
+   - What it did: in 14,200, only the leader was near B, and most of the herd was south of the ice,
+     two thirds of the way there. Then they all turned round, and by 27,000 were back at A. They
+     were walking freely, so this isn't the stuck mammoth above. On the rules, with the same ice and
+     B at 36,92, which is 2,600 km, two of the seven never got to B in 65,000 years. With B at
+     Farholm, which is 2,500 km, all seven did.
+
+### For the owner to decide
+
+Each of these looks deliberate or is allowed, so I haven't counted them as bugs.
+
+1. **Should Cold melt the ice that you've painted?** Pause in 1,200, hold the usual brush on
+   Eastmark, at 180,45, for a second, and choose Cold and Play. All 1,350 m of ice there is gone by
+   2,600, which is only 400 years later than under Warm. Still keeps it. Cold's tip says "Snow keeps
+   falling", and nothing says that the cold covers only part of the map. It can't be undone.
+2. **Should going back to Cycle call off a thaw?** Pause in 15,000, choose Still and then Cycle, and
+   play. In 22,000 there's 1,279,000 km³ of ice and the sea is at −126 m. Without those two presses
+   there's no ice, and it's at +3 m. A press on the map turns Cycle to Still, so whoever paints and
+   goes back to Cycle starts the cold over. A test asks for this, but README.md doesn't mention it.
+3. **Should the slice show ice that has water on it?** Pause in 10,200, drag A to 60,35 and B to
+   120,35, and hold the usual Melt brush on 66,35 for a fifth of a second. The pointer says "A lake,
+   1,522 m deep, 1,498 m of it ice", and the map shows floes. The slice shows a shaft of clear water
+   right through the sheet to the ground, with no ice in it.
+4. **Should the middle button paint?** One click of it on the map adds 100 m of ice or more, and
+   stops the cycle. *Keys* names only the right button.
