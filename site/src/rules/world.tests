@@ -123,3 +123,58 @@ test "left alone, each bridge is as old as its own bar, or as much of that as is
   expect world.history.records[0].survey.year == 8100 and bars(world)[0] == (8100, 15_300)
   expect age_in(world, none) == 1000 and age_in(world, 12_000) == 3900
 }
+
+const dome = cell_at(68, 41)
+
+// Holds the brush for this many quarters of a second, which adds 1,300 m a second or melts 2,600.
+fn hold(edit world: World, middle: Cell, radius: Int, quarters: Int, melts: Bool = false) {
+  for _ in 0..quarters {
+    _ = world.paint(Dab { middle, radius, depth: meter * if melts { -650 } else { 325 } })
+  }
+}
+
+// The widest brush has been held on The Hollow for two seconds, in year 1,200.
+fn world_with_dome() -> World {
+  var world = World(cell_at(116, 54), cell_at(170, 64))
+  advance_to(edit world, 1200)
+  world.choose(:still)
+  hold(edit world, dome, 32, 8)
+  world
+}
+
+test "a small pond leaves an ice sheet as it would have been" {
+  set_time_limit(240s)
+  var untouched = world_with_dome()
+  advance_to(edit untouched, 4200)
+  start = untouched
+  advance_to(edit untouched, 10_200)
+  ice = Figures.of(untouched.now).ice
+  expect 950_000 < ice < 1_050_000
+
+  // A click of the narrowest brush melts 208 m, and a quarter of a second melts 650.
+  for meters in [208, 650] {
+    var world = copy start
+    _ = world.paint(Dab { middle: dome, radius: 4, depth: -meters * meter })
+    expect world.now.cover(dome) == :lake
+    advance_to(edit world, 10_200)
+    expect (Figures.of(world.now).ice - ice).abs() < ice / 100
+    if meters == 208 {
+      expect world.earth.water.ice[dome] > 2500 * meter and world.history.bursts() == []
+    }
+  }
+}
+
+test "ice under more water than itself breaks up, and a warm climate bursts that lake" {
+  set_time_limit(120s)
+  var world = world_with_dome()
+  hold(edit world, dome, 16, 4, melts: true)
+  expect 0 < world.earth.water.ice[dome] * 2 < world.earth.water.depth[dome]
+
+  var still = copy world
+  advance_to(edit still, 1500)
+  expect still.earth.water.ice[dome] == 0
+
+  world.choose(:warm)
+  advance_to(edit world, 2700)
+  expect world.history.bursts().size > 0
+}
