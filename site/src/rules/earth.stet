@@ -2,7 +2,7 @@
 // ground, and the ground decides where the sea goes.
 import ./basins { Amounts }
 import ./climate { Climate }
-import ./glaciers { can_snow_freely, melted_by_weather, weathered }
+import ./glaciers { can_snow_freely, grounded_ice, melted_by_weather, weathered }
 import ./grid { Cell, cell_count, meter }
 import ./mantle { Load, Mantle }
 import ./paths { are_joined }
@@ -125,6 +125,11 @@ pub fn Earth.step(edit self, climate: Climate) {
   claim if can_snow_freely(old @water) {
     cells = range_list(0, cell_count)
     @water.ice.sum() == cells.sum(cell => weathered(old @water, old @ground, climate, cell))
+  }
+
+  // In a still climate, no part of a step costs the world any ice but what floats.
+  claim if climate.mode == :still {
+    @water.ice.sum() >= range_list(0, cell_count).sum(cell => grounded_ice(old @water, cell))
   }
 
   @year = Size.of(@year + years_per_step) else panic("the years have run out")

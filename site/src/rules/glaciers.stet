@@ -24,9 +24,24 @@ spec fn snow_due(water: Water, ground: Heights, climate: Climate, cell: Cell) ->
 // Whether the ocean could pay for the heaviest snow on the whole map.
 pub spec fn can_snow_freely(water: Water) -> Bool { water.spare() >= heaviest_snow * cell_count }
 
+// The ice on a cell that rests on the ground. That's all of it, unless the sea is there or there's
+// water enough to lift it.
+pub spec fn grounded_ice(water: Water, cell: Cell) -> Int {
+  if water.ocean.reaches(cell) or water.depth[cell] >= water.ice[cell] {
+    0
+  } else {
+    water.ice[cell]
+  }
+}
+
 // Snow builds ice on land, warmth melts it, and ice that floats breaks up, at sea or in a lake.
 pub fn weather(edit water: Water, ground: Heights, climate: Climate) {
   claim water.depth == old water.depth
+
+  // A still climate takes no ice from land or from a lake, unless it floats.
+  claim if climate.mode == :still {
+    every cell: Cell { water.ice[cell] >= grounded_ice(old water, cell) }
+  }
 
   claim every cell: Cell {
     if can_snow_freely(old water) {
