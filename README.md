@@ -104,9 +104,11 @@ it words and draws their answers, are only tested.
   square of the distance, and none beyond its ring. It adds less only where a cell can hold no more,
   or when the ocean can't pay for it all. It moves no rock, and takes no time.
 - **The weather gives each cell just the snow or thaw that the climate says,** up to what it can
-  hold. But ice on a cell with any water breaks up instead, in every climate, even if that's only a
-  pond on top of a sheet. Nothing else in a step changes the total of ice, which is proved while the
-  open ocean is less than 215 m down.
+  hold. But ice that floats breaks up instead, in every climate. That's ice at sea, or in a lake
+  whose cell has at least as much water as ice. Nothing else in a step changes the total of ice,
+  which is proved while the open ocean is less than 215 m down.
+- **Under Still, the weather takes no ice from land or from a lake, unless it floats.** Nor does the
+  rest of the step, however low the ocean is.
 - **When the ocean runs short, every cell gets the same fraction of its due,** to the millimeter,
   from a dab or from the snow. No less ice melts.
 - **Cold cools the climate, Warm warms it, and Still brings no snow or thaw.** In the full cold of
@@ -190,8 +192,8 @@ Four things are checked as it runs instead:
   the timeline's keys or *Back to the present*.
 - A world isn't saved, so reloading the page loses it, and *Start over* doesn't ask first.
 - Ice blocks a walker, since a glacier isn't a land bridge. It's measured by the water that it
-  holds. It floats wherever its cell has water, at sea or in a lake, and there it breaks up in any
-  climate, and no snow settles.
+  holds. Where it floats it breaks up in any climate, and no snow settles there or on open water.
+  Other ice under a lake gets the snow or thaw of ice on land, and its cell is still lake.
 - Sea that gets cut off stays as a lake, and slowly dries. It can stand above the sea, and is sea
   again once that comes over its rim. What any lake loses by drying goes straight to the ocean, and
   new ice is made only from the ocean.

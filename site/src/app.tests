@@ -318,7 +318,7 @@ const parted = "There's no dry path from A to B"
 test "the line gives the bridge's age, for the places that are chosen and the year on show" {
   set_time_limit(600s)
   tab = open_paused_at_11_000()
-  expect text_of(tab, "#verdict") == "{joined}, and have been for at least 4,100 years"
+  expect text_of(tab, "#verdict") == "{joined}, and have been for at least 4,400 years"
 
   drag_pin(tab, "B", 110.5, 62.5)
   wait(1s)
@@ -326,16 +326,16 @@ test "the line gives the bridge's age, for the places that are chosen and the ye
   drag_pin(tab, "B", 175.5, 90.5)
   expect text_of(tab, "#verdict") == parted
   drag_pin(tab, "B", 170.5, 64.5)
-  expect text_of(tab, "#verdict") == "{joined}, and have been for at least 4,100 years"
+  expect text_of(tab, "#verdict") == "{joined}, and have been for at least 4,400 years"
 
   tab.click("Fast")
   wait(6s)
   tab.click("Pause")
   expect text_of(tab, "#year") == "Year 20,000" and text_of(tab, "#verdict") == parted
   for (year, ending) in [
-    (9000, "apart on foot, and have been for at least 2,100 years"),
-    (15_300, "apart on foot, and have been for at least 8,400 years"),
-    (6900, "apart on foot"),
+    (9000, "apart on foot, and have been for at least 2,400 years"),
+    (15_300, "apart on foot, and have been for at least 8,700 years"),
+    (6600, "apart on foot"),
   ] {
     look_back(tab, year)
     expect text_of(tab, "#verdict").ends_with(ending)
@@ -570,16 +570,16 @@ test "the first thaw's flood is in the headline, and is marked on the timeline w
 
   tab.hover(css(".mark"))
   wait(1s)
-  expect tab.texts(css("[role=tooltip]")) == ["A flood of 5,000 km³ in year 15,600"]
+  expect tab.texts(css("[role=tooltip]")) == ["A flood of 4,300 km³ in year 15,900"]
 
   tab.click(css(".mark"))
   wait(250ms)
   mark = tab.bounding_box(css(".mark"))
-  expect text_of(tab, "#year") == "Year 15,600" and text_of(tab, "#lakes") != lakes
+  expect text_of(tab, "#year") == "Year 15,900" and text_of(tab, "#lakes") != lakes
   expect (tab.bounding_box(css(".cursor")).x - mark.x - mark.width / 2.0).abs() < 2.0
-  for (year, is_news) in [(15_300, false), (15_600, true), (15_900, true), (16_200, false)] {
+  for (year, is_news) in [(15_600, false), (15_900, true), (16_200, true), (16_500, false)] {
     look_back(tab, year)
-    expect (text_of(tab, "#news") == "A lake has burst, and let go 5,000 km³.") == is_news
+    expect (text_of(tab, "#news") == "A lake has burst, and let go 4,300 km³.") == is_news
   }
 
   look_back(tab, 0)

@@ -124,8 +124,8 @@ test "left alone, the first ice age strands the gulf as a lake that stands well 
   while earth.year < 10_500 {
     weather.pass(years_per_step)
     earth.step(weather)
-    if earth.year <= 5500 { expect earth.is_sea(gulf) }
-    if earth.year >= 6000 { expect not earth.is_sea(gulf) }
+    if earth.year <= 5400 { expect earth.is_sea(gulf) }
+    if earth.year >= 5900 { expect not earth.is_sea(gulf) }
   }
 
   // Meltwater keeps it full.

@@ -9,7 +9,7 @@ import ./water { Gains, Heights, Water, most_ice, ration, thawed, thickest_ice }
 // The ice that a step's weather leaves on a cell, if the ocean has the water to give.
 pub spec fn weathered(water: Water, ground: Heights, climate: Climate, cell: Cell) -> Int {
   (ice, depth) = (water.ice[cell], water.depth[cell])
-  if depth > 0 { return max(ice - 4 * meter - depth / 12, 0) }
+  if depth > 0 and grounded_ice(water, cell) == 0 { return max(ice - 4 * meter - depth / 12, 0) }
   min(max(ice + climate.snowfall(cell, ground[cell] + ice), 0), most_ice(cell))
 }
 
@@ -34,7 +34,12 @@ pub spec fn grounded_ice(water: Water, cell: Cell) -> Int {
   }
 }
 
-// Snow builds ice on land, warmth melts it, and ice that floats breaks up, at sea or in a lake.
+// Whether a cell has water that floats any ice on it. A lake needs as much water as there's ice.
+fn is_open_water(water: Water, cell: Cell) -> Bool {
+  water.depth[cell] > 0 and (water.ocean.reaches(cell) or water.depth[cell] >= water.ice[cell])
+}
+
+// Snow builds ice that rests on the ground, warmth melts it, and ice that floats breaks up.
 pub fn weather(edit water: Water, ground: Heights, climate: Climate) {
   claim water.depth == old water.depth
 
@@ -62,7 +67,7 @@ pub fn weather(edit water: Water, ground: Heights, climate: Climate) {
     water.meltwater[cell] == (old water.meltwater)[cell] + melted[cell]
   }
 
-  gains: Gains = List.filled_by(cell_count, cell => if water.depth[cell] > 0 {
+  gains: Gains = List.filled_by(cell_count, cell => if is_open_water(water, cell) {
     -4 * meter - water.depth[cell] / 12
   } else {
     climate.snowfall(cell, Int(ground[cell]) + water.ice[cell])

@@ -66,6 +66,19 @@ test "ice breaks up in a lake as it does at sea, and no snow settles on either" 
   expect water.meltwater[north] == if water.ocean.reaches(north) { 0 } else { 14 * meter }
 }
 
+test "ice floats in a lake that has as much water, and in any sea, and is otherwise as on land" {
+  ground = inlet_to_basin(each(-10, 50))
+  var water = Water(inlet_to_basin(-10))
+  water.settle(ground)
+  ice = 120 * meter + each(0, 1)
+  water.freeze(north, ice)
+
+  (mode, snow) = each((climate.Mode.still, 0), (:cold, heaviest_snow), (:warm, -30 * meter))
+  weather(edit water, ground, settled_climate(mode))
+  floats = water.ocean.reaches(north) or ice == water.depth[north]
+  expect water.ice[north] == ice + if floats { -14 * meter } else { snow }
+}
+
 test "a tower of ice slumps into a round dome, and a thin sheet stays put" {
   var water = Water(plain())
   for cell in 0..cell_count {

@@ -44,7 +44,7 @@ pub fn in_hundreds(cubic_kilometers: Int) -> Text {
 pub fn describe(survey: Survey, cell: Cell) -> Text {
   height = meters(survey.height[cell])
 
-  // Ice that floats counts as the water that it's in.
+  // Ice that floats, or lies under a lake, counts as the water that it's in.
   covering = meters(i32(survey.depth[cell]) + survey.ice[cell])
   ice = meters(survey.ice[cell])
   amount = if covering == 0 { "less than 1" } else { covering.with_commas() }

@@ -14,7 +14,7 @@ pub type QuartersDeep = List<u16> where it.size == cell_count
 
 type Volume = Int where 0 <= it <= cell_count * water.deepest_water
 
-// Ice that floats counts as the water that it's in.
+// Ice that floats, or lies under a lake, counts as the water that it's in.
 pub type Cover = land | ice | sea | lake
 
 // `height` is the ground's, above the sea of the time. `level` is that sea's, in millimeters.

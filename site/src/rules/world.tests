@@ -106,18 +106,18 @@ fn bars(world: World) -> List<(Size, Size)> {
 test "left alone, each bridge is as old as its own bar, or as much of that as is still kept" {
   set_time_limit(600s)
   var world = World(cell_at(116, 54), cell_at(170, 64))
-  for (year, age) in [(6800, 0), (6960, 0), (7000, 100), (11_000, 4100), (11_080, 4100)] {
+  for (year, age) in [(6580, 0), (6660, 0), (6700, 100), (11_000, 4400), (11_080, 4400)] {
     advance_to(edit world, year)
     expect world.now.route(cell_at(116, 54), cell_at(170, 64)) is not none
     expect age_in(world, none) == age
-    expect bars(world).map(bar => bar.0) == if year < 6900 { [] } else { [6900] }
+    expect bars(world).map(bar => bar.0) == if year < 6600 { [] } else { [6600] }
   }
 
   advance_to(edit world, 20_000)
-  expect [none, 9000, 15_300, 6900].map(year => age_in(world, year)) == [0, 2100, 8400, 0]
+  expect [none, 9000, 15_300, 6600].map(year => age_in(world, year)) == [0, 2400, 8700, 0]
 
   advance_to(edit world, 39_000)
-  expect bars(world) == [(6900, 15_300), (37_800, 39_000)] and age_in(world, none) == 1200
+  expect bars(world) == [(6600, 15_300), (37_800, 39_000)] and age_in(world, none) == 1200
 
   advance_to(edit world, 68_200)
   expect world.history.records[0].survey.year == 8100 and bars(world)[0] == (8100, 15_300)
