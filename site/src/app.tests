@@ -7,8 +7,8 @@ import ./rules/rivers { Reach }
 import ./rules/survey { Survey }
 import ./rules/world { World }
 import ./viewer {
-  drag_pin, hold_at, look, look_of, map_color, number_in, on_canvas, open_world, point_to, seen_at,
-  text_of,
+  Look, drag_pin, hold_at, look, look_of, map_color, number_in, on_canvas, open_world, point_to,
+  seen_at, text_of,
 }
 
 with test_tabs
@@ -696,6 +696,54 @@ test "the sea's level changes nothing in how a lake is drawn" {
   draw_sea_down(tab, -215)
   after = picture_of_gulf(tab)
   expect List.filled_by(before.size, k => k).filter(k => not are_alike(before[k], after[k])) == []
+}
+
+// The meters of water and of ice in a lake that has both, by the pointer's words.
+fn water_and_ice(words: Str) -> (Int, Int)? {
+  ["A", "lake", all, "m", "deep", ice, "m", "of", ..] =
+    words.replace(",", "").split(' ').list() else return none
+  (try all.to_int() - try ice.to_int(), try ice.to_int())
+}
+
+// What's at each hundredth of the slice's height in this column, from the top to above the ground.
+fn looks_down(tab: BrowserTab, x: F64) -> List<Look> {
+  List.filled_by(30, k => {
+    color = slice_color(tab, x / F64(grid.width), F64(k) * 0.01)
+    if is_slice_water(color) { :water } else if look_of(color) == :ice { :ice } else { :other }
+  })
+}
+
+// Whether the slice has water on top, and ice all the way down from there.
+fn shows_ice_under_water(looks: [Look]) -> Bool {
+  top = looks.find(:ice) else return false
+  looks[..top].has(:water) and looks[top..].count(look => look != :ice) <= 2
+}
+
+// Whether the map has a floe's white anywhere in the middle of a cell.
+fn has_floe(tab: BrowserTab, x: F64, y: F64) -> Bool {
+  any k in 0..9 {
+    map_color(tab, x + F64(k % 3 - 1) * 0.3, y + F64(k / 3 - 1) * 0.3).r > 170
+  }
+}
+
+test "a pond on an ice sheet is thin water on unbroken ice, and has no floes" {
+  set_time_limit(600s)
+  tab = open_world()
+  pause_in(tab, 10_200)
+  drag_pin(tab, "A", 60.5, 35.5)
+  drag_pin(tab, "B", 120.5, 35.5)
+  tab.click("Melt")
+  hold_at(tab, 66.5, 35.5, 250ms)
+  look(tab)
+  (water, ice) = water_and_ice(text_of(tab, "#probe")) else panic("there's no pond")
+  expect ice > 1000 and 0 < water < ice / 10
+
+  looks = looks_down(tab, 66.5)
+  expect shows_ice_under_water(looks) and looks.count(look => look == :water) <= 3
+  expect look_of(slice_color(tab, 66.5 / F64(grid.width), 0.44)) == :ice
+  for x in [65.5, 66.5, 67.5] {
+    expect is_lake_green(map_color(tab, x, 36.5)) and not has_floe(tab, x, 36.5)
+  }
 }
 
 // Whether there's a mammoth's brown anywhere in a patch of the map, 16 cells by 12.
