@@ -746,6 +746,38 @@ test "a pond on an ice sheet is thin water on unbroken ice, and has no floes" {
   }
 }
 
+test "right across a lake in the ice, only ice that floats is drawn as floes" {
+  set_time_limit(600s)
+  tab = open_paused_world()
+  drag_pin(tab, "A", 3.5, 41.5)
+  drag_pin(tab, "B", 220.5, 41.5)
+  hold_at(tab, 68.5, 41.5, 2s)
+  tab.type("Brush", "16")
+  tab.click("Melt")
+  hold_at(tab, 68.5, 41.5, 1s)
+  wait(1s)
+  look(tab)
+
+  var afloat = 0, aground = 0
+  for column in 50..86 {
+    x = F64(column) + 0.5
+    (water, ice) = water_and_ice(words_at(tab, x, 41.5)) else continue
+    looks = looks_down(tab, x)
+    expect shows_ice_under_water(looks) == (ice > water) and looks.has(:ice) == (ice > water)
+
+    // The map's shores wobble by up to half a cell, so it's only judged away from the change.
+    if water > ice * 3 / 2 {
+      expect has_floe(tab, x, 41.5)
+      afloat += 1
+    } else if ice > water * 3 / 2 {
+      expect is_lake_green(map_color(tab, x, 41.5))
+      aground += 1
+    }
+  }
+
+  expect afloat > 10 and aground > 3
+}
+
 // Whether there's a mammoth's brown anywhere in a patch of the map, 16 cells by 12.
 fn has_mammoth_around(tab: BrowserTab, x: F64, y: F64) -> Bool {
   any k in 0..48 {
