@@ -177,7 +177,8 @@ Four things are checked as it runs instead:
 - All that the page shows. Tests with a GPU look in the picture for ice, land, sea, lakes, floes,
   rivers, shorelines, the route, mammoths, the brush's wisps and the deep rock, and read the page's
   text. That the names are clear, and that wide rivers look like water, were only judged by eye.
-  They check that the sea's fall changes nothing in how the map and the slice draw a lake.
+  They check that the sea's fall changes nothing in how the map and the slice draw a lake, and that
+  ice under a lake is drawn as floating only where it does.
   They draw in software, so nobody has measured its frame rate on a real GPU.
 
 ## Choices that the brief left open
@@ -193,7 +194,9 @@ Four things are checked as it runs instead:
 - A world isn't saved, so reloading the page loses it, and *Start over* doesn't ask first.
 - Ice blocks a walker, since a glacier isn't a land bridge. It's measured by the water that it
   holds. Where it floats it breaks up in any climate, and no snow settles there or on open water.
-  Other ice under a lake gets the snow or thaw of ice on land, and its cell is still lake.
+  Other ice under a lake gets the snow or thaw of ice on land, and its cell is still lake. The
+  map shows that water without floes, and the slice shows it on top of the ice, thick enough to see.
+  Both go by the survey, so they can mistake ice that's within a quarter of a meter of floating.
 - Sea that gets cut off stays as a lake, and slowly dries. It can stand above the sea, and is sea
   again once that comes over its rim. What any lake loses by drying goes straight to the ocean, and
   new ice is made only from the ocean.

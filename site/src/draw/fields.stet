@@ -11,6 +11,7 @@ pub const map_size = vec2(grid.width, grid.height)
 // What's at one place on the map. `land` is above 0 out of the water and below 0 in it, and
 // `ice_edge` is above 0 on ice that rests on the ground. `height` is the ground's, and `waterline`
 // is that of the water here. Both are in meters above the sea, and slopes are in meters a cell.
+// `sunken` is above 0 where ice rests on the ground under a lake, and below 0 in other water.
 pub data Spot {
   land: F32,
   ice_edge: F32,
@@ -20,16 +21,18 @@ pub data Spot {
   waterline: F32,
   greenery: F32,
   lake: F32,
+  sunken: F32,
 }
 
 // The channels of `edges` are land, ice_edge, height and ice. Those of `surface` are ice_slope,
-// waterline and greenery, where the greenery of a lake is -1.
-pub type Fields { edges: Texture, surface: Texture }
+// waterline and greenery, where the greenery of a lake is -1. `beds` has only sunken.
+pub type Fields { edges: Texture, surface: Texture, beds: Texture }
 
 pub fn Fields.new() -> Fields {
   Fields {
     edges: graphics.create_writable_texture(grid.width, grid.height),
     surface: graphics.create_writable_texture(grid.width, grid.height),
+    beds: graphics.create_writable_texture(grid.width, grid.height),
   }
 }
 
@@ -66,6 +69,8 @@ pub fn Fields.load(self, survey: Survey) {
     green = if cells.is_lake(cell) { -1 } else { F32(item(greenery, cell)) / 255 }
     rgba(slope.x, slope.y, cells.waterline(cell), green)
   })
+
+  @beds.fill((x, y) => rgba(cells.sunken(cell_of_pixel(x, y)), 0, 0, 0))
 }
 
 // The sign comes from the rules, and the size only says where between two cells the shore lies.
@@ -111,6 +116,11 @@ fn Cells.ice_edge(self, cell: Cell) -> F32 {
   if is_grounded { 0.05 + min(sqrt(@ice(cell)) / 22, 1) } else { -0.3 }
 }
 
+fn Cells.sunken(self, cell: Cell) -> F32 {
+  if @depth(cell) == 0 { return 0 }
+  if @is_lake(cell) and @ice(cell) > @depth(cell) { 1 } else { -1 }
+}
+
 fn Cells.top(self, cell: Cell) -> F32 { @height(cell) + @ice(cell) + @depth(cell) }
 
 fn Cells.ice_slope(self, cell: Cell) -> Vec2 {
@@ -130,6 +140,7 @@ pub fn Fields.spot(self, at: Vec2) -> Spot {
     waterline: surface.b,
     greenery: max(surface.a, 0),
     lake: max(-surface.a, 0),
+    sunken: @beds.sample(at / map_size).r,
   }
 }
 

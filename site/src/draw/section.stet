@@ -41,17 +41,28 @@ fn row_of(meters: F32) -> F32 { 0.37 - 0.44 * meters / (meters.abs() + 1000) }
 
 fn underside_of_crust(lift: F32) -> F32 { 0.74 - 0.21 * lift / (lift.abs() + 230) }
 
+// A pond high on the ice would be thinner than a pixel, so it gets this share of the picture, as
+// long as that leaves half of the room for the ice.
+const thinnest_pond: F32 = 0.025
+
 // The tops of the layers in one column of the picture, as rows. `resting` is where the ground would
 // be with no load.
 data Layers { water: F32, ice: F32, ground: F32, resting: F32, soft_rock: F32 }
 
 fn Layers.of(spot: Spot, lift: F32, sea_level: F32) -> Layers {
   ground = sea_level + spot.height
-  ice = if spot.ice_edge > 0 { spot.ice } else { 0 }
-  water = if spot.land < 0 { sea_level + spot.waterline } else { ground }
+  water = row_of(if spot.land < 0 { sea_level + spot.waterline } else { ground })
+  ice = if spot.ice_edge > 0 {
+    row_of(ground + spot.ice)
+  } else if spot.sunken > 0 {
+    max(row_of(ground + spot.ice), min(water + thinnest_pond, (water + row_of(ground)) / 2))
+  } else {
+    row_of(ground)
+  }
+
   Layers {
-    water: row_of(water),
-    ice: row_of(ground + ice),
+    water,
+    ice,
     ground: row_of(ground),
     resting: row_of(ground - lift),
     soft_rock: underside_of_crust(lift),

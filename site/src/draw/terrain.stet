@@ -75,7 +75,7 @@ pub fn Patch.water_color(self) -> Rgb {
 
 // Ice that floats breaks into floes, which shrink as it melts.
 fn Patch.floes(self) -> F32 {
-  if @spot.ice < 0.5 { return 0 }
+  if @spot.ice < 0.5 or @spot.sunken > 0 { return 0 }
   crack = mix(0.6, 0.07, smoothstep(0, 130, @spot.ice))
   smoothstep(crack, crack + 0.09, from_crack((@at + @detail.wobble) * 0.55 + vec2(@time * 0.05, 0)))
       * 0.7
