@@ -586,6 +586,53 @@ test "the first thaw's flood is in the headline, and is marked on the timeline w
   expect text_of(tab, "#lakes") == "0 km³"
 }
 
+const slider = "Year to look back at"
+
+// The year on show, and whether it's the past.
+fn on_show(tab: BrowserTab) -> (Int, Bool) {
+  wait(250ms)
+  (year_of(tab), tab.is_visible("Back to the present"))
+}
+
+// Drags the slider to a year, while the timeline shows its first 18,000.
+fn drag_slider(tab: BrowserTab, year: Int) {
+  width = tab.bounding_box(css(".track")).width
+  tab.point_at(css(".track"), width / 10.0, 10.0)
+  tab.pointer_down()
+  tab.point_at(css(".track"), width * F64(year) / 18_000.0, 10.0)
+  tab.pointer_up()
+}
+
+test "the newest survey can be looked back at by its mark, the pointer or a key" {
+  set_time_limit(600s)
+  tab = open_tab("/")
+  tab.resize(1000, 700)
+  tab.set_frame_rate(4)
+  pause_in(tab, 15_900)
+  tab.click(css(".mark"))
+  expect on_show(tab) == (15_900, false)
+
+  pause_in(tab, 16_100)
+  past = (15_900, true)
+  now = (16_100, false)
+  tab.click(css(".mark"))
+  expect on_show(tab) == past
+  tab.click("Back to the present")
+  expect on_show(tab) == now
+
+  for beyond in [16_200, 17_700] {
+    drag_slider(tab, 15_900)
+    expect on_show(tab) == past
+    drag_slider(tab, beyond)
+    expect on_show(tab) == now
+  }
+
+  tab.press_in(slider, "left")
+  expect on_show(tab) == past
+  tab.press_in(slider, "right")
+  expect on_show(tab) == now
+}
+
 test "the lake in the things to try can be made and burst, just as it says" {
   set_time_limit(600s)
   tab = open_paused_world()
