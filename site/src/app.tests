@@ -633,6 +633,34 @@ test "the newest survey can be looked back at by its mark, the pointer or a key"
   expect on_show(tab) == now
 }
 
+// These years are on a survey and between two, as the timeline fills, stretches and forgets.
+test "the slider steps through every kept survey before the present, and then returns to it" {
+  set_time_limit(900s)
+  tab = open_tab("/")
+  tab.set_frame_rate(4)
+  tab.click("Warm")
+  for now in [1200, 1300, 17_900, 18_000, 18_100, 60_700] {
+    pause_in(tab, now)
+    newest = now / 300 * 300
+    earlier = List.filled_by(201, k => newest - 300 * k).filter(year => 0 <= year < now)
+
+    // Going further than the present mustn't make the way back any longer.
+    for key in ["right", "right", "end"] {
+      tab.press_in(slider, key)
+      expect on_show(tab) == (now, false)
+    }
+
+    for year in earlier {
+      tab.press_in(slider, "left")
+      expect on_show(tab) == (year, true)
+    }
+
+    look_back(tab, earlier[0])
+    tab.press_in(slider, "right")
+    expect on_show(tab) == (now, false)
+  }
+}
+
 test "the lake in the things to try can be made and burst, just as it says" {
   set_time_limit(600s)
   tab = open_paused_world()
