@@ -21,6 +21,13 @@ Left alone, it goes through four different ice ages in about four minutes. You c
 - **Use the keyboard:** Tab to the map or a pin, move with the arrows, and hold Space to paint.
 - **Watch the rock creep,** in the slice under the map, or all over it with *Deep rock*.
 
+## Looking back
+
+- The slider reaches every kept survey that's earlier than the present, by pointer or keys. Going
+  past the last of them returns to the present.
+- A flood's mark looks back at its own year, if that's earlier than the present. A survey that's of
+  this very step can't be looked back at until time has moved on.
+
 ## A bridge's age
 
 - While A and B are joined, the line above the timeline says for how long. That's from the year in
@@ -172,6 +179,7 @@ Four things are checked as it runs instead:
 - That the page hands the rules the right dab and climate, and fills in the bars on every frame. The
   keys do what the pointer does, a second finger does nothing, and the brush paints only on the map,
   and only while that shows the present. Looking back ends a stroke.
+- That the slider reaches every kept survey, and that a mark looks back at its own year.
 - That the map and the timeline stay put as the line changes, in windows from 320 to 1,600 px wide.
 - The headline, the words for what's under the brush, and that the world outlasts a lost GPU.
 - All that the page shows. Tests with a GPU look in the picture for ice, land, sea, lakes, floes,

@@ -411,7 +411,7 @@ test "however the brush is used, it changes only a map that's on show" {
       painted = present(tab)
       look_back(tab, 300)
       drag_on(tab, grip)
-      tab.type("Year to look back at", "1200")
+      tab.type("Year to look back at", "1500")
       drag_on(tab, grip)
       lift(tab, grip)
       expect present(tab) == painted

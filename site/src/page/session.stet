@@ -18,6 +18,7 @@ import ./pins
 import ./stepper { Stepper }
 
 pub var has_gpu: Bool? = none
+pub var present_year: Size = 0
 pub var figures = Figures {}
 pub var burst: Burst? = none
 pub var crossing: Crossing = :parted
@@ -127,6 +128,7 @@ fn scene_of(world: World, survey: Survey, herd: Herd, milliseconds: F64) -> Scen
 
 // Tells the rest of the page about the survey that's on show, and about the past.
 fn report(world: World, survey: Survey) {
+  @present_year = world.now.year
   @figures = Figures.of(survey)
   @burst = world.history.burst_in(survey)
   @crossing = Crossing.between(survey, pins.from, pins.to)

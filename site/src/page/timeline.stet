@@ -36,15 +36,18 @@ fn verdict(crossing: Crossing, age: Size) -> Text {
 // No walk is longer than one through every cell.
 const longest_verdict = joined_words(grid.cell_count * grid.cell_km, history.years_kept)
 
-// The years at the two ends of the timeline.
+// The years at the two ends of the timeline, which has room for the present after the last survey.
 live first_year: Size = session.past.first()?.year else 0
 live latest_year: Size = session.past.last()?.year else 0
-live last_year = max(@latest_year, @first_year + 18_000)
+live last_year = max(@latest_year + history.years_apart, @first_year + 18_000)
 live shown_year = controls.past_year else @latest_year
 
-// The present is anywhere from the latest survey on.
+// The slider's stop for the present is the first after all the surveys that are in the past.
+live present_stop = @latest_year
+  + if session.present_year > @latest_year { history.years_apart } else { 0 }
+
 fn go_to(year: Int) {
-  controls.look_back(if year < @latest_year { year } else { none })
+  controls.look_back(if year < session.present_year { year } else { none })
 }
 
 fn slide_to(position: Str) {
@@ -90,7 +93,8 @@ pub view Timeline() {
         min={@first_year}
         max={@last_year}
         step={history.years_apart}
-        value="{@shown_year}"
+        value="{controls.past_year else @present_stop}"
+        aria-valuetext={if controls.past_year is none { some("The present") } else { none }}
         on.input={slide_to(value)}
       />
       <Floods/>
