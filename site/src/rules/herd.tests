@@ -1,6 +1,8 @@
 import ./crossing { Crossing }
 import ./earth { Dab, Earth }
 import ./grid { Cell, cell_at, cell_count, meter }
+import ./paths { Flood }
+import ./world { World }
 
 const west = cell_at(70, 50)
 const east = cell_at(130, 50)
@@ -135,4 +137,82 @@ test "no mammoth starts or turns up across a narrow channel" (
     expect herd.mammoths.all(mammoth => mammoth.presence == 1 and mammoth.at.x < 100)
     _ = roam(edit herd, buried(earth), 1, pins: pins)
   }
+}
+
+// ## Crossings
+
+// What's been seen of one mammoth. `least_walk` is the fewest cells that it has had left to walk to
+// the other pin, since it last reached one.
+data Sighting { reached: End = :start, crossings: Int = 0, least_walk: Int = cell_count }
+
+// A herd between two pins that stay put and joined, and what's been seen of each mammoth.
+type Watch { herd: Herd, pins: (Cell, Cell), seen: List<Sighting> }
+
+fn Watch.new(take herd: Herd, pins: (Cell, Cell)) -> Watch {
+  Watch { seen: herd.mammoths.map(_ => Sighting {}), herd, pins }
+}
+
+// A step of 20 years takes this long at the usual pace.
+const step_seconds: F32 = 0.04
+
+// Runs the herd for some steps. It expects none that has left its grazing to turn back, unless it's
+// lost.
+fn Watch.follow(edit self, survey: Survey, steps: Int) {
+  trail = Crossing.between(survey, @pins.0, @pins.1).trail()
+  expect not trail.is_empty()
+  floods = [@pins.0, @pins.1].map(pin => Flood(survey.dry_land(), pin))
+  for _ in 0..steps {
+    @herd.step(survey, trail, places_of(@pins), step_seconds)
+    for k, mammoth in @herd.mammoths {
+      edit seen = @seen[k]
+      if mammoth.presence < 1 {
+        seen.least_walk = cell_count
+        continue
+      }
+
+      if mammoth.reached != seen.reached {
+        seen = Sighting { reached: mammoth.reached, crossings: seen.crossings + 1 }
+      }
+
+      cell = cell_of(mammoth.at)
+      walk = floods[Int(mammoth.reached.other())].path_from(cell)?.size else panic("it's shut in")
+      seen.least_walk = min(seen.least_walk, walk)
+      if seen.least_walk < trail.size - 30 { expect walk <= seen.least_walk + 20 }
+    }
+  }
+}
+
+fn Watch.follow_until(edit self, edit world: World, year: Int) {
+  while world.now.year < year {
+    world.advance(1)
+    @follow(world.now, 1)
+  }
+}
+
+fn Watch.have_crossed(self, times: Int) -> Bool { @seen.all(seen => seen.crossings >= times) }
+
+// A new world and its herd, which have run to this year with the pins never joined.
+fn parted_until(year: Int, pins: (Cell, Cell)) -> (World, Herd) {
+  var world = World(pins.0, pins.1), herd = Herd(world.now, places_of(pins))
+  while world.now.year < year {
+    world.advance(1)
+    herd.step(world.now, [], places_of(pins), step_seconds)
+  }
+
+  expect world.history.bridges().is_empty()
+  (world, herd)
+}
+
+test "on a route of 2,600 km the whole herd reaches B, and only then crosses back" {
+  set_time_limit(600s)
+  pins = (cell_at(188, 14), cell_at(36, 92))
+  (start, herd) = parted_until(1200, pins)
+  var world = start, watch = Watch(herd, pins)
+  world.choose(:still)
+  for _ in 0..16 {
+    _ = world.paint(Dab { middle: cell_at(60, 35), radius: 32, depth: 325 * meter })
+  }
+
+  watch.follow_until(edit world, 32_000)
+  expect watch.have_crossed(1)
 }
