@@ -216,3 +216,30 @@ test "on a route of 2,600 km the whole herd reaches B, and only then crosses bac
   watch.follow_until(edit world, 32_000)
   expect watch.have_crossed(1)
 }
+
+// One land that's nearly as large as the map.
+fn plain() -> Earth {
+  Earth(List.filled_by(cell_count, cell => {
+    (x, y) = (grid.column(cell), grid.row(cell))
+    i32(meter * if 2 <= x < 222 and 2 <= y < 110 { 200 } else { -900 })
+  }))
+}
+
+fn somewhere(edit rng: Rng) -> Cell { cell_at(2 + rng.below(220), 2 + rng.below(108)) }
+
+// Follows the herd until all of it has been to B and back, which may take up to 400 seconds.
+fn Watch.follow_there_and_back(edit self, earth: Earth) {
+  for _ in 0..40 {
+    if not @have_crossed(2) { @follow(Survey.of(earth, 0), 250) }
+  }
+
+  expect @have_crossed(2)
+}
+
+test "wherever the pins are, each mammoth goes all the way to B and all the way back" (seed: u32) {
+  set_time_limit(600s)
+  var rng = random.new(seed)
+  pins = (somewhere(edit rng), somewhere(edit rng))
+  var watch = Watch(herd_on(plain(), pins: pins), pins)
+  watch.follow_there_and_back(plain())
+}
