@@ -37,6 +37,11 @@ Left alone, it goes through four different ice ages in about four minutes. You c
   cut since the last survey, and has opened again, is a new bridge.
 - The line may wrap, but the map and the timeline stay where they are as it changes.
 
+## The herd
+
+- While the pins stay put and joined, a mammoth that has set out goes on to the other pin, unless
+  it's lost. The herd sets out at most once in 13,000 years, and waits for any that's still crossing.
+
 ## Running water
 
 - Ice that melts anywhere but at sea becomes water on its own cell. Within that step or dab it runs
@@ -155,6 +160,8 @@ it words and draws their answers, are only tested.
   wherever that pin now is. It's out of sight until that pin is on dry land, and is then back within
   a dry walk of 30 cells. Its pin changes only when it walks to within such a walk of the other.
   That it also takes the new pin whenever it does arrive is only tested.
+- **While the pins stay put and joined, a mammoth stays bound for the pin that it set out for,**
+  until it has walked up to it or is lost. That its steps lead there is only tested.
 
 ### Overflow
 

@@ -14,11 +14,15 @@ const herd_size = 7
 const walking_speed: F32 = 6.5
 const grazing_speed: F32 = 1.1
 
-// The herd sets out no more often than this.
+// The herd sets out no more often than this, and rests a little after the last has come in.
 const seconds_between_journeys: F32 = 26
+const seconds_of_rest: F32 = 3
 
 // A mammoth that's at a pin has no more than this many cells to walk to it.
 const longest_stroll = 30
+
+// A walk to a pin.
+pub data Journey { to: End }
 
 // `size` is 1.0 for a grown mammoth. `stride` counts the cells that it has walked, and `presence`
 // falls from 1.0 to 0.0 when it's lost. Each has its own `berth` from the trail and its own
@@ -33,10 +37,13 @@ pub data Mammoth {
   stride: F32 = 0,
   presence: F32 = 0,
   reached: End = :start,
+  journey: Journey? = none,
 }
 
+// `places` are where the pins stood at the last step.
 pub type Herd {
   pub readonly mammoths: List<Mammoth>,
+  places: (Vec2, Vec2),
   home: End = :start,
   seconds_to_wait: F32 = 0,
   rng: Rng,
@@ -60,7 +67,7 @@ pub fn Herd.new(survey: Survey, places: (Vec2, Vec2)) -> Herd {
     mammoth
   })
 
-  Herd { mammoths, rng: random.new(7) }
+  Herd { mammoths, places, rng: random.new(7) }
 }
 
 fn place_of(end: End, places: (Vec2, Vec2)) -> Vec2 {
@@ -113,6 +120,14 @@ spec fn crosses_only_on_foot(
   }
 }
 
+// One that's in sight ends its journey only by walking up to the pin that it set out for.
+spec fn keeps_going(survey: Survey, places: (Vec2, Vec2), before: Mammoth, after: Mammoth) -> Bool {
+  if before.presence > 0 and before.journey is some(journey) {
+    after.journey?.to == journey.to
+      or (after.reached == journey.to and is_by_its_pin(survey, places, after))
+  }
+}
+
 // `trail` is the dry route between the two `places`, and is empty if there's none.
 pub fn Herd.step(edit self, survey: Survey, trail: [Vec2], places: (Vec2, Vec2), seconds: F32) {
   claim @mammoths.size == old @mammoths.size
@@ -128,6 +143,13 @@ pub fn Herd.step(edit self, survey: Survey, trail: [Vec2], places: (Vec2, Vec2),
     }
   }
 
+  // No mammoth changes its mind while the pins stay put and joined.
+  claim if places == old @places and not trail.is_empty() {
+    every k, mammoth in @mammoths { keeps_going(survey, places, (old @mammoths)[k], mammoth) }
+  }
+
+  is_called_off = places != @places or trail.is_empty()
+  @places = places
   @seconds_to_wait -= seconds
   if @seconds_to_wait <= 0 and not trail.is_empty() {
     @home = @farther_of(places)
@@ -135,8 +157,8 @@ pub fn Herd.step(edit self, survey: Survey, trail: [Vec2], places: (Vec2, Vec2),
   }
 
   home = place_of(@home, places)
-  way_home = if @home == :start { trail.reversed() } else { trail.list() }
   for edit mammoth in @mammoths {
+    if is_called_off or not (mammoth.presence > 0) { mammoth.journey = none }
     if not (mammoth.presence > 0) {
       mammoth.turn_up(survey, places, saturate(seconds))
       continue
@@ -144,18 +166,23 @@ pub fn Herd.step(edit self, survey: Survey, trail: [Vec2], places: (Vec2, Vec2),
 
     // One that the sea or the ice has caught fades away, and so does one that's far from the trail.
     here = cell_of(mammoth.at)
-    nearest = nearest_on(way_home, mammoth.at)
-    is_astray = nearest is some(k) and (way_home[k] - mammoth.at).length() > 22
+    is_astray = nearest_on(trail, mammoth.at) is some(k) and (trail[k] - mammoth.at).length() > 22
     if is_astray or not survey.is_dry(here) {
       mammoth.presence = saturate(mammoth.presence - seconds * 3)
       continue
     }
 
     mammoth.presence = saturate(mammoth.presence + seconds)
-    if nearest is some(k) and k + 1 < way_home.size and not mammoth.is_near(home) {
-      mammoth.travel(survey, way_home[k..min(k + 5, way_home.size)], seconds)
-    } else {
+    is_away = mammoth.reached != @home or not mammoth.is_near(home)
+    if is_away and mammoth.journey is none and not trail.is_empty() {
+      mammoth.journey = Journey { to: @home }
+    }
+
+    if not mammoth.travel(survey, trail, seconds) {
       mammoth.graze(survey, home, F32(@rng.float()), seconds)
+    } else if mammoth.reached != @home and not mammoth.is_near(home) {
+      // The herd waits for any that's still crossing.
+      @seconds_to_wait = max(@seconds_to_wait, seconds_of_rest)
     }
 
     if cell_of(mammoth.at) != here { mammoth.arrive(survey, places) }
@@ -185,18 +212,25 @@ fn Mammoth.is_near(self, place: Vec2) -> Bool {
   (middle_of(cell_of(@at)) - place).length() < @berth.length() + 5
 }
 
-// It walks beside the stretch of trail ahead, and closes in on it where the way is narrow.
-fn Mammoth.travel(edit self, survey: Survey, stretch: [Vec2], seconds: F32) {
-  require stretch.size >= 2
+// It walks beside the stretch of trail ahead, and closes in on it where the way is narrow. It
+// returns false if it took no step.
+fn Mammoth.travel(edit self, survey: Survey, trail: [Vec2], seconds: F32) -> Bool {
   claim keeps_to_land(survey, old @at, @at) and keeps_to_paths(survey, old @at, @at)
-  claim @reached == old @reached
+  claim @reached == old @reached and @journey?.to == old @journey?.to
 
+  Journey { to } = @journey else return false
+  way = if to == :start { trail.reversed() } else { trail.list() }
+  k = nearest_on(way, @at) else return false
+  if k + 1 == way.size { return false }
+  stretch = way[k..min(k + 5, way.size)]
   (next, ahead) = (stretch[1], stretch[stretch.size - 1])
   beside = ahead + (ahead - stretch[0]).normalize_or_zero().perpendicular() * (@berth.y * 0.6)
   aim = if survey.is_dry(cell_of(beside)) { beside } else { ahead }
   for goal in [aim, next, vec2(next.x, @at.y), vec2(@at.x, next.y)] {
-    if @walk(survey, goal - @at, walking_speed * @haste * seconds) { return }
+    if @walk(survey, goal - @at, walking_speed * @haste * seconds) { return true }
   }
+
+  false
 }
 
 // It ambles about, and drifts back to its own spot if home is near. `chance` is from 0.0 to 1.0.
@@ -221,15 +255,18 @@ fn belongs_to(survey: Survey, places: (Vec2, Vec2), end: End, spot: Vec2) -> Boo
   way.size <= other_way.size
 }
 
-// Takes the other pin for its own, if it has walked up to it.
+// Takes the other pin for its own if it has walked up to it, and ends its journey if it's there.
 fn Mammoth.arrive(edit self, survey: Survey, places: (Vec2, Vec2)) {
-  claim identical(self, Mammoth { ..old self, reached: @reached })
+  claim identical(self, Mammoth { ..old self, reached: @reached, journey: @journey })
   claim @reached == old @reached or is_by_its_pin(survey, places, self)
+  claim keeps_going(survey, places, old self, self)
 
-  other = @reached.other()
-  if @is_near(place_of(other, places)) and belongs_to(survey, places, other, @at) {
-    @reached = other
-  }
+  if @is_at(survey, places, @reached.other()) { @reached = @reached.other() }
+  if @journey?.to == @reached and @is_at(survey, places, @reached) { @journey = none }
+}
+
+fn Mammoth.is_at(self, survey: Survey, places: (Vec2, Vec2), end: End) -> Bool {
+  @is_near(place_of(end, places)) and belongs_to(survey, places, end, @at)
 }
 
 // A lost mammoth comes back into sight by its own pin, once that's on dry land.
