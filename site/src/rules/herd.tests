@@ -142,8 +142,14 @@ test "no mammoth starts or turns up across a narrow channel" (
 // ## Crossings
 
 // What's been seen of one mammoth. `least_walk` is the fewest cells that it has had left to walk to
-// the other pin, since it last reached one.
-data Sighting { reached: End = :start, crossings: Int = 0, least_walk: Int = cell_count }
+// the other pin, since it last reached one, and it has been in `cell` for `steps_still`.
+data Sighting {
+  reached: End = :start,
+  crossings: Int = 0,
+  least_walk: Int = cell_count,
+  cell: Cell = 0,
+  steps_still: Int = 0,
+}
 
 // A herd between two pins that stay put and joined, and what's been seen of each mammoth.
 type Watch { herd: Herd, pins: (Cell, Cell), seen: List<Sighting> }
@@ -155,8 +161,8 @@ fn Watch.new(take herd: Herd, pins: (Cell, Cell)) -> Watch {
 // A step of 20 years takes this long at the usual pace.
 const step_seconds: F32 = 0.04
 
-// Runs the herd for some steps. It expects none that has left its grazing to turn back, unless it's
-// lost.
+// Runs the herd for some steps. It expects none to be lost, and none that has left its grazing to
+// turn back, or to stand in one place for 1,000 years.
 fn Watch.follow(edit self, survey: Survey, steps: Int) {
   trail = Crossing.between(survey, @pins.0, @pins.1).trail()
   expect not trail.is_empty()
@@ -164,20 +170,20 @@ fn Watch.follow(edit self, survey: Survey, steps: Int) {
   for _ in 0..steps {
     @herd.step(survey, trail, places_of(@pins), step_seconds)
     for k, mammoth in @herd.mammoths {
+      expect mammoth.presence == 1
       edit seen = @seen[k]
-      if mammoth.presence < 1 {
-        seen.least_walk = cell_count
-        continue
-      }
-
       if mammoth.reached != seen.reached {
         seen = Sighting { reached: mammoth.reached, crossings: seen.crossings + 1 }
       }
 
       cell = cell_of(mammoth.at)
+      (seen.cell, seen.steps_still) =
+        (cell, if cell == seen.cell { seen.steps_still + 1 } else { 0 })
       walk = floods[Int(mammoth.reached.other())].path_from(cell)?.size else panic("it's shut in")
       seen.least_walk = min(seen.least_walk, walk)
-      if seen.least_walk < trail.size - 30 { expect walk <= seen.least_walk + 20 }
+      if seen.least_walk < trail.size - 30 {
+        expect walk <= seen.least_walk + 20 and seen.steps_still < 50
+      }
     }
   }
 }
@@ -213,7 +219,18 @@ test "on a route of 2,600 km the whole herd reaches B, and only then crosses bac
     _ = world.paint(Dab { middle: cell_at(60, 35), radius: 32, depth: 325 * meter })
   }
 
-  watch.follow_until(edit world, 32_000)
+  watch.follow_until(edit world, 22_000)
+  expect watch.seen.all(seen => seen.crossings == 1)
+  watch.follow_until(edit world, 42_000)
+  expect watch.have_crossed(2)
+}
+
+test "the whole herd finds its way round the first ice sheet and its lakes" {
+  set_time_limit(600s)
+  (start, herd) = parted_until(10_200, (cell_at(116, 54), cell_at(208, 97)))
+  var world = start, watch = Watch(herd, (cell_at(116, 54), cell_at(20, 63)))
+  world.choose(:still)
+  watch.follow_until(edit world, 23_000)
   expect watch.have_crossed(1)
 }
 
