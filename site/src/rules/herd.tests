@@ -260,3 +260,30 @@ test "wherever the pins are, each mammoth goes all the way to B and all the way 
   var watch = Watch(herd_on(plain(), pins: pins), pins)
   watch.follow_there_and_back(plain())
 }
+
+// Adds patches of thin ice, but none that would part the pins, or bury a mammoth or shut it in.
+fn Watch.add_ice(edit self, edit earth: Earth, edit rng: Rng, patches: Int) {
+  for _ in 0..patches {
+    var icier = earth
+    icier.paint(Dab { middle: somewhere(edit rng), radius: 2 + rng.below(20), depth: meter })
+    land = Flood(Survey.of(icier, 0).dry_land(), @pins.0)
+    if land.reaches(@pins.1) and @herd.mammoths.all(mammoth => land.reaches(cell_of(mammoth.at))) {
+      earth = icier
+    }
+  }
+
+  for edit seen in @seen { seen.least_walk = cell_count }
+}
+
+test "whatever ice comes in its way, each mammoth that has a dry path walks round it" (seed: u32) {
+  set_time_limit(600s)
+  var rng = random.new(seed), earth = plain()
+  pins = (somewhere(edit rng), somewhere(edit rng))
+  var watch = Watch(herd_on(earth, pins: pins), pins)
+  for _ in 0..3 {
+    watch.follow(Survey.of(earth, 0), 100)
+    watch.add_ice(edit earth, edit rng, 15)
+  }
+
+  watch.follow_there_and_back(earth)
+}
