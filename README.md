@@ -40,7 +40,12 @@ Left alone, it goes through four different ice ages in about four minutes. You c
 ## The herd
 
 - While the pins stay put and joined, a mammoth that has set out goes on to the other pin, unless
-  it's lost. The herd sets out at most once in 13,000 years, and waits for any that's still crossing.
+  it's lost. The herd sets out at most once in 13,000 years, and waits for any that's still
+  crossing, but not for one that ice or water has shut in.
+- A mammoth on its way finds a way round the ice and lakes, wherever it has a dry path, even if that
+  takes it far from the route. It keeps a cell back from their edges where there's room.
+- One that's more than 22 cells from the route is lost if it isn't on its way, or has no dry path.
+  Moving a pin, or parting the two, calls off every journey.
 
 ## Running water
 
@@ -154,8 +159,8 @@ it words and draws their answers, are only tested.
 - **The age is never too great.** The places are joined in the year on show, and in all the years
   that the age counts, a path stayed dry from each survey to the next.
 - **A mammoth never moves onto a cell that isn't dry, or walks to one that no dry path leads to.**
-  The sea or the ice can still come to it. One that's caught, or is far from the route, fades out of
-  sight and is lost. The proof doesn't cover that fading, or say that a mammoth ever gets across.
+  The sea or the ice can still come to it. One that's caught, or is left far from the route, fades
+  out of sight and is lost. The proof doesn't cover that fading, or say that a mammoth ever gets across.
 - **A lost mammoth turns up only by the pin that it last reached on foot,** which is A at first,
   wherever that pin now is. It's out of sight until that pin is on dry land, and is then back within
   a dry walk of 30 cells. Its pin changes only when it walks to within such a walk of the other.
@@ -182,7 +187,8 @@ Four things are checked as it runs instead:
 - Where the great lakes form and when they burst, and that the one in *Things to try* does.
 - That the heaviest ice stays well inside the limits on the hollow, the bulge and the sea.
 - That a route has the fewest steps from side to side of cells, which may not be the shortest walk.
-- The route's length, the figure for the ice, and that the herd crosses.
+- The route's length, and the figure for the ice.
+- That the herd crosses and comes back, round whatever is in its way, with none stuck or lost.
 - That the page hands the rules the right dab and climate, and fills in the bars on every frame. The
   keys do what the pointer does, a second finger does nothing, and the brush paints only on the map,
   and only while that shows the present. Looking back ends a stroke.
@@ -247,7 +253,7 @@ It's all in site/src.
   earth.stet, which ties mantle.stet to water.stet. paths.stet has the one flood that both the sea
   and the routes use, with its proof, and lakes.stet runs the rest of the water downhill, by the
   rules in basins.stet. rivers.stet keeps its tracks, and floods.stet notices a burst. rim.stet is
-  the proof that the rim is ocean.
+  the proof that the rim is ocean. herd.stet moves the mammoths, by the ways that ways.stet finds.
 - **draw/** has the shaders, which draw any survey, present or past. Start with painter.stet.
 - **page/** has the controls and the timeline, and session.stet runs each frame.
 

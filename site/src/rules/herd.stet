@@ -3,10 +3,11 @@
 import math { tau }
 import random { Rng }
 import shading { Vec2, direction, saturate, vec2 }
-import ./crossing { End }
+import ./crossing { Crossing, End }
 import ./geography { cell_of, middle_of }
 import ./paths { Walk, are_joined, is_path }
 import ./survey { Survey }
+import ./ways { Ways, is_clear }
 
 const herd_size = 7
 
@@ -18,11 +19,15 @@ const grazing_speed: F32 = 1.1
 const seconds_between_journeys: F32 = 26
 const seconds_of_rest: F32 = 3
 
+// How many cells along its way a mammoth looks for the next place to head for.
+const look_ahead = 6
+
 // A mammoth that's at a pin has no more than this many cells to walk to it.
 const longest_stroll = 30
 
-// A walk to a pin.
-pub data Journey { to: End }
+// A walk to a pin, in straight stretches. `waypoint` ends this stretch, and is none while the
+// mammoth knows of no dry way.
+pub data Journey { to: End, waypoint: Vec2? }
 
 // `size` is 1.0 for a grown mammoth. `stride` counts the cells that it has walked, and `presence`
 // falls from 1.0 to 0.0 when it's lost. Each has its own `berth` from the trail and its own
@@ -164,9 +169,12 @@ pub fn Herd.step(edit self, survey: Survey, trail: [Vec2], places: (Vec2, Vec2),
       continue
     }
 
-    // One that the sea or the ice has caught fades away, and so does one that's far from the trail.
+    // One that the sea or the ice has caught fades away, and so does one that's far from the trail,
+    // unless it's on a dry way of its own.
     here = cell_of(mammoth.at)
-    is_astray = nearest_on(trail, mammoth.at) is some(k) and (trail[k] - mammoth.at).length() > 22
+    is_astray = mammoth.journey?.waypoint is none
+      and nearest_on(trail, mammoth.at) is some(k)
+      and (trail[k] - mammoth.at).length() > 22
     if is_astray or not survey.is_dry(here) {
       mammoth.presence = saturate(mammoth.presence - seconds * 3)
       continue
@@ -175,11 +183,12 @@ pub fn Herd.step(edit self, survey: Survey, trail: [Vec2], places: (Vec2, Vec2),
     mammoth.presence = saturate(mammoth.presence + seconds)
     is_away = mammoth.reached != @home or not mammoth.is_near(home)
     if is_away and mammoth.journey is none and not trail.is_empty() {
-      mammoth.journey = Journey { to: @home }
+      mammoth.journey = Journey { to: @home, waypoint: mammoth.at }
     }
 
-    if not mammoth.travel(survey, trail, seconds) {
-      mammoth.graze(survey, home, F32(@rng.float()), seconds)
+    chance = F32(@rng.float())
+    if not mammoth.travel(survey, trail, places, chance, seconds) {
+      mammoth.graze(survey, home, chance, seconds)
     } else if mammoth.reached != @home and not mammoth.is_near(home) {
       // The herd waits for any that's still crossing.
       @seconds_to_wait = max(@seconds_to_wait, seconds_of_rest)
@@ -212,25 +221,48 @@ fn Mammoth.is_near(self, place: Vec2) -> Bool {
   (middle_of(cell_of(@at)) - place).length() < @berth.length() + 5
 }
 
-// It walks beside the stretch of trail ahead, and closes in on it where the way is narrow. It
-// returns false if it took no step.
-fn Mammoth.travel(edit self, survey: Survey, trail: [Vec2], seconds: F32) -> Bool {
+// Takes a step on its journey, if it's on one and there's a dry way. `chance` is from 0.0 to 1.0.
+fn Mammoth.travel(
+  edit self,
+  survey: Survey,
+  trail: [Vec2],
+  places: (Vec2, Vec2),
+  chance: F32,
+  seconds: F32,
+) -> Bool {
   claim keeps_to_land(survey, old @at, @at) and keeps_to_paths(survey, old @at, @at)
   claim @reached == old @reached and @journey?.to == old @journey?.to
 
-  Journey { to } = @journey else return false
-  way = if to == :start { trail.reversed() } else { trail.list() }
-  k = nearest_on(way, @at) else return false
-  if k + 1 == way.size { return false }
-  stretch = way[k..min(k + 5, way.size)]
-  (next, ahead) = (stretch[1], stretch[stretch.size - 1])
-  beside = ahead + (ahead - stretch[0]).normalize_or_zero().perpendicular() * (@berth.y * 0.6)
-  aim = if survey.is_dry(cell_of(beside)) { beside } else { ahead }
-  for goal in [aim, next, vec2(next.x, @at.y), vec2(@at.x, next.y)] {
-    if @walk(survey, goal - @at, walking_speed * @haste * seconds) { return true }
-  }
+  Journey { to, waypoint } = @journey else return false
+  if @approach(survey, waypoint, seconds) { return true }
 
-  false
+  // A search that fails is slow, so one that's shut in tries only about four times a second.
+  if waypoint is none and chance >= seconds * 4 { return false }
+  way = if to == :start { trail.reversed() } else { trail.list() }
+  next = @next_waypoint(survey, way, place_of(to, places))
+  @journey = Journey { to, waypoint: next }
+  @approach(survey, next, seconds)
+}
+
+// Takes a step toward a waypoint, unless it's there already or the way is blocked.
+fn Mammoth.approach(edit self, survey: Survey, waypoint: Vec2?, seconds: F32) -> Bool {
+  spot = waypoint else return false
+  cells = min(walking_speed * @haste * seconds, (spot - @at).length())
+  cell_of(spot) != cell_of(@at) and @walk(survey, spot - @at, cells)
+}
+
+// It walks beside the trail ahead, closes in on it where there's less room, and otherwise takes its
+// own way. Each waypoint is nearer to the pin than the last, so it can't go in circles.
+fn Mammoth.next_waypoint(self, survey: Survey, trail: [Vec2], pin: Vec2) -> Vec2? {
+  here = cell_of(@at)
+  ways = try Ways.between(survey, here, cell_of(pin))
+  k = try nearest_on(trail, @at)
+  ahead = trail[min(k + look_ahead, trail.size - 1)]
+  beside = ahead + (ahead - trail[k]).normalize_or_zero().perpendicular() * (@berth.y * 0.6)
+  own = Crossing.joined(ways.first_cells(look_ahead)).trail()
+  spots = [middle_of(cell_of(beside)), ahead] + own.reversed()
+  spots.first_where(spot => ways.is_nearer(cell_of(spot)) and is_clear(survey, here, cell_of(spot)))
+    else own.get(1)
 }
 
 // It ambles about, and drifts back to its own spot if home is near. `chance` is from 0.0 to 1.0.

@@ -287,3 +287,33 @@ test "whatever ice comes in its way, each mammoth that has a dry path walks roun
 
   watch.follow_there_and_back(earth)
 }
+
+test "the herd goes round by the bridge to a pin that's just across a channel" {
+  pins = (cell_at(98, 60), cell_at(102, 60))
+  var watch = Watch(herd_on(narrows(true), pins: pins), pins)
+  watch.follow_there_and_back(narrows(true))
+}
+
+test "the herd doesn't wait for one that's shut in, which goes on to B once it's let out" {
+  pins = (cell_at(30, 50), cell_at(190, 50))
+  var herd = herd_on(plain(), pins: pins), pen = plain()
+  _ = roam(edit herd, plain(), 15, pins: pins)
+  for step in [-1, 1, -grid.width, grid.width] {
+    pen.paint(Dab { middle: cell_of(herd.mammoths[6].at) + step, radius: 1, depth: meter })
+  }
+
+  _ = roam(edit herd, pen, 25, pins: pins)
+  expect herd.mammoths[..6].all(mammoth => mammoth.reached == :finish and mammoth.at.x < 170)
+  expect herd.mammoths[6].presence == 1 and herd.mammoths[6].reached == :start
+
+  _ = roam(edit herd, plain(), 16, pins: pins)
+  expect herd.mammoths[6].reached == :finish
+}
+
+test "a herd that a pin's move leaves far from the route is lost, and turns up by its own pin" {
+  var herd = herd_on(plain())
+  _ = roam(edit herd, plain(), each(0, 4))
+  pins = (cell_at(40, 100), cell_at(200, 100))
+  _ = roam(edit herd, plain(), 1, pins: pins)
+  expect herd.mammoths.all(mammoth => mammoth.presence < 1 and mammoth.at.y > 85)
+}
