@@ -925,6 +925,14 @@ test "the map names its places, says what's happening, and describes what's unde
   expect text_of(tab, "#probe").starts_with("Ice, ")
 }
 
+test "thin ice is less than 1 m thick, and still covers a pin" {
+  set_time_limit(600s)
+  tab = open_paused_world()
+  expect words_at(tab, 91.5, 33.5) == "Ice, less than 1 m thick."
+  drag_pin(tab, "B", 91.5, 33.5)
+  expect text_of(tab, "#verdict") == "B is under the ice"
+}
+
 test "the keys work the controls, and starting over forgets the past" {
   set_time_limit(600s)
   tab = open_tab("/")
