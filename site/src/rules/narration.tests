@@ -132,7 +132,10 @@ fn figure_in(words: Str) -> Int {
     else panic("it has no number")
 }
 
-test "a depth or a thickness is all that lies on the ground" (east: Near, meters: Thickness) {
+test "a depth or a thickness is all that lies on the ground, and is never 0" (
+  east: Near,
+  meters: Thickness,
+) {
   set_time_limit(240s)
   var earth = earth_with_lakes()
   earth.paint(Dab { middle: cell_at(94 + east, 76), radius: 32, depth: meters * meter })
@@ -143,7 +146,9 @@ test "a depth or a thickness is all that lies on the ground" (east: Near, meters
     cell = cell_at(x, 76)
     covering = Int(earth.water.ice[cell]) + earth.water.depth[cell]
     if covering > 0 {
-      expect (figure_in(describe(survey, cell)) * meter - covering).abs() < meter
+      words = describe(survey, cell)
+      expect figure_in(words) > 0 and (figure_in(words) * meter - covering).abs() < meter
+      expect words.contains("less than") == (covering <= meter * 3 / 4)
     }
   }
 }
