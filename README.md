@@ -223,7 +223,7 @@ Four things are checked as it runs instead:
   new ice is made only from the ocean.
 - Water runs down the steepest way, and can lie in a closed hollow of the ice. The pointer gives one
   depth for the water and the ice, and says how much of it is ice if that's 1 m or more. It goes by
-  the survey, which rounds up to a quarter of a meter.
+  the survey, which rounds up to a quarter of a meter, and says "less than 1 m" in place of 0.
 - Steepest goes by the ground and ice, even under a lake. Water on a full lake's outlet doesn't run
   back into that lake, and takes the steepest of the other ways.
 - A flood goes by the surveys' depths, so "over 20 m" is right to a quarter of a meter. It counts

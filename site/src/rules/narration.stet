@@ -52,7 +52,7 @@ pub fn describe(survey: Survey, cell: Cell) -> Text {
   surface = match survey.cover(cell) {
     :sea => "Sea, {depth}"
     :lake => "A lake, {depth}"
-    :ice => "Ice, {covering.with_commas()} m thick"
+    :ice => "Ice, {amount} m thick"
     :land if height < 0 => "Dry land, {(-height).with_commas()} m below the sea but cut off from it"
     :land => "Land, {height.with_commas()} m above the sea"
   }
