@@ -212,6 +212,9 @@ Four things are checked as it runs instead:
   in after a pin moves, and leaves out the years that the timeline has forgotten.
 - The line always has room for its longest words. In a narrow window it has a row to itself, under
   the timeline's keys or *Back to the present*.
+- Cold is centered on one part of the map, which is that of the current ice age, and it melts ice
+  that's far from there. Only Still keeps painted ice everywhere on land.
+- Going back to Cycle starts its age over with the cold, and so calls off a thaw.
 - A world isn't saved, so reloading the page loses it, and *Start over* doesn't ask first.
 - Ice blocks a walker, since a glacier isn't a land bridge. It's measured by the water that it
   holds. Where it floats it breaks up in any climate, and no snow settles there or on open water.
