@@ -45,7 +45,7 @@ Left alone, it goes through four different ice ages in about four minutes. You c
 - A mammoth on its way finds a way round the ice and lakes, wherever it has a dry path, even if that
   takes it far from the route. It keeps a cell back from their edges where there's room.
 - One that's more than 22 cells from the route is lost if it isn't on its way, or has no dry path.
-  Moving a pin, or parting the two, calls off every journey.
+  Moving a pin, or parting the two, calls off every journey, and the herd then starts afresh.
 
 ## Running water
 
@@ -124,8 +124,8 @@ it words and draws their answers, are only tested.
   hold. But ice that floats breaks up instead, in every climate. That's ice at sea, or in a lake
   whose cell has at least as much water as ice. Nothing else in a step changes the total of ice,
   which is proved while the open ocean is less than 215 m down.
-- **Under Still, the weather takes no ice from land or from a lake, unless it floats.** Nor does the
-  rest of the step, however low the ocean is.
+- **Under Still, the weather takes no ice from land or from a lake, unless it floats.** The ice can
+  still flow, but the step ends with no less in all than rested on the ground before it.
 - **When the ocean runs short, every cell gets the same fraction of its due,** to the millimeter,
   from a dab or from the snow. No less ice melts.
 - **Cold cools the climate, Warm warms it, and Still brings no snow or thaw.** In the full cold of
@@ -160,24 +160,27 @@ it words and draws their answers, are only tested.
   that the age counts, a path stayed dry from each survey to the next.
 - **A mammoth never moves onto a cell that isn't dry, or walks to one that no dry path leads to.**
   The sea or the ice can still come to it. One that's caught, or is left far from the route, fades
-  out of sight and is lost. The proof doesn't cover that fading, or say that a mammoth ever gets across.
+  out of sight and is lost. The proof doesn't cover that fading, or say that a mammoth ever gets
+  across.
 - **A lost mammoth turns up only by the pin that it last reached on foot,** which is A at first,
   wherever that pin now is. It's out of sight until that pin is on dry land, and is then back within
   a dry walk of 30 cells. Its pin changes only when it walks to within such a walk of the other.
   That it also takes the new pin whenever it does arrive is only tested.
 - **While the pins stay put and joined, a mammoth stays bound for the pin that it set out for,**
-  until it has walked up to it or is lost. That its steps lead there is only tested.
+  until it's within a dry walk of 30 cells of that pin, or is lost. That it sets out, and that its
+  steps lead there, are only tested.
 
 ### Overflow
 
 No whole number in this project's code overflows, no index is out of range, and no whole number is
 divided by zero. That's proved of the rules, the page and the shaders, but not of Stet's libraries.
-Four things are checked as it runs instead:
+Five things are checked as it runs instead:
 
 - The count of years, which would last over a million years of play.
 - The count of times that you've started over.
 - That the shaders' buffers and textures are the size of the map.
 - That a river which crosses level water is traced only through that water's own cells.
+- That the way which is found for a mammoth has no gap.
 
 ### What's only tested
 

@@ -32,7 +32,7 @@ pub data Journey { to: End, waypoint: Vec2? }
 // `size` is 1.0 for a grown mammoth. `stride` counts the cells that it has walked, and `presence`
 // falls from 1.0 to 0.0 when it's lost. Each has its own `berth` from the trail and its own
 // `haste`, so that they don't all walk in one spot. `reached` is the pin that it last came to on
-// foot.
+// foot, and `journey` is none while it has nowhere to go.
 pub data Mammoth {
   at: Vec2,
   berth: Vec2,
