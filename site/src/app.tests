@@ -1,4 +1,4 @@
-import test_tabs { BoundingBox, BrowserTab, TestColor, css, open_blank_tab, open_tab, wait }
+import test_tabs { BoundingBox, BrowserTab, TestColor, css, wait }
 import ./rules/geography
 import ./rules/grid
 import ./rules/history { Span }
@@ -7,8 +7,9 @@ import ./rules/rivers { Reach }
 import ./rules/survey { Survey }
 import ./rules/world { World }
 import ./viewer {
-  Look, drag_pin, hold_at, look, look_of, map_color, number_in, on_canvas, open_world, point_to,
-  seen_at, text_of,
+  Look, drag_pin, hold_at, look, look_of, map_color, is_lake_green, look_back, number_in,
+  numbers_in, on_canvas, open_page, open_paused_touch_screen, open_paused_world, open_world,
+  pause_in, point_to, seen_at, set_brush, slider, text_of, widest, words_at, year_of,
 }
 
 with test_tabs
@@ -77,7 +78,7 @@ test "the world outlasts a lost GPU, whichever frames the page misses" {
 }
 
 test "a browser with no GPU is told so" {
-  tab = open_tab("/")
+  tab = open_page()
   expect tab.is_visible("This page needs WebGPU.")
 }
 
@@ -106,18 +107,10 @@ test "the brush piles ice where it's held, out of the sea, and melts it again" {
   expect (number_in(tab, "#sea-level") - level).abs() <= 1
 }
 
-// Pauses at year 1,200, and chooses the widest brush.
-fn open_paused_world() -> BrowserTab {
-  tab = open_world()
-  tab.click("Pause")
-  tab.type("Brush", "32")
-  expect text_of(tab, "#year") == "Year 1,200"
-  tab
-}
-
 test "in a drag over each edge and back, the brush shows and paints just while it's on the map" {
   set_time_limit(600s)
   tab = open_paused_world()
+  set_brush(tab, widest)
   point_to(tab, 112.0, 56.0)
   tab.pointer_down()
   wait(250ms)
@@ -141,19 +134,10 @@ fn draw_sea_down(tab: BrowserTab, meters: Int) {
   while number_in(tab, "#sea-level") > meters { hold_at(tab, 60.5, 40.5, 250ms) }
 }
 
-fn words_at(tab: BrowserTab, x: F64, y: F64) -> Text {
-  point_to(tab, x, y)
-  wait(250ms)
-  text_of(tab, "#probe")
-}
-
-fn is_lake_green(color: TestColor) -> Bool {
-  color.g > color.r + 50 and color.g > color.b + 10 and color.b > color.r + 30
-}
-
 test "the gulf stays a lake of one depth as the sea falls, and is sea again when it comes back" {
   set_time_limit(600s)
   tab = open_paused_world()
+  set_brush(tab, widest)
   for (level, salt_pan) in [(-70, "Dry land, "), (-120, "Land, "), (-181, "Land, ")] {
     draw_sea_down(tab, level)
     expect words_at(tab, 94.5, 76.5) == "A lake, 91 m deep."
@@ -176,8 +160,7 @@ test "the gulf stays a lake of one depth as the sea falls, and is sea again when
 
 test "time passes at the chosen pace, and a warm climate leaves a hollow but no ice" {
   set_time_limit(600s)
-  tab = open_tab("/")
-  tab.set_frame_rate(4)
+  tab = open_page()
   wait(4s)
   tab.click("Pause")
   wait(2s)
@@ -216,21 +199,20 @@ test "the pins can be moved anywhere, and a dry path between them is drawn in go
 }
 
 fn only_bridge(tab: BrowserTab) -> Span {
-  [first, "to", last] = text_of(tab, ".bridges li").replace(",", "").split(' ').list()
-    else panic("there isn't just one bridge")
-  Span { first: first.to_int() else panic("no year"), last: last.to_int() else panic("no year") }
+  words = text_of(tab, ".bridges li")
+  [first, last] = numbers_in(words) else panic("there isn't just one bridge")
+  expect words == "{first.with_commas()} to {last.with_commas()}"
+  Span { first, last }
 }
 
 fn was_joined(tab: BrowserTab, year: Int) -> Bool {
-  tab.type("Year to look back at", "{year}")
-  wait(250ms)
+  look_back(tab, year)
   tab.has_text(css("#verdict"), "are joined")
 }
 
 test "the timeline shows when the pins were joined, wherever they're moved afterward" {
   set_time_limit(600s)
-  tab = open_tab("/")
-  tab.set_frame_rate(4)
+  tab = open_page()
   tab.click("Fast")
   expect tab.count(css(".bridges li")) == 0
   wait(12s)
@@ -264,7 +246,7 @@ test "looking back shows the map and the figures as they were, and time waits" {
   look(tab)
   expect seen_at(tab, 60.0, 45.0) == :plants and text_of(tab, "#ice") == "0 km³"
 
-  tab.type("Year to look back at", "900")
+  tab.type(slider, "900")
   wait(2s)
   look(tab)
   expect seen_at(tab, 60.0, 45.0) == :ice and number_in(tab, "#ice") > 50_000
@@ -275,30 +257,18 @@ test "looking back shows the map and the figures as they were, and time waits" {
   expect text_of(tab, "#year") == "Year 3,600"
 }
 
-fn open_paused_at_11_000() -> BrowserTab {
-  tab = open_world()
-  tab.click("Fast")
-  wait(6250ms)
-  tab.click("Play")
-  wait(750ms)
-  tab.click("Pause")
-  wait(250ms)
-  expect text_of(tab, "#year") == "Year 11,000"
-  tab
-}
-
 test "the gulf's lake closes over a click of ice that's melted again, while time stands still" {
   set_time_limit(600s)
-  tab = open_paused_at_11_000()
-  tab.type("Brush", "4")
+  tab = open_world()
+  pause_in(tab, 11_000)
+  set_brush(tab, 4)
   hold_at(tab, 94.5, 76.5, 0s)
   expect words_at(tab, 94.5, 76.5).starts_with("Ice, ")
 
   tab.click("Melt")
   hold_at(tab, 94.5, 76.5, 0s)
-  (name, rest) = words_at(tab, 94.5, 76.5).cut(',')
-  expect name == "A lake"
-  expect (rest?.trim().cut(' ').0.to_int() else 0) > 15
+  words = words_at(tab, 94.5, 76.5)
+  expect words.starts_with("A lake, ") and numbers_in(words)[0] > 15
   look(tab)
   expect is_lake_green(map_color(tab, 94.5, 76.5))
 
@@ -306,18 +276,13 @@ test "the gulf's lake closes over a click of ice that's melted again, while time
   expect text_of(tab, "#verdict") == "A is under a lake" and text_of(tab, "#year") == "Year 11,000"
 }
 
-fn look_back(tab: BrowserTab, year: Int) {
-  tab.type("Year to look back at", "{year}")
-  wait(250ms)
-  expect text_of(tab, "#year") == "Year {year.with_commas()}"
-}
-
 const joined = "A and B are joined by land, 820 km apart on foot"
 const parted = "There's no dry path from A to B"
 
 test "the line gives the bridge's age, for the places that are chosen and the year on show" {
   set_time_limit(600s)
-  tab = open_paused_at_11_000()
+  tab = open_world()
+  pause_in(tab, 11_000)
   expect text_of(tab, "#verdict") == "{joined}, and have been for at least 4,400 years"
 
   drag_pin(tab, "B", 110.5, 62.5)
@@ -344,7 +309,8 @@ test "the line gives the bridge's age, for the places that are chosen and the ye
 
 test "a press while looking back only returns to the present, and the next one paints" {
   set_time_limit(600s)
-  tab = open_paused_at_11_000()
+  tab = open_world()
+  pause_in(tab, 11_000)
   ice = number_in(tab, "#ice")
   look_back(tab, 3000)
   hold_at(tab, 170.5, 70.5, 1s)
@@ -411,7 +377,7 @@ test "however the brush is used, it changes only a map that's on show" {
       painted = present(tab)
       look_back(tab, 300)
       drag_on(tab, grip)
-      tab.type("Year to look back at", "1500")
+      tab.type(slider, "1500")
       drag_on(tab, grip)
       lift(tab, grip)
       expect present(tab) == painted
@@ -490,21 +456,6 @@ test "looking back shows that year's rivers, which are wider where more ran" {
   expect text_of(tab, "#ice") == "0 km³" and river_cover(tab, wide) == 0
 }
 
-fn year_of(tab: BrowserTab) -> Int {
-  text_of(tab, "#year").replace("Year ", "").replace(",", "").to_int() else panic("it's no year")
-}
-
-// Runs to the very start of a century, with the last steps one to a frame.
-fn pause_in(tab: BrowserTab, year: Size) {
-  tab.click("Fast")
-  while year_of(tab) + 500 < year { wait(250ms) }
-  tab.click("Play")
-  tab.set_frame_rate(25)
-  while year_of(tab) < year { wait(20ms) }
-  tab.click("Pause")
-  tab.set_frame_rate(4)
-}
-
 // How red the map is at each half cell, along 20 cells of a row.
 fn reds_along(tab: BrowserTab, x: F64, y: F64) -> List<Int> {
   List.filled_by(40, k => map_color(tab, x + F64(k) * 0.5, y).r)
@@ -515,13 +466,6 @@ fn shows_dome(tab: BrowserTab) -> Bool {
   rows = [22.5, 26.5, 30.5, 34.5, 38.5, 42.5].map(y => reds_along(tab, 100.0, y))
   rows[0].sum() > rows[5].sum() + 40 * 15
     and rows.all(reds => every k in 1..reds.size { (reds[k] - reds[k - 1]).abs() < 27 })
-}
-
-fn colors_along(tab: BrowserTab, reaches: [Reach]) -> List<TestColor> {
-  reaches.map(reach => {
-    middle = geography.middle_of(reach.from).mix(geography.middle_of(reach.to), 0.5)
-    map_color(tab, F64(middle.x), F64(middle.y))
-  })
 }
 
 // The reaches on the way from the great lake to the west coast.
@@ -559,8 +503,7 @@ test "in the third ice age the great lake's river can be followed, and the thaw 
 
 test "the first thaw's flood is in the headline, and is marked on the timeline with its size" {
   set_time_limit(600s)
-  tab = open_tab("/")
-  tab.set_frame_rate(4)
+  tab = open_page()
   tab.click("Fast")
   wait(11s)
   tab.click("Pause")
@@ -586,8 +529,6 @@ test "the first thaw's flood is in the headline, and is marked on the timeline w
   expect text_of(tab, "#lakes") == "0 km³"
 }
 
-const slider = "Year to look back at"
-
 // The year on show, and whether it's the past.
 fn on_show(tab: BrowserTab) -> (Int, Bool) {
   wait(250ms)
@@ -605,9 +546,7 @@ fn drag_slider(tab: BrowserTab, year: Int) {
 
 test "the newest survey can be looked back at by its mark, the pointer or a key" {
   set_time_limit(600s)
-  tab = open_tab("/")
-  tab.resize(1000, 700)
-  tab.set_frame_rate(4)
+  tab = open_page(width: 1000, height: 700)
   pause_in(tab, 15_900)
   tab.click(css(".mark"))
   expect on_show(tab) == (15_900, false)
@@ -636,8 +575,7 @@ test "the newest survey can be looked back at by its mark, the pointer or a key"
 // These years are on a survey and between two, as the timeline fills, stretches and forgets.
 test "the slider steps through every kept survey before the present, and then returns to it" {
   set_time_limit(900s)
-  tab = open_tab("/")
-  tab.set_frame_rate(4)
+  tab = open_page()
   tab.click("Warm")
   for now in [1200, 1300, 17_900, 18_000, 18_100, 60_700] {
     pause_in(tab, now)
@@ -664,8 +602,9 @@ test "the slider steps through every kept survey before the present, and then re
 test "the lake in the things to try can be made and burst, just as it says" {
   set_time_limit(600s)
   tab = open_paused_world()
+  set_brush(tab, widest)
   hold_at(tab, 68.0, 41.0, 2s)
-  tab.type("Brush", "16")
+  set_brush(tab, 16)
   tab.click("Melt")
   hold_at(tab, 68.0, 41.0, 1s)
   wait(1s)
@@ -726,6 +665,7 @@ fn is_slice_water(color: TestColor) -> Bool { color.g > 140 and color.b > color.
 test "a lake far above the sea is full in the slice, and darker on the map where it's deep" {
   set_time_limit(600s)
   tab = open_paused_world()
+  set_brush(tab, widest)
   slice_through_gulf(tab)
   draw_sea_down(tab, -181)
   look(tab)
@@ -764,6 +704,7 @@ fn are_alike(a: TestColor?, b: TestColor?) -> Bool {
 test "the sea's level changes nothing in how a lake is drawn" {
   set_time_limit(600s)
   tab = open_paused_world()
+  set_brush(tab, widest)
   tab.click("Old shorelines")
   slice_through_gulf(tab)
   draw_sea_down(tab, -70)
@@ -775,9 +716,9 @@ test "the sea's level changes nothing in how a lake is drawn" {
 
 // The meters of water and of ice in a lake that has both, by the pointer's words.
 fn water_and_ice(words: Str) -> (Int, Int)? {
-  ["A", "lake", all, "m", "deep", ice, "m", "of", ..] =
-    words.replace(",", "").split(' ').list() else return none
-  (try all.to_int() - try ice.to_int(), try ice.to_int())
+  if not (words.starts_with("A lake, ") and words.contains(" m of it ice")) { return none }
+  [depth, ice, ..] = numbers_in(words) else panic("it doesn't say how deep")
+  (depth - ice, ice)
 }
 
 // What's at each hundredth of the slice's height in this column, from the top to above the ground.
@@ -824,10 +765,11 @@ test "a pond on an ice sheet is thin water on unbroken ice, and has no floes" {
 test "right across a lake in the ice, only ice that floats is drawn as floes" {
   set_time_limit(600s)
   tab = open_paused_world()
+  set_brush(tab, widest)
   drag_pin(tab, "A", 3.5, 41.5)
   drag_pin(tab, "B", 220.5, 41.5)
   hold_at(tab, 68.5, 41.5, 2s)
-  tab.type("Brush", "16")
+  set_brush(tab, 16)
   tab.click("Melt")
   hold_at(tab, 68.5, 41.5, 1s)
   wait(1s)
@@ -885,7 +827,7 @@ test "a herd that's buried with A isn't seen at B, and comes back wherever A is 
   expect not has_mammoth_around(tab, 170.0, 64.0) and not has_mammoth_around(tab, 116.0, 54.0)
 
   for button in ["Pause", "Melt"] { tab.click(button) }
-  tab.type("Brush", "32")
+  set_brush(tab, widest)
   hold_at(tab, 112.5, 50.5, 500ms)
   drag_pin(tab, "A", 62.5, 72.5)
   tab.click("Play")
@@ -935,8 +877,7 @@ test "thin ice is less than 1 m thick, and still covers a pin" {
 
 test "the keys work the controls, and starting over forgets the past" {
   set_time_limit(600s)
-  tab = open_tab("/")
-  tab.set_frame_rate(4)
+  tab = open_page()
   for key in ["m", "w", "f", "r", "s"] { tab.press(key) }
   expect ["Melt", "Warm", "Fast"].all(button => tab.attribute(button, "aria-pressed") == "true")
   expect tab.is_checked("Deep rock") and not tab.is_checked("Old shorelines")
@@ -954,15 +895,7 @@ test "the keys work the controls, and starting over forgets the past" {
 
 test "the page fits a phone, where a finger paints ice" {
   set_time_limit(600s)
-  tab = open_blank_tab()
-  tab.add_gpu()
-  tab.add_touch_screen()
-  tab.resize(390, 800)
-  tab.set_frame_rate(4)
-  tab.visit("/")
-  tab.set_gpu_drawing(false)
-  tab.click("Pause")
-  wait(500ms)
+  tab = open_paused_touch_screen(390, 800)
   expect not tab.overflows_horizontally(css("html"))
 
   ice = number_in(tab, "#ice")
@@ -1002,19 +935,6 @@ test "the map and the timeline stay put as the line changes, however wide the wi
   }
 }
 
-fn open_touched_world() -> BrowserTab {
-  tab = open_blank_tab()
-  tab.add_gpu()
-  tab.add_touch_screen()
-  tab.resize(1000, 700)
-  tab.set_frame_rate(4)
-  tab.visit("/")
-  tab.set_gpu_drawing(false)
-  tab.click("Pause")
-  wait(500ms)
-  tab
-}
-
 // Where the pins and the brush are, and whether ice is being made.
 fn doings(tab: BrowserTab) -> (List<BoundingBox>, Bool) {
   wait(250ms)
@@ -1025,7 +945,7 @@ fn doings(tab: BrowserTab) -> (List<BoundingBox>, Bool) {
 
 test "whatever one finger is doing on the map, a second changes nothing" {
   set_time_limit(600s)
-  tab = open_touched_world()
+  tab = open_paused_touch_screen(1000, 700)
   sheet = css(".sheet")
   for first in [css(".name", text: "Eastmark"), "Place A"] {
     for second in [css(".name", text: "Salt Pan"), "Place B"] {
@@ -1065,6 +985,7 @@ fn outcome(tab: BrowserTab) -> (Text, List<BoundingBox>) {
 test "the keys do to the map just what the pointer does" {
   set_time_limit(600s)
   tab = open_paused_world()
+  set_brush(tab, widest)
   drag_pin(tab, "A", 113.5, 55.5)
   point_to(tab, 71.5, 46.5)
   looking = outcome(tab)
@@ -1083,6 +1004,7 @@ test "the keys do to the map just what the pointer does" {
 
   // A starts at column 116, row 54, and the brush at column 68, row 42.
   keys = open_paused_world()
+  set_brush(keys, widest)
   for key in ["left", "shift+left", "shift+down"] { keys.press_in("Place A", key) }
   keys.press("shift+tab")
   for key in ["right", "shift+right", "down", "down"] { keys.press(key) }
@@ -1105,6 +1027,7 @@ test "the keys do to the map just what the pointer does" {
 test "the brush is put away when the focus leaves, unless a pointer has taken it" {
   set_time_limit(600s)
   tab = open_paused_world()
+  set_brush(tab, widest)
   tab.focus(css("#map"))
   tab.key_down("space")
   expect doings(tab).1
