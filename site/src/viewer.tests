@@ -95,6 +95,8 @@ pub fn drag_pin(tab: BrowserTab, letter: Str, x: F64, y: F64) {
 
 // ## Reading the page
 
+pub const parted = "There's no dry path from A to B"
+
 pub fn text_of(tab: BrowserTab, selector: Str) -> Text { tab.texts(css(selector)).join(" | ") }
 
 // What the page says is under the pointer, once that's at this place.
@@ -138,6 +140,12 @@ pub fn on_canvas(tab: BrowserTab, x: F64, y: F64) -> (F64, F64) {
 pub fn map_color(tab: BrowserTab, x: F64, y: F64) -> TestColor {
   (left, top) = on_canvas(tab, x, y)
   tab.color_at(css("#map"), left, top)
+}
+
+// The color in the slice, at a share of the way across it and down it.
+pub fn slice_color(tab: BrowserTab, across: F64, down: F64) -> TestColor {
+  box = tab.bounding_box(css("#slice"))
+  tab.color_at(css("#slice"), across * box.width, down * box.height)
 }
 
 pub type Look = ice | water | plants | bare | other
