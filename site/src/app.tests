@@ -2,9 +2,9 @@
 // share are in viewer.tests.
 import test_tabs { BoundingBox, BrowserTab, TestColor, css, wait }
 import ./viewer {
-  drag_pin, hold_at, is_lake_green, look, look_back, look_of, map_color, number_in, open_page,
-  open_paused_touch_screen, open_paused_world, open_world, parted, point_to, seen_at, slice_color,
-  text_of,
+  drag_pin, hold_at, ice_at, is_chosen, is_lake_green, look, look_back, look_of, map_color,
+  number_in, on_show, open_page, open_paused_touch_screen, open_paused_world, open_world, parted,
+  pause_in, point_to, seen_at, slice_color, text_of,
 }
 
 with test_tabs
@@ -105,11 +105,46 @@ test "time passes at the chosen pace, and a warm climate leaves a hollow but no 
   expect number_in(tab, "#hollow") < -20 and number_in(tab, "#bulge") > 0
 }
 
+test "Still keeps ice that's painted in the east, while Cold melts it and snows in the west" {
+  set_time_limit(600s)
+  climate = each("Still", "Cold")
+  tab = open_paused_world()
+  hold_at(tab, 180.5, 45.5, 1s)
+  tab.click(climate)
+  pause_in(tab, 3000)
+  if climate == "Still" {
+    expect ice_at(tab, 180.5, 45.5) > 1200
+  } else {
+    expect ice_at(tab, 180.5, 45.5) == 0 and ice_at(tab, 60.5, 32.5) > 500
+  }
+}
+
+test "going back to Cycle calls off the first thaw, and so keeps the bridge" {
+  set_time_limit(600s)
+  goes_back = each(false, true)
+  tab = open_page()
+  pause_in(tab, 15_000)
+  if goes_back {
+    for button in ["Still", "Cycle"] {
+      tab.click(button)
+      wait(250ms)
+    }
+  }
+
+  pause_in(tab, 22_000)
+  if goes_back {
+    expect number_in(tab, "#ice") > 1_300_000
+    expect text_of(tab, "#verdict").ends_with("and have been for at least 15,400 years")
+  } else {
+    expect text_of(tab, "#ice") == "0 km³" and text_of(tab, "#verdict") == parted
+  }
+}
+
 test "the keys work the controls, and starting over forgets the past" {
   set_time_limit(600s)
   tab = open_page()
   for key in ["m", "w", "f", "r", "s"] { tab.press(key) }
-  expect ["Melt", "Warm", "Fast"].all(button => tab.attribute(button, "aria-pressed") == "true")
+  expect ["Melt", "Warm", "Fast"].all(button => is_chosen(tab, button))
   expect tab.is_checked("Deep rock") and not tab.is_checked("Old shorelines")
   tab.click("Keys")
   expect tab.is_visible("Pause or play")
@@ -121,6 +156,21 @@ test "the keys work the controls, and starting over forgets the past" {
   tab.press("p")
   wait(1s)
   expect text_of(tab, "#year") == "Year 1,000" and number_in(tab, "#ice") > 0
+}
+
+test "starting over plays the cycle in the present, and keeps the tool, the view and the pins" {
+  set_time_limit(600s)
+  tab = open_paused_world()
+  for button in ["Melt", "Warm", "Deep rock"] { tab.click(button) }
+  drag_pin(tab, "B", 76.5, 54.5)
+  look_back(tab, 600)
+  tab.click("Start over")
+
+  // A world starts in year 1,000, and this one has played for a frame.
+  expect on_show(tab) == (1100, false)
+  expect ["Cycle", "Play", "Melt"].all(button => is_chosen(tab, button))
+  expect tab.is_checked("Deep rock")
+  expect text_of(tab, "#verdict").starts_with("A and B are joined by land, 600 km apart on foot")
 }
 
 // ## The GPU

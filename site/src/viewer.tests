@@ -6,7 +6,7 @@ import ./rules/grid
 // ## Opening the page
 
 // The page gets only four frames a second, since each one takes long. Without a GPU the world still
-// runs, and all its words and figures show.
+// runs and its figures show, but a notice keeps the pointer off the map.
 pub fn open_page(
   width: Int = 1280,
   height: Int = 800,
@@ -67,6 +67,12 @@ pub fn look_back(tab: BrowserTab, year: Int) {
   expect text_of(tab, "#year") == "Year {year.with_commas()}"
 }
 
+// The year on show, and whether it's the past.
+pub fn on_show(tab: BrowserTab) -> (Int, Bool) {
+  wait(250ms)
+  (year_of(tab), tab.is_visible("Back to the present"))
+}
+
 // ## The brush and the pins
 
 pub const widest = 32
@@ -95,9 +101,22 @@ pub fn drag_pin(tab: BrowserTab, letter: Str, x: F64, y: F64) {
 
 // ## Reading the page
 
-pub const parted = "There's no dry path from A to B"
-
 pub fn text_of(tab: BrowserTab, selector: Str) -> Text { tab.texts(css(selector)).join(" | ") }
+
+pub fn is_chosen(tab: BrowserTab, button: Str) -> Bool {
+  tab.attribute(button, "aria-pressed") == "true"
+}
+
+// How thick the pointer says that the ice is at this place, or 0 if it says that there's none.
+pub fn ice_at(tab: BrowserTab, x: F64, y: F64) -> Int {
+  words = words_at(tab, x, y)
+  if words.starts_with("Ice, ") { return numbers_in(words)[0] }
+  expect words.starts_with("Land, ")
+    or (words.starts_with("A lake, ") and not words.contains("ice"))
+  0
+}
+
+pub const parted = "There's no dry path from A to B"
 
 // What the page says is under the pointer, once that's at this place.
 pub fn words_at(tab: BrowserTab, x: F64, y: F64) -> Text {

@@ -2,8 +2,9 @@
 import test_tabs { BoundingBox, BrowserTab, css, wait }
 import ../rules/grid
 import ../viewer {
-  drag_pin, hold_at, is_lake_green, look, look_back, map_color, number_in, open_paused_touch_screen,
-  open_paused_world, open_world, pause_in, point_to, seen_at, set_brush, slider, text_of, widest,
+  drag_pin, hold_at, ice_at, is_chosen, is_lake_green, look, look_back, map_color, number_in,
+  open_paused_touch_screen, open_paused_world, open_world, parted, pause_in, point_to, seen_at,
+  set_brush, slider, text_of, widest,
 }
 
 with test_tabs
@@ -21,7 +22,7 @@ test "the brush piles ice where it's held, out of the sea, and melts it again" {
   expect seen_at(tab, 184.0, 50.0) == :ice and seen_at(tab, 180.0, 62.0) == :plants
   expect seen_at(tab, 185.0, 53.0) == :ice
   expect number_in(tab, "#sea-level") < level - 15 and number_in(tab, "#ice") > ice + 150_000
-  expect tab.attribute("Still", "aria-pressed") == "true"
+  expect is_chosen(tab, "Still")
 
   // The ring is round the pointer, and is as wide as the brush.
   (ring, sheet) = (tab.bounding_box(css(".ring")), tab.bounding_box(css(".sheet")))
@@ -33,6 +34,34 @@ test "the brush piles ice where it's held, out of the sea, and melts it again" {
   look(tab)
   expect seen_at(tab, 185.0, 53.0) == :plants and is_lake_green(map_color(tab, 179.5, 51.5))
   expect (number_in(tab, "#sea-level") - level).abs() <= 1
+}
+
+test "the right button melts ice, and leaves the chosen tool as it was" {
+  set_time_limit(600s)
+  tab = open_paused_world()
+
+  // A click lands in the middle of the map, where A would be in its way.
+  drag_pin(tab, "A", 62.5, 72.5)
+  hold_at(tab, 112.0, 56.0, 1s)
+  ice = ice_at(tab, 112.0, 56.0)
+  tab.right_click(css(".sheet"))
+  expect ice_at(tab, 112.0, 56.0) == ice - 208 and is_chosen(tab, "Add ice")
+}
+
+test "enough ice joins A to Farholm, and then the ocean has no more to give" {
+  set_time_limit(600s)
+  tab = open_paused_world()
+  drag_pin(tab, "B", 175.5, 90.5)
+  expect text_of(tab, "#verdict") == parted
+
+  set_brush(tab, widest)
+  hold_at(tab, 60.5, 40.5, 2s)
+  line = text_of(tab, "#verdict")
+  expect line.starts_with("A and B are joined by land, ") and line.ends_with(" km apart on foot")
+
+  hold_at(tab, 60.5, 40.5, 4s)
+  expect text_of(tab, "#news") == "The ocean has no more water to give."
+  expect -221 <= number_in(tab, "#sea-level") <= -218
 }
 
 test "in a drag over each edge and back, the brush shows and paints just while it's on the map" {
@@ -84,10 +113,10 @@ test "a press while looking back only returns to the present, and the next one p
   look_back(tab, 3000)
   hold_at(tab, 170.5, 70.5, 1s)
   expect text_of(tab, "#year") == "Year 11,000" and number_in(tab, "#ice") == ice
-  expect tab.attribute("Cycle", "aria-pressed") == "true"
+  expect is_chosen(tab, "Cycle")
 
   hold_at(tab, 170.5, 70.5, 1s)
-  expect number_in(tab, "#ice") > ice and tab.attribute("Still", "aria-pressed") == "true"
+  expect number_in(tab, "#ice") > ice and is_chosen(tab, "Still")
 }
 
 type Grip = pointer | space

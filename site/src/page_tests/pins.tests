@@ -1,8 +1,8 @@
 // The pins, the line that says whether they're joined, and the herd that walks between them.
 import test_tabs { BrowserTab, css, wait }
 import ../viewer {
-  drag_pin, hold_at, look, look_back, map_color, on_canvas, open_paused_world, open_world, parted,
-  pause_in, set_brush, text_of, widest, words_at,
+  drag_pin, hold_at, is_chosen, look, look_back, map_color, on_canvas, on_show, open_paused_world,
+  open_world, parted, pause_in, set_brush, text_of, widest, words_at,
 }
 
 with test_tabs
@@ -25,13 +25,21 @@ test "the pins can be moved anywhere, and a dry path between them is drawn in go
   expect (pin.y + pin.height / 2.0 - map.y - top).abs() < 1.0
   dot = map_color(tab, 96.5, 54.5)
   expect dot.r > 230 and dot.g > 180 and dot.b < 120
-  expect tab.attribute("Cycle", "aria-pressed") == "true"
+  expect is_chosen(tab, "Cycle")
 
   drag_pin(tab, "B", 60.5, 32.5)
   expect text_of(tab, "#verdict") == "B is under the ice"
   for _ in 0..9 { tab.press_in("Place A", "right") }
   wait(250ms)
   expect text_of(tab, "#verdict") == "A is under the sea"
+}
+
+test "two pins on one cell are joined, and have been all along" {
+  set_time_limit(600s)
+  tab = open_paused_world()
+  drag_pin(tab, "B", 116.5, 54.5)
+  expect text_of(tab, "#verdict")
+    == "A and B are joined by land, 0 km apart on foot, and have been for at least 1,200 years"
 }
 
 test "a pin can be dragged over the past, which stays on show" {
@@ -101,6 +109,24 @@ test "the mammoths cross from A to B once there's a bridge" {
   wait(7500ms)
   look(tab)
   expect has_mammoth_around(tab, 170.0, 64.0) and not has_mammoth_around(tab, 116.0, 54.0)
+}
+
+test "the past has no mammoths, and stays on show under Pause but not under Play" {
+  set_time_limit(600s)
+  tab = open_paused_world()
+  tab.click("Old shorelines")
+  look(tab)
+  expect has_mammoth_around(tab, 116.0, 54.0)
+
+  look_back(tab, 600)
+  look(tab)
+  expect not has_mammoth_around(tab, 116.0, 54.0) and not has_mammoth_around(tab, 170.0, 64.0)
+
+  tab.click("Pause")
+  expect on_show(tab) == (600, true)
+  tab.click("Play")
+  wait(1s)
+  expect text_of(tab, "#year") == "Year 1,700" and not tab.is_visible("Back to the present")
 }
 
 test "a herd that's buried with A isn't seen at B, and comes back wherever A is dry" {

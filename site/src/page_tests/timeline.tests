@@ -4,8 +4,8 @@ import ../rules/geography
 import ../rules/grid
 import ../rules/history { Span }
 import ../viewer {
-  drag_pin, look, look_back, map_color, number_in, numbers_in, open_page, open_world, pause_in,
-  seen_at, slider, text_of, year_of,
+  drag_pin, hold_at, look, look_back, map_color, number_in, numbers_in, on_show, open_page,
+  open_world, pause_in, seen_at, set_brush, slider, text_of, year_of,
 }
 
 with test_tabs
@@ -29,12 +29,6 @@ test "looking back shows the map and the figures as they were, and time waits" {
   tab.click("Back to the present")
   wait(250ms)
   expect text_of(tab, "#year") == "Year 3,600"
-}
-
-// The year on show, and whether it's the past.
-fn on_show(tab: BrowserTab) -> (Int, Bool) {
-  wait(250ms)
-  (year_of(tab), tab.is_visible("Back to the present"))
 }
 
 // Drags the slider to a year, while the timeline shows its first 18,000.
@@ -169,6 +163,18 @@ test "the first thaw's flood is in the headline, and is marked on the timeline w
 
   look_back(tab, 0)
   expect text_of(tab, "#lakes") == "0 km³"
+}
+
+test "ice that pushes a lake aside makes a flood, which is marked at the next survey" {
+  set_time_limit(600s)
+  tab = open_world()
+  pause_in(tab, 10_200)
+  set_brush(tab, 8)
+  hold_at(tab, 94.5, 76.5, 500ms)
+  expect text_of(tab, "#news").starts_with("A lake has burst") and tab.count(css(".mark")) == 0
+
+  pause_in(tab, 10_700)
+  expect tab.count(css(".mark")) == 1
 }
 
 // Whether there's a red pixel within a cell and a half of the first eastern coast in this row.
