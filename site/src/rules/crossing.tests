@@ -1,4 +1,5 @@
 import ./earth { Dab, Earth }
+import ./fixtures { pin_a, pin_b }
 import ./grid { cell_at, meter }
 
 fn survey_with_ice_on(cell: Cell) -> Survey {
@@ -8,12 +9,12 @@ fn survey_with_ice_on(cell: Cell) -> Survey {
 }
 
 test "a crossing says which end is covered, and by what" {
-  (west, east, ocean, icy) = (cell_at(116, 54), cell_at(170, 64), cell_at(3, 3), cell_at(70, 50))
+  (ocean, icy) = (cell_at(3, 3), cell_at(70, 50))
   survey = survey_with_ice_on(icy)
-  expect Crossing.between(survey, west, east) == :parted
-  expect Crossing.between(survey, ocean, east) == :covered(:start, :sea)
-  expect Crossing.between(survey, west, icy) == :covered(:finish, :ice)
-  expect Crossing.between(survey, west, east).trail().is_empty()
+  expect Crossing.between(survey, pin_a, pin_b) == :parted
+  expect Crossing.between(survey, ocean, pin_b) == :covered(:start, :sea)
+  expect Crossing.between(survey, pin_a, icy) == :covered(:finish, :ice)
+  expect Crossing.between(survey, pin_a, pin_b).trail().is_empty()
 }
 
 test "a walk is as long as the crow flies, where nothing is in the way" {

@@ -1,3 +1,4 @@
+import ./fixtures { climate_of, run, run_still }
 import ./geography
 import ./grid { cell_at }
 import ./survey { Survey }
@@ -8,22 +9,13 @@ const basin = cell_at(50, 80)
 const strait = cell_at(145, 62)
 const gulf = cell_at(94, 76)
 
-fn run(edit earth: Earth, years: Int, mode: climate.Mode = :still) {
-  var weather = Climate()
-  weather.choose(mode)
-  for _ in 0..years / years_per_step {
-    weather.pass(years_per_step)
-    earth.step(weather)
-  }
-}
-
 fn height_above_sea(earth: Earth, cell: Cell) -> Int {
   (earth.ground[cell] - earth.water.level) / meter
 }
 
 test "left alone, nothing moves, and the basin stays dry though it's below the sea" {
   var earth = Earth(geography.bedrock())
-  run(edit earth, 200)
+  run_still(edit earth, 200)
   expect earth.year == 200 and earth.ground == geography.bedrock() and earth.water.level == 0
   expect earth.is_sea(strait) and not earth.is_sea(hollow)
   expect height_above_sea(earth, basin) < -40 and earth.water.depth[basin] == 0
@@ -46,15 +38,15 @@ test "melting floods the hollow before it can recover, and then the land rises o
   set_time_limit(120s)
   var earth = Earth(geography.bedrock())
   earth.paint(Dab { middle: hollow, radius: 30, depth: 2500 * meter })
-  run(edit earth, 6000)
+  run_still(edit earth, 6000)
   expect earth.mantle.lift_at(hollow) < -300 * meter
   expect earth.mantle.lift_at(cell_at(108, 42)) > 30 * meter
 
   earth.paint(Dab { middle: hollow, radius: 60, depth: -9000 * meter })
-  run(edit earth, 2000)
+  run_still(edit earth, 2000)
   expect earth.is_sea(hollow)
 
-  run(edit earth, 18_000)
+  run_still(edit earth, 18_000)
   expect not earth.is_sea(hollow) and earth.water.depth[hollow] == 0
 }
 
@@ -67,7 +59,7 @@ test "a lake weighs on the rock, and a dab gives the ocean only what runs to it"
 
   taken = earth.paint(Dab { middle: hollow, radius: 15, depth: 600 * meter })
   expect taken > 0 and earth.paint(Dab { middle: hollow, radius: 30, depth: -9000 * meter }) == 0
-  run(edit earth, 2000)
+  run_still(edit earth, 2000)
   expect earth.mantle.lift_at(hollow) < -5 * meter and earth.water.level < -4 * meter
 
   coast = cell_at(10, 50)
@@ -83,7 +75,7 @@ test "the hollow is centered under the ice" {
     earth.paint(Dab { middle: cell_at(x, y), radius: 16, depth: 100 * meter })
   }
 
-  run(edit earth, 1000)
+  run_still(edit earth, 1000)
   around = [(101, 55), (122, 55), (111, 45), (111, 66)].map(((x, y)) => earth.ground[cell_at(x, y)])
   expect around.all(height => height < 95 * meter and (height - around[0]).abs() < meter / 10)
 }
@@ -91,20 +83,20 @@ test "the hollow is centered under the ice" {
 test "ice kills the plants, and they take about 2,500 years to come back" {
   var earth = Earth(geography.bedrock())
   earth.paint(Dab { middle: hollow, radius: 3, depth: meter })
-  run(edit earth, years_per_step)
+  run_still(edit earth, years_per_step)
   expect [hollow, strait, basin].map(cell => earth.greenery[cell]) == [0, 0, 255]
 
   earth.paint(Dab { middle: hollow, radius: 3, depth: -meter })
-  run(edit earth, 2500)
+  run_still(edit earth, 2500)
   expect earth.greenery[hollow] == 250
-  run(edit earth, 100)
+  run_still(edit earth, 100)
   expect [hollow, strait].map(cell => earth.greenery[cell]) == [255, 0]
 }
 
 test "ice on the sill presses it down, and lets the sea into the basin" {
   var earth = Earth(geography.bedrock())
   earth.paint(Dab { middle: cell_at(36, 80), radius: 11, depth: 2000 * meter })
-  run(edit earth, 1000)
+  run_still(edit earth, 1000)
   expect earth.water.depth[basin] == 0
 
   earth.paint(Dab { middle: cell_at(36, 80), radius: 20, depth: -9000 * meter })
@@ -114,16 +106,15 @@ test "ice on the sill presses it down, and lets the sea into the basin" {
 test "ice in the corner of the map can't cut the sea off from the ocean" {
   var earth = Earth(geography.bedrock())
   earth.paint(Dab { middle: inlet, radius: 12, depth: 4000 * meter })
-  run(edit earth, 400)
+  run_still(edit earth, 400)
   expect earth.is_sea(strait)
 }
 
 test "left alone, the first ice age strands the gulf as a lake that stands well above the sea" {
   set_time_limit(120s)
-  var earth = Earth(geography.bedrock()), weather = Climate()
+  var earth = Earth(geography.bedrock()), weather = climate_of(:cycle)
   while earth.year < 10_500 {
-    weather.pass(years_per_step)
-    earth.step(weather)
+    run(edit earth, edit weather, years_per_step)
     if earth.year <= 5400 { expect earth.is_sea(gulf) }
     if earth.year >= 5900 { expect not earth.is_sea(gulf) }
   }
@@ -137,17 +128,10 @@ fn surface_of(earth: Earth, cell: Cell) -> Int {
   Int(earth.ground[cell]) + earth.water.ice[cell] + earth.water.depth[cell]
 }
 
-fn cycle_until(edit earth: Earth, edit weather: Climate, year: Int) {
-  while earth.year < year {
-    weather.pass(years_per_step)
-    earth.step(weather)
-  }
-}
-
 test "a click of ice in the gulf's lake, melted again, leaves no pit" {
   set_time_limit(120s)
-  var earth = Earth(geography.bedrock()), weather = Climate()
-  cycle_until(edit earth, edit weather, 11_000)
+  var earth = Earth(geography.bedrock()), weather = climate_of(:cycle)
+  run(edit earth, edit weather, 11_000)
   expect 80 * meter <= earth.water.depth[gulf] <= 88 * meter
 
   earth.paint(Dab { middle: gulf, radius: 4, depth: 104 * meter })
@@ -180,15 +164,15 @@ fn count_level_lakes(earth: Earth) -> Int {
 
 test "left alone, the first ice age keeps the sea from the Salt Pan, and lakes rest in all four" {
   set_time_limit(600s)
-  var earth = Earth(geography.bedrock()), weather = Climate()
+  var earth = Earth(geography.bedrock()), weather = climate_of(:cycle)
   while earth.year < 17_000 {
-    cycle_until(edit earth, edit weather, earth.year + years_per_step)
+    run(edit earth, edit weather, years_per_step)
     expect not earth.is_sea(basin)
     if earth.year == 16_000 { expect count_level_lakes(earth) > 0 }
   }
 
   for year in [66_000, 96_000, 106_000] {
-    cycle_until(edit earth, edit weather, year)
+    run(edit earth, edit weather, year - earth.year)
     expect count_level_lakes(earth) > 0
   }
 }
@@ -228,7 +212,8 @@ test "whatever is painted, the sea is just what seeps in from the rim" (strokes:
   var earth = Earth(geography.bedrock())
   for stroke in strokes {
     earth.paint(Dab { middle: stroke.middle, radius: stroke.radius, depth: stroke.meters * meter })
-    run(edit earth, years_per_step, mode: stroke.mode)
+    var weather = climate_of(stroke.mode)
+    run(edit earth, edit weather, years_per_step)
   }
 
   expect List.filled_by(cell_count, cell => earth.is_sea(cell)) == seep(earth)
@@ -239,7 +224,7 @@ test "the heaviest ice that the ocean can pay for, beside the rim, upsets nothin
   var earth = Earth(geography.bedrock())
   for _ in 0..15 {
     earth.paint(Dab { middle: cell_at(22, 22), radius: 32, depth: 9000 * meter })
-    run(edit earth, 1000)
+    run_still(edit earth, 1000)
   }
 
   expect List.filled_by(cell_count, cell => earth.is_sea(cell)) == seep(earth)
@@ -254,7 +239,7 @@ test "the heaviest ice, moved from one land to the other, stays well inside the 
     earth.paint(Dab { middle: strait, radius: 300, depth: -9000 * meter })
     for _ in 0..50 {
       earth.paint(Dab { middle, radius: 32, depth: 4000 * meter })
-      run(edit earth, 200)
+      run_still(edit earth, 200)
       expect earth.water.level.abs() < sea_range * 2 / 3
       expect every block in 0..mantle.block_count {
         mantle.deepest_hollow * 2 / 3 < earth.mantle.lift(block) < mantle.highest_bulge * 2 / 3

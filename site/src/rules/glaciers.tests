@@ -1,3 +1,4 @@
+import ./fixtures { climate_of }
 import ./grid { cell_at }
 
 const north = cell_at(66, 28)
@@ -9,8 +10,7 @@ fn plain() -> Heights {
 }
 
 fn settled_climate(mode: climate.Mode) -> Climate {
-  var chosen = Climate()
-  chosen.choose(mode)
+  var chosen = climate_of(mode)
   chosen.pass(2000)
   chosen
 }

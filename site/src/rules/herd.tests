@@ -1,21 +1,13 @@
 import ./crossing { Crossing }
 import ./earth { Dab, Earth }
+import ./fixtures { hold_brush, pin_a, two_lands }
 import ./grid { Cell, cell_at, cell_count, meter }
 import ./paths { Flood }
 import ./world { World }
 
+// On the two lands, these are well south of the neck.
 const west = cell_at(70, 50)
 const east = cell_at(130, 50)
-
-// Two lands, and a neck between them that's three cells wide and well north of both places.
-fn two_lands(neck_meters: Int) -> Earth {
-  Earth(List.filled_by(cell_count, cell => {
-    (x, y) = (grid.column(cell), grid.row(cell))
-    is_inland = 10 <= x < 200 and 10 <= y < 100
-    is_land = is_inland and not (95 <= x < 105)
-    i32(meter * if is_land { 200 } else if is_inland and 34 <= y < 37 { neck_meters } else { -900 })
-  }))
-}
 
 fn places_of(pins: (Cell, Cell)) -> (Vec2, Vec2) { (middle_of(pins.0), middle_of(pins.1)) }
 
@@ -215,9 +207,7 @@ test "on a route of 2,600 km the whole herd reaches B, and only then crosses bac
   (start, herd) = parted_until(1200, pins)
   var world = start, watch = Watch(herd, pins)
   world.choose(:still)
-  for _ in 0..16 {
-    _ = world.paint(Dab { middle: cell_at(60, 35), radius: 32, depth: 325 * meter })
-  }
+  hold_brush(edit world, cell_at(60, 35), 32, 4)
 
   watch.follow_until(edit world, 22_000)
   expect watch.seen.all(seen => seen.crossings == 1)
@@ -227,8 +217,8 @@ test "on a route of 2,600 km the whole herd reaches B, and only then crosses bac
 
 test "the whole herd finds its way round the first ice sheet and its lakes" {
   set_time_limit(600s)
-  (start, herd) = parted_until(10_200, (cell_at(116, 54), cell_at(208, 97)))
-  var world = start, watch = Watch(herd, (cell_at(116, 54), cell_at(20, 63)))
+  (start, herd) = parted_until(10_200, (pin_a, cell_at(208, 97)))
+  var world = start, watch = Watch(herd, (pin_a, cell_at(20, 63)))
   world.choose(:still)
   watch.follow_until(edit world, 23_000)
   expect watch.have_crossed(1)

@@ -1,5 +1,5 @@
-import ./climate { Climate }
-import ./earth { Dab, Earth }
+import ./earth { Dab, Earth, years_per_step }
+import ./fixtures { run_still }
 import ./grid { cell_at, cell_count, meter }
 
 const west = cell_at(50, 21)
@@ -14,18 +14,12 @@ fn strip() -> Earth {
   }))
 }
 
-fn step(edit earth: Earth) {
-  var still = Climate()
-  still.choose(:still)
-  earth.step(still)
-}
-
 // Surveys the strip after each step. It's blocked by ice in the middle at each `false`.
 fn history_of(is_open: [Bool]) -> History {
   var earth = strip(), history = History(west, east)
   for k, is_clear in is_open {
     earth.paint(Dab { middle: neck, radius: 3, depth: if is_clear { -900 * meter } else { meter } })
-    if k > 0 { step(edit earth) }
+    if k > 0 { run_still(edit earth, years_per_step) }
     history.keep(Survey.of(earth, 0))
   }
 
@@ -79,7 +73,7 @@ test "a bridge lasts just while some way across stays open" (events: [Event; 10]
       }
     }
 
-    if event is :step | :survey { step(edit earth) }
+    if event is :step | :survey { run_still(edit earth, years_per_step) }
     if event != :survey { continue }
     history.keep(Survey.of(earth, 0))
     if stayed_open.has(true) {
@@ -97,10 +91,6 @@ test "a bridge lasts just while some way across stays open" (events: [Event; 10]
   expect history.bridges() == expected
 }
 
-fn pass(edit earth: Earth, steps: Size) {
-  for _ in 0..steps { step(edit earth) }
-}
-
 test "a bridge's age counts from the start of its own bar, in whole hundreds of years" {
   // The bars are from 0 to 140, and from 180 to 400.
   history = history_of(List.filled_by(21, k => k != 8))
@@ -115,15 +105,15 @@ test "a bridge's age counts from the start of its own bar, in whole hundreds of 
 }
 
 test "a bridge that's been cut since the last survey has no age, even once it's open again" {
-  (radius, steps, age) = each((1, 0, 200), (1, 5, 300), (3, 0, 0), (3, 5, 0))
+  (radius, years, age) = each((1, 0, 200), (1, 100, 300), (3, 0, 0), (3, 100, 0))
   var earth = strip(), history = History(west, east)
   history.keep(Survey.of(earth, 0))
-  pass(edit earth, 10)
+  run_still(edit earth, 200)
   history.keep(Survey.of(earth, 0))
 
   // The smaller dab leaves a way round.
   for depth in [meter, -meter] { earth.paint(Dab { middle: neck, radius, depth }) }
-  pass(edit earth, steps)
+  run_still(edit earth, years)
   now = Survey.of(earth, 0)
   expect now.route(west, east) is not none and history.bridge_age(now) == age
   expect history.bridge_age(history.records[1].survey) == 200

@@ -1,5 +1,5 @@
-import ./climate { Climate }
 import ./earth { Dab, Earth }
+import ./fixtures { run_still }
 import ./geography
 import ./grid { cell_at, cell_count }
 
@@ -70,10 +70,8 @@ test "a cell is described by what covers it, and by how far it has moved" {
     "Land, 250 m above the sea.",
   ]
 
-  var still = Climate()
-  still.choose(:still)
   earth.paint(Dab { middle: cell_at(120, 50), radius: 20, depth: 400 * meter })
-  for _ in 0..100 { earth.step(still) }
+  run_still(edit earth, 2000)
   loaded = Survey.of(earth, 0)
   expect describe(loaded, cell_at(120, 50))
     .starts_with("Ice, 400 m thick. The ground is pressed down ")
@@ -92,12 +90,14 @@ fn earth_with_lakes() -> Earth {
   earth
 }
 
-test "ice that floats in a lake counts toward its depth, as it does at sea" {
+test "ice in a lake counts toward its depth, whether it floats or rests on the ground" {
+  (meters, floats) = each((40, true), (80, false))
   var earth = earth_with_lakes()
   expect describe(Survey.of(earth, 0), gulf) == "A lake, 91 m deep."
 
-  earth.paint(Dab { middle: gulf, radius: 2, depth: 80 * meter })
-  expect describe(Survey.of(earth, 0), gulf) == "A lake, 91 m deep, 80 m of it ice."
+  earth.paint(Dab { middle: gulf, radius: 2, depth: meters * meter })
+  expect (earth.water.depth[gulf] >= earth.water.ice[gulf]) == floats
+  expect describe(Survey.of(earth, 0), gulf) == "A lake, 91 m deep, {meters} m of it ice."
 }
 
 test "the ice in the sea is named once there's a meter of it" {

@@ -195,8 +195,8 @@ test "a tilted lake lies level, and spills only what its basin has no room for" 
   expect depths_on_strips(water, 3) == [0.0, 55.0, 40.0]
 }
 
-// Whether these cells hold these meters of water, each to within 10 cm, and just that much in all.
-fn hold(water: Water, cells: [Cell], meters: [Int]) -> Bool {
+// Whether these cells have these meters of water, each to within 10 cm, and just that much in all.
+fn have_depths(water: Water, cells: [Cell], meters: [Int]) -> Bool {
   cells.sum(cell => Int(water.depth[cell])) == meters.sum() * meter
     and every k, cell in cells { (water.depth[cell] - meters[k] * meter).abs() <= meter / 10 }
 }
@@ -214,15 +214,15 @@ test "a ridge parts two lakes in one basin, and only what overtops it crosses" {
   var water = Water(ground)
   for cell in row[..2] { pour(edit water, cell, 20 * meter) }
   water.settle(ground)
-  expect hold(water, row, [20, 20, 0, 0, 0])
+  expect have_depths(water, row, [20, 20, 0, 0, 0])
 
   water.freeze(row[0], 30 * meter)
   water.settle(ground)
-  expect hold(water, row, [0, 30, 0, 5, 5])
+  expect have_depths(water, row, [0, 30, 0, 5, 5])
 
   water.melt(row[0], 30 * meter)
   water.settle(ground)
-  expect hold(water, row, [30, 30, 0, 5, 5])
+  expect have_depths(water, row, [30, 30, 0, 5, 5])
 }
 
 // ## Running water
@@ -241,7 +241,7 @@ fn valley(meters: [Int]) -> Heights {
 fn valley_cell(k: Int) -> Cell { cell_at(100 + k, 50) }
 
 fn valley_holds(water: Water, meters: [Int]) -> Bool {
-  hold(water, List.filled_by(meters.size, valley_cell), meters)
+  have_depths(water, List.filled_by(meters.size, valley_cell), meters)
 }
 
 // All the water in the sea and beyond the map, as a depth on one cell.

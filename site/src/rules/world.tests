@@ -1,10 +1,11 @@
 import ./figures { Figures }
+import ./fixtures { advance_to, hold_brush, pin_a, pin_b }
 import ./grid { cell_at, meter }
 
 const hollow = cell_at(70, 42)
 
 test "the world follows the climate that's chosen, and the past stays as it was" {
-  var world = World(cell_at(116, 54), cell_at(170, 64))
+  var world = World(pin_a, pin_b)
   first_ice = world.survey_at(900).ice.sum(depth => Int(depth))
   expect world.now.year == 1000 and world.now.chill == 1 and first_ice > 0
 
@@ -20,31 +21,31 @@ test "the world follows the climate that's chosen, and the past stays as it was"
 }
 
 test "a route crosses a river, and each survey keeps the rivers of its own year" {
-  var world = World(cell_at(116, 54), cell_at(170, 64))
+  var world = World(pin_a, pin_b)
   past_rivers = world.survey_at(900).rivers
   bank = cell_at(104, 61)
   _ = world.paint(Dab { middle: bank, radius: 1, depth: meter })
   _ = world.paint(Dab { middle: bank, radius: 1, depth: -meter })
   expect world.now.rivers.any(reach => reach.from == bank and reach.meters == 1)
-  expect world.now.route(cell_at(116, 54), bank) is not none
+  expect world.now.route(pin_a, bank) is not none
   expect past_rivers.size > 100 and world.survey_at(900).rivers == past_rivers
 }
 
 test "a bridge on the timeline is broken where ice blocked it between two surveys" {
-  (from, to) = (cell_at(116, 54), cell_at(104, 61))
-  var world = World(from, to)
-  _ = world.paint(Dab { middle: to, radius: 4, depth: 100 * meter })
+  bank = cell_at(104, 61)
+  var world = World(pin_a, bank)
+  _ = world.paint(Dab { middle: bank, radius: 4, depth: 100 * meter })
   world.advance(5)
-  expect world.now.year == 1100 and world.now.route(from, to) is none
+  expect world.now.year == 1100 and world.now.route(pin_a, bank) is none
 
-  _ = world.paint(Dab { middle: to, radius: 8, depth: -200 * meter })
+  _ = world.paint(Dab { middle: bank, radius: 8, depth: -200 * meter })
   world.advance(20)
   expect world.history.bridges().map(span => (span.first, span.last)) == [(0, 900), (1200, 1500)]
 }
 
 test "left alone, the first bridge from A to B lasts from 6,600 to 15,300" {
   set_time_limit(120s)
-  var world = World(cell_at(116, 54), cell_at(170, 64))
+  var world = World(pin_a, pin_b)
   world.advance(800)
   [bridge] = world.history.bridges() else panic("there isn't just one bridge")
   expect (bridge.first - 6600).abs() <= 300 and (bridge.last - 15_300).abs() <= 300
@@ -61,13 +62,9 @@ fn is_lake(survey: Survey, cell: Cell, least_meters: Int, most_meters: Int) -> B
   survey.cover(cell) == :lake and least_meters * meter < depth < most_meters * meter
 }
 
-fn advance_to(edit world: World, year: Int) {
-  world.advance((year - world.now.year) / years_per_step)
-}
-
 test "ice that melts on Westmark floods its own hollow" {
   set_time_limit(120s)
-  var world = World(cell_at(116, 54), cell_at(170, 64))
+  var world = World(pin_a, pin_b)
   world.choose(:still)
   for _ in 0..50 {
     _ = world.paint(Dab { middle: cell_at(72, 66), radius: 16, depth: 52 * meter })
@@ -82,7 +79,7 @@ test "ice that melts on Westmark floods its own hollow" {
 
 test "left alone, the third ice age dams a great lake in The Hollow, which bursts" {
   set_time_limit(600s)
-  var world = World(cell_at(116, 54), cell_at(170, 64))
+  var world = World(pin_a, pin_b)
   advance_to(edit world, 68_000)
   expect is_lake(world.now, hollow, 150, 250) and Figures.of(world.now).lakes > 20_000
 
@@ -105,10 +102,10 @@ fn bars(world: World) -> List<(Size, Size)> {
 
 test "left alone, each bridge is as old as its own bar, or as much of that as is still kept" {
   set_time_limit(600s)
-  var world = World(cell_at(116, 54), cell_at(170, 64))
+  var world = World(pin_a, pin_b)
   for (year, age) in [(6580, 0), (6660, 0), (6700, 100), (11_000, 4400), (11_080, 4400)] {
     advance_to(edit world, year)
-    expect world.now.route(cell_at(116, 54), cell_at(170, 64)) is not none
+    expect world.now.route(pin_a, pin_b) is not none
     expect age_in(world, none) == age
     expect bars(world).map(bar => bar.0) == if year < 6600 { [] } else { [6600] }
   }
@@ -126,19 +123,12 @@ test "left alone, each bridge is as old as its own bar, or as much of that as is
 
 const dome = cell_at(68, 41)
 
-// Holds the brush for this many quarters of a second, which adds 1,300 m a second or melts 2,600.
-fn hold(edit world: World, middle: Cell, radius: Int, quarters: Int, melts: Bool = false) {
-  for _ in 0..quarters {
-    _ = world.paint(Dab { middle, radius, depth: meter * if melts { -650 } else { 325 } })
-  }
-}
-
 // The widest brush has been held on The Hollow for two seconds, in year 1,200.
 fn world_with_dome() -> World {
-  var world = World(cell_at(116, 54), cell_at(170, 64))
+  var world = World(pin_a, pin_b)
   advance_to(edit world, 1200)
   world.choose(:still)
-  hold(edit world, dome, 32, 8)
+  hold_brush(edit world, dome, 32, 2)
   world
 }
 
@@ -167,7 +157,7 @@ test "a small pond leaves an ice sheet as it would have been" {
 test "ice under more water than itself breaks up, and a warm climate bursts that lake" {
   set_time_limit(120s)
   var world = world_with_dome()
-  hold(edit world, dome, 16, 4, melts: true)
+  hold_brush(edit world, dome, 16, 1, melts: true)
   expect 0 < world.earth.water.ice[dome] * 2 < world.earth.water.depth[dome]
 
   var still = copy world

@@ -1,0 +1,45 @@
+import ./figures { Figures }
+import ./history { History }
+import ./narration { headline }
+import ./survey { with_water }
+
+test "a flood is 2,000 km³ or more, from lake cells that have each lost over 20 m" {
+  (cells, quarters, volume) = each(
+    (100, 400, 2250),
+    (80, 400, 0),
+    (1000, 60, 0),
+    (1000, 80, 0),
+    (1000, 81, 4556),
+    (88, 404, 0),
+    (100, 356, 2002),
+  )
+
+  burst = latest(with_water(0, cells, 500), none, with_water(20, cells, u16(500 - quarters)))
+  expect burst == if volume > 0 { some(Burst { year: 20, volume }) } else { none }
+}
+
+test "it's no flood when the sea deepens a lake or falls, but it is when a lake drops to the sea" {
+  (lake, sea) = (with_water(0, 100, 800), with_water(0, 100, 800, is_sea: true))
+  expect latest(lake, none, with_water(20, 100, 1200, is_sea: true)) is none
+  expect latest(sea, none, with_water(20, 100, 0)) is none
+  expect latest(lake, none, with_water(20, 100, 400, is_sea: true))?.volume == 2250
+}
+
+test "a flood that lasts until a survey is marked, and is news for 600 years or until the next" {
+  var history = History(0, 0)
+  history.keep(with_water(0, 100, 1000))
+
+  // The headline says so at once, in place of any other, though this lake then fills again.
+  burst = history.burst_in(with_water(100, 100, 600))
+  expect headline([], Figures { sea_level: -220 }, burst: burst)
+    == "A lake has burst, and let go 2,200 km³."
+
+  for k, quarters in [1000, 600, 600, 0, 0, 0] {
+    history.keep(with_water(300 * (k + 1), 100, u16(quarters)))
+  }
+
+  expect history.bursts() == [Burst { year: 600, volume: 2250 }, Burst { year: 1200, volume: 3375 }]
+  expect history.records.map(record => history.burst_in(record.survey)?.year)
+    == [none, none, 600, 600, 1200, 1200, none]
+  expect history.burst_in(with_water(1780, 100, 0))?.year == 1200
+}
