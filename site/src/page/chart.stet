@@ -69,7 +69,7 @@ pub view Chart() {
     </div>
     <div class="headline">
       <p id="year">"Year {(session.figures.year / 100 * 100).with_commas()}"</p>
-      <p id="news">{narration.headline(session.past, session.figures, burst: session.burst)}</p>
+      <p id="news">{narration.headline(session.past, session.figures, flood: session.flood)}</p>
     </div>
     if session.under_pointer is some(words) { <p id="probe">{words}</p> }
     if session.has_gpu == false { <p class="no-gpu" role="alert">"This page needs WebGPU."</p> }

@@ -5,7 +5,7 @@ import ../draw/painter { Painter, Scene }
 import ../draw/vapor { Vapor }
 import ../rules/crossing { Crossing }
 import ../rules/figures { Figures, Past }
-import ../rules/floods { Burst }
+import ../rules/floods { Flood }
 import ../rules/geography { middle_of }
 import ../rules/herd { Herd }
 import ../rules/history { Span }
@@ -20,12 +20,12 @@ import ./stepper { Stepper }
 pub var has_gpu: Bool? = none
 pub var present_year: Size = 0
 pub var figures = Figures {}
-pub var burst: Burst? = none
+pub var flood: Flood? = none
 pub var crossing: Crossing = :parted
 pub var bridge_age: Size = 0
 pub var past: Past = []
 pub var bridges: List<Span> = []
-pub var bursts: List<Burst> = []
+pub var floods: List<Flood> = []
 pub var under_pointer: Text? = none
 var vapor = Vapor {}
 var map_canvas: HTMLCanvasElement? = none
@@ -130,15 +130,15 @@ fn scene_of(world: World, survey: Survey, herd: Herd, milliseconds: F64) -> Scen
 fn report(world: World, survey: Survey) {
   @present_year = world.now.year
   @figures = Figures.of(survey)
-  @burst = world.history.burst_in(survey)
+  @flood = world.history.flood_in(survey)
   @crossing = Crossing.between(survey, pins.from, pins.to)
   @bridge_age = world.history.bridge_age(survey)
   @under_pointer = brush.hover.map(cell => narration.describe(survey, cell))
 
   // Setting these redraws the timeline, so they're only set when they have changed.
   (records, spans, marks) =
-    (world.history.figures(), world.history.bridges(), world.history.bursts())
+    (world.history.figures(), world.history.bridges(), world.history.floods())
   if records != @past { @past = records }
   if spans != @bridges { @bridges = spans }
-  if marks != @bursts { @bursts = marks }
+  if marks != @floods { @floods = marks }
 }

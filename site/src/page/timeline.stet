@@ -154,14 +154,14 @@ view Bridges() {
 
 // The marks lie over the slider, so a press on one has to look back as the slider would have.
 view Floods() {
-  for burst in session.bursts key burst.year {
-    words = "A flood of {narration.in_hundreds(burst.volume)} in year {burst.year.with_commas()}"
+  for flood in session.floods key flood.year {
+    words = "A flood of {narration.in_hundreds(flood.volume)} in year {flood.year.with_commas()}"
     <button
       class="mark"
       aria-label={words}
       data-tip={words}
-      style.left="{percent_along(burst.year)}%"
-      on.click={go_to(burst.year)}
+      style.left="{percent_along(flood.year)}%"
+      on.click={go_to(flood.year)}
     ></button>
   }
 }

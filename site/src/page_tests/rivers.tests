@@ -2,7 +2,7 @@
 import test_tabs { BrowserTab, wait }
 import ../rules/geography
 import ../rules/grid
-import ../rules/paths { Flood, Mask }
+import ../rules/paths { Search, Mask }
 import ../rules/rivers { Reach }
 import ../rules/survey { Survey }
 import ../rules/world { World }
@@ -63,7 +63,7 @@ fn shows_dome(tab: BrowserTab) -> Bool {
 fn way_west(survey: Survey) -> List<Reach> {
   var is_wet: Mask = List.filled_by(grid.cell_count, cell => survey.depth[cell] > 0)
   for reach in survey.rivers { is_wet[reach.from] = reach.meters > 50 }
-  way = Flood(is_wet, grid.cell_at(5, 70)).path_from(grid.cell_at(70, 42))
+  way = Search(is_wet, grid.cell_at(5, 70)).path_from(grid.cell_at(70, 42))
     else panic("there's none")
   survey.rivers.filter(reach => way.has(reach.from))
 }

@@ -11,7 +11,7 @@ const least_volume = 2000
 const years_told = 600
 
 // A flood, and how many cubic kilometers it let go.
-pub data Burst { year: Size, volume: Size }
+pub data Flood { year: Size, volume: Size }
 
 // The meters that a lake's cell has lost are counted in quarters.
 spec fn quarters_lost(last: Survey, survey: Survey, cell: Cell) -> Int {
@@ -20,12 +20,12 @@ spec fn quarters_lost(last: Survey, survey: Survey, cell: Cell) -> Int {
 }
 
 // The flood that's news at a survey. `told` is the one that was news at the last.
-pub fn latest(last: Survey, told: Burst?, survey: Survey) -> Burst? {
+pub fn latest(last: Survey, told: Flood?, survey: Survey) -> Flood? {
   spec let_go =
     range_list(0, cell_count).sum(cell => quarters_lost(last, survey, cell)) * 225 / 4000
   claim if let_go >= 2000 {
-    result is some(burst) and burst.year == survey.year and burst.volume == let_go
-  } else if told is some(burst) and survey.year < burst.year + 600 {
+    result is some(flood) and flood.year == survey.year and flood.volume == let_go
+  } else if told is some(flood) and survey.year < flood.year + 600 {
     result == told
   } else {
     result is none
@@ -38,6 +38,6 @@ pub fn latest(last: Survey, told: Burst?, survey: Survey) -> Burst? {
   }
 
   volume = lost * cell_km * cell_km / (1000 * meter)
-  if volume >= least_volume { return Burst { year: survey.year, volume } }
+  if volume >= least_volume { return Flood { year: survey.year, volume } }
   if survey.year - (try told).year < years_told { told } else { none }
 }

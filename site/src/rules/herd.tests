@@ -2,7 +2,7 @@ import ./crossing { Crossing }
 import ./earth { Dab, Earth }
 import ./fixtures { hold_brush, pin_a, two_lands }
 import ./grid { Cell, cell_at, cell_count, meter }
-import ./paths { Flood }
+import ./paths { Search }
 import ./world { World }
 
 // On the two lands, these are well south of the neck.
@@ -158,7 +158,7 @@ const step_seconds: F32 = 0.04
 fn Watch.follow(edit self, survey: Survey, steps: Int) {
   trail = Crossing.between(survey, @pins.0, @pins.1).trail()
   expect not trail.is_empty()
-  floods = [@pins.0, @pins.1].map(pin => Flood(survey.dry_land(), pin))
+  searches = [@pins.0, @pins.1].map(pin => Search(survey.dry_land(), pin))
   for _ in 0..steps {
     @herd.step(survey, trail, places_of(@pins), step_seconds)
     for k, mammoth in @herd.mammoths {
@@ -171,7 +171,7 @@ fn Watch.follow(edit self, survey: Survey, steps: Int) {
       cell = cell_of(mammoth.at)
       (seen.cell, seen.steps_still) =
         (cell, if cell == seen.cell { seen.steps_still + 1 } else { 0 })
-      walk = floods[Int(mammoth.reached.other())].path_from(cell)?.size else panic("it's shut in")
+      walk = searches[Int(mammoth.reached.other())].path_from(cell)?.size else panic("it's shut in")
       seen.least_walk = min(seen.least_walk, walk)
       if seen.least_walk < trail.size - 30 {
         expect walk <= seen.least_walk + 20 and seen.steps_still < 50
@@ -256,7 +256,7 @@ fn Watch.add_ice(edit self, edit earth: Earth, edit rng: Rng, patches: Int) {
   for _ in 0..patches {
     var icier = earth
     icier.paint(Dab { middle: somewhere(edit rng), radius: 2 + rng.below(20), depth: meter })
-    land = Flood(Survey.of(icier, 0).dry_land(), @pins.0)
+    land = Search(Survey.of(icier, 0).dry_land(), @pins.0)
     if land.reaches(@pins.1) and @herd.mammoths.all(mammoth => land.reaches(cell_of(mammoth.at))) {
       earth = icier
     }

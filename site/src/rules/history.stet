@@ -1,20 +1,20 @@
 // Surveys of the past, and whether two chosen places were joined by land in each.
 import ./figures { Figures, Past }
-import ./floods { Burst }
+import ./floods { Flood }
 import ./grid { Cell }
-import ./paths { Flood, are_joined }
+import ./paths { Search, are_joined }
 import ./survey { Survey }
 
 pub const years_apart = 300
 pub const years_kept = 60_000
 
 // `is_joined` is none until the survey has been searched for a route between the chosen places.
-// After that, `has_lasted` says whether one had stayed dry ever since the survey before. `burst` is
+// After that, `has_lasted` says whether one had stayed dry ever since the survey before. `flood` is
 // the flood that was news then.
 pub type Record {
   pub readonly survey: Survey,
   pub readonly figures: Figures,
-  pub readonly burst: Burst?,
+  pub readonly flood: Flood?,
   pub readonly is_joined: Bool? = none,
   has_lasted: Bool = false,
 }
@@ -38,11 +38,11 @@ pub type History {
   }
   claim every record in @records { record.figures == Figures.of(record.survey) }
   claim every k in 1..@records.size {
-    @records[k].burst == @records[k - 1].burst_by(@records[k].survey)
+    @records[k].flood == @records[k - 1].flood_by(@records[k].survey)
   }
 
 // The flood that's news at a survey, if this is the last record before it.
-fn Record.burst_by(self, survey: Survey) -> Burst? { floods.latest(@survey, @burst, survey) }
+fn Record.flood_by(self, survey: Survey) -> Flood? { floods.latest(@survey, @flood, survey) }
 
 // Whether one path between the places stayed dry from the survey before this one until this one.
 spec fn has_lasting_path(history: History, k: Int) -> Bool {
@@ -77,9 +77,9 @@ pub fn History.keep(edit self, take survey: Survey) {
   }
 
   if @records.last() is some(last) and last.survey.year >= survey.year { return }
-  burst = if @records.last() is some(last) { last.burst_by(survey) } else { none }
+  flood = if @records.last() is some(last) { last.flood_by(survey) } else { none }
   if @records.size > years_kept / years_apart { _ = @records.remove(0) }
-  @records.push(Record { figures: Figures.of(survey), burst, survey })
+  @records.push(Record { figures: Figures.of(survey), flood, survey })
   @search_record(@records.size - 1)
 }
 
@@ -88,8 +88,9 @@ fn History.search_record(edit self, k: Size) {
 
   survey = @records[k].survey
   is_joined = survey.route(@from, @to) is not none
-  has_lasted =
-    is_joined and k > 0 and Flood(survey.dry_since(@records[k - 1].survey.year), @to).reaches(@from)
+  has_lasted = is_joined
+    and k > 0
+    and Search(survey.dry_since(@records[k - 1].survey.year), @to).reaches(@from)
   (@records[k].is_joined, @records[k].has_lasted) = (is_joined, has_lasted)
 }
 
@@ -132,22 +133,22 @@ pub fn History.survey_at(self, year: Int) -> read Survey? {
 }
 
 // The flood that's news in a survey, whether that's of the present or is one of these.
-pub fn History.burst_in(self, survey: Survey) -> Burst? {
-  (try @records.last_where(record => record.survey.year <= survey.year)).burst_by(survey)
+pub fn History.flood_in(self, survey: Survey) -> Flood? {
+  (try @records.last_where(record => record.survey.year <= survey.year)).flood_by(survey)
 }
 
 // The floods that were still so at a survey, oldest first.
-pub fn History.bursts(self) -> List<Burst> {
-  claim every burst in result {
-    any record in @records { record.burst == burst and record.survey.year == burst.year }
+pub fn History.floods(self) -> List<Flood> {
+  claim every flood in result {
+    any record in @records { record.flood == flood and record.survey.year == flood.year }
   }
 
   claim every record in @records {
-    if record.burst is some(burst) and burst.year == record.survey.year { result.has(burst) }
+    if record.flood is some(flood) and flood.year == record.survey.year { result.has(flood) }
   }
 
-  @records.filter_map(record => if record.burst?.year == record.survey.year {
-    record.burst
+  @records.filter_map(record => if record.flood?.year == record.survey.year {
+    record.flood
   } else {
     none
   })
@@ -264,6 +265,6 @@ pub fn History.bridge_age(self, survey: Survey) -> Size {
 
   year = @survey_at(survey.year)?.year else return 0
   span = @bridges().first_where(span => span.first <= year <= span.last) else return 0
-  if not Flood(survey.dry_since(year), @to).reaches(@from) { return 0 }
+  if not Search(survey.dry_since(year), @to).reaches(@from) { return 0 }
   (survey.year - span.first) / 100 * 100
 }

@@ -1,6 +1,6 @@
 // Puts what's happening into words.
 import ./figures { Figures, Past }
-import ./floods { Burst }
+import ./floods { Flood }
 import ./grid { Cell, meter }
 import ./survey { Survey, quarter }
 import ./water
@@ -11,9 +11,9 @@ const least_ice_rate = 5
 // Describes the last few centuries, so that the words don't change at every frame. The ice is
 // judged up to the present, since the brush can change it at once. The land moves slowly, and is
 // judged over a longer time.
-pub fn headline(past: Past, now: Figures, burst: Burst? = none) -> Text {
-  if burst is some(flood) {
-    return "A lake has burst, and let go {in_hundreds(flood.volume)}."
+pub fn headline(past: Past, now: Figures, flood: Flood? = none) -> Text {
+  if flood is some(news) {
+    return "A lake has burst, and let go {in_hundreds(news.volume)}."
   }
 
   if now.sea_level <= water.lowest_level / meter + 2 {

@@ -22,33 +22,33 @@ pub spec fn are_joined(open: Mask, from: Cell, to: Cell) -> Bool {
 
 const never_reached = -1
 
-// Says in what order a flood reached the cells.
+// Says in what order a search reached the cells.
 type Turns = List<i32> where it.size == cell_count
 
-// Whether the flood came to this cell from a neighbor that it had reached already.
-spec fn has_upstream(turns: Turns, cell: Cell) -> Bool {
+// Whether the search came to this cell from a neighbor that it had reached already.
+spec fn has_step_back(turns: Turns, cell: Cell) -> Bool {
   any side: Side { 0 <= turns[neighbor(cell, side)] < turns[cell] }
 }
 
-// Whether the flood went on from this cell to all of its open neighbors.
+// Whether the search went on from this cell to all of its open neighbors.
 spec fn has_spread(open: Mask, turns: Turns, cell: Cell) -> Bool {
   every side: Side {
     if open[neighbor(cell, side)] { turns[neighbor(cell, side)] >= 0 }
   }
 }
 
-// All that can be reached from `source`, nearest first.
-pub type Flood { pub readonly open: Mask, pub readonly source: Cell, turns: Turns }
+// A breadth-first search, which has found all that can be reached from `source` over `open` cells.
+pub type Search { pub readonly open: Mask, pub readonly source: Cell, turns: Turns }
   claim @open[@source] == (@turns[@source] >= 0)
   claim every cell: Cell {
     if @turns[cell] >= 0 {
       @open[cell]
         and has_spread(@open, @turns, cell)
-        and (cell == @source or has_upstream(@turns, cell))
+        and (cell == @source or has_step_back(@turns, cell))
     }
   }
 
-pub fn Flood.new(take open: Mask, source: Cell) -> Flood {
+pub fn Search.new(take open: Mask, source: Cell) -> Search {
   claim result.open == open and result.source == source
 
   var turns: Turns = List.filled(cell_count, i32(never_reached)), queue = List<Cell>(), next = 0
@@ -65,7 +65,7 @@ pub fn Flood.new(take open: Mask, source: Cell) -> Flood {
         open[cell]
           and turns[cell] < queue.size
           and queue[turns[cell]] == cell
-          and (cell == source or has_upstream(turns, cell))
+          and (cell == source or has_step_back(turns, cell))
           and (turns[cell] >= next or has_spread(open, turns, cell))
       }
     }
@@ -82,10 +82,10 @@ pub fn Flood.new(take open: Mask, source: Cell) -> Flood {
     next += 1
   }
 
-  Flood { open, source, turns }
+  Search { open, source, turns }
 }
 
-pub fn Flood.reaches(self, cell: Cell) -> Bool {
+pub fn Search.reaches(self, cell: Cell) -> Bool {
   claim result == are_joined(@open, cell, @source)
 
   proof reaches_only_joined(self, cell)
@@ -94,7 +94,7 @@ pub fn Flood.reaches(self, cell: Cell) -> Bool {
 }
 
 // A shortest way from `start` back to the source, if there's any.
-pub fn Flood.path_from(self, start: Cell) -> List<Cell>? {
+pub fn Search.path_from(self, start: Cell) -> List<Cell>? {
   claim (result is none) == (not are_joined(@open, start, @source))
   claim if result is some(path) { is_path(@open, path, start, @source) }
 
@@ -103,7 +103,7 @@ pub fn Flood.path_from(self, start: Cell) -> List<Cell>? {
   while here != @source {
     invariant @turns[here] >= 0 and is_path(@open, path, start, here)
 
-    here = @upstream(here, start)
+    here = @step_back(here, start)
     path.push(here)
   }
 
@@ -112,7 +112,7 @@ pub fn Flood.path_from(self, start: Cell) -> List<Cell>? {
 
 // A grid has many shortest paths. This picks the step that stays nearest the straight line from
 // `start` to the source.
-fn Flood.upstream(self, here: Cell, start: Cell) -> Cell {
+fn Search.step_back(self, here: Cell, start: Cell) -> Cell {
   require @turns[here] >= 0 and here != @source
   claim 0 <= @turns[result] < @turns[here] and are_neighbors(here, result)
 
@@ -134,22 +134,26 @@ fn off_line(cell: Cell, a: Cell, b: Cell) -> Int {
   (x * (grid.row(b) - grid.row(a)) - y * (grid.column(b) - grid.column(a))).abs()
 }
 
-// ## Why a flood reaches exactly the cells that are joined to its source
+// ## Why a search reaches exactly the cells that are joined to its source
 
-// Going upstream from a cell that was reached has to end at the source.
-spec fn trail(flood: Flood, cell: Cell) -> [Cell] {
-  require flood.turns[cell] >= 0
-  claim is_path(flood.open, result, cell, flood.source) and result.size <= flood.turns[cell] + 1
-  decreases flood.turns[cell]
+// Stepping back from a cell that was reached has to end at the source.
+spec fn way_back(search: Search, cell: Cell) -> [Cell] {
+  require search.turns[cell] >= 0
+  claim is_path(search.open, result, cell, search.source) and result.size <= search.turns[cell] + 1
+  decreases search.turns[cell]
 
-  if cell == flood.source { [cell] } else { [cell] + trail(flood, flood.upstream(cell, cell)) }
+  if cell == search.source {
+    [cell]
+  } else {
+    [cell] + way_back(search, search.step_back(cell, cell))
+  }
 }
 
-proof fn reaches_only_joined(flood: Flood, cell: Cell) {
-  claim if flood.turns[cell] >= 0 { are_joined(flood.open, cell, flood.source) }
+proof fn reaches_only_joined(search: Search, cell: Cell) {
+  claim if search.turns[cell] >= 0 { are_joined(search.open, cell, search.source) }
 
-  if flood.turns[cell] >= 0 {
-    path_joins(flood.open, Walk { cells: trail(flood, cell) }, cell, flood.source)
+  if search.turns[cell] >= 0 {
+    path_joins(search.open, Walk { cells: way_back(search, cell) }, cell, search.source)
   }
 }
 
@@ -158,24 +162,24 @@ pub proof fn path_joins(open: Mask, walk: Walk, from: Cell, to: Cell) {
   claim are_joined(open, from, to)
 }
 
-proof fn reaches_all_joined(flood: Flood, cell: Cell) {
-  claim if are_joined(flood.open, cell, flood.source) { flood.turns[cell] >= 0 }
+proof fn reaches_all_joined(search: Search, cell: Cell) {
+  claim if are_joined(search.open, cell, search.source) { search.turns[cell] >= 0 }
 
   prove every walk: Walk {
-    if is_path(flood.open, walk.cells, cell, flood.source) { flood.turns[cell] >= 0 }
+    if is_path(search.open, walk.cells, cell, search.source) { search.turns[cell] >= 0 }
   } by {
-    reaches_along(flood, walk.cells, cell, 0)
+    reaches_along(search, walk.cells, cell, 0)
   }
 }
 
-// The flood spreads back along any path to its source, one cell at a time.
-proof fn reaches_along(flood: Flood, path: [Cell], from: Cell, k: Int) {
-  require is_path(flood.open, path, from, flood.source) and 0 <= k < path.size
-  claim flood.turns[path[k]] >= 0
+// The search spreads back along any path to its source, one cell at a time.
+proof fn reaches_along(search: Search, path: [Cell], from: Cell, k: Int) {
+  require is_path(search.open, path, from, search.source) and 0 <= k < path.size
+  claim search.turns[path[k]] >= 0
   decreases path.size - k
 
   if k + 1 < path.size {
-    reaches_along(flood, path, from, k + 1)
+    reaches_along(search, path, from, k + 1)
     grid.every_neighbor_has_a_side(path[k + 1], path[k])
   }
 }

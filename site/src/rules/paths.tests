@@ -11,30 +11,30 @@ fn mask_of(rows: [Str]) -> Mask {
 }
 
 test "a path goes round a wall" {
-  flood = Flood(mask_of([".#.", ".#.", "..."]), cell_at(2, 0))
+  search = Search(mask_of([".#.", ".#.", "..."]), cell_at(2, 0))
   steps = [(0, 0), (0, 1), (0, 2), (1, 2), (2, 2), (2, 1), (2, 0)]
-  expect flood.path_from(cell_at(0, 0)) == some(steps.map(((x, y)) => cell_at(x, y)))
+  expect search.path_from(cell_at(0, 0)) == some(steps.map(((x, y)) => cell_at(x, y)))
 }
 
 test "cells that touch only at a corner aren't joined" {
-  expect Flood(mask_of([".#", "#."]), cell_at(0, 0)).path_from(cell_at(1, 1)) is none
+  expect Search(mask_of([".#", "#."]), cell_at(0, 0)).path_from(cell_at(1, 1)) is none
 }
 
 test "a closed cell isn't joined even to itself" {
-  expect not Flood(mask_of(["#."]), cell_at(0, 0)).reaches(cell_at(0, 0))
-  expect not Flood(mask_of(["#."]), cell_at(0, 0)).reaches(cell_at(1, 0))
+  expect not Search(mask_of(["#."]), cell_at(0, 0)).reaches(cell_at(0, 0))
+  expect not Search(mask_of(["#."]), cell_at(0, 0)).reaches(cell_at(1, 0))
 }
 
-test "a flood doesn't wrap round the edge of the map" {
+test "a search doesn't wrap round the edge of the map" {
   open = List.filled_by(cell_count, cell => grid.column(cell) != 100)
-  flood = Flood(open, cell_at(0, 5))
-  expect flood.reaches(cell_at(99, grid.height - 1))
-  expect not flood.reaches(cell_at(grid.width - 1, 4))
+  search = Search(open, cell_at(0, 5))
+  expect search.reaches(cell_at(99, grid.height - 1))
+  expect not search.reaches(cell_at(grid.width - 1, 4))
 }
 
 test "over open ground, a path is shortest and keeps to the straight line" {
-  flood = Flood(List.filled(cell_count, true), cell_at(70, 40))
-  path = flood.path_from(cell_at(10, 10)) else panic("it's all open")
+  search = Search(List.filled(cell_count, true), cell_at(70, 40))
+  path = search.path_from(cell_at(10, 10)) else panic("it's all open")
   expect path.size == 60 + 30 + 1
   expect path.all(cell => (grid.column(cell) - 10 - 2 * (grid.row(cell) - 10)).abs() <= 2)
 }

@@ -3,7 +3,7 @@
 import ./earth { DrySteps, Earth, years_per_step }
 import ./grid { Cell, cell_at, cell_count, column, meter, row }
 import ./mantle { Mantle }
-import ./paths { Flood, Mask, Walk, are_joined, is_path }
+import ./paths { Search, Mask, Walk, are_joined, is_path }
 import ./rivers { Reach }
 import ./water
 
@@ -153,5 +153,5 @@ pub fn Survey.route(self, from: Cell, to: Cell) -> List<Cell>? {
   claim (result is not none) == are_joined(@dry_land(), from, to)
   claim if result is some(path) { is_path(@dry_land(), path, from, to) }
 
-  Flood(@dry_land(), to).path_from(from)
+  Search(@dry_land(), to).path_from(from)
 }

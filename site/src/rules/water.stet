@@ -3,7 +3,7 @@
 import ./basins { Amounts, Land, Levels, total_in }
 import ./grid { Cell, Side, are_neighbors, cell_count, meter, neighbor }
 import ./lakes
-import ./paths { Flood, Mask, Walk, are_joined }
+import ./paths { Search, Mask, Walk, are_joined }
 import ./rivers { Reach, Tracks, lead_down }
 
 // The ocean comes in at this cell, which is far out in deep water.
@@ -47,7 +47,7 @@ pub type Water {
   pub readonly meltwater: Amounts,
   pub readonly offshore: Size,
   pub readonly level: Level,
-  pub readonly ocean: Flood,
+  pub readonly ocean: Search,
   pub readonly offshore_at_rest: Size,
   pub readonly inflow: Size = 0,
   pub readonly rivers: List<Reach> = [],
@@ -86,7 +86,7 @@ pub spec fn surface(water: Water, ground: Heights, cell: Cell) -> Int {
   ground[cell] + water.ice[cell] + water.depth[cell]
 }
 
-spec fn is_flooded(water: Water, ground: Heights) -> Bool {
+spec fn is_ocean_up_to_date(water: Water, ground: Heights) -> Bool {
   water.ocean.source == inlet and water.ocean.open == low_cells(ground, water.ice, water.level)
 }
 
@@ -241,7 +241,7 @@ spec fn is_before_rise(
   ground: Heights,
 ) -> Bool {
   low.ice == water.ice
-    and is_flooded(low, ground)
+    and is_ocean_up_to_date(low, ground)
     and has_run_off(had, melted, low, ground)
     and every cell: Cell {
       (if low.ocean.reaches(cell) { low.depth[cell] == had[cell] })
@@ -335,7 +335,7 @@ pub fn Water.new(ground: Heights) -> Water {
     meltwater: List.filled(cell_count, 0),
     offshore: water_supply,
     level: 0,
-    ocean: Flood(low_cells(ground, nothing, 0), inlet),
+    ocean: Search(low_cells(ground, nothing, 0), inlet),
     offshore_at_rest: water_supply,
   }
 
@@ -479,7 +479,7 @@ pub fn Water.settle(edit self, ground: Heights) {
   // A falling sea leaves water on the land, so it moves first. What runs into it can only raise it.
   start = @level
   @level = @level_after(start)
-  @ocean = Flood(low_cells(ground, @ice, @level), inlet)
+  @ocean = Search(low_cells(ground, @ice, @level), inlet)
   land = @land(ground)
   spec (had, melted) = (@depth, @meltwater)
   tracks = @run_off(ground, land)
@@ -487,7 +487,7 @@ pub fn Water.settle(edit self, ground: Heights) {
   risen = @level_after(start)
   if risen > @level {
     @level = risen
-    @ocean = Flood(low_cells(ground, @ice, @level), inlet)
+    @ocean = Search(low_cells(ground, @ice, @level), inlet)
   }
 
   @fill_sea(ground)
@@ -520,7 +520,7 @@ fn Water.land(self, ground: Heights) -> Land {
 
 // Lets the water on the land run downhill, and gives the ocean what reaches it.
 fn Water.run_off(edit self, ground: Heights, land: Land) -> Tracks {
-  proved require is_flooded(self, ground) and is_land_of(land, self, ground)
+  proved require is_ocean_up_to_date(self, ground) and is_land_of(land, self, ground)
   claim @ice == old @ice and @level == old @level and identical(@ocean, old @ocean)
   claim has_run_off(old @depth, old @meltwater, self, ground) and lead_down(result, land)
   claim @offshore == old @offshore + @inflow
@@ -569,7 +569,7 @@ fn Water.run_off(edit self, ground: Heights, land: Land) -> Tracks {
 
 // Brings every cell of the sea to its level.
 fn Water.fill_sea(edit self, ground: Heights) {
-  proved require is_flooded(self, ground) and every cell: Cell { @meltwater[cell] == 0 }
+  proved require is_ocean_up_to_date(self, ground) and every cell: Cell { @meltwater[cell] == 0 }
   claim @ice == old @ice and @level == old @level and identical(@ocean, old @ocean)
   claim @meltwater == old @meltwater and @inflow == old @inflow and identical(@rivers, old @rivers)
   claim every cell: Cell {
@@ -706,7 +706,7 @@ proof fn is_walled_until_full(water: Water, ground: Heights, region: Mask) {
 
 // The land beside the sea is no lower than the sea's level.
 proof fn coast_is_high(water: Water, ground: Heights) {
-  require is_flooded(water, ground)
+  require is_ocean_up_to_date(water, ground)
   claim every cell: Cell {
     every side: Side {
       beside = neighbor(cell, side)
@@ -726,7 +726,7 @@ proof fn has_come_to_rest(
   before: Amounts,
   after: Amounts,
 ) {
-  require is_flooded(water, ground) and is_land_of(land, water, ground)
+  require is_ocean_up_to_date(water, ground) and is_land_of(land, water, ground)
   require lakes.is_at_rest(land, after) and lakes.is_within_brims(land, after)
   require basins.has_run_down(land, lakes.surfaces(land, after), before, after)
   require every cell: Cell {
@@ -760,7 +760,9 @@ proof fn has_come_to_rest(
 
 // A rising sea takes in whole lakes, and leaves the others as they were.
 proof fn outlasts_rise(had: Depths, melted: Amounts, low: Water, high: Water, ground: Heights) {
-  require is_flooded(low, ground) and is_flooded(high, ground) and low.level <= high.level
+  require is_ocean_up_to_date(low, ground)
+    and is_ocean_up_to_date(high, ground)
+    and low.level <= high.level
   require high.ice == low.ice and high.meltwater == low.meltwater
   require every cell: Cell {
     high.ocean.reaches(cell) or high.depth[cell] == low.depth[cell]

@@ -50,7 +50,7 @@ test "left alone, the first bridge from A to B lasts from 6,600 to 15,300" {
   [bridge] = world.history.bridges() else panic("there isn't just one bridge")
   expect (bridge.first - 6600).abs() <= 300 and (bridge.last - 15_300).abs() <= 300
 
-  expect world.history.bursts().all(burst => burst.year >= 14_000)
+  expect world.history.floods().all(flood => flood.year >= 14_000)
 
   // The thaw has let the sea into The Hollow, and has filled the Salt Pan.
   expect world.now.year == 17_000 and world.now.cover(hollow) == :sea
@@ -85,7 +85,7 @@ test "left alone, the third ice age dams a great lake in The Hollow, which burst
 
   advance_to(edit world, 73_000)
   expect Figures.of(world.now).lakes < 3000
-  expect world.history.bursts().any(burst => 70_200 <= burst.year <= 71_700)
+  expect world.history.floods().any(flood => 70_200 <= flood.year <= 71_700)
 
   then = world.survey_at(68_000)
   expect is_lake(then, hollow, 150, 250) and Figures.of(then).lakes > 20_000
@@ -149,7 +149,7 @@ test "a small pond leaves an ice sheet as it would have been" {
     advance_to(edit world, 10_200)
     expect (Figures.of(world.now).ice - ice).abs() < ice / 100
     if meters == 208 {
-      expect world.earth.water.ice[dome] > 2500 * meter and world.history.bursts() == []
+      expect world.earth.water.ice[dome] > 2500 * meter and world.history.floods() == []
     }
   }
 }
@@ -166,5 +166,5 @@ test "ice under more water than itself breaks up, and a warm climate bursts that
 
   world.choose(:warm)
   advance_to(edit world, 2700)
-  expect world.history.bursts().size > 0
+  expect world.history.floods().size > 0
 }
