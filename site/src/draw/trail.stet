@@ -16,7 +16,7 @@ pub fn draw(edit pass: RenderPass, trail: [Vec2], time: F32) {
     :alpha,
     dot => Quad.square(dot.at, 1),
     (pixel, dot) => {
-      // A swelling runs along the line from the first place to the second.
+      // A swelling runs along the line from A to B.
       radius = 0.42 + 0.08 * sin(dot.along * 0.3 - time * 4)
       beyond = (pixel.position_2d() - dot.at).length() - radius
       gold.mix(outline, smoothstep(-0.08, 0.08, beyond)).with_alpha(smoothstep(0.3, 0.1, beyond))

@@ -7,7 +7,7 @@ import ../rules/narration
 import ./brush
 import ./controls
 import ./names { Names }
-import ./pins { Pins }
+import ./pins { Markers }
 import ./session
 
 pub fn percent_across(x: F32) -> F32 { x * 100 / grid.width }
@@ -26,7 +26,7 @@ fn press(event: PointerEvent) {
 
 fn follow(event: PointerEvent) {
   brush.move(event)
-  if pins.dragged is some(end) { pins.move(end, brush.nearest_cell(event)) }
+  if pins.dragged is some(pin) { pins.move(pin, brush.nearest_cell(event)) }
 }
 
 fn release() {
@@ -65,7 +65,7 @@ pub view Chart() {
     >
       <Names/>
       if brush.hover is some(cell) and pins.dragged is none { <Ring at={middle_of(cell)}/> }
-      <Pins/>
+      <Markers/>
     </div>
     <div class="headline">
       <p id="year">"Year {(session.figures.year / 100 * 100).with_commas()}"</p>

@@ -1,51 +1,42 @@
-// The two pins that mark the chosen places.
-import shading { Vec2 }
+// Where the viewer has put the two pins, and their markers on the map.
 import ../draw/section { Cut }
-import ../rules/crossing { End }
-import ../rules/geography { middle_of }
+import ../rules/crossing { Pin, Pins, middles_of }
 import ../rules/grid { Cell, cell_at }
 import ./arrows
 import ./chart { percent_across, percent_down }
 
-pub var from: Cell = cell_at(116, 54)
-pub var to: Cell = cell_at(170, 64)
-pub var dragged: End? = none
+pub var cells: Pins<Cell> = Pins { a: cell_at(116, 54), b: cell_at(170, 64) }
+pub var dragged: Pin? = none
 
-pub live places = (middle_of(@from), middle_of(@to))
-pub live cut = Cut.through(@places.0, @places.1)
+pub live places = middles_of(@cells)
+pub live cut = Cut.through(@places.a, @places.b)
 
-fn cell_under(end: End) -> Cell {
-  if end == :start { @from } else { @to }
-}
-
-pub fn place_of(end: End) -> Vec2 { middle_of(cell_under(end)) }
-
-pub fn move(end: End, cell: Cell) {
-  if end == :start { @from = cell } else { @to = cell }
+pub fn move(pin: Pin, cell: Cell) {
+  if pin == :a { @cells.a = cell } else { @cells.b = cell }
 }
 
 pub fn release() { @dragged = none }
 
-fn nudge(end: End, event: KeyEvent) {
-  if arrows.follow(cell_under(end), event) is some(cell) { move(end, cell) }
+fn nudge(pin: Pin, event: KeyEvent) {
+  if arrows.follow(@cells.at(pin), event) is some(cell) { move(pin, cell) }
 }
 
 // A press bubbles up to the map's sheet, which follows the pointer from there.
-pub view Pins() {
+pub view Markers() {
   <svg class="cut" viewBox="0 0 {grid.width} {grid.height}" aria-hidden="true">
     <line x1={@cut.start.x} y1={@cut.start.y} x2={@cut.end.x} y2={@cut.end.y}/>
   </svg>
-  for end in End.all {
+  for pin in Pin.all {
     <button
       class="pin plain"
-      aria-label="Place {end.letter}"
+      aria-label="Place {pin.letter}"
       data-tip="Drag to any place, or use the arrow keys"
-      style.left="{percent_across(place_of(end).x)}%"
-      style.top="{percent_down(place_of(end).y)}%"
-      on.pointerdown={if chart.heeds(event) { @dragged = end }}
-      on.keydown={nudge(end, event)}
+      style.left="{percent_across(@places.at(pin).x)}%"
+      style.top="{percent_down(@places.at(pin).y)}%"
+      on.pointerdown={if chart.heeds(event) { @dragged = pin }}
+      on.keydown={nudge(pin, event)}
     >
-      {end.letter}
+      {pin.letter}
     </button>
   }
 }

@@ -54,7 +54,7 @@ task find_gpu {
 task play {
   restart on controls.worlds_begun
 
-  var world = World(pins.from, pins.to), painter: Painter? = none
+  var world = World(pins.cells), painter: Painter? = none
   var herd = Herd(world.now, pins.places)
   var last_frame = await Window.next_frame(), stepper = Stepper()
   loop {
@@ -69,7 +69,7 @@ task play {
     // The dab comes last, or its rivers would flicker as the steps replaced them.
     advance(edit world, edit stepper, seconds)
     paint(edit world, seconds)
-    world.study(pins.from, pins.to)
+    world.study(pins.cells)
     survey = world.survey_at(controls.past_year)
     report(world, survey)
     move_herd(edit herd, survey, seconds)
@@ -131,7 +131,7 @@ fn report(world: World, survey: Survey) {
   @present_year = world.now.year
   @figures = Figures.of(survey)
   @flood = world.history.flood_in(survey)
-  @crossing = Crossing.between(survey, pins.from, pins.to)
+  @crossing = Crossing.between(survey, pins.cells)
   @bridge_age = world.history.bridge_age(survey)
   @under_pointer = brush.hover.map(cell => narration.describe(survey, cell))
 

@@ -1,4 +1,4 @@
-// Says whether the two places are joined, and shows when they were.
+// Says whether the pins are joined, and shows when they were.
 import ../draw/shorelines
 import ../rules/crossing { Crossing }
 import ../rules/figures { Figures }
@@ -28,7 +28,7 @@ fn joined_words(kilometers: Int, age: Size) -> Text {
 fn verdict(crossing: Crossing, age: Size) -> Text {
   match crossing {
     :joined(_) => joined_words(crossing.kilometers(), age)
-    :covered(end, by) => "{end.letter} is under {cover_name(by)}"
+    :covered(pin, by) => "{pin.letter} is under {cover_name(by)}"
     :parted => "There's no dry path from A to B"
   }
 }

@@ -60,7 +60,7 @@ test "thin ice is less than 1 m thick, and still covers a pin" {
 
 const joined = "A and B are joined by land, 820 km apart on foot"
 
-test "the line gives the bridge's age, for the places that are chosen and the year on show" {
+test "the line gives the bridge's age, for the pins as they are now and the year on show" {
   set_time_limit(600s)
   tab = open_world()
   pause_in(tab, 11_000)

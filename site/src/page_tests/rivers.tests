@@ -1,5 +1,6 @@
 // Rivers on the map.
 import test_tabs { BrowserTab, wait }
+import ../rules/fixtures { usual_pins }
 import ../rules/geography
 import ../rules/grid
 import ../rules/paths { Search, Mask }
@@ -29,7 +30,7 @@ test "looking back shows that year's rivers, which are wider where more ran" {
   look(tab)
 
   // The same world says where to look, which is well away from other water and from the ice.
-  var twin = World(0, 0)
+  var twin = World(usual_pins)
   twin.advance(10)
   twin.choose(:warm)
   twin.advance(30)
@@ -77,7 +78,7 @@ test "in the third ice age the great lake's river can be followed, and the thaw 
   expect text_of(tab, "#year") == "Year 68,200" and shows_dome(tab)
   expect text_of(tab, "#verdict").ends_with("at least 1,000 years")
 
-  var twin = World(0, 0)
+  var twin = World(usual_pins)
   twin.advance(3360)
   way = way_west(twin.now)
   expect way.size > 15 and way.all(reach => grid.column(reach.from) < 70)

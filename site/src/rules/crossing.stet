@@ -1,29 +1,40 @@
-// Whether someone could walk between the two chosen places, and if not, why.
+// The two pins, and whether someone could walk between them.
 import shading { Vec2 }
 import ./geography { middle_of }
 import ./grid { Cell }
 import ./paths { are_joined, is_path }
 import ./survey { Cover, Survey }
 
-pub table End | letter: Str {
-  start       | "A"
-  finish      | "B"
+pub table Pin | letter: Str {
+  a           | "A"
+  b           | "B"
 }
 
-pub fn End.other(self) -> End {
-  if self == :start { :finish } else { :start }
+pub fn Pin.other(self) -> Pin {
+  if self == :a { :b } else { :a }
 }
 
-pub type Crossing = joined(route: List<Cell>) | covered(end: End, by: Cover) | parted
+// Where the pins stand, either as cells or as places on the map.
+pub data Pins<T: Plain> { a: T, b: T }
 
-pub fn Crossing.between(survey: Survey, from: Cell, to: Cell) -> Crossing {
+pub fn Pins.at(self, pin: Pin) -> T {
+  if pin == :a { @a } else { @b }
+}
+
+pub fn middles_of(pins: Pins<Cell>) -> Pins<Vec2> {
+  Pins { a: middle_of(pins.a), b: middle_of(pins.b) }
+}
+
+pub type Crossing = joined(route: List<Cell>) | covered(pin: Pin, by: Cover) | parted
+
+pub fn Crossing.between(survey: Survey, pins: Pins<Cell>) -> Crossing {
   // A land bridge is reported exactly when there's a continuous dry path, and this route is one.
-  claim (result is :joined(_)) == are_joined(survey.dry_land(), from, to)
-  claim if result is :joined(route) { is_path(survey.dry_land(), route, from, to) }
+  claim (result is :joined(_)) == are_joined(survey.dry_land(), pins.a, pins.b)
+  claim if result is :joined(route) { is_path(survey.dry_land(), route, pins.a, pins.b) }
 
-  if survey.route(from, to) is some(route) { return :joined(route) }
-  if survey.cover(from) != :land { return :covered(:start, survey.cover(from)) }
-  if survey.cover(to) != :land { return :covered(:finish, survey.cover(to)) }
+  if survey.route(pins.a, pins.b) is some(route) { return :joined(route) }
+  if survey.cover(pins.a) != :land { return :covered(:a, survey.cover(pins.a)) }
+  if survey.cover(pins.b) != :land { return :covered(:b, survey.cover(pins.b)) }
   :parted
 }
 

@@ -1,12 +1,12 @@
 // What the tests of several rules share.
 import ./climate { Climate, Mode }
+import ./crossing { Pins }
 import ./earth { Dab, Earth, years_per_step }
 import ./grid { Cell, cell_at, cell_count, meter }
 import ./world { World }
 
 // Where the page first puts the pins.
-pub const pin_a = cell_at(116, 54)
-pub const pin_b = cell_at(170, 64)
+pub const usual_pins: Pins<Cell> = Pins { a: cell_at(116, 54), b: cell_at(170, 64) }
 
 // Two lands in a deep ocean, either side of columns 95 to 104. The neck between them is this high,
 // and is on rows 34 to 36.

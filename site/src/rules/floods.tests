@@ -1,4 +1,5 @@
 import ./figures { Figures }
+import ./fixtures { usual_pins }
 import ./history { History }
 import ./narration { headline }
 import ./survey { with_water }
@@ -26,7 +27,7 @@ test "it's no flood when the sea deepens a lake or falls, but it is when a lake 
 }
 
 test "a flood that lasts until a survey is marked, and is news for 600 years or until the next" {
-  var history = History(0, 0)
+  var history = History(usual_pins)
   history.keep(with_water(0, 100, 1000))
 
   // The headline says so at once, in place of any other, though this lake then fills again.

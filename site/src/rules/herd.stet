@@ -1,9 +1,9 @@
-// A herd of mammoths, which grazes near one of the chosen places and crosses to the other when it
+// A herd of mammoths, which grazes near one of the pins and crosses to the other when it
 // can.
 import math { tau }
 import random { Rng }
 import shading { Vec2, direction, saturate, vec2 }
-import ./crossing { Crossing, End }
+import ./crossing { Crossing, Pin, Pins }
 import ./geography { cell_of, middle_of }
 import ./paths { Walk, are_joined, is_path }
 import ./survey { Survey }
@@ -27,7 +27,7 @@ const longest_stroll = 30
 
 // A walk to a pin, in straight stretches. `waypoint` ends this stretch, and is none while the
 // mammoth knows of no dry way.
-pub data Journey { to: End, waypoint: Vec2? }
+pub data Journey { to: Pin, waypoint: Vec2? }
 
 // `size` is 1.0 for a grown mammoth. `stride` counts the cells that it has walked, and `presence`
 // falls from 1.0 to 0.0 when it's lost. Each has its own `berth` from the trail and its own
@@ -41,42 +41,38 @@ pub data Mammoth {
   heading: Vec2 = vec2(1, 0),
   stride: F32 = 0,
   presence: F32 = 0,
-  reached: End = :start,
+  reached: Pin = :a,
   journey: Journey? = none,
 }
 
-// `places` are where the pins stood at the last step.
+// `pins` are where they stood at the last step.
 pub type Herd {
   pub readonly mammoths: List<Mammoth>,
-  places: (Vec2, Vec2),
-  home: End = :start,
+  pins: Pins<Vec2>,
+  home: Pin = :a,
   seconds_to_wait: F32 = 0,
   rng: Rng,
 }
 
 // The herd starts at A, and is out of sight if that isn't on dry land.
-pub fn Herd.new(survey: Survey, places: (Vec2, Vec2)) -> Herd {
+pub fn Herd.new(survey: Survey, pins: Pins<Vec2>) -> Herd {
   claim every mammoth in result.mammoths {
-    mammoth.reached == :start and if mammoth.presence > 0 { is_by_its_pin(survey, places, mammoth) }
+    mammoth.reached == :a and if mammoth.presence > 0 { is_by_its_pin(survey, pins, mammoth) }
   }
 
   mammoths = List.filled_by(herd_size, k => {
     var mammoth = Mammoth {
-      at: places.0,
+      at: pins.a,
       berth: direction(F32(k) * 2.4) * (4 + F32(k) * 0.75) * vec2(1.2, 0.8),
       size: if k % 3 == 1 { 0.68 } else { 1 },
       haste: 1.2 - F32(k) * 0.06,
     }
 
-    mammoth.turn_up(survey, places, 1)
+    mammoth.turn_up(survey, pins, 1)
     mammoth
   })
 
-  Herd { mammoths, places, rng: random.new(7) }
-}
-
-fn place_of(end: End, places: (Vec2, Vec2)) -> Vec2 {
-  if end == :start { places.0 } else { places.1 }
+  Herd { mammoths, pins, rng: random.new(7) }
 }
 
 // A mammoth has stayed where it was, or has moved to a dry cell.
@@ -102,70 +98,69 @@ proof fn strolls(survey: Survey, walk: Walk, from: Vec2, to: Vec2) {
   claim is_a_stroll(survey, from, to)
 }
 
-spec fn is_by_its_pin(survey: Survey, places: (Vec2, Vec2), mammoth: Mammoth) -> Bool {
-  is_a_stroll(survey, mammoth.at, if mammoth.reached == :start { places.0 } else { places.1 })
+spec fn is_by_its_pin(survey: Survey, pins: Pins<Vec2>, mammoth: Mammoth) -> Bool {
+  is_a_stroll(survey, mammoth.at, pins.at(mammoth.reached))
 }
 
 // A mammoth that's in sight goes on foot, and takes a new pin only by walking up to it. One that's
 // lost keeps its pin, and turns up nowhere else.
 spec fn crosses_only_on_foot(
   survey: Survey,
-  places: (Vec2, Vec2),
+  pins: Pins<Vec2>,
   before: Mammoth,
   after: Mammoth,
 ) -> Bool {
   if before.presence > 0 {
     keeps_to_paths(survey, before.at, after.at)
       and if after.reached != before.reached {
-        not identical(after.at, before.at) and is_by_its_pin(survey, places, after)
+        not identical(after.at, before.at) and is_by_its_pin(survey, pins, after)
       }
   } else {
-    after.reached == before.reached
-      and if after.presence > 0 { is_by_its_pin(survey, places, after) }
+    after.reached == before.reached and if after.presence > 0 { is_by_its_pin(survey, pins, after) }
   }
 }
 
 // One that's in sight ends its journey only by walking up to the pin that it set out for.
-spec fn keeps_going(survey: Survey, places: (Vec2, Vec2), before: Mammoth, after: Mammoth) -> Bool {
+spec fn keeps_going(survey: Survey, pins: Pins<Vec2>, before: Mammoth, after: Mammoth) -> Bool {
   if before.presence > 0 and before.journey is some(journey) {
     after.journey?.to == journey.to
-      or (after.reached == journey.to and is_by_its_pin(survey, places, after))
+      or (after.reached == journey.to and is_by_its_pin(survey, pins, after))
   }
 }
 
-// `trail` is the dry route between the two `places`, and is empty if there's none.
-pub fn Herd.step(edit self, survey: Survey, trail: [Vec2], places: (Vec2, Vec2), seconds: F32) {
+// `trail` is the dry route between the two `pins`, and is empty if there's none.
+pub fn Herd.step(edit self, survey: Survey, trail: [Vec2], pins: Pins<Vec2>, seconds: F32) {
   claim @mammoths.size == old @mammoths.size
   claim every k, mammoth in @mammoths { keeps_to_land(survey, (old @mammoths)[k].at, mammoth.at) }
   claim every k, mammoth in @mammoths {
-    crosses_only_on_foot(survey, places, (old @mammoths)[k], mammoth)
+    crosses_only_on_foot(survey, pins, (old @mammoths)[k], mammoth)
   }
 
   // One that's lost is back as soon as its pin is on dry land.
   claim every k, before in old @mammoths {
-    if seconds > 0 and survey.is_dry(cell_of(place_of(before.reached, places))) {
+    if seconds > 0 and survey.is_dry(cell_of(pins.at(before.reached))) {
       before.presence > 0 or @mammoths[k].presence > 0
     }
   }
 
   // No mammoth changes its mind while the pins stay put and joined.
-  claim if places == old @places and not trail.is_empty() {
-    every k, mammoth in @mammoths { keeps_going(survey, places, (old @mammoths)[k], mammoth) }
+  claim if pins == old @pins and not trail.is_empty() {
+    every k, mammoth in @mammoths { keeps_going(survey, pins, (old @mammoths)[k], mammoth) }
   }
 
-  is_called_off = places != @places or trail.is_empty()
-  @places = places
+  is_called_off = pins != @pins or trail.is_empty()
+  @pins = pins
   @seconds_to_wait -= seconds
   if @seconds_to_wait <= 0 and not trail.is_empty() {
-    @home = @farther_of(places)
+    @home = @farther_of(pins)
     @seconds_to_wait = seconds_between_journeys
   }
 
-  home = place_of(@home, places)
+  home = pins.at(@home)
   for edit mammoth in @mammoths {
     if is_called_off or not (mammoth.presence > 0) { mammoth.journey = none }
     if not (mammoth.presence > 0) {
-      mammoth.turn_up(survey, places, saturate(seconds))
+      mammoth.turn_up(survey, pins, saturate(seconds))
       continue
     }
 
@@ -187,21 +182,20 @@ pub fn Herd.step(edit self, survey: Survey, trail: [Vec2], places: (Vec2, Vec2),
     }
 
     chance = F32(@rng.float())
-    if not mammoth.travel(survey, trail, places, chance, seconds) {
+    if not mammoth.travel(survey, trail, pins, chance, seconds) {
       mammoth.graze(survey, home, chance, seconds)
     } else if mammoth.reached != @home and not mammoth.is_near(home) {
       // The herd waits for any that's still crossing.
       @seconds_to_wait = max(@seconds_to_wait, seconds_of_rest)
     }
 
-    if cell_of(mammoth.at) != here { mammoth.arrive(survey, places) }
+    if cell_of(mammoth.at) != here { mammoth.arrive(survey, pins) }
   }
 }
 
-fn Herd.farther_of(self, places: (Vec2, Vec2)) -> End {
-  nearer_start =
-    @mammoths.count(each => (each.at - places.0).length() < (each.at - places.1).length())
-  if 2 * nearer_start > @mammoths.size { :finish } else { :start }
+fn Herd.farther_of(self, pins: Pins<Vec2>) -> Pin {
+  nearer_a = @mammoths.count(each => (each.at - pins.a).length() < (each.at - pins.b).length())
+  if 2 * nearer_a > @mammoths.size { :b } else { :a }
 }
 
 fn nearest_on(trail: [Vec2], at: Vec2) -> Int? {
@@ -226,7 +220,7 @@ fn Mammoth.travel(
   edit self,
   survey: Survey,
   trail: [Vec2],
-  places: (Vec2, Vec2),
+  pins: Pins<Vec2>,
   chance: F32,
   seconds: F32,
 ) -> Bool {
@@ -238,8 +232,8 @@ fn Mammoth.travel(
 
   // A search that fails is slow, so one that's shut in tries only about four times a second.
   if waypoint is none and chance >= seconds * 4 { return false }
-  way = if to == :start { trail.reversed() } else { trail.list() }
-  next = @next_waypoint(survey, way, place_of(to, places))
+  way = if to == :a { trail.reversed() } else { trail.list() }
+  next = @next_waypoint(survey, way, pins.at(to))
   @journey = Journey { to, waypoint: next }
   @approach(survey, next, seconds)
 }
@@ -277,43 +271,43 @@ fn Mammoth.graze(edit self, survey: Survey, home: Vec2, chance: F32, seconds: F3
 
 // Whether it's a short walk from a spot to this pin, and no shorter to the other. A spot that's
 // just across a channel is neither.
-fn belongs_to(survey: Survey, places: (Vec2, Vec2), end: End, spot: Vec2) -> Bool {
-  claim if result { is_a_stroll(survey, spot, place_of(end, places)) }
+fn belongs_to(survey: Survey, pins: Pins<Vec2>, pin: Pin, spot: Vec2) -> Bool {
+  claim if result { is_a_stroll(survey, spot, pins.at(pin)) }
 
-  (here, pin) = (cell_of(spot), cell_of(place_of(end, places)))
-  way = survey.route(here, pin) else return false
+  here = cell_of(spot)
+  way = survey.route(here, cell_of(pins.at(pin))) else return false
   if way.size > longest_stroll { return false }
-  other_way = survey.route(here, cell_of(place_of(end.other(), places))) else return true
+  other_way = survey.route(here, cell_of(pins.at(pin.other()))) else return true
   way.size <= other_way.size
 }
 
 // Takes the other pin for its own if it has walked up to it, and ends its journey if it's there.
-fn Mammoth.arrive(edit self, survey: Survey, places: (Vec2, Vec2)) {
+fn Mammoth.arrive(edit self, survey: Survey, pins: Pins<Vec2>) {
   claim identical(self, Mammoth { ..old self, reached: @reached, journey: @journey })
-  claim @reached == old @reached or is_by_its_pin(survey, places, self)
-  claim keeps_going(survey, places, old self, self)
+  claim @reached == old @reached or is_by_its_pin(survey, pins, self)
+  claim keeps_going(survey, pins, old self, self)
 
-  if @is_at(survey, places, @reached.other()) { @reached = @reached.other() }
-  if @journey?.to == @reached and @is_at(survey, places, @reached) { @journey = none }
+  if @is_at(survey, pins, @reached.other()) { @reached = @reached.other() }
+  if @journey?.to == @reached and @is_at(survey, pins, @reached) { @journey = none }
 }
 
-fn Mammoth.is_at(self, survey: Survey, places: (Vec2, Vec2), end: End) -> Bool {
-  @is_near(place_of(end, places)) and belongs_to(survey, places, end, @at)
+fn Mammoth.is_at(self, survey: Survey, pins: Pins<Vec2>, pin: Pin) -> Bool {
+  @is_near(pins.at(pin)) and belongs_to(survey, pins, pin, @at)
 }
 
 // A lost mammoth comes back into sight by its own pin, once that's on dry land.
-fn Mammoth.turn_up(edit self, survey: Survey, places: (Vec2, Vec2), presence: F32) {
+fn Mammoth.turn_up(edit self, survey: Survey, pins: Pins<Vec2>, presence: F32) {
   claim @reached == old @reached and keeps_to_land(survey, old @at, @at)
-  claim if survey.is_dry(cell_of(place_of(@reached, places))) {
-    is_by_its_pin(survey, places, self) and identical(@presence, presence)
+  claim if survey.is_dry(cell_of(pins.at(@reached))) {
+    is_by_its_pin(survey, pins, self) and identical(@presence, presence)
   } else {
     identical(self, old self)
   }
 
-  pin = place_of(@reached, places)
-  if not survey.is_dry(cell_of(pin)) { return }
-  proof strolls(survey, Walk { cells: [cell_of(pin)] }, pin, pin)
-  spots = [pin + @berth, pin - @berth * 0.5]
-  @at = spots.first_where(spot => belongs_to(survey, places, @reached, spot)) else pin
+  place = pins.at(@reached)
+  if not survey.is_dry(cell_of(place)) { return }
+  proof strolls(survey, Walk { cells: [cell_of(place)] }, place, place)
+  spots = [place + @berth, place - @berth * 0.5]
+  @at = spots.first_where(spot => belongs_to(survey, pins, @reached, spot)) else place
   @presence = presence
 }

@@ -1,6 +1,6 @@
-import ./crossing { Crossing }
+import ./crossing { Crossing, middles_of }
 import ./earth { Dab, Earth }
-import ./fixtures { hold_brush, pin_a, two_lands }
+import ./fixtures { hold_brush, two_lands, usual_pins }
 import ./grid { Cell, cell_at, cell_count, meter }
 import ./paths { Search }
 import ./world { World }
@@ -8,20 +8,19 @@ import ./world { World }
 // On the two lands, these are well south of the neck.
 const west = cell_at(70, 50)
 const east = cell_at(130, 50)
+const west_and_east: Pins<Cell> = Pins { a: west, b: east }
 
-fn places_of(pins: (Cell, Cell)) -> (Vec2, Vec2) { (middle_of(pins.0), middle_of(pins.1)) }
-
-fn herd_on(earth: Earth, pins: (Cell, Cell) = (west, east)) -> Herd {
-  Herd(Survey.of(earth, 0), places_of(pins))
+fn herd_on(earth: Earth, pins: Pins<Cell> = west_and_east) -> Herd {
+  Herd(Survey.of(earth, 0), middles_of(pins))
 }
 
 // Runs the herd, and says whether every mammoth kept to dry land all the while.
-fn roam(edit herd: Herd, earth: Earth, seconds: Int, pins: (Cell, Cell) = (west, east)) -> Bool {
+fn roam(edit herd: Herd, earth: Earth, seconds: Int, pins: Pins<Cell> = west_and_east) -> Bool {
   survey = Survey.of(earth, 0)
-  trail = Crossing.between(survey, pins.0, pins.1).trail()
+  trail = Crossing.between(survey, pins).trail()
   var stayed_dry = true
   for _ in 0..seconds * 30 {
-    herd.step(survey, trail, places_of(pins), 1.0 / 30.0)
+    herd.step(survey, trail, middles_of(pins), 1.0 / 30.0)
     stayed_dry = stayed_dry and herd.mammoths.all(mammoth => survey.is_dry(cell_of(mammoth.at)))
   }
 
@@ -69,9 +68,9 @@ test "no mammoth wanders between two lands that only touch at a corner" {
   )
 
   // The herd is drawn toward its home, which is just beyond the corner.
-  var herd = Herd(survey, places_of((cell_at(each(60..70), 40), cell_at(130, 70))))
+  var herd = Herd(survey, middles_of(Pins { a: cell_at(each(60..70), 40), b: cell_at(130, 70) }))
   for _ in 0..2000 {
-    herd.step(survey, [], (middle_of(cell_at(85, 55)), middle_of(cell_at(130, 70))), 0.05)
+    herd.step(survey, [], middles_of(Pins { a: cell_at(85, 55), b: cell_at(130, 70) }), 0.05)
   }
 
   expect herd.mammoths.all(mammoth => mammoth.at.x < 80)
@@ -86,11 +85,11 @@ fn buried(take earth: Earth) -> Earth {
 test "a lost herd turns up at its pin wherever that has been moved" {
   var herd = herd_on(two_lands(-5))
   _ = roam(edit herd, buried(two_lands(-5)), 1)
-  _ = roam(edit herd, two_lands(-5), 3, pins: (cell_at(100, 80), east))
+  _ = roam(edit herd, two_lands(-5), 3, pins: Pins { a: cell_at(100, 80), b: east })
   expect is_out_of_sight(herd)
 
   moved = cell_at(180, 80)
-  _ = roam(edit herd, two_lands(-5), 3, pins: (moved, east))
+  _ = roam(edit herd, two_lands(-5), 3, pins: Pins { a: moved, b: east })
   expect is_around(herd, moved)
 }
 
@@ -121,7 +120,7 @@ test "no mammoth starts or turns up across a narrow channel" (
 ) {
   set_time_limit(120s)
   earth = narrows(has_bridge)
-  pins = (cell_at(100 - to_a, 85), cell_at(100 + to_b, 85))
+  pins = Pins { a: cell_at(100 - to_a, 85), b: cell_at(100 + to_b, 85) }
   var herd = herd_on(earth, pins: pins)
   for _ in 0..2 {
     // That's too short a time to walk round by the bridge.
@@ -136,7 +135,7 @@ test "no mammoth starts or turns up across a narrow channel" (
 // What's been seen of one mammoth. `least_walk` is the fewest cells that it has had left to walk to
 // the other pin, since it last reached one, and it has been in `cell` for `steps_still`.
 data Sighting {
-  reached: End = :start,
+  reached: Pin = :a,
   crossings: Int = 0,
   least_walk: Int = cell_count,
   cell: Cell = 0,
@@ -144,9 +143,9 @@ data Sighting {
 }
 
 // A herd between two pins that stay put and joined, and what's been seen of each mammoth.
-type Watch { herd: Herd, pins: (Cell, Cell), seen: List<Sighting> }
+type Watch { herd: Herd, pins: Pins<Cell>, seen: List<Sighting> }
 
-fn Watch.new(take herd: Herd, pins: (Cell, Cell)) -> Watch {
+fn Watch.new(take herd: Herd, pins: Pins<Cell>) -> Watch {
   Watch { seen: herd.mammoths.map(_ => Sighting {}), herd, pins }
 }
 
@@ -156,11 +155,11 @@ const step_seconds: F32 = 0.04
 // Runs the herd for some steps. It expects none to be lost, and none that has left its grazing to
 // turn back, or to stand in one place for 1,000 years.
 fn Watch.follow(edit self, survey: Survey, steps: Int) {
-  trail = Crossing.between(survey, @pins.0, @pins.1).trail()
+  trail = Crossing.between(survey, @pins).trail()
   expect not trail.is_empty()
-  searches = [@pins.0, @pins.1].map(pin => Search(survey.dry_land(), pin))
+  searches = [@pins.a, @pins.b].map(pin => Search(survey.dry_land(), pin))
   for _ in 0..steps {
-    @herd.step(survey, trail, places_of(@pins), step_seconds)
+    @herd.step(survey, trail, middles_of(@pins), step_seconds)
     for k, mammoth in @herd.mammoths {
       expect mammoth.presence == 1
       edit seen = @seen[k]
@@ -190,11 +189,11 @@ fn Watch.follow_until(edit self, edit world: World, year: Int) {
 fn Watch.have_crossed(self, times: Int) -> Bool { @seen.all(seen => seen.crossings >= times) }
 
 // A new world and its herd, which have run to this year with the pins never joined.
-fn parted_until(year: Int, pins: (Cell, Cell)) -> (World, Herd) {
-  var world = World(pins.0, pins.1), herd = Herd(world.now, places_of(pins))
+fn parted_until(year: Int, pins: Pins<Cell>) -> (World, Herd) {
+  var world = World(pins), herd = Herd(world.now, middles_of(pins))
   while world.now.year < year {
     world.advance(1)
-    herd.step(world.now, [], places_of(pins), step_seconds)
+    herd.step(world.now, [], middles_of(pins), step_seconds)
   }
 
   expect world.history.bridges().is_empty()
@@ -203,7 +202,7 @@ fn parted_until(year: Int, pins: (Cell, Cell)) -> (World, Herd) {
 
 test "on a route of 2,600 km the whole herd reaches B, and only then crosses back" {
   set_time_limit(600s)
-  pins = (cell_at(188, 14), cell_at(36, 92))
+  pins = Pins { a: cell_at(188, 14), b: cell_at(36, 92) }
   (start, herd) = parted_until(1200, pins)
   var world = start, watch = Watch(herd, pins)
   world.choose(:still)
@@ -217,8 +216,8 @@ test "on a route of 2,600 km the whole herd reaches B, and only then crosses bac
 
 test "the whole herd finds its way round the first ice sheet and its lakes" {
   set_time_limit(600s)
-  (start, herd) = parted_until(10_200, (pin_a, cell_at(208, 97)))
-  var world = start, watch = Watch(herd, (pin_a, cell_at(20, 63)))
+  (start, herd) = parted_until(10_200, Pins { a: usual_pins.a, b: cell_at(208, 97) })
+  var world = start, watch = Watch(herd, Pins { a: usual_pins.a, b: cell_at(20, 63) })
   world.choose(:still)
   watch.follow_until(edit world, 23_000)
   expect watch.have_crossed(1)
@@ -246,7 +245,7 @@ fn Watch.follow_there_and_back(edit self, earth: Earth) {
 test "wherever the pins are, each mammoth goes all the way to B and all the way back" (seed: u32) {
   set_time_limit(600s)
   var rng = random.new(seed)
-  pins = (somewhere(edit rng), somewhere(edit rng))
+  pins = Pins { a: somewhere(edit rng), b: somewhere(edit rng) }
   var watch = Watch(herd_on(plain(), pins: pins), pins)
   watch.follow_there_and_back(plain())
 }
@@ -256,8 +255,8 @@ fn Watch.add_ice(edit self, edit earth: Earth, edit rng: Rng, patches: Int) {
   for _ in 0..patches {
     var icier = earth
     icier.paint(Dab { middle: somewhere(edit rng), radius: 2 + rng.below(20), depth: meter })
-    land = Search(Survey.of(icier, 0).dry_land(), @pins.0)
-    if land.reaches(@pins.1) and @herd.mammoths.all(mammoth => land.reaches(cell_of(mammoth.at))) {
+    land = Search(Survey.of(icier, 0).dry_land(), @pins.a)
+    if land.reaches(@pins.b) and @herd.mammoths.all(mammoth => land.reaches(cell_of(mammoth.at))) {
       earth = icier
     }
   }
@@ -268,7 +267,7 @@ fn Watch.add_ice(edit self, edit earth: Earth, edit rng: Rng, patches: Int) {
 test "whatever ice comes in its way, each mammoth that has a dry path walks round it" (seed: u32) {
   set_time_limit(600s)
   var rng = random.new(seed), earth = plain()
-  pins = (somewhere(edit rng), somewhere(edit rng))
+  pins = Pins { a: somewhere(edit rng), b: somewhere(edit rng) }
   var watch = Watch(herd_on(earth, pins: pins), pins)
   for _ in 0..3 {
     watch.follow(Survey.of(earth, 0), 100)
@@ -279,13 +278,13 @@ test "whatever ice comes in its way, each mammoth that has a dry path walks roun
 }
 
 test "the herd goes round by the bridge to a pin that's just across a channel" {
-  pins = (cell_at(98, 60), cell_at(102, 60))
+  pins = Pins { a: cell_at(98, 60), b: cell_at(102, 60) }
   var watch = Watch(herd_on(narrows(true), pins: pins), pins)
   watch.follow_there_and_back(narrows(true))
 }
 
 test "the herd doesn't wait for one that's shut in, which goes on to B once it's let out" {
-  pins = (cell_at(30, 50), cell_at(190, 50))
+  pins = Pins { a: cell_at(30, 50), b: cell_at(190, 50) }
   var herd = herd_on(plain(), pins: pins), pen = plain()
   _ = roam(edit herd, plain(), 15, pins: pins)
   for step in [-1, 1, -grid.width, grid.width] {
@@ -293,17 +292,17 @@ test "the herd doesn't wait for one that's shut in, which goes on to B once it's
   }
 
   _ = roam(edit herd, pen, 25, pins: pins)
-  expect herd.mammoths[..6].all(mammoth => mammoth.reached == :finish and mammoth.at.x < 170)
-  expect herd.mammoths[6].presence == 1 and herd.mammoths[6].reached == :start
+  expect herd.mammoths[..6].all(mammoth => mammoth.reached == :b and mammoth.at.x < 170)
+  expect herd.mammoths[6].presence == 1 and herd.mammoths[6].reached == :a
 
   _ = roam(edit herd, plain(), 16, pins: pins)
-  expect herd.mammoths[6].reached == :finish
+  expect herd.mammoths[6].reached == :b
 }
 
 test "a herd that a pin's move leaves far from the route is lost, and turns up by its own pin" {
   var herd = herd_on(plain())
   _ = roam(edit herd, plain(), each(0, 4))
-  pins = (cell_at(40, 100), cell_at(200, 100))
+  pins = Pins { a: cell_at(40, 100), b: cell_at(200, 100) }
   _ = roam(edit herd, plain(), 1, pins: pins)
   expect herd.mammoths.all(mammoth => mammoth.presence < 1 and mammoth.at.y > 85)
 }

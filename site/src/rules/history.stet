@@ -1,4 +1,5 @@
-// Surveys of the past, and whether two chosen places were joined by land in each.
+// Surveys of the past, and whether the pins were joined by land in each.
+import ./crossing { Pins }
 import ./figures { Figures, Past }
 import ./floods { Flood }
 import ./grid { Cell }
@@ -8,7 +9,7 @@ import ./survey { Survey }
 pub const years_apart = 300
 pub const years_kept = 60_000
 
-// `is_joined` is none until the survey has been searched for a route between the chosen places.
+// `is_joined` is none until the survey has been searched for a route between the pins.
 // After that, `has_lasted` says whether one had stayed dry ever since the survey before. `flood` is
 // the flood that was news then.
 pub type Record {
@@ -19,18 +20,14 @@ pub type Record {
   has_lasted: Bool = false,
 }
 
-pub type History {
-  pub readonly records: List<Record> = [],
-  pub readonly from: Cell,
-  pub readonly to: Cell,
-}
+pub type History { pub readonly records: List<Record> = [], pub readonly pins: Pins<Cell> }
   claim every later in 0..@records.size {
     every earlier in 0..later { @records[earlier].survey.year < @records[later].survey.year }
   }
-  // No answer is wrong, or left over from places that were chosen before.
+  // No answer is wrong, or left over from where the pins stood before.
   claim every record in @records {
     if record.is_joined is some(answer) {
-      answer == are_joined(record.survey.dry_land(), @from, @to)
+      answer == are_joined(record.survey.dry_land(), @pins.a, @pins.b)
     }
   }
   claim every k in 1..@records.size {
@@ -44,20 +41,20 @@ pub type History {
 // The flood that's news at a survey, if this is the last record before it.
 fn Record.flood_by(self, survey: Survey) -> Flood? { floods.latest(@survey, @flood, survey) }
 
-// Whether one path between the places stayed dry from the survey before this one until this one.
+// Whether one path between the pins stayed dry from the survey before this one until this one.
 spec fn has_lasting_path(history: History, k: Int) -> Bool {
   land = history.records[k].survey.dry_since(history.records[k - 1].survey.year)
-  are_joined(land, history.from, history.to)
+  are_joined(land, history.pins.a, history.pins.b)
 }
 
-pub fn History.new(from: Cell, to: Cell) -> History { History { from, to } }
+pub fn History.new(pins: Pins<Cell>) -> History { History { pins } }
 
 pub spec fn has_same_surveys(before: History, after: History) -> Bool {
   after.records.size == before.records.size
     and every k, record in before.records { identical(after.records[k].survey, record.survey) }
 }
 
-// How many surveys have yet to be searched for a route between the chosen places.
+// How many surveys have yet to be searched for a route between the pins.
 pub spec fn unsearched(history: History) -> Int {
   history.records.count(record => record.is_joined is none)
 }
@@ -65,7 +62,7 @@ pub spec fn unsearched(history: History) -> Int {
 // Adds a survey, unless it's no later than the last, and forgets the oldest if there are too many.
 pub fn History.keep(edit self, take survey: Survey) {
   spec before = old @records
-  claim @from == old @from and @to == old @to
+  claim @pins == old @pins
   claim if before.last() is some(last) and last.survey.year >= survey.year {
     identical(@records, before)
   } else {
@@ -87,26 +84,26 @@ fn History.search_record(edit self, k: Size) {
   require k < @records.size
 
   survey = @records[k].survey
-  is_joined = survey.route(@from, @to) is not none
+  is_joined = survey.route(@pins.a, @pins.b) is not none
   has_lasted = is_joined
     and k > 0
-    and Search(survey.dry_since(@records[k - 1].survey.year), @to).reaches(@from)
+    and Search(survey.dry_since(@records[k - 1].survey.year), @pins.b).reaches(@pins.a)
   (@records[k].is_joined, @records[k].has_lasted) = (is_joined, has_lasted)
 }
 
-pub fn History.choose_places(edit self, from: Cell, to: Cell) {
-  claim @from == from and @to == to and has_same_surveys(old self, self)
-  claim if from == old @from and to == old @to { identical(self, old self) }
+pub fn History.move_pins(edit self, pins: Pins<Cell>) {
+  claim @pins == pins and has_same_surveys(old self, self)
+  claim if pins == old @pins { identical(self, old self) }
 
-  if (from, to) == (@from, @to) { return }
+  if pins == @pins { return }
   for k in 0..@records.size { @records[k].is_joined = none }
-  (@from, @to) = (from, to)
+  @pins = pins
 }
 
 // Searching all of history would stall the page, so each call does at most this many surveys,
 // starting from the latest.
 pub fn History.search(edit self, most: Size) {
-  claim @from == old @from and @to == old @to and has_same_surveys(old self, self)
+  claim @pins == old @pins and has_same_surveys(old self, self)
   claim unsearched(self) == max(unsearched(old self) - most, 0)
 
   for _ in 0..most {
@@ -165,13 +162,13 @@ spec fn has_year(history: History, year: Int) -> Bool {
   any record in history.records { record.survey.year == year }
 }
 
-// The times when the places are known to have been joined, oldest first.
+// The times when the pins are known to have been joined, oldest first.
 pub fn History.bridges(self) -> List<Span> {
   // A bridge is reported only if there was a dry path at every survey in it.
   claim every span in result {
     every record in @records {
       if span.first <= record.survey.year <= span.last {
-        are_joined(record.survey.dry_land(), @from, @to)
+        are_joined(record.survey.dry_land(), @pins.a, @pins.b)
       }
     }
   }
@@ -236,7 +233,7 @@ spec fn is_standing(history: History, span: Span, survey: Survey) -> Bool {
     year = record.survey.year
     is_latest(history, record.survey, survey.year)
       and span.first <= year <= span.last
-      and are_joined(survey.dry_since(year), history.from, history.to)
+      and are_joined(survey.dry_since(year), history.pins.a, history.pins.b)
   }
 }
 
@@ -254,7 +251,7 @@ pub fn History.bridge_age(self, survey: Survey) -> Size {
 
   // It's never too great. In all of those years, a path stayed dry from each survey to the next.
   claim if result > 0 {
-    are_joined(survey.dry_land(), @from, @to)
+    are_joined(survey.dry_land(), @pins.a, @pins.b)
       and @records[0].survey.year <= survey.year - result
       and every k in 1..@records.size {
         if survey.year - result < @records[k].survey.year <= survey.year {
@@ -265,6 +262,6 @@ pub fn History.bridge_age(self, survey: Survey) -> Size {
 
   year = @survey_at(survey.year)?.year else return 0
   span = @bridges().first_where(span => span.first <= year <= span.last) else return 0
-  if not Search(survey.dry_since(year), @to).reaches(@from) { return 0 }
+  if not Search(survey.dry_since(year), @pins.b).reaches(@pins.a) { return 0 }
   (survey.year - span.first) / 100 * 100
 }

@@ -4,6 +4,7 @@ import ./grid { cell_at, cell_count, meter }
 
 const west = cell_at(50, 21)
 const east = cell_at(150, 21)
+const ends: Pins<Cell> = Pins { a: west, b: east }
 const neck = cell_at(100, 21)
 
 // A strip of land that's three cells wide.
@@ -16,7 +17,7 @@ fn strip() -> Earth {
 
 // Surveys the strip after each step. It's blocked by ice in the middle at each `false`.
 fn history_of(is_open: [Bool]) -> History {
-  var earth = strip(), history = History(west, east)
+  var earth = strip(), history = History(ends)
   for k, is_clear in is_open {
     earth.paint(Dab { middle: neck, radius: 3, depth: if is_clear { -900 * meter } else { meter } })
     if k > 0 { run_still(edit earth, years_per_step) }
@@ -32,9 +33,9 @@ test "each run of joined surveys is one bridge" {
   expect history_of([]).bridges().is_empty() and history_of([false]).bridges().is_empty()
 }
 
-test "choosing other places searches the past again, from the latest survey back" {
+test "moving a pin searches the past again, from the latest survey back" {
   var history = history_of([false, true, false, false])
-  history.choose_places(west, cell_at(60, 21))
+  history.move_pins(Pins { a: west, b: cell_at(60, 21) })
   expect history.bridges().is_empty()
 
   history.search(3)
@@ -60,7 +61,7 @@ type Event = block(Lane) | block_all | clear(Lane) | clear_all | step | survey
 
 test "a bridge lasts just while some way across stays open" (events: [Event; 10], is_late: Bool) {
   set_time_limit(240s)
-  var earth = strip(), history = History(west, if is_late { west } else { east })
+  var earth = strip(), history = History(Pins { a: west, b: if is_late { west } else { east } })
   var is_open = [true; 3], stayed_open = [false; 3], expected = List<Span>()
   for event in [Event.survey] + events.list() + [Event.clear_all, Event.survey] {
     for lane in 0..3 {
@@ -85,8 +86,8 @@ test "a bridge lasts just while some way across stays open" (events: [Event; 10]
     stayed_open = copy is_open
   }
 
-  // The answer is the same whether the places were chosen at the start or only now.
-  history.choose_places(west, east)
+  // The answer is the same whether the pins were put there at the start or only now.
+  history.move_pins(ends)
   history.search(20)
   expect history.bridges() == expected
 }
@@ -101,12 +102,12 @@ test "a bridge's age counts from the start of its own bar, in whole hundreds of 
     else => 0
   })
 
-  expect History(west, east).bridge_age(history.records[20].survey) == 0
+  expect History(ends).bridge_age(history.records[20].survey) == 0
 }
 
 test "a bridge that's been cut since the last survey has no age, even once it's open again" {
   (radius, years, age) = each((1, 0, 200), (1, 100, 300), (3, 0, 0), (3, 100, 0))
-  var earth = strip(), history = History(west, east)
+  var earth = strip(), history = History(ends)
   history.keep(Survey.of(earth, 0))
   run_still(edit earth, 200)
   history.keep(Survey.of(earth, 0))
@@ -119,10 +120,10 @@ test "a bridge that's been cut since the last survey has no age, even once it's 
   expect history.bridge_age(history.records[1].survey) == 200
 }
 
-test "other places have only the age that has been found for them so far" {
+test "pins that have moved have only the age that has been found for them so far" {
   var history = history_of(List.filled(16, true))
   now = copy history.records[15].survey
-  history.choose_places(west, cell_at(60, 21))
+  history.move_pins(Pins { a: west, b: cell_at(60, 21) })
   for age in [0, 100, 200, 300] {
     expect history.bridge_age(now) == age
     history.search(6)

@@ -1,5 +1,6 @@
 // Everything that goes on in the world, with no page and no drawing.
 import ./climate { Climate, Mode }
+import ./crossing { Pins }
 import ./earth { Dab, Earth, years_per_step }
 import ./geography
 import ./grid { Cell }
@@ -45,16 +46,11 @@ pub proof fn rim_is_ocean(world: World) {
 }
 
 // The first ice age has just begun, so that there's something to watch.
-pub fn World.new(from: Cell, to: Cell) -> World {
-  claim result.history.from == from and result.history.to == to
+pub fn World.new(pins: Pins<Cell>) -> World {
+  claim result.history.pins == pins
 
   (earth, climate) = (Earth(geography.bedrock()), Climate())
-  var world = World {
-    now: Survey.of(earth, climate.chill),
-    earth,
-    climate,
-    history: History(from, to),
-  }
+  var world = World { now: Survey.of(earth, climate.chill), earth, climate, history: History(pins) }
 
   world.history.keep(world.now)
   world.advance(50)
@@ -63,7 +59,7 @@ pub fn World.new(from: Cell, to: Cell) -> World {
 
 pub fn World.advance(edit self, steps: Size) {
   claim @earth.year == old @earth.year + steps * years_per_step
-  claim @history.from == old @history.from and @history.to == old @history.to
+  claim @history.pins == old @history.pins
   claim unsearched(@history) <= unsearched(old @history)
 
   // A new survey is of the earth as it was in that year.
@@ -96,15 +92,15 @@ pub fn World.paint(edit self, dab: Dab) -> Int {
   taken
 }
 
-// Asks when these two places were joined. The history answers a little more at each call.
-pub fn World.study(edit self, from: Cell, to: Cell) {
-  claim @history.from == from and @history.to == to and identical(@earth, old @earth)
+// Asks when these pins were joined. The history answers a little more at each call.
+pub fn World.study(edit self, pins: Pins<Cell>) {
+  claim @history.pins == pins and identical(@earth, old @earth)
 
   // Each call searches 16 more of the 201 surveys, so 13 calls always reach the oldest.
-  spec is_same = from == old @history.from and to == old @history.to
+  spec is_same = pins == old @history.pins
   claim unsearched(@history) <= max((if is_same { unsearched(old @history) } else { 201 }) - 16, 0)
 
-  @history.choose_places(from, to)
+  @history.move_pins(pins)
   @history.search(16)
 }
 

@@ -1,11 +1,11 @@
 import ./figures { Figures }
-import ./fixtures { advance_to, hold_brush, pin_a, pin_b }
+import ./fixtures { advance_to, hold_brush, usual_pins }
 import ./grid { cell_at, meter }
 
 const hollow = cell_at(70, 42)
 
 test "the world follows the climate that's chosen, and the past stays as it was" {
-  var world = World(pin_a, pin_b)
+  var world = World(usual_pins)
   first_ice = world.survey_at(900).ice.sum(depth => Int(depth))
   expect world.now.year == 1000 and world.now.chill == 1 and first_ice > 0
 
@@ -21,22 +21,22 @@ test "the world follows the climate that's chosen, and the past stays as it was"
 }
 
 test "a route crosses a river, and each survey keeps the rivers of its own year" {
-  var world = World(pin_a, pin_b)
+  var world = World(usual_pins)
   past_rivers = world.survey_at(900).rivers
   bank = cell_at(104, 61)
   _ = world.paint(Dab { middle: bank, radius: 1, depth: meter })
   _ = world.paint(Dab { middle: bank, radius: 1, depth: -meter })
   expect world.now.rivers.any(reach => reach.from == bank and reach.meters == 1)
-  expect world.now.route(pin_a, bank) is not none
+  expect world.now.route(usual_pins.a, bank) is not none
   expect past_rivers.size > 100 and world.survey_at(900).rivers == past_rivers
 }
 
 test "a bridge on the timeline is broken where ice blocked it between two surveys" {
   bank = cell_at(104, 61)
-  var world = World(pin_a, bank)
+  var world = World(Pins { ..usual_pins, b: bank })
   _ = world.paint(Dab { middle: bank, radius: 4, depth: 100 * meter })
   world.advance(5)
-  expect world.now.year == 1100 and world.now.route(pin_a, bank) is none
+  expect world.now.year == 1100 and world.now.route(usual_pins.a, bank) is none
 
   _ = world.paint(Dab { middle: bank, radius: 8, depth: -200 * meter })
   world.advance(20)
@@ -45,7 +45,7 @@ test "a bridge on the timeline is broken where ice blocked it between two survey
 
 test "left alone, the first bridge from A to B lasts from 6,600 to 15,300" {
   set_time_limit(120s)
-  var world = World(pin_a, pin_b)
+  var world = World(usual_pins)
   world.advance(800)
   [bridge] = world.history.bridges() else panic("there isn't just one bridge")
   expect (bridge.first - 6600).abs() <= 300 and (bridge.last - 15_300).abs() <= 300
@@ -64,7 +64,7 @@ fn is_lake(survey: Survey, cell: Cell, least_meters: Int, most_meters: Int) -> B
 
 test "ice that melts on Westmark floods its own hollow" {
   set_time_limit(120s)
-  var world = World(pin_a, pin_b)
+  var world = World(usual_pins)
   world.choose(:still)
   for _ in 0..50 {
     _ = world.paint(Dab { middle: cell_at(72, 66), radius: 16, depth: 52 * meter })
@@ -79,7 +79,7 @@ test "ice that melts on Westmark floods its own hollow" {
 
 test "left alone, the third ice age dams a great lake in The Hollow, which bursts" {
   set_time_limit(600s)
-  var world = World(pin_a, pin_b)
+  var world = World(usual_pins)
   advance_to(edit world, 68_000)
   expect is_lake(world.now, hollow, 150, 250) and Figures.of(world.now).lakes > 20_000
 
@@ -102,10 +102,10 @@ fn bars(world: World) -> List<(Size, Size)> {
 
 test "left alone, each bridge is as old as its own bar, or as much of that as is still kept" {
   set_time_limit(600s)
-  var world = World(pin_a, pin_b)
+  var world = World(usual_pins)
   for (year, age) in [(6580, 0), (6660, 0), (6700, 100), (11_000, 4400), (11_080, 4400)] {
     advance_to(edit world, year)
-    expect world.now.route(pin_a, pin_b) is not none
+    expect world.now.route(usual_pins.a, usual_pins.b) is not none
     expect age_in(world, none) == age
     expect bars(world).map(bar => bar.0) == if year < 6600 { [] } else { [6600] }
   }
@@ -125,7 +125,7 @@ const dome = cell_at(68, 41)
 
 // The widest brush has been held on The Hollow for two seconds, in year 1,200.
 fn world_with_dome() -> World {
-  var world = World(pin_a, pin_b)
+  var world = World(usual_pins)
   advance_to(edit world, 1200)
   world.choose(:still)
   hold_brush(edit world, dome, 32, 2)
