@@ -38,10 +38,14 @@ pub fn Crossing.between(survey: Survey, pins: Pins<Cell>) -> Crossing {
   :parted
 }
 
-// The route pulled taut, or nothing if there's no route. Each point is still inside its own cell,
-// so it's on dry land.
+// The route pulled taut, or nothing if there's no route.
 pub fn Crossing.trail(self) -> List<Vec2> {
   :joined(route) = self else return []
+  pulled_taut(route)
+}
+
+// Smooths out a route's zigzags. Each point is still inside its own cell, so it's on dry land.
+pub fn pulled_taut(route: [Cell]) -> List<Vec2> {
   var points = route.map(middle_of)
   for _ in 0..8 {
     for k in 1..points.size - 1 {

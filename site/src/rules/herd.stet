@@ -1,9 +1,8 @@
-// A herd of mammoths, which grazes near one of the pins and crosses to the other when it
-// can.
+// A herd of mammoths, which grazes near one of the pins and crosses to the other when it can.
 import math { tau }
 import random { Rng }
 import shading { Vec2, direction, saturate, vec2 }
-import ./crossing { Crossing, Pin, Pins }
+import ./crossing { Pin, Pins, pulled_taut }
 import ./geography { cell_of, middle_of }
 import ./paths { Walk, are_joined, is_path }
 import ./survey { Survey }
@@ -19,15 +18,25 @@ const grazing_speed: F32 = 1.1
 const seconds_between_journeys: F32 = 26
 const seconds_of_rest: F32 = 3
 
+// How often a grazing mammoth turns, and one that's shut in looks for a way out. A search that
+// fails is slow, so it isn't tried at every step.
+const turns_per_second: F32 = 0.3
+const searches_per_second: F32 = 4
+
 // How many cells along its way a mammoth looks for the next place to head for.
 const look_ahead = 6
 
 // A mammoth that's at a pin has no more than this many cells to walk to it.
 const longest_stroll = 30
 
-// A walk to a pin, in straight stretches. `waypoint` ends this stretch, and is none while the
-// mammoth knows of no dry way.
-pub data Journey { to: Pin, waypoint: Vec2? }
+// One that's more cells than this from the trail is lost, unless it's on a dry way of its own.
+const farthest_from_trail: F32 = 22
+
+// A journey is walked in straight legs, and a mammoth searches for each as it ends the last. It's
+// `shut_in` if its last search found no dry way on.
+pub type Leg = not_searched | toward(waypoint: Vec2) | shut_in
+
+pub data Journey { to: Pin, leg: Leg }
 
 // `size` is 1.0 for a grown mammoth. `stride` counts the cells that it has walked, and `presence`
 // falls from 1.0 to 0.0 when it's lost. Each has its own `berth` from the trail and its own
@@ -49,8 +58,7 @@ pub data Mammoth {
 pub type Herd {
   pub readonly mammoths: List<Mammoth>,
   pins: Pins<Vec2>,
-  home: Pin = :a,
-  seconds_to_wait: F32 = 0,
+  timetable: Timetable = Timetable {},
   rng: Rng,
 }
 
@@ -74,6 +82,247 @@ pub fn Herd.new(survey: Survey, pins: Pins<Vec2>) -> Herd {
 
   Herd { mammoths, pins, rng: random.new(7) }
 }
+
+// `trail` is the dry route between the two `pins`, and is empty if there's none.
+pub fn Herd.step(edit self, survey: Survey, trail: [Vec2], pins: Pins<Vec2>, seconds: F32) {
+  claim @mammoths.size == old @mammoths.size
+  claim every k, mammoth in @mammoths { keeps_to_land(survey, (old @mammoths)[k].at, mammoth.at) }
+  claim every k, mammoth in @mammoths {
+    crosses_only_on_foot(survey, pins, (old @mammoths)[k], mammoth)
+  }
+
+  // One that's lost is back as soon as its pin is on dry land.
+  claim every k, before in old @mammoths {
+    if seconds > 0 and survey.is_dry(cell_of(pins.at(before.reached))) {
+      before.presence > 0 or @mammoths[k].presence > 0
+    }
+  }
+
+  // No mammoth changes its mind while the pins stay put and joined.
+  claim if pins == old @pins and not trail.is_empty() {
+    every k, mammoth in @mammoths { keeps_going(survey, pins, (old @mammoths)[k], mammoth) }
+  }
+
+  if pins != @pins or trail.is_empty() { @call_off_journeys() }
+  @pins = pins
+  @timetable.seconds_to_wait -= seconds
+  if @timetable.seconds_to_wait <= 0 and not trail.is_empty() { @timetable.set_out(@farther_pin()) }
+
+  for edit mammoth in @mammoths {
+    if not mammoth.is_in_sight() {
+      mammoth.journey = none
+      mammoth.turn_up(survey, pins, saturate(seconds))
+    } else if mammoth.is_caught(survey) or mammoth.is_astray(trail) {
+      mammoth.fade(seconds)
+    } else {
+      whim = Whim.draw(edit @rng, seconds)
+      is_crossing = mammoth.roam(survey, trail, pins, @timetable.goal, whim, seconds)
+      if is_crossing { @timetable.wait_for_straggler() }
+    }
+  }
+}
+
+fn Herd.call_off_journeys(edit self) {
+  for edit mammoth in @mammoths { mammoth.journey = none }
+}
+
+// The pin that most of the herd is farther from.
+fn Herd.farther_pin(self) -> Pin {
+  nearer_a = @mammoths.count(each => (each.at - @pins.a).length() < (each.at - @pins.b).length())
+  if 2 * nearer_a > @mammoths.size { :b } else { :a }
+}
+
+// ## The timetable
+
+// `goal` is the pin that the herd last set out for, and grazes by once it's there.
+type Timetable { goal: Pin = :a, seconds_to_wait: F32 = 0 }
+
+fn Timetable.set_out(edit self, goal: Pin) {
+  (@goal, @seconds_to_wait) = (goal, seconds_between_journeys)
+}
+
+fn Timetable.wait_for_straggler(edit self) {
+  @seconds_to_wait = max(@seconds_to_wait, seconds_of_rest)
+}
+
+// ## Getting lost, and turning up
+
+fn Mammoth.is_in_sight(self) -> Bool { @presence > 0 }
+
+// Whether water or ice has come to where it stands.
+fn Mammoth.is_caught(self, survey: Survey) -> Bool { not survey.is_dry(cell_of(@at)) }
+
+fn Mammoth.is_astray(self, trail: [Vec2]) -> Bool {
+  if @journey?.leg is some(:toward(_)) { return false }
+  nearest_on(trail, @at) is some(k) and (trail[k] - @at).length() > farthest_from_trail
+}
+
+fn nearest_on(trail: [Vec2], at: Vec2) -> Int? {
+  trail.find(try trail.min_by(point => (point - at).length_squared()))
+}
+
+fn Mammoth.fade(edit self, seconds: F32) { @presence = saturate(@presence - seconds * 3) }
+
+// A lost mammoth comes back into sight by its own pin, once that's on dry land.
+fn Mammoth.turn_up(edit self, survey: Survey, pins: Pins<Vec2>, presence: F32) {
+  claim @reached == old @reached and keeps_to_land(survey, old @at, @at)
+  claim if survey.is_dry(cell_of(pins.at(@reached))) {
+    is_by_its_pin(survey, pins, self) and identical(@presence, presence)
+  } else {
+    identical(self, old self)
+  }
+
+  place = pins.at(@reached)
+  if not survey.is_dry(cell_of(place)) { return }
+  proof strolls(survey, Walk { cells: [cell_of(place)] }, place, place)
+  spots = [place + @berth, place - @berth * 0.5]
+  @at = spots.first_where(spot => has_short_walk(survey, pins, @reached, spot)) else place
+  @presence = presence
+}
+
+// ## Walking
+
+// What chance has a mammoth do in one step: whether it `searches` if it's shut in, and the
+// `new_heading` that it takes if it's grazing.
+data Whim { searches: Bool, new_heading: Vec2? }
+
+// One random number settles both. Drawing another would change where every mammoth walks.
+fn Whim.draw(edit rng: Rng, seconds: F32) -> Whim {
+  roll = F32(rng.float())
+  turns = roll < seconds * turns_per_second
+  Whim {
+    searches: roll < seconds * searches_per_second,
+    new_heading: if turns { direction(roll * 9000 * F32(tau)) } else { none },
+  }
+}
+
+// One step of a mammoth that's safe on dry land. It sets out if it's away from the herd's goal, and
+// grazes if it can't travel. Returns whether it's still crossing, so that the herd has to wait.
+fn Mammoth.roam(
+  edit self,
+  survey: Survey,
+  trail: [Vec2],
+  pins: Pins<Vec2>,
+  goal: Pin,
+  whim: Whim,
+  seconds: F32,
+) -> Bool {
+  proved require @presence > 0
+  claim keeps_to_land(survey, old @at, @at) and crosses_only_on_foot(survey, pins, old self, self)
+  claim keeps_going(survey, pins, old self, self)
+
+  @presence = saturate(@presence + seconds)
+  is_away = @reached != goal or not @is_in_pasture(pins.at(goal))
+  if is_away and @journey is none and not trail.is_empty() {
+    @journey = Journey { to: goal, leg: :not_searched }
+  }
+
+  start = cell_of(@at)
+  has_traveled = @travel(survey, trail, pins, whim, seconds)
+  if not has_traveled { @graze(survey, pins.at(goal), whim, seconds) }
+  is_crossing = has_traveled and @reached != goal and not @is_in_pasture(pins.at(goal))
+  if cell_of(@at) != start { @arrive(survey, pins) }
+  is_crossing
+}
+
+// Takes a step on its journey, if it's on one and there's a dry way.
+fn Mammoth.travel(
+  edit self,
+  survey: Survey,
+  trail: [Vec2],
+  pins: Pins<Vec2>,
+  whim: Whim,
+  seconds: F32,
+) -> Bool {
+  claim keeps_to_land(survey, old @at, @at) and keeps_to_paths(survey, old @at, @at)
+  claim @reached == old @reached and @journey?.to == old @journey?.to
+
+  Journey { to, leg } = @journey else return false
+  if @follow(survey, leg, seconds) { return true }
+  if leg is :shut_in and not whim.searches { return false }
+
+  way = if to == :a { trail.reversed() } else { trail.list() }
+  next = @next_leg(survey, way, pins.at(to))
+  @journey = Journey { to, leg: next }
+  @follow(survey, next, seconds)
+}
+
+// Takes a step along a leg, unless it's at the end already or the way is blocked.
+fn Mammoth.follow(edit self, survey: Survey, leg: Leg, seconds: F32) -> Bool {
+  :toward(waypoint) = leg else return false
+  cells = min(walking_speed * @haste * seconds, (waypoint - @at).length())
+  cell_of(waypoint) != cell_of(@at) and @walk(survey, waypoint - @at, cells)
+}
+
+// It walks beside the trail ahead, closes in on it where there's less room, and otherwise takes its
+// own way. Each waypoint is nearer to the pin than the last, so it can't go in circles.
+fn Mammoth.next_leg(self, survey: Survey, trail: [Vec2], pin_place: Vec2) -> Leg {
+  here = cell_of(@at)
+  ways = Ways.between(survey, here, cell_of(pin_place)) else return :shut_in
+  k = nearest_on(trail, @at) else return :shut_in
+  ahead = trail[min(k + look_ahead, trail.size - 1)]
+  beside = ahead + (ahead - trail[k]).normalize_or_zero().perpendicular() * (@berth.y * 0.6)
+  own = pulled_taut(ways.first_cells(look_ahead))
+  spots = [middle_of(cell_of(beside)), ahead] + own.reversed()
+  clear = spots.first_where(
+    spot => ways.is_nearer(cell_of(spot)) and is_clear(survey, here, cell_of(spot))
+  )
+  if (clear else own.get(1)) is some(waypoint) { :toward(waypoint) } else { :shut_in }
+}
+
+// It ambles about, and drifts back to its own spot by a pin if that's near.
+fn Mammoth.graze(edit self, survey: Survey, pin_place: Vec2, whim: Whim, seconds: F32) {
+  to_spot = pin_place + @berth - @at
+  var toward = whim.new_heading else @heading
+  if 3.5 < to_spot.length() < 30 { toward = toward + to_spot * (seconds * 0.5) }
+  is_shore_ahead = not survey.is_dry(cell_of(@at + toward * 2))
+  if is_shore_ahead { toward = toward.rotate(direction(seconds * 4)) }
+  if not @walk(survey, toward, grazing_speed * seconds) { @heading = -toward }
+}
+
+// Takes a step, unless it would be into or over water or ice.
+fn Mammoth.walk(edit self, survey: Survey, toward: Vec2, cells: F32) -> Bool {
+  next = @at + toward.normalize_or_zero() * cells
+  if not survey.can_stride(cell_of(@at), cell_of(next)) { return false }
+  (@at, @heading, @stride) = (next, toward.normalize_or_zero(), @stride + cells)
+  true
+}
+
+// ## Arriving
+
+// Takes the other pin for its own if it has walked up to it, and ends its journey if it's there.
+fn Mammoth.arrive(edit self, survey: Survey, pins: Pins<Vec2>) {
+  claim identical(self, Mammoth { ..old self, reached: @reached, journey: @journey })
+  claim @reached == old @reached or is_by_its_pin(survey, pins, self)
+  claim keeps_going(survey, pins, old self, self)
+
+  if @has_come_to(survey, pins, @reached.other()) { @reached = @reached.other() }
+  if @journey?.to == @reached and @has_come_to(survey, pins, @reached) { @journey = none }
+}
+
+// Being close isn't enough, since the pin may be just across a channel.
+fn Mammoth.has_come_to(self, survey: Survey, pins: Pins<Vec2>, pin: Pin) -> Bool {
+  @is_in_pasture(pins.at(pin)) and has_short_walk(survey, pins, pin, @at)
+}
+
+// Whether it's in the ground where it grazes round a pin, as the crow flies. This goes by its cell,
+// so that it changes only as the mammoth steps from one to the next.
+fn Mammoth.is_in_pasture(self, pin_place: Vec2) -> Bool {
+  (middle_of(cell_of(@at)) - pin_place).length() < @berth.length() + 5
+}
+
+// Whether it's a short dry walk from a spot to this pin, and no shorter to the other.
+fn has_short_walk(survey: Survey, pins: Pins<Vec2>, pin: Pin, spot: Vec2) -> Bool {
+  claim if result { is_a_stroll(survey, spot, pins.at(pin)) }
+
+  here = cell_of(spot)
+  way = survey.route(here, cell_of(pins.at(pin))) else return false
+  if way.size > longest_stroll { return false }
+  other_way = survey.route(here, cell_of(pins.at(pin.other()))) else return true
+  way.size <= other_way.size
+}
+
+// ## What's promised of each step
 
 // A mammoth has stayed where it was, or has moved to a dry cell.
 spec fn keeps_to_land(survey: Survey, before: Vec2, after: Vec2) -> Bool {
@@ -126,188 +375,4 @@ spec fn keeps_going(survey: Survey, pins: Pins<Vec2>, before: Mammoth, after: Ma
     after.journey?.to == journey.to
       or (after.reached == journey.to and is_by_its_pin(survey, pins, after))
   }
-}
-
-// `trail` is the dry route between the two `pins`, and is empty if there's none.
-pub fn Herd.step(edit self, survey: Survey, trail: [Vec2], pins: Pins<Vec2>, seconds: F32) {
-  claim @mammoths.size == old @mammoths.size
-  claim every k, mammoth in @mammoths { keeps_to_land(survey, (old @mammoths)[k].at, mammoth.at) }
-  claim every k, mammoth in @mammoths {
-    crosses_only_on_foot(survey, pins, (old @mammoths)[k], mammoth)
-  }
-
-  // One that's lost is back as soon as its pin is on dry land.
-  claim every k, before in old @mammoths {
-    if seconds > 0 and survey.is_dry(cell_of(pins.at(before.reached))) {
-      before.presence > 0 or @mammoths[k].presence > 0
-    }
-  }
-
-  // No mammoth changes its mind while the pins stay put and joined.
-  claim if pins == old @pins and not trail.is_empty() {
-    every k, mammoth in @mammoths { keeps_going(survey, pins, (old @mammoths)[k], mammoth) }
-  }
-
-  is_called_off = pins != @pins or trail.is_empty()
-  @pins = pins
-  @seconds_to_wait -= seconds
-  if @seconds_to_wait <= 0 and not trail.is_empty() {
-    @home = @farther_of(pins)
-    @seconds_to_wait = seconds_between_journeys
-  }
-
-  home = pins.at(@home)
-  for edit mammoth in @mammoths {
-    if is_called_off or not (mammoth.presence > 0) { mammoth.journey = none }
-    if not (mammoth.presence > 0) {
-      mammoth.turn_up(survey, pins, saturate(seconds))
-      continue
-    }
-
-    // One that the sea or the ice has caught fades away, and so does one that's far from the trail,
-    // unless it's on a dry way of its own.
-    here = cell_of(mammoth.at)
-    is_astray = mammoth.journey?.waypoint is none
-      and nearest_on(trail, mammoth.at) is some(k)
-      and (trail[k] - mammoth.at).length() > 22
-    if is_astray or not survey.is_dry(here) {
-      mammoth.presence = saturate(mammoth.presence - seconds * 3)
-      continue
-    }
-
-    mammoth.presence = saturate(mammoth.presence + seconds)
-    is_away = mammoth.reached != @home or not mammoth.is_near(home)
-    if is_away and mammoth.journey is none and not trail.is_empty() {
-      mammoth.journey = Journey { to: @home, waypoint: mammoth.at }
-    }
-
-    chance = F32(@rng.float())
-    if not mammoth.travel(survey, trail, pins, chance, seconds) {
-      mammoth.graze(survey, home, chance, seconds)
-    } else if mammoth.reached != @home and not mammoth.is_near(home) {
-      // The herd waits for any that's still crossing.
-      @seconds_to_wait = max(@seconds_to_wait, seconds_of_rest)
-    }
-
-    if cell_of(mammoth.at) != here { mammoth.arrive(survey, pins) }
-  }
-}
-
-fn Herd.farther_of(self, pins: Pins<Vec2>) -> Pin {
-  nearer_a = @mammoths.count(each => (each.at - pins.a).length() < (each.at - pins.b).length())
-  if 2 * nearer_a > @mammoths.size { :b } else { :a }
-}
-
-fn nearest_on(trail: [Vec2], at: Vec2) -> Int? {
-  trail.find(try trail.min_by(point => (point - at).length_squared()))
-}
-
-// Takes a step, unless it would be into or over water or ice.
-fn Mammoth.walk(edit self, survey: Survey, toward: Vec2, cells: F32) -> Bool {
-  next = @at + toward.normalize_or_zero() * cells
-  if not survey.can_stride(cell_of(@at), cell_of(next)) { return false }
-  (@at, @heading, @stride) = (next, toward.normalize_or_zero(), @stride + cells)
-  true
-}
-
-// This goes by its cell, so that it changes only as the mammoth steps from one to the next.
-fn Mammoth.is_near(self, place: Vec2) -> Bool {
-  (middle_of(cell_of(@at)) - place).length() < @berth.length() + 5
-}
-
-// Takes a step on its journey, if it's on one and there's a dry way. `chance` is from 0.0 to 1.0.
-fn Mammoth.travel(
-  edit self,
-  survey: Survey,
-  trail: [Vec2],
-  pins: Pins<Vec2>,
-  chance: F32,
-  seconds: F32,
-) -> Bool {
-  claim keeps_to_land(survey, old @at, @at) and keeps_to_paths(survey, old @at, @at)
-  claim @reached == old @reached and @journey?.to == old @journey?.to
-
-  Journey { to, waypoint } = @journey else return false
-  if @approach(survey, waypoint, seconds) { return true }
-
-  // A search that fails is slow, so one that's shut in tries only about four times a second.
-  if waypoint is none and chance >= seconds * 4 { return false }
-  way = if to == :a { trail.reversed() } else { trail.list() }
-  next = @next_waypoint(survey, way, pins.at(to))
-  @journey = Journey { to, waypoint: next }
-  @approach(survey, next, seconds)
-}
-
-// Takes a step toward a waypoint, unless it's there already or the way is blocked.
-fn Mammoth.approach(edit self, survey: Survey, waypoint: Vec2?, seconds: F32) -> Bool {
-  spot = waypoint else return false
-  cells = min(walking_speed * @haste * seconds, (spot - @at).length())
-  cell_of(spot) != cell_of(@at) and @walk(survey, spot - @at, cells)
-}
-
-// It walks beside the trail ahead, closes in on it where there's less room, and otherwise takes its
-// own way. Each waypoint is nearer to the pin than the last, so it can't go in circles.
-fn Mammoth.next_waypoint(self, survey: Survey, trail: [Vec2], pin: Vec2) -> Vec2? {
-  here = cell_of(@at)
-  ways = try Ways.between(survey, here, cell_of(pin))
-  k = try nearest_on(trail, @at)
-  ahead = trail[min(k + look_ahead, trail.size - 1)]
-  beside = ahead + (ahead - trail[k]).normalize_or_zero().perpendicular() * (@berth.y * 0.6)
-  own = Crossing.joined(ways.first_cells(look_ahead)).trail()
-  spots = [middle_of(cell_of(beside)), ahead] + own.reversed()
-  spots.first_where(spot => ways.is_nearer(cell_of(spot)) and is_clear(survey, here, cell_of(spot)))
-    else own.get(1)
-}
-
-// It ambles about, and drifts back to its own spot if home is near. `chance` is from 0.0 to 1.0.
-fn Mammoth.graze(edit self, survey: Survey, home: Vec2, chance: F32, seconds: F32) {
-  to_spot = home + @berth - @at
-  var toward = if chance < seconds * 0.3 { direction(chance * 9000 * F32(tau)) } else { @heading }
-  if 3.5 < to_spot.length() < 30 { toward = toward + to_spot * (seconds * 0.5) }
-  is_shore_ahead = not survey.is_dry(cell_of(@at + toward * 2))
-  if is_shore_ahead { toward = toward.rotate(direction(seconds * 4)) }
-  if not @walk(survey, toward, grazing_speed * seconds) { @heading = -toward }
-}
-
-// Whether it's a short walk from a spot to this pin, and no shorter to the other. A spot that's
-// just across a channel is neither.
-fn belongs_to(survey: Survey, pins: Pins<Vec2>, pin: Pin, spot: Vec2) -> Bool {
-  claim if result { is_a_stroll(survey, spot, pins.at(pin)) }
-
-  here = cell_of(spot)
-  way = survey.route(here, cell_of(pins.at(pin))) else return false
-  if way.size > longest_stroll { return false }
-  other_way = survey.route(here, cell_of(pins.at(pin.other()))) else return true
-  way.size <= other_way.size
-}
-
-// Takes the other pin for its own if it has walked up to it, and ends its journey if it's there.
-fn Mammoth.arrive(edit self, survey: Survey, pins: Pins<Vec2>) {
-  claim identical(self, Mammoth { ..old self, reached: @reached, journey: @journey })
-  claim @reached == old @reached or is_by_its_pin(survey, pins, self)
-  claim keeps_going(survey, pins, old self, self)
-
-  if @is_at(survey, pins, @reached.other()) { @reached = @reached.other() }
-  if @journey?.to == @reached and @is_at(survey, pins, @reached) { @journey = none }
-}
-
-fn Mammoth.is_at(self, survey: Survey, pins: Pins<Vec2>, pin: Pin) -> Bool {
-  @is_near(pins.at(pin)) and belongs_to(survey, pins, pin, @at)
-}
-
-// A lost mammoth comes back into sight by its own pin, once that's on dry land.
-fn Mammoth.turn_up(edit self, survey: Survey, pins: Pins<Vec2>, presence: F32) {
-  claim @reached == old @reached and keeps_to_land(survey, old @at, @at)
-  claim if survey.is_dry(cell_of(pins.at(@reached))) {
-    is_by_its_pin(survey, pins, self) and identical(@presence, presence)
-  } else {
-    identical(self, old self)
-  }
-
-  place = pins.at(@reached)
-  if not survey.is_dry(cell_of(place)) { return }
-  proof strolls(survey, Walk { cells: [cell_of(place)] }, place, place)
-  spots = [place + @berth, place - @berth * 0.5]
-  @at = spots.first_where(spot => belongs_to(survey, pins, @reached, spot)) else place
-  @presence = presence
 }

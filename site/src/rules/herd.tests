@@ -67,7 +67,7 @@ test "no mammoth wanders between two lands that only touch at a corner" {
     0,
   )
 
-  // The herd is drawn toward its home, which is just beyond the corner.
+  // The herd is drawn toward its goal, which is just beyond the corner.
   var herd = Herd(survey, middles_of(Pins { a: cell_at(each(60..70), 40), b: cell_at(130, 70) }))
   for _ in 0..2000 {
     herd.step(survey, [], middles_of(Pins { a: cell_at(85, 55), b: cell_at(130, 70) }), 0.05)
