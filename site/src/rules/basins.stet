@@ -1,7 +1,7 @@
 // The land that water runs over, and what it means for water to move only downhill on it.
+import ./bounds { ground_range, highest_brim, inlet }
 import ./grid { Cell, Side, cell_count, neighbor }
 import ./paths { Mask, are_joined }
-import ./water { ground_range, highest_brim, inlet }
 
 // A height or a depth for each cell. While water is on its way, one cell may have all of it.
 pub type Levels = List<Int> where it.size == cell_count

@@ -1,14 +1,15 @@
 // The rock and the water together. The weight of the water moves the rock, the rock moves the
 // ground, and the ground decides where the sea goes.
 import ./basins { Amounts }
+import ./bounds { Heights, inlet }
 import ./climate { Climate }
 import ./glaciers { can_snow_freely, grounded_ice, melted_by_weather, weathered }
 import ./grid { Cell, cell_count, meter }
 import ./mantle { Load, Mantle }
 import ./paths { are_joined }
 import ./water {
-  Gains, Heights, Water, counts_inflow, dried_by, follows_ocean, inlet, is_settled, lakes_are_level,
-  low_cells, most_ice, rivers_run_down, runs_downhill, thawed,
+  Gains, Water, counts_inflow, dried_by, follows_ocean, is_settled, lakes_are_level, low_cells,
+  most_ice, rivers_run_down, runs_downhill, thawed,
 }
 
 pub const years_per_step = 20

@@ -2,9 +2,10 @@
 // lose any.
 import shading { smoothstep, vec2 }
 import ./basins { Amounts }
+import ./bounds { Heights, thickest_ice }
 import ./climate { Climate, heaviest_snow }
 import ./grid { Cell, cell_count, meter, neighbor }
-import ./water { Gains, Heights, Water, most_ice, ration, thawed, thickest_ice }
+import ./water { Gains, Water, most_ice, ration, thawed }
 
 // The ice that a step's weather leaves on a cell, if the ocean has the water to give.
 pub spec fn weathered(water: Water, ground: Heights, climate: Climate, cell: Cell) -> Int {

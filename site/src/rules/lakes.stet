@@ -3,10 +3,10 @@ import ./basins {
   Amounts, Land, Levels, cells_below, has_run_down, has_way_out, is_walled, loses_none, runs_on,
   volume,
 }
+import ./bounds { ground_range, highest_brim, inlet, water_supply }
 import ./grid { Cell, Side, are_neighbors, cell_count, meter, neighbor }
 import ./paths { Mask, Walk, are_joined, is_path }
 import ./rivers { Reach, Tracks, lead_down }
-import ./water { ground_range, highest_brim, inlet, water_supply }
 
 // What has reached the ocean stands on no cell.
 pub spec fn surfaces(land: Land, depths: Amounts) -> Levels {

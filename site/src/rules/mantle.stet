@@ -1,8 +1,8 @@
 // The soft rock far below the map. The crust floats on it, so the ground sinks where rock has crept
 // away, and rises where it has gathered. It moves only on a large scale, so it's kept in blocks
 // that are several cells wide.
+import ./bounds { water_supply }
 import ./grid { Cell, meter }
-import ./water { water_supply }
 
 pub const block_cells = 4
 pub const columns = grid.width / block_cells

@@ -1,9 +1,10 @@
 // Why the whole rim of the map is ocean, though the rules let the ocean in at just one corner.
+import ./bounds { Heights, inlet }
 import ./earth { Earth }
 import ./grid { Cell, column, is_on_rim, row }
 import ./mantle { highest_bulge }
 import ./paths { Mask, Walk, are_joined }
-import ./water { Heights, inlet, is_above_brim, low_cells, sea_range }
+import ./water { is_above_brim, low_cells, sea_range }
 
 // The rim lies so deep that the highest bulge couldn't lift it out of the lowest sea.
 pub spec fn is_deep(bedrock: Heights) -> Bool {

@@ -1,7 +1,7 @@
 // Where water has run. Nothing in the world depends on this, and it's only kept to be drawn.
 import ./basins { Land }
+import ./bounds { Depths }
 import ./grid { Cell, are_neighbors, cell_count, neighbor }
-import ./water { Depths }
 
 // Water ran from one cell to the next, and would have stood this many meters deep on one of them.
 pub data Reach { from: Cell, to: Cell, meters: F32 }

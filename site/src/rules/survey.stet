@@ -1,5 +1,6 @@
 // The earth at one moment, in a form that's small enough to keep hundreds of. The page draws from
 // a survey, whether it's of the present or of the past.
+import ./bounds
 import ./earth { DrySteps, Earth, years_per_step }
 import ./grid { Cell, cell_at, cell_count, column, meter, row }
 import ./mantle { Mantle }
@@ -12,7 +13,7 @@ pub const quarter = meter / 4
 pub type Quarters = List<i16> where it.size == cell_count
 pub type QuartersDeep = List<u16> where it.size == cell_count
 
-type Volume = Int where 0 <= it <= cell_count * water.deepest_water
+type Volume = Int where 0 <= it <= cell_count * bounds.deepest_water
 
 // Ice that floats, or lies under a lake, counts as the water that it's in.
 pub type Cover = land | ice | sea | lake
@@ -77,7 +78,7 @@ pub fn Survey.of(earth: Earth, chill: F32) -> Survey {
   var lake_water = 0
   for cell in 0..cell_count {
     invariant lake_water == range_list(0, cell_count)[..cell].sum(done => lake_depth(earth, done))
-    invariant 0 <= lake_water <= cell * water.deepest_water
+    invariant 0 <= lake_water <= cell * bounds.deepest_water
 
     if not earth.is_sea(cell) { lake_water += earth.water.depth[cell] }
   }
@@ -99,7 +100,7 @@ pub fn Survey.of(earth: Earth, chill: F32) -> Survey {
   }
 }
 
-fn rounded_up(depth: water.Depth) -> u16 { u16((Int(depth) + quarter - 1) / quarter) }
+fn rounded_up(depth: bounds.Depth) -> u16 { u16((Int(depth) + quarter - 1) / quarter) }
 
 pub fn Survey.is_dry(self, cell: Cell) -> Bool { @ice[cell] == 0 and @depth[cell] == 0 }
 

@@ -29,7 +29,7 @@ test "the thinnest ice across the neck blocks the way" {
 
 test "a lake that's squeezed between walls of ice can be deeper than any sea" {
   // A shallow channel runs from the ocean to a trench in a plateau.
-  var bedrock: water.Heights = List.filled_by(
+  var bedrock: bounds.Heights = List.filled_by(
     cell_count,
     cell => i32(meter * if grid.column(cell) < 10 { -900 } else { 2500 }),
   )

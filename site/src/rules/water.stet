@@ -1,23 +1,17 @@
 // All the water in the world, as ice, as water on the map, or in the open ocean beyond its edge.
 // Ice is measured by the water that it holds.
 import ./basins { Amounts, Land, Levels, total_in }
+import ./bounds { Depths, Heights, highest_brim, inlet, thickest_ice, water_supply }
 import ./grid { Cell, Side, are_neighbors, cell_count, meter, neighbor }
 import ./lakes
 import ./paths { Search, Mask, Walk, are_joined }
 import ./rivers { Reach, Tracks, lead_down }
 
-// The ocean comes in at this cell, which is far out in deep water.
-pub const inlet: Cell = 0
-
 // The ocean beyond the map is as wide as this many cells.
 pub const offshore_area = cell_count
 
-// There's more than the map could ever hold as ice and as water, so the ocean never runs dry.
-pub const water_supply = 2 * cell_count * deepest_water
-
 // The ocean gives no more water for ice once it's down to this level.
 pub const lowest_level = -220 * meter
-pub const thickest_ice = 4500 * meter
 
 // The sea stops this far from where it began. No ice that's been tried takes it near there.
 pub const sea_range = 400 * meter
@@ -25,17 +19,6 @@ pub type Level = Int where -sea_range <= it <= sea_range
 
 // How much a lake loses at each step, once it's cut off from the ocean.
 pub const evaporation = meter / 5
-
-// The ground is never further than this from where the sea began. That limits how high a brim can
-// be, and so the water's depth.
-pub const ground_range = 5000 * meter
-pub const highest_brim = ground_range + thickest_ice
-pub const deepest_water = ground_range + highest_brim
-
-pub type Height = i32 where -ground_range <= it <= ground_range
-pub type Heights = List<Height> where it.size == cell_count
-pub type Depth = i32 where 0 <= it <= deepest_water
-pub type Depths = List<Depth> where it.size == cell_count
 
 // `depth` is the sea or the lake on each cell, and `meltwater` has yet to run off it. `offshore` is
 // the rest, and the sea's level is 0 when that is `offshore_at_rest`. `ocean` is where the sea
