@@ -3,7 +3,7 @@ import test_tabs { BrowserTab, wait }
 import ../rules/fixtures { usual_pins }
 import ../rules/geography
 import ../rules/grid
-import ../rules/paths { Search, Mask }
+import ../rules/paths { Mask, Search }
 import ../rules/rivers { Reach }
 import ../rules/survey { Survey }
 import ../rules/world { World }

@@ -4,7 +4,7 @@ import ./bounds
 import ./earth { DrySteps, Earth, years_per_step }
 import ./grid { Cell, cell_at, cell_count, column, meter, row }
 import ./mantle { Mantle }
-import ./paths { Search, Mask, Walk, are_joined, is_path }
+import ./paths { Mask, Search, Walk, are_joined, is_path }
 import ./rivers { Reach }
 import ./water
 
