@@ -8,31 +8,34 @@ import ./lookup { cell_of_pixel, item }
 
 pub const map_size = vec2(grid.width, grid.height)
 
-// What's at one place on the map. `land` is above 0 out of the water and below 0 in it, and
-// `ice_edge` is above 0 on ice that rests on the ground. `height` is the ground's, and `waterline`
-// is that of the water here. Both are in meters above the sea, and slopes are in meters a cell.
-// `sunken` is above 0 where ice rests on the ground under a lake, and below 0 in other water.
+// What's at one place on the map. Heights are in meters above the sea, and slopes in meters a cell.
 pub data Spot {
+  // This is above 0 out of the water, and below 0 in it.
   land: F32,
+  // This is above 0 on ice that has no water on it.
   ice_edge: F32,
+  // This is above 0 where ice rests on the ground under a lake, and below 0 in any other water.
+  lakebed_ice: F32,
+  // How high the ground is, and the water here.
   height: F32,
+  waterline: F32,
+  // How thick the ice is, wherever it lies.
   ice: F32,
   ice_slope: Vec2,
-  waterline: F32,
+  // These run from 0.0 to 1.0, and no place has both.
   greenery: F32,
   lake: F32,
-  sunken: F32,
 }
 
 // The channels of `edges` are land, ice_edge, height and ice. Those of `surface` are ice_slope,
-// waterline and greenery, where the greenery of a lake is -1. `beds` has only sunken.
-pub type Fields { edges: Texture, surface: Texture, beds: Texture }
+// waterline and greenery, and those of `lakes` are lake and lakebed_ice.
+pub type Fields { edges: Texture, surface: Texture, lakes: Texture }
 
 pub fn Fields.new() -> Fields {
   Fields {
     edges: graphics.create_writable_texture(grid.width, grid.height),
     surface: graphics.create_writable_texture(grid.width, grid.height),
-    beds: graphics.create_writable_texture(grid.width, grid.height),
+    lakes: graphics.create_writable_texture(grid.width, grid.height),
   }
 }
 
@@ -66,11 +69,14 @@ pub fn Fields.load(self, survey: Survey) {
   @surface.fill((x, y) => {
     cell = cell_of_pixel(x, y)
     slope = cells.ice_slope(cell)
-    green = if cells.is_lake(cell) { -1 } else { F32(item(greenery, cell)) / 255 }
+    green = if cells.is_lake(cell) { 0 } else { F32(item(greenery, cell)) / 255 }
     rgba(slope.x, slope.y, cells.waterline(cell), green)
   })
 
-  @beds.fill((x, y) => rgba(cells.sunken(cell_of_pixel(x, y)), 0, 0, 0))
+  @lakes.fill((x, y) => {
+    cell = cell_of_pixel(x, y)
+    rgba(if cells.is_lake(cell) { 1 } else { 0 }, cells.lakebed_ice(cell), 0, 0)
+  })
 }
 
 // The sign comes from the rules, and the size only says where between two cells the shore lies.
@@ -112,11 +118,12 @@ fn Cells.water_top(self, cell: Cell) -> F32 {
 fn softened(meters: F32) -> F32 { ln(1.02 + meters / 40) }
 
 fn Cells.ice_edge(self, cell: Cell) -> F32 {
-  is_grounded = @ice(cell) > 0 and @depth(cell) == 0
-  if is_grounded { 0.05 + min(sqrt(@ice(cell)) / 22, 1) } else { -0.3 }
+  is_bare_ice = @ice(cell) > 0 and @depth(cell) == 0
+  if is_bare_ice { 0.05 + min(sqrt(@ice(cell)) / 22, 1) } else { -0.3 }
 }
 
-fn Cells.sunken(self, cell: Cell) -> F32 {
+// This follows `grounded_ice` in the rules, but goes by the survey's rounded depths.
+fn Cells.lakebed_ice(self, cell: Cell) -> F32 {
   if @depth(cell) == 0 { return 0 }
   if @is_lake(cell) and @ice(cell) > @depth(cell) { 1 } else { -1 }
 }
@@ -130,17 +137,21 @@ fn Cells.ice_slope(self, cell: Cell) -> Vec2 {
 }
 
 pub fn Fields.spot(self, at: Vec2) -> Spot {
-  (edges, surface) = (smooth_sample(@edges, at), @surface.sample(at / map_size))
+  edges = smooth_sample(@edges, at)
+  (surface, lakes) = (@surface.sample(at / map_size), @lakes.sample(at / map_size))
+
+  // Between a lake's cell and a green one, each fades out before the other begins.
+  (greenery, lake) = (surface.a, lakes.r)
   Spot {
     land: edges.r,
     ice_edge: edges.g,
+    lakebed_ice: lakes.g,
     height: edges.b,
+    waterline: surface.b,
     ice: edges.a,
     ice_slope: surface.rg(),
-    waterline: surface.b,
-    greenery: max(surface.a, 0),
-    lake: max(-surface.a, 0),
-    sunken: @beds.sample(at / map_size).r,
+    greenery: max(greenery - lake, 0),
+    lake: max(lake - greenery, 0),
   }
 }
 

@@ -54,7 +54,7 @@ fn Layers.of(spot: Spot, lift: F32, sea_level: F32) -> Layers {
   water = row_of(if spot.land < 0 { sea_level + spot.waterline } else { ground })
   ice = if spot.ice_edge > 0 {
     row_of(ground + spot.ice)
-  } else if spot.sunken > 0 {
+  } else if spot.lakebed_ice > 0 {
     max(row_of(ground + spot.ice), min(water + thinnest_pond, (water + row_of(ground)) / 2))
   } else {
     row_of(ground)

@@ -25,8 +25,7 @@ pub const snow = srgb(0xf7fafd)
 pub const snow_shadow = srgb(0x8fb0d8)
 const glacier = srgb(0xa9d8ea)
 
-// One pixel of the map, which is `size` cells wide. `chill` is the climate's, and `time` is in
-// seconds.
+// One pixel of the map. `at` is in cells, `chill` is the climate's, and `time` is in seconds.
 pub data Patch { at: Vec2, spot: Spot, detail: Detail, chill: F32, time: F32 }
 
 pub fn Patch.land_color(self) -> Rgb {
@@ -75,7 +74,7 @@ pub fn Patch.water_color(self) -> Rgb {
 
 // Ice that floats breaks into floes, which shrink as it melts.
 fn Patch.floes(self) -> F32 {
-  if @spot.ice < 0.5 or @spot.sunken > 0 { return 0 }
+  if @spot.ice < 0.5 or @spot.lakebed_ice > 0 { return 0 }
   crack = mix(0.6, 0.07, smoothstep(0, 130, @spot.ice))
   smoothstep(crack, crack + 0.09, from_crack((@at + @detail.wobble) * 0.55 + vec2(@time * 0.05, 0)))
       * 0.7
