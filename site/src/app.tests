@@ -4,7 +4,7 @@ import test_tabs { BoundingBox, BrowserTab, TestColor, css, wait }
 import ./viewer {
   drag_pin, hold_at, ice_at, is_chosen, is_lake_green, look, look_back, look_of, map_color,
   number_in, on_show, open_page, open_paused_touch_screen, open_paused_world, open_world, parted,
-  pause_in, point_to, seen_at, slice_color, text_of,
+  pause_in, point_to, seen_at, set_brush, slice_color, text_of, widest, words_at,
 }
 
 with test_tabs
@@ -86,6 +86,27 @@ test "the slice and the view of the deep rock show a hollow under the ice, and a
   expect any k in 0..80 {
     slice_color(tab, 0.04 + F64(k % 20) * 0.01, 0.91 + F64(k / 20) * 0.02).b > 90
   }
+}
+
+test "the example in README.md goes as it says" {
+  set_time_limit(900s)
+  tab = open_paused_world()
+  set_brush(tab, widest)
+  hold_at(tab, 68.5, 41.5, 2s)
+  look(tab)
+  expect seen_at(tab, 68.0, 46.0) == :ice and -130 < number_in(tab, "#sea-level") < -90
+  expect tab.has_text(css("#verdict"), "are joined") and is_chosen(tab, "Still")
+
+  pause_in(tab, 10_000)
+  expect number_in(tab, "#hollow") < -500 and number_in(tab, "#bulge") > 100
+
+  tab.click("Warm")
+  pause_in(tab, 14_000)
+  expect text_of(tab, "#ice") == "0 km³" and text_of(tab, "#verdict") == parted
+  expect words_at(tab, 68.5, 41.5).starts_with("Sea, ")
+
+  pause_in(tab, 30_000)
+  expect words_at(tab, 68.5, 41.5).starts_with("Land, ")
 }
 
 // ## The controls
