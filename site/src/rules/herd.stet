@@ -347,8 +347,9 @@ proof fn strolls(survey: Survey, walk: Walk, from: Vec2, to: Vec2) {
   claim is_a_stroll(survey, from, to)
 }
 
+// This picks the pin for itself, so that a slip in `Pins.at` can't hide in the claims too.
 spec fn is_by_its_pin(survey: Survey, pins: Pins<Vec2>, mammoth: Mammoth) -> Bool {
-  is_a_stroll(survey, mammoth.at, pins.at(mammoth.reached))
+  is_a_stroll(survey, mammoth.at, if mammoth.reached == :a { pins.a } else { pins.b })
 }
 
 // A mammoth that's in sight goes on foot, and takes a new pin only by walking up to it. One that's
