@@ -54,7 +54,7 @@ pub data Mammoth {
   journey: Journey? = none,
 }
 
-// `pins` are where they stood at the last step.
+// `pins` says where they stood at the last step.
 pub type Herd {
   pub readonly mammoths: List<Mammoth>,
   pins: Pins<Vec2>,
@@ -105,8 +105,8 @@ pub fn Herd.step(edit self, survey: Survey, trail: [Vec2], pins: Pins<Vec2>, sec
 
   if pins != @pins or trail.is_empty() { @call_off_journeys() }
   @pins = pins
-  @timetable.seconds_to_wait -= seconds
-  if @timetable.seconds_to_wait <= 0 and not trail.is_empty() { @timetable.set_out(@farther_pin()) }
+  @timetable.pass(seconds)
+  if @timetable.is_due() and not trail.is_empty() { @timetable.set_out(@farther_pin()) }
 
   for edit mammoth in @mammoths {
     if not mammoth.is_in_sight() {
@@ -136,6 +136,10 @@ fn Herd.farther_pin(self) -> Pin {
 
 // `goal` is the pin that the herd last set out for, and grazes by once it's there.
 type Timetable { goal: Pin = :a, seconds_to_wait: F32 = 0 }
+
+fn Timetable.pass(edit self, seconds: F32) { @seconds_to_wait -= seconds }
+
+fn Timetable.is_due(self) -> Bool { @seconds_to_wait <= 0 }
 
 fn Timetable.set_out(edit self, goal: Pin) {
   (@goal, @seconds_to_wait) = (goal, seconds_between_journeys)
